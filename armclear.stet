@@ -4,9 +4,36 @@
 
 pub module
 
+import ./core/arms
+import ./core/frames
+import ./core/layouts { Layout }
+import ./core/pairs
+import ./core/problems
 import ./core/shapes
 
 pub type Point = shapes.Point
 pub type Capsule = shapes.Capsule
+pub type Part = shapes.Part
+pub type Placement = frames.Placement
+pub type Joint = arms.Joint
+pub type Arm = arms.Arm
+pub type Pair = pairs.Pair
+pub type Gap = layouts.Gap
+pub type Problem = problems.Problem
 
 pub fn point(x: F64, y: F64, z: F64) -> Point { shapes.point(x, y, z) }
+
+// A workstation: two arms, the fixtures around them, and the pairs of parts that may touch.
+pub type Cell { layout: Layout }
+
+// Every link is measured against every other link, of either arm, and against every fixture. Only
+// the pairs in `exempt` are left out, so links that meet at a joint have to be declared there.
+pub fn Cell.new(first: Arm, second: Arm, fixtures: [Part] = [], exempt: [Pair] = []) -> Cell
+    fails Problem {
+  Cell { layout: Layout(first, second, fixtures, exempt) }
+}
+
+// The gap of every pair that's measured, with the arms standing at these angles.
+pub fn Cell.gaps(self, first: [F64], second: [F64]) -> List<Gap> fails Problem {
+  @layout.gaps(first, second)
+}

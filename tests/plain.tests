@@ -1,6 +1,10 @@
 // The plain version that the tests compare the package with. It shares no code with the package.
 
-import /core/shapes { Capsule, Point }
+import extra/space { Pose, Quat }
+import /core/arms { Arm }
+import /core/frames { Placement }
+import /core/shapes { Capsule, Part, Point, point }
+import ./samples { Scene }
 
 fn distance_to_line(from: Point, start: Point, end: Point) -> F64 {
   span = end - start
@@ -24,4 +28,51 @@ pub fn gap(a: Capsule, b: Capsule) -> F64 {
   }
 
   distance_to_line(low, b.start, b.end) - a.radius - b.radius
+}
+
+fn turn(axis: Point, angle: F64) -> Pose<F64> {
+  rotation = Quat.from_axis_angle(axis, angle) else panic("an axis has a direction")
+  Pose { turn: rotation, at: point(0.0, 0.0, 0.0) }
+}
+
+fn pose_of(placement: Placement) -> Pose<F64> {
+  rotation = turn(point(0.0, 0.0, 1.0), placement.yaw)
+    .times(turn(point(0.0, 1.0, 0.0), placement.pitch))
+    .times(turn(point(1.0, 0.0, 0.0), placement.roll))
+  Pose { ..rotation, at: placement.position }
+}
+
+fn moved(part: Part, pose: Pose<F64>) -> Part {
+  Capsule { start, end, radius } = part.capsule
+  capsule = Capsule { start: pose.transform_point(start), end: pose.transform_point(end), radius }
+  Part { name: part.name, capsule }
+}
+
+// The arm's links, in the cell's frame.
+pub fn links(arm: Arm, angles: [F64]) -> List<Part> {
+  var pose = pose_of(arm.base)
+  var parts = arm.base_links.map(link => moved(link, pose))
+  for index, joint in arm.joints {
+    pose = pose.times(pose_of(joint.origin)).times(turn(joint.axis, angles[index]))
+    for link in joint.links { parts.push(moved(link, pose)) }
+  }
+
+  parts
+}
+
+pub data Measured { pair: (Text, Text), meters: F64 }
+
+// Every link against every other link and every fixture, apart from the declared pairs.
+pub fn gaps(scene: Scene, first: [F64], second: [F64]) -> List<Measured> {
+  moving = links(scene.first, first) + links(scene.second, second)
+  parts = moving + scene.fixtures
+  var found = List<Measured>()
+  for index, a in moving {
+    for b in parts[index + 1..] {
+      if scene.exempt.has((a.name, b.name)) or scene.exempt.has((b.name, a.name)) { continue }
+      found.push(Measured { pair: (a.name, b.name), meters: gap(a.capsule, b.capsule) })
+    }
+  }
+
+  found
 }

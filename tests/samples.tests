@@ -1,11 +1,66 @@
 // Random inputs for the tests.
 
 import random { Rng }
-import /core/shapes { Point, point }
+import /core/arms { Arm, Joint }
+import /core/frames { Placement }
+import /core/shapes { Capsule, Part, Point, point }
 
 // A number from -limit to limit.
 pub fn any_number(edit rng: Rng, limit: F64) -> F64 { (rng.float() * 2.0 - 1.0) * limit }
 
 pub fn any_point(edit rng: Rng, limit: F64) -> Point {
   point(any_number(edit rng, limit), any_number(edit rng, limit), any_number(edit rng, limit))
+}
+
+pub fn any_angles(edit rng: Rng, count: Size) -> List<F64> {
+  List.filled_by(count, _ => any_number(edit rng, 3.0))
+}
+
+fn any_placement(edit rng: Rng, position: Point) -> Placement {
+  angles = any_angles(edit rng, 3)
+  Placement { position, roll: angles[0], pitch: angles[1], yaw: angles[2] }
+}
+
+// Parts that start within `spread` of the origin along each axis.
+pub fn any_parts(edit rng: Rng, prefix: Str, count: Size, spread: F64) -> List<Part> {
+  List.filled_by(count, index => {
+    start = any_point(edit rng, spread)
+    capsule = Capsule { start, end: start + any_point(edit rng, 0.3), radius: rng.float() * 0.04 }
+    Part { name: "{prefix}.{index}", capsule }
+  })
+}
+
+// The base and each joint carry up to `max_links` links, and perhaps none.
+pub fn any_arm(edit rng: Rng, name: Str, joint_count: Size, max_links: Size) -> Arm {
+  joints = List.filled_by(joint_count, index => Joint {
+    origin: any_placement(edit rng, any_point(edit rng, 0.4)),
+    axis: any_point(edit rng, 2.0),
+    links: any_parts(edit rng, "{name}.{index}", rng.below(max_links + 1), 0.2),
+  })
+
+  base = any_placement(edit rng, any_point(edit rng, 0.5))
+  base_links = any_parts(edit rng, "{name}.base", rng.below(max_links + 1), 0.2)
+  Arm { name, base, base_links, joints }
+}
+
+pub data Scene { first: Arm, second: Arm, fixtures: List<Part>, exempt: List<(Text, Text)> }
+
+fn names_in(arm: Arm) -> List<Text> {
+  (arm.base_links + arm.joints.flat_map(joint => joint.links)).map(link => link.name)
+}
+
+// About a third of the pairs are exempt, declared in one order or the other, or in both.
+pub fn any_scene(edit rng: Rng, max_joints: Size, max_links: Size, max_fixtures: Size) -> Scene {
+  first = any_arm(edit rng, "a", rng.between(1, max_joints), max_links)
+  second = any_arm(edit rng, "b", rng.between(0, max_joints), max_links)
+  fixtures = any_parts(edit rng, "fixture", rng.below(max_fixtures + 1), 1.0)
+  names = names_in(first) + names_in(second) + fixtures.map(fixture => fixture.name)
+  var exempt = List<(Text, Text)>()
+  for a in names {
+    for b in names {
+      if rng.chance(0.2) { exempt.push((a, b)) }
+    }
+  }
+
+  Scene { first, second, fixtures, exempt }
 }

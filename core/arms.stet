@@ -1,0 +1,96 @@
+// An arm as its engineer describes it, and the form in which it's quick to pose.
+
+import ./frames { Frame, Placement }
+import ./problems { Problem, is_in_range }
+import ./rods { Rod }
+import ./shapes { Part, Point, is_valid_point, point }
+
+// A joint that turns about `axis`, counterclockwise as seen from the axis's tip. `origin` places
+// it in the frame of the joint before, or of the base. The axis and the links are in the joint's
+// own frame, which turns with it.
+pub data Joint { origin: Placement = Placement {}, axis: Point, links: List<Part> = [] }
+
+// A chain of joints, from the base to the tool. `base_links` are in the base's frame.
+pub data Arm {
+  name: Text,
+  base: Placement = Placement {},
+  base_links: List<Part> = [],
+  joints: List<Joint>,
+}
+
+// A part that the first `depth` joints of its chain carry. Its rod is in the last one's frame.
+pub data Link { name: Text, depth: Size, rod: Rod, radius: F64 }
+
+// An arm whose frames have been rotated so that every joint turns about its own z axis. `mounts`
+// has each joint's frame at an angle of 0, in the frame before it. Links are in order of depth.
+pub data Chain { name: Text, mounts: List<Frame>, links: List<Link> }
+
+pub fn Chain.new(arm: Arm) -> Chain fails Problem {
+  if not arm.base.is_valid() { fail :bad_base(arm.name) }
+
+  var chain = Chain { name: arm.name, mounts: [], links: [] }
+
+  // Takes the engineer's coordinates for the latest frame to the chain's.
+  var alignment = Frame.at(arm.base)
+  chain.attach(arm.base_links, alignment)
+  for index, joint in arm.joints {
+    if not (joint.origin.is_valid() and is_valid_point(joint.axis)) {
+      fail :bad_joint(arm.name, index)
+    }
+
+    next = Frame.aligning(joint.axis) else fail :bad_joint(arm.name, index)
+    chain.mounts.push(alignment.times(Frame.at(joint.origin)).times(next.transposed()))
+    alignment = next
+    chain.attach(joint.links, alignment)
+  }
+
+  chain
+}
+
+// Adds links to the last joint so far.
+fn Chain.attach(edit self, parts: [Part], alignment: Frame) fails Problem {
+  for part in parts {
+    shapes.validate(part)
+    rod = Rod.between(alignment.place(part.capsule.start), alignment.place(part.capsule.end))
+    @links.push(Link { name: part.name, depth: @mounts.size, rod, radius: part.capsule.radius })
+  }
+}
+
+pub fn Chain.accepts(self, angles: [F64]) -> Bool {
+  angles.size == @mounts.size and angles.all(is_in_range)
+}
+
+// Gives `visit` each link's position in `links`, and its rod in the cell's frame.
+pub inline fn Chain.pose(self, angles: [F64], visit: fn(Size, Rod)) {
+  require angles.size == @mounts.size
+
+  var frame = Frame {}, depth = 0
+  for index, link in @links {
+    while depth < link.depth {
+      frame = frame.times(@mounts[depth]).turned(angles[depth].cos(), angles[depth].sin())
+      depth += 1
+    }
+
+    rod = link.rod
+    visit(index, Rod { ..rod, start: frame.place(rod.start), span: frame.rotate(rod.span) })
+  }
+}
+
+// For each joint, a bound on how far any point of the link's rod can be from that joint's axis, in
+// any pose. So it's also the furthest that the point travels for each radian that the joint turns.
+pub fn Chain.levers(self, link: Link) -> List<F64> {
+  var levers = List.filled(@mounts.size, 0.0)
+
+  // No point of a rod is further from an axis than both of its ends are.
+  for end in [link.rod.start, link.rod.start + link.rod.span] {
+    // However the joints that we've passed are turned, the end stays in this ball.
+    var center = end, radius = 0.0
+    for joint in reverse 0..link.depth {
+      radius += center.x.hypot(center.y)
+      center = @mounts[joint].place(point(0.0, 0.0, center.z))
+      levers[joint] = max(levers[joint], radius)
+    }
+  }
+
+  levers
+}

@@ -1,0 +1,16 @@
+// A cell that's simple enough to work out by hand.
+
+import armclear { Arm, Capsule, Joint, Part, Placement, point }
+
+// An arm with one link, which is 1 m long and swings flat about (x, 0, height). At an angle of 0 it
+// points along the x axis.
+pub fn boom(name: Str, x: F64, height: F64 = 0.0, radius: F64 = 0.05) -> Arm {
+  capsule = Capsule { start: point(0.0, 0.0, 0.0), end: point(1.0, 0.0, 0.0), radius }
+  joint = Joint { axis: point(0.0, 0.0, 1.0), links: [Part { name, capsule }] }
+  Arm { name, base: Placement { position: point(x, 0.0, height) }, joints: [joint] }
+}
+
+// An upright fixture.
+pub fn post(name: Str, x: F64, y: F64, radius: F64 = 0.05) -> Part {
+  Part { name, capsule: Capsule { start: point(x, y, -1.0), end: point(x, y, 1.0), radius } }
+}
