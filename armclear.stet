@@ -10,6 +10,7 @@ import ./core/layouts { Layout }
 import ./core/pairs
 import ./core/problems
 import ./core/shapes
+import ./core/tracks
 
 pub type Point = shapes.Point
 pub type Capsule = shapes.Capsule
@@ -19,6 +20,7 @@ pub type Joint = arms.Joint
 pub type Arm = arms.Arm
 pub type Pair = pairs.Pair
 pub type Gap = layouts.Gap
+pub type Sample = tracks.Sample
 pub type Problem = problems.Problem
 
 pub fn point(x: F64, y: F64, z: F64) -> Point { shapes.point(x, y, z) }

@@ -7,7 +7,7 @@ pub const max_magnitude = 1e15
 // False for NaN too, which would otherwise pass every test for being too close.
 pub fn is_in_range(x: F64) -> Bool { x.abs() <= max_magnitude }
 
-// Joints are counted from 0.
+// Each Text is the name of a part or an arm. Joints and samples are counted from 0.
 pub type Problem =
   | bad_capsule(Text)
   | bad_base(Text)
@@ -15,6 +15,9 @@ pub type Problem =
   | duplicate_name(Text)
   | unknown_name(Text)
   | bad_pose(Text)
+  | no_samples(Text)
+  | bad_sample(Text, Size)
+  | out_of_order(Text, Size)
 
 pub Problem is Shown {
   fn text(self) -> Text {
@@ -25,6 +28,10 @@ pub Problem is Shown {
       :duplicate_name(name) => "two parts are named {name}"
       :unknown_name(name) => "an exempt pair names {name}, but no part has that name"
       :bad_pose(arm) => "{arm} needs one angle for each joint, within ±1e15"
+      :no_samples(arm) => "{arm} needs at least one sample"
+      :bad_sample(arm, sample) =>
+        "sample {sample} of {arm} needs a time and one angle for each joint, within ±1e15"
+      :out_of_order(arm, sample) => "sample {sample} of {arm} isn't later than the one before it"
     }
   }
 }

@@ -1,6 +1,6 @@
 // A cell that's simple enough to work out by hand.
 
-import armclear { Arm, Capsule, Joint, Part, Placement, point }
+import armclear { Arm, Capsule, Joint, Part, Placement, Sample, point }
 
 // An arm with one link, which is 1 m long and swings flat about (x, 0, height). At an angle of 0 it
 // points along the x axis.
@@ -13,4 +13,9 @@ pub fn boom(name: Str, x: F64, height: F64 = 0.0, radius: F64 = 0.05) -> Arm {
 // An upright fixture.
 pub fn post(name: Str, x: F64, y: F64, radius: F64 = 0.05) -> Part {
   Part { name, capsule: Capsule { start: point(x, y, -1.0), end: point(x, y, 1.0), radius } }
+}
+
+// A boom's motion, from pairs of a time and an angle.
+pub fn swing(steps: [(F64, F64)]) -> List<Sample> {
+  steps.map(((time, angle)) => Sample { time, angles: [angle] })
 }

@@ -4,6 +4,7 @@ import extra/space { Pose, Quat }
 import /core/arms { Arm }
 import /core/frames { Placement }
 import /core/shapes { Capsule, Part, Point, point }
+import /core/tracks { Sample }
 import ./samples { Scene }
 
 fn distance_to_line(from: Point, start: Point, end: Point) -> F64 {
@@ -75,4 +76,20 @@ pub fn gaps(scene: Scene, first: [F64], second: [F64]) -> List<Measured> {
   }
 
   found
+}
+
+pub fn angles(motion: [Sample], time: F64) -> List<F64> {
+  if time <= motion[0].time { return motion[0].angles }
+  for index in 1..motion.size {
+    from = motion[index - 1]
+    to = motion[index]
+    if time > to.time { continue }
+    done = (time - from.time) / (to.time - from.time)
+    return List.filled_by(
+      from.angles.size,
+      j => from.angles[j] * (1.0 - done) + to.angles[j] * done,
+    )
+  }
+
+  motion[motion.size - 1].angles
 }

@@ -4,6 +4,7 @@ import random { Rng }
 import /core/arms { Arm, Joint }
 import /core/frames { Placement }
 import /core/shapes { Capsule, Part, Point, point }
+import /core/tracks { Sample }
 
 // A number from -limit to limit.
 pub fn any_number(edit rng: Rng, limit: F64) -> F64 { (rng.float() * 2.0 - 1.0) * limit }
@@ -63,4 +64,17 @@ pub fn any_scene(edit rng: Rng, max_joints: Size, max_links: Size, max_fixtures:
   }
 
   Scene { first, second, fixtures, exempt }
+}
+
+// Samples at uneven times, with each joint turning by up to `max_turn` from one to the next.
+pub fn any_motion(edit rng: Rng, arm: Arm, max_samples: Size, max_turn: F64) -> List<Sample> {
+  var time = any_number(edit rng, 1.0), angles = any_angles(edit rng, arm.joints.size)
+  List.filled_by(rng.between(1, max_samples), _ => {
+    time += 0.01 + rng.float()
+    for edit angle in angles {
+      if rng.chance(0.8) { angle += any_number(edit rng, max_turn) }
+    }
+
+    Sample { time, angles }
+  })
 }
