@@ -5,6 +5,7 @@
 pub module
 
 import ./core/arms
+import ./core/checks
 import ./core/frames
 import ./core/layouts { Layout }
 import ./core/pairs
@@ -21,6 +22,9 @@ pub type Arm = arms.Arm
 pub type Pair = pairs.Pair
 pub type Gap = layouts.Gap
 pub type Sample = tracks.Sample
+pub type Options = checks.Options
+pub type Report = checks.Report
+pub type Approach = checks.Approach
 pub type Problem = problems.Problem
 
 pub fn point(x: F64, y: F64, z: F64) -> Point { shapes.point(x, y, z) }
@@ -38,4 +42,10 @@ pub fn Cell.new(first: Arm, second: Arm, fixtures: [Part] = [], exempt: [Pair] =
 // The gap of every pair that's measured, with the arms standing at these angles.
 pub fn Cell.gaps(self, first: [F64], second: [F64]) -> List<Gap> fails Problem {
   @layout.gaps(first, second)
+}
+
+// Checks the arms' motions, at every moment between their samples too.
+pub fn Cell.check(self, first: [Sample], second: [Sample], options: Options) -> Report
+    fails Problem {
+  checks.check(@layout, first, second, options)
 }

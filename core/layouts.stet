@@ -5,11 +5,22 @@ import ./arms { Arm, Chain }
 import ./pairs { Pair }
 import ./problems { Problem }
 import ./rods { Block, Lane, Rod, Row, lane_count, zeros }
-import ./shapes { Part }
+import ./shapes { Capsule, Part }
+import ./travel { Levers, still_row }
 
-// One link against one block. `radii` has each pair's two radii added up. In a lane that isn't
-// measured it's minus infinity, which makes the gap endless, with no test in the hot loop.
-pub data Tile { slot: Size, block: Size, radii: Row }
+// One link against one block.
+pub data Tile {
+  slot: Size,
+  block: Size,
+
+  // Each pair's two radii, added up. In a lane that isn't measured it's minus infinity, which makes
+  // the gap endless, with no test in the hot loop.
+  radii: Row,
+
+  // Where the table of travel has the link's, and the block's.
+  link_row: Size,
+  block_row: Size,
+}
 
 pub data Layout {
   chains: [Chain; 2],
@@ -19,6 +30,10 @@ pub data Layout {
   // The fixtures are in place. `pose` puts the links in a copy.
   blocks: List<Block>,
   tiles: List<Tile>,
+  levers: Levers,
+
+  // No part ever reaches further than this from the origin.
+  extent: F64,
 }
 
 pub fn Layout.new(first: Arm, second: Arm, fixtures: [Part], exempt: [Pair]) -> Layout
@@ -27,46 +42,76 @@ pub fn Layout.new(first: Arm, second: Arm, fixtures: [Part], exempt: [Pair]) -> 
   var slots = Slots {}, first_slots: [Size; 2] = [0, 0]
   for arm, chain in chains {
     first_slots[arm] = slots.names.size
-    for link in chain.links { slots.push(link.name, link.rod, link.radius) }
+    for link in chain.links {
+      slots.push(link.name, Carrier { arm, depth: link.depth }, link.rod, link.radius)
+    }
+
     slots.finish_block()
   }
 
   link_slots = slots.names.size
   for part in fixtures {
     shapes.validate(part)
-    slots.push(part.name, Rod.between(part.capsule.start, part.capsule.end), part.capsule.radius)
+    Capsule { start, end, radius } = part.capsule
+    slots.push(part.name, none, Rod.between(start, end), radius)
   }
 
   slots.finish_block()
-  tiles = pairs.pair_up(slots.names, link_slots, exempt).map(pairing => slots.tile(pairing))
-  Layout { chains, first_slots, names: slots.names, blocks: slots.blocks, tiles }
+  levers = Levers(chains)
+  tiles = pairs.pair_up(slots.names, link_slots, exempt).map(pairing => slots.tile(pairing, levers))
+  extent = slots.extent + chains.sum(chain => chain.mounts.sum(mount => mount.origin.length()))
+  Layout { chains, first_slots, names: slots.names, blocks: slots.blocks, tiles, levers, extent }
 }
 
-type Slots { names: List<Text?> = [], radii: List<F64> = [], blocks: List<Block> = [] }
+// The arm that a link is on, and how many joints carry it.
+data Carrier { arm: Size, depth: Size }
 
-fn Slots.push(edit self, take name: Text?, rod: Rod, radius: F64) {
+type Slots {
+  names: List<Text?> = [],
+  carriers: List<Carrier?> = [],
+  radii: List<F64> = [],
+  blocks: List<Block> = [],
+
+  // It starts at 1 m, since the kernel's squares would underflow in a vanishingly small cell.
+  extent: F64 = 1.0,
+}
+
+fn Slots.push(edit self, take name: Text, carrier: Carrier?, rod: Rod, radius: F64) {
   slot = @names.size
   if slot % lane_count == 0 { @blocks.push(Block {}) }
   @blocks[slot / lane_count].put(slot % lane_count, rod)
   @names.push(name)
+  @carriers.push(carrier)
   @radii.push(radius)
+  @extent = max(@extent, rod.start.length() + rod.span.length() + radius)
 }
 
 fn Slots.finish_block(edit self) {
   size = @blocks.size * lane_count
   @names.grow_to(size, none)
+  @carriers.grow_to(size, none)
   @radii.grow_to(size, 0.0)
 }
 
-fn Slots.tile(self, pairing: pairs.Pairing) -> Tile {
+fn Slots.tile(self, pairing: pairs.Pairing, levers: Levers) -> Tile {
+  pairs.Pairing { slot, block, lanes } = pairing
   var radii = [-F64.infinity(); lane_count]
-  for lane, is_measured in pairing.lanes {
+  for lane, is_measured in lanes {
     if is_measured {
-      radii[lane] = @radii[pairing.slot] + @radii[pairing.block * lane_count + lane]
+      radii[lane] = @radii[slot] + @radii[block * lane_count + lane]
     }
   }
 
-  Tile { slot: pairing.slot, block: pairing.block, radii }
+  // Within one arm, the block's links are further out, and only move against this one by the joints
+  // that lie between.
+  link = @carriers[slot] else panic("a tile's slot has a link")
+  (link_row, block_row) = if @carriers[block * lane_count]?.arm == link.arm {
+    (still_row, levers.row(block, link.depth))
+  } else {
+    (levers.row(slot / lane_count, 0), levers.row(block, 0))
+  }
+
+  Tile { slot, block, radii, link_row, block_row }
 }
 
 // Moves one arm's links in `blocks`.
@@ -84,6 +129,14 @@ pub inline fn Tile.gaps(self, blocks: [Block]) -> Row {
   var gaps = zeros
   for lane in 0..lane_count { gaps[lane] = distances[lane] - @radii[lane] }
   gaps
+}
+
+// How far each pair's parts can travel against each other, from the table that `Levers.fill` wrote.
+pub inline fn Tile.travel(self, table: [Row]) -> Row {
+  own = table[@link_row][@slot % lane_count]
+  var row = table[@block_row]
+  for lane in 0..lane_count { row[lane] += own }
+  row
 }
 
 // The names of a pair that's measured.
@@ -113,7 +166,7 @@ pub fn Layout.gaps(self, first: [F64], second: [F64]) -> List<Gap> fails Problem
   gaps
 }
 
-pub simd fn measure_all(tiles: [Tile], blocks: [Block]) -> List<Row> {
+simd fn measure_all(tiles: [Tile], blocks: [Block]) -> List<Row> {
   var rows = List<Row>()
   for tile in tiles { rows.push(tile.gaps(blocks)) }
   rows

@@ -7,7 +7,7 @@ pub const max_magnitude = 1e15
 // False for NaN too, which would otherwise pass every test for being too close.
 pub fn is_in_range(x: F64) -> Bool { x.abs() <= max_magnitude }
 
-// Each Text is the name of a part or an arm. Joints and samples are counted from 0.
+// Each Text is the name of a part, an arm or an option. Joints and samples are counted from 0.
 pub type Problem =
   | bad_capsule(Text)
   | bad_base(Text)
@@ -18,6 +18,7 @@ pub type Problem =
   | no_samples(Text)
   | bad_sample(Text, Size)
   | out_of_order(Text, Size)
+  | bad_option(Text)
 
 pub Problem is Shown {
   fn text(self) -> Text {
@@ -32,6 +33,7 @@ pub Problem is Shown {
       :bad_sample(arm, sample) =>
         "sample {sample} of {arm} needs a time and one angle for each joint, within ±1e15"
       :out_of_order(arm, sample) => "sample {sample} of {arm} isn't later than the one before it"
+      :bad_option(name) => "the option {name} is out of range"
     }
   }
 }

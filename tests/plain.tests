@@ -93,3 +93,11 @@ pub fn angles(motion: [Sample], time: F64) -> List<F64> {
 
   motion[motion.size - 1].angles
 }
+
+pub fn gaps_at(scene: Scene, first: [Sample], second: [Sample], time: F64) -> List<Measured> {
+  gaps(scene, angles(first, time), angles(second, time))
+}
+
+pub fn least_gap(scene: Scene, first: [Sample], second: [Sample], time: F64) -> F64 {
+  gaps_at(scene, first, second, time).map(found => found.meters).min() else F64.infinity()
+}

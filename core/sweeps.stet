@@ -1,0 +1,230 @@
+// Walks through time, an interval at a time, and halves an interval when its caller asks.
+//
+// If a pair's gaps at an interval's ends are a and b, and its parts travel at most t between them,
+// then its gap stays within (a + b ± t) / 2. Once that settles a tile, the tile is left out of all
+// the smaller intervals, so the deep levels measure very few.
+
+import ./layouts { Layout, Tile }
+import ./rods { Block, Lane, Row, lane_count, zeros }
+import ./tracks { Track }
+
+const endless: Row = [F64.infinity(); lane_count]
+
+// A tile that isn't settled in some interval, with its gaps at both ends.
+data Entry { tile: Size, at_start: Row, at_end: Row }
+
+// The end of an interval that's still to come. Its entries run from `first_entry` to the next's.
+data Stop { time: F64, first_entry: Size }
+
+// A gap that was measured. If nothing was, it's infinite.
+pub data Sighting { gap: F64 = F64.infinity(), time: F64 = 0.0, tile: Size = 0, lane: Lane = 0 }
+
+// What's known in one interval about the smallest gap among the pairs that were still unsettled.
+pub data Bounds {
+  at_start: F64,
+  at_end: F64,
+
+  // At every moment it lies between these.
+  floor: F64,
+  ceiling: F64,
+
+  // Some pair may be at or under the threshold, and travels further than the tolerance.
+  is_coarse: Bool,
+}
+
+pub type Sweep {
+  layout: read Layout,
+  tracks: [Track],
+  pub readonly tolerance: F64,
+
+  // More than rounding can add to a gap, or take from a travel.
+  slack: F64,
+  splits_left: Size,
+  pub readonly closest: Sighting = Sighting {},
+
+  // The current interval runs from `now` to the last stop, and the later ones are stacked below it.
+  pub readonly now: F64 = 0.0,
+  stops: List<Stop> = [],
+  entries: List<Entry> = [],
+
+  // Both arms' odometers, at `now` and at each stop.
+  readings_now: List<F64>,
+  readings: List<F64> = [],
+
+  // Scratch space.
+  angles: List<F64>,
+  turns: List<F64>,
+  blocks: List<Block>,
+  travel: List<Row>,
+}
+
+pub fn Sweep.new(layout: Layout, tracks: [Track], tolerance: F64, max_splits: Size) -> Sweep {
+  require tracks.size == 2
+
+  // Each joint adds a few roundings of the cell's size, and an angle's rounding grows with it.
+  roundings = 1.0 + tracks.sum(track => F64(track.joint_count) + track.magnitude())
+  per_joint = List.filled(tracks.sum(track => track.joint_count), 0.0)
+  Sweep {
+    layout,
+    tracks,
+    tolerance,
+    slack: 64.0 * F64.epsilon() * layout.extent * roundings,
+    splits_left: max_splits,
+    readings_now: per_joint,
+    angles: per_joint,
+    turns: per_joint,
+    blocks: layout.blocks,
+    travel: List.filled(layout.levers.rows.size, zeros),
+  }
+}
+
+// Starts again, with one interval from the earliest sample to the latest. Nothing moves outside it.
+pub fn Sweep.rewind(edit self) {
+  @stops.clear()
+  @readings.clear()
+  @entries.clear()
+  for tile in 0..@layout.tiles.size {
+    @entries.push(Entry { tile, at_start: zeros, at_end: zeros })
+  }
+
+  @now = min(@tracks[0].start(), @tracks[1].start())
+  @push_stop(@now, 0)
+  @advance_clock()
+  for edit entry in @entries { entry.at_start = entry.at_end }
+  @push_stop(max(@tracks[0].end(), @tracks[1].end()), 0)
+}
+
+pub fn Sweep.is_done(self) -> Bool { @stops.is_empty() }
+
+// When the current interval ends.
+pub fn Sweep.until(self) -> F64 { @stop().time }
+
+fn Sweep.stop(self) -> Stop { @stops[@stops.size - 1] }
+
+// Moves on to the next interval.
+pub fn Sweep.advance(edit self) {
+  @entries.truncate(@stop().first_entry)
+  @advance_clock()
+}
+
+fn Sweep.advance_clock(edit self) {
+  @now = @until()
+  @stops.truncate(@stops.size - 1)
+  kept = @readings.size - @readings_now.size
+  @readings_now.copy_from(@readings[kept..])
+  @readings.truncate(kept)
+}
+
+// Makes the first half of the current interval the current one. Returns false if the splits have
+// run out, or if there's no float between its ends.
+pub fn Sweep.halve(edit self) -> Bool {
+  if @splits_left == 0 or not @split_at(@now + (@until() - @now) / 2.0) { return false }
+  @splits_left -= 1
+  true
+}
+
+// Ends the current interval at `time`, if that's inside it.
+pub fn Sweep.split_at(edit self, time: F64) -> Bool {
+  if not (@now < time < @until()) { return false }
+
+  first = @stop().first_entry
+  count = @entries.size - first
+  for index in first..first + count { @entries.push(@entries[index]) }
+  @push_stop(time, first + count)
+  for index in first..first + count { @entries[index].at_start = @entries[index + count].at_end }
+  true
+}
+
+// Stacks an interval that ends at `time`, and measures its entries there.
+fn Sweep.push_stop(edit self, time: F64, first_entry: Size) {
+  @stops.push(Stop { time, first_entry })
+  var first_joint = 0
+  for arm, track in @tracks {
+    last_joint = first_joint + track.joint_count
+    at = @readings.size
+    @readings.grow_by(track.joint_count, 0.0)
+    track.read(time, edit @angles[first_joint..last_joint], edit @readings[at..])
+    @layout.pose(arm, @angles[first_joint..last_joint], edit @blocks)
+    first_joint = last_joint
+  }
+
+  measure(@layout.tiles, @blocks, time, edit @entries[first_entry..], edit @closest)
+}
+
+simd fn measure(
+  tiles: [Tile],
+  blocks: [Block],
+  time: F64,
+  edit entries: [Entry],
+  edit closest: Sighting,
+) {
+  for edit entry in entries {
+    gaps = tiles[entry.tile].gaps(blocks)
+    entry.at_end = gaps
+    if not has_at_most(gaps, closest.gap) { continue }
+    for lane in 0..lane_count {
+      if gaps[lane] < closest.gap {
+        closest = Sighting { gap: gaps[lane], time, tile: entry.tile, lane }
+      }
+    }
+  }
+}
+
+// Bounds the current interval, and settles the tiles whose gaps all stay above `threshold` in it.
+pub simd fn Sweep.settle(edit self, threshold: F64) -> Bounds {
+  at = @readings.size - @turns.size
+  for joint, edit turn in @turns { turn = (@readings[at + joint] - @readings_now[joint]).abs() }
+  @layout.levers.fill(@turns, edit @travel)
+
+  var at_start = endless, at_end = endless, floor = endless, ceiling = endless, furthest = zeros
+  var kept = @stop().first_entry
+  for index in kept..@entries.size {
+    entry = @entries[index]
+    travel = @layout.tiles[entry.tile].travel(@travel)
+    var low = zeros
+    for lane in 0..lane_count {
+      sum = entry.at_start[lane] + entry.at_end[lane]
+      low[lane] = (sum - travel[lane]) * 0.5 - @slack
+      floor[lane] = lesser(floor[lane], low[lane])
+      ceiling[lane] = lesser(ceiling[lane], (sum + travel[lane]) * 0.5)
+      at_start[lane] = lesser(at_start[lane], entry.at_start[lane])
+      at_end[lane] = lesser(at_end[lane], entry.at_end[lane])
+      unsettled = if low[lane] <= threshold { travel[lane] } else { 0.0 }
+      furthest[lane] = if unsettled > furthest[lane] { unsettled } else { furthest[lane] }
+    }
+
+    if has_at_most(low, threshold) {
+      @entries[kept] = entry
+      kept += 1
+    }
+  }
+
+  @entries.truncate(kept)
+  Bounds {
+    at_start: least(at_start),
+    at_end: least(at_end),
+    floor: least(floor),
+    ceiling: least(ceiling),
+    is_coarse: furthest.any(distance => distance > @tolerance),
+  }
+}
+
+// One instruction, where `min` takes several to pass on a NaN. Inputs' ranges rule those out.
+inline fn lesser(a: F64, b: F64) -> F64 {
+  if a < b { a } else { b }
+}
+
+inline fn least(row: Row) -> F64 {
+  var found = row[0]
+  for lane in 1..lane_count { found = lesser(found, row[lane]) }
+  found
+}
+
+inline fn has_at_most(row: Row, limit: F64) -> Bool {
+  var found: u64 = 0
+  for lane in 0..lane_count {
+    found |= if row[lane] <= limit { u64(1) << lane } else { 0 }
+  }
+
+  found != 0
+}

@@ -1,0 +1,53 @@
+// Bounds how far each link travels, given how far each joint turns.
+
+import ./arms { Chain }
+import ./rods { Row, lane_count, zeros }
+
+// The rows of one block of links: one for each joint of their arm, and then a row of zeros.
+// `first_joint` is where that arm's joints start in the list of both arms' joints.
+data Ladder { first_row: Size, first_joint: Size, joint_count: Size }
+
+// Each link's levers, laid out as the table of travel that `fill` writes.
+pub type Levers { pub readonly rows: List<Row> = [zeros], ladders: List<Ladder> = [] }
+
+// The row of the table for whatever doesn't move.
+pub const still_row = 0
+
+pub fn Levers.new(chains: [Chain]) -> Levers {
+  var levers = Levers {}, first_joint: Size = 0
+  for chain in chains {
+    joint_count = chain.mounts.size
+    for links in chain.links.chunks(lane_count) {
+      first_row = levers.rows.size
+      levers.ladders.push(Ladder { first_row, first_joint, joint_count })
+      levers.rows.grow_by(joint_count + 1, zeros)
+      for lane, link in links {
+        for joint, lever in chain.levers(link) { levers.rows[first_row + joint][lane] = lever }
+      }
+    }
+
+    first_joint += joint_count
+  }
+
+  levers
+}
+
+// The row with a block's travel as it's seen from the link at `depth` on the same arm. The joints
+// up to there carry both alike, so they don't count. A depth of 0 gives the travel in the cell.
+pub fn Levers.row(self, block: Size, depth: Size) -> Size {
+  ladder = @ladders.get(block) else return still_row
+  ladder.first_row + depth
+}
+
+// Writes the table, which starts as zeros. Call it from a `simd fn`.
+pub inline fn Levers.fill(self, turns: [F64], edit table: [Row]) {
+  for ladder in @ladders {
+    var sum = zeros
+    for joint in reverse 0..ladder.joint_count {
+      turn = turns[ladder.first_joint + joint]
+      levers = @rows[ladder.first_row + joint]
+      for lane in 0..lane_count { sum[lane] += levers[lane] * turn }
+      table[ladder.first_row + joint] = sum
+    }
+  }
+}
