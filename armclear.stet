@@ -11,6 +11,7 @@ import ./core/layouts { Layout }
 import ./core/pairs
 import ./core/problems
 import ./core/shapes
+import ./core/timelines
 import ./core/tracks
 
 pub type Point = shapes.Point
@@ -25,6 +26,8 @@ pub type Sample = tracks.Sample
 pub type Options = checks.Options
 pub type Report = checks.Report
 pub type Approach = checks.Approach
+pub type Verdict = timelines.Verdict
+pub type Interval = timelines.Interval
 pub type Problem = problems.Problem
 
 pub fn point(x: F64, y: F64, z: F64) -> Point { shapes.point(x, y, z) }

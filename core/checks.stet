@@ -3,10 +3,14 @@
 import ./layouts { Layout }
 import ./pairs { Pair }
 import ./problems { Problem, is_in_range }
-import ./sweeps { Sweep }
+import ./sweeps { Bounds, Sweep }
+import ./timelines { Interval, Timeline, Verdict }
 import ./tracks { Sample, Track }
 
 pub data Options {
+  // Every gap has to stay above this.
+  margin: F64,
+
   // Time is divided until the parts in question travel no further than this.
   tolerance: F64 = 0.0001,
 
@@ -15,6 +19,7 @@ pub data Options {
 }
 
 fn Options.validate(self) fails Problem {
+  if not (is_in_range(@margin) and @margin >= 0.0) { fail :bad_option("margin") }
   if not (is_in_range(@tolerance) and @tolerance > 0.0) { fail :bad_option("tolerance") }
 }
 
@@ -23,24 +28,44 @@ fn Options.validate(self) fails Problem {
 pub data Approach { pair: Pair, time: F64, gap: F64, at_least: F64 }
 
 pub data Report {
+  verdict: Verdict,
+
   // None if the cell has no pair to measure.
   closest: Approach?,
+
+  // It's rounded outward, but the smallest gap in it is never over the margin plus the tolerance.
+  first_unsafe: Interval?,
+
+  // Where a gap is within the tolerance of the margin, or where `max_splits` ran out.
+  unresolved: List<Interval>,
+
+  // All of the time from the earliest sample to the latest, in order.
+  timeline: List<Interval>,
 }
 
 pub fn check(layout: Layout, first: [Sample], second: [Sample], options: Options) -> Report
     fails Problem {
   options.validate()
   motions = [Track(layout.chains[0], first), Track(layout.chains[1], second)]
-  var sweep = Sweep(layout, motions, options.tolerance, options.max_splits)
-  at_least = find_closest(edit sweep)
-  Report { closest: approach(layout, sweep.closest, at_least) }
+  var sweep = Sweep(layout, motions, options.tolerance)
+  floor = find_closest(edit sweep, options.max_splits)
+  timeline = classify(edit sweep, options)
+  verdict = timeline.verdict()
+  at_least = if verdict == :clear { max(floor, options.margin) } else { floor }
+  Report {
+    verdict,
+    closest: approach(layout, sweep.closest, at_least),
+    first_unsafe: timeline.first_unsafe(),
+    unresolved: timeline.unresolved(),
+    timeline: timeline.intervals,
+  }
 }
 
 // Searches wherever a gap could be smaller than the closest so far by more than the tolerance.
 // Returns a bound that no gap is ever under.
-fn find_closest(edit sweep: Sweep) -> F64 {
+fn find_closest(edit sweep: Sweep, max_splits: Size) -> F64 {
   var floor = F64.infinity()
-  sweep.rewind()
+  sweep.rewind(max_splits)
   while not sweep.is_done() {
     bounds = sweep.settle(sweep.closest.gap - sweep.tolerance)
     if bounds.is_coarse and sweep.halve() { continue }
@@ -60,4 +85,41 @@ fn approach(layout: Layout, sighting: sweeps.Sighting, at_least: F64) -> Approac
     gap: sighting.gap,
     at_least,
   }
+}
+
+// Searches wherever a gap's room above the margin is less than its parts could travel.
+fn classify(edit sweep: Sweep, options: Options) -> Timeline {
+  margin = options.margin
+  sweep.rewind(options.max_splits)
+
+  // An unsafe moment that's already known mustn't end up inside an unresolved interval.
+  if sweep.closest.gap <= margin { _ = sweep.split_at(sweep.closest.time) }
+
+  var timeline = Timeline(sweep.now)
+  while not sweep.is_done() {
+    bounds = sweep.settle(margin)
+    if judge(bounds, margin) is some(verdict) {
+      timeline.record(sweep.until(), verdict)
+    } else {
+      if sweep.halve() { continue }
+
+      // All that's known of this interval is its two ends.
+      if bounds.at_start <= margin { timeline.record(sweep.now, :unsafe) }
+      timeline.record(sweep.until(), :unresolved)
+      if bounds.at_end <= margin { timeline.record(sweep.until(), :unsafe) }
+    }
+
+    sweep.advance()
+  }
+
+  timeline
+}
+
+// The verdict on one interval, or none if it should be halved.
+fn judge(bounds: Bounds, margin: F64) -> Verdict? {
+  claim (result == :clear) == (bounds.floor > margin)
+
+  if bounds.floor > margin { return :clear }
+  if bounds.is_coarse and bounds.ceiling > margin { return none }
+  if bounds.at_start <= margin or bounds.at_end <= margin { :unsafe } else { :unresolved }
 }

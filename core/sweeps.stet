@@ -39,7 +39,7 @@ pub type Sweep {
 
   // More than rounding can add to a gap, or take from a travel.
   slack: F64,
-  splits_left: Size,
+  splits_left: Size = 0,
   pub readonly closest: Sighting = Sighting {},
 
   // The current interval runs from `now` to the last stop, and the later ones are stacked below it.
@@ -58,7 +58,7 @@ pub type Sweep {
   travel: List<Row>,
 }
 
-pub fn Sweep.new(layout: Layout, tracks: [Track], tolerance: F64, max_splits: Size) -> Sweep {
+pub fn Sweep.new(layout: Layout, tracks: [Track], tolerance: F64) -> Sweep {
   require tracks.size == 2
 
   // Each joint adds a few roundings of the cell's size, and an angle's rounding grows with it.
@@ -69,7 +69,6 @@ pub fn Sweep.new(layout: Layout, tracks: [Track], tolerance: F64, max_splits: Si
     tracks,
     tolerance,
     slack: 64.0 * F64.epsilon() * layout.extent * roundings,
-    splits_left: max_splits,
     readings_now: per_joint,
     angles: per_joint,
     turns: per_joint,
@@ -79,7 +78,8 @@ pub fn Sweep.new(layout: Layout, tracks: [Track], tolerance: F64, max_splits: Si
 }
 
 // Starts again, with one interval from the earliest sample to the latest. Nothing moves outside it.
-pub fn Sweep.rewind(edit self) {
+pub fn Sweep.rewind(edit self, max_splits: Size) {
+  @splits_left = max_splits
   @stops.clear()
   @readings.clear()
   @entries.clear()
