@@ -6,10 +6,12 @@ pub module
 
 import ./core/arms
 import ./core/checks
+import ./core/delays
 import ./core/frames
 import ./core/layouts { Layout }
 import ./core/pairs
 import ./core/problems
+import ./core/requests
 import ./core/shapes
 import ./core/timelines
 import ./core/tracks
@@ -23,11 +25,13 @@ pub type Arm = arms.Arm
 pub type Pair = pairs.Pair
 pub type Gap = layouts.Gap
 pub type Sample = tracks.Sample
-pub type Options = checks.Options
+pub type Options = requests.Options
 pub type Report = checks.Report
 pub type Approach = checks.Approach
 pub type Verdict = timelines.Verdict
 pub type Interval = timelines.Interval
+pub type Side = delays.Side
+pub type Delay = delays.Delay
 pub type Problem = problems.Problem
 
 pub fn point(x: F64, y: F64, z: F64) -> Point { shapes.point(x, y, z) }
@@ -51,4 +55,9 @@ pub fn Cell.gaps(self, first: [F64], second: [F64]) -> List<Gap> fails Problem {
 pub fn Cell.check(self, first: [Sample], second: [Sample], options: Options) -> Report
     fails Problem {
   checks.check(@layout, first, second, options)
+}
+
+// The same motion, started later.
+pub fn delayed(motion: [Sample], seconds: F64) -> List<Sample> {
+  motion.map(sample => Sample { ..sample, time: sample.time + seconds })
 }

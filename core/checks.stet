@@ -1,27 +1,13 @@
 // Checks a pair of motions, and says what was found.
 
+import ./delays { Delay }
 import ./layouts { Layout }
 import ./pairs { Pair }
-import ./problems { Problem, is_in_range }
-import ./sweeps { Bounds, Sweep }
+import ./problems { Problem }
+import ./requests { Options }
+import ./sweeps { Sweep, judge }
 import ./timelines { Interval, Timeline, Verdict }
 import ./tracks { Sample, Track }
-
-pub data Options {
-  // Every gap has to stay above this.
-  margin: F64,
-
-  // Time is divided until the parts in question travel no further than this.
-  tolerance: F64 = 0.0001,
-
-  // How many times each search may halve an interval.
-  max_splits: Size = 5_000_000,
-}
-
-fn Options.validate(self) fails Problem {
-  if not (is_in_range(@margin) and @margin >= 0.0) { fail :bad_option("margin") }
-  if not (is_in_range(@tolerance) and @tolerance > 0.0) { fail :bad_option("tolerance") }
-}
 
 // The smallest gap that was measured, which is negative if the parts overlap. No pair's gap is ever
 // under `at_least`, which is within the tolerance of `gap` unless `max_splits` ran out.
@@ -38,6 +24,7 @@ pub data Report {
 
   // Where a gap is within the tolerance of the margin, or where `max_splits` ran out.
   unresolved: List<Interval>,
+  delay: Delay,
 
   // All of the time from the earliest sample to the latest, in order.
   timeline: List<Interval>,
@@ -45,18 +32,20 @@ pub data Report {
 
 pub fn check(layout: Layout, first: [Sample], second: [Sample], options: Options) -> Report
     fails Problem {
-  options.validate()
+  requests.validate(options)
   motions = [Track(layout.chains[0], first), Track(layout.chains[1], second)]
   var sweep = Sweep(layout, motions, options.tolerance)
   floor = find_closest(edit sweep, options.max_splits)
   timeline = classify(edit sweep, options)
   verdict = timeline.verdict()
   at_least = if verdict == :clear { max(floor, options.margin) } else { floor }
+  closest = approach(layout, sweep.closest, at_least)
   Report {
     verdict,
-    closest: approach(layout, sweep.closest, at_least),
+    closest,
     first_unsafe: timeline.first_unsafe(),
     unresolved: timeline.unresolved(),
+    delay: if verdict == :clear { :not_needed } else { delays.find(edit sweep, options) },
     timeline: timeline.intervals,
   }
 }
@@ -65,7 +54,8 @@ pub fn check(layout: Layout, first: [Sample], second: [Sample], options: Options
 // Returns a bound that no gap is ever under.
 fn find_closest(edit sweep: Sweep, max_splits: Size) -> F64 {
   var floor = F64.infinity()
-  sweep.rewind(max_splits)
+  sweep.allow_splits(max_splits)
+  sweep.rewind()
   while not sweep.is_done() {
     bounds = sweep.settle(sweep.closest.gap - sweep.tolerance)
     if bounds.is_coarse and sweep.halve() { continue }
@@ -90,7 +80,8 @@ fn approach(layout: Layout, sighting: sweeps.Sighting, at_least: F64) -> Approac
 // Searches wherever a gap's room above the margin is less than its parts could travel.
 fn classify(edit sweep: Sweep, options: Options) -> Timeline {
   margin = options.margin
-  sweep.rewind(options.max_splits)
+  sweep.allow_splits(options.max_splits)
+  sweep.rewind()
 
   // An unsafe moment that's already known mustn't end up inside an unresolved interval.
   if sweep.closest.gap <= margin { _ = sweep.split_at(sweep.closest.time) }
@@ -113,13 +104,4 @@ fn classify(edit sweep: Sweep, options: Options) -> Timeline {
   }
 
   timeline
-}
-
-// The verdict on one interval, or none if it should be halved.
-fn judge(bounds: Bounds, margin: F64) -> Verdict? {
-  claim (result == :clear) == (bounds.floor > margin)
-
-  if bounds.floor > margin { return :clear }
-  if bounds.is_coarse and bounds.ceiling > margin { return none }
-  if bounds.at_start <= margin or bounds.at_end <= margin { :unsafe } else { :unresolved }
 }

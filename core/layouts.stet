@@ -139,6 +139,8 @@ pub inline fn Tile.travel(self, table: [Row]) -> Row {
   row
 }
 
+pub fn Tile.is_between_arms(self) -> Bool { @link_row != still_row and @block_row != still_row }
+
 // The names of a pair that's measured.
 pub fn Layout.pair(self, tile: Tile, lane: Lane) -> Pair {
   name = @names[tile.slot] else panic("a tile's link has a name")

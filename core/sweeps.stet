@@ -6,6 +6,7 @@
 
 import ./layouts { Layout, Tile }
 import ./rods { Block, Lane, Row, lane_count, zeros }
+import ./timelines { Verdict }
 import ./tracks { Track }
 
 const endless: Row = [F64.infinity(); lane_count]
@@ -32,14 +33,24 @@ pub data Bounds {
   is_coarse: Bool,
 }
 
+// The verdict on one interval, or none if it should be halved.
+pub fn judge(bounds: Bounds, margin: F64) -> Verdict? {
+  claim (result == :clear) == (bounds.floor > margin)
+
+  if bounds.floor > margin { return :clear }
+  if bounds.is_coarse and bounds.ceiling > margin { return none }
+  if bounds.at_start <= margin or bounds.at_end <= margin { :unsafe } else { :unresolved }
+}
+
 pub type Sweep {
   layout: read Layout,
-  tracks: [Track],
+  pub readonly tracks: [Track],
+  delays: [F64; 2] = [0.0, 0.0],
   pub readonly tolerance: F64,
 
   // More than rounding can add to a gap, or take from a travel.
   slack: F64,
-  splits_left: Size = 0,
+  pub readonly splits_left: Size = 0,
   pub readonly closest: Sighting = Sighting {},
 
   // The current interval runs from `now` to the last stop, and the later ones are stacked below it.
@@ -77,21 +88,39 @@ pub fn Sweep.new(layout: Layout, tracks: [Track], tolerance: F64) -> Sweep {
   }
 }
 
+pub fn Sweep.allow_splits(edit self, count: Size) { @splits_left = count }
+
+pub fn Sweep.spend_split(edit self) -> Bool {
+  if @splits_left == 0 { return false }
+  @splits_left -= 1
+  true
+}
+
+// Has one arm start late and the other on time. What was measured before no longer applies.
+pub fn Sweep.set_delay(edit self, arm: Size, seconds: F64) {
+  @delays = [0.0, 0.0]
+  @delays[arm] = seconds
+  @closest = Sighting {}
+}
+
 // Starts again, with one interval from the earliest sample to the latest. Nothing moves outside it.
-pub fn Sweep.rewind(edit self, max_splits: Size) {
-  @splits_left = max_splits
-  @stops.clear()
-  @readings.clear()
-  @entries.clear()
+pub fn Sweep.rewind(edit self) {
+  @clear()
   for tile in 0..@layout.tiles.size {
     @entries.push(Entry { tile, at_start: zeros, at_end: zeros })
   }
 
-  @now = min(@tracks[0].start(), @tracks[1].start())
+  @now = min(@tracks[0].start() + @delays[0], @tracks[1].start() + @delays[1])
   @push_stop(@now, 0)
   @advance_clock()
   for edit entry in @entries { entry.at_start = entry.at_end }
-  @push_stop(max(@tracks[0].end(), @tracks[1].end()), 0)
+  @push_stop(max(@tracks[0].end() + @delays[0], @tracks[1].end() + @delays[1]), 0)
+}
+
+fn Sweep.clear(edit self) {
+  @stops.clear()
+  @readings.clear()
+  @entries.clear()
 }
 
 pub fn Sweep.is_done(self) -> Bool { @stops.is_empty() }
@@ -118,9 +147,7 @@ fn Sweep.advance_clock(edit self) {
 // Makes the first half of the current interval the current one. Returns false if the splits have
 // run out, or if there's no float between its ends.
 pub fn Sweep.halve(edit self) -> Bool {
-  if @splits_left == 0 or not @split_at(@now + (@until() - @now) / 2.0) { return false }
-  @splits_left -= 1
-  true
+  @spend_split() and @split_at(@now + (@until() - @now) / 2.0)
 }
 
 // Ends the current interval at `time`, if that's inside it.
@@ -143,12 +170,24 @@ fn Sweep.push_stop(edit self, time: F64, first_entry: Size) {
     last_joint = first_joint + track.joint_count
     at = @readings.size
     @readings.grow_by(track.joint_count, 0.0)
-    track.read(time, edit @angles[first_joint..last_joint], edit @readings[at..])
+    track.read(time, @delays[arm], edit @angles[first_joint..last_joint], edit @readings[at..])
     @layout.pose(arm, @angles[first_joint..last_joint], edit @blocks)
     first_joint = last_joint
   }
 
   measure(@layout.tiles, @blocks, time, edit @entries[first_entry..], edit @closest)
+}
+
+// One tile's smallest gap at one time. The sweep has to be rewound after this.
+pub fn Sweep.probe(edit self, tile: Size, time: F64) -> F64 {
+  @clear()
+  @entries.push(Entry { tile, at_start: zeros, at_end: zeros })
+  @push_stop(time, 0)
+  least(@entries[0].at_end)
+}
+
+pub fn Sweep.is_between_arms(self, sighting: Sighting) -> Bool {
+  @layout.tiles[sighting.tile].is_between_arms()
 }
 
 simd fn measure(

@@ -55,17 +55,29 @@ pub fn Track.magnitude(self) -> F64 {
   @samples[0].angles.sum(angle => angle.abs()) + @odometers.last_items(@joint_count).sum()
 }
 
+// Whether the samples are still a valid motion, once rounding has added `delay` to their times.
+pub fn Track.can_wait(self, delay: F64) -> Bool {
+  for index in 1..@samples.size {
+    if @samples[index - 1].time + delay == @samples[index].time + delay { return false }
+  }
+
+  is_in_range(@end() + delay)
+}
+
 // Writes each joint's angle and reading. Before the first sample and after the last, the arm stands
 // still, and is as much in the way as ever.
-pub fn Track.read(self, time: F64, edit angles: [F64], edit readings: [F64]) {
+pub fn Track.read(self, time: F64, delay: F64, edit angles: [F64], edit readings: [F64]) {
   require angles.size == @joint_count, readings.size == @joint_count
 
-  passed = @samples.partition_point(sample => sample.time <= time)
+  // The delay is added to the samples' times, and not taken from `time`, so that it rounds exactly
+  // as it will when the caller applies it.
+  passed = @samples.partition_point(sample => sample.time + delay <= time)
   before = max(passed - 1, 0)
   after = min(passed, @samples.size - 1)
   from = @samples[before]
   to = @samples[after]
-  fraction = if before == after { 0.0 } else { (time - from.time) / (to.time - from.time) }
+  start = from.time + delay
+  fraction = if before == after { 0.0 } else { (time - start) / (to.time + delay - start) }
   for joint in 0..@joint_count {
     angles[joint] = mix(from.angles[joint], to.angles[joint], fraction)
     readings[joint] = mix(@reading(before, joint), @reading(after, joint), fraction)

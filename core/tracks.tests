@@ -5,7 +5,7 @@ import /tests/samples { any_arm, any_motion }
 
 fn Track.at(self, time: F64) -> (List<F64>, List<F64>) {
   var angles = List.filled(@joint_count, 0.0), readings = List.filled(@joint_count, 0.0)
-  @read(time, edit angles, edit readings)
+  @read(time, 0.0, edit angles, edit readings)
   (angles, readings)
 }
 

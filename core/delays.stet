@@ -1,0 +1,82 @@
+// Searches for a start delay that clears a motion. A longer delay can be worse than a shorter one,
+// so each is tried in turn.
+
+import ./requests { Options }
+import ./sweeps { Sighting, Sweep, judge }
+
+pub type Side = first | second
+
+// - start_later: the motion is clear once these seconds are added to each of that arm's times.
+// - none_found: no delay that was tried is clear. One between two steps still might be.
+// - gave_up: `max_splits` ran out before all of the delays were tried.
+pub type Delay = not_needed | start_later(Side, F64) | none_found | gave_up
+
+// The search for one arm's delay. `clash` is the latest unsafe gap, seen at a delay of
+// `clash_delay`.
+type Search { side: Side, limit: F64, tried: F64 = 0.0, clash: Sighting, clash_delay: F64 = 0.0 }
+
+// Returns the shortest delay that's clear. `sweep` has already been over the motion as planned.
+pub fn find(edit sweep: Sweep, options: Options) -> Delay {
+  var searches = [Side.second, :first].map(side => {
+    // Once an arm waits for the other to finish, waiting longer changes nothing.
+    longest = sweep.tracks[1 - Int(side)].end() - sweep.tracks[Int(side)].start()
+    Search { side, limit: min(longest, options.max_delay), clash: sweep.closest }
+  })
+
+  sweep.allow_splits(options.max_splits)
+  var steps = 0.0
+  while searches.any(search => search.tried < search.limit) {
+    steps += 1.0
+    for edit search in searches {
+      if search.tried >= search.limit { continue }
+
+      // No timing keeps an arm clear of itself or of a fixture.
+      clash = search.clash
+      if clash.gap <= options.margin and not sweep.is_between_arms(clash) { return :none_found }
+
+      // Each try costs a split, so that a tiny step can't make the search endless.
+      if not sweep.spend_split() { return :gave_up }
+      search.tried = min(steps * options.delay_step, search.limit)
+      sweep.set_delay(Int(search.side), search.tried)
+      if search.clashes_again(edit sweep, options.margin) { continue }
+
+      if is_clear(edit sweep, options.margin) {
+        if sweep.tracks[Int(search.side)].can_wait(search.tried) {
+          return :start_later(search.side, search.tried)
+        }
+
+        search.limit = search.tried
+      } else if sweep.closest.gap <= options.margin {
+        search.clash = sweep.closest
+        search.clash_delay = search.tried
+      } else if sweep.splits_left == 0 {
+        return :gave_up
+      }
+    }
+  }
+
+  :none_found
+}
+
+// Most delays fail where the one before did, by one arm's clock or the other's, and looking there
+// is far cheaper than a sweep.
+fn Search.clashes_again(self, edit sweep: Sweep, margin: F64) -> Bool {
+  if @clash.gap > margin { return false }
+  times = [@clash.time, @clash.time + (@tried - @clash_delay)]
+  times.any(time => sweep.probe(@clash.tile, time) <= margin)
+}
+
+// Halves the same intervals as a full check does, so the two agree, but stops at the first doubt.
+fn is_clear(edit sweep: Sweep, margin: F64) -> Bool {
+  sweep.rewind()
+  while not sweep.is_done() {
+    if sweep.closest.gap <= margin { return false }
+    match judge(sweep.settle(margin), margin) {
+      some(:clear) => sweep.advance()
+      some(:unsafe) | some(:unresolved) => return false
+      none => if not sweep.halve() { return false }
+    }
+  }
+
+  true
+}

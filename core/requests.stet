@@ -1,0 +1,28 @@
+// What a check is asked for, in meters and seconds.
+
+import ./problems { Problem, is_in_range }
+
+pub data Options {
+  // Every gap has to stay above this.
+  margin: F64,
+
+  // Time is divided until the parts in question travel no further than this.
+  tolerance: F64 = 0.0001,
+
+  // How many times an interval may be halved in each of the three searches, which are for the
+  // closest approach, the verdicts and the delay.
+  max_splits: Size = 5_000_000,
+
+  // The delays that are tried are multiples of `delay_step`, and then the longest that's of use or
+  // that `max_delay` allows. With a `max_delay` of 0, none are.
+  delay_step: F64 = 0.05,
+  max_delay: F64 = F64.infinity(),
+}
+
+pub fn validate(options: Options) fails Problem {
+  Options { margin, tolerance, delay_step, max_delay, .. } = options
+  if not (is_in_range(margin) and margin >= 0.0) { fail :bad_option("margin") }
+  if not (is_in_range(tolerance) and tolerance > 0.0) { fail :bad_option("tolerance") }
+  if not (is_in_range(delay_step) and delay_step > 0.0) { fail :bad_option("delay_step") }
+  if max_delay.is_nan() or max_delay < 0.0 { fail :bad_option("max_delay") }
+}

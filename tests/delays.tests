@@ -1,0 +1,106 @@
+import armclear { Cell, Options, Sample, Side, Verdict, delayed }
+import math { pi }
+import random
+import ./booms { boom, post, swing }
+import ./plain
+import ./samples { Scene, any_number }
+
+// Two booms face each other, and their reaches overlap by half a meter.
+const facing = Scene { first: boom("a", 0.0), second: boom("b", 1.5), fixtures: [], exempt: [] }
+const options = Options { margin: 0.02 }
+
+// Each passes through the shared space after 1.5 s.
+const sweep_a = swing([(0.0, -1.5), (3.0, 1.5)])
+const sweep_b = swing([(0.0, pi + 1.5), (3.0, pi - 1.5)])
+
+fn cell() -> Cell { Cell(facing.first, facing.second) }
+
+fn with_delay(first: [Sample], second: [Sample], side: Side, seconds: F64) -> [List<Sample>; 2] {
+  [
+    delayed(first, if side == :first { seconds } else { 0.0 }),
+    delayed(second, if side == :second { seconds } else { 0.0 }),
+  ]
+}
+
+fn verdict_of(motions: [List<Sample>; 2]) -> Verdict {
+  cell().check(motions[0], motions[1], Options { ..options, max_delay: 0.0 }).verdict
+}
+
+test "a clear motion needs no delay" {
+  expect cell().check(sweep_a, delayed(sweep_b, 3.0), options).delay == :not_needed
+}
+
+test "on a tie the second arm waits" {
+  expect cell().check(sweep_a, sweep_b, options).delay is :start_later(:second, _)
+}
+
+test "the first arm waits, if the second has to get out of its way" {
+  leaving = swing([(0.0, pi), (2.0, pi), (4.0, pi / 2.0)])
+  expect cell().check(sweep_a, leaving, options).delay is :start_later(:first, _)
+}
+
+test "no delay helps if both arms end in the same place" {
+  first = swing([(0.0, 1.0), (1.0, 0.0)])
+  second = swing([(0.0, 2.0), (1.0, pi)])
+  expect cell().check(first, second, options).delay == :none_found
+}
+
+test "no delay helps an arm that hits a fixture, however small the step" {
+  fenced = Cell(facing.first, facing.second, [post("post", 0.3, 0.3)])
+  report = fenced.check(sweep_a, delayed(sweep_b, 3.0), Options { ..options, delay_step: 1e-12 })
+  expect report.delay == :none_found
+}
+
+test "max_delay is kept to, and is itself tried" {
+  expect cell().check(sweep_a, sweep_b, Options { ..options, max_delay: each(0.0, 0.3) }).delay
+    == :none_found
+  long_step = Options { ..options, delay_step: 9.0, max_delay: 2.5 }
+  expect cell().check(sweep_a, sweep_b, long_step).delay == :start_later(:second, 2.5)
+}
+
+test "a search that runs out of splits says so" {
+  tiny_step = Options { ..options, delay_step: 1e-300, max_splits: 2_000 }
+  expect cell().check(sweep_a, sweep_b, tiny_step).delay == :gave_up
+}
+
+test "a delay that would round two samples to the same time isn't offered" {
+  crowded = swing([(0.0, pi + 1.5), (1e-20, pi + 1.5), (3.0, pi - 1.5)])
+  expect cell().check(sweep_a, crowded, options).delay is :start_later(:first, _)
+}
+
+test "the delay's options are checked" {
+  no_step = Options { ..options, delay_step: each(0.0, F64.nan()) }
+  expect cell().check(sweep_a, sweep_b, no_step) fails :bad_option("delay_step")
+  no_limit = Options { ..options, max_delay: each(-1.0, F64.nan()) }
+  expect cell().check(sweep_a, sweep_b, no_limit) fails :bad_option("max_delay")
+}
+
+// Starts and ends out of the other boom's way, and wanders through the shared space in between.
+fn wander(edit rng: random.Rng, facing_angle: F64) -> List<Sample> {
+  var time = any_number(edit rng, 0.5)
+  swing(List.filled_by(5, index => {
+    time += 0.2 + rng.float()
+    (time, facing_angle + if index is 0 | 4 { 1.5 } else { any_number(edit rng, 1.5) })
+  }))
+}
+
+test "the delay clears the motion, and no shorter step does" (seed: u64) {
+  var rng = random.new(seed)
+  first = wander(edit rng, 0.0)
+  second = wander(edit rng, pi)
+  report = cell().check(first, second, Options { ..options, delay_step: 0.25 })
+  if report.verdict == :clear { return }
+
+  :start_later(side, seconds) = report.delay else panic("one arm can wait for the other to finish")
+  motions = with_delay(first, second, side, seconds)
+  expect verdict_of(motions) == :clear
+  for step in 0..300 {
+    expect plain.least_gap(facing, motions[0], motions[1], F64(step) / 25.0) > options.margin
+  }
+
+  var shorter = 0.25
+  while shorter < seconds {
+    expect Side.all.all(other => verdict_of(with_delay(first, second, other, shorter)) != :clear)
+    shorter += 0.25
+  }
+}
