@@ -11,11 +11,8 @@ import ./tracks { Track }
 
 const endless: Row = [F64.infinity(); lane_count]
 
-// A tile that isn't settled in some interval, with its gaps at both ends.
-data Entry { tile: Size, at_start: Row, at_end: Row }
-
-// The end of an interval that's still to come. Its entries run from `first_entry` to the next's.
-data Stop { time: F64, first_entry: Size }
+// The end of an interval that's still to come. Its open tiles run from `first_open` to the next's.
+data Stop { time: F64, first_open: Size }
 
 // A gap that was measured. If nothing was, it's infinite.
 pub data Sighting { gap: F64 = F64.infinity(), time: F64 = 0.0, tile: Size = 0, lane: Lane = 0 }
@@ -56,11 +53,20 @@ pub type Sweep {
   // The current interval runs from `now` to the last stop, and the later ones are stacked below it.
   pub readonly now: F64 = 0.0,
   stops: List<Stop> = [],
-  entries: List<Entry> = [],
+
+  // The tiles that aren't settled in each interval, and their gaps at its stop.
+  open: List<Size> = [],
+  gaps: List<Row> = [],
+
+  // Each tile's gaps at `now`, or if it's been settled past that, at the time that it's settled to.
+  gaps_now: List<Row>,
 
   // Both arms' odometers, at `now` and at each stop.
   readings_now: List<F64>,
   readings: List<F64> = [],
+
+  // How many of each arm's samples lay before the latest time that was measured.
+  passed: [Size; 2] = [0, 0],
 
   // Scratch space.
   angles: List<F64>,
@@ -80,6 +86,7 @@ pub fn Sweep.new(layout: Layout, tracks: [Track], tolerance: F64) -> Sweep {
     tracks,
     tolerance,
     slack: 64.0 * F64.epsilon() * layout.extent * roundings,
+    gaps_now: List.filled(layout.tiles.size, zeros),
     readings_now: per_joint,
     angles: per_joint,
     turns: per_joint,
@@ -106,21 +113,21 @@ pub fn Sweep.set_delay(edit self, arm: Size, seconds: F64) {
 // Starts again, with one interval from the earliest sample to the latest. Nothing moves outside it.
 pub fn Sweep.rewind(edit self) {
   @clear()
-  for tile in 0..@layout.tiles.size {
-    @entries.push(Entry { tile, at_start: zeros, at_end: zeros })
-  }
+  @push_whole(min(@tracks[0].start() + @delays[0], @tracks[1].start() + @delays[1]))
+  @advance()
+  @push_whole(max(@tracks[0].end() + @delays[0], @tracks[1].end() + @delays[1]))
+}
 
-  @now = min(@tracks[0].start() + @delays[0], @tracks[1].start() + @delays[1])
-  @push_stop(@now, 0)
-  @advance_clock()
-  for edit entry in @entries { entry.at_start = entry.at_end }
-  @push_stop(max(@tracks[0].end() + @delays[0], @tracks[1].end() + @delays[1]), 0)
+fn Sweep.push_whole(edit self, time: F64) {
+  for tile in 0..@layout.tiles.size { @open.push(tile) }
+  @push_stop(time)
 }
 
 fn Sweep.clear(edit self) {
   @stops.clear()
   @readings.clear()
-  @entries.clear()
+  @open.clear()
+  @gaps.clear()
 }
 
 pub fn Sweep.is_done(self) -> Bool { @stops.is_empty() }
@@ -132,11 +139,10 @@ fn Sweep.stop(self) -> Stop { @stops[@stops.size - 1] }
 
 // Moves on to the next interval.
 pub fn Sweep.advance(edit self) {
-  @entries.truncate(@stop().first_entry)
-  @advance_clock()
-}
-
-fn Sweep.advance_clock(edit self) {
+  first = @stop().first_open
+  for index in first..@open.size { @gaps_now[@open[index]] = @gaps[index] }
+  @open.truncate(first)
+  @gaps.truncate(first)
   @now = @until()
   @stops.truncate(@stops.size - 1)
   kept = @readings.size - @readings_now.size
@@ -154,57 +160,53 @@ pub fn Sweep.halve(edit self) -> Bool {
 pub fn Sweep.split_at(edit self, time: F64) -> Bool {
   if not (@now < time < @until()) { return false }
 
-  first = @stop().first_entry
-  count = @entries.size - first
-  for index in first..first + count { @entries.push(@entries[index]) }
-  @push_stop(time, first + count)
-  for index in first..first + count { @entries[index].at_start = @entries[index + count].at_end }
+  for index in @stop().first_open..@open.size { @open.push(@open[index]) }
+  @push_stop(time)
   true
 }
 
-// Stacks an interval that ends at `time`, and measures its entries there.
-fn Sweep.push_stop(edit self, time: F64, first_entry: Size) {
-  @stops.push(Stop { time, first_entry })
+// Stacks an interval that ends at `time`, for the tiles that were just opened, and measures them.
+fn Sweep.push_stop(edit self, time: F64) {
+  first_open = @gaps.size
+  @stops.push(Stop { time, first_open })
   var first_joint = 0
   for arm, track in @tracks {
     last_joint = first_joint + track.joint_count
     at = @readings.size
     @readings.grow_by(track.joint_count, 0.0)
-    track.read(time, @delays[arm], edit @angles[first_joint..last_joint], edit @readings[at..])
+    track.read(
+      time,
+      @delays[arm],
+      edit @passed[arm],
+      edit @angles[first_joint..last_joint],
+      edit @readings[at..],
+    )
     @layout.pose(arm, @angles[first_joint..last_joint], edit @blocks)
     first_joint = last_joint
   }
 
-  measure(@layout.tiles, @blocks, time, edit @entries[first_entry..], edit @closest)
+  @measure(first_open, time)
 }
 
 // One tile's smallest gap at one time. The sweep has to be rewound after this.
 pub fn Sweep.probe(edit self, tile: Size, time: F64) -> F64 {
   @clear()
-  @entries.push(Entry { tile, at_start: zeros, at_end: zeros })
-  @push_stop(time, 0)
-  least(@entries[0].at_end)
+  @open.push(tile)
+  @push_stop(time)
+  least(@gaps[0])
 }
 
 pub fn Sweep.is_between_arms(self, sighting: Sighting) -> Bool {
   @layout.tiles[sighting.tile].is_between_arms()
 }
 
-simd fn measure(
-  tiles: [Tile],
-  blocks: [Block],
-  time: F64,
-  edit entries: [Entry],
-  edit closest: Sighting,
-) {
-  for edit entry in entries {
-    gaps = tiles[entry.tile].gaps(blocks)
-    entry.at_end = gaps
-    if not has_at_most(gaps, closest.gap) { continue }
+simd fn Sweep.measure(edit self, first_open: Size, time: F64) {
+  for tile in @open[first_open..] {
+    gaps = @layout.tiles[tile].gaps(@blocks)
+    @gaps.push(gaps)
+    if not has_at_most(gaps, @closest.gap) { continue }
     for lane in 0..lane_count {
-      if gaps[lane] < closest.gap {
-        closest = Sighting { gap: gaps[lane], time, tile: entry.tile, lane }
-      }
+      if gaps[lane] < @closest.gap { @closest = Sighting { gap: gaps[lane], time, tile, lane } }
     }
   }
 }
@@ -216,29 +218,35 @@ pub simd fn Sweep.settle(edit self, threshold: F64) -> Bounds {
   @layout.levers.fill(@turns, edit @travel)
 
   var at_start = endless, at_end = endless, floor = endless, ceiling = endless, furthest = zeros
-  var kept = @stop().first_entry
-  for index in kept..@entries.size {
-    entry = @entries[index]
-    travel = @layout.tiles[entry.tile].travel(@travel)
+  var kept = @stop().first_open
+  for index in kept..@open.size {
+    tile = @open[index]
+    before = @gaps_now[tile]
+    after = @gaps[index]
+    travel = @layout.tiles[tile].travel(@travel)
     var low = zeros
     for lane in 0..lane_count {
-      sum = entry.at_start[lane] + entry.at_end[lane]
+      sum = before[lane] + after[lane]
       low[lane] = (sum - travel[lane]) * 0.5 - @slack
       floor[lane] = lesser(floor[lane], low[lane])
       ceiling[lane] = lesser(ceiling[lane], (sum + travel[lane]) * 0.5)
-      at_start[lane] = lesser(at_start[lane], entry.at_start[lane])
-      at_end[lane] = lesser(at_end[lane], entry.at_end[lane])
+      at_start[lane] = lesser(at_start[lane], before[lane])
+      at_end[lane] = lesser(at_end[lane], after[lane])
       unsettled = if low[lane] <= threshold { travel[lane] } else { 0.0 }
       furthest[lane] = if unsettled > furthest[lane] { unsettled } else { furthest[lane] }
     }
 
     if has_at_most(low, threshold) {
-      @entries[kept] = entry
+      @open[kept] = tile
+      @gaps[kept] = after
       kept += 1
+    } else {
+      @gaps_now[tile] = after
     }
   }
 
-  @entries.truncate(kept)
+  @open.truncate(kept)
+  @gaps.truncate(kept)
   Bounds {
     at_start: least(at_start),
     at_end: least(at_end),

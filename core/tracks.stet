@@ -65,13 +65,30 @@ pub fn Track.can_wait(self, delay: F64) -> Bool {
 }
 
 // Writes each joint's angle and reading. Before the first sample and after the last, the arm stands
-// still, and is as much in the way as ever.
-pub fn Track.read(self, time: F64, delay: F64, edit angles: [F64], edit readings: [F64]) {
-  require angles.size == @joint_count, readings.size == @joint_count
+// still, and is as much in the way as ever. `passed` becomes the number of samples up to `time`.
+// The search for it spreads out from its old value, since one reading is usually near the last.
+pub fn Track.read(
+  self,
+  time: F64,
+  delay: F64,
+  edit passed: Size,
+  edit angles: [F64],
+  edit readings: [F64],
+) {
+  require passed <= @samples.size, angles.size == @joint_count, readings.size == @joint_count
 
   // The delay is added to the samples' times, and not taken from `time`, so that it rounds exactly
   // as it will when the caller applies it.
-  passed = @samples.partition_point(sample => sample.time + delay <= time)
+  var low = passed, high = passed
+  while low > 0 and @samples[low - 1].time + delay > time {
+    low = max(low - 4 * (high - low) - 1, 0)
+  }
+
+  while high < @samples.size and @samples[high].time + delay <= time {
+    high = min(high + 4 * (high - low) + 1, @samples.size)
+  }
+
+  passed = low + @samples[low..high].partition_point(sample => sample.time + delay <= time)
   before = max(passed - 1, 0)
   after = min(passed, @samples.size - 1)
   from = @samples[before]

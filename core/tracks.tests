@@ -3,9 +3,10 @@ import /tests/booms { boom, swing }
 import /tests/plain
 import /tests/samples { any_arm, any_motion }
 
-fn Track.at(self, time: F64) -> (List<F64>, List<F64>) {
+fn Track.at(self, time: F64, guess: Size = 0) -> (List<F64>, List<F64>) {
   var angles = List.filled(@joint_count, 0.0), readings = List.filled(@joint_count, 0.0)
-  @read(time, 0.0, edit angles, edit readings)
+  var passed = copy guess
+  @read(time, 0.0, edit passed, edit angles, edit readings)
   (angles, readings)
 }
 
@@ -33,7 +34,7 @@ test "angles match the plain version, and change no faster than the odometers" (
   track = Track(Chain(arm), samples)
   for step in -10..100 {
     time = F64(step) / 10.0
-    (angles, readings) = track.at(time)
+    (angles, readings) = track.at(time, rng.below(samples.size + 1))
     (next_angles, next_readings) = track.at(time + 0.1)
     for joint, expected in plain.angles(samples, time) {
       expect (angles[joint] - expected).abs() <= 1e-13
