@@ -67,10 +67,11 @@ pub data Measured { pair: (Text, Text), meters: F64 }
 pub fn gaps(scene: Scene, first: [F64], second: [F64]) -> List<Measured> {
   moving = links(scene.first, first) + links(scene.second, second)
   parts = moving + scene.fixtures
+  exempt = Set.of(scene.exempt)
   var found = List<Measured>()
   for index, a in moving {
     for b in parts[index + 1..] {
-      if scene.exempt.has((a.name, b.name)) or scene.exempt.has((b.name, a.name)) { continue }
+      if exempt.has((a.name, b.name)) or exempt.has((b.name, a.name)) { continue }
       found.push(Measured { pair: (a.name, b.name), meters: gap(a.capsule, b.capsule) })
     }
   }

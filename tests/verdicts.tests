@@ -3,7 +3,7 @@ import math { pi, tau }
 import random
 import ./booms { boom, post, swing }
 import ./plain
-import ./samples { any_motion, any_scene }
+import ./samples { Scene, any_motion, any_scene }
 
 const parked = swing([(0.0, 0.0)])
 
@@ -100,9 +100,7 @@ test "a margin can't be negative" {
   expect pass(post("post", 1.5, 0.0), [(0.0, 0.0)], options) fails :bad_option("margin")
 }
 
-test "every interval's verdict agrees with the plain version" (seed: u64, is_starved: Bool) {
-  var rng = random.new(seed)
-  scene = any_scene(edit rng, 3, 1, 2)
+fn expect_plain_agrees(edit rng: random.Rng, scene: Scene, is_starved: Bool) {
   first = any_motion(edit rng, scene.first, 4, 1.5)
   second = any_motion(edit rng, scene.second, 4, 1.5)
 
@@ -130,4 +128,20 @@ test "every interval's verdict agrees with the plain version" (seed: u64, is_sta
   }
 
   expect now == max(first[first.size - 1].time, second[second.size - 1].time)
+}
+
+test "every interval's verdict agrees with the plain version" (seed: u64, is_starved: Bool) {
+  var rng = random.new(seed)
+  expect_plain_agrees(edit rng, any_scene(edit rng, 3, 1, 2), is_starved)
+}
+
+// With many pairs, the closest one hides mistakes in the others.
+test "so does each pair's by itself, in arms that fill several blocks" (seed: u64) {
+  var rng = random.new(seed)
+  var scene = any_scene(edit rng, 7, 3, 3)
+  scene.exempt = []
+  pairs = plain.gaps(scene, [0.0; 7], [0.0; 7]).map(gap => gap.pair)
+  kept = rng.choice(pairs) else return
+  scene.exempt = pairs.filter(pair => pair != kept)
+  expect_plain_agrees(edit rng, scene, false)
 }
