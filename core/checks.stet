@@ -36,7 +36,13 @@ pub fn check(layout: Layout, first: [Sample], second: [Sample], options: Options
   motions = [Track(layout.chains[0], first), Track(layout.chains[1], second)]
   var sweep = Sweep(layout, motions, options.tolerance)
   floor = find_closest(edit sweep, options.max_splits)
-  timeline = classify(edit sweep, options)
+  var timeline = Timeline(sweep.start())
+  if floor > options.margin {
+    timeline.record(sweep.end(), :clear)
+  } else {
+    classify(edit sweep, options, edit timeline)
+  }
+
   verdict = timeline.verdict()
   at_least = if verdict == :clear { max(floor, options.margin) } else { floor }
   closest = approach(layout, sweep.closest, at_least)
@@ -78,7 +84,7 @@ fn approach(layout: Layout, sighting: sweeps.Sighting, at_least: F64) -> Approac
 }
 
 // Searches wherever a gap's room above the margin is less than its parts could travel.
-fn classify(edit sweep: Sweep, options: Options) -> Timeline {
+fn classify(edit sweep: Sweep, options: Options, edit timeline: Timeline) {
   margin = options.margin
   sweep.allow_splits(options.max_splits)
   sweep.rewind()
@@ -86,7 +92,6 @@ fn classify(edit sweep: Sweep, options: Options) -> Timeline {
   // An unsafe moment that's already known mustn't end up inside an unresolved interval.
   if sweep.closest.gap <= margin { _ = sweep.split_at(sweep.closest.time) }
 
-  var timeline = Timeline(sweep.now)
   while not sweep.is_done() {
     bounds = sweep.settle(margin)
     if judge(bounds, margin) is some(verdict) {
@@ -102,6 +107,4 @@ fn classify(edit sweep: Sweep, options: Options) -> Timeline {
 
     sweep.advance()
   }
-
-  timeline
 }

@@ -110,12 +110,21 @@ pub fn Sweep.set_delay(edit self, arm: Size, seconds: F64) {
   @closest = Sighting {}
 }
 
-// Starts again, with one interval from the earliest sample to the latest. Nothing moves outside it.
+// The times of the earliest sample and the latest. Nothing moves outside them.
+pub fn Sweep.start(self) -> F64 {
+  min(@tracks[0].start() + @delays[0], @tracks[1].start() + @delays[1])
+}
+
+pub fn Sweep.end(self) -> F64 {
+  max(@tracks[0].end() + @delays[0], @tracks[1].end() + @delays[1])
+}
+
+// Starts again, with one interval for all of the time.
 pub fn Sweep.rewind(edit self) {
   @clear()
-  @push_whole(min(@tracks[0].start() + @delays[0], @tracks[1].start() + @delays[1]))
+  @push_whole(@start())
   @advance()
-  @push_whole(max(@tracks[0].end() + @delays[0], @tracks[1].end() + @delays[1]))
+  @push_whole(@end())
 }
 
 fn Sweep.push_whole(edit self, time: F64) {
