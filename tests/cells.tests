@@ -46,3 +46,8 @@ test "a bad fixture or pose is refused" {
   expect cell.gaps([0.0, 0.0], [0.0]) fails :bad_pose("a")
   expect cell.gaps([0.0], [F64.nan()]) fails :bad_pose("b")
 }
+
+test "a refusal says which part is at fault" {
+  message = "{measured_pairs([("a", "Fence")]).size}" catch problem { "{problem}" }
+  expect message == "an exempt pair names Fence, but no part has that name"
+}

@@ -63,6 +63,17 @@ test "a gap of exactly the margin isn't clear" {
   expect cell.check(parked, parked, Options { margin: 0.499999 }).verdict == :clear
 }
 
+test "a gap that's over the margin by no more than rounding is unresolved" {
+  cell = Cell(boom("a", 0.0, radius: 0.25), boom("b", 0.0, height: 1.0, radius: 0.25))
+  expect cell.check(parked, parked, Options { margin: 0.5 - 1e-15 }).verdict == :unresolved
+}
+
+test "an unsafe closest approach is never reported as just unresolved" {
+  options = Options { margin: 0.4 + each(1e-4, 1e-5, 1e-6, 1e-7), max_splits: each(0..40) * 10 }
+  report = pass(post("post", 1.5, 0.0), [(0.0, -1.0), (3.0, 2.0)], options)
+  expect (report.verdict == :unsafe) == ((try report.closest).gap <= options.margin)
+}
+
 test "parallel booms that swing together, just above the margin, are clear" {
   cell = Cell(boom("a", 0.0), boom("b", 0.0, height: 0.151))
   motion = swing([(0.0, 0.0), (1.0, 3.0)])
