@@ -61,7 +61,7 @@ pub fn check(layout: Layout, first: [Sample], second: [Sample], options: Options
 fn find_closest(edit sweep: Sweep, max_splits: Size) -> F64 {
   var floor = F64.infinity()
   sweep.allow_splits(max_splits)
-  sweep.rewind()
+  sweep.rewind(:everything)
   while not sweep.is_done() {
     bounds = sweep.settle(sweep.closest.gap - sweep.tolerance)
     if bounds.is_coarse and sweep.halve() { continue }
@@ -87,7 +87,7 @@ fn approach(layout: Layout, sighting: sweeps.Sighting, at_least: F64) -> Approac
 fn classify(edit sweep: Sweep, options: Options, edit timeline: Timeline) {
   margin = options.margin
   sweep.allow_splits(options.max_splits)
-  sweep.rewind()
+  sweep.rewind(:everything)
 
   // An unsafe moment that's already known mustn't end up inside an unresolved interval.
   if sweep.closest.gap <= margin { _ = sweep.split_at(sweep.closest.time) }

@@ -2,7 +2,7 @@
 // so each is tried in turn.
 
 import ./requests { Options }
-import ./sweeps { Sighting, Sweep, judge }
+import ./sweeps { Scope, Sighting, Sweep, judge }
 
 pub type Side = first | second
 
@@ -40,7 +40,10 @@ pub fn find(edit sweep: Sweep, options: Options) -> Delay {
       sweep.set_delay(Int(search.side), search.tried)
       if search.clashes_again(edit sweep, options.margin) { continue }
 
-      if is_clear(edit sweep, options.margin) {
+      // Only the gaps between the arms depend on the delay, so the rest are left to the last.
+      if [Scope.between_arms, :everything].all(
+        scope => is_clear(edit sweep, scope, options.margin)
+      ) {
         if sweep.tracks[Int(search.side)].can_wait(search.tried) {
           return :start_later(search.side, search.tried)
         }
@@ -66,9 +69,10 @@ fn Search.clashes_again(self, edit sweep: Sweep, margin: F64) -> Bool {
   times.any(time => sweep.probe(@clash.tile, time) <= margin)
 }
 
-// Halves the same intervals as a full check does, so the two agree, but stops at the first doubt.
-fn is_clear(edit sweep: Sweep, margin: F64) -> Bool {
-  sweep.rewind()
+// Stops at the first doubt. Over everything, it halves the same intervals as a check does, so a
+// check of the delayed motion agrees with it.
+fn is_clear(edit sweep: Sweep, scope: Scope, margin: F64) -> Bool {
+  sweep.rewind(scope)
   while not sweep.is_done() {
     if sweep.closest.gap <= margin { return false }
     match judge(sweep.settle(margin), margin) {

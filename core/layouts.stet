@@ -32,6 +32,9 @@ pub data Layout {
   tiles: List<Tile>,
   levers: Levers,
 
+  // The tiles that set one arm against the other.
+  between_arms: List<Size>,
+
   // No part ever reaches further than this from the origin.
   extent: F64,
 }
@@ -59,8 +62,22 @@ pub fn Layout.new(first: Arm, second: Arm, fixtures: [Part], exempt: [Pair]) -> 
   slots.finish_block()
   levers = Levers(chains)
   tiles = pairs.pair_up(slots.names, link_slots, exempt).map(pairing => slots.tile(pairing, levers))
+  var between_arms = List<Size>()
+  for index, tile in tiles {
+    if tile.is_between_arms() { between_arms.push(index) }
+  }
+
   extent = slots.extent + chains.sum(chain => chain.mounts.sum(mount => mount.origin.length()))
-  Layout { chains, first_slots, names: slots.names, blocks: slots.blocks, tiles, levers, extent }
+  Layout {
+    chains,
+    first_slots,
+    names: slots.names,
+    blocks: slots.blocks,
+    tiles,
+    levers,
+    between_arms,
+    extent,
+  }
 }
 
 // The arm that a link is on, and how many joints carry it.

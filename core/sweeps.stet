@@ -119,16 +119,23 @@ pub fn Sweep.end(self) -> F64 {
   max(@tracks[0].end() + @delays[0], @tracks[1].end() + @delays[1])
 }
 
+// Which pairs a sweep measures.
+pub type Scope = everything | between_arms
+
 // Starts again, with one interval for all of the time.
-pub fn Sweep.rewind(edit self) {
+pub fn Sweep.rewind(edit self, scope: Scope) {
   @clear()
-  @push_whole(@start())
+  @push_whole(@start(), scope)
   @advance()
-  @push_whole(@end())
+  @push_whole(@end(), scope)
 }
 
-fn Sweep.push_whole(edit self, time: F64) {
-  for tile in 0..@layout.tiles.size { @open.push(tile) }
+fn Sweep.push_whole(edit self, time: F64, scope: Scope) {
+  match scope {
+    :everything => for tile in 0..@layout.tiles.size { @open.push(tile) }
+    :between_arms => @open.extend(@layout.between_arms)
+  }
+
   @push_stop(time)
 }
 

@@ -51,6 +51,12 @@ test "no delay helps an arm that hits a fixture, however small the step" {
   expect report.delay == :none_found
 }
 
+test "a delay that parts the arms isn't offered while one still passes too near a fixture" {
+  fenced = Cell(facing.first, facing.second, [post("post", 0.6, 0.935)])
+  report = fenced.check(sweep_a, sweep_b, options)
+  expect report.closest?.pair == ("a", "b") and report.delay == :none_found
+}
+
 test "max_delay is kept to, and is itself tried" {
   expect cell().check(sweep_a, sweep_b, Options { ..options, max_delay: each(0.0, 0.3) }).delay
     == :none_found
