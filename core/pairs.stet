@@ -41,7 +41,9 @@ pub fn pair_up(names: [Text?], link_slots: Size, exempt: [Pair]) -> List<Pairing
 
   // Exactly the declared pairs are exempt: each lane is right, and no block that's due is missing.
   claim if succeeds {
-    every pairing in result { is_exact(names, exempt, pairing) }
+    every pairing in result {
+      pairing.slot < link_slots and is_exact(names, exempt, pairing)
+    }
   }
 
   claim if succeeds {
