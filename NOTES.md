@@ -5,6 +5,7 @@
   at a steady rate. A controller that blends corners or follows splines has to be sampled closely,
   with the margin raised by what it may still stray.
 - **Which arm should wait?** Both are tried, and the shortest delay wins. On a tie the second waits.
+- **Are there sliding joints?** The spec speaks only of angles, so every joint turns.
 - **Is a gap of exactly the margin safe?** No: the spec says "above".
 
 ## Rules that must always hold
@@ -17,3 +18,18 @@
 5. Nothing comes closer than the closest approach's lower bound, and the gap that's reported
    really occurs, between those parts at that time.
 6. If I apply the start delay that I was given, the motion is clear.
+
+## Other rules
+- Every number has to be within ±1e15, since a much larger angle has no sine. NaN is refused.
+- A radius or a margin may be 0, but not negative. A gap is negative where parts overlap.
+- Sample times have to rise strictly. One sample is enough, for an arm that stands still.
+- Names are compared exactly. An exempt pair with an unknown name is refused. One that names two
+  fixtures, or the same part twice, changes nothing.
+- Two fixtures are never measured against each other.
+- A gap that's above the margin by no more than rounding could explain is unresolved.
+- If `max_splits` runs out, an unsafe interval may be a single moment, beside unresolved ones.
+- A delay has to clear the whole motion, and not just the first unsafe interval. One is looked for
+  when the verdict is unresolved too.
+- The last delay that's tried is `max_delay`, or the wait for the other arm to finish if that's
+  shorter, even if it isn't a multiple of `delay_step`.
+- A delay isn't offered if adding it would round two of the arm's sample times to the same number.
