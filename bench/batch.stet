@@ -1,0 +1,30 @@
+// Checks a batch of candidate plans in the workshop, as a planner would. It prints each report, so
+// that two builds can be compared, and logs the time that the package took.
+
+import armclear { Cell, Options, Report }
+import ./plans
+import ./workshop
+
+fn summary(report: Report) -> Text {
+  closest = report.closest else panic("the cell has pairs")
+  "{report.verdict.name} {report.delay} {closest} {report.timeline}"
+}
+
+fn main() {
+  count = Env.args().first()?.to_int() else 100
+  (left, right, fixtures) = (workshop.left(), workshop.right(), workshop.fixtures())
+  exempt = workshop.exempt(left) + workshop.exempt(right)
+  batch = List.filled_by(count, number => plans.numbered(number))
+
+  start = Clock.monotonic()
+  cell = Cell(left, right, fixtures, exempt)
+  ready = Clock.monotonic()
+  reports = batch.map(plan => cell.check(plan.first, plan.second, Options { margin: 0.05 }))
+  done = Clock.monotonic()
+
+  for report in reports { Console.print(summary(report)) }
+  unsafe = reports.count(report => report.verdict != :clear)
+  Log.line(
+    "{ready - start} for the cell, and {done - ready} for {count} plans ({unsafe} not clear)"
+  )
+}
