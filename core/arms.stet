@@ -3,6 +3,7 @@
 import ./frames { Frame, Placement }
 import ./problems { Problem, is_in_range }
 import ./rods { Rod }
+import ./rows { lane_count }
 import ./shapes { Part, Point, is_valid_point, point }
 
 // A joint that turns about `axis`, counterclockwise as seen from the axis's tip. `origin` places
@@ -55,6 +56,9 @@ fn Chain.attach(edit self, parts: [Part], alignment: Frame) fails Problem {
     @links.push(Link { name: part.name, depth: @mounts.size, rod, radius: part.capsule.radius })
   }
 }
+
+// How many rows its angles take. An arm with no joints has one too.
+pub fn Chain.row_count(self) -> Size { max(@mounts.size.ceil_div(lane_count), 1) }
 
 pub fn Chain.accepts(self, angles: [F64]) -> Bool {
   angles.size == @mounts.size and angles.all(is_in_range)

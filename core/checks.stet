@@ -100,7 +100,7 @@ fn classify(edit sweep: Sweep, options: Options, edit timeline: Timeline) {
       if sweep.halve() { continue }
 
       // All that's known of this interval is its two ends.
-      if bounds.at_start <= margin { timeline.record(sweep.now, :unsafe) }
+      if bounds.at_start <= margin { timeline.record(sweep.now(), :unsafe) }
       timeline.record(sweep.until(), :unresolved)
       if bounds.at_end <= margin { timeline.record(sweep.until(), :unsafe) }
     }

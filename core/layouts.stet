@@ -4,7 +4,8 @@
 import ./arms { Arm, Chain }
 import ./pairs { Pair }
 import ./problems { Problem }
-import ./rods { Block, Lane, Rod, Row, lane_count, zeros }
+import ./rods { Block, Rod }
+import ./rows { Lane, Row, lane_count, zeros }
 import ./shapes { Capsule, Part }
 import ./travel { Levers, still_row }
 

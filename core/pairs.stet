@@ -2,7 +2,7 @@
 // block. Links come before fixtures, and a slot that only pads a block has no name.
 
 import ./problems { Problem }
-import ./rods { lane_count }
+import ./rows { lane_count }
 
 // The names of two parts.
 pub type Pair = (Text, Text)

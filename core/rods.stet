@@ -1,13 +1,7 @@
 // The vector kernel, which measures one rod against eight others at once.
 
+import ./rows { Lane, Row, lane_count, zeros }
 import ./shapes { Point, point }
-
-pub const lane_count = 8
-
-pub type Lane = Int where 0 <= it < lane_count
-pub type Row = [F64; lane_count]
-
-pub const zeros: Row = [0.0; lane_count]
 
 // A rod whose squared length is under this is measured as a point, so that nothing overflows.
 const least_square = 1e-60

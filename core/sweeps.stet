@@ -4,15 +4,15 @@
 // then its gap stays within (a + b ± t) / 2. Once that settles a tile, the tile is left out of all
 // the smaller intervals, so the deep levels measure very few.
 
+import cpu/simd512
 import ./layouts { Layout, Tile }
-import ./rods { Block, Lane, Row, lane_count, zeros }
+import ./rods { Block }
+import ./rows { Lane, Row, endless, has_at_most, lane_count, least, lesser, zeros }
 import ./timelines { Verdict }
-import ./tracks { Track }
-
-const endless: Row = [F64.infinity(); lane_count]
+import ./tracks { Spot, Track }
 
 // The end of an interval that's still to come. Its open tiles run from `first_open` to the next's.
-data Stop { time: F64, first_open: Size }
+data Stop { spots: [Spot; 2], first_open: Size }
 
 // A gap that was measured. If nothing was, it's infinite.
 pub data Sighting { gap: F64 = F64.infinity(), time: F64 = 0.0, tile: Size = 0, lane: Lane = 0 }
@@ -51,7 +51,7 @@ pub type Sweep {
   pub readonly closest: Sighting = Sighting {},
 
   // The current interval runs from `now` to the last stop, and the later ones are stacked below it.
-  pub readonly now: F64 = 0.0,
+  spots_now: [Spot; 2] = [Spot { time: 0.0, delay: 0.0, passed: 0 }; 2],
   stops: List<Stop> = [],
 
   // The tiles that aren't settled in each interval, and their gaps at its stop.
@@ -61,16 +61,16 @@ pub type Sweep {
   // Each tile's gaps at `now`, or if it's been settled past that, at the time that it's settled to.
   gaps_now: List<Row>,
 
-  // Both arms' odometers, at `now` and at each stop.
-  readings_now: List<F64>,
-  readings: List<F64> = [],
+  // Both arms' angles, at `now` and at each stop.
+  angles_now: List<Row>,
+  angles: List<Row> = [],
 
   // How many of each arm's samples lay before the latest time that was measured.
   passed: [Size; 2] = [0, 0],
 
   // Scratch space.
-  angles: List<F64>,
-  turns: List<F64>,
+  posed: List<F64>,
+  turns: List<Row>,
   blocks: List<Block>,
   travel: List<Row>,
 }
@@ -80,16 +80,16 @@ pub fn Sweep.new(layout: Layout, tracks: [Track], tolerance: F64) -> Sweep {
 
   // Each joint adds a few roundings of the cell's size, and an angle's rounding grows with it.
   roundings = 1.0 + tracks.sum(track => F64(track.joint_count) + track.magnitude())
-  per_joint = List.filled(tracks.sum(track => track.joint_count), 0.0)
+  joint_rows = List.filled(tracks.sum(track => track.row_count()), zeros)
   Sweep {
     layout,
     tracks,
     tolerance,
     slack: 64.0 * F64.epsilon() * layout.extent * roundings,
     gaps_now: List.filled(layout.tiles.size, zeros),
-    readings_now: per_joint,
-    angles: per_joint,
-    turns: per_joint,
+    angles_now: joint_rows,
+    posed: [],
+    turns: joint_rows,
     blocks: layout.blocks,
     travel: List.filled(layout.levers.rows.size, zeros),
   }
@@ -141,15 +141,17 @@ fn Sweep.push_whole(edit self, time: F64, scope: Scope) {
 
 fn Sweep.clear(edit self) {
   @stops.clear()
-  @readings.clear()
+  @angles.clear()
   @open.clear()
   @gaps.clear()
 }
 
 pub fn Sweep.is_done(self) -> Bool { @stops.is_empty() }
 
-// When the current interval ends.
-pub fn Sweep.until(self) -> F64 { @stop().time }
+// When the current interval starts and ends.
+pub fn Sweep.now(self) -> F64 { @spots_now[0].time }
+
+pub fn Sweep.until(self) -> F64 { @stop().spots[0].time }
 
 fn Sweep.stop(self) -> Stop { @stops[@stops.size - 1] }
 
@@ -159,22 +161,22 @@ pub fn Sweep.advance(edit self) {
   for index in first..@open.size { @gaps_now[@open[index]] = @gaps[index] }
   @open.truncate(first)
   @gaps.truncate(first)
-  @now = @until()
+  @spots_now = @stop().spots
   @stops.truncate(@stops.size - 1)
-  kept = @readings.size - @readings_now.size
-  @readings_now.copy_from(@readings[kept..])
-  @readings.truncate(kept)
+  kept = @angles.size - @angles_now.size
+  @angles_now.copy_from(@angles[kept..])
+  @angles.truncate(kept)
 }
 
 // Makes the first half of the current interval the current one. Returns false if the splits have
 // run out, or if there's no float between its ends.
 pub fn Sweep.halve(edit self) -> Bool {
-  @spend_split() and @split_at(@now + (@until() - @now) / 2.0)
+  @spend_split() and @split_at(@now() + (@until() - @now()) / 2.0)
 }
 
 // Ends the current interval at `time`, if that's inside it.
 pub fn Sweep.split_at(edit self, time: F64) -> Bool {
-  if not (@now < time < @until()) { return false }
+  if not (@now() < time < @until()) { return false }
 
   for index in @stop().first_open..@open.size { @open.push(@open[index]) }
   @push_stop(time)
@@ -184,21 +186,22 @@ pub fn Sweep.split_at(edit self, time: F64) -> Bool {
 // Stacks an interval that ends at `time`, for the tiles that were just opened, and measures them.
 fn Sweep.push_stop(edit self, time: F64) {
   first_open = @gaps.size
-  @stops.push(Stop { time, first_open })
-  var first_joint = 0
+  spots = [
+    @tracks[0].spot(time, @delays[0], @passed[0]),
+    @tracks[1].spot(time, @delays[1], @passed[1]),
+  ]
+
+  @stops.push(Stop { spots, first_open })
   for arm, track in @tracks {
-    last_joint = first_joint + track.joint_count
-    at = @readings.size
-    @readings.grow_by(track.joint_count, 0.0)
-    track.read(
-      time,
-      @delays[arm],
-      edit @passed[arm],
-      edit @angles[first_joint..last_joint],
-      edit @readings[at..],
-    )
-    @layout.pose(arm, @angles[first_joint..last_joint], edit @blocks)
-    first_joint = last_joint
+    @passed[arm] = spots[arm].passed
+    @posed.clear()
+    for row in 0..track.row_count() {
+      angles = track.angles(spots[arm], row)
+      @angles.push(angles)
+      @posed.extend(angles)
+    }
+
+    @layout.pose(arm, @posed[..track.joint_count], edit @blocks)
   }
 
   @measure(first_open, time)
@@ -229,8 +232,16 @@ simd fn Sweep.measure(edit self, first_open: Size, time: F64) {
 
 // Bounds the current interval, and settles the tiles whose gaps all stay above `threshold` in it.
 pub simd fn Sweep.settle(edit self, threshold: F64) -> Bounds {
-  at = @readings.size - @turns.size
-  for joint, edit turn in @turns { turn = (@readings[at + joint] - @readings_now[joint]).abs() }
+  simd512.enable()
+  ends = @angles.last_items(@turns.size)
+  var at = 0
+  for arm, track in @tracks {
+    for row in 0..track.row_count() {
+      @turns[at] = track.turns(@spots_now[arm], @angles_now[at], @stop().spots[arm], ends[at], row)
+      at += 1
+    }
+  }
+
   @layout.levers.fill(@turns, edit @travel)
 
   var at_start = endless, at_end = endless, floor = endless, ceiling = endless, furthest = zeros
@@ -270,24 +281,4 @@ pub simd fn Sweep.settle(edit self, threshold: F64) -> Bounds {
     ceiling: least(ceiling),
     is_coarse: furthest.any(distance => distance > @tolerance),
   }
-}
-
-// One instruction, where `min` takes several to pass on a NaN. Inputs' ranges rule those out.
-inline fn lesser(a: F64, b: F64) -> F64 {
-  if a < b { a } else { b }
-}
-
-inline fn least(row: Row) -> F64 {
-  var found = row[0]
-  for lane in 1..lane_count { found = lesser(found, row[lane]) }
-  found
-}
-
-inline fn has_at_most(row: Row, limit: F64) -> Bool {
-  var found: u64 = 0
-  for lane in 0..lane_count {
-    found |= if row[lane] <= limit { u64(1) << lane } else { 0 }
-  }
-
-  found != 0
 }

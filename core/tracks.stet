@@ -1,58 +1,123 @@
-// An arm's planned motion, which can be read at any moment.
+// An arm's planned motion, which can be read at any moment. Angles come in rows of eight joints.
 
+import cpu/simd512
 import ./arms { Chain }
 import ./problems { Problem, is_in_range }
+import ./rows { Row, greater, lane_count, lesser, row_of, zeros }
 
 // An arm's joint angles at one time. Each joint turns at a steady rate from one sample to the next.
 // Angles aren't wrapped, so from 6.2 to 0.1 is almost a whole turn backward.
 pub data Sample { time: F64, angles: List<F64> }
 
-// Each joint has an odometer, which adds up its turning in both directions. Two readings bound how
-// far it turned between them, however many samples lie there, so a search needn't visit each one.
 pub type Track {
   samples: [Sample],
   pub readonly joint_count: Size,
 
-  // For each sample, each joint's reading.
-  odometers: List<F64>,
+  // One for each row of joints.
+  surveys: List<Survey>,
 }
+
+// What one pass over the samples finds out about a row of joints.
+data Survey {
+  lowest: Row,
+  highest: Row,
+
+  // Each joint has an odometer, which adds up its turning in both directions. Two readings bound
+  // how far it turned between them, however many samples lie there. It's read at every `stride`th
+  // sample, and at the last.
+  odometers: List<Row>,
+}
+
+const stride = 32
 
 // Readings are rounded up, so that a long motion's rounding errors can't hide any turning.
 const round_up = 1.0 + 2.0 * F64.epsilon()
+
+// Each sample's angles are somewhere else in memory, so they're asked for this many samples early.
+const lookahead = 64
 
 pub fn Track.new(chain: Chain, samples: [Sample]) -> Track fails Problem {
   if samples.is_empty() { fail :no_samples(chain.name) }
 
   joint_count = chain.mounts.size
-  var odometers = List<F64>()
+  var surveys = List<Survey>()
+  for row in 0..chain.row_count() {
+    surveys.push(survey(samples, joint_count, row) else fail first_fault(chain, samples))
+  }
+
+  Track { samples, joint_count, surveys }
+}
+
+// Returns none if any sample is at fault.
+simd fn survey(samples: [Sample], joint_count: Size, row: Size) -> Survey? {
+  simd512.enable()
+  first = samples[0]
+  if first.angles.size != joint_count { return none }
+
+  var before = row_of(first.angles, row), time = first.time
+  var lowest = before, highest = before, reading = zeros
+  var odometers = List.filled((samples.size - 1).ceil_div(stride) + 1, zeros)
+  for mark in 1..odometers.size {
+    var turns = zeros
+    for index in (mark - 1) * stride + 1..min(mark * stride + 1, samples.size) {
+      samples.prefetch(index + 2 * lookahead)
+      if samples.get(index + lookahead) is some(later) { later.angles.prefetch(0) }
+
+      sample = samples[index]
+      if sample.angles.size != joint_count or not (sample.time > time) { return none }
+      angles = row_of(sample.angles, row)
+      for lane in 0..lane_count {
+        turns[lane] += (angles[lane] - before[lane]).abs()
+        lowest[lane] = lesser(lowest[lane], angles[lane])
+        highest[lane] = greater(highest[lane], angles[lane])
+      }
+
+      (before, time) = (angles, sample.time)
+    }
+
+    for lane in 0..lane_count { reading[lane] = (reading[lane] + turns[lane]) * round_up }
+    odometers[mark] = reading
+  }
+
+  // The extremes may pass over a NaN, but the odometer doesn't.
+  is_valid = [first.time, time].all(is_in_range)
+    and lowest.all(is_in_range)
+    and highest.all(is_in_range)
+    and reading.all(turned => turned.is_finite())
+  if is_valid { Survey { lowest, highest, odometers } } else { none }
+}
+
+fn first_fault(chain: Chain, samples: [Sample]) -> Problem {
   for index, sample in samples {
     if not (is_in_range(sample.time) and chain.accepts(sample.angles)) {
-      fail :bad_sample(chain.name, index)
+      return :bad_sample(chain.name, index)
     }
 
-    if index == 0 {
-      odometers.grow_by(joint_count, 0.0)
-      continue
-    }
-
-    previous = samples[index - 1]
-    if sample.time <= previous.time { fail :out_of_order(chain.name, index) }
-    for joint, angle in sample.angles {
-      reading = odometers[odometers.size - joint_count]
-      odometers.push((reading + (angle - previous.angles[joint]).abs()) * round_up)
+    if index > 0 and sample.time <= samples[index - 1].time {
+      return :out_of_order(chain.name, index)
     }
   }
 
-  Track { samples, joint_count, odometers }
+  panic("a survey only fails if a sample is at fault")
 }
+
+pub fn Track.row_count(self) -> Size { @surveys.size }
 
 pub fn Track.start(self) -> F64 { @samples[0].time }
 
 pub fn Track.end(self) -> F64 { @samples[@samples.size - 1].time }
 
+// How far a joint turns in all.
+pub fn Track.turned(self, joint: Size) -> F64 {
+  odometers = @surveys[joint / lane_count].odometers
+  odometers[odometers.size - 1][joint % lane_count]
+}
+
 // A bound on all of the angles and readings together, which scales their rounding errors.
 pub fn Track.magnitude(self) -> F64 {
-  @samples[0].angles.sum(angle => angle.abs()) + @odometers.last_items(@joint_count).sum()
+  var total = 0.0
+  for joint, angle in @samples[0].angles { total += angle.abs() + @turned(joint) }
+  total
 }
 
 // Whether the samples are still a valid motion, once rounding has added `delay` to their times.
@@ -64,22 +129,17 @@ pub fn Track.can_wait(self, delay: F64) -> Bool {
   is_in_range(@end() + delay)
 }
 
-// Writes each joint's angle and reading. Before the first sample and after the last, the arm stands
-// still, and is as much in the way as ever. `passed` becomes the number of samples up to `time`.
-// The search for it spreads out from its old value, since one reading is usually near the last.
-pub fn Track.read(
-  self,
-  time: F64,
-  delay: F64,
-  edit passed: Size,
-  edit angles: [F64],
-  edit readings: [F64],
-) {
-  require passed <= @samples.size, angles.size == @joint_count, readings.size == @joint_count
+// A moment of a motion that starts `delay` late, and how many of its samples lie up to then.
+//
+// The delay is added to the samples' times, and not taken from `time`, so that it rounds exactly
+// as it will when the caller applies it.
+pub data Spot { time: F64, delay: F64, passed: Size }
 
-  // The delay is added to the samples' times, and not taken from `time`, so that it rounds exactly
-  // as it will when the caller applies it.
-  var low = passed, high = passed
+// The search spreads out from `guess`, since one reading is usually near the last.
+pub inline fn Track.spot(self, time: F64, delay: F64, guess: Size) -> Spot {
+  require guess <= @samples.size
+
+  var low = guess, high = guess
   while low > 0 and @samples[low - 1].time + delay > time {
     low = max(low - 4 * (high - low) - 1, 0)
   }
@@ -89,18 +149,44 @@ pub fn Track.read(
   }
 
   passed = low + @samples[low..high].partition_point(sample => sample.time + delay <= time)
-  before = max(passed - 1, 0)
-  after = min(passed, @samples.size - 1)
-  from = @samples[before]
-  to = @samples[after]
-  start = from.time + delay
-  fraction = if before == after { 0.0 } else { (time - start) / (to.time + delay - start) }
-  for joint in 0..@joint_count {
-    angles[joint] = mix(from.angles[joint], to.angles[joint], fraction)
-    readings[joint] = mix(@reading(before, joint), @reading(after, joint), fraction)
-  }
+  Spot { time, delay, passed }
 }
 
-fn Track.reading(self, sample: Int, joint: Int) -> F64 { @odometers[sample * @joint_count + joint] }
+// Before the first sample and after the last, the arm stands still, and is as much in the way as
+// ever.
+pub inline fn Track.angles(self, spot: Spot, row: Size) -> Row {
+  Spot { time, delay, passed } = spot
+  before = max(passed - 1, 0)
+  after = min(passed, @samples.size - 1)
+  start = @samples[before].time + delay
+  end = @samples[after].time + delay
+  fraction = if before == after { 0.0 } else { (time - start) / (end - start) }
+  var angles = row_of(@samples[before].angles, row)
+  to = row_of(@samples[after].angles, row)
+  for lane in 0..lane_count { angles[lane] += (to[lane] - angles[lane]) * fraction }
+  angles
+}
 
-fn mix(from: F64, to: F64, fraction: F64) -> F64 { from + (to - from) * fraction }
+// How far each joint turns, in both directions, from one spot to a later one. `start` and `end`
+// are the angles there.
+pub inline fn Track.turns(self, from: Spot, start: Row, to: Spot, end: Row, row: Size) -> Row {
+  var turns = zeros, before = start, index = from.passed
+  last_mark = (to.passed - 1) / stride
+  while index < to.passed {
+    angles = row_of(@samples[index].angles, row)
+    for lane in 0..lane_count { turns[lane] += (angles[lane] - before[lane]).abs() }
+    before = angles
+    if index % stride == 0 and index / stride < last_mark {
+      odometers = @surveys[row].odometers
+      (early, late) = (odometers[index / stride], odometers[last_mark])
+      for lane in 0..lane_count { turns[lane] += late[lane] - early[lane] }
+      index = last_mark * stride
+      before = row_of(@samples[index].angles, row)
+    }
+
+    index += 1
+  }
+
+  for lane in 0..lane_count { turns[lane] += (end[lane] - before[lane]).abs() }
+  turns
+}

@@ -3,11 +3,14 @@ import /tests/booms { boom, swing }
 import /tests/plain
 import /tests/samples { any_arm, any_motion }
 
-fn Track.at(self, time: F64, guess: Size = 0) -> (List<F64>, List<F64>) {
-  var angles = List.filled(@joint_count, 0.0), readings = List.filled(@joint_count, 0.0)
-  var passed = copy guess
-  @read(time, 0.0, edit passed, edit angles, edit readings)
-  (angles, readings)
+fn Track.angles_at(self, time: F64, guess: Size = 0) -> List<F64> {
+  spot = @spot(time, 0.0, guess)
+  List.filled_by(@joint_count, joint => @angles(spot, joint / lane_count)[joint % lane_count])
+}
+
+fn Track.turned_between(self, start: F64, end: F64, joint: Size) -> F64 {
+  (from, to, row) = (@spot(start, 0.0, 0), @spot(end, 0.0, 0), joint / lane_count)
+  @turns(from, @angles(from, row), to, @angles(to, row), row)[joint % lane_count]
 }
 
 fn validate(samples: [Sample]) { _ = Track(Chain(boom("a", 0.0)), samples) }
@@ -16,15 +19,14 @@ test "an odometer counts both directions, and the arm stands still outside its s
   samples = swing([(1.0, 5.0), (2.0, 7.0), (4.0, 3.0)])
   track = Track(Chain(boom("a", 0.0)), samples)
   (time, angle, reading) = each((0.0, 5.0, 0.0), (1.5, 6.0, 1.0), (3.0, 5.0, 4.0), (9.0, 3.0, 6.0))
-  (angles, readings) = track.at(time)
-  expect angles == [angle]
-  expect reading <= readings[0] <= reading + 1e-14
+  expect track.angles_at(time) == [angle]
+  expect reading <= track.turned_between(0.0, time, 0) <= reading + 1e-14
 }
 
 test "small turns after a huge one aren't rounded away" {
   samples = swing([(0.0, 1e9)] + List.filled_by(1001, i => (F64(i + 1), F64(i % 2) * 1e-8)))
   track = Track(Chain(boom("a", 0.0)), samples)
-  expect track.at(1001.0).1[0] - track.at(1.0).1[0] >= 1000.0 * 1e-8
+  expect track.turned_between(1.0, 1001.0, 0) >= 1000.0 * 1e-8
 }
 
 test "angles match the plain version, and change no faster than the odometers" (seed: u64) {
@@ -34,13 +36,45 @@ test "angles match the plain version, and change no faster than the odometers" (
   track = Track(Chain(arm), samples)
   for step in -10..100 {
     time = F64(step) / 10.0
-    (angles, readings) = track.at(time, rng.below(samples.size + 1))
-    (next_angles, next_readings) = track.at(time + 0.1)
+    angles = track.angles_at(time, rng.below(samples.size + 1))
+    next_angles = track.angles_at(time + 0.1)
     for joint, expected in plain.angles(samples, time) {
       expect (angles[joint] - expected).abs() <= 1e-13
-      expect (next_angles[joint] - expected).abs() <= next_readings[joint] - readings[joint] + 1e-13
+      expect (next_angles[joint] - expected).abs()
+        <= track.turned_between(time, time + 0.1, joint) + 1e-13
     }
   }
+}
+
+type JointCount = Int where 1 <= it <= 18
+
+test "odometers match a plain sum over many samples" (seed: u64, joint_count: JointCount) {
+  var rng = random.new(seed)
+  arm = any_arm(edit rng, "a", joint_count, 0)
+  samples = any_motion(edit rng, arm, 200, 0.5)
+  track = Track(Chain(arm), samples)
+  for _ in 0..20 {
+    joint = rng.below(joint_count)
+    start = rng.float() * track.end()
+    end = start + rng.float() * track.end().abs()
+    times = [start] + samples.map(sample => sample.time).filter(time => start < time < end) + [end]
+    angles = times.map(time => plain.angles(samples, time)[joint])
+    expected = List.filled_by(angles.size - 1, i => (angles[i + 1] - angles[i]).abs()).sum()
+    expect (track.turned_between(start, end, joint) - expected).abs() <= 1e-11
+  }
+}
+
+test "the first fault is named, wherever it is in a long motion" {
+  var samples = swing(List.filled_by(100, i => (F64(i), 0.0)))
+  at = each(0, 1, 31, 32, 33, 64, 98, 99)
+  bad = each(F64.nan(), F64.infinity(), -2e15, 2e15)
+  match each("time", "angle", "count") {
+    "time" => samples[at].time = bad
+    "angle" => samples[at].angles[0] = bad
+    else => samples[at].angles.clear()
+  }
+
+  expect validate(samples) fails :bad_sample("a", at)
 }
 
 test "a motion that can't be followed is refused" {

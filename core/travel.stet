@@ -1,10 +1,10 @@
 // Bounds how far each link travels, given how far each joint turns.
 
 import ./arms { Chain }
-import ./rods { Row, lane_count, zeros }
+import ./rows { Row, lane_count, zeros }
 
 // The rows of one block of links: one for each joint of their arm, and then a row of zeros.
-// `first_joint` is where that arm's joints start in the list of both arms' joints.
+// `first_joint` is where that arm's joints start in the rows of both arms' joints.
 data Ladder { first_row: Size, first_joint: Size, joint_count: Size }
 
 // Each link's levers, laid out as the table of travel that `fill` writes.
@@ -26,7 +26,7 @@ pub fn Levers.new(chains: [Chain]) -> Levers {
       }
     }
 
-    first_joint += joint_count
+    first_joint += chain.row_count() * lane_count
   }
 
   levers
@@ -40,11 +40,12 @@ pub fn Levers.row(self, block: Size, depth: Size) -> Size {
 }
 
 // Writes the table, which starts as zeros. Call it from a `simd fn`.
-pub inline fn Levers.fill(self, turns: [F64], edit table: [Row]) {
+pub inline fn Levers.fill(self, turns: [Row], edit table: [Row]) {
   for ladder in @ladders {
     var sum = zeros
     for joint in reverse 0..ladder.joint_count {
-      turn = turns[ladder.first_joint + joint]
+      at = ladder.first_joint + joint
+      turn = turns[at / lane_count][at % lane_count]
       levers = @rows[ladder.first_row + joint]
       for lane in 0..lane_count { sum[lane] += levers[lane] * turn }
       table[ladder.first_row + joint] = sum

@@ -1,0 +1,54 @@
+// Rows of eight numbers, which are vectors inside a `simd fn`.
+
+pub const lane_count = 8
+
+pub type Lane = Int where 0 <= it < lane_count
+pub type Row = [F64; lane_count]
+
+pub const zeros: Row = [0.0; lane_count]
+pub const endless: Row = [F64.infinity(); lane_count]
+
+// One instruction each, where `min` and `max` take several to pass on a NaN.
+pub inline fn lesser<T: Ordered + Plain>(a: T, b: T) -> T {
+  if a < b { a } else { b }
+}
+
+pub inline fn greater<T: Ordered + Plain>(a: T, b: T) -> T {
+  if a > b { a } else { b }
+}
+
+pub inline fn least(row: Row) -> F64 {
+  var half = [0.0; 4]
+  for lane in 0..4 { half[lane] = lesser(row[lane], row[lane + 4]) }
+  lesser(lesser(half[0], half[2]), lesser(half[1], half[3]))
+}
+
+pub inline fn has_at_most(row: Row, limit: F64) -> Bool {
+  var found: u64 = 0
+  for lane in 0..lane_count {
+    found |= if row[lane] <= limit { u64(1) << lane } else { 0 }
+  }
+
+  found != 0
+}
+
+// The numbers that fall in one row when `numbers` is cut into rows, with zeros after the last.
+pub inline fn row_of(numbers: [F64], index: Size) -> Row {
+  rest = numbers[index * lane_count..]
+
+  // A load of a fixed size takes an instruction or two, and the branches always go the same way.
+  var row = zeros
+  if rest.size == 6 {
+    for lane in 0..6 { row[lane] = rest[lane] }
+  } else if rest.size >= lane_count {
+    for lane in 0..lane_count { row[lane] = rest[lane] }
+  } else {
+    for at, number in rest {
+      for lane in 0..lane_count {
+        row[lane] = if lane == at { number } else { row[lane] }
+      }
+    }
+  }
+
+  row
+}
