@@ -13,6 +13,7 @@ import ./core/pairs
 import ./core/problems
 import ./core/requests
 import ./core/shapes
+import ./core/stances
 import ./core/timelines
 import ./core/tracks
 
@@ -23,7 +24,7 @@ pub type Placement = frames.Placement
 pub type Joint = arms.Joint
 pub type Arm = arms.Arm
 pub type Pair = pairs.Pair
-pub type Gap = layouts.Gap
+pub type Gap = stances.Gap
 pub type Sample = tracks.Sample
 pub type Options = requests.Options
 pub type Report = checks.Report
@@ -48,7 +49,7 @@ pub fn Cell.new(first: Arm, second: Arm, fixtures: [Part] = [], exempt: [Pair] =
 
 // The gap of every pair that's measured, with the arms standing at these angles.
 pub fn Cell.gaps(self, first: [F64], second: [F64]) -> List<Gap> fails Problem {
-  @layout.gaps(first, second)
+  stances.gaps(@layout, first, second)
 }
 
 // Checks the arms' motions, at every moment between their samples too.

@@ -64,22 +64,6 @@ pub fn Chain.accepts(self, angles: [F64]) -> Bool {
   angles.size == @mounts.size and angles.all(is_in_range)
 }
 
-// Gives `visit` each link's position in `links`, and its rod in the cell's frame.
-pub inline fn Chain.pose(self, angles: [F64], visit: fn(Size, Rod)) {
-  require angles.size == @mounts.size
-
-  var frame = Frame {}, depth = 0
-  for index, link in @links {
-    while depth < link.depth {
-      frame = frame.times(@mounts[depth]).turned(angles[depth].cos(), angles[depth].sin())
-      depth += 1
-    }
-
-    rod = link.rod
-    visit(index, Rod { ..rod, start: frame.place(rod.start), span: frame.rotate(rod.span) })
-  }
-}
-
 // For each joint, a bound on how far any point of the link's rod can be from that joint's axis, in
 // any pose. So it's also the furthest that the point travels for each radian that the joint turns.
 pub fn Chain.levers(self, link: Link) -> List<F64> {

@@ -1,15 +1,19 @@
 import math { pi }
 import random
+import ./layouts { Layout }
+import ./rows { row_of }
 import ./shapes { Capsule }
+import ./stances { Stance }
 import /tests/plain
 import /tests/samples { any_angles, any_arm, any_number }
 
 type JointCount = Int where 0 <= it <= 7
 
-fn rods_at(chain: Chain, angles: [F64]) -> List<Rod> {
-  var posed = List<Rod>()
-  chain.pose(angles, (_, rod) => posed.push(rod))
-  posed
+fn rods_at(arm: Arm, angles: [F64]) -> List<Rod> {
+  layout = Layout(arm, Arm { name: "other", joints: [] }, [], [])
+  var stance = Stance(layout)
+  stance.turn(0, 0, row_of(angles, 0))
+  List.filled_by(layout.chains[0].links.size, slot => stance.link(slot))
 }
 
 fn rod_to(name: Str, end: Point) -> Part {
@@ -29,7 +33,7 @@ fn drill() -> Arm {
 }
 
 test "a positive angle turns counterclockwise" {
-  boom = rods_at(Chain(drill()), [pi / 2.0, 0.0])[1]
+  boom = rods_at(drill(), [pi / 2.0, 0.0])[1]
   expect (boom.start + boom.span - point(0.0, 2.0, 1.0)).length() <= 1e-15
 }
 
@@ -37,7 +41,7 @@ test "links are where the plain version puts them" (seed: u64, joint_count: Join
   var rng = random.new(seed)
   arm = any_arm(edit rng, "a", joint_count, 2)
   angles = any_angles(edit rng, joint_count)
-  posed = rods_at(Chain(arm), angles)
+  posed = rods_at(arm, angles)
   expected = plain.links(arm, angles)
   expect posed.size == expected.size
   for index, rod in posed {
@@ -95,5 +99,5 @@ test "a joint needs an axis, and a radius can't be negative" {
 test "a very short axis doesn't stretch its links" {
   var arm = drill()
   arm.joints[0].axis = point(0.0, 0.0, F64(10.0).powi(-each(140..175)))
-  expect (rods_at(Chain(arm), [1.0, 0.0])[1].span.length() - 2.0).abs() <= 1e-14
+  expect (rods_at(arm, [1.0, 0.0])[1].span.length() - 2.0).abs() <= 1e-14
 }

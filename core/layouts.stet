@@ -1,11 +1,11 @@
 // Lays a cell's parts out in blocks of eight, and its pairs in tiles. The first arm's links come
 // first, then the second's and then the fixtures, and each group starts a new block.
 
-import ./arms { Arm, Chain }
+import ./arms { Arm, Chain, Link }
 import ./pairs { Pair }
 import ./problems { Problem }
 import ./rods { Block, Rod }
-import ./rows { Lane, Row, lane_count, zeros }
+import ./rows { Lane, Row, lane_count }
 import ./shapes { Capsule, Part }
 import ./travel { Levers, still_row }
 
@@ -23,13 +23,19 @@ pub data Tile {
   block_row: Size,
 }
 
+// The arm that a block of links is on, and how many joints carry each of them.
+pub data Carriage { arm: Size, depths: [Int; lane_count], first_depth: Size, last_depth: Size }
+
 pub data Layout {
   chains: [Chain; 2],
   first_slots: [Size; 2],
   names: List<Text?>,
 
-  // The fixtures are in place. `pose` puts the links in a copy.
+  // The fixtures are in the cell's frame, and each link is in its own joint's.
   blocks: List<Block>,
+
+  // One for each block of links.
+  carriages: List<Carriage>,
   tiles: List<Tile>,
   levers: Levers,
 
@@ -43,7 +49,7 @@ pub data Layout {
 pub fn Layout.new(first: Arm, second: Arm, fixtures: [Part], exempt: [Pair]) -> Layout
     fails Problem {
   chains = [Chain(first), Chain(second)]
-  var slots = Slots {}, first_slots: [Size; 2] = [0, 0]
+  var slots = Slots {}, first_slots: [Size; 2] = [0, 0], carriages = List<Carriage>()
   for arm, chain in chains {
     first_slots[arm] = slots.names.size
     for link in chain.links {
@@ -51,6 +57,7 @@ pub fn Layout.new(first: Arm, second: Arm, fixtures: [Part], exempt: [Pair]) -> 
     }
 
     slots.finish_block()
+    for links in chain.links.chunks(lane_count) { carriages.push(Carriage(arm, links)) }
   }
 
   link_slots = slots.names.size
@@ -74,11 +81,18 @@ pub fn Layout.new(first: Arm, second: Arm, fixtures: [Part], exempt: [Pair]) -> 
     first_slots,
     names: slots.names,
     blocks: slots.blocks,
+    carriages,
     tiles,
     levers,
     between_arms,
     extent,
   }
+}
+
+fn Carriage.new(arm: Size, links: [Link]) -> Carriage {
+  var depths = [0; lane_count]
+  for lane, link in links { depths[lane] = link.depth }
+  Carriage { arm, depths, first_depth: links[0].depth, last_depth: links[links.size - 1].depth }
 }
 
 // The arm that a link is on, and how many joints carry it.
@@ -132,23 +146,6 @@ fn Slots.tile(self, pairing: pairs.Pairing, levers: Levers) -> Tile {
   Tile { slot, block, radii, link_row, block_row }
 }
 
-// Moves one arm's links in `blocks`.
-pub fn Layout.pose(self, arm: Size, angles: [F64], edit blocks: [Block]) {
-  first_slot = @first_slots[arm]
-  @chains[arm].pose(angles, (index, rod) => {
-    slot = first_slot + index
-    blocks[slot / lane_count].put(slot % lane_count, rod)
-  })
-}
-
-// The gap between each pair's surfaces, which is negative if they overlap.
-pub inline fn Tile.gaps(self, blocks: [Block]) -> Row {
-  distances = blocks[@block].distances(blocks[@slot / lane_count].rod(@slot % lane_count))
-  var gaps = zeros
-  for lane in 0..lane_count { gaps[lane] = distances[lane] - @radii[lane] }
-  gaps
-}
-
 // How far each pair's parts can travel against each other, from the table that `Levers.fill` wrote.
 pub inline fn Tile.travel(self, table: [Row]) -> Row {
   own = table[@link_row][@slot % lane_count]
@@ -164,30 +161,4 @@ pub fn Layout.pair(self, tile: Tile, lane: Lane) -> Pair {
   name = @names[tile.slot] else panic("a tile's link has a name")
   other = @names[tile.block * lane_count + lane] else panic("padding is never measured")
   (name, other)
-}
-
-pub data Gap { pair: Pair, meters: F64 }
-
-pub fn Layout.gaps(self, first: [F64], second: [F64]) -> List<Gap> fails Problem {
-  var blocks = copy @blocks
-  for arm, angles in [first, second] {
-    if not @chains[arm].accepts(angles) { fail :bad_pose(@chains[arm].name) }
-    @pose(arm, angles, edit blocks)
-  }
-
-  var gaps = List<Gap>()
-  for index, row in measure_all(@tiles, blocks) {
-    for lane in 0..lane_count {
-      if row[lane] == F64.infinity() { continue }
-      gaps.push(Gap { pair: @pair(@tiles[index], lane), meters: row[lane] })
-    }
-  }
-
-  gaps
-}
-
-simd fn measure_all(tiles: [Tile], blocks: [Block]) -> List<Row> {
-  var rows = List<Row>()
-  for tile in tiles { rows.push(tile.gaps(blocks)) }
-  rows
 }

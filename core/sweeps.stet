@@ -5,9 +5,9 @@
 // the smaller intervals, so the deep levels measure very few.
 
 import cpu/simd512
-import ./layouts { Layout, Tile }
-import ./rods { Block }
+import ./layouts { Layout }
 import ./rows { Lane, Row, endless, has_at_most, lane_count, least, lesser, zeros }
+import ./stances { Stance }
 import ./timelines { Verdict }
 import ./tracks { Spot, Track }
 
@@ -69,9 +69,8 @@ pub type Sweep {
   passed: [Size; 2] = [0, 0],
 
   // Scratch space.
-  posed: List<F64>,
   turns: List<Row>,
-  blocks: List<Block>,
+  stance: Stance,
   travel: List<Row>,
 }
 
@@ -88,9 +87,8 @@ pub fn Sweep.new(layout: Layout, tracks: [Track], tolerance: F64) -> Sweep {
     slack: 64.0 * F64.epsilon() * layout.extent * roundings,
     gaps_now: List.filled(layout.tiles.size, zeros),
     angles_now: joint_rows,
-    posed: [],
     turns: joint_rows,
-    blocks: layout.blocks,
+    stance: Stance(layout),
     travel: List.filled(layout.levers.rows.size, zeros),
   }
 }
@@ -184,7 +182,8 @@ pub fn Sweep.split_at(edit self, time: F64) -> Bool {
 }
 
 // Stacks an interval that ends at `time`, for the tiles that were just opened, and measures them.
-fn Sweep.push_stop(edit self, time: F64) {
+simd fn Sweep.push_stop(edit self, time: F64) {
+  simd512.enable()
   first_open = @gaps.size
   spots = [
     @tracks[0].spot(time, @delays[0], @passed[0]),
@@ -194,14 +193,11 @@ fn Sweep.push_stop(edit self, time: F64) {
   @stops.push(Stop { spots, first_open })
   for arm, track in @tracks {
     @passed[arm] = spots[arm].passed
-    @posed.clear()
     for row in 0..track.row_count() {
       angles = track.angles(spots[arm], row)
       @angles.push(angles)
-      @posed.extend(angles)
+      @stance.turn(arm, row, angles)
     }
-
-    @layout.pose(arm, @posed[..track.joint_count], edit @blocks)
   }
 
   @measure(first_open, time)
@@ -219,9 +215,10 @@ pub fn Sweep.is_between_arms(self, sighting: Sighting) -> Bool {
   @layout.tiles[sighting.tile].is_between_arms()
 }
 
-simd fn Sweep.measure(edit self, first_open: Size, time: F64) {
-  for tile in @open[first_open..] {
-    gaps = @layout.tiles[tile].gaps(@blocks)
+inline fn Sweep.measure(edit self, first_open: Size, time: F64) {
+  for index in first_open..@open.size {
+    tile = @open[index]
+    gaps = @stance.gaps(@layout.tiles[tile])
     @gaps.push(gaps)
     if not has_at_most(gaps, @closest.gap) { continue }
     for lane in 0..lane_count {
