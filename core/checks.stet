@@ -34,7 +34,8 @@ pub fn check(layout: Layout, first: [Sample], second: [Sample], options: Options
     fails Problem {
   requests.validate(options)
   motions = [Track(layout.chains[0], first), Track(layout.chains[1], second)]
-  var sweep = Sweep(layout, motions, options.tolerance)
+  var sweep =
+    Sweep(layout, motions, options.tolerance, can_take_shortcuts(layout, motions, options))
   floor = find_closest(edit sweep, options.max_splits)
   var timeline = Timeline(sweep.start())
   if floor > options.margin {
@@ -56,6 +57,22 @@ pub fn check(layout: Layout, first: [Sample], second: [Sample], options: Options
   }
 }
 
+// A caller who allows fewer splits than this may well run out, and what's found by then depends on
+// how each one was spent.
+pub const ample_splits = 100_000
+
+// A shortcut stands in for halving, so it's only taken where the halving could have been done. That
+// needs enough splits, and floats that divide time finely enough, even after the longest delay.
+fn can_take_shortcuts(layout: Layout, motions: [Track; 2], options: Options) -> Bool {
+  start = min(motions[0].start(), motions[1].start())
+  end = max(motions[0].end(), motions[1].end())
+  tick = F64.epsilon() * (max(start.abs(), end.abs()) + (end - start)) + F64.smallest_normal()
+  speed = [0, 1].sum(arm => motions[arm].top_speed(layout.levers.longest[arm]))
+  options.max_splits >= ample_splits
+    and speed * tick <= options.tolerance
+    and motions.all(motion => motion.shortest_step() >= 4.0 * tick)
+}
+
 // Searches wherever a gap could be smaller than the closest so far by more than the tolerance.
 // Returns a bound that no gap is ever under.
 fn find_closest(edit sweep: Sweep, max_splits: Size) -> F64 {
@@ -63,7 +80,7 @@ fn find_closest(edit sweep: Sweep, max_splits: Size) -> F64 {
   sweep.allow_splits(max_splits)
   sweep.rewind(:everything)
   while not sweep.is_done() {
-    bounds = sweep.settle(sweep.closest.gap - sweep.tolerance)
+    bounds = sweep.settle_closest()
     if bounds.is_coarse and sweep.halve() { continue }
     floor = min(floor, bounds.floor)
     sweep.advance()
@@ -93,7 +110,7 @@ fn classify(edit sweep: Sweep, options: Options, edit timeline: Timeline) {
   if sweep.closest.gap <= margin { _ = sweep.split_at(sweep.closest.time) }
 
   while not sweep.is_done() {
-    bounds = sweep.settle(margin)
+    bounds = sweep.settle_margin(margin)
     if judge(bounds, margin) is some(verdict) {
       timeline.record(sweep.until(), verdict)
     } else {

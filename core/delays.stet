@@ -75,7 +75,7 @@ fn is_clear(edit sweep: Sweep, scope: Scope, margin: F64) -> Bool {
   sweep.rewind(scope)
   while not sweep.is_done() {
     if sweep.closest.gap <= margin { return false }
-    match judge(sweep.settle(margin), margin) {
+    match judge(sweep.settle_margin(margin), margin) {
       some(:clear) => sweep.advance()
       some(:unsafe) | some(:unresolved) => return false
       none => if not sweep.halve() { return false }

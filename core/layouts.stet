@@ -5,7 +5,7 @@ import ./arms { Arm, Chain, Link }
 import ./pairs { Pair }
 import ./problems { Problem }
 import ./rods { Block, Rod }
-import ./rows { Lane, Row, lane_count }
+import ./rows { Lane, Row, lane_count, zeros }
 import ./shapes { Capsule, Part }
 import ./travel { Levers, still_row }
 
@@ -23,8 +23,14 @@ pub data Tile {
   block_row: Size,
 }
 
-// The arm that a block of links is on, and how many joints carry each of them.
-pub data Carriage { arm: Size, depths: [Int; lane_count], first_depth: Size, last_depth: Size }
+// The arm that a block of links is on, how many joints carry each of them, and their lengths.
+pub data Carriage {
+  arm: Size,
+  depths: [Int; lane_count],
+  first_depth: Size,
+  last_depth: Size,
+  lengths: Row,
+}
 
 pub data Layout {
   chains: [Chain; 2],
@@ -90,9 +96,14 @@ pub fn Layout.new(first: Arm, second: Arm, fixtures: [Part], exempt: [Pair]) -> 
 }
 
 fn Carriage.new(arm: Size, links: [Link]) -> Carriage {
-  var depths = [0; lane_count]
-  for lane, link in links { depths[lane] = link.depth }
-  Carriage { arm, depths, first_depth: links[0].depth, last_depth: links[links.size - 1].depth }
+  var depths = [0; lane_count], lengths = zeros
+  for lane, link in links {
+    depths[lane] = link.depth
+    lengths[lane] = link.rod.span.length()
+  }
+
+  (first_depth, last_depth) = (links[0].depth, links[links.size - 1].depth)
+  Carriage { arm, depths, first_depth, last_depth, lengths }
 }
 
 // The arm that a link is on, and how many joints carry it.
@@ -144,6 +155,13 @@ fn Slots.tile(self, pairing: pairs.Pairing, levers: Levers) -> Tile {
   }
 
   Tile { slot, block, radii, link_row, block_row }
+}
+
+// The gap between each pair's surfaces, which is negative if they overlap.
+pub inline fn Tile.gaps(self, distances: Row) -> Row {
+  var gaps = zeros
+  for lane in 0..lane_count { gaps[lane] = distances[lane] - @radii[lane] }
+  gaps
 }
 
 // How far each pair's parts can travel against each other, from the table that `Levers.fill` wrote.

@@ -48,13 +48,18 @@ pub inline fn Block.put(edit self, lane: Lane, rod: Rod) {
 // The distance from `rod` to each rod of the block. Call it from a `simd fn`.
 pub inline fn Block.distances(self, rod: Rod) -> Row {
   var row = zeros
-  for lane in 0..lane_count { row[lane] = distance(rod, @rod(lane)) }
+  for lane in 0..lane_count {
+    row[lane] = separation(rod, @rod(lane)).length_squared().sqrt()
+  }
+
   row
 }
 
-// Starts where `a` comes nearest to the endless line through `b`, and then takes the nearest point
-// of `b` to that, and of `a` to that. It has no branches, so every lane does the same work.
-inline fn distance(a: Rod, b: Rod) -> F64 {
+// The shortest step from `a` to `b`.
+//
+// It starts where `a` comes nearest to the endless line through `b`, and then takes the nearest
+// point of `b` to that, and of `a` to that. It has no branches, so every lane does the same work.
+pub inline fn separation(a: Rod, b: Rod) -> Point {
   offset = b.start - a.start
 
   // The textbook's |a|²|b|² - (a·b)² cancels for rods that are almost parallel, and costs half of
@@ -65,7 +70,7 @@ inline fn distance(a: Rod, b: Rod) -> F64 {
   along_b = to_fraction((a.span * guess - offset).dot(b.span) * b.inverse_square)
   on_b = offset + b.span * along_b
   along_a = to_fraction(on_b.dot(a.span) * a.inverse_square)
-  (on_b - a.span * along_a).length_squared().sqrt()
+  on_b - a.span * along_a
 }
 
 // Keeps a position on its rod. Unlike `clamp`, this turns NaN into 0.

@@ -23,6 +23,18 @@ pub inline fn least(row: Row) -> F64 {
   lesser(lesser(half[0], half[2]), lesser(half[1], half[3]))
 }
 
+pub inline fn total(row: Row) -> F64 {
+  var half = [0.0; 4]
+  for lane in 0..4 { half[lane] = row[lane] + row[lane + 4] }
+  (half[0] + half[2]) + (half[1] + half[3])
+}
+
+pub inline fn dot(a: Row, b: Row) -> F64 {
+  var products = zeros
+  for lane in 0..lane_count { products[lane] = a[lane] * b[lane] }
+  total(products)
+}
+
 pub inline fn has_at_most(row: Row, limit: F64) -> Bool {
   var found: u64 = 0
   for lane in 0..lane_count {

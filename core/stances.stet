@@ -3,6 +3,7 @@
 
 import cpu/simd512
 import ./arms { Chain }
+import ./curves { Bearings }
 import ./frames { Frame }
 import ./layouts { Layout, Tile }
 import ./pairs { Pair }
@@ -84,13 +85,17 @@ pub inline fn Stance.link(edit self, slot: Size) -> Rod {
   @blocks[slot / lane_count].rod(slot % lane_count)
 }
 
-// The gap between each pair's surfaces, which is negative if they overlap.
-pub inline fn Stance.gaps(edit self, tile: Tile) -> Row {
+// The distance between each pair's center lines.
+pub inline fn Stance.distances(edit self, tile: Tile) -> Row {
   if tile.block < @blocks.size { @prepare(tile.block) }
   rod = @link(tile.slot)
-  var gaps = @block(tile.block).distances(rod)
-  for lane in 0..lane_count { gaps[lane] -= tile.radii[lane] }
-  gaps
+  @block(tile.block).distances(rod)
+}
+
+pub inline fn Stance.distances_and_bearings(edit self, tile: Tile) -> (Row, Bearings) {
+  if tile.block < @blocks.size { @prepare(tile.block) }
+  rod = @link(tile.slot)
+  curves.measure(rod, @block(tile.block))
 }
 
 inline fn Stance.block(self, block: Size) -> read Block {
@@ -161,7 +166,7 @@ pub simd fn gaps(layout: Layout, first: [F64], second: [F64]) -> List<Gap> fails
 
   var found = List<Gap>()
   for tile in layout.tiles {
-    for lane, meters in stance.gaps(tile) {
+    for lane, meters in tile.gaps(stance.distances(tile)) {
       if meters != F64.infinity() { found.push(Gap { pair: layout.pair(tile, lane), meters }) }
     }
   }

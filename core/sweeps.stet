@@ -3,10 +3,16 @@
 // If a pair's gaps at an interval's ends are a and b, and its parts travel at most t between them,
 // then its gap stays within (a + b ± t) / 2. Once that settles a tile, the tile is left out of all
 // the smaller intervals, so the deep levels measure very few.
+//
+// A sweep with shortcuts also leaves out a tile once a tighter bound shows that halving further
+// couldn't change what its caller finds. So it gives the plain sweep's answers, in fewer splits.
 
 import cpu/simd512
+import ./curves { Bearings }
 import ./layouts { Layout }
-import ./rows { Lane, Row, endless, has_at_most, lane_count, least, lesser, zeros }
+import ./rows {
+  Lane, Row, dot, endless, greater, has_at_most, lane_count, least, lesser, total, zeros,
+}
 import ./stances { Stance }
 import ./timelines { Verdict }
 import ./tracks { Spot, Track }
@@ -47,6 +53,7 @@ pub type Sweep {
 
   // More than rounding can add to a gap, or take from a travel.
   slack: F64,
+  has_shortcuts: Bool,
   pub readonly splits_left: Size = 0,
   pub readonly closest: Sighting = Sighting {},
 
@@ -61,6 +68,10 @@ pub type Sweep {
   // Each tile's gaps at `now`, or if it's been settled past that, at the time that it's settled to.
   gaps_now: List<Row>,
 
+  // With shortcuts, the bearings that go with those gaps.
+  bearings: List<Bearings> = [],
+  bearings_now: List<Bearings>,
+
   // Both arms' angles, at `now` and at each stop.
   angles_now: List<Row>,
   angles: List<Row> = [],
@@ -74,7 +85,7 @@ pub type Sweep {
   travel: List<Row>,
 }
 
-pub fn Sweep.new(layout: Layout, tracks: [Track], tolerance: F64) -> Sweep {
+pub fn Sweep.new(layout: Layout, tracks: [Track], tolerance: F64, has_shortcuts: Bool) -> Sweep {
   require tracks.size == 2
 
   // Each joint adds a few roundings of the cell's size, and an angle's rounding grows with it.
@@ -85,7 +96,9 @@ pub fn Sweep.new(layout: Layout, tracks: [Track], tolerance: F64) -> Sweep {
     tracks,
     tolerance,
     slack: 64.0 * F64.epsilon() * layout.extent * roundings,
+    has_shortcuts,
     gaps_now: List.filled(layout.tiles.size, zeros),
+    bearings_now: List.filled(if has_shortcuts { layout.tiles.size } else { 0 }, Bearings {}),
     angles_now: joint_rows,
     turns: joint_rows,
     stance: Stance(layout),
@@ -142,6 +155,7 @@ fn Sweep.clear(edit self) {
   @angles.clear()
   @open.clear()
   @gaps.clear()
+  @bearings.clear()
 }
 
 pub fn Sweep.is_done(self) -> Bool { @stops.is_empty() }
@@ -157,13 +171,19 @@ fn Sweep.stop(self) -> Stop { @stops[@stops.size - 1] }
 pub fn Sweep.advance(edit self) {
   first = @stop().first_open
   for index in first..@open.size { @gaps_now[@open[index]] = @gaps[index] }
-  @open.truncate(first)
-  @gaps.truncate(first)
+  for index in first..@bearings.size { @bearings_now[@open[index]] = @bearings[index] }
+  @keep_open(first)
   @spots_now = @stop().spots
   @stops.truncate(@stops.size - 1)
   kept = @angles.size - @angles_now.size
   @angles_now.copy_from(@angles[kept..])
   @angles.truncate(kept)
+}
+
+inline fn Sweep.keep_open(edit self, count: Size) {
+  @open.truncate(count)
+  @gaps.truncate(count)
+  @bearings.truncate(count)
 }
 
 // Makes the first half of the current interval the current one. Returns false if the splits have
@@ -218,7 +238,15 @@ pub fn Sweep.is_between_arms(self, sighting: Sighting) -> Bool {
 inline fn Sweep.measure(edit self, first_open: Size, time: F64) {
   for index in first_open..@open.size {
     tile = @open[index]
-    gaps = @stance.gaps(@layout.tiles[tile])
+    distances = if @has_shortcuts {
+      (found, bearings) = @stance.distances_and_bearings(@layout.tiles[tile])
+      @bearings.push(bearings)
+      found
+    } else {
+      @stance.distances(@layout.tiles[tile])
+    }
+
+    gaps = @layout.tiles[tile].gaps(distances)
     @gaps.push(gaps)
     if not has_at_most(gaps, @closest.gap) { continue }
     for lane in 0..lane_count {
@@ -227,20 +255,49 @@ inline fn Sweep.measure(edit self, first_open: Size, time: F64) {
   }
 }
 
-// Bounds the current interval, and settles the tiles whose gaps all stay above `threshold` in it.
-pub simd fn Sweep.settle(edit self, threshold: F64) -> Bounds {
-  simd512.enable()
+// Bounds the current interval for a search of the closest approach, and settles the tiles that
+// can't improve on it.
+pub fn Sweep.settle_closest(edit self) -> Bounds {
+  threshold = @closest.gap - @tolerance
+
+  // Gaps that differ by less than this are a tie.
+  rounding = 64.0 * F64.epsilon() * @layout.extent
+  @settle(threshold, max(@closest.gap - rounding, threshold + 2.0 * @slack))
+}
+
+// Bounds the current interval, and settles the tiles whose gaps all stay above the margin in it.
+pub fn Sweep.settle_margin(edit self, margin: F64) -> Bounds {
+  // Halving would go on to show that any gap above this is clear.
+  @settle(margin, margin + @tolerance + 2.0 * @slack)
+}
+
+// What an arm does in an interval: how far its joints turn in all, and how far a link can be from
+// where it would be if they turned steadily.
+data Bend { turn: F64 = 0.0, stray: F64 = 0.0 }
+
+// Fills the table of travel for the current interval.
+inline fn Sweep.follow_arms(edit self) -> [Bend; 2] {
   ends = @angles.last_items(@turns.size)
-  var at = 0
+  var bends = [Bend {}; 2], at = 0
   for arm, track in @tracks {
     for row in 0..track.row_count() {
-      @turns[at] = track.turns(@spots_now[arm], @angles_now[at], @stop().spots[arm], ends[at], row)
+      course = track.course(@spots_now[arm], @angles_now[at], @stop().spots[arm], ends[at], row)
+      @turns[at] = course.turns
+      bends[arm].turn += total(course.turns)
+      bends[arm].stray += dot(course.strays, @layout.levers.longest[arm][row])
       at += 1
     }
   }
 
   @layout.levers.fill(@turns, edit @travel)
+  bends
+}
 
+// A tile is settled if its travel keeps it above `threshold`, or a shortcut keeps it above
+// `beyond`.
+simd fn Sweep.settle(edit self, threshold: F64, beyond: F64) -> Bounds {
+  simd512.enable()
+  bends = @follow_arms()
   var at_start = endless, at_end = endless, floor = endless, ceiling = endless, furthest = zeros
   var kept = @stop().first_open
   for index in kept..@open.size {
@@ -248,29 +305,47 @@ pub simd fn Sweep.settle(edit self, threshold: F64) -> Bounds {
     before = @gaps_now[tile]
     after = @gaps[index]
     travel = @layout.tiles[tile].travel(@travel)
-    var low = zeros
+    var low = zeros, high = zeros
     for lane in 0..lane_count {
       sum = before[lane] + after[lane]
       low[lane] = (sum - travel[lane]) * 0.5 - @slack
+      high[lane] = (sum + travel[lane]) * 0.5
+    }
+
+    var is_open = has_at_most(low, threshold)
+    if is_open and @has_shortcuts {
+      (tight_low, bulge) = @curve_bounds(index, travel, bends)
+      var best_low = zeros
+      for lane in 0..lane_count {
+        best_low[lane] = greater(tight_low[lane], low[lane])
+        high[lane] = lesser(high[lane], greater(before[lane], after[lane]) + bulge[lane])
+      }
+
+      is_open = has_at_most(best_low, beyond)
+    }
+
+    if not is_open {
+      @gaps_now[tile] = after
+      if @has_shortcuts { @bearings_now[tile] = @bearings[index] }
+      continue
+    }
+
+    for lane in 0..lane_count {
       floor[lane] = lesser(floor[lane], low[lane])
-      ceiling[lane] = lesser(ceiling[lane], (sum + travel[lane]) * 0.5)
+      ceiling[lane] = lesser(ceiling[lane], high[lane])
       at_start[lane] = lesser(at_start[lane], before[lane])
       at_end[lane] = lesser(at_end[lane], after[lane])
       unsettled = if low[lane] <= threshold { travel[lane] } else { 0.0 }
-      furthest[lane] = if unsettled > furthest[lane] { unsettled } else { furthest[lane] }
+      furthest[lane] = greater(unsettled, furthest[lane])
     }
 
-    if has_at_most(low, threshold) {
-      @open[kept] = tile
-      @gaps[kept] = after
-      kept += 1
-    } else {
-      @gaps_now[tile] = after
-    }
+    @open[kept] = tile
+    @gaps[kept] = after
+    if @has_shortcuts { @bearings[kept] = @bearings[index] }
+    kept += 1
   }
 
-  @open.truncate(kept)
-  @gaps.truncate(kept)
+  @keep_open(kept)
   Bounds {
     at_start: least(at_start),
     at_end: least(at_end),
@@ -278,4 +353,27 @@ pub simd fn Sweep.settle(edit self, threshold: F64) -> Bounds {
     ceiling: least(ceiling),
     is_coarse: furthest.any(distance => distance > @tolerance),
   }
+}
+
+// For an open tile, the gaps that its pairs stay above, and how far they can rise above both ends.
+inline fn Sweep.curve_bounds(self, index: Size, travel: Row, bends: [Bend; 2]) -> (Row, Row) {
+  tile = @layout.tiles[@open[index]]
+  (before, after) = (@bearings_now[@open[index]], @bearings[index])
+  carriage = @layout.carriages[tile.slot / lane_count]
+  own = bends[carriage.arm]
+  own_swing = carriage.lengths[tile.slot % lane_count] * own.turn
+  var other = Bend {}, lengths = zeros
+  if @layout.carriages.get(tile.block) is some(moving) {
+    (other, lengths) = (bends[moving.arm], moving.lengths)
+  }
+
+  (turn, stray) = (greater(own.turn, other.turn), own.stray + other.stray)
+  var low = zeros, bulge = zeros
+  for lane in 0..lane_count {
+    low[lane] = curves.floor(before, after, lane, travel[lane], turn) - stray - tile.radii[lane]
+    swing = own_swing + lengths[lane] * other.turn
+    bulge[lane] = curves.bulge(travel[lane], turn, swing) + stray + @slack
+  }
+
+  (low, bulge)
 }

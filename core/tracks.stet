@@ -3,7 +3,7 @@
 import cpu/simd512
 import ./arms { Chain }
 import ./problems { Problem, is_in_range }
-import ./rows { Row, greater, lane_count, lesser, row_of, zeros }
+import ./rows { Row, dot, greater, lane_count, lesser, row_of, zeros }
 
 // An arm's joint angles at one time. Each joint turns at a steady rate from one sample to the next.
 // Angles aren't wrapped, so from 6.2 to 0.1 is almost a whole turn backward.
@@ -21,6 +21,10 @@ pub type Track {
 data Survey {
   lowest: Row,
   highest: Row,
+
+  // From one sample to the next.
+  largest_turns: Row,
+  shortest_step: F64,
 
   // Each joint has an odometer, which adds up its turning in both directions. Two readings bound
   // how far it turned between them, however many samples lie there. It's read at every `stride`th
@@ -56,6 +60,7 @@ simd fn survey(samples: [Sample], joint_count: Size, row: Size) -> Survey? {
 
   var before = row_of(first.angles, row), time = first.time
   var lowest = before, highest = before, reading = zeros
+  var largest_turns = zeros, shortest_step = F64.infinity()
   var odometers = List.filled((samples.size - 1).ceil_div(stride) + 1, zeros)
   for mark in 1..odometers.size {
     var turns = zeros
@@ -67,11 +72,14 @@ simd fn survey(samples: [Sample], joint_count: Size, row: Size) -> Survey? {
       if sample.angles.size != joint_count or not (sample.time > time) { return none }
       angles = row_of(sample.angles, row)
       for lane in 0..lane_count {
-        turns[lane] += (angles[lane] - before[lane]).abs()
+        turn = (angles[lane] - before[lane]).abs()
+        turns[lane] += turn
+        largest_turns[lane] = greater(largest_turns[lane], turn)
         lowest[lane] = lesser(lowest[lane], angles[lane])
         highest[lane] = greater(highest[lane], angles[lane])
       }
 
+      shortest_step = lesser(shortest_step, sample.time - time)
       (before, time) = (angles, sample.time)
     }
 
@@ -84,7 +92,8 @@ simd fn survey(samples: [Sample], joint_count: Size, row: Size) -> Survey? {
     and lowest.all(is_in_range)
     and highest.all(is_in_range)
     and reading.all(turned => turned.is_finite())
-  if is_valid { Survey { lowest, highest, odometers } } else { none }
+  if not is_valid { return none }
+  Survey { lowest, highest, largest_turns, shortest_step, odometers }
 }
 
 fn first_fault(chain: Chain, samples: [Sample]) -> Problem {
@@ -120,13 +129,27 @@ pub fn Track.magnitude(self) -> F64 {
   total
 }
 
+// The least time from one sample to the next.
+pub fn Track.shortest_step(self) -> F64 { @surveys[0].shortest_step }
+
+// A bound on the speed of a point with these levers.
+pub fn Track.top_speed(self, levers: [Row]) -> F64 {
+  var furthest = 0.0
+  for row, found in @surveys { furthest += dot(found.largest_turns, levers[row]) }
+  furthest / @shortest_step()
+}
+
 // Whether the samples are still a valid motion, once rounding has added `delay` to their times.
 pub fn Track.can_wait(self, delay: F64) -> Bool {
+  if not is_in_range(@end() + delay) { return false }
+  rounding = F64.epsilon() * (max(@start().abs(), @end().abs()) + delay)
+  if @shortest_step() > 2.0 * rounding { return true }
+
   for index in 1..@samples.size {
     if @samples[index - 1].time + delay == @samples[index].time + delay { return false }
   }
 
-  is_in_range(@end() + delay)
+  true
 }
 
 // A moment of a motion that starts `delay` late, and how many of its samples lie up to then.
@@ -167,20 +190,34 @@ pub inline fn Track.angles(self, spot: Spot, row: Size) -> Row {
   angles
 }
 
-// How far each joint turns, in both directions, from one spot to a later one. `start` and `end`
-// are the angles there.
-pub inline fn Track.turns(self, from: Spot, start: Row, to: Spot, end: Row, row: Size) -> Row {
-  var turns = zeros, before = start, index = from.passed
+// What a row of joints does in an interval.
+pub data Course {
+  // How far each joint turns, in both directions.
+  turns: Row,
+
+  // How far it strays from turning at one steady rate throughout.
+  strays: Row,
+}
+
+// The course from one spot to a later one. `start` and `end` are the angles there.
+pub inline fn Track.course(self, from: Spot, start: Row, to: Spot, end: Row, row: Size) -> Course {
+  var turns = zeros, strays = zeros, before = start, index = from.passed, has_skipped = false
   last_mark = (to.passed - 1) / stride
   while index < to.passed {
     angles = row_of(@samples[index].angles, row)
-    for lane in 0..lane_count { turns[lane] += (angles[lane] - before[lane]).abs() }
+    done = (@samples[index].time + from.delay - from.time) / (to.time - from.time)
+    for lane in 0..lane_count {
+      turns[lane] += (angles[lane] - before[lane]).abs()
+      steady = start[lane] + (end[lane] - start[lane]) * done
+      strays[lane] = greater(strays[lane], (angles[lane] - steady).abs())
+    }
+
     before = angles
     if index % stride == 0 and index / stride < last_mark {
       odometers = @surveys[row].odometers
       (early, late) = (odometers[index / stride], odometers[last_mark])
       for lane in 0..lane_count { turns[lane] += late[lane] - early[lane] }
-      index = last_mark * stride
+      (index, has_skipped) = (last_mark * stride, true)
       before = row_of(@samples[index].angles, row)
     }
 
@@ -188,5 +225,5 @@ pub inline fn Track.turns(self, from: Spot, start: Row, to: Spot, end: Row, row:
   }
 
   for lane in 0..lane_count { turns[lane] += (end[lane] - before[lane]).abs() }
-  turns
+  Course { turns, strays: if has_skipped { turns } else { strays } }
 }

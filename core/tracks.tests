@@ -1,7 +1,7 @@
 import random
 import /tests/booms { boom, swing }
 import /tests/plain
-import /tests/samples { any_arm, any_motion }
+import /tests/samples { any_arm, any_logged_motion, any_motion, any_number }
 
 fn Track.angles_at(self, time: F64, guess: Size = 0) -> List<F64> {
   spot = @spot(time, 0.0, guess)
@@ -10,7 +10,7 @@ fn Track.angles_at(self, time: F64, guess: Size = 0) -> List<F64> {
 
 fn Track.turned_between(self, start: F64, end: F64, joint: Size) -> F64 {
   (from, to, row) = (@spot(start, 0.0, 0), @spot(end, 0.0, 0), joint / lane_count)
-  @turns(from, @angles(from, row), to, @angles(to, row), row)[joint % lane_count]
+  @course(from, @angles(from, row), to, @angles(to, row), row).turns[joint % lane_count]
 }
 
 fn validate(samples: [Sample]) { _ = Track(Chain(boom("a", 0.0)), samples) }
@@ -61,6 +61,27 @@ test "odometers match a plain sum over many samples" (seed: u64, joint_count: Jo
     angles = times.map(time => plain.angles(samples, time)[joint])
     expected = List.filled_by(angles.size - 1, i => (angles[i + 1] - angles[i]).abs()).sum()
     expect (track.turned_between(start, end, joint) - expected).abs() <= 1e-11
+  }
+}
+
+test "no joint strays further from a steady turn than its course says" (seed: u64) {
+  var rng = random.new(seed)
+  arm = any_arm(edit rng, "a", 3, 0)
+  samples = any_logged_motion(edit rng, arm)
+  track = Track(Chain(arm), samples)
+  delay = rng.float()
+  for length in [0.01, 0.1, 1.0] {
+    start = any_number(edit rng, 3.0)
+    (from, to) = (track.spot(start, delay, 0), track.spot(start + length, delay, 0))
+    (first, last) = (track.angles(from, 0), track.angles(to, 0))
+    strays = track.course(from, first, to, last, 0).strays
+    for step in 0..20 {
+      done = F64(step) / 20.0
+      for joint, angle in plain.angles(samples, start + length * done - delay) {
+        steady = first[joint] + (last[joint] - first[joint]) * done
+        expect (angle - steady).abs() <= strays[joint] + 1e-12
+      }
+    }
   }
 }
 

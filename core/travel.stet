@@ -8,7 +8,13 @@ import ./rows { Row, lane_count, zeros }
 data Ladder { first_row: Size, first_joint: Size, joint_count: Size }
 
 // Each link's levers, laid out as the table of travel that `fill` writes.
-pub type Levers { pub readonly rows: List<Row> = [zeros], ladders: List<Ladder> = [] }
+pub type Levers {
+  pub readonly rows: List<Row> = [zeros],
+  ladders: List<Ladder> = [],
+
+  // For each arm, the longest lever that any link has about each joint.
+  pub readonly longest: List<List<Row>> = [],
+}
 
 // The row of the table for whatever doesn't move.
 pub const still_row = 0
@@ -17,15 +23,21 @@ pub fn Levers.new(chains: [Chain]) -> Levers {
   var levers = Levers {}, first_joint: Size = 0
   for chain in chains {
     joint_count = chain.mounts.size
+    var longest = List.filled(chain.row_count(), zeros)
     for links in chain.links.chunks(lane_count) {
       first_row = levers.rows.size
       levers.ladders.push(Ladder { first_row, first_joint, joint_count })
       levers.rows.grow_by(joint_count + 1, zeros)
       for lane, link in links {
-        for joint, lever in chain.levers(link) { levers.rows[first_row + joint][lane] = lever }
+        for joint, lever in chain.levers(link) {
+          levers.rows[first_row + joint][lane] = lever
+          edit so_far = longest[joint / lane_count][joint % lane_count]
+          so_far = max(so_far, lever)
+        }
       }
     }
 
+    levers.longest.push(longest)
     first_joint += chain.row_count() * lane_count
   }
 

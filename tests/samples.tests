@@ -78,3 +78,25 @@ pub fn any_motion(edit rng: Rng, arm: Arm, max_samples: Size, max_turn: F64) -> 
     Sample { time, angles }
   })
 }
+
+// A motion that ends where it began. Half of them are eased and sampled closely, and some of those
+// are noisy too.
+pub fn any_logged_motion(edit rng: Rng, arm: Arm) -> List<Sample> {
+  var waypoints = any_motion(edit rng, arm, 4, 1.0)
+  waypoints.push(Sample { ..waypoints[0], time: waypoints[waypoints.size - 1].time + 1.0 })
+  if rng.chance(0.5) { return waypoints }
+
+  step_count = rng.between(2, 100)
+  noise = if rng.chance(0.3) { 0.002 } else { 0.0 }
+  List.filled_by((waypoints.size - 1) * step_count, index => {
+    (from, to) = (waypoints[index / step_count], waypoints[index / step_count + 1])
+    done = F64(index % step_count) / F64(step_count)
+    eased = done * done * (3.0 - 2.0 * done)
+    angles = List.filled_by(from.angles.size, joint => {
+      turn = to.angles[joint] - from.angles[joint]
+      from.angles[joint] + turn * eased + any_number(edit rng, noise)
+    })
+
+    Sample { time: from.time + (to.time - from.time) * done, angles }
+  })
+}
