@@ -1,0 +1,77 @@
+// A rough copy of a motion, which is small and evenly spaced however the motion was sampled.
+
+import cpu/simd512
+import ./rows { Row, dot, lane_count }
+import ./tracks { Track }
+import ./wides { Wide, width }
+
+// Time, cut into `count` slices. Slice i runs from knot i to knot i + 1. The numbering carries on
+// in both directions, though nothing moves there unless it's delayed.
+pub data Grid { start: F64, step: F64, count: Size }
+
+pub fn Grid.knot(self, index: Int) -> F64 { @start + @step * F64(index) }
+
+pub fn Grid.slice_at(self, time: F64) -> Int {
+  ((time - @start) / @step).to_int() else panic("a time is near the grid")
+}
+
+// A number for each knot or slice. Those off either end are the same as the nearest.
+pub type Strip { values: List<F32> }
+
+// Room for indexes from 0 to `last`, and for a `Wide` that's put at any of them.
+pub fn Strip.new(last: Size) -> Strip { Strip { values: List.filled(last + 2 * width, 0.0) } }
+
+pub inline fn Strip.put(edit self, index: Size, value: F32) { @values[width + index] = value }
+
+pub inline fn Strip.put_wide(edit self, index: Size, values: Wide) {
+  @values[width + index..2 * width + index].copy_from(values.lanes)
+}
+
+// Call this once everything has been put.
+pub fn Strip.finish(edit self, before: F32, after: F32) {
+  @values[..width].fill(before)
+  @values[@values.size - width..].fill(after)
+}
+
+pub inline fn Strip.wide_at(self, index: Int) -> Wide {
+  Wide.load(@values, (index + width).clamp(0, @values.size - width))
+}
+
+pub data Sketch {
+  // Each joint's angle at each knot.
+  angles: List<Strip>,
+
+  // In each slice, how far a link can be from where it would be if the joints turned steadily.
+  strays: Strip,
+}
+
+// `levers` are the longest about each joint.
+pub simd fn Sketch.new(track: Track, levers: [Row], grid: Grid) -> Sketch {
+  simd512.enable()
+  var sketch = Sketch {
+    angles: List.filled(track.joint_count, Strip(grid.count)),
+    strays: Strip(grid.count),
+  }
+
+  for row in 0..track.row_count() {
+    edit strips = sketch.angles[row * lane_count..min((row + 1) * lane_count, track.joint_count)]
+    var from = track.spot(grid.start, 0.0, 0)
+    first = track.angles(from, row)
+    var start = first
+    for slice in 0..grid.count {
+      for lane, edit strip in strips { strip.put(slice, F32(start[lane])) }
+      to = track.spot(grid.knot(slice + 1), 0.0, from.passed)
+      end = track.angles(to, row)
+      if to.passed > from.passed {
+        stray = dot(track.course(from, start, to, end, row).strays, levers[row])
+        sketch.strays.values[width + slice] += F32(stray)
+      }
+
+      (from, start) = (to, end)
+    }
+
+    for lane, edit strip in strips { strip.finish(F32(first[lane]), F32(start[lane])) }
+  }
+
+  sketch
+}
