@@ -1,0 +1,166 @@
+// An arm at sixteen knots of its sketch, which span fifteen slices.
+
+import cpu/simd512
+import ./arms { Chain, Link }
+import ./rods { Rod, separation }
+import ./rows { Row, lane_count }
+import ./shapes { Point, point }
+import ./sketches { Sketch }
+import ./sticks { Boxes, Stick, Stir, Trail }
+import ./wides { Point32, Points, Wide, width }
+
+pub const slices_per_reel = width - 1
+
+// The links that the same joints carry, from `first_link` up to `end_link`, and one stick that
+// holds them all.
+pub data Body { depth: Size, first_link: Size, end_link: Size, hull: Stick }
+
+// A joint's frame in the one before it, and the longest lever about it.
+data Mount { x: Point32, y: Point32, z: Point32, origin: Point32, lever: F32 }
+
+// A chain in F32.
+pub data Figure { mounts: List<Mount>, links: List<Stick>, bodies: List<Body> }
+
+pub fn Figure.new(chain: Chain, levers: [Row]) -> Figure {
+  mounts = List.filled_by(chain.mounts.size, joint => {
+    frame = chain.mounts[joint]
+    Mount {
+      x: frame.x.to_f32(),
+      y: frame.y.to_f32(),
+      z: frame.z.to_f32(),
+      origin: frame.origin.to_f32(),
+      lever: F32(levers[joint / lane_count][joint % lane_count]),
+    }
+  })
+
+  var bodies = List<Body>(), first_link: Size = 0
+  for links in chain.links.chunks_by(link => link.depth) {
+    end_link = first_link + links.size
+    bodies.push(Body { depth: links[0].depth, first_link, end_link, hull: hull_of(links) })
+    first_link = end_link
+  }
+
+  Figure { mounts, links: chain.links.map(link => Stick(link.rod, link.radius)), bodies }
+}
+
+// It runs between two of the links' ends, so that their levers are true of it too.
+fn hull_of(links: [Link]) -> Stick {
+  var ends = List<(Point, F64)>()
+  for link in links {
+    ends.extend([(link.rod.start, link.radius), (link.rod.start + link.rod.span, link.radius)])
+  }
+
+  start = furthest(ends, ends[0].0)
+  rod = Rod.between(start, furthest(ends, start))
+  var radius = 0.0
+  for (end, end_radius) in ends {
+    radius = max(radius, separation(Rod.between(end, end), rod).length() + end_radius)
+  }
+
+  Stick(rod, radius)
+}
+
+fn furthest(ends: [(Point, F64)], from: Point) -> Point {
+  found =
+    ends.max_by(((end, radius)) => (end - from).length() + radius) else panic("a body has a link")
+  found.0
+}
+
+// A frame at each knot.
+data Frames { x: Points, y: Points, z: Points, origin: Points }
+
+const upright = Frames {
+  x: Points.all(point(1.0, 0.0, 0.0).to_f32()),
+  y: Points.all(point(0.0, 1.0, 0.0).to_f32()),
+  z: Points.all(point(0.0, 0.0, 1.0).to_f32()),
+  origin: Points {},
+}
+
+inline fn Frames.step(self, from: Points, v: Point32) -> Points {
+  @z.mul_add(Wide.all(v.z), @y.mul_add(Wide.all(v.y), @x.mul_add(Wide.all(v.x), from)))
+}
+
+inline fn Frames.rotate(self, v: Point32) -> Points { @step(Points {}, v) }
+
+inline fn Frames.trail(self, stick: Stick) -> Trail {
+  Trail { start: @step(@origin, stick.start), span: @rotate(stick.span) }
+}
+
+pub type Reel {
+  pub readonly figure: read Figure,
+  pub readonly stir: Stir = Stir {},
+  frames: List<Frames>,
+
+  // For each body.
+  pub readonly hulls: List<Trail>,
+  pub readonly boxes: List<Boxes>,
+  is_unfolded: List<Bool>,
+
+  // Only those of a body that's been unfolded are up to date.
+  pub readonly links: List<Trail>,
+}
+
+pub fn Reel.new(figure: Figure) -> Reel {
+  Reel {
+    figure,
+    frames: List.filled(figure.mounts.size + 1, upright),
+    hulls: List.filled(figure.bodies.size, Trail {}),
+    boxes: List.filled(figure.bodies.size, Boxes {}),
+    is_unfolded: List.filled(figure.bodies.size, false),
+    links: List.filled(figure.links.size, Trail {}),
+  }
+}
+
+// Poses the bodies at the knots from `first` on, or for a delayed arm, `fraction` of a slice after
+// each of them.
+pub simd fn Reel.pose(edit self, sketch: Sketch, first: Int, fraction: F32) {
+  simd512.enable()
+  var travel = Wide {}, turn = Wide {}, curve = Wide {}, corner = Wide {}
+  for joint, mount in @figure.mounts {
+    strip = sketch.angles[joint]
+    (early, middle) = (strip.wide_at(first), strip.wide_at(first + 1))
+    (rise, next_rise) = (middle - early, strip.wide_at(first + 2) - middle)
+    step = (next_rise - rise).mul_add(Wide.all(fraction), rise).abs()
+    moved = step * mount.lever
+    corner = (next_rise - rise).abs().mul_add(Wide.all(mount.lever), corner)
+
+    // A point's path is bent by each joint that moves it, and by those that carry that joint.
+    curve = moved.mul_add(turn + turn + step, curve)
+    (travel, turn) = (travel + moved, turn + step)
+
+    (cos, sin) = rise.mul_add(Wide.all(fraction), early).cos_and_sin()
+    parent = @frames[joint]
+    (x, y) = (parent.rotate(mount.x), parent.rotate(mount.y))
+    @frames[joint + 1] = Frames {
+      x: x.mul_add(cos, y.scaled(sin)),
+      y: x.mul_add(-sin, y.scaled(cos)),
+      z: parent.rotate(mount.z),
+      origin: parent.step(parent.origin, mount.origin),
+    }
+  }
+
+  var stray = sketch.strays.wide_at(first), blur = Wide {}
+  if fraction > 0.0 {
+    // Each slice now overlaps two of the sketch's, and cuts the corner between them.
+    blur = stray
+    stray = stray.max(sketch.strays.wide_at(first + 1)) + corner * (fraction * (1.0 - fraction))
+  }
+
+  @stir = Stir { travel, turn, stray: stray + curve * 0.125, blur }
+  for index, body in @figure.bodies {
+    hull = @frames[body.depth].trail(body.hull)
+    @hulls[index] = hull
+    @boxes[index] = hull.boxes(body.hull.radius, @stir)
+    @is_unfolded[index] = false
+  }
+}
+
+// Poses one body's links.
+pub inline fn Reel.unfold(edit self, index: Size) {
+  if @is_unfolded[index] { return }
+  @is_unfolded[index] = true
+  body = @figure.bodies[index]
+  for link in body.first_link..body.end_link {
+    @links[link] = @frames[body.depth].trail(@figure.links[link])
+  }
+}
