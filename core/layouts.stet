@@ -36,6 +36,7 @@ pub data Layout {
   chains: [Chain; 2],
   first_slots: [Size; 2],
   names: List<Text?>,
+  radii: List<F64>,
 
   // The fixtures are in the cell's frame, and each link is in its own joint's.
   blocks: List<Block>,
@@ -86,6 +87,7 @@ pub fn Layout.new(first: Arm, second: Arm, fixtures: [Part], exempt: [Pair]) -> 
     chains,
     first_slots,
     names: slots.names,
+    radii: slots.radii,
     blocks: slots.blocks,
     carriages,
     tiles,
@@ -172,7 +174,14 @@ pub inline fn Tile.travel(self, table: [Row]) -> Row {
   row
 }
 
+pub fn Tile.measures(self, lane: Lane) -> Bool { @radii[lane] >= 0.0 }
+
 pub fn Tile.is_between_arms(self) -> Bool { @link_row != still_row and @block_row != still_row }
+
+// None for a block of fixtures.
+pub fn Layout.arm_of(self, block: Size) -> Size? { @carriages.get(block)?.arm }
+
+pub fn Layout.rod(self, slot: Size) -> Rod { @blocks[slot / lane_count].rod(slot % lane_count) }
 
 // The names of a pair that's measured.
 pub fn Layout.pair(self, tile: Tile, lane: Lane) -> Pair {

@@ -6,7 +6,7 @@ import ./rods { Rod, separation }
 import ./rows { Row, lane_count }
 import ./shapes { Point, point }
 import ./sketches { Sketch }
-import ./sticks { Boxes, Stick, Stir, Trail }
+import ./sticks { Boxes, Gauge, Stick, Stir, Trail, gauge }
 import ./wides { Point32, Points, Wide, width }
 
 pub const slices_per_reel = width - 1
@@ -41,6 +41,10 @@ pub fn Figure.new(chain: Chain, levers: [Row]) -> Figure {
   }
 
   Figure { mounts, links: chain.links.map(link => Stick(link.rod, link.radius)), bodies }
+}
+
+pub inline fn Figure.body_of(self, link: Size) -> Size {
+  @bodies.find_where(body => link < body.end_link) else panic("each link is in a body")
 }
 
 // It runs between two of the links' ends, so that their levers are true of it too.
@@ -163,4 +167,22 @@ pub inline fn Reel.unfold(edit self, index: Size) {
   for link in body.first_link..body.end_link {
     @links[link] = @frames[body.depth].trail(@figure.links[link])
   }
+}
+
+// The gap between a link of this reel and one of another. Both have to be unfolded.
+pub inline fn Reel.gauge_link(self, link: Size, other: Reel, other_link: Size) -> Gauge {
+  (stick, trail) = (other.figure.links[other_link], other.links[other_link])
+  gauge(@figure.links[link], @links[link], @stir, stick, trail, other.stir)
+}
+
+// How far the arm gets in a direction, in each slice.
+pub inline fn Reel.reach(self, direction: Point32) -> Wide {
+  toward = Points.all(direction)
+  var reach = Wide.all(-F32.infinity())
+  for index, hull in @hulls {
+    ahead = toward.dot(hull.start) + toward.dot(hull.span).max(Wide {})
+    reach = reach.max(ahead + Wide.all(@figure.bodies[index].hull.radius))
+  }
+
+  reach.max(reach.next()) + @stir.stray
 }

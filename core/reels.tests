@@ -2,7 +2,6 @@ import random
 import ./layouts { Layout }
 import ./shapes { Capsule }
 import ./sketches { Grid }
-import ./sticks { Gauge, gauge }
 import ./tracks { Track }
 import /tests/plain
 import /tests/samples { any_arm, any_logged_motion, any_parts }

@@ -116,6 +116,14 @@ pub fn Track.start(self) -> F64 { @samples[0].time }
 
 pub fn Track.end(self) -> F64 { @samples[@samples.size - 1].time }
 
+pub fn Track.lowest(self, joint: Size) -> F64 {
+  @surveys[joint / lane_count].lowest[joint % lane_count]
+}
+
+pub fn Track.highest(self, joint: Size) -> F64 {
+  @surveys[joint / lane_count].highest[joint % lane_count]
+}
+
 // How far a joint turns in all.
 pub fn Track.turned(self, joint: Size) -> F64 {
   odometers = @surveys[joint / lane_count].odometers

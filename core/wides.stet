@@ -129,9 +129,13 @@ pub inline fn Points.max(self, b: Points) -> Points {
 
 pub inline fn Points.next(self) -> Points { Points { x: @x.next(), y: @y.next(), z: @z.next() } }
 
-// A bit for each lane that's no more than `b`'s along all three axes.
-pub inline fn Points.at_most(self, b: Points) -> u16 {
-  masks.bitmask_x16(k => {
-    (@x.lanes[k] <= b.x.lanes[k]) & (@y.lanes[k] <= b.y.lanes[k]) & (@z.lanes[k] <= b.z.lanes[k])
-  })
+// The corners of the box that holds all sixteen.
+pub inline fn Points.least(self) -> Point32 {
+  Point32 { x: @x.least(), y: @y.least(), z: @z.least() }
+}
+
+pub inline fn Points.most(self) -> Point32 { Point32 { x: @x.most(), y: @y.most(), z: @z.most() } }
+
+pub fn Points.put(edit self, lane: masks.Lane16, p: Point32) {
+  (@x.lanes[lane], @y.lanes[lane], @z.lanes[lane]) = (p.x, p.y, p.z)
 }

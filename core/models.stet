@@ -1,0 +1,164 @@
+// What a screen needs to know about a cell.
+
+import ./layouts { Layout, Tile }
+import ./reels { Figure }
+import ./rods { Rod, separation }
+import ./rows { Lane, lane_count, least }
+import ./shapes { Point, point }
+import ./stances { Stance }
+import ./sticks { Boxes, Stick }
+import ./wides { Point32, Points, Wide, width }
+import ./hinges
+
+pub data Fixture { slot: Size, stick: Stick, low: Point32, high: Point32 }
+
+// The boxes of up to sixteen fixtures, none of which is nearer to the arm's base than `nearest`.
+pub data Shelf { boxes: Boxes, fixtures: [u32; width], nearest: F32 }
+
+// Two links of one arm that hinges.stet can bound.
+pub data Hinge { inner: Size, outer: Size, tile: Size, lane: Lane }
+
+pub data ArmModel {
+  figure: Figure,
+  first_slot: Size,
+  base: Point32,
+
+  // A unit vector toward the other arm's base.
+  forward: Point32,
+
+  // All of the fixtures, from the nearest to the furthest.
+  shelves: List<Shelf>,
+  hinges: List<Hinge>,
+}
+
+pub type Model {
+  pub readonly arms: [ArmModel; 2],
+  pub readonly fixtures: List<Fixture>,
+
+  // The least gap between a fixture and a link that no joint moves.
+  pub readonly rigid_gap: F64,
+
+  // The tiles that have that gap or a hinge, in order.
+  pub readonly close_tiles: List<Size>,
+
+  // For each link's slot and each block, the lanes that are measured, and the tile if any are.
+  entries: List<Entry>,
+  block_count: Size,
+}
+
+data Entry { tile: u32 = 0, lanes: u8 = 0 }
+
+pub fn Model.new(layout: Layout) -> Model {
+  link_slots = layout.carriages.size * lane_count
+  block_count = layout.blocks.size
+  var entries = List.filled(link_slots * block_count, Entry {})
+  for index, tile in layout.tiles {
+    var lanes: u8 = 0
+    for lane in 0..lane_count {
+      if tile.measures(lane) { lanes |= u8(1) << lane }
+    }
+
+    entries[tile.slot * block_count + tile.block] = Entry { tile: u32(index), lanes }
+  }
+
+  var fixtures = List<Fixture>()
+  for slot in link_slots..layout.names.size {
+    if layout.names[slot] is not none { fixtures.push(Fixture(layout, slot)) }
+  }
+
+  arms = [ArmModel(layout, 0, fixtures), ArmModel(layout, 1, fixtures)]
+  var close_tiles = (arms[0].hinges + arms[1].hinges).map(hinge => hinge.tile)
+  rigid = least_rigid_gap(layout)
+  if rigid is some((_, tile)) { close_tiles.push(tile) }
+  close_tiles.sort()
+  close_tiles.dedup()
+  rigid_gap = rigid?.0 else F64.infinity()
+  Model { arms, fixtures, rigid_gap, close_tiles, entries, block_count }
+}
+
+// The tile that measures a link against the part in a later slot, or none if they're exempt.
+pub inline fn Model.tile_of(self, slot: Size, other: Size) -> Size? {
+  entry = @entries[slot * @block_count + other / lane_count]
+  if (entry.lanes >> (other % lane_count)) & 1 == 0 { none } else { Int(entry.tile) }
+}
+
+fn Fixture.new(layout: Layout, slot: Size) -> Fixture {
+  (rod, radius) = (layout.rod(slot), layout.radii[slot])
+  pad = point(radius, radius, radius)
+  Fixture {
+    slot,
+    stick: Stick(rod, radius),
+    low: (rod.start.min(rod.start + rod.span) - pad).to_f32(),
+    high: (rod.start.max(rod.start + rod.span) + pad).to_f32(),
+  }
+}
+
+fn base_of(layout: Layout, arm: Size) -> Point {
+  layout.chains[arm].mounts.first()?.origin else point(0.0, 0.0, 0.0)
+}
+
+fn ArmModel.new(layout: Layout, arm: Size, fixtures: [Fixture]) -> ArmModel {
+  base = base_of(layout, arm)
+
+  // Any direction is safe, as long as the two arms have opposite ones.
+  across = (base_of(layout, 1) - base_of(layout, 0)).normalize() else point(1.0, 0.0, 0.0)
+  ArmModel {
+    figure: Figure(layout.chains[arm], layout.levers.longest[arm]),
+    first_slot: layout.first_slots[arm],
+    base: base.to_f32(),
+    forward: (if arm == 0 { across } else { -across }).to_f32(),
+    shelves: shelve(layout, fixtures, base),
+    hinges: hinges_of(layout, arm),
+  }
+}
+
+fn shelve(layout: Layout, fixtures: [Fixture], base: Point) -> List<Shelf> {
+  var order = List.filled_by(fixtures.size, index => {
+    slot = fixtures[index].slot
+    (separation(Rod.between(base, base), layout.rod(slot)).length() - layout.radii[slot], index)
+  })
+
+  order.sort_by(entry => entry.0)
+
+  // A lane that has no fixture is near nothing.
+  far = Points { x: Wide.all(F32.infinity()) }
+  order.chunks(width).map(chunk => {
+    var shelf = Shelf { boxes: Boxes { low: far }, fixtures: [0; width], nearest: F32(chunk[0].0) }
+    for lane, (_, index) in chunk {
+      shelf.boxes.low.put(lane, fixtures[index].low)
+      shelf.boxes.high.put(lane, fixtures[index].high)
+      shelf.fixtures[lane] = u32(index)
+    }
+
+    shelf
+  })
+}
+
+fn hinges_of(layout: Layout, arm: Size) -> List<Hinge> {
+  (links, first_slot) = (layout.chains[arm].links, layout.first_slots[arm])
+  var found = List<Hinge>()
+  for index, tile in layout.tiles {
+    if layout.arm_of(tile.block) != arm or layout.arm_of(tile.slot / lane_count) != arm { continue }
+    for lane in 0..lane_count {
+      (inner, outer) = (tile.slot - first_slot, tile.block * lane_count + lane - first_slot)
+      if tile.measures(lane) and links[outer].depth <= links[inner].depth + hinges.max_joints {
+        found.push(Hinge { inner, outer, tile: index, lane })
+      }
+    }
+  }
+
+  found
+}
+
+// That gap and its tile.
+simd fn least_rigid_gap(layout: Layout) -> (F64, Size)? {
+  var stance = Stance(layout), found: (F64, Size)? = none
+  for index, tile in layout.tiles {
+    depth = layout.carriages[tile.slot / lane_count].depths[tile.slot % lane_count]
+    if depth > 0 or layout.arm_of(tile.block) is not none { continue }
+    gap = least(tile.gaps(stance.distances(tile)))
+    if gap < (found?.0 else F64.infinity()) { found = (gap, index) }
+  }
+
+  found
+}
