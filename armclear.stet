@@ -9,6 +9,7 @@ import ./core/checks
 import ./core/delays
 import ./core/frames
 import ./core/layouts { Layout }
+import ./core/models { Model }
 import ./core/pairs
 import ./core/problems
 import ./core/requests
@@ -38,13 +39,15 @@ pub type Problem = problems.Problem
 pub fn point(x: F64, y: F64, z: F64) -> Point { shapes.point(x, y, z) }
 
 // A workstation: two arms, the fixtures around them, and the pairs of parts that may touch.
-pub type Cell { layout: Layout }
+pub type Cell { layout: Layout, model: Model }
 
 // Every link is measured against every other link, of either arm, and against every fixture. Only
 // the pairs in `exempt` are left out, so links that meet at a joint have to be declared there.
 pub fn Cell.new(first: Arm, second: Arm, fixtures: [Part] = [], exempt: [Pair] = []) -> Cell
     fails Problem {
-  Cell { layout: Layout(first, second, fixtures, exempt) }
+  layout = Layout(first, second, fixtures, exempt)
+  model = Model(layout)
+  Cell { layout, model }
 }
 
 // The gap of every pair that's measured, with the arms standing at these angles.
@@ -55,7 +58,7 @@ pub fn Cell.gaps(self, first: [F64], second: [F64]) -> List<Gap> fails Problem {
 // Checks the arms' motions, at every moment between their samples too.
 pub fn Cell.check(self, first: [Sample], second: [Sample], options: Options) -> Report
     fails Problem {
-  checks.check(@layout, first, second, options)
+  checks.check(@layout, @model, first, second, options)
 }
 
 // The same motion, started later.

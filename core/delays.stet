@@ -2,7 +2,8 @@
 // so each is tried in turn.
 
 import ./requests { Options }
-import ./sweeps { Scope, Sighting, Sweep, judge }
+import ./searches
+import ./sweeps { Scope, Sighting, Sweep }
 
 pub type Side = first | second
 
@@ -17,7 +18,7 @@ type Search { side: Side, limit: F64, tried: F64 = 0.0, clash: Sighting, clash_d
 
 // Returns the shortest delay that's clear. `sweep` has already been over the motion as planned.
 pub fn find(edit sweep: Sweep, options: Options) -> Delay {
-  var searches = [Side.second, :first].map(side => {
+  var waits = [Side.second, :first].map(side => {
     // Once an arm waits for the other to finish, waiting longer changes nothing.
     longest = sweep.tracks[1 - Int(side)].end() - sweep.tracks[Int(side)].start()
     Search { side, limit: min(longest, options.max_delay), clash: sweep.closest }
@@ -25,9 +26,9 @@ pub fn find(edit sweep: Sweep, options: Options) -> Delay {
 
   sweep.allow_splits(options.max_splits)
   var steps = 0.0
-  while searches.any(search => search.tried < search.limit) {
+  while waits.any(search => search.tried < search.limit) {
     steps += 1.0
-    for edit search in searches {
+    for edit search in waits {
       if search.tried >= search.limit { continue }
 
       // No timing keeps an arm clear of itself or of a fixture.
@@ -66,21 +67,10 @@ pub fn find(edit sweep: Sweep, options: Options) -> Delay {
 fn Search.clashes_again(self, edit sweep: Sweep, margin: F64) -> Bool {
   if @clash.gap > margin { return false }
   times = [@clash.time, @clash.time + (@tried - @clash_delay)]
-  times.any(time => sweep.probe(@clash.tile, time) <= margin)
+  times.any(time => sweep.probe([@clash.tile], time) <= margin)
 }
 
-// Stops at the first doubt. Over everything, it halves the same intervals as a check does, so a
-// check of the delayed motion agrees with it.
 fn is_clear(edit sweep: Sweep, scope: Scope, margin: F64) -> Bool {
   sweep.rewind(scope)
-  while not sweep.is_done() {
-    if sweep.closest.gap <= margin { return false }
-    match judge(sweep.settle_margin(margin), margin) {
-      some(:clear) => sweep.advance()
-      some(:unsafe) | some(:unresolved) => return false
-      none => if not sweep.halve() { return false }
-    }
-  }
-
-  true
+  searches.is_clear(edit sweep, margin)
 }

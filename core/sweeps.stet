@@ -53,7 +53,6 @@ pub type Sweep {
 
   // More than rounding can add to a gap, or take from a travel.
   slack: F64,
-  has_shortcuts: Bool,
   pub readonly splits_left: Size = 0,
   pub readonly closest: Sighting = Sighting {},
 
@@ -61,16 +60,23 @@ pub type Sweep {
   spots_now: [Spot; 2] = [Spot { time: 0.0, delay: 0.0, passed: 0 }; 2],
   stops: List<Stop> = [],
 
+  // The tiles that are being swept. The lists below know each one by its position here.
+  tiles: List<Size> = [],
+
+  // With shortcuts, gaps that each tile's pairs are already known to stay above.
+  has_shortcuts: Bool = false,
+  floors: List<Row> = [],
+
   // The tiles that aren't settled in each interval, and their gaps at its stop.
   open: List<Size> = [],
   gaps: List<Row> = [],
 
   // Each tile's gaps at `now`, or if it's been settled past that, at the time that it's settled to.
-  gaps_now: List<Row>,
+  gaps_now: List<Row> = [],
 
   // With shortcuts, the bearings that go with those gaps.
   bearings: List<Bearings> = [],
-  bearings_now: List<Bearings>,
+  bearings_now: List<Bearings> = [],
 
   // Both arms' angles, at `now` and at each stop.
   angles_now: List<Row>,
@@ -85,7 +91,7 @@ pub type Sweep {
   travel: List<Row>,
 }
 
-pub fn Sweep.new(layout: Layout, tracks: [Track], tolerance: F64, has_shortcuts: Bool) -> Sweep {
+pub fn Sweep.new(layout: Layout, tracks: [Track], tolerance: F64) -> Sweep {
   require tracks.size == 2
 
   // Each joint adds a few roundings of the cell's size, and an angle's rounding grows with it.
@@ -96,9 +102,6 @@ pub fn Sweep.new(layout: Layout, tracks: [Track], tolerance: F64, has_shortcuts:
     tracks,
     tolerance,
     slack: 64.0 * F64.epsilon() * layout.extent * roundings,
-    has_shortcuts,
-    gaps_now: List.filled(layout.tiles.size, zeros),
-    bearings_now: List.filled(if has_shortcuts { layout.tiles.size } else { 0 }, Bearings {}),
     angles_now: joint_rows,
     turns: joint_rows,
     stance: Stance(layout),
@@ -133,24 +136,49 @@ pub fn Sweep.end(self) -> F64 {
 // Which pairs a sweep measures.
 pub type Scope = everything | between_arms
 
-// Starts again, with one interval for all of the time.
+// Starts again, with one interval for all of the time, and no shortcuts.
 pub fn Sweep.rewind(edit self, scope: Scope) {
   @clear()
-  @push_whole(@start(), scope)
-  @advance()
-  @push_whole(@end(), scope)
-}
-
-fn Sweep.push_whole(edit self, time: F64, scope: Scope) {
   match scope {
-    :everything => for tile in 0..@layout.tiles.size { @open.push(tile) }
-    :between_arms => @open.extend(@layout.between_arms)
+    :everything => for tile in 0..@layout.tiles.size { @tiles.push(tile) }
+    :between_arms => @tiles.extend(@layout.between_arms)
   }
 
+  @begin(@start(), @end())
+}
+
+// A tile to sweep, and gaps that its pairs stay above. A pair that's of no interest has no limit.
+pub data Watch { tile: Size, floors: Row }
+
+// Starts again, with one interval for just these tiles, and with shortcuts.
+pub fn Sweep.rewind_over(edit self, start: F64, end: F64, watches: [Watch]) {
+  @clear()
+  @has_shortcuts = true
+  for watch in watches {
+    @tiles.push(watch.tile)
+    @floors.push(watch.floors)
+  }
+
+  @bearings_now.grow_to(watches.size, Bearings {})
+  @begin(start, end)
+}
+
+fn Sweep.begin(edit self, start: F64, end: F64) {
+  @gaps_now.grow_to(@tiles.size, zeros)
+  @push_whole(start)
+  @advance()
+  @push_whole(end)
+}
+
+fn Sweep.push_whole(edit self, time: F64) {
+  for tile in 0..@tiles.size { @open.push(tile) }
   @push_stop(time)
 }
 
 fn Sweep.clear(edit self) {
+  @tiles.clear()
+  @has_shortcuts = false
+  @floors.clear()
   @stops.clear()
   @angles.clear()
   @open.clear()
@@ -223,12 +251,14 @@ simd fn Sweep.push_stop(edit self, time: F64) {
   @measure(first_open, time)
 }
 
-// One tile's smallest gap at one time. The sweep has to be rewound after this.
-pub fn Sweep.probe(edit self, tile: Size, time: F64) -> F64 {
+// The smallest gap in some tiles at one time. The sweep has to be rewound after this.
+pub fn Sweep.probe(edit self, tiles: [Size], time: F64) -> F64 {
   @clear()
-  @open.push(tile)
-  @push_stop(time)
-  least(@gaps[0])
+  @tiles.extend(tiles)
+  @push_whole(time)
+  var smallest = F64.infinity()
+  for gaps in @gaps { smallest = lesser(smallest, least(gaps)) }
+  smallest
 }
 
 pub fn Sweep.is_between_arms(self, sighting: Sighting) -> Bool {
@@ -237,7 +267,7 @@ pub fn Sweep.is_between_arms(self, sighting: Sighting) -> Bool {
 
 inline fn Sweep.measure(edit self, first_open: Size, time: F64) {
   for index in first_open..@open.size {
-    tile = @open[index]
+    tile = @tiles[@open[index]]
     distances = if @has_shortcuts {
       (found, bearings) = @stance.distances_and_bearings(@layout.tiles[tile])
       @bearings.push(bearings)
@@ -255,20 +285,24 @@ inline fn Sweep.measure(edit self, first_open: Size, time: F64) {
   }
 }
 
-// Bounds the current interval for a search of the closest approach, and settles the tiles that
-// can't improve on it.
-pub fn Sweep.settle_closest(edit self) -> Bounds {
-  threshold = @closest.gap - @tolerance
-
-  // Gaps that differ by less than this are a tie.
+// A bound that's at least this shows that a gap is no closer than the closest so far, or ties with
+// it to within rounding.
+pub fn Sweep.no_closer(self) -> F64 {
   rounding = 64.0 * F64.epsilon() * @layout.extent
-  @settle(threshold, max(@closest.gap - rounding, threshold + 2.0 * @slack))
+  @closest.gap - min(rounding, @tolerance - 2.0 * @slack)
+}
+
+// Halving would go on to show that any gap above this is clear.
+pub fn Sweep.clear_above(self, margin: F64) -> F64 { margin + @tolerance + 2.0 * @slack }
+
+// Bounds the current interval, and settles the tiles that can't improve on the closest gap in it.
+pub fn Sweep.settle_closest(edit self) -> Bounds {
+  @settle(@closest.gap - @tolerance, @no_closer())
 }
 
 // Bounds the current interval, and settles the tiles whose gaps all stay above the margin in it.
 pub fn Sweep.settle_margin(edit self, margin: F64) -> Bounds {
-  // Halving would go on to show that any gap above this is clear.
-  @settle(margin, margin + @tolerance + 2.0 * @slack)
+  @settle(margin, @clear_above(margin))
 }
 
 // What an arm does in an interval: how far its joints turn in all, and how far a link can be from
@@ -304,7 +338,7 @@ simd fn Sweep.settle(edit self, threshold: F64, beyond: F64) -> Bounds {
     tile = @open[index]
     before = @gaps_now[tile]
     after = @gaps[index]
-    travel = @layout.tiles[tile].travel(@travel)
+    travel = @layout.tiles[@tiles[tile]].travel(@travel)
     var low = zeros, high = zeros
     for lane in 0..lane_count {
       sum = before[lane] + after[lane]
@@ -317,7 +351,7 @@ simd fn Sweep.settle(edit self, threshold: F64, beyond: F64) -> Bounds {
       (tight_low, bulge) = @curve_bounds(index, travel, bends)
       var best_low = zeros
       for lane in 0..lane_count {
-        best_low[lane] = greater(tight_low[lane], low[lane])
+        best_low[lane] = greater(greater(tight_low[lane], low[lane]), @floors[tile][lane])
         high[lane] = lesser(high[lane], greater(before[lane], after[lane]) + bulge[lane])
       }
 
@@ -357,7 +391,7 @@ simd fn Sweep.settle(edit self, threshold: F64, beyond: F64) -> Bounds {
 
 // For an open tile, the gaps that its pairs stay above, and how far they can rise above both ends.
 inline fn Sweep.curve_bounds(self, index: Size, travel: Row, bends: [Bend; 2]) -> (Row, Row) {
-  tile = @layout.tiles[@open[index]]
+  tile = @layout.tiles[@tiles[@open[index]]]
   (before, after) = (@bearings_now[@open[index]], @bearings[index])
   carriage = @layout.carriages[tile.slot / lane_count]
   own = bends[carriage.arm]

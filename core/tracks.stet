@@ -130,6 +130,24 @@ pub fn Track.turned(self, joint: Size) -> F64 {
   odometers[odometers.size - 1][joint % lane_count]
 }
 
+// How far the joints turn in all, with each counted by its share of the longest lever.
+pub fn Track.weighted_turn(self, levers: [Row]) -> F64 {
+  var travel = 0.0, longest = 0.0
+  for joint in 0..@joint_count {
+    lever = levers[joint / lane_count][joint % lane_count]
+    (travel, longest) = (travel + lever * @turned(joint), max(longest, lever))
+  }
+
+  if longest > 0.0 { travel / longest } else { 0.0 }
+}
+
+// The furthest that each joint gets from 0, added up.
+pub fn Track.largest_angles(self) -> F64 {
+  var sum = 0.0
+  for joint in 0..@joint_count { sum += max(@lowest(joint).abs(), @highest(joint).abs()) }
+  sum
+}
+
 // A bound on all of the angles and readings together, which scales their rounding errors.
 pub fn Track.magnitude(self) -> F64 {
   var total = 0.0

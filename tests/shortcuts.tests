@@ -2,7 +2,7 @@
 
 import armclear { Cell, Options, Report, Sample, point }
 import random { Rng }
-import /core/checks { ample_splits }
+import /core/shortcuts { ample_splits }
 import ./samples { any_logged_motion, any_scene }
 
 fn plain_check(cell: Cell, first: [Sample], second: [Sample], options: Options) -> Report {

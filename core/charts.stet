@@ -1,0 +1,115 @@
+// Turns a screen's doubts into the spans of time that have to be swept, and the tiles for each.
+
+import masks
+import ./reels { slices_per_reel }
+import ./rows { endless }
+import ./screens { Doubt, Findings, every_slice }
+import ./sketches { Grid }
+import ./sweeps { Watch }
+import ./wides { Wide }
+
+pub type Chart {
+  grid: Grid,
+
+  // In order of their first slices.
+  doubts: List<Doubt>,
+  is_unsafe: List<Bool>,
+
+  // Some gap comes down to this.
+  pub readonly nearest: F32,
+}
+
+// It covers the time from the grid's start to `end`.
+pub fn Chart.new(grid: Grid, end: F64, findings: [Findings]) -> Chart {
+  var doubts = List<Doubt>(), nearest = F32.infinity()
+  var is_unsafe = List.filled(grid.slice_at(end) + 1, false)
+  for found in findings {
+    doubts.extend(found.doubts)
+    nearest = min(nearest, found.nearest.gap)
+    for unsafe in found.unsafe { mark(edit is_unsafe, unsafe.first, unsafe.slices) }
+  }
+
+  doubts.sort_by_int(doubt => doubt.first)
+  Chart { grid, doubts, is_unsafe, nearest }
+}
+
+// A reel can run past the end, where nothing moves.
+inline fn mark(edit marks: [Bool], first: Int, slices: u16) {
+  var left = u64(slices)
+  while left != 0 {
+    if edit marks.get(first + masks.first_set_bit(left)) is some(is_marked) { is_marked = true }
+    left = masks.clear_first_set_bit(left)
+  }
+}
+
+pub fn Chart.is_unsafe_at(self, time: F64) -> Bool { @is_unsafe[@grid.slice_at(time)] }
+
+// The slices in which a gap may be at or under `cutoff`, in order.
+pub simd fn Chart.slices_under(self, cutoff: F32) -> List<Int> {
+  var marks = List.filled(@is_unsafe.size, false)
+  for doubts in @doubts.chunks_by(doubt => doubt.first) {
+    var floors = Wide.all(F32.infinity())
+    for doubt in doubts { floors = floors.min(doubt.floors) }
+    mark(edit marks, doubts[0].first, floors.at_most(Wide.all(cutoff)) & every_slice)
+  }
+
+  var slices = List<Int>()
+  for slice, is_marked in marks {
+    if is_marked { slices.push(slice) }
+  }
+
+  slices
+}
+
+// Of those, the ones that aren't known to be unsafe.
+pub fn Chart.undecided(self, cutoff: F32) -> List<Int> {
+  @slices_under(cutoff).filter(slice => not @is_unsafe[slice])
+}
+
+// An interval that a plain sweep would come to. One that's too wide to sweep is halved at once.
+pub data Span { start: F64, end: F64, is_wide: Bool }
+
+pub fn Span.middle(self) -> F64 { @start + (@end - @start) / 2.0 }
+
+// The most slices that fit in a span that's swept.
+const span_slices = 2.0
+
+// Halves an interval as a sweep would, and lists the parts that overlap `slices`, in the order that
+// a sweep would come to them.
+pub fn Chart.spans(self, start: F64, end: F64, slices: [Int]) -> List<Span> {
+  var spans = List<Span>()
+  @divide(start, end, slices, edit spans)
+  spans
+}
+
+fn Chart.divide(self, start: F64, end: F64, slices: [Int], edit spans: List<Span>) {
+  (first, last) = (@grid.slice_at(start), @grid.slice_at(end))
+  inside = slices[slices.partition_point(i => i < first)..slices.partition_point(i => i <= last)]
+  if inside.is_empty() { return }
+
+  span = Span { start, end, is_wide: end - start > span_slices * @grid.step }
+  spans.push(span)
+  if span.is_wide {
+    @divide(start, span.middle(), inside, edit spans)
+    @divide(span.middle(), end, inside, edit spans)
+  }
+}
+
+// Lists the tiles in which a gap may be at or under `cutoff` from `start` to `end`, in order.
+pub simd fn Chart.watch(self, start: F64, end: F64, cutoff: F32, edit watches: List<Watch>) {
+  (first, last) = (@grid.slice_at(start), @grid.slice_at(end))
+  watches.clear()
+  for doubt in @doubts[@doubts.partition_point(doubt => doubt.first + slices_per_reel <= first)..] {
+    if doubt.first > last { break }
+
+    (from, to) = (max(first - doubt.first, 0), min(last - doubt.first + 1, slices_per_reel))
+    if doubt.floors.at_most(Wide.all(cutoff)) & u16((1 << to) - (1 << from)) == 0 { continue }
+
+    at = watches.partition_point(watch => watch.tile < doubt.tile)
+    if watches.get(at)?.tile != doubt.tile {
+      watches.insert(at, Watch { tile: doubt.tile, floors: endless })
+    }
+
+    watches[at].floors[doubt.lane] = doubt.floor
+  }
+}

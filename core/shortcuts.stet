@@ -1,0 +1,169 @@
+// Makes a check's searches only where a screen leaves a doubt. They halve the same intervals there
+// as the plain searches do, and so find the same answers.
+
+import ./charts { Chart }
+import ./layouts { Layout }
+import ./models { Model }
+import ./requests { Options }
+import ./scouts { Route, Scout }
+import ./screens { Aims, Findings }
+import ./searches
+import ./sketches { Grid }
+import ./sweeps { Sweep, Watch }
+import ./timelines { Timeline, Verdict }
+
+// A caller who allows fewer splits than this may well run out, and what's found by then depends on
+// how each one was spent.
+pub const ample_splits = 100_000
+
+// About how far an arm turns in a slice, in radians. The answers don't depend on it.
+const slice_turn = 0.06
+
+// A motion that needs more slices than this is swept plainly, which takes less memory.
+const max_slices = 1 << 20
+
+// Gaps this many tolerances above the least are searched too, since the intervals that a search
+// halves depend on the closest that it has seen so far.
+const leeway = 8.0
+
+pub type Shortcuts {
+  scout: Scout,
+  routes: List<Route>,
+
+  // What was found for each arm by itself, and then between them.
+  findings: List<Findings>,
+  chart: Chart,
+}
+
+// Screens the motions, or returns none if they have to be swept plainly. `sweep` has to be new.
+pub fn Shortcuts.new(
+  layout: Layout,
+  model: Model,
+  edit sweep: Sweep,
+  options: Options,
+) -> Shortcuts? {
+  // A gap that no joint changes is only measured once.
+  if options.max_splits < ample_splits or model.rigid_gap <= sweep.clear_above(options.margin) {
+    return none
+  }
+
+  (grid, aims) = try plan(layout, sweep, options)
+  scout = Scout { layout, model, grid, aims }
+  _ = sweep.probe(model.close_tiles, sweep.start())
+  nearest = F32(sweep.closest.gap) + scout.aims.slack
+  enough = max(sweep.clear_above(options.margin), sweep.no_closer())
+  var routes = List<Route>(), findings = List<Findings>()
+  for arm, track in sweep.tracks {
+    (route, found) = try scout.follow(arm, track, nearest, enough)
+    routes.push(route)
+    findings.push(found)
+  }
+
+  own_nearest = min(findings[0].nearest.gap, findings[1].nearest.gap)
+  findings.push(try scout.meet(routes, [0.0, 0.0], own_nearest))
+  chart = Chart(scout.grid, sweep.end(), findings)
+  Shortcuts { scout, routes, findings, chart }
+}
+
+fn plan(layout: Layout, sweep: Sweep, options: Options) -> (Grid, Aims)? {
+  (start, end) = (sweep.start(), sweep.end())
+  var speed = 0.0, roundings = 1.0, turn = 0.0
+  for arm, track in sweep.tracks {
+    levers = layout.levers.longest[arm]
+    speed += track.top_speed(levers)
+    roundings += F64(track.joint_count) + track.largest_angles()
+    turn = max(turn, track.weighted_turn(levers))
+  }
+
+  // A shortcut stands in for halving, so floats have to divide time finely enough for that to have
+  // been done, even after the longest delay.
+  tick = F64.epsilon() * (max(start.abs(), end.abs()) + (end - start)) + F64.smallest_normal()
+  if not (speed * tick <= options.tolerance) { return none }
+  if sweep.tracks.any(track => track.shortest_step() < 4.0 * tick) { return none }
+
+  // An F32 has to hold the cell's squares, and still have digits left for each angle.
+  error = 16.0 * F64(F32.epsilon()) * roundings
+  if layout.extent > 1e6 or error > 0.01 { return none }
+
+  count = try (turn / slice_turn + 1.0).to_int(1, max_slices)
+  grid = Grid { start, step: max((end - start) / F64(count), 4.0 * tick), count }
+  aims = Aims {
+    margin: F32(options.margin),
+    clear_above: F32(sweep.clear_above(options.margin)),
+    leeway: F32(leeway * options.tolerance),
+    slack: F32(error * layout.extent + 8.0 * speed * tick),
+  }
+
+  (grid, aims)
+}
+
+// Does what `searches.find_closest` does over all of the time.
+pub fn Shortcuts.find_closest(self, edit sweep: Sweep) -> F64 {
+  reach = @chart.nearest + (@scout.aims.leeway else 0.0)
+  (start, end) = (sweep.start(), sweep.end())
+  var floor = F64.infinity(), watches = List<Watch>()
+  for time in [start, end] { @look(edit sweep, time, reach, edit watches) }
+  for span in @chart.spans(start, end, @chart.slices_under(reach)) {
+    if span.is_wide {
+      @look(edit sweep, span.middle(), reach, edit watches)
+      continue
+    }
+
+    @watch_closer(sweep, span.start, span.end, reach, edit watches)
+    if watches.is_empty() { continue }
+    sweep.rewind_over(span.start, span.end, watches)
+    floor = min(floor, searches.find_closest(edit sweep))
+  }
+
+  floor
+}
+
+fn Shortcuts.look(self, edit sweep: Sweep, time: F64, reach: F32, edit watches: List<Watch>) {
+  @watch_closer(sweep, time, time, reach, edit watches)
+  if not watches.is_empty() { _ = sweep.probe(watches.map(watch => watch.tile), time) }
+}
+
+// Lists the tiles that may come within `reach`, and closer than the closest so far.
+fn Shortcuts.watch_closer(
+  self,
+  sweep: Sweep,
+  start: F64,
+  end: F64,
+  reach: F32,
+  edit watches: List<Watch>,
+) {
+  @chart.watch(start, end, min(reach, F32(sweep.closest.gap) + @scout.aims.slack), edit watches)
+  watches.retain(watch => watch.floors.any(floor => floor < sweep.no_closer()))
+}
+
+// Does what `searches.classify` does from each of these times to the next.
+pub fn Shortcuts.classify(
+  self,
+  edit sweep: Sweep,
+  times: [F64],
+  margin: F64,
+  edit timeline: Timeline,
+) {
+  cutoff = @scout.aims.clear_above
+  undecided = @chart.undecided(cutoff)
+  var watches = List<Watch>(), now = times[0]
+  for index in 1..times.size {
+    for span in @chart.spans(times[index - 1], times[index], undecided) {
+      if span.is_wide { continue }
+      if span.start > now { timeline.record(span.start, @verdict_at(now)) }
+      @chart.watch(span.start, span.end, cutoff, edit watches)
+      sweep.rewind_over(span.start, span.end, watches)
+      searches.classify(edit sweep, margin, edit timeline)
+      now = span.end
+    }
+  }
+
+  end = times[times.size - 1]
+  if end > now or timeline.intervals.is_empty() { timeline.record(end, @verdict_at(now)) }
+}
+
+// The verdict from a slice that the screen decided up to the next that it didn't. A clear slice is
+// never next to an unsafe one, since they'd share a knot.
+fn Shortcuts.verdict_at(self, time: F64) -> Verdict {
+  if @chart.is_unsafe_at(time) { :unsafe } else { :clear }
+}
