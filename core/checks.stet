@@ -76,7 +76,11 @@ fn search(
     closest,
     first_unsafe: timeline.first_unsafe(),
     unresolved: timeline.unresolved(),
-    delay: if verdict == :clear { :not_needed } else { delays.find(edit sweep, options) },
+    delay: if verdict == :clear {
+      :not_needed
+    } else {
+      delays.find(edit sweep, shortcuts, options)
+    },
     timeline: timeline.intervals,
   }
 }

@@ -3,6 +3,7 @@
 
 import ./requests { Options }
 import ./searches
+import ./shortcuts { Shortcuts }
 import ./sweeps { Scope, Sighting, Sweep }
 
 pub type Side = first | second
@@ -17,7 +18,7 @@ pub type Delay = not_needed | start_later(Side, F64) | none_found | gave_up
 type Search { side: Side, limit: F64, tried: F64 = 0.0, clash: Sighting, clash_delay: F64 = 0.0 }
 
 // Returns the shortest delay that's clear. `sweep` has already been over the motion as planned.
-pub fn find(edit sweep: Sweep, options: Options) -> Delay {
+pub fn find(edit sweep: Sweep, shortcuts: read Shortcuts?, options: Options) -> Delay {
   var waits = [Side.second, :first].map(side => {
     // Once an arm waits for the other to finish, waiting longer changes nothing.
     longest = sweep.tracks[1 - Int(side)].end() - sweep.tracks[Int(side)].start()
@@ -25,6 +26,9 @@ pub fn find(edit sweep: Sweep, options: Options) -> Delay {
   })
 
   sweep.allow_splits(options.max_splits)
+  alone = shortcuts?.judge_alone(edit sweep, options.margin)
+  if alone == :unsafe { return :none_found }
+
   var steps = 0.0
   while waits.any(search => search.tried < search.limit) {
     steps += 1.0
@@ -41,10 +45,7 @@ pub fn find(edit sweep: Sweep, options: Options) -> Delay {
       sweep.set_delay(Int(search.side), search.tried)
       if search.clashes_again(edit sweep, options.margin) { continue }
 
-      // Only the gaps between the arms depend on the delay, so the rest are left to the last.
-      if [Scope.between_arms, :everything].all(
-        scope => is_clear(edit sweep, scope, options.margin)
-      ) {
+      if is_clear(edit sweep, shortcuts, alone == :clear, options.margin) {
         if sweep.tracks[Int(search.side)].can_wait(search.tried) {
           return :start_later(search.side, search.tried)
         }
@@ -70,7 +71,26 @@ fn Search.clashes_again(self, edit sweep: Sweep, margin: F64) -> Bool {
   times.any(time => sweep.probe([@clash.tile], time) <= margin)
 }
 
-fn is_clear(edit sweep: Sweep, scope: Scope, margin: F64) -> Bool {
-  sweep.rewind(scope)
-  searches.is_clear(edit sweep, margin)
+// `is_clear_alone` says that only the gaps between the arms are in question.
+fn is_clear(
+  edit sweep: Sweep,
+  shortcuts: read Shortcuts?,
+  is_clear_alone: Bool,
+  margin: F64,
+) -> Bool {
+  if shortcuts is some(quick) {
+    match quick.judge_together(edit sweep, margin) {
+      :clear => if is_clear_alone { return true }
+      :unsafe => return false
+
+      // A graze is left to the plain sweeps, as it is in a check.
+      :unresolved => {}
+    }
+  }
+
+  // Only the gaps between the arms depend on the delay, so the rest are left to the last.
+  [Scope.between_arms, :everything].all(scope => {
+    sweep.rewind(scope)
+    searches.is_clear(edit sweep, margin)
+  })
 }

@@ -167,3 +167,43 @@ pub fn Shortcuts.classify(
 fn Shortcuts.verdict_at(self, time: F64) -> Verdict {
   if @chart.is_unsafe_at(time) { :unsafe } else { :clear }
 }
+
+// Whether each arm keeps clear of itself and of the fixtures. It's only called clear if there's so
+// much room that no delay could make that unresolved.
+pub fn Shortcuts.judge_alone(self, edit sweep: Sweep, margin: F64) -> Verdict {
+  sweep.set_delay(0, 0.0)
+  if @findings[..2].any(found => found.nearest.gap <= @scout.aims.margin - @scout.aims.slack) {
+    return :unsafe
+  }
+
+  if @is_clear(edit sweep, @findings[..2], margin + sweep.tolerance) { return :clear }
+  if sweep.closest.gap <= margin { :unsafe } else { :unresolved }
+}
+
+// Whether the arms keep clear of each other, with the delay that `sweep` has been given. If they're
+// unsafe, its closest sighting says where.
+pub fn Shortcuts.judge_together(self, edit sweep: Sweep, margin: F64) -> Verdict {
+  scout = Scout { ..@scout, aims: Aims { ..@scout.aims, leeway: none } }
+  found = scout.meet(@routes, sweep.delays, F32.infinity()) else return :unresolved
+  if found.nearest.gap <= scout.aims.margin {
+    _ = sweep.probe([found.nearest.tile], scout.grid.knot(found.nearest.knot))
+  } else if @is_clear(edit sweep, [found], margin) {
+    return :clear
+  }
+
+  if sweep.closest.gap <= margin { :unsafe } else { :unresolved }
+}
+
+fn Shortcuts.is_clear(self, edit sweep: Sweep, findings: [Findings], margin: F64) -> Bool {
+  chart = Chart(@scout.grid, sweep.end(), findings)
+  cutoff = @scout.aims.clear_above
+  var watches = List<Watch>()
+  for span in chart.spans(sweep.start(), sweep.end(), chart.slices_under(cutoff)) {
+    if span.is_wide { continue }
+    chart.watch(span.start, span.end, cutoff, edit watches)
+    sweep.rewind_over(span.start, span.end, watches)
+    if not searches.is_clear(edit sweep, margin) { return false }
+  }
+
+  true
+}

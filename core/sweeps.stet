@@ -48,7 +48,7 @@ pub fn judge(bounds: Bounds, margin: F64) -> Verdict? {
 pub type Sweep {
   layout: read Layout,
   pub readonly tracks: [Track],
-  delays: [F64; 2] = [0.0, 0.0],
+  pub readonly delays: [F64; 2] = [0.0, 0.0],
   pub readonly tolerance: F64,
 
   // More than rounding can add to a gap, or take from a travel.

@@ -2,6 +2,8 @@
 
 import armclear { Cell, Options, Report, Sample, point }
 import random { Rng }
+import /bench/plans
+import /bench/workshop
 import /core/shortcuts { ample_splits }
 import ./samples { any_logged_motion, any_scene }
 
@@ -46,4 +48,11 @@ test "on these motions the reports are the very same" {
   (report, expected) =
     any_reports(edit rng, Options { margin: 0.05, tolerance: 0.0005, delay_step: 0.25 })
   expect report == expected
+}
+
+test "and so they are in the workshop, with waypoints and with smooth paths" {
+  plan = plans.numbered(each(0..8), visit_count: 1)
+  (cell, options) = (workshop.cell(), Options { margin: 0.05 })
+  expect cell.check(plan.first, plan.second, options)
+    == plain_check(cell, plan.first, plan.second, options)
 }
