@@ -48,17 +48,23 @@ pub inline fn has_at_most(row: Row, limit: F64) -> Bool {
 pub inline fn row_of(numbers: [F64], index: Size) -> Row {
   rest = numbers[index * lane_count..]
 
-  // A load of a fixed size takes an instruction or two, and the branches always go the same way.
-  var row = zeros
+  // Most arms have six joints or seven. A load of a fixed size takes an instruction or two, and the
+  // branches always go the same way.
   if rest.size == 6 {
-    for lane in 0..6 { row[lane] = rest[lane] }
-  } else if rest.size >= lane_count {
-    for lane in 0..lane_count { row[lane] = rest[lane] }
+    [rest[0], rest[1], rest[2], rest[3], rest[4], rest[5], 0.0, 0.0]
+  } else if rest.size >= 7 {
+    last = if rest.size > 7 { rest[7] } else { 0.0 }
+    [rest[0], rest[1], rest[2], rest[3], rest[4], rest[5], rest[6], last]
   } else {
-    for at, number in rest {
-      for lane in 0..lane_count {
-        row[lane] = if lane == at { number } else { row[lane] }
-      }
+    short_row(rest)
+  }
+}
+
+inline fn short_row(numbers: [F64]) -> Row {
+  var row = zeros
+  for at, number in numbers {
+    for lane in 0..lane_count {
+      row[lane] = if lane == at { number } else { row[lane] }
     }
   }
 

@@ -47,7 +47,7 @@ pub simd fn Scout.follow(
     if screen.findings.doubts.size > @max_doubts() { return none }
   }
 
-  reach.finish(reach.wide_at(0).lanes[0], reach.wide_at(@grid.count).lanes[0])
+  reach.finish()
   (Route { sketch, reach }, screen.into_findings())
 }
 

@@ -28,9 +28,11 @@ pub inline fn Strip.put_wide(edit self, index: Size, values: Wide) {
 }
 
 // Call this once everything has been put.
-pub fn Strip.finish(edit self, before: F32, after: F32) {
+pub fn Strip.finish(edit self) {
+  last = @values.size - width
+  (before, after) = (@values[width], @values[last])
   @values[..width].fill(before)
-  @values[@values.size - width..].fill(after)
+  @values[last..].fill(after)
 }
 
 pub inline fn Strip.wide_at(self, index: Int) -> Wide {
@@ -55,23 +57,12 @@ pub simd fn Sketch.new(track: Track, levers: [Row], grid: Grid) -> Sketch {
 
   for row in 0..track.row_count() {
     edit strips = sketch.angles[row * lane_count..min((row + 1) * lane_count, track.joint_count)]
-    var from = track.spot(grid.start, 0.0, 0)
-    first = track.angles(from, row)
-    var start = first
-    for slice in 0..grid.count {
-      for lane, edit strip in strips { strip.put(slice, F32(start[lane])) }
-      to = track.spot(grid.knot(slice + 1), 0.0, from.passed)
-      end = track.angles(to, row)
-      if to.passed > from.passed {
-        stray = dot(track.course(from, start, to, end, row).strays, levers[row])
-        sketch.strays.values[width + slice] += F32(stray)
-      }
-
-      (from, start) = (to, end)
-    }
-
-    for lane, edit strip in strips { strip.finish(F32(first[lane]), F32(start[lane])) }
+    track.walk(grid.count + 1, knot => grid.knot(knot), row, (slice, angles, strays) => {
+      for lane, edit strip in strips { strip.put(slice, F32(angles[lane])) }
+      sketch.strays.values[width + slice] += F32(dot(strays, levers[row]))
+    })
   }
 
+  for edit strip in sketch.angles { strip.finish() }
   sketch
 }

@@ -65,9 +65,7 @@ simd fn survey(samples: [Sample], joint_count: Size, row: Size) -> Survey? {
   for mark in 1..odometers.size {
     var turns = zeros
     for index in (mark - 1) * stride + 1..min(mark * stride + 1, samples.size) {
-      samples.prefetch(index + 2 * lookahead)
-      if samples.get(index + lookahead) is some(later) { later.angles.prefetch(0) }
-
+      prefetch(samples, index)
       sample = samples[index]
       if sample.angles.size != joint_count or not (sample.time > time) { return none }
       angles = row_of(sample.angles, row)
@@ -94,6 +92,11 @@ simd fn survey(samples: [Sample], joint_count: Size, row: Size) -> Survey? {
     and reading.all(turned => turned.is_finite())
   if not is_valid { return none }
   Survey { lowest, highest, largest_turns, shortest_step, odometers }
+}
+
+inline fn prefetch(samples: [Sample], index: Size) {
+  samples.prefetch(index + 2 * lookahead)
+  if samples.get(index + lookahead) is some(later) { later.angles.prefetch(0) }
 }
 
 fn first_fault(chain: Chain, samples: [Sample]) -> Problem {
@@ -252,4 +255,38 @@ pub inline fn Track.course(self, from: Spot, start: Row, to: Spot, end: Row, row
 
   for lane in 0..lane_count { turns[lane] += (end[lane] - before[lane]).abs() }
   Course { turns, strays: if has_skipped { turns } else { strays } }
+}
+
+// Goes through `count` intervals in a row, whose ends are at `time_of(0)` to `time_of(count)`. It
+// gives `visit` each one's number, the angles at its start, and its strays as in a `Course`.
+pub inline fn Track.walk(
+  self,
+  count: Size,
+  time_of: fn(Size) -> F64,
+  row: Size,
+  visit: fn(Size, Row, Row),
+) {
+  var from = @spot(time_of(0), 0.0, 0)
+  var start = @angles(from, row)
+  for interval in 0..count {
+    var to = Spot { ..from, time: time_of(interval + 1) }
+    while to.passed < @samples.size and @samples[to.passed].time <= to.time {
+      prefetch(@samples, to.passed)
+      to.passed += 1
+    }
+
+    end = @angles(to, row)
+    pace = 1.0 / (to.time - from.time)
+    var strays = zeros
+    for sample in @samples[from.passed..to.passed] {
+      (angles, done) = (row_of(sample.angles, row), (sample.time - from.time) * pace)
+      for lane in 0..lane_count {
+        steady = (end[lane] - start[lane]).mul_add(done, start[lane])
+        strays[lane] = greater(strays[lane], (angles[lane] - steady).abs())
+      }
+    }
+
+    visit(interval, start, strays)
+    (from, start) = (to, end)
+  }
 }
