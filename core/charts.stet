@@ -8,29 +8,38 @@ import ./sketches { Grid }
 import ./sweeps { Watch }
 import ./wides { Wide }
 
+// The doubts about whether a gap comes down to some cutoff.
 pub type Chart {
   grid: Grid,
 
   // In order of their first slices.
   doubts: List<Doubt>,
-  is_unsafe: List<Bool>,
 
-  // Some gap comes down to this.
-  pub readonly nearest: F32,
+  // For each slice.
+  is_doubtful: List<Bool>,
+  is_unsafe: List<Bool>,
 }
 
 // It covers the time from the grid's start to `end`.
-pub fn Chart.new(grid: Grid, end: F64, findings: [Findings]) -> Chart {
-  var doubts = List<Doubt>(), nearest = F32.infinity()
-  var is_unsafe = List.filled(grid.slice_at(end) + 1, false)
+pub simd fn Chart.new(grid: Grid, end: F64, findings: [Findings], cutoff: F32) -> Chart {
+  var doubts = List<Doubt>()
+  var is_doubtful = List.filled(grid.slice_at(end) + 1, false), is_unsafe = is_doubtful
   for found in findings {
-    doubts.extend(found.doubts)
-    nearest = min(nearest, found.nearest.gap)
     for unsafe in found.unsafe { mark(edit is_unsafe, unsafe.first, unsafe.slices) }
+    for reel in found.doubts.chunks_by(doubt => doubt.first) {
+      var any_slices: u16 = 0
+      for doubt in reel {
+        slices = doubt.floors.at_most(Wide.all(cutoff)) & every_slice
+        if slices != 0 { doubts.push(doubt) }
+        any_slices |= slices
+      }
+
+      mark(edit is_doubtful, reel[0].first, any_slices)
+    }
   }
 
   doubts.sort_by_int(doubt => doubt.first)
-  Chart { grid, doubts, is_unsafe, nearest }
+  Chart { grid, doubts, is_doubtful, is_unsafe }
 }
 
 // A reel can run past the end, where nothing moves.
@@ -44,27 +53,18 @@ inline fn mark(edit marks: [Bool], first: Int, slices: u16) {
 
 pub fn Chart.is_unsafe_at(self, time: F64) -> Bool { @is_unsafe[@grid.slice_at(time)] }
 
-// The slices in which a gap may be at or under `cutoff`, in order.
-pub simd fn Chart.slices_under(self, cutoff: F32) -> List<Int> {
-  var marks = List.filled(@is_unsafe.size, false)
-  for doubts in @doubts.chunks_by(doubt => doubt.first) {
-    var floors = Wide.all(F32.infinity())
-    for doubt in doubts { floors = floors.min(doubt.floors) }
-    mark(edit marks, doubts[0].first, floors.at_most(Wide.all(cutoff)) & every_slice)
-  }
-
+// The slices that are in doubt, in order.
+pub fn Chart.doubtful(self) -> List<Int> {
   var slices = List<Int>()
-  for slice, is_marked in marks {
-    if is_marked { slices.push(slice) }
+  for slice, is_doubtful in @is_doubtful {
+    if is_doubtful { slices.push(slice) }
   }
 
   slices
 }
 
 // Of those, the ones that aren't known to be unsafe.
-pub fn Chart.undecided(self, cutoff: F32) -> List<Int> {
-  @slices_under(cutoff).filter(slice => not @is_unsafe[slice])
-}
+pub fn Chart.undecided(self) -> List<Int> { @doubtful().filter(slice => not @is_unsafe[slice]) }
 
 // An interval that a plain sweep would come to. One that's too wide to sweep is halved at once.
 pub data Span { start: F64, end: F64, is_wide: Bool }

@@ -36,7 +36,7 @@ pub inline fn measure(rod: Rod, block: Block) -> (Row, Bearings) {
 }
 
 // Keeps a direction finite and short where two rods touch.
-const least_distance = 1e-100
+pub const least_distance = 1e-100
 
 // A distance that one pair stays above. Its parts travel `travel` against each other, and neither
 // arm's joints turn by more than `turn` in all.

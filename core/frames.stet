@@ -44,7 +44,7 @@ pub fn Frame.aligning(axis: Point) -> Frame? {
 }
 
 // Undoes this frame's rotation, and ignores its origin.
-pub fn Frame.transposed(self) -> Frame {
+pub inline fn Frame.transposed(self) -> Frame {
   Frame { x: point(@x.x, @y.x, @z.x), y: point(@x.y, @y.y, @z.y), z: point(@x.z, @y.z, @z.z) }
 }
 

@@ -4,8 +4,10 @@
 
 import math { pi }
 import ./arms { Chain, Link }
+import ./curves { least_distance }
 import ./frames { Frame }
 import ./rods { Rod, separation }
+import ./rows { greater }
 import ./shapes { Point, point }
 
 pub const max_joints = 2
@@ -39,7 +41,7 @@ inline fn Swing.at(self, side: F64) -> Rod {
 // The furthest that the rod ever gets in a direction.
 inline fn Swing.reach(self, direction: Point) -> F64 {
   toward = @mount.transposed().rotate(direction)
-  ends = max(@arc.reach(@rod.start, toward), @arc.reach(@rod.start + @rod.span, toward))
+  ends = greater(@arc.reach(@rod.start, toward), @arc.reach(@rod.start + @rod.span, toward))
   ends + direction.dot(@mount.origin)
 }
 
@@ -94,8 +96,9 @@ pub fn floor(chain: Chain, inner: Link, outer: Link, arcs: [Arc], enough: F64) -
   radii = inner.radius + outer.radius
   var best = -radii
   for (near_side, far_side) in sides {
-    direction = separation(near.at(near_side), far.at(far_side)).normalize() else continue
-    best = max(best, -far.reach(-direction) - near.reach(direction) - radii)
+    between = separation(near.at(near_side), far.at(far_side))
+    direction = between * (1.0 / (between.length_squared().sqrt() + least_distance))
+    best = greater(best, -far.reach(-direction) - near.reach(direction) - radii)
     if best >= enough { break }
   }
 

@@ -87,7 +87,7 @@ inline fn Frames.step(self, from: Points, v: Point32) -> Points {
 inline fn Frames.rotate(self, v: Point32) -> Points { @step(Points {}, v) }
 
 inline fn Frames.trail(self, stick: Stick) -> Trail {
-  Trail { start: @step(@origin, stick.start), span: @rotate(stick.span) }
+  Trail.moving(@step(@origin, stick.start), @rotate(stick.span))
 }
 
 pub type Reel {
@@ -119,18 +119,17 @@ pub fn Reel.new(figure: Figure) -> Reel {
 // each of them.
 pub simd fn Reel.pose(edit self, sketch: Sketch, first: Int, fraction: F32) {
   simd512.enable()
-  var travel = Wide {}, turn = Wide {}, curve = Wide {}, corner = Wide {}
+  var turn = Wide {}, curve = Wide {}, corner = Wide {}
   for joint, mount in @figure.mounts {
     strip = sketch.angles[joint]
     (early, middle) = (strip.wide_at(first), strip.wide_at(first + 1))
     (rise, next_rise) = (middle - early, strip.wide_at(first + 2) - middle)
     step = (next_rise - rise).mul_add(Wide.all(fraction), rise).abs()
-    moved = step * mount.lever
     corner = (next_rise - rise).abs().mul_add(Wide.all(mount.lever), corner)
 
     // A point's path is bent by each joint that moves it, and by those that carry that joint.
-    curve = moved.mul_add(turn + turn + step, curve)
-    (travel, turn) = (travel + moved, turn + step)
+    curve = (step * mount.lever).mul_add(turn + turn + step, curve)
+    turn += step
 
     (cos, sin) = rise.mul_add(Wide.all(fraction), early).cos_and_sin()
     parent = @frames[joint]
@@ -150,7 +149,7 @@ pub simd fn Reel.pose(edit self, sketch: Sketch, first: Int, fraction: F32) {
     stray = stray.max(sketch.strays.wide_at(first + 1)) + corner * (fraction * (1.0 - fraction))
   }
 
-  @stir = Stir { travel, turn, stray: stray + curve * 0.125, blur }
+  @stir = Stir { stray: stray + curve * 0.125, blur }
   for index, body in @figure.bodies {
     hull = @frames[body.depth].trail(body.hull)
     @hulls[index] = hull

@@ -78,7 +78,7 @@ pub simd fn Scout.meet(self, routes: [Route], delays: [F64; 2], nearest: F32) ->
     screen.begin(first)
     screen.between_arms(edit one, edit other)
     if screen.findings.doubts.size > @max_doubts() { return none }
-    if @aims.leeway is none and screen.findings.nearest.gap <= @aims.margin { break }
+    if screen.is_done() { break }
     first += slices_per_reel
   }
 

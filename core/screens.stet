@@ -68,6 +68,11 @@ pub fn Screen.into_findings(take self) -> Findings { @findings }
 // The largest gap that's still of interest.
 pub inline fn Screen.cutoff(self) -> F32 { max(@near_cutoff(), @aims.clear_above + @aims.slack) }
 
+// Unless the least gap is wanted, one that's unsafe is all that there is to find.
+pub inline fn Screen.is_done(self) -> Bool {
+  @aims.leeway is none and @findings.nearest.gap <= @aims.margin
+}
+
 inline fn Screen.near_cutoff(self) -> F32 {
   leeway = @aims.leeway else return -F32.infinity()
   @findings.nearest.gap + leeway + @aims.slack
@@ -182,6 +187,7 @@ pub simd fn Screen.between_arms(edit self, edit first: Reel, edit second: Reel) 
         first.unfold(a)
         second.unfold(b)
         @weigh_bodies(@model.arms[0], first, a, @model.arms[1], second, b)
+        if @is_done() { return }
       }
     }
   }

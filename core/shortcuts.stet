@@ -17,7 +17,7 @@ import ./timelines { Timeline, Verdict }
 pub const ample_splits = 100_000
 
 // About how far an arm turns in a slice, in radians. The answers don't depend on it.
-const slice_turn = 0.06
+const slice_turn = 0.035
 
 // A motion that needs more slices than this is swept plainly, which takes less memory.
 const max_slices = 1 << 20
@@ -32,7 +32,6 @@ pub type Shortcuts {
 
   // What was found for each arm by itself, and then between them.
   findings: List<Findings>,
-  chart: Chart,
 }
 
 // Screens the motions, or returns none if they have to be swept plainly. `sweep` has to be new.
@@ -61,8 +60,7 @@ pub fn Shortcuts.new(
 
   own_nearest = min(findings[0].nearest.gap, findings[1].nearest.gap)
   findings.push(try scout.meet(routes, [0.0, 0.0], own_nearest))
-  chart = Chart(scout.grid, sweep.end(), findings)
-  Shortcuts { scout, routes, findings, chart }
+  Shortcuts { scout, routes, findings }
 }
 
 fn plan(layout: Layout, sweep: Sweep, options: Options) -> (Grid, Aims)? {
@@ -97,19 +95,25 @@ fn plan(layout: Layout, sweep: Sweep, options: Options) -> (Grid, Aims)? {
   (grid, aims)
 }
 
+// Some gap comes down to this.
+fn Shortcuts.nearest(self) -> F32 {
+  @findings.map(found => found.nearest.gap).min() else F32.infinity()
+}
+
 // Does what `searches.find_closest` does over all of the time.
 pub fn Shortcuts.find_closest(self, edit sweep: Sweep) -> F64 {
-  reach = @chart.nearest + (@scout.aims.leeway else 0.0)
   (start, end) = (sweep.start(), sweep.end())
+  reach = @nearest() + (@scout.aims.leeway else 0.0)
+  chart = Chart(@scout.grid, end, @findings, reach)
   var floor = F64.infinity(), watches = List<Watch>()
-  for time in [start, end] { @look(edit sweep, time, reach, edit watches) }
-  for span in @chart.spans(start, end, @chart.slices_under(reach)) {
+  for time in [start, end] { @look(chart, edit sweep, time, reach, edit watches) }
+  for span in chart.spans(start, end, chart.doubtful()) {
     if span.is_wide {
-      @look(edit sweep, span.middle(), reach, edit watches)
+      @look(chart, edit sweep, span.middle(), reach, edit watches)
       continue
     }
 
-    @watch_closer(sweep, span.start, span.end, reach, edit watches)
+    @watch_closer(chart, sweep, span.start, span.end, reach, edit watches)
     if watches.is_empty() { continue }
     sweep.rewind_over(span.start, span.end, watches)
     floor = min(floor, searches.find_closest(edit sweep))
@@ -118,21 +122,29 @@ pub fn Shortcuts.find_closest(self, edit sweep: Sweep) -> F64 {
   floor
 }
 
-fn Shortcuts.look(self, edit sweep: Sweep, time: F64, reach: F32, edit watches: List<Watch>) {
-  @watch_closer(sweep, time, time, reach, edit watches)
+fn Shortcuts.look(
+  self,
+  chart: Chart,
+  edit sweep: Sweep,
+  time: F64,
+  reach: F32,
+  edit watches: List<Watch>,
+) {
+  @watch_closer(chart, sweep, time, time, reach, edit watches)
   if not watches.is_empty() { _ = sweep.probe(watches.map(watch => watch.tile), time) }
 }
 
 // Lists the tiles that may come within `reach`, and closer than the closest so far.
 fn Shortcuts.watch_closer(
   self,
+  chart: Chart,
   sweep: Sweep,
   start: F64,
   end: F64,
   reach: F32,
   edit watches: List<Watch>,
 ) {
-  @chart.watch(start, end, min(reach, F32(sweep.closest.gap) + @scout.aims.slack), edit watches)
+  chart.watch(start, end, min(reach, F32(sweep.closest.gap) + @scout.aims.slack), edit watches)
   watches.retain(watch => watch.floors.any(floor => floor < sweep.no_closer()))
 }
 
@@ -145,13 +157,14 @@ pub fn Shortcuts.classify(
   edit timeline: Timeline,
 ) {
   cutoff = @scout.aims.clear_above
-  undecided = @chart.undecided(cutoff)
+  chart = Chart(@scout.grid, sweep.end(), @findings, cutoff)
+  undecided = chart.undecided()
   var watches = List<Watch>(), now = times[0]
   for index in 1..times.size {
-    for span in @chart.spans(times[index - 1], times[index], undecided) {
+    for span in chart.spans(times[index - 1], times[index], undecided) {
       if span.is_wide { continue }
-      if span.start > now { timeline.record(span.start, @verdict_at(now)) }
-      @chart.watch(span.start, span.end, cutoff, edit watches)
+      if span.start > now { timeline.record(span.start, verdict_at(chart, now)) }
+      chart.watch(span.start, span.end, cutoff, edit watches)
       sweep.rewind_over(span.start, span.end, watches)
       searches.classify(edit sweep, margin, edit timeline)
       now = span.end
@@ -159,13 +172,13 @@ pub fn Shortcuts.classify(
   }
 
   end = times[times.size - 1]
-  if end > now or timeline.intervals.is_empty() { timeline.record(end, @verdict_at(now)) }
+  if end > now or timeline.intervals.is_empty() { timeline.record(end, verdict_at(chart, now)) }
 }
 
 // The verdict from a slice that the screen decided up to the next that it didn't. A clear slice is
 // never next to an unsafe one, since they'd share a knot.
-fn Shortcuts.verdict_at(self, time: F64) -> Verdict {
-  if @chart.is_unsafe_at(time) { :unsafe } else { :clear }
+fn verdict_at(chart: Chart, time: F64) -> Verdict {
+  if chart.is_unsafe_at(time) { :unsafe } else { :clear }
 }
 
 // Whether each arm keeps clear of itself and of the fixtures. It's only called clear if there's so
@@ -195,10 +208,10 @@ pub fn Shortcuts.judge_together(self, edit sweep: Sweep, margin: F64) -> Verdict
 }
 
 fn Shortcuts.is_clear(self, edit sweep: Sweep, findings: [Findings], margin: F64) -> Bool {
-  chart = Chart(@scout.grid, sweep.end(), findings)
   cutoff = @scout.aims.clear_above
+  chart = Chart(@scout.grid, sweep.end(), findings, cutoff)
   var watches = List<Watch>()
-  for span in chart.spans(sweep.start(), sweep.end(), chart.slices_under(cutoff)) {
+  for span in chart.spans(sweep.start(), sweep.end(), chart.doubtful()) {
     if span.is_wide { continue }
     chart.watch(span.start, span.end, cutoff, edit watches)
     sweep.rewind_over(span.start, span.end, watches)

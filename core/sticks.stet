@@ -22,22 +22,30 @@ pub fn Stick.new(rod: Rod, radius: F64) -> Stick {
 }
 
 // Where a stick is at sixteen knots in a row.
-pub data Trail { start: Points = Points {}, span: Points = Points {} }
+pub data Trail {
+  start: Points = Points {},
+  span: Points = Points {},
+
+  // From each knot to the next, bounds on how far its span changes, and how far either end moves.
+  swing: Wide = Wide {},
+  shift: Wide = Wide {},
+}
 
 pub inline fn Trail.still(stick: Stick) -> Trail {
   Trail { start: Points.all(stick.start), span: Points.all(stick.span) }
 }
 
-// Bounds on what an arm does in each slice. By default it stands still.
-pub data Stir {
-  // How far a link travels, and how far the joints turn in all, if they turn steadily.
-  travel: Wide = Wide {},
-  turn: Wide = Wide {},
+pub inline fn Trail.moving(start: Points, span: Points) -> Trail {
+  swing = (span.next() - span).rough_length()
+  Trail { start, span, swing, shift: (start.next() - start).rough_length() + swing }
+}
 
-  // How far a point of a link can be from the straight line between its places at the two knots.
+// How far an arm's links can be from where their trails put them. By default it stands still.
+pub data Stir {
+  // In each slice, from the straight line between a point's places at the two knots.
   stray: Wide = Wide {},
 
-  // How far it can be from its place at the slice's first knot, at that moment.
+  // At the slice's first knot.
   blur: Wide = Wide {},
 }
 
@@ -93,16 +101,14 @@ pub inline fn gauge(
   clearance = direction.dot(offset)
     + direction.dot(on_b.span).min(Wide {})
     - direction.dot(on_a.span).max(Wide {})
-  change = direction.next() - direction
-  sag = (stir_a.travel + stir_b.travel) * (change.x.abs() + change.y.abs() + change.z.abs())
+  sag = (on_a.shift + on_b.shift) * (direction.next() - direction).rough_length()
   slope = (clearance.next() - clearance).abs()
   stray = stir_a.stray + stir_b.stray
   floor = clearance.min(clearance.next()) - (sag - slope).max(Wide {}) * 0.25 - stray
-  swing = stir_a.turn * a.length + stir_b.turn * b.length
   radii = Wide.all(a.radius + b.radius)
   Gauge {
     floor: floor.max(Wide {}) - radii,
-    ceiling: distance.max(distance.next()) + swing * 0.25 + stray - radii,
+    ceiling: distance.max(distance.next()) + (on_a.swing + on_b.swing) * 0.25 + stray - radii,
     sighted: distance + stir_a.blur + stir_b.blur - radii,
   }
 }

@@ -63,6 +63,9 @@ pub type Sweep {
   // The tiles that are being swept. The lists below know each one by its position here.
   tiles: List<Size> = [],
 
+  // The blocks of links that those are in.
+  link_blocks: List<Size> = [],
+
   // With shortcuts, gaps that each tile's pairs are already known to stay above.
   has_shortcuts: Bool = false,
   floors: List<Row> = [],
@@ -144,6 +147,7 @@ pub fn Sweep.rewind(edit self, scope: Scope) {
     :between_arms => @tiles.extend(@layout.between_arms)
   }
 
+  for block in 0..@layout.carriages.size { @link_blocks.push(block) }
   @begin(@start(), @end())
 }
 
@@ -157,6 +161,10 @@ pub fn Sweep.rewind_over(edit self, start: F64, end: F64, watches: [Watch]) {
   for watch in watches {
     @tiles.push(watch.tile)
     @floors.push(watch.floors)
+    tile = @layout.tiles[watch.tile]
+    for block in [tile.slot / lane_count, tile.block] {
+      if block < @layout.carriages.size { _ = @link_blocks.push_unique(block) }
+    }
   }
 
   @bearings_now.grow_to(watches.size, Bearings {})
@@ -177,6 +185,7 @@ fn Sweep.push_whole(edit self, time: F64) {
 
 fn Sweep.clear(edit self) {
   @tiles.clear()
+  @link_blocks.clear()
   @has_shortcuts = false
   @floors.clear()
   @stops.clear()
@@ -323,7 +332,7 @@ inline fn Sweep.follow_arms(edit self) -> [Bend; 2] {
     }
   }
 
-  @layout.levers.fill(@turns, edit @travel)
+  @layout.levers.fill(@link_blocks, @turns, edit @travel)
   bends
 }
 

@@ -13,6 +13,9 @@ pub type Track {
   samples: [Sample],
   pub readonly joint_count: Size,
 
+  // Samples per second, on average.
+  rate: F64,
+
   // One for each row of joints.
   surveys: List<Survey>,
 }
@@ -49,7 +52,9 @@ pub fn Track.new(chain: Chain, samples: [Sample]) -> Track fails Problem {
     surveys.push(survey(samples, joint_count, row) else fail first_fault(chain, samples))
   }
 
-  Track { samples, joint_count, surveys }
+  duration = samples[samples.size - 1].time - samples[0].time
+  rate = if duration > 0.0 { F64(samples.size - 1) / duration } else { 0.0 }
+  Track { samples, joint_count, rate, surveys }
 }
 
 // Returns none if any sample is at fault.
@@ -187,10 +192,14 @@ pub fn Track.can_wait(self, delay: F64) -> Bool {
 // as it will when the caller applies it.
 pub data Spot { time: F64, delay: F64, passed: Size }
 
-// The search spreads out from `guess`, since one reading is usually near the last.
-pub inline fn Track.spot(self, time: F64, delay: F64, guess: Size) -> Spot {
-  require guess <= @samples.size
+// `near` is the count of samples at some other spot. The search spreads out from where this one
+// would be from there, if the samples were evenly spaced.
+pub inline fn Track.spot(self, time: F64, delay: F64, near: Size) -> Spot {
+  require near <= @samples.size
 
+  known = max(near - 1, 0)
+  ahead = (time - delay - @samples[known].time) * @rate
+  guess = (F64(known + 1) + ahead).to_int_clamped(0, @samples.size)
   var low = guess, high = guess
   while low > 0 and @samples[low - 1].time + delay > time {
     low = max(low - 4 * (high - low) - 1, 0)

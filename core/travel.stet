@@ -51,9 +51,10 @@ pub fn Levers.row(self, block: Size, depth: Size) -> Size {
   ladder.first_row + depth
 }
 
-// Writes the table, which starts as zeros. Call it from a `simd fn`.
-pub inline fn Levers.fill(self, turns: [Row], edit table: [Row]) {
-  for ladder in @ladders {
+// Writes these blocks' rows of the table, which starts as zeros. Call it from a `simd fn`.
+pub inline fn Levers.fill(self, blocks: [Size], turns: [Row], edit table: [Row]) {
+  for block in blocks {
+    ladder = @ladders[block]
     var sum = zeros
     for joint in reverse 0..ladder.joint_count {
       at = ladder.first_joint + joint

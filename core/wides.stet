@@ -111,6 +111,12 @@ pub inline fn Points.all(p: Point32) -> Points {
 
 pub inline fn Points.dot(self, b: Points) -> Wide { @z.mul_add(b.z, @y.mul_add(b.y, @x * b.x)) }
 
+// At least the length, and less than a quarter more, with no square root.
+pub inline fn Points.rough_length(self) -> Wide {
+  (x, y, z) = (@x.abs(), @y.abs(), @z.abs())
+  (x + y + z + x.max(y).max(z)) * 0.5
+}
+
 pub inline fn Points.scaled(self, by: Wide) -> Points {
   Points { x: @x * by, y: @y * by, z: @z * by }
 }
