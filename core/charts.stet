@@ -11,9 +11,10 @@ import ./wides { Wide }
 // The doubts about whether a gap comes down to some cutoff.
 pub type Chart {
   grid: Grid,
+  pub readonly cutoff: F32,
 
   // In order of their first slices.
-  doubts: List<Doubt>,
+  doubts: List<Doubt> = [],
 
   // For each slice.
   is_doubtful: List<Bool>,
@@ -21,26 +22,27 @@ pub type Chart {
 }
 
 // It covers the time from the grid's start to `end`.
-pub simd fn Chart.new(grid: Grid, end: F64, findings: [Findings], cutoff: F32) -> Chart {
-  var doubts = List<Doubt>()
-  var is_doubtful = List.filled(grid.slice_at(end) + 1, false), is_unsafe = is_doubtful
-  for found in findings {
-    for unsafe in found.unsafe { mark(edit is_unsafe, unsafe.first, unsafe.slices) }
-    for reel in found.doubts.chunks_by(doubt => doubt.first) {
-      var any_slices: u16 = 0
-      for doubt in reel {
-        slices = doubt.floors.at_most(Wide.all(cutoff)) & every_slice
-        if slices != 0 { doubts.push(doubt) }
-        any_slices |= slices
-      }
-
-      mark(edit is_doubtful, reel[0].first, any_slices)
-    }
-  }
-
-  doubts.sort_by_int(doubt => doubt.first)
-  Chart { grid, doubts, is_doubtful, is_unsafe }
+pub fn Chart.new(grid: Grid, end: F64, cutoff: F32) -> Chart {
+  marks = List.filled(grid.slice_at(end) + 1, false)
+  Chart { grid, cutoff, is_doubtful: marks, is_unsafe: marks }
 }
+
+pub simd fn Chart.add(edit self, findings: Findings) {
+  for unsafe in findings.unsafe { mark(edit @is_unsafe, unsafe.first, unsafe.slices) }
+  for reel in findings.doubts.chunks_by(doubt => doubt.first) {
+    var any_slices: u16 = 0
+    for doubt in reel {
+      slices = doubt.floors.at_most(Wide.all(@cutoff)) & every_slice
+      if slices != 0 { @doubts.push(doubt) }
+      any_slices |= slices
+    }
+
+    mark(edit @is_doubtful, reel[0].first, any_slices)
+  }
+}
+
+// Call this once everything has been added.
+pub fn Chart.finish(edit self) { @doubts.sort_by_int(doubt => doubt.first) }
 
 // A reel can run past the end, where nothing moves.
 inline fn mark(edit marks: [Bool], first: Int, slices: u16) {

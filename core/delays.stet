@@ -2,6 +2,7 @@
 // so each is tried in turn.
 
 import ./requests { Options }
+import ./scouts { Route }
 import ./searches
 import ./shortcuts { Shortcuts }
 import ./sweeps { Scope, Sighting, Sweep }
@@ -29,6 +30,7 @@ pub fn find(edit sweep: Sweep, shortcuts: read Shortcuts?, options: Options) -> 
   alone = shortcuts?.judge_alone(edit sweep, options.margin)
   if alone == :unsafe { return :none_found }
 
+  routes = shortcuts?.routes() else []
   var steps = 0.0
   while waits.any(search => search.tried < search.limit) {
     steps += 1.0
@@ -45,7 +47,7 @@ pub fn find(edit sweep: Sweep, shortcuts: read Shortcuts?, options: Options) -> 
       sweep.set_delay(Int(search.side), search.tried)
       if search.clashes_again(edit sweep, options.margin) { continue }
 
-      if is_clear(edit sweep, shortcuts, alone == :clear, options.margin) {
+      if is_clear(edit sweep, shortcuts, routes, alone == :clear, options.margin) {
         if sweep.tracks[Int(search.side)].can_wait(search.tried) {
           return :start_later(search.side, search.tried)
         }
@@ -75,11 +77,12 @@ fn Search.clashes_again(self, edit sweep: Sweep, margin: F64) -> Bool {
 fn is_clear(
   edit sweep: Sweep,
   shortcuts: read Shortcuts?,
+  routes: [Route],
   is_clear_alone: Bool,
   margin: F64,
 ) -> Bool {
   if shortcuts is some(quick) {
-    match quick.judge_together(edit sweep, margin) {
+    match quick.judge_together(routes, edit sweep, margin) {
       :clear => if is_clear_alone { return true }
       :unsafe => return false
 

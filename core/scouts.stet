@@ -6,9 +6,10 @@ import ./layouts { Layout }
 import ./models { Hinge, Model }
 import ./reels { Reel, slices_per_reel }
 import ./screens { Aims, Findings, Screen }
+import ./shares { Shares }
 import ./sketches { Grid, Sketch, Strip }
 import ./tracks { Track }
-import ./wides { Points, Wide, width }
+import ./wides { Wide }
 
 // What's kept of one arm's motion, for setting it against the other's at any delay.
 pub data Route {
@@ -21,34 +22,31 @@ pub data Route {
 pub data Scout { layout: read Layout, model: read Model, grid: Grid, aims: Aims }
 
 // A screen gives up if it has more doubts than this, since it isn't ruling much out.
-fn Scout.max_doubts(self) -> Size { 20_000 + @grid.count }
+fn max_doubts(grid: Grid) -> Size { 10_000 + grid.count }
 
-// Screens one arm against itself and the fixtures. Some gap is known to come down to `nearest`, and
-// a hinge whose floor is at least `enough` is of no interest.
-pub simd fn Scout.follow(
-  self,
-  arm: Size,
-  track: Track,
-  nearest: F32,
-  enough: F64,
-) -> (Route, Findings)? {
-  simd512.enable()
-  model = @model.arms[arm]
-  open = @open_hinges(arm, track, enough)
-  sketch = Sketch(track, @layout.levers.longest[arm], @grid)
-  var screen = Screen(@model, @aims, nearest), reel = Reel(model.figure)
-  var reach = Strip(@grid.count)
-  for first in 0..=@grid.count by slices_per_reel {
-    reel.pose(sketch, first, 0.0)
-    reach.put_wide(first, reel.reach(model.forward))
-    screen.begin(first)
-    screen.against_itself(model, edit reel, open)
-    screen.against_fixtures(model, edit reel)
-    if screen.findings.doubts.size > @max_doubts() { return none }
-  }
+// What was found in one stretch of the time, with no delay.
+pub data Leg {
+  routes: List<Route>,
 
-  reach.finish()
-  (Route { sketch, reach }, screen.into_findings())
+  // For each arm against itself and the fixtures, and for one against the other.
+  alone: Findings,
+  together: Findings,
+}
+
+// The fewest reels that a core is given.
+const least_share = 8
+
+// Screens the motions as they were planned, or returns none if that doesn't rule much out. Some gap
+// is known to come down to `nearest`, and a hinge whose floor is at least `enough` doesn't matter.
+pub fn Scout.survey(self, tracks: [Track], nearest: F32, enough: F64) -> List<Leg>? {
+  open = [@open_hinges(0, tracks[0], enough), @open_hinges(1, tracks[1], enough)]
+
+  // The last leg runs past the end, so that it has a slice in which nothing moves.
+  shares = Shares(@grid.count / slices_per_reel + 1, least_share)
+  found = shares.map(first => @follow(tracks, open, nearest, first, shares.length))
+  var legs = List<Leg>()
+  for leg in take found { legs.push(try leg) }
+  legs
 }
 
 fn Scout.open_hinges(self, arm: Size, track: Track, enough: F64) -> List<(Hinge, F64)> {
@@ -60,25 +58,73 @@ fn Scout.open_hinges(self, arm: Size, track: Track, enough: F64) -> List<(Hinge,
   })
 }
 
-// Screens the arms against each other, with each starting after its delay. If the least gap isn't
-// wanted, it stops at the first one that's unsafe.
-pub simd fn Scout.meet(self, routes: [Route], delays: [F64; 2], nearest: F32) -> Findings? {
+simd fn Scout.follow(
+  self,
+  tracks: [Track],
+  open: [List<(Hinge, F64)>],
+  nearest: F32,
+  first_reel: Size,
+  reel_count: Size,
+) -> Leg? {
+  simd512.enable()
+  offset = first_reel * slices_per_reel
+  grid = Grid { ..@grid, start: @grid.knot(offset), count: reel_count * slices_per_reel }
+  var routes = List.filled_by(2, arm => Route {
+    sketch: Sketch(tracks[arm], @layout.levers.longest[arm], grid),
+    reach: Strip(grid.count),
+  })
+
+  var reels = [Reel(@model.arms[0].figure), Reel(@model.arms[1].figure)]
+  var alone = Screen(@model, @aims, nearest), together = Screen(@model, @aims, nearest)
+  for first in 0..grid.count by slices_per_reel {
+    alone.begin(offset + first, together.findings.nearest.gap)
+    for arm, model in @model.arms {
+      reels[arm].pose(routes[arm].sketch, first, 0.0)
+      routes[arm].reach.put_wide(first, reels[arm].reach(model.forward))
+      alone.against_itself(model, edit reels[arm], open[arm])
+      alone.against_fixtures(model, edit reels[arm])
+    }
+
+    together.begin(offset + first, alone.findings.nearest.gap)
+    if together.may_meet(routes[0].reach.wide_at(first), routes[1].reach.wide_at(first)) != 0 {
+      together.between_arms(edit reels[0], edit reels[1])
+    }
+
+    if alone.findings.doubts.size + together.findings.doubts.size > max_doubts(grid) { return none }
+  }
+
+  Leg { routes, alone: alone.into_findings(), together: together.into_findings() }
+}
+
+// One arm's route through all of the legs.
+pub fn Route.joined(legs: [Leg], arm: Size) -> Route {
+  angles = List.filled_by(legs[0].routes[arm].sketch.angles.size, joint => {
+    Strip.joined(legs, leg => leg.routes[arm].sketch.angles[joint])
+  })
+
+  Route {
+    sketch: Sketch { angles, strays: Strip.joined(legs, leg => leg.routes[arm].sketch.strays) },
+    reach: Strip.joined(legs, leg => leg.routes[arm].reach),
+  }
+}
+
+// Screens the arms against each other, with each starting after its delay. It stops at the first
+// gap that's unsafe, and doesn't look for the least.
+pub simd fn Scout.meet(self, routes: [Route], delays: [F64; 2]) -> Findings? {
   simd512.enable()
   (a, b) = (Lag(delays[0] / @grid.step), Lag(delays[1] / @grid.step))
-  var screen = Screen(@model, @aims, nearest), first = 0
+  var screen = Screen(@model, Aims { ..@aims, leeway: none }, F32.infinity()), first = 0
   var one = Reel(@model.arms[0].figure), other = Reel(@model.arms[1].figure)
-  while first <= @grid.count + max(a.slices, b.slices) {
-    room = -(a.reach(routes[0], first) + b.reach(routes[1], first))
-    near = room.at_most(Wide.all(screen.cutoff()))
+  while first <= @grid.count + max(a.slices, b.slices) and not screen.is_done() {
+    near = screen.may_meet(a.reach(routes[0], first), b.reach(routes[1], first))
     first += Int(near.trailing_zeros())
     if near == 0 { continue }
 
     one.pose(routes[0].sketch, first - a.slices, a.fraction)
     other.pose(routes[1].sketch, first - b.slices, b.fraction)
-    screen.begin(first)
+    screen.begin(first, F32.infinity())
     screen.between_arms(edit one, edit other)
-    if screen.findings.doubts.size > @max_doubts() { return none }
-    if screen.is_done() { break }
+    if screen.findings.doubts.size > max_doubts(@grid) { return none }
     first += slices_per_reel
   }
 

@@ -2,6 +2,13 @@ import random
 import /tests/plain
 import /tests/samples { any_logged_motion, any_scene }
 
+fn merged(all: [Findings]) -> Findings {
+  Findings {
+    doubts: all.flat_map(found => found.doubts),
+    unsafe: all.flat_map(found => found.unsafe),
+  }
+}
+
 test "every gap under the margin is in a doubt or an unsafe slice, with any delay" (seed: u64) {
   var rng = random.new(seed)
   var scene = any_scene(edit rng, 5, 1, 4)
@@ -11,17 +18,23 @@ test "every gap under the margin is in a doubt or an unsafe slice, with any dela
   second = any_logged_motion(edit rng, scene.second)
   tracks = [Track(layout.chains[0], first), Track(layout.chains[1], second)]
   start = min(tracks[0].start(), tracks[1].start())
-  count = rng.between(5, 100)
+  count = rng.between(5, 400)
   grid = Grid { start, step: (max(tracks[0].end(), tracks[1].end()) - start) / F64(count), count }
 
   // With a margin that no gap can be under, no slice is unsafe and every pair has to be listed.
   margin: F32 = if rng.chance(0.5) { -9.0 } else { 0.05 }
   aims = Aims { margin, clear_above: 0.3, leeway: 0.0, slack: 1e-4 }
   scout = Scout { layout, model, grid, aims }
-  (one, own_first) = try scout.follow(0, tracks[0], F32.infinity(), 0.31)
-  (other, own_second) = try scout.follow(1, tracks[1], F32.infinity(), 0.31)
+  legs = try scout.survey(tracks, F32.infinity(), 0.31)
+  alone = merged(legs.map(leg => leg.alone))
   delay = if rng.chance(0.3) { 0.0 } else { rng.float() }
-  between = try scout.meet([one, other], [0.0, delay], F32.infinity())
+  between = if delay == 0.0 {
+    merged(legs.map(leg => leg.together))
+  } else {
+    // This screen would stop at an unsafe gap.
+    thorough = Scout { ..scout, aims: Aims { ..aims, margin: -9.0 } }
+    try thorough.meet([Route.joined(legs, 0), Route.joined(legs, 1)], [0.0, delay])
+  }
 
   fixture_names = scene.fixtures.map(fixture => fixture.name)
   rigid_names = (scene.first.base_links + scene.second.base_links).map(link => link.name)
@@ -36,9 +49,9 @@ test "every gap under the margin is in a doubt or an unsafe slice, with any dela
       }
 
       (findings, slice) = if a.starts_with("b") {
-        (own_second, grid.slice_at(max(time - delay, start)))
+        (alone, grid.slice_at(max(time - delay, start)))
       } else {
-        (if b.starts_with("b") { between } else { own_first }, grid.slice_at(time))
+        (if b.starts_with("b") { between } else { alone }, grid.slice_at(time))
       }
 
       is_unsafe = findings.unsafe.any(found => {

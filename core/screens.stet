@@ -6,7 +6,7 @@ import masks
 import cpu/simd512
 import ./models { ArmModel, Hinge, Model }
 import ./reels { Reel, slices_per_reel }
-import ./rows { Lane, lane_count }
+import ./rows { Lane, greater, lane_count, lesser }
 import ./sticks { Boxes, Gauge, Stir, Trail, gauge }
 import ./wides { Points, Wide, width }
 import ./hinges
@@ -48,7 +48,10 @@ pub data Findings {
 pub type Screen {
   model: read Model,
   aims: Aims,
-  pub readonly findings: Findings,
+  pub readonly findings: Findings = Findings {},
+
+  // Some gap outside these findings comes down to this.
+  elsewhere: F32,
 
   // The current reel's first slice, and those that it has shown to be unsafe.
   first: Int = 0,
@@ -58,15 +61,16 @@ pub type Screen {
   cutoffs: Wide = Wide {},
 }
 
-// Some gap is known to come down to `nearest`.
-pub fn Screen.new(model: Model, aims: Aims, nearest: F32) -> Screen {
-  Screen { model, aims, findings: Findings { nearest: Glimpse { gap: nearest } } }
+pub fn Screen.new(model: Model, aims: Aims, elsewhere: F32) -> Screen {
+  Screen { model, aims, elsewhere }
 }
 
 pub fn Screen.into_findings(take self) -> Findings { @findings }
 
 // The largest gap that's still of interest.
-pub inline fn Screen.cutoff(self) -> F32 { max(@near_cutoff(), @aims.clear_above + @aims.slack) }
+pub inline fn Screen.cutoff(self) -> F32 {
+  greater(@near_cutoff(), @aims.clear_above + @aims.slack)
+}
 
 // Unless the least gap is wanted, one that's unsafe is all that there is to find.
 pub inline fn Screen.is_done(self) -> Bool {
@@ -75,16 +79,21 @@ pub inline fn Screen.is_done(self) -> Bool {
 
 inline fn Screen.near_cutoff(self) -> F32 {
   leeway = @aims.leeway else return -F32.infinity()
-  @findings.nearest.gap + leeway + @aims.slack
+  lesser(@findings.nearest.gap, @elsewhere) + leeway + @aims.slack
 }
 
 inline fn Screen.set_cutoffs(edit self) {
   @cutoffs = Wide.all(@cutoff()).unless(@unsafe, Wide.all(@near_cutoff()))
 }
 
-// Moves on to the reel whose first slice is `first`.
-pub inline fn Screen.begin(edit self, first: Int) {
-  (@first, @unsafe) = (first, 0)
+// A bit for each slice in which arms that get this far toward each other could matter.
+pub inline fn Screen.may_meet(self, reach: Wide, other_reach: Wide) -> u16 {
+  (-(reach + other_reach)).at_most(Wide.all(@cutoff()))
+}
+
+// Moves on to the reel whose first slice is `first`. Another screen has seen a gap of `elsewhere`.
+pub inline fn Screen.begin(edit self, first: Int, elsewhere: F32) {
+  (@first, @unsafe, @elsewhere) = (first, 0, min(@elsewhere, elsewhere))
   @set_cutoffs()
 }
 

@@ -5,8 +5,8 @@ import ./charts { Chart }
 import ./layouts { Layout }
 import ./models { Model }
 import ./requests { Options }
-import ./scouts { Route, Scout }
-import ./screens { Aims, Findings }
+import ./scouts { Leg, Route, Scout }
+import ./screens { Aims }
 import ./searches
 import ./sketches { Grid }
 import ./sweeps { Sweep, Watch }
@@ -28,10 +28,10 @@ const leeway = 8.0
 
 pub type Shortcuts {
   scout: Scout,
-  routes: List<Route>,
+  legs: List<Leg>,
 
-  // What was found for each arm by itself, and then between them.
-  findings: List<Findings>,
+  // Some gap comes down to this.
+  nearest: F32,
 }
 
 // Screens the motions, or returns none if they have to be swept plainly. `sweep` has to be new.
@@ -51,16 +51,13 @@ pub fn Shortcuts.new(
   _ = sweep.probe(model.close_tiles, sweep.start())
   nearest = F32(sweep.closest.gap) + scout.aims.slack
   enough = max(sweep.clear_above(options.margin), sweep.no_closer())
-  var routes = List<Route>(), findings = List<Findings>()
-  for arm, track in sweep.tracks {
-    (route, found) = try scout.follow(arm, track, nearest, enough)
-    routes.push(route)
-    findings.push(found)
+  legs = try scout.survey(sweep.tracks, nearest, enough)
+  var least = nearest
+  for leg in legs {
+    least = min(least, min(leg.alone.nearest.gap, leg.together.nearest.gap))
   }
 
-  own_nearest = min(findings[0].nearest.gap, findings[1].nearest.gap)
-  findings.push(try scout.meet(routes, [0.0, 0.0], own_nearest))
-  Shortcuts { scout, routes, findings }
+  Shortcuts { scout, legs, nearest: least }
 }
 
 fn plan(layout: Layout, sweep: Sweep, options: Options) -> (Grid, Aims)? {
@@ -95,16 +92,23 @@ fn plan(layout: Layout, sweep: Sweep, options: Options) -> (Grid, Aims)? {
   (grid, aims)
 }
 
-// Some gap comes down to this.
-fn Shortcuts.nearest(self) -> F32 {
-  @findings.map(found => found.nearest.gap).min() else F32.infinity()
+// The doubts about the motion as it was planned.
+fn Shortcuts.chart(self, end: F64, cutoff: F32) -> Chart {
+  var chart = Chart(@scout.grid, end, cutoff)
+  for leg in @legs {
+    chart.add(leg.alone)
+    chart.add(leg.together)
+  }
+
+  chart.finish()
+  chart
 }
 
 // Does what `searches.find_closest` does over all of the time.
 pub fn Shortcuts.find_closest(self, edit sweep: Sweep) -> F64 {
   (start, end) = (sweep.start(), sweep.end())
-  reach = @nearest() + (@scout.aims.leeway else 0.0)
-  chart = Chart(@scout.grid, end, @findings, reach)
+  reach = @nearest + (@scout.aims.leeway else 0.0)
+  chart = @chart(end, reach)
   var floor = F64.infinity(), watches = List<Watch>()
   for time in [start, end] { @look(chart, edit sweep, time, reach, edit watches) }
   for span in chart.spans(start, end, chart.doubtful()) {
@@ -157,7 +161,7 @@ pub fn Shortcuts.classify(
   edit timeline: Timeline,
 ) {
   cutoff = @scout.aims.clear_above
-  chart = Chart(@scout.grid, sweep.end(), @findings, cutoff)
+  chart = @chart(sweep.end(), cutoff)
   undecided = chart.undecided()
   var watches = List<Watch>(), now = times[0]
   for index in 1..times.size {
@@ -181,39 +185,43 @@ fn verdict_at(chart: Chart, time: F64) -> Verdict {
   if chart.is_unsafe_at(time) { :unsafe } else { :clear }
 }
 
+// Each arm's route, for `judge_together`.
+pub fn Shortcuts.routes(self) -> List<Route> { List.filled_by(2, arm => Route.joined(@legs, arm)) }
+
 // Whether each arm keeps clear of itself and of the fixtures. It's only called clear if there's so
 // much room that no delay could make that unresolved.
 pub fn Shortcuts.judge_alone(self, edit sweep: Sweep, margin: F64) -> Verdict {
   sweep.set_delay(0, 0.0)
-  if @findings[..2].any(found => found.nearest.gap <= @scout.aims.margin - @scout.aims.slack) {
-    return :unsafe
-  }
+  if @legs.any(leg => leg.alone.nearest.gap <= @scout.aims.margin) { return :unsafe }
 
-  if @is_clear(edit sweep, @findings[..2], margin + sweep.tolerance) { return :clear }
+  var chart = Chart(@scout.grid, sweep.end(), @scout.aims.clear_above)
+  for leg in @legs { chart.add(leg.alone) }
+  chart.finish()
+  if is_clear(chart, edit sweep, margin + sweep.tolerance) { return :clear }
   if sweep.closest.gap <= margin { :unsafe } else { :unresolved }
 }
 
 // Whether the arms keep clear of each other, with the delay that `sweep` has been given. If they're
 // unsafe, its closest sighting says where.
-pub fn Shortcuts.judge_together(self, edit sweep: Sweep, margin: F64) -> Verdict {
-  scout = Scout { ..@scout, aims: Aims { ..@scout.aims, leeway: none } }
-  found = scout.meet(@routes, sweep.delays, F32.infinity()) else return :unresolved
-  if found.nearest.gap <= scout.aims.margin {
-    _ = sweep.probe([found.nearest.tile], scout.grid.knot(found.nearest.knot))
-  } else if @is_clear(edit sweep, [found], margin) {
-    return :clear
+pub fn Shortcuts.judge_together(self, routes: [Route], edit sweep: Sweep, margin: F64) -> Verdict {
+  found = @scout.meet(routes, sweep.delays) else return :unresolved
+  if found.nearest.gap <= @scout.aims.margin {
+    _ = sweep.probe([found.nearest.tile], @scout.grid.knot(found.nearest.knot))
+  } else {
+    var chart = Chart(@scout.grid, sweep.end(), @scout.aims.clear_above)
+    chart.add(found)
+    chart.finish()
+    if is_clear(chart, edit sweep, margin) { return :clear }
   }
 
   if sweep.closest.gap <= margin { :unsafe } else { :unresolved }
 }
 
-fn Shortcuts.is_clear(self, edit sweep: Sweep, findings: [Findings], margin: F64) -> Bool {
-  cutoff = @scout.aims.clear_above
-  chart = Chart(@scout.grid, sweep.end(), findings, cutoff)
+fn is_clear(chart: Chart, edit sweep: Sweep, margin: F64) -> Bool {
   var watches = List<Watch>()
   for span in chart.spans(sweep.start(), sweep.end(), chart.doubtful()) {
     if span.is_wide { continue }
-    chart.watch(span.start, span.end, cutoff, edit watches)
+    chart.watch(span.start, span.end, chart.cutoff, edit watches)
     sweep.rewind_over(span.start, span.end, watches)
     if not searches.is_clear(edit sweep, margin) { return false }
   }

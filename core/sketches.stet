@@ -35,6 +35,20 @@ pub fn Strip.finish(edit self) {
   @values[last..].fill(after)
 }
 
+// Puts strips end to end, each without its last index, which is the next one's first.
+pub fn Strip.joined<T>(parts: [T], strip_of: fn(T) -> read Strip) -> Strip {
+  var values = List.filled(width, F32(0))
+  for part in parts {
+    own = strip_of(part).values
+    values.extend(own[width..own.size - width])
+  }
+
+  values.grow_by(width, values[values.size - 1])
+  var strip = Strip { values }
+  strip.finish()
+  strip
+}
+
 pub inline fn Strip.wide_at(self, index: Int) -> Wide {
   Wide.load(@values, (index + width).clamp(0, @values.size - width))
 }

@@ -4,6 +4,7 @@ import cpu/simd512
 import ./arms { Chain }
 import ./problems { Problem, is_in_range }
 import ./rows { Row, dot, greater, lane_count, lesser, row_of, zeros }
+import ./shares { Shares }
 
 // An arm's joint angles at one time. Each joint turns at a steady rate from one sample to the next.
 // Angles aren't wrapped, so from 6.2 to 0.1 is almost a whole turn backward.
@@ -40,6 +41,9 @@ const stride = 32
 // Readings are rounded up, so that a long motion's rounding errors can't hide any turning.
 const round_up = 1.0 + 2.0 * F64.epsilon()
 
+// The fewest strides that a core is given.
+const least_share = 32
+
 // Each sample's angles are somewhere else in memory, so they're asked for this many samples early.
 const lookahead = 64
 
@@ -49,7 +53,7 @@ pub fn Track.new(chain: Chain, samples: [Sample]) -> Track fails Problem {
   joint_count = chain.mounts.size
   var surveys = List<Survey>()
   for row in 0..chain.row_count() {
-    surveys.push(survey(samples, joint_count, row) else fail first_fault(chain, samples))
+    surveys.push(survey_in_shares(samples, joint_count, row) else fail first_fault(chain, samples))
   }
 
   duration = samples[samples.size - 1].time - samples[0].time
@@ -58,14 +62,51 @@ pub fn Track.new(chain: Chain, samples: [Sample]) -> Track fails Problem {
 }
 
 // Returns none if any sample is at fault.
+simd fn survey_in_shares(samples: [Sample], joint_count: Size, row: Size) -> Survey? {
+  // Neighbors have one sample in common, so that no step is left out.
+  shares = Shares(max((samples.size - 1).ceil_div(stride), 1), least_share)
+  var parts = shares.map(first => {
+    survey(samples[first * stride..].first_items(shares.length * stride + 1), joint_count, row)
+  })
+
+  var whole = try parts[0].take()
+  for part in parts[1..] { whole.extend(try part) }
+
+  // Until now, each reading has been that of its own stride.
+  for mark in 1..whole.odometers.size {
+    before = whole.odometers[mark - 1]
+    for lane, edit reading in whole.odometers[mark] {
+      reading = (before[lane] + reading) * round_up
+    }
+  }
+
+  // The extremes may pass over a NaN, but an odometer doesn't.
+  is_valid = [samples[0].time, samples[samples.size - 1].time].all(is_in_range)
+    and whole.lowest.all(is_in_range)
+    and whole.highest.all(is_in_range)
+    and whole.odometers[whole.odometers.size - 1].all(turned => turned.is_finite())
+  if is_valid { whole } else { none }
+}
+
+fn Survey.extend(edit self, later: Survey) {
+  for lane in 0..lane_count {
+    @lowest[lane] = lesser(@lowest[lane], later.lowest[lane])
+    @highest[lane] = greater(@highest[lane], later.highest[lane])
+    @largest_turns[lane] = greater(@largest_turns[lane], later.largest_turns[lane])
+  }
+
+  @shortest_step = lesser(@shortest_step, later.shortest_step)
+  @odometers.extend(later.odometers[1..])
+}
+
+// Returns none if a sample is out of order, or has the wrong number of angles.
 simd fn survey(samples: [Sample], joint_count: Size, row: Size) -> Survey? {
   simd512.enable()
   first = samples[0]
   if first.angles.size != joint_count { return none }
 
   var before = row_of(first.angles, row), time = first.time
-  var lowest = before, highest = before, reading = zeros
-  var largest_turns = zeros, shortest_step = F64.infinity()
+  var lowest = before, highest = before, largest_turns = zeros, shortest_step = F64.infinity()
   var odometers = List.filled((samples.size - 1).ceil_div(stride) + 1, zeros)
   for mark in 1..odometers.size {
     var turns = zeros
@@ -86,16 +127,9 @@ simd fn survey(samples: [Sample], joint_count: Size, row: Size) -> Survey? {
       (before, time) = (angles, sample.time)
     }
 
-    for lane in 0..lane_count { reading[lane] = (reading[lane] + turns[lane]) * round_up }
-    odometers[mark] = reading
+    odometers[mark] = turns
   }
 
-  // The extremes may pass over a NaN, but the odometer doesn't.
-  is_valid = [first.time, time].all(is_in_range)
-    and lowest.all(is_in_range)
-    and highest.all(is_in_range)
-    and reading.all(turned => turned.is_finite())
-  if not is_valid { return none }
   Survey { lowest, highest, largest_turns, shortest_step, odometers }
 }
 

@@ -98,6 +98,18 @@ test "the first fault is named, wherever it is in a long motion" {
   expect validate(samples) fails :bad_sample("a", at)
 }
 
+test "a motion that's surveyed in shares loses no step between them" {
+  var samples = swing(List.filled_by(4_200, i => (F64(i), F64(i % 2))))
+  track = Track(Chain(boom("a", 0.0)), samples)
+  expect 0.0 <= track.turned(0) - 4_199.0 < 1e-9
+  expect 0.0 <= track.turned_between(1_000.0, 4_000.0, 0) - 3_000.0 < 1e-9
+
+  // The first share ends at sample 1,056.
+  at = each(1_055, 1_056, 1_057, 4_199)
+  samples[at].time = samples[at - 1].time
+  expect validate(samples) fails :out_of_order("a", at)
+}
+
 test "a motion that can't be followed is refused" {
   expect validate([]) fails :no_samples("a")
   expect validate(swing([(0.0, 0.0), (each(0.0, -1.0), 1.0)])) fails :out_of_order("a", 1)
