@@ -1,5 +1,6 @@
 // Checks a pair of motions, and says what was found.
 
+import parallel
 import ./delays { Delay }
 import ./layouts { Layout }
 import ./models { Model }
@@ -44,16 +45,41 @@ pub fn check(
   motions = [Track(layout.chains[0], first), Track(layout.chains[1], second)]
   var sweep = Sweep(layout, motions, options.tolerance)
   if Shortcuts(layout, model, edit sweep, options) is some(shortcuts) {
-    report = search(layout, edit sweep, shortcuts, options)
+    report = search_with_delay(layout, motions, edit sweep, shortcuts, options)
 
     // Whether a graze is resolved can depend on how finely some other pair has time divided.
     if report.verdict != :unresolved { return report }
   }
 
   var plain_sweep = Sweep(layout, motions, options.tolerance)
-  search(layout, edit plain_sweep, none, options)
+  search_with_delay(layout, motions, edit plain_sweep, none, options)
 }
 
+fn search_with_delay(
+  layout: Layout,
+  motions: [Track],
+  edit sweep: Sweep,
+  shortcuts: read Shortcuts?,
+  options: Options,
+) -> Report {
+  // Once a screen has seen a clash, the search for a delay needn't wait for the others.
+  if shortcuts is some(quick) and quick.is_shared() and quick.clash() is some((tile, time)) {
+    var other = Sweep(layout, motions, options.tolerance)
+    _ = other.probe([tile], time)
+    (report, delay) = parallel.both_complete(
+      () => search(layout, edit sweep, shortcuts, options),
+      () => delays.find(edit other, shortcuts, options),
+    )
+
+    return Report { ..report, delay }
+  }
+
+  report = search(layout, edit sweep, shortcuts, options)
+  if report.verdict == :clear { return report }
+  Report { ..report, delay: delays.find(edit sweep, shortcuts, options) }
+}
+
+// The report, but with no delay.
 fn search(
   layout: Layout,
   edit sweep: Sweep,
@@ -76,11 +102,7 @@ fn search(
     closest,
     first_unsafe: timeline.first_unsafe(),
     unresolved: timeline.unresolved(),
-    delay: if verdict == :clear {
-      :not_needed
-    } else {
-      delays.find(edit sweep, shortcuts, options)
-    },
+    delay: :not_needed,
     timeline: timeline.intervals,
   }
 }
@@ -123,7 +145,7 @@ fn classify(
     var times: List<F64> = [sweep.start(), sweep.end()]
     Sighting { gap, time, .. } = sweep.closest
     if gap <= margin and times[0] < time < times[1] { times.insert(1, time) }
-    quick.classify(edit sweep, times, margin, edit timeline)
+    quick.classify(edit sweep, times, options, edit timeline)
   } else {
     sweep.rewind(:everything)
     if sweep.closest.gap <= margin { _ = sweep.split_at(sweep.closest.time) }

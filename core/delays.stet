@@ -18,7 +18,7 @@ pub type Delay = not_needed | start_later(Side, F64) | none_found | gave_up
 // `clash_delay`.
 type Search { side: Side, limit: F64, tried: F64 = 0.0, clash: Sighting, clash_delay: F64 = 0.0 }
 
-// Returns the shortest delay that's clear. `sweep` has already been over the motion as planned.
+// Returns the shortest delay that's clear. `sweep` has the closest that's been seen with none.
 pub fn find(edit sweep: Sweep, shortcuts: read Shortcuts?, options: Options) -> Delay {
   var waits = [Side.second, :first].map(side => {
     // Once an arm waits for the other to finish, waiting longer changes nothing.

@@ -1,16 +1,17 @@
 // Makes a check's searches only where a screen leaves a doubt. They halve the same intervals there
 // as the plain searches do, and so find the same answers.
 
-import ./charts { Chart }
+import ./charts { Chart, Span }
 import ./layouts { Layout }
 import ./models { Model }
 import ./requests { Options }
 import ./scouts { Leg, Route, Scout }
 import ./screens { Aims }
 import ./searches
+import ./shares { Shares }
 import ./sketches { Grid }
-import ./sweeps { Sweep, Watch }
-import ./timelines { Timeline, Verdict }
+import ./sweeps { Sighting, Sweep, Watch }
+import ./timelines { Interval, Timeline, Verdict }
 
 // A caller who allows fewer splits than this may well run out, and what's found by then depends on
 // how each one was spent.
@@ -92,6 +93,19 @@ fn plan(layout: Layout, sweep: Sweep, options: Options) -> (Grid, Aims)? {
   (grid, aims)
 }
 
+// Whether there was enough work to share among the cores.
+pub fn Shortcuts.is_shared(self) -> Bool { @legs.size > 1 }
+
+// A tile and a time at which the arms surely come within the margin of each other.
+pub fn Shortcuts.clash(self) -> (Size, F64)? {
+  glimpse = (try @legs.min_by(leg => leg.together.nearest.gap)).together.nearest
+  if glimpse.gap <= @scout.aims.margin {
+    (glimpse.tile, @scout.grid.knot(glimpse.knot))
+  } else {
+    none
+  }
+}
+
 // The doubts about the motion as it was planned.
 fn Shortcuts.chart(self, end: F64, cutoff: F32) -> Chart {
   var chart = Chart(@scout.grid, end, cutoff)
@@ -152,31 +166,65 @@ fn Shortcuts.watch_closer(
   watches.retain(watch => watch.floors.any(floor => floor < sweep.no_closer()))
 }
 
+// The fewest spans that a core is given.
+const least_share = 6
+
 // Does what `searches.classify` does from each of these times to the next.
 pub fn Shortcuts.classify(
   self,
   edit sweep: Sweep,
   times: [F64],
-  margin: F64,
+  options: Options,
   edit timeline: Timeline,
 ) {
-  cutoff = @scout.aims.clear_above
-  chart = @chart(sweep.end(), cutoff)
+  chart = @chart(sweep.end(), @scout.aims.clear_above)
   undecided = chart.undecided()
-  var watches = List<Watch>(), now = times[0]
+  var spans = List<Span>()
   for index in 1..times.size {
-    for span in chart.spans(times[index - 1], times[index], undecided) {
-      if span.is_wide { continue }
-      if span.start > now { timeline.record(span.start, verdict_at(chart, now)) }
-      chart.watch(span.start, span.end, cutoff, edit watches)
-      sweep.rewind_over(span.start, span.end, watches)
-      searches.classify(edit sweep, margin, edit timeline)
-      now = span.end
+    spans.append(chart.spans(times[index - 1], times[index], undecided))
+  }
+
+  spans.retain(span => not span.is_wide)
+
+  shares = Shares(spans.size, least_share)
+  each_share = Options { ..options, max_splits: options.max_splits / max(shares.count, 1) }
+  var parts = shares.map(first => {
+    classify_spans(chart, sweep, spans[first..].first_items(shares.length), each_share)
+  })
+
+  // One share may need more than its part of the splits.
+  if shares.count > 1 and parts.any(part => part.has_run_out) {
+    parts = [classify_spans(chart, sweep, spans, options)]
+  }
+
+  var now = times[0]
+  for part in parts {
+    sweep.note(part.closest)
+    for interval in part.intervals {
+      if interval.start > now { timeline.record(interval.start, verdict_at(chart, now)) }
+      timeline.record(interval.end, interval.verdict)
+      now = interval.end
     }
   }
 
   end = times[times.size - 1]
   if end > now or timeline.intervals.is_empty() { timeline.record(end, verdict_at(chart, now)) }
+}
+
+data Classified { intervals: List<Interval>, closest: Sighting, has_run_out: Bool }
+
+fn classify_spans(chart: Chart, original: Sweep, spans: [Span], options: Options) -> Classified {
+  var sweep = original.fork(), watches = List<Watch>(), intervals = List<Interval>()
+  sweep.allow_splits(options.max_splits)
+  for span in spans {
+    var timeline = Timeline(span.start)
+    chart.watch(span.start, span.end, chart.cutoff, edit watches)
+    sweep.rewind_over(span.start, span.end, watches)
+    searches.classify(edit sweep, options.margin, edit timeline)
+    intervals.extend(timeline.intervals)
+  }
+
+  Classified { intervals, closest: sweep.closest, has_run_out: sweep.splits_left == 0 }
 }
 
 // The verdict from a slice that the screen decided up to the next that it didn't. A clear slice is

@@ -112,6 +112,16 @@ pub fn Sweep.new(layout: Layout, tracks: [Track], tolerance: F64) -> Sweep {
   }
 }
 
+// Another sweep of the same motions, which has seen as much as this one.
+pub fn Sweep.fork(self) -> Sweep {
+  Sweep { ..Sweep(@layout, @tracks, @tolerance), closest: @closest }
+}
+
+// Takes in what another sweep saw.
+pub fn Sweep.note(edit self, sighting: Sighting) {
+  if sighting.gap < @closest.gap { @closest = sighting }
+}
+
 pub fn Sweep.allow_splits(edit self, count: Size) { @splits_left = count }
 
 pub fn Sweep.spend_split(edit self) -> Bool {
