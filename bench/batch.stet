@@ -23,8 +23,10 @@ fn main() {
   done = Clock.monotonic()
 
   for report in reports { Console.print(summary(report)) }
+
+  // The plans are still in use here, so freeing them isn't timed.
   unsafe = reports.count(report => report.verdict != :clear)
   Log.line(
-    "{ready - start} for the cell, and {done - ready} for {count} plans ({unsafe} not clear)"
+    "{ready - start} for the cell, and {done - ready} for {batch.size} plans ({unsafe} not clear)"
   )
 }
