@@ -16,7 +16,7 @@ pub data Fixture { slot: Size, stick: Stick, low: Point32, high: Point32 }
 pub data Shelf { boxes: Boxes, fixtures: [u32; width], nearest: F32 }
 
 // Two links of one arm that hinges.stet can bound.
-pub data Hinge { inner: Size, outer: Size, tile: Size, lane: Lane }
+pub data Hinge { arm: Size, inner: Size, outer: Size, tile: Size, lane: Lane }
 
 pub data ArmModel {
   figure: Figure,
@@ -28,12 +28,12 @@ pub data ArmModel {
 
   // All of the fixtures, from the nearest to the furthest.
   shelves: List<Shelf>,
-  hinges: List<Hinge>,
 }
 
 pub type Model {
   pub readonly arms: [ArmModel; 2],
   pub readonly fixtures: List<Fixture>,
+  pub readonly hinges: List<Hinge>,
 
   // The least gap between a fixture and a link that no joint moves.
   pub readonly rigid_gap: F64,
@@ -67,13 +67,14 @@ pub fn Model.new(layout: Layout) -> Model {
   }
 
   arms = [ArmModel(layout, 0, fixtures), ArmModel(layout, 1, fixtures)]
-  var close_tiles = (arms[0].hinges + arms[1].hinges).map(hinge => hinge.tile)
+  all_hinges = hinges_of(layout, 0) + hinges_of(layout, 1)
+  var close_tiles = all_hinges.map(hinge => hinge.tile)
   rigid = least_rigid_gap(layout)
   if rigid is some((_, tile)) { close_tiles.push(tile) }
   close_tiles.sort()
   close_tiles.dedup()
   rigid_gap = rigid?.0 else F64.infinity()
-  Model { arms, fixtures, rigid_gap, close_tiles, entries, block_count }
+  Model { arms, fixtures, hinges: all_hinges, rigid_gap, close_tiles, entries, block_count }
 }
 
 // The tile that measures a link against the part in a later slot, or none if they're exempt.
@@ -108,7 +109,6 @@ fn ArmModel.new(layout: Layout, arm: Size, fixtures: [Fixture]) -> ArmModel {
     base: base.to_f32(),
     forward: (if arm == 0 { across } else { -across }).to_f32(),
     shelves: shelve(layout, fixtures, base),
-    hinges: hinges_of(layout, arm),
   }
 }
 
@@ -142,7 +142,7 @@ fn hinges_of(layout: Layout, arm: Size) -> List<Hinge> {
     for lane in 0..lane_count {
       (inner, outer) = (tile.slot - first_slot, tile.block * lane_count + lane - first_slot)
       if tile.measures(lane) and links[outer].depth <= links[inner].depth + hinges.max_joints {
-        found.push(Hinge { inner, outer, tile: index, lane })
+        found.push(Hinge { arm, inner, outer, tile: index, lane })
       }
     }
   }

@@ -93,6 +93,7 @@ inline fn Frames.trail(self, stick: Stick) -> Trail {
 pub type Reel {
   pub readonly figure: read Figure,
   pub readonly stir: Stir = Stir {},
+  rotations: List<(Wide, Wide)>,
   frames: List<Frames>,
 
   // For each body.
@@ -107,6 +108,7 @@ pub type Reel {
 pub fn Reel.new(figure: Figure) -> Reel {
   Reel {
     figure,
+    rotations: List.filled(figure.mounts.size, (Wide {}, Wide {})),
     frames: List.filled(figure.mounts.size + 1, upright),
     hulls: List.filled(figure.bodies.size, Trail {}),
     boxes: List.filled(figure.bodies.size, Boxes {}),
@@ -130,8 +132,12 @@ pub simd fn Reel.pose(edit self, sketch: Sketch, first: Int, fraction: F32) {
     // A point's path is bent by each joint that moves it, and by those that carry that joint.
     curve = (step * mount.lever).mul_add(turn + turn + step, curve)
     turn += step
+    @rotations[joint] = rise.mul_add(Wide.all(fraction), early).cos_and_sin()
+  }
 
-    (cos, sin) = rise.mul_add(Wide.all(fraction), early).cos_and_sin()
+  // In a loop of its own, the chain doesn't keep each joint's sine waiting for the joint before.
+  for joint, mount in @figure.mounts {
+    (cos, sin) = @rotations[joint]
     parent = @frames[joint]
     (x, y) = (parent.rotate(mount.x), parent.rotate(mount.y))
     @frames[joint + 1] = Frames {

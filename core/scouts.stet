@@ -9,7 +9,7 @@ import ./screens { Aims, Findings, Screen }
 import ./shares { Shares }
 import ./sketches { Grid, Sketch, Strip }
 import ./tracks { Track }
-import ./wides { Wide }
+import ./wides { Wide, width }
 
 // What's kept of one arm's motion, for setting it against the other's at any delay.
 pub data Route {
@@ -33,35 +33,44 @@ pub data Leg {
   together: Findings,
 }
 
-// The fewest reels that a core is given.
-const least_share = 8
+// The fewest of each that a core is given.
+const least_reels = 8
+const least_hinges = 32
 
 // Screens the motions as they were planned, or returns none if that doesn't rule much out. Some gap
 // is known to come down to `nearest`, and a hinge whose floor is at least `enough` doesn't matter.
 pub fn Scout.survey(self, tracks: [Track], nearest: F32, enough: F64) -> List<Leg>? {
-  open = [@open_hinges(0, tracks[0], enough), @open_hinges(1, tracks[1], enough)]
+  open = @open_hinges(tracks, enough)
 
   // The last leg runs past the end, so that it has a slice in which nothing moves.
-  shares = Shares(@grid.count / slices_per_reel + 1, least_share)
+  shares = Shares(@grid.count / slices_per_reel + 1, least_reels)
   found = shares.map(first => @follow(tracks, open, nearest, first, shares.length))
   var legs = List<Leg>()
   for leg in take found { legs.push(try leg) }
   legs
 }
 
-fn Scout.open_hinges(self, arm: Size, track: Track, enough: F64) -> List<(Hinge, F64)> {
-  chain = @layout.chains[arm]
-  arcs = List.filled_by(track.joint_count, joint => Arc(track.lowest(joint), track.highest(joint)))
-  @model.arms[arm].hinges.filter_map(hinge => {
-    floor = hinges.floor(chain, chain.links[hinge.inner], chain.links[hinge.outer], arcs, enough)
-    if floor < enough { (hinge, floor) } else { none }
+// The hinges whose floors are under `enough`, with those floors.
+fn Scout.open_hinges(self, tracks: [Track], enough: F64) -> List<(Hinge, F64)> {
+  arcs = tracks.map(track => {
+    List.filled_by(track.joint_count, joint => Arc(track.lowest(joint), track.highest(joint)))
   })
+
+  shares = Shares(@model.hinges.size, least_hinges)
+  open = shares.map(first => @model.hinges[first..].first_items(shares.length).filter_map(hinge => {
+    chain = @layout.chains[hinge.arm]
+    (inner, outer) = (chain.links[hinge.inner], chain.links[hinge.outer])
+    floor = hinges.floor(chain, inner, outer, arcs[hinge.arm], enough)
+    if floor < enough { (hinge, floor) } else { none }
+  }))
+
+  open.flatten()
 }
 
 simd fn Scout.follow(
   self,
   tracks: [Track],
-  open: [List<(Hinge, F64)>],
+  open: [(Hinge, F64)],
   nearest: F32,
   first_reel: Size,
   reel_count: Size,
@@ -81,9 +90,11 @@ simd fn Scout.follow(
     for arm, model in @model.arms {
       reels[arm].pose(routes[arm].sketch, first, 0.0)
       routes[arm].reach.put_wide(first, reels[arm].reach(model.forward))
-      alone.against_itself(model, edit reels[arm], open[arm])
+      alone.against_itself(model, edit reels[arm])
       alone.against_fixtures(model, edit reels[arm])
     }
+
+    for (hinge, floor) in open { alone.across_hinge(edit reels[hinge.arm], hinge, floor) }
 
     together.begin(offset + first, alone.findings.nearest.gap)
     if together.may_meet(routes[0].reach.wide_at(first), routes[1].reach.wide_at(first)) != 0 {
@@ -112,23 +123,47 @@ pub fn Route.joined(legs: [Leg], arm: Size) -> Route {
 // gap that's unsafe, and doesn't look for the least.
 pub simd fn Scout.meet(self, routes: [Route], delays: [F64; 2]) -> Findings? {
   simd512.enable()
-  (a, b) = (Lag(delays[0] / @grid.step), Lag(delays[1] / @grid.step))
+  lags = [Lag(delays[0] / @grid.step), Lag(delays[1] / @grid.step)]
   var screen = Screen(@model, Aims { ..@aims, leeway: none }, F32.infinity()), first = 0
-  var one = Reel(@model.arms[0].figure), other = Reel(@model.arms[1].figure)
-  while first <= @grid.count + max(a.slices, b.slices) and not screen.is_done() {
-    near = screen.may_meet(a.reach(routes[0], first), b.reach(routes[1], first))
+  var reels = [Reel(@model.arms[0].figure), Reel(@model.arms[1].figure)]
+  last = @grid.count + max(lags[0].slices, lags[1].slices)
+
+  // Most delays fail, and most of those where the arms reach furthest past each other.
+  var deepest = 0, depth = -F32.infinity()
+  for at in 0..=last by width {
+    overlap = lags[0].reach(routes[0], at) + lags[1].reach(routes[1], at)
+    if Wide.all(depth).at_most(overlap) == 0 { continue }
+    depth = overlap.most()
+    deepest = at + Int(Wide.all(depth).at_most(overlap).trailing_zeros())
+  }
+
+  meet_at(max(deepest - slices_per_reel / 2, 0), routes, lags, edit reels, edit screen)
+  while first <= last and not screen.is_done() {
+    near = screen.may_meet(lags[0].reach(routes[0], first), lags[1].reach(routes[1], first))
     first += Int(near.trailing_zeros())
     if near == 0 { continue }
 
-    one.pose(routes[0].sketch, first - a.slices, a.fraction)
-    other.pose(routes[1].sketch, first - b.slices, b.fraction)
-    screen.begin(first, F32.infinity())
-    screen.between_arms(edit one, edit other)
+    meet_at(first, routes, lags, edit reels, edit screen)
     if screen.findings.doubts.size > max_doubts(@grid) { return none }
     first += slices_per_reel
   }
 
   screen.into_findings()
+}
+
+inline fn meet_at(
+  first: Int,
+  routes: [Route],
+  lags: [Lag; 2],
+  edit reels: [Reel; 2],
+  edit screen: Screen,
+) {
+  for arm, lag in lags {
+    reels[arm].pose(routes[arm].sketch, first - lag.slices, lag.fraction)
+  }
+
+  screen.begin(first, F32.infinity())
+  screen.between_arms(edit reels[0], edit reels[1])
 }
 
 // At knot i, a delayed arm is `fraction` of the way through its own slice i - `slices`.

@@ -164,15 +164,15 @@ pub simd fn Screen.against_fixtures(edit self, arm: ArmModel, edit reel: Reel) {
   }
 }
 
-// Screens an arm against itself. Of its hinges, only those in `open` are tried, each with its
-// floor.
-pub simd fn Screen.against_itself(edit self, arm: ArmModel, edit reel: Reel, open: [(Hinge, F64)]) {
-  simd512.enable()
-  for (hinge, floor) in open {
-    for link in [hinge.inner, hinge.outer] { reel.unfold(arm.figure.body_of(link)) }
-    @weigh(reel.gauge_link(hinge.inner, reel, hinge.outer), hinge.tile, hinge.lane, floor)
-  }
+// Screens a hinge whose gap is known to stay above `floor`.
+pub inline fn Screen.across_hinge(edit self, edit reel: Reel, hinge: Hinge, floor: F64) {
+  for link in [hinge.inner, hinge.outer] { reel.unfold(reel.figure.body_of(link)) }
+  @weigh(reel.gauge_link(hinge.inner, reel, hinge.outer), hinge.tile, hinge.lane, floor)
+}
 
+// Screens an arm against itself, apart from its hinges.
+pub simd fn Screen.against_itself(edit self, arm: ArmModel, edit reel: Reel) {
+  simd512.enable()
   for outer, far in arm.figure.bodies {
     for inner, near in arm.figure.bodies {
       if near.depth + hinges.max_joints >= far.depth { break }
