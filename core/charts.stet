@@ -73,7 +73,7 @@ pub data Span { start: F64, end: F64, is_wide: Bool }
 
 pub fn Span.middle(self) -> F64 { @start + (@end - @start) / 2.0 }
 
-// The most slices that fit in a span that's swept.
+// The most slices that fit in a span that's swept, unless all of them are in doubt.
 const span_slices = 2.0
 
 // Halves an interval as a sweep would, and lists the parts that overlap `slices`, in the order that
@@ -84,12 +84,14 @@ pub fn Chart.spans(self, start: F64, end: F64, slices: [Int]) -> List<Span> {
   spans
 }
 
+// allow(may-not-terminate): each call halves the interval, until it's a slice or two wide.
 fn Chart.divide(self, start: F64, end: F64, slices: [Int], edit spans: List<Span>) {
   (first, last) = (@grid.slice_at(start), @grid.slice_at(end))
   inside = slices[slices.partition_point(i => i < first)..slices.partition_point(i => i <= last)]
   if inside.is_empty() { return }
 
-  span = Span { start, end, is_wide: end - start > span_slices * @grid.step }
+  is_covered = inside.size > last - first
+  span = Span { start, end, is_wide: end - start > span_slices * @grid.step and not is_covered }
   spans.push(span)
   if span.is_wide {
     @divide(start, span.middle(), inside, edit spans)

@@ -5,6 +5,7 @@ import ./charts { Chart, Span }
 import ./layouts { Layout }
 import ./models { Model }
 import ./requests { Options }
+import ./rows { Row }
 import ./scouts { Leg, Route, Scout }
 import ./screens { Aims }
 import ./searches
@@ -12,13 +13,15 @@ import ./shares { Shares }
 import ./sketches { Grid }
 import ./sweeps { Sighting, Sweep, Watch }
 import ./timelines { Interval, Timeline, Verdict }
+import ./tracks { Track }
 
 // A caller who allows fewer splits than this may well run out, and what's found by then depends on
 // how each one was spent.
 pub const ample_splits = 100_000
 
-// About how far an arm turns in a slice, in radians. The answers don't depend on it.
+// How far an arm turns in a slice, in radians: on average, and at its very fastest.
 const slice_turn = 0.035
+const max_slice_turn = 0.6
 
 // A motion that needs more slices than this is swept plainly, which takes less memory.
 const max_slices = 1 << 20
@@ -63,12 +66,12 @@ pub fn Shortcuts.new(
 
 fn plan(layout: Layout, sweep: Sweep, options: Options) -> (Grid, Aims)? {
   (start, end) = (sweep.start(), sweep.end())
-  var speed = 0.0, roundings = 1.0, turn = 0.0
+  var speed = 0.0, roundings = 1.0, slices = 0.0
   for arm, track in sweep.tracks {
     levers = layout.levers.longest[arm]
     speed += track.top_speed(levers)
     roundings += F64(track.joint_count) + track.largest_angles()
-    turn = max(turn, track.weighted_turn(levers))
+    slices = max(slices, slices_for(track, levers, end - start))
   }
 
   // A shortcut stands in for halving, so floats have to divide time finely enough for that to have
@@ -81,7 +84,7 @@ fn plan(layout: Layout, sweep: Sweep, options: Options) -> (Grid, Aims)? {
   error = 16.0 * F64(F32.epsilon()) * roundings
   if layout.extent > 1e6 or error > 0.01 { return none }
 
-  count = try (turn / slice_turn + 1.0).to_int(1, max_slices)
+  count = try (slices + 1.0).to_int(1, max_slices)
   grid = Grid { start, step: max((end - start) / F64(count), 4.0 * tick), count }
   aims = Aims {
     margin: F32(options.margin),
@@ -91,6 +94,17 @@ fn plan(layout: Layout, sweep: Sweep, options: Options) -> (Grid, Aims)? {
   }
 
   (grid, aims)
+}
+
+// How many slices suit an arm. The answers don't depend on it.
+fn slices_for(track: Track, levers: [Row], duration: F64) -> F64 {
+  longest = levers.flat_map(row => copy row[..]).max() else 0.0
+  if longest == 0.0 { return 0.0 }
+
+  // An arm that mostly stands still needs more than its average speed suggests.
+  usual = track.travel(levers) / (longest * slice_turn)
+  bursts = track.top_speed(levers) * duration / (longest * max_slice_turn)
+  max(usual, min(bursts, 32.0 * usual))
 }
 
 // Whether there was enough work to share among the cores.

@@ -27,7 +27,7 @@ data Survey {
   highest: Row,
 
   // From one sample to the next.
-  largest_turns: Row,
+  top_rates: Row,
   shortest_step: F64,
 
   // Each joint has an odometer, which adds up its turning in both directions. Two readings bound
@@ -92,7 +92,7 @@ fn Survey.extend(edit self, later: Survey) {
   for lane in 0..lane_count {
     @lowest[lane] = lesser(@lowest[lane], later.lowest[lane])
     @highest[lane] = greater(@highest[lane], later.highest[lane])
-    @largest_turns[lane] = greater(@largest_turns[lane], later.largest_turns[lane])
+    @top_rates[lane] = greater(@top_rates[lane], later.top_rates[lane])
   }
 
   @shortest_step = lesser(@shortest_step, later.shortest_step)
@@ -106,7 +106,7 @@ simd fn survey(samples: [Sample], joint_count: Size, row: Size) -> Survey? {
   if first.angles.size != joint_count { return none }
 
   var before = row_of(first.angles, row), time = first.time
-  var lowest = before, highest = before, largest_turns = zeros, shortest_step = F64.infinity()
+  var lowest = before, highest = before, top_rates = zeros, shortest_step = F64.infinity()
   var odometers = List.filled((samples.size - 1).ceil_div(stride) + 1, zeros)
   for mark in 1..odometers.size {
     var turns = zeros
@@ -114,11 +114,11 @@ simd fn survey(samples: [Sample], joint_count: Size, row: Size) -> Survey? {
       prefetch(samples, index)
       sample = samples[index]
       if sample.angles.size != joint_count or not (sample.time > time) { return none }
-      angles = row_of(sample.angles, row)
+      (angles, frequency) = (row_of(sample.angles, row), 1.0 / (sample.time - time))
       for lane in 0..lane_count {
         turn = (angles[lane] - before[lane]).abs()
         turns[lane] += turn
-        largest_turns[lane] = greater(largest_turns[lane], turn)
+        top_rates[lane] = greater(turn * frequency, top_rates[lane])
         lowest[lane] = lesser(lowest[lane], angles[lane])
         highest[lane] = greater(highest[lane], angles[lane])
       }
@@ -130,7 +130,7 @@ simd fn survey(samples: [Sample], joint_count: Size, row: Size) -> Survey? {
     odometers[mark] = turns
   }
 
-  Survey { lowest, highest, largest_turns, shortest_step, odometers }
+  Survey { lowest, highest, top_rates, shortest_step, odometers }
 }
 
 inline fn prefetch(samples: [Sample], index: Size) {
@@ -172,15 +172,14 @@ pub fn Track.turned(self, joint: Size) -> F64 {
   odometers[odometers.size - 1][joint % lane_count]
 }
 
-// How far the joints turn in all, with each counted by its share of the longest lever.
-pub fn Track.weighted_turn(self, levers: [Row]) -> F64 {
-  var travel = 0.0, longest = 0.0
-  for joint in 0..@joint_count {
-    lever = levers[joint / lane_count][joint % lane_count]
-    (travel, longest) = (travel + lever * @turned(joint), max(longest, lever))
+// A bound on how far a point with these levers travels in all.
+pub fn Track.travel(self, levers: [Row]) -> F64 {
+  var travel = 0.0
+  for row, found in @surveys {
+    travel += dot(found.odometers[found.odometers.size - 1], levers[row])
   }
 
-  if longest > 0.0 { travel / longest } else { 0.0 }
+  travel
 }
 
 // The furthest that each joint gets from 0, added up.
@@ -202,9 +201,9 @@ pub fn Track.shortest_step(self) -> F64 { @surveys[0].shortest_step }
 
 // A bound on the speed of a point with these levers.
 pub fn Track.top_speed(self, levers: [Row]) -> F64 {
-  var furthest = 0.0
-  for row, found in @surveys { furthest += dot(found.largest_turns, levers[row]) }
-  furthest / @shortest_step()
+  var speed = 0.0
+  for row, found in @surveys { speed += dot(found.top_rates, levers[row]) }
+  speed
 }
 
 // Whether the samples are still a valid motion, once rounding has added `delay` to their times.
