@@ -14,7 +14,7 @@ pub type Chart {
   pub readonly cutoff: F32,
 
   // In order of their first slices.
-  doubts: List<Doubt> = [],
+  doubts: List<read Doubt> = [],
 
   // For each slice.
   is_doubtful: List<Bool>,
@@ -28,6 +28,8 @@ pub fn Chart.new(grid: Grid, end: F64, cutoff: F32) -> Chart {
 }
 
 pub simd fn Chart.add(edit self, findings: Findings) {
+  from findings
+
   for unsafe in findings.unsafe { mark(edit @is_unsafe, unsafe.first, unsafe.slices) }
   for reel in findings.doubts.chunks_by(doubt => doubt.first) {
     var any_slices: u16 = 0

@@ -11,16 +11,15 @@ import ./travel { Levers, still_row }
 
 // One link against one block.
 pub data Tile {
-  slot: Size,
-  block: Size,
-
-  // Each pair's two radii, added up. In a lane that isn't measured it's minus infinity, which makes
-  // the gap endless, with no test in the hot loop.
-  radii: Row,
+  slot: u32,
+  block: u32,
 
   // Where the table of travel has the link's, and the block's.
-  link_row: Size,
-  block_row: Size,
+  link_row: u32,
+  block_row: u32,
+
+  // A bit for each lane that's measured.
+  lanes: u8,
 }
 
 // The arm that a block of links is on, how many joints carry each of them, and their lengths.
@@ -140,11 +139,9 @@ fn Slots.finish_block(edit self) {
 
 fn Slots.tile(self, pairing: pairs.Pairing, levers: Levers) -> Tile {
   pairs.Pairing { slot, block, lanes } = pairing
-  var radii = [-F64.infinity(); lane_count]
+  var mask: u8 = 0
   for lane, is_measured in lanes {
-    if is_measured {
-      radii[lane] = @radii[slot] + @radii[block * lane_count + lane]
-    }
+    if is_measured { mask |= u8(1) << lane }
   }
 
   // Within one arm, the block's links are further out, and only move against this one by the joints
@@ -156,13 +153,25 @@ fn Slots.tile(self, pairing: pairs.Pairing, levers: Levers) -> Tile {
     (levers.row(slot / lane_count, 0), levers.row(block, 0))
   }
 
-  Tile { slot, block, radii, link_row, block_row }
+  Tile {
+    slot: u32(slot),
+    block: u32(block),
+    link_row: u32(link_row),
+    block_row: u32(block_row),
+    lanes: mask,
+  }
 }
 
-// The gap between each pair's surfaces, which is negative if they overlap.
-pub inline fn Tile.gaps(self, distances: Row) -> Row {
+// The gap between each pair's surfaces, given the distances between their center lines. It's
+// negative if they overlap, and endless in a lane that isn't measured.
+pub inline fn Layout.gaps(self, tile: Tile, distances: Row) -> Row {
+  (own, others) = (@radii[tile.slot], @radii[Int(tile.block) * lane_count..][..lane_count])
   var gaps = zeros
-  for lane in 0..lane_count { gaps[lane] = distances[lane] - @radii[lane] }
+  for lane in 0..lane_count {
+    gap = distances[lane] - (own + others[lane])
+    gaps[lane] = if tile.measures(lane) { gap } else { F64.infinity() }
+  }
+
   gaps
 }
 
@@ -174,7 +183,7 @@ pub inline fn Tile.travel(self, table: [Row]) -> Row {
   row
 }
 
-pub fn Tile.measures(self, lane: Lane) -> Bool { @radii[lane] >= 0.0 }
+pub inline fn Tile.measures(self, lane: Lane) -> Bool { (u64(@lanes) >> lane) & 1 != 0 }
 
 pub fn Tile.is_between_arms(self) -> Bool { @link_row != still_row and @block_row != still_row }
 
@@ -186,6 +195,6 @@ pub fn Layout.rod(self, slot: Size) -> Rod { @blocks[slot / lane_count].rod(slot
 // The names of a pair that's measured.
 pub fn Layout.pair(self, tile: Tile, lane: Lane) -> Pair {
   name = @names[tile.slot] else panic("a tile's link has a name")
-  other = @names[tile.block * lane_count + lane] else panic("padding is never measured")
+  other = @names[Int(tile.block) * lane_count + lane] else panic("padding is never measured")
   (name, other)
 }

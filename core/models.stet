@@ -53,12 +53,10 @@ pub fn Model.new(layout: Layout) -> Model {
   block_count = layout.blocks.size
   var entries = List.filled(link_slots * block_count, Entry {})
   for index, tile in layout.tiles {
-    var lanes: u8 = 0
-    for lane in 0..lane_count {
-      if tile.measures(lane) { lanes |= u8(1) << lane }
+    entries[Int(tile.slot) * block_count + tile.block] = Entry {
+      tile: u32(index),
+      lanes: tile.lanes,
     }
-
-    entries[tile.slot * block_count + tile.block] = Entry { tile: u32(index), lanes }
   }
 
   var fixtures = List<Fixture>()
@@ -140,7 +138,8 @@ fn hinges_of(layout: Layout, arm: Size) -> List<Hinge> {
   for index, tile in layout.tiles {
     if layout.arm_of(tile.block) != arm or layout.arm_of(tile.slot / lane_count) != arm { continue }
     for lane in 0..lane_count {
-      (inner, outer) = (tile.slot - first_slot, tile.block * lane_count + lane - first_slot)
+      (inner, outer) =
+        (Int(tile.slot) - first_slot, Int(tile.block) * lane_count + lane - first_slot)
       if tile.measures(lane) and links[outer].depth <= links[inner].depth + hinges.max_joints {
         found.push(Hinge { arm, inner, outer, tile: index, lane })
       }
@@ -156,7 +155,7 @@ simd fn least_rigid_gap(layout: Layout) -> (F64, Size)? {
   for index, tile in layout.tiles {
     depth = layout.carriages[tile.slot / lane_count].depths[tile.slot % lane_count]
     if depth > 0 or layout.arm_of(tile.block) is not none { continue }
-    gap = least(tile.gaps(stance.distances(tile)))
+    gap = least(layout.gaps(tile, stance.distances(tile)))
     if gap < (found?.0 else F64.infinity()) { found = (gap, index) }
   }
 

@@ -166,7 +166,7 @@ pub simd fn gaps(layout: Layout, first: [F64], second: [F64]) -> List<Gap> fails
 
   var found = List<Gap>()
   for tile in layout.tiles {
-    for lane, meters in tile.gaps(stance.distances(tile)) {
+    for lane, meters in layout.gaps(tile, stance.distances(tile)) {
       if meters != F64.infinity() { found.push(Gap { pair: layout.pair(tile, lane), meters }) }
     }
   }

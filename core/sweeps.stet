@@ -295,7 +295,7 @@ inline fn Sweep.measure(edit self, first_open: Size, time: F64) {
       @stance.distances(@layout.tiles[tile])
     }
 
-    gaps = @layout.tiles[tile].gaps(distances)
+    gaps = @layout.gaps(@layout.tiles[tile], distances)
     @gaps.push(gaps)
     if not has_at_most(gaps, @closest.gap) { continue }
     for lane in 0..lane_count {
@@ -423,10 +423,10 @@ inline fn Sweep.curve_bounds(self, index: Size, travel: Row, bends: [Bend; 2]) -
   (turn, stray) = (greater(own.turn, other.turn), own.stray + other.stray)
   var low = zeros, bulge = zeros
   for lane in 0..lane_count {
-    low[lane] = curves.floor(before, after, lane, travel[lane], turn) - stray - tile.radii[lane]
+    low[lane] = curves.floor(before, after, lane, travel[lane], turn) - stray
     swing = own_swing + lengths[lane] * other.turn
     bulge[lane] = curves.bulge(travel[lane], turn, swing) + stray + @slack
   }
 
-  (low, bulge)
+  (@layout.gaps(tile, low), bulge)
 }
