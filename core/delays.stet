@@ -16,7 +16,14 @@ pub type Delay = not_needed | start_later(Side, F64) | none_found | gave_up
 
 // The search for one arm's delay. `clash` is the latest unsafe gap, seen at a delay of
 // `clash_delay`.
-type Search { side: Side, limit: F64, tried: F64 = 0.0, clash: Sighting, clash_delay: F64 = 0.0 }
+type Search {
+  side: Side,
+  limit: F64,
+  tried: F64 = 0.0,
+  clash: Sighting,
+  clash_delay: F64 = 0.0,
+  moves_with_delay: Bool = false,
+}
 
 // Returns the shortest delay that's clear. `sweep` has the closest that's been seen with none.
 pub fn find(edit sweep: Sweep, shortcuts: read Shortcuts?, options: Options) -> Delay {
@@ -67,10 +74,17 @@ pub fn find(edit sweep: Sweep, shortcuts: read Shortcuts?, options: Options) -> 
 
 // Most delays fail where the one before did, by one arm's clock or the other's, and looking there
 // is far cheaper than a sweep.
-fn Search.clashes_again(self, edit sweep: Sweep, margin: F64) -> Bool {
+fn Search.clashes_again(edit self, edit sweep: Sweep, margin: F64) -> Bool {
   if @clash.gap > margin { return false }
-  times = [@clash.time, @clash.time + (@tried - @clash_delay)]
-  times.any(time => sweep.probe([@clash.tile], time) <= margin)
+
+  // The clock that worked last time usually works again.
+  for _ in 0..2 {
+    time = if @moves_with_delay { @clash.time + (@tried - @clash_delay) } else { @clash.time }
+    if sweep.probe([@clash.tile], time) <= margin { return true }
+    @moves_with_delay = not @moves_with_delay
+  }
+
+  false
 }
 
 // `is_clear_alone` says that only the gaps between the arms are in question.

@@ -48,25 +48,31 @@ pub inline fn has_at_most(row: Row, limit: F64) -> Bool {
 pub inline fn row_of(numbers: [F64], index: Size) -> Row {
   rest = numbers[index * lane_count..]
 
-  // Most arms have six joints or seven. A load of a fixed size takes an instruction or two, and the
-  // branches always go the same way.
-  if rest.size == 6 {
-    [rest[0], rest[1], rest[2], rest[3], rest[4], rest[5], 0.0, 0.0]
-  } else if rest.size >= 7 {
-    last = if rest.size > 7 { rest[7] } else { 0.0 }
-    [rest[0], rest[1], rest[2], rest[3], rest[4], rest[5], rest[6], last]
+  // Built from two halves like this, a row stays in registers with AVX2 too. Most arms have six
+  // joints, and the branches always go the same way.
+  (low, high) = if rest.size == 6 {
+    ([rest[0], rest[1], rest[2], rest[3]], [rest[4], rest[5], 0.0, 0.0])
   } else {
-    short_row(rest)
+    (four_of(rest, 0), four_of(rest, 4))
   }
+
+  var row = zeros
+  for lane in 0..4 { row[lane] = low[lane] }
+  for lane in 0..4 { row[lane + 4] = high[lane] }
+  row
 }
 
-inline fn short_row(numbers: [F64]) -> Row {
-  var row = zeros
-  for at, number in numbers {
-    for lane in 0..lane_count {
-      row[lane] = if lane == at { number } else { row[lane] }
-    }
+inline fn four_of(numbers: [F64], at: Size) -> [F64; 4] {
+  count = numbers.size - at
+  if count >= 4 {
+    [numbers[at], numbers[at + 1], numbers[at + 2], numbers[at + 3]]
+  } else if count == 2 {
+    [numbers[at], numbers[at + 1], 0.0, 0.0]
+  } else if count == 3 {
+    [numbers[at], numbers[at + 1], numbers[at + 2], 0.0]
+  } else if count == 1 {
+    [numbers[at], 0.0, 0.0, 0.0]
+  } else {
+    [0.0; 4]
   }
-
-  row
 }
