@@ -43,27 +43,24 @@ pub fn check(
 ) -> Report fails Problem {
   requests.validate(options)
   motions = [Track(layout.chains[0], first), Track(layout.chains[1], second)]
-  var sweep = Sweep(layout, motions, options.tolerance)
-  if Shortcuts(layout, model, edit sweep, options) is some(shortcuts) {
-    report = search_with_delay(layout, motions, edit sweep, shortcuts, options)
-
-    // Whether a graze is resolved can depend on how finely some other pair has time divided.
-    if report.verdict != :unresolved { return report }
-  }
-
-  var plain_sweep = Sweep(layout, motions, options.tolerance)
-  search_with_delay(layout, motions, edit plain_sweep, none, options)
+  check_quickly(layout, model, motions, options) else check_plainly(layout, motions, options)
 }
 
-fn search_with_delay(
-  layout: Layout,
-  motions: [Track],
-  edit sweep: Sweep,
-  shortcuts: read Shortcuts?,
-  options: Options,
-) -> Report {
+fn check_plainly(layout: Layout, motions: [Track], options: Options) -> Report {
+  var sweep = Sweep(layout, motions, options.tolerance)
+  report = search(layout, edit sweep, none, options)
+  if report.verdict == :clear { return report }
+  Report { ..report, delay: delays.find(edit sweep, none, options) }
+}
+
+// Returns none if shortcuts don't apply. It also does for a graze, since whether that's resolved
+// can depend on how finely time is divided for some other pair.
+fn check_quickly(layout: Layout, model: Model, motions: [Track], options: Options) -> Report? {
+  var sweep = Sweep(layout, motions, options.tolerance)
+  shortcuts = try Shortcuts(layout, model, edit sweep, options)
+
   // Once a screen has seen a clash, the search for a delay needn't wait for the others.
-  if shortcuts is some(quick) and quick.is_shared() and quick.clash() is some((tile, time)) {
+  if shortcuts.is_shared() and shortcuts.clash() is some((tile, time)) {
     var other = Sweep(layout, motions, options.tolerance)
     _ = other.probe([tile], time)
     (report, delay) = parallel.both_complete(
@@ -71,12 +68,15 @@ fn search_with_delay(
       () => delays.find(edit other, shortcuts, options),
     )
 
-    return Report { ..report, delay }
+    return if report.verdict == :unsafe { Report { ..report, delay } } else { none }
   }
 
   report = search(layout, edit sweep, shortcuts, options)
-  if report.verdict == :clear { return report }
-  Report { ..report, delay: delays.find(edit sweep, shortcuts, options) }
+  match report.verdict {
+    :clear => report
+    :unsafe => Report { ..report, delay: delays.find(edit sweep, shortcuts, options) }
+    :unresolved => none
+  }
 }
 
 // The report, but with no delay.

@@ -80,6 +80,9 @@ fn plan(layout: Layout, sweep: Sweep, options: Options) -> (Grid, Aims)? {
   if not (speed * tick <= options.tolerance) { return none }
   if sweep.tracks.any(track => track.shortest_step() < 4.0 * tick) { return none }
 
+  // With a coarse tolerance, a screen would see things that halving stops short of.
+  if options.tolerance > 0.001 * layout.extent { return none }
+
   // An F32 has to hold the cell's squares, and still have digits left for each angle.
   error = 16.0 * F64(F32.epsilon()) * roundings
   if layout.extent > 1e6 or error > 0.01 { return none }
