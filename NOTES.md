@@ -6,6 +6,9 @@
   with the margin raised by what it may still stray.
 - **Which arm should wait?** Both are tried, and the shortest delay wins. On a tie the second waits.
 - **Are there sliding joints?** The spec speaks only of angles, so every joint turns.
+- **Does a faster check have to give the very same digits?** The ticket to tune it says to keep every
+  answer. Verdicts and delays are kept, and the rest is too but for the ties under "Other rules".
+  Breaking those ties as before would mean halving time down to the tolerance all through a motion.
 - **Is a gap of exactly the margin safe?** No: the spec says "above".
 
 ## Rules that must always hold
@@ -33,3 +36,13 @@
 - The last delay that's tried is `max_delay`, or the wait for the other arm to finish if that's
   shorter, even if it isn't a multiple of `delay_step`.
 - A delay isn't offered if adding it would round two of the arm's sample times to the same number.
+- Shortcuts nearly always give the plain sweep's report to the last digit. They can differ in these
+  ways:
+  - If the least gap is a tie to within rounding, as one that never changes is, any of its moments
+    and pairs may be reported.
+  - Rarely, the closest approach is another one within the tolerance, or an interval's end is
+    rounded by more or less.
+  - They use fewer splits, so a search may finish where the plain sweep's would run out.
+- A check takes no shortcuts if `max_splits` is under 100,000, the tolerance is over a thousandth of
+  the cell's extent, a base is within the margin of a fixture, or the numbers are extreme, such as
+  angles of thousands of radians. One that ends unresolved is done again without them.

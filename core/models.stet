@@ -1,5 +1,6 @@
 // What a screen needs to know about a cell.
 
+import ./hinges
 import ./layouts { Layout, Tile }
 import ./reels { Figure }
 import ./rods { Rod, separation }
@@ -8,7 +9,6 @@ import ./shapes { Point, point }
 import ./stances { Stance }
 import ./sticks { Boxes, Stick }
 import ./wides { Point32, Points, Wide, width }
-import ./hinges
 
 pub data Fixture { slot: Size, stick: Stick, low: Point32, high: Point32 }
 

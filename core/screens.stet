@@ -4,12 +4,12 @@
 
 import masks
 import cpu/simd512
+import ./hinges
 import ./models { ArmModel, Hinge, Model }
 import ./reels { Reel, slices_per_reel }
 import ./rows { Lane, greater, lane_count, lesser }
 import ./sticks { Boxes, Gauge, Stir, Trail, gauge }
 import ./wides { Points, Wide, width }
-import ./hinges
 
 // A bit for each lane of a reel that has a slice.
 pub const every_slice: u16 = (1 << slices_per_reel) - 1

@@ -1,5 +1,5 @@
 // Makes a check's searches only where a screen leaves a doubt. They halve the same intervals there
-// as the plain searches do, and so find the same answers.
+// as the plain searches do, and so find the same answers, apart from the ties in NOTES.md.
 
 import ./charts { Chart, Span }
 import ./layouts { Layout }
