@@ -110,6 +110,16 @@ test "a motion that's surveyed in shares loses no step between them" {
   expect validate(samples) fails :out_of_order("a", at)
 }
 
+test "a joint's range, its top speed and the shortest step are found in any share" {
+  var samples = swing(List.filled_by(4_200, i => (F64(i), 0.0)))
+  at = each(1, 1_056, 1_057, 2_500, 4_199)
+  angle = each(-3.0, 3.0)
+  samples[at] = Sample { time: F64(at) - 0.75, angles: [angle] }
+  track = Track(Chain(boom("a", 0.0)), samples)
+  expect track.lowest(0) == min(angle, 0.0) and track.highest(0) == max(angle, 0.0)
+  expect track.top_speed([[1.0; lane_count]]) == 12.0 and track.shortest_step() == 0.25
+}
+
 test "a motion that can't be followed is refused" {
   expect validate([]) fails :no_samples("a")
   expect validate(swing([(0.0, 0.0), (each(0.0, -1.0), 1.0)])) fails :out_of_order("a", 1)

@@ -90,7 +90,8 @@ test "an arm is in the way before it starts and after it ends" {
   expect unsafe.start < 1.0 < unsafe.end
 }
 
-test "an arm that folds onto itself is unsafe, unless that pair is declared" {
+// A boom with a hand, which folds back onto it at an angle of pi.
+fn folding_arm() -> Arm {
   capsule = Capsule { start: point(0.3, 0.0, 0.0), end: point(0.6, 0.0, 0.0), radius: 0.05 }
   elbow = Joint {
     origin: Placement { position: point(1.0, 0.0, 0.0) },
@@ -98,12 +99,25 @@ test "an arm that folds onto itself is unsafe, unless that pair is declared" {
     links: [Part { name: "hand", capsule }],
   }
 
-  arm = Arm { ..boom("a", 0.0), joints: boom("a", 0.0).joints + [elbow] }
+  Arm { ..boom("a", 0.0), joints: boom("a", 0.0).joints + [elbow] }
+}
+
+test "an arm that folds onto itself is unsafe, unless that pair is declared" {
+  arm = folding_arm()
   fold = [Sample { time: 0.0, angles: [0.0, 0.0] }, Sample { time: 1.0, angles: [1.0, 5.0] }]
   options = Options { margin: 0.0 }
   expect Cell(arm, boom("b", 9.0)).check(fold, parked, options).verdict == :unsafe
   expect Cell(arm, boom("b", 9.0), exempt: [("hand", "a")]).check(fold, parked, options).verdict
     == :clear
+}
+
+test "one fold is found, wherever it is in a long motion" {
+  var motion = List.filled_by(4_200, i => Sample { time: F64(i) / 250.0, angles: [0.0, 0.0] })
+  at = each(500, 2_500, 4_000)
+  motion[at].angles[1] = each(-pi, pi)
+  report = Cell(folding_arm(), boom("b", 9.0)).check(motion, parked, Options { margin: 0.0 })
+  unsafe = try report.first_unsafe
+  expect motion[at - 1].time < unsafe.start < motion[at].time < unsafe.end < motion[at + 1].time
 }
 
 test "a margin can't be negative" {
