@@ -57,6 +57,28 @@ test "a delay that parts the arms isn't offered while one still passes too near 
   expect report.closest?.pair == ("a", "b") and report.delay == :none_found
 }
 
+// The first boom's tip passes a post with `room` above the margin. That's after 2.5 s, which is a
+// time that halving never comes to.
+fn grazed_cell(room: F64) -> Cell {
+  (out, angle) = (1.1 + options.margin + room, 1.0)
+  Cell(facing.first, facing.second, [post("post", out * angle.cos(), out * angle.sin())])
+}
+
+test "nor while one grazes a fixture, just over the margin or just under it" {
+  fenced = grazed_cell(each(1e-12, -1e-12))
+  report =
+    fenced.check(sweep_a, sweep_b, Options { ..options, max_splits: each(50_000, 5_000_000) })
+  expect report.verdict == :unsafe and report.unresolved.any(graze => graze.start < 2.5 < graze.end)
+  expect report.delay == :none_found
+}
+
+test "a delay is offered if a fixture is cleared by less than the tolerance" {
+  fenced = grazed_cell(0.8 * options.tolerance)
+  :start_later(:second, seconds) =
+    fenced.check(sweep_a, sweep_b, options).delay else panic("b can wait")
+  expect fenced.check(sweep_a, delayed(sweep_b, seconds), options).verdict == :clear
+}
+
 test "max_delay is kept to, and is itself tried" {
   expect cell().check(sweep_a, sweep_b, Options { ..options, max_delay: each(0.0, 0.3) }).delay
     == :none_found
