@@ -30,6 +30,9 @@
   fixtures, or the same part twice, changes nothing.
 - Two fixtures are never measured against each other.
 - A gap that's above the margin by no more than rounding could explain is unresolved.
+- Time is divided no finer than its floats, which are 0.24 µs apart on a wall clock. Where an arm
+  goes further than the tolerance in that step, the closest approach's bound is looser by as much,
+  and a gap that near the margin is unresolved.
 - If `max_splits` runs out, an unsafe interval may be a single moment, beside unresolved ones.
 - A delay has to clear the whole motion, and not just the first unsafe interval. One is looked for
   when the verdict is unresolved too.

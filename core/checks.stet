@@ -14,7 +14,8 @@ import ./timelines { Interval, Timeline, Verdict }
 import ./tracks { Sample, Track }
 
 // The smallest gap that was measured, which is negative if the parts overlap. No pair's gap is ever
-// under `at_least`, which is within the tolerance of `gap` unless `max_splits` ran out.
+// under `at_least`, which is within the tolerance of `gap` unless `max_splits` ran out, or the
+// times are so large that an arm goes further than that from one float to the next.
 pub data Approach { pair: Pair, time: F64, gap: F64, at_least: F64 }
 
 pub data Report {
@@ -26,7 +27,7 @@ pub data Report {
   // It's rounded outward, but the smallest gap in it is never over the margin plus the tolerance.
   first_unsafe: Interval?,
 
-  // Where a gap is within the tolerance of the margin, or where `max_splits` ran out.
+  // Where a gap is within the tolerance of the margin, or where time couldn't be divided further.
   unresolved: List<Interval>,
   delay: Delay,
 

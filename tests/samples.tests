@@ -1,5 +1,6 @@
 // Random inputs for the tests.
 
+import armclear { Cell, delayed }
 import random { Rng }
 import /core/arms { Arm, Joint }
 import /core/frames { Placement }
@@ -99,4 +100,47 @@ pub fn any_logged_motion(edit rng: Rng, arm: Arm) -> List<Sample> {
 
     Sample { time: from.time + (to.time - from.time) * done, angles }
   })
+}
+
+// A scene, and motions that start out clear. In half of them only the gaps between the arms count,
+// so that a delay can help.
+pub fn any_case(edit rng: Rng, max_joints: Size, max_fixtures: Size) -> (Scene, [List<Sample>; 2]) {
+  var scene = any_scene(edit rng, max_joints, 2, max_fixtures)
+  motions = [any_logged_motion(edit rng, scene.first), any_logged_motion(edit rng, scene.second)]
+  is_between_only = rng.chance(0.5)
+  cell = Cell(scene.first, scene.second, scene.fixtures)
+  for gap in cell.gaps(motions[0][0].angles, motions[1][0].angles) {
+    is_between = gap.pair.0.starts_with("a") and gap.pair.1.starts_with("b")
+    if gap.meters < 0.11 or (is_between_only and not is_between) { scene.exempt.push(gap.pair) }
+  }
+
+  (scene, motions)
+}
+
+// The same scene, somewhere else in the factory.
+pub fn moved(take scene: Scene, by: Point) -> Scene {
+  scene.first.base.position += by
+  scene.second.base.position += by
+  for edit fixture in scene.fixtures {
+    fixture.capsule.start += by
+    fixture.capsule.end += by
+  }
+
+  scene
+}
+
+// A time in 2027, in seconds since 1970. Floats are a quarter of a microsecond apart there.
+pub const wall_clock = 1.8e9
+
+// A case that's up to a kilometer from the origin. Its times run from 0, from the start of the day
+// or from 1970, or are so large that floats barely divide them finely enough for shortcuts.
+pub fn any_factory_case(
+  edit rng: Rng,
+  max_joints: Size,
+  max_fixtures: Size,
+) -> (Scene, [List<Sample>; 2]) {
+  (scene, [first, second]) = any_case(edit rng, max_joints, max_fixtures)
+  place = any_point(edit rng, [0.0, 30.0, 300.0, 600.0][rng.below(4)])
+  clock = [0.0, 50_000.0, wall_clock, -wall_clock, 2e10][rng.below(5)]
+  (moved(scene, place), [delayed(first, clock), delayed(second, clock)])
 }

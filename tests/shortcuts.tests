@@ -2,32 +2,17 @@
 
 import armclear { Capsule, Cell, Joint, Options, Part, Report, Sample, delayed, point }
 import math { pi }
-import random { Rng }
+import random
 import /bench/plans
 import /bench/workshop
 import /core/shortcuts { ample_splits }
 import /demo/station
 import ./booms { boom, post, swing }
 import ./plain
-import ./samples { Scene, any_logged_motion, any_number, any_scene }
+import ./samples { Scene, any_case, any_number }
 
 fn plain_check(cell: Cell, first: [Sample], second: [Sample], options: Options) -> Report {
   cell.check(first, second, Options { ..options, max_splits: ample_splits - 1 })
-}
-
-// A scene, and motions that start out clear. In half of them only the gaps between the arms count,
-// so that a delay can help.
-fn any_case(edit rng: Rng, max_joints: Size, max_fixtures: Size) -> (Scene, [List<Sample>; 2]) {
-  var scene = any_scene(edit rng, max_joints, 2, max_fixtures)
-  motions = [any_logged_motion(edit rng, scene.first), any_logged_motion(edit rng, scene.second)]
-  is_between_only = rng.chance(0.5)
-  cell = Cell(scene.first, scene.second, scene.fixtures)
-  for gap in cell.gaps(motions[0][0].angles, motions[1][0].angles) {
-    is_between = gap.pair.0.starts_with("a") and gap.pair.1.starts_with("b")
-    if gap.meters < 0.11 or (is_between_only and not is_between) { scene.exempt.push(gap.pair) }
-  }
-
-  (scene, motions)
 }
 
 // The reports with shortcuts and without.

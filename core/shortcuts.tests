@@ -1,0 +1,99 @@
+// The other tests of the screen choose its grid and its slack. These use the ones that a check
+// does.
+
+import random
+import ./reels { slices_per_reel }
+import ./screens { Findings }
+import ./tracks { Sample }
+import /tests/booms { boom, post, swing }
+import /tests/plain
+import /tests/samples { Scene, any_factory_case, wall_clock }
+
+// The first and last floats that a chart counts as in a slice, where its bounds are tightest.
+fn edges_of(grid: Grid, slice: Int) -> List<F64> {
+  near = [grid.knot(slice), grid.knot(slice + 1)].flat_map(knot => {
+    [knot.nextafter(-F64.infinity()), knot, knot.nextafter(F64.infinity())]
+  })
+
+  inside = near.filter(time => grid.slice_at(time) == slice)
+  inside.first_items(1) + inside.last_items(1)
+}
+
+data Trial {
+  scene: read Scene,
+  motions: [List<Sample>],
+  layout: read Layout,
+  grid: Grid,
+  margin: F64,
+}
+
+fn Trial.least_gap(self, time: F64) -> F64 {
+  plain.least_gap(@scene, @motions[0], @motions[1], time)
+}
+
+fn Trial.expect_true(self, findings: Findings, edit rng: random.Rng, tries: Size) {
+  expect @least_gap(@grid.knot(findings.nearest.knot)) <= F64(findings.nearest.gap)
+  for _ in 0..tries {
+    lane = rng.below(slices_per_reel)
+    if rng.choice(findings.unsafe) is some(unsafe) and (unsafe.slices >> lane) & 1 == 1 {
+      expect edges_of(@grid, unsafe.first + lane).all(time => @least_gap(time) <= @margin)
+    }
+
+    doubt = rng.choice(findings.doubts) else return
+    pair = @layout.pair(@layout.tiles[doubt.tile], doubt.lane)
+    for time in edges_of(@grid, doubt.first + lane) {
+      gaps = plain.gaps_at(@scene, @motions[0], @motions[1], time)
+      expect gaps.any(gap => gap.pair == pair and gap.meters >= F64(doubt.floors.lanes[lane]))
+    }
+  }
+}
+
+// Returns false if the check would take no shortcuts.
+fn expect_true_findings(
+  scene: Scene,
+  motions: [List<Sample>],
+  options: Options,
+  edit rng: random.Rng,
+  tries: Size,
+) -> Bool {
+  layout = Layout(scene.first, scene.second, scene.fixtures, scene.exempt)
+  model = Model(layout)
+  tracks = [Track(layout.chains[0], motions[0]), Track(layout.chains[1], motions[1])]
+  var sweep = Sweep(layout, tracks, options.tolerance)
+  shortcuts = Shortcuts(layout, model, edit sweep, options) else return false
+  trial = Trial { scene, motions, layout, grid: shortcuts.scout.grid, margin: options.margin }
+  for leg in shortcuts.legs {
+    trial.expect_true(leg.alone, edit rng, tries)
+    trial.expect_true(leg.together, edit rng, tries)
+  }
+
+  true
+}
+
+test "the slack covers the rounding of a cell that's far from the origin" (seed: u64) {
+  var rng = random.new(seed)
+  (scene, motions) = any_factory_case(edit rng, 3, 2)
+  was_screened = expect_true_findings(scene, motions, Options { margin: 0.1 }, edit rng, 4)
+
+  // Only a clock that's too coarse for a very fast arm is a reason to do without shortcuts here.
+  expect was_screened or motions[0][0].time.abs() > 1e9
+}
+
+test "and how far a fast arm goes while a wall clock's times are rounded" {
+  // At each speed, the boom's tip goes almost the tolerance in one tick.
+  (speed, tolerance) = each((200.0, 0.0001), (4_000.0, 0.002))
+  scene = Scene {
+    first: boom("a", 0.0),
+    second: boom("b", 0.0, height: 1.0),
+    fixtures: [post("post", 0.9, 0.0)],
+    exempt: [],
+  }
+
+  pokes = List.filled_by(
+    each(40..44),
+    i => (wall_clock + F64(i) * 0.5 / speed, if i % 2 == 0 { 0.55 } else { 0.05 }),
+  )
+  motions = [swing(pokes), swing([(wall_clock, 1.0)])]
+  var rng = random.new(0)
+  expect expect_true_findings(scene, motions, Options { margin: 0.2, tolerance }, edit rng, 100)
+}
