@@ -26,7 +26,17 @@ pub data Link { name: Text, depth: Size, rod: Rod, radius: F64 }
 // has each joint's frame at an angle of 0, in the frame before it. Links are in order of depth.
 pub data Chain { name: Text, mounts: List<Frame>, links: List<Link> }
 
+pub spec fn Arm.link_names(self) -> [Text] {
+  names_of(@base_links) + @joints.flat_map(joint => names_of(joint.links))
+}
+
+spec fn names_of(parts: [Part]) -> [Text] { parts.map(part => part.name) }
+
+pub spec fn Chain.link_names(self) -> [Text] { @links.map(link => link.name) }
+
 pub fn Chain.new(arm: Arm) -> Chain fails Problem {
+  claim if succeeds { result.link_names() == arm.link_names() }
+
   if not arm.base.is_valid() { fail :bad_base(arm.name) }
 
   var chain = Chain { name: arm.name, mounts: [], links: [] }
@@ -35,6 +45,9 @@ pub fn Chain.new(arm: Arm) -> Chain fails Problem {
   var alignment = Frame.at(arm.base)
   chain.attach(arm.base_links, alignment)
   for index, joint in arm.joints {
+    invariant chain.link_names()
+      == names_of(arm.base_links) + arm.joints[..index].flat_map(done => names_of(done.links))
+
     if not (joint.origin.is_valid() and is_valid_point(joint.axis)) {
       fail :bad_joint(arm.name, index)
     }
@@ -50,6 +63,8 @@ pub fn Chain.new(arm: Arm) -> Chain fails Problem {
 
 // Adds links to the last joint so far.
 fn Chain.attach(edit self, parts: [Part], alignment: Frame) fails Problem {
+  claim if succeeds { @link_names() == (old self).link_names() + names_of(parts) }
+
   for part in parts {
     shapes.validate(part)
     rod = Rod.between(alignment.place(part.capsule.start), alignment.place(part.capsule.end))

@@ -2,7 +2,7 @@
 // first, then the second's and then the fixtures, and each group starts a new block.
 
 import ./arms { Arm, Chain, Link }
-import ./pairs { Pair }
+import ./pairs { Pair, is_due }
 import ./problems { Problem }
 import ./rods { Block, Rod }
 import ./rows { Lane, Row, lane_count, zeros }
@@ -34,6 +34,7 @@ pub data Carriage {
 pub data Layout {
   chains: [Chain; 2],
   first_slots: [Size; 2],
+  link_slots: Size,
   names: List<Text?>,
   radii: List<F64>,
 
@@ -52,30 +53,54 @@ pub data Layout {
   extent: F64,
 }
 
+// The slots from `first` on have these names.
+spec fn are_named(slots: [Text?], first: Int, names: [Text]) -> Bool {
+  0 <= first <= slots.size - names.size
+    and every i in 0..names.size { slots[first + i] == names[i] }
+}
+
+// Whether this tile measures the link in `slot` against the part in `other`.
+pub spec fn Tile.has_pair(self, slot: Int, other: Int) -> Bool {
+  other >= 0 and @slot == slot and @block == other / lane_count and @measures(other % lane_count)
+}
+
+// The tiles measure each link against each later part, unless the two are declared, and no others.
+pub spec fn are_exact(tiles: [Tile], names: [Text?], link_slots: Int, exempt: [Pair]) -> Bool {
+  every slot in 0..link_slots {
+    every other in 0..names.size {
+      is_due(names, exempt, slot, other) == any tile in tiles { tile.has_pair(slot, other) }
+    }
+  }
+}
+
 pub fn Layout.new(first: Arm, second: Arm, fixtures: [Part], exempt: [Pair]) -> Layout
     fails Problem {
-  chains = [Chain(first), Chain(second)]
-  var slots = Slots {}, first_slots: [Size; 2] = [0, 0], carriages = List<Carriage>()
-  for arm, chain in chains {
-    first_slots[arm] = slots.names.size
-    for link in chain.links {
-      slots.push(link.name, Carrier { arm, depth: link.depth }, link.rod, link.radius)
-    }
+  // No part is left out, and each link has one of the first `link_slots` slots.
+  claim if succeeds {
+    are_named(result.names, result.first_slots[0], first.link_names())
+      and are_named(result.names, result.first_slots[1], second.link_names())
+      and are_named(result.names, result.link_slots, fixtures.map(part => part.name))
+      and result.first_slots[0] + first.link_names().size <= result.first_slots[1]
+      and result.first_slots[1] + second.link_names().size <= result.link_slots
+  }
 
-    slots.finish_block()
+  claim if succeeds {
+    are_exact(result.tiles, result.names, result.link_slots, exempt)
+  }
+
+  chains = [Chain(first), Chain(second)]
+  var slots = Slots {}, carriages = List<Carriage>()
+  slots.push_links(0, chains[0])
+  first_slots: [Size; 2] = [0, slots.names.size]
+  slots.push_links(1, chains[1])
+  link_slots = slots.names.size
+  slots.push_fixtures(fixtures)
+  for arm, chain in chains {
     for links in chain.links.chunks(lane_count) { carriages.push(Carriage(arm, links)) }
   }
 
-  link_slots = slots.names.size
-  for part in fixtures {
-    shapes.validate(part)
-    Capsule { start, end, radius } = part.capsule
-    slots.push(part.name, none, Rod.between(start, end), radius)
-  }
-
-  slots.finish_block()
   levers = Levers(chains)
-  tiles = pairs.pair_up(slots.names, link_slots, exempt).map(pairing => slots.tile(pairing, levers))
+  tiles = slots.tiles(link_slots, exempt, levers)
   var between_arms = List<Size>()
   for index, tile in tiles {
     if tile.is_between_arms() { between_arms.push(index) }
@@ -85,6 +110,7 @@ pub fn Layout.new(first: Arm, second: Arm, fixtures: [Part], exempt: [Pair]) -> 
   Layout {
     chains,
     first_slots,
+    link_slots,
     names: slots.names,
     radii: slots.radii,
     blocks: slots.blocks,
@@ -119,6 +145,38 @@ type Slots {
   // It starts at 1 m, since the kernel's squares would underflow in a vanishingly small cell.
   extent: F64 = 1.0,
 }
+  claim @blocks.size == @names.size.ceil_div(lane_count)
+
+fn Slots.push_links(edit self, arm: Size, chain: Chain) {
+  claim (old @names).is_prefix_of(@names) and are_named(@names, old @names.size, chain.link_names())
+
+  for done, link in chain.links {
+    invariant @names.size == old @names.size + done and (old @names).is_prefix_of(@names)
+    invariant every i in 0..done { @names[old @names.size + i] == chain.links[i].name }
+
+    @push(link.name, Carrier { arm, depth: link.depth }, link.rod, link.radius)
+  }
+
+  @finish_block()
+}
+
+fn Slots.push_fixtures(edit self, fixtures: [Part]) fails Problem {
+  claim if succeeds {
+    (old @names).is_prefix_of(@names)
+      and are_named(@names, old @names.size, fixtures.map(part => part.name))
+  }
+
+  for done, part in fixtures {
+    invariant @names.size == old @names.size + done and (old @names).is_prefix_of(@names)
+    invariant every i in 0..done { @names[old @names.size + i] == fixtures[i].name }
+
+    shapes.validate(part)
+    Capsule { start, end, radius } = part.capsule
+    @push(part.name, none, Rod.between(start, end), radius)
+  }
+
+  @finish_block()
+}
 
 fn Slots.push(edit self, take name: Text, carrier: Carrier?, rod: Rod, radius: F64) {
   slot = @names.size
@@ -137,7 +195,41 @@ fn Slots.finish_block(edit self) {
   @radii.grow_to(size, 0.0)
 }
 
+fn Slots.tiles(self, link_slots: Size, exempt: [Pair], levers: Levers) -> List<Tile> fails Problem {
+  claim if succeeds { are_exact(result, @names, link_slots, exempt) }
+
+  pairings = pairs.pair_up(@names, link_slots, exempt)
+  tiles = pairings.map(pairing => @tile(pairing, levers))
+  prove every i, pairing in pairings { is_packed(tiles[i], pairing) }
+  prove every slot in 0..link_slots {
+    every other in 0..@names.size {
+      if is_due(@names, exempt, slot, other) {
+        any tile in tiles { tile.has_pair(slot, other) }
+      }
+    }
+  } by {
+    block = other / lane_count
+    lane = other % lane_count
+    prove is_due(@names, exempt, slot, block * lane_count + lane)
+    prove pairs.covers(@names, exempt, pairings, slot, block)
+    if pairings.find_where(pairing => pairing.slot == slot and pairing.block == block) is some(i) {
+      prove pairings[i].lanes[lane]
+      prove tiles[i].has_pair(slot, other)
+    }
+  }
+
+  tiles
+}
+
+spec fn is_packed(tile: Tile, pairing: pairs.Pairing) -> Bool {
+  tile.slot == pairing.slot
+    and tile.block == pairing.block
+    and every lane in 0..lane_count { tile.measures(lane) == pairing.lanes[lane] }
+}
+
 fn Slots.tile(self, pairing: pairs.Pairing, levers: Levers) -> Tile {
+  claim is_packed(result, pairing)
+
   pairs.Pairing { slot, block, lanes } = pairing
   var mask: u8 = 0
   for lane, is_measured in lanes {
@@ -165,6 +257,14 @@ fn Slots.tile(self, pairing: pairs.Pairing, levers: Levers) -> Tile {
 // The gap between each pair's surfaces, given the distances between their center lines. It's
 // negative if they overlap, and endless in a lane that isn't measured.
 pub inline fn Layout.gaps(self, tile: Tile, distances: Row) -> Row {
+  claim every lane in 0..lane_count {
+    radii = @radii[tile.slot] + @radii[Int(tile.block) * lane_count + lane]
+    identical(
+      result[lane],
+      if tile.measures(lane) { distances[lane] - radii } else { F64.infinity() },
+    )
+  }
+
   (own, others) = (@radii[tile.slot], @radii[Int(tile.block) * lane_count..][..lane_count])
   var gaps = zeros
   for lane in 0..lane_count {

@@ -17,7 +17,7 @@ spec fn is_declared(exempt: [Pair], a: Text, b: Text) -> Bool {
 }
 
 // Two different parts that aren't declared, counted from the earlier one's side.
-spec fn is_due(names: [Text?], exempt: [Pair], slot: Int, other: Int) -> Bool {
+pub spec fn is_due(names: [Text?], exempt: [Pair], slot: Int, other: Int) -> Bool {
   0 <= slot < other < names.size
     and names[slot] is some(a)
     and names[other] is some(b)
@@ -30,7 +30,13 @@ spec fn is_exact(names: [Text?], exempt: [Pair], pairing: Pairing) -> Bool {
   }
 }
 
-spec fn covers(names: [Text?], exempt: [Pair], pairings: [Pairing], slot: Int, block: Int) -> Bool {
+pub spec fn covers(
+  names: [Text?],
+  exempt: [Pair],
+  pairings: [Pairing],
+  slot: Int,
+  block: Int,
+) -> Bool {
   (every lane in 0..lane_count { not is_due(names, exempt, slot, block * lane_count + lane) })
     or any pairing in pairings { pairing.slot == slot and pairing.block == block }
 }
