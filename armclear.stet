@@ -45,6 +45,18 @@ pub type Cell { layout: Layout, model: Model }
 // the pairs in `exempt` are left out, so links that meet at a joint have to be declared there.
 pub fn Cell.new(first: Arm, second: Arm, fixtures: [Part] = [], exempt: [Pair] = []) -> Cell
     fails Problem {
+  // Exactly the declared pairs are left out, by the sweep's tiles and by the screen's directory.
+  claim if succeeds {
+    Layout { names, link_slots, tiles, .. } = result.layout
+    every slot in 0..link_slots {
+      every other in 0..names.size {
+        is_due = pairs.is_due(names, exempt, slot, other)
+        is_due == (any tile in tiles { tile.has_pair(slot, other) })
+          and is_due == (result.model.directory.tile_of(slot, other) is not none)
+      }
+    }
+  }
+
   layout = Layout(first, second, fixtures, exempt)
   model = Model(layout)
   Cell { layout, model }

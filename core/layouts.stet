@@ -31,26 +31,39 @@ pub data Carriage {
   lengths: Row,
 }
 
-pub data Layout {
-  chains: [Chain; 2],
-  first_slots: [Size; 2],
-  link_slots: Size,
-  names: List<Text?>,
-  radii: List<F64>,
+pub type Layout {
+  pub readonly chains: [Chain; 2],
+  pub readonly first_slots: [Size; 2],
+  pub readonly link_slots: Size,
+  pub readonly names: List<Text?>,
+  pub readonly radii: List<F64>,
 
   // The fixtures are in the cell's frame, and each link is in its own joint's.
-  blocks: List<Block>,
+  pub readonly blocks: List<Block>,
 
   // One for each block of links.
-  carriages: List<Carriage>,
-  tiles: List<Tile>,
-  levers: Levers,
+  pub readonly carriages: List<Carriage>,
+  pub readonly tiles: List<Tile>,
+  pub readonly levers: Levers,
 
   // The tiles that set one arm against the other.
-  between_arms: List<Size>,
+  pub readonly between_arms: List<Size>,
 
   // No part ever reaches further than this from the origin.
-  extent: F64,
+  pub readonly extent: F64,
+}
+  claim @names.size == @blocks.size * lane_count and @link_slots <= @names.size
+  claim are_tidy(@tiles, @link_slots, @blocks.size)
+
+// Each tile is in range, and its link and block decide which lanes it measures.
+spec fn are_tidy(tiles: [Tile], link_slots: Int, block_count: Int) -> Bool {
+  every a in tiles {
+    a.slot < link_slots and a.block < block_count and every b in tiles {
+      if a.slot == b.slot and a.block == b.block {
+        every lane in 0..lane_count { a.measures(lane) == b.measures(lane) }
+      }
+    }
+  }
 }
 
 // The slots from `first` on have these names.
@@ -197,6 +210,7 @@ fn Slots.finish_block(edit self) {
 
 fn Slots.tiles(self, link_slots: Size, exempt: [Pair], levers: Levers) -> List<Tile> fails Problem {
   claim if succeeds { are_exact(result, @names, link_slots, exempt) }
+  claim if succeeds { are_tidy(result, link_slots, @blocks.size) }
 
   pairings = pairs.pair_up(@names, link_slots, exempt)
   tiles = pairings.map(pairing => @tile(pairing, levers))

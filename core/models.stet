@@ -1,5 +1,6 @@
 // What a screen needs to know about a cell.
 
+import ./directories { Directory }
 import ./hinges
 import ./layouts { Layout, Tile }
 import ./reels { Figure }
@@ -40,27 +41,17 @@ pub type Model {
 
   // The tiles that have that gap or a hinge, in order.
   pub readonly close_tiles: List<Size>,
-
-  // For each link's slot and each block, the lanes that are measured, and the tile if any are.
-  entries: List<Entry>,
-  block_count: Size,
+  pub readonly directory: Directory,
 }
 
-data Entry { tile: u32 = 0, lanes: u8 = 0 }
-
 pub fn Model.new(layout: Layout) -> Model {
-  link_slots = layout.carriages.size * lane_count
-  block_count = layout.blocks.size
-  var entries = List.filled(link_slots * block_count, Entry {})
-  for index, tile in layout.tiles {
-    entries[Int(tile.slot) * block_count + tile.block] = Entry {
-      tile: u32(index),
-      lanes: tile.lanes,
-    }
+  claim result.directory.is_true_to(layout)
+  claim every slot in layout.link_slots..layout.names.size {
+    layout.names[slot] is none or any fixture in result.fixtures { fixture.slot == slot }
   }
 
   var fixtures = List<Fixture>()
-  for slot in link_slots..layout.names.size {
+  for slot in layout.link_slots..layout.names.size {
     if layout.names[slot] is not none { fixtures.push(Fixture(layout, slot)) }
   }
 
@@ -72,13 +63,7 @@ pub fn Model.new(layout: Layout) -> Model {
   close_tiles.sort()
   close_tiles.dedup()
   rigid_gap = rigid?.0 else F64.infinity()
-  Model { arms, fixtures, hinges: all_hinges, rigid_gap, close_tiles, entries, block_count }
-}
-
-// The tile that measures a link against the part in a later slot, or none if they're exempt.
-pub inline fn Model.tile_of(self, slot: Size, other: Size) -> Size? {
-  entry = @entries[slot * @block_count + other / lane_count]
-  if (entry.lanes >> (other % lane_count)) & 1 == 0 { none } else { Int(entry.tile) }
+  Model { arms, fixtures, hinges: all_hinges, rigid_gap, close_tiles, directory: Directory(layout) }
 }
 
 fn Fixture.new(layout: Layout, slot: Size) -> Fixture {

@@ -48,7 +48,9 @@ pub fn pair_up(names: [Text?], link_slots: Size, exempt: [Pair]) -> List<Pairing
   // Exactly the declared pairs are exempt: each lane is right, and no block that's due is missing.
   claim if succeeds {
     every pairing in result {
-      pairing.slot < link_slots and is_exact(names, exempt, pairing)
+      pairing.slot < link_slots
+        and pairing.block < names.size / lane_count
+        and is_exact(names, exempt, pairing)
     }
   }
 

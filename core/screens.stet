@@ -155,7 +155,7 @@ pub simd fn Screen.against_fixtures(edit self, arm: ArmModel, edit reel: Reel) {
 
         reel.unfold(index)
         for link in body.first_link..body.end_link {
-          tile = @model.tile_of(arm.first_slot + link, fixture.slot) else continue
+          tile = @model.directory.tile_of(arm.first_slot + link, fixture.slot) else continue
           found = gauge(arm.figure.links[link], reel.links[link], reel.stir, stick, still, Stir {})
           @weigh(found, tile, fixture.slot % lane_count, no_floor)
         }
@@ -228,7 +228,7 @@ inline fn Screen.weigh_bodies(
 
     for other_link in body_b.first_link..body_b.end_link {
       slot = arm_b.first_slot + other_link
-      tile = @model.tile_of(arm_a.first_slot + link, slot) else continue
+      tile = @model.directory.tile_of(arm_a.first_slot + link, slot) else continue
       @weigh(one.gauge_link(link, other, other_link), tile, slot % lane_count, no_floor)
     }
   }
