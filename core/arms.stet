@@ -24,7 +24,14 @@ pub data Link { name: Text, depth: Size, rod: Rod, radius: F64 }
 
 // An arm whose frames have been rotated so that every joint turns about its own z axis. `mounts`
 // has each joint's frame at an angle of 0, in the frame before it. Links are in order of depth.
-pub data Chain { name: Text, mounts: List<Frame>, links: List<Link> }
+pub type Chain {
+  pub readonly name: Text,
+  pub readonly mounts: List<Frame>,
+  pub readonly links: List<Link>,
+}
+  claim every j, link in @links {
+    link.depth <= @mounts.size and every i in 0..j { @links[i].depth <= link.depth }
+  }
 
 pub spec fn Arm.link_names(self) -> [Text] {
   names_of(@base_links) + @joints.flat_map(joint => names_of(joint.links))

@@ -1,5 +1,6 @@
 // What a screen needs to know about a cell.
 
+import ./arms { Link }
 import ./directories { Directory }
 import ./hinges
 import ./layouts { Layout, Tile }
@@ -117,7 +118,31 @@ fn shelve(layout: Layout, fixtures: [Fixture], base: Point) -> List<Shelf> {
   })
 }
 
+spec fn link_in(layout: Layout, arm: Size, slot: Int) -> Link? {
+  carriage = try layout.carriages.get(slot / lane_count)
+  if arm > 1 or carriage.arm != arm { return none }
+  layout.chains[arm].links.get(slot - layout.first_slots[arm])
+}
+
+spec fn is_hinge(layout: Layout, arm: Size, tile: Tile, lane: Lane) -> Bool {
+  tile.measures(lane)
+    and link_in(layout, arm, tile.slot) is some(inner)
+    and link_in(layout, arm, tile.block * lane_count + lane) is some(outer)
+    and outer.depth <= inner.depth + hinges.max_joints
+}
+
 fn hinges_of(layout: Layout, arm: Size) -> List<Hinge> {
+  // Each measured pair that `Screen.against_itself` passes over is here.
+  claim every index, tile in layout.tiles {
+    every lane in 0..lane_count {
+      if is_hinge(layout, arm, tile, lane) {
+        any hinge in result {
+          hinge.arm == arm and hinge.tile == index and hinge.lane == lane
+        }
+      }
+    }
+  }
+
   (links, first_slot) = (layout.chains[arm].links, layout.first_slots[arm])
   var found = List<Hinge>()
   for index, tile in layout.tiles {

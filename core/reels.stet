@@ -19,9 +19,17 @@ pub data Body { depth: Size, first_link: Size, end_link: Size, hull: Stick }
 data Mount { x: Point32, y: Point32, z: Point32, origin: Point32, lever: F32 }
 
 // A chain in F32.
-pub data Figure { mounts: List<Mount>, links: List<Stick>, bodies: List<Body> }
+pub type Figure {
+  mounts: List<Mount>,
+  pub readonly links: List<Stick>,
+  pub readonly bodies: List<Body>,
+}
+  claim are_in_order(@bodies)
 
 pub fn Figure.new(chain: Chain, levers: [Row]) -> Figure {
+  // Each link is in a body of its own depth.
+  claim every i, link in chain.links { is_held(result.bodies, i, link.depth) }
+
   mounts = List.filled_by(chain.mounts.size, joint => {
     frame = chain.mounts[joint]
     Mount {
@@ -33,14 +41,43 @@ pub fn Figure.new(chain: Chain, levers: [Row]) -> Figure {
     }
   })
 
+  links = chain.links.map(link => Stick(link.rod, link.radius))
+  Figure { mounts, links, bodies: bodies_of(chain) }
+}
+
+fn bodies_of(chain: Chain) -> List<Body> {
+  claim are_in_order(result) and every i, link in chain.links { is_held(result, i, link.depth) }
+
   var bodies = List<Body>(), first_link: Size = 0
-  for links in chain.links.chunks_by(link => link.depth) {
-    end_link = first_link + links.size
-    bodies.push(Body { depth: links[0].depth, first_link, end_link, hull: hull_of(links) })
+  for index, link in chain.links {
+    invariant first_link <= index and (first_link == index or index < chain.links.size)
+    invariant every i in 0..first_link { is_held(bodies, i, chain.links[i].depth) }
+    invariant every i in first_link..index { chain.links[i].depth == chain.links[index].depth }
+    invariant are_in_order(bodies)
+    invariant every body in bodies {
+      every later in chain.links[index..] { body.depth <= later.depth }
+    }
+
+    end_link = index + 1
+    if chain.links.get(end_link)?.depth == link.depth { continue }
+    hull = hull_of(chain.links[first_link..end_link])
+    bodies.push(Body { depth: link.depth, first_link, end_link, hull })
     first_link = end_link
   }
 
-  Figure { mounts, links: chain.links.map(link => Stick(link.rod, link.radius)), bodies }
+  bodies
+}
+
+spec fn are_in_order(bodies: [Body]) -> Bool {
+  every j, far in bodies {
+    every i in 0..j { bodies[i].depth <= far.depth }
+  }
+}
+
+spec fn is_held(bodies: [Body], link: Int, depth: Int) -> Bool {
+  any body in bodies {
+    body.first_link <= link < body.end_link and body.depth == depth
+  }
 }
 
 pub inline fn Figure.body_of(self, link: Size) -> Size {
@@ -178,6 +215,17 @@ pub inline fn Reel.unfold(edit self, index: Size) {
 pub inline fn Reel.gauge_link(self, link: Size, other: Reel, other_link: Size) -> Gauge {
   (stick, trail) = (other.figure.links[other_link], other.links[other_link])
   gauge(@figure.links[link], @links[link], @stir, stick, trail, other.stir)
+}
+
+// The gap between an unfolded link and the hull of one of the other reel's bodies.
+pub inline fn Reel.gauge_hull(self, link: Size, other: Reel, body: Size) -> Gauge {
+  (stick, trail) = (other.figure.bodies[body].hull, other.hulls[body])
+  gauge(@figure.links[link], @links[link], @stir, stick, trail, other.stir)
+}
+
+// The gap between an unfolded link and a stick that stands still.
+pub inline fn Reel.gauge_still(self, link: Size, stick: Stick) -> Gauge {
+  gauge(@figure.links[link], @links[link], @stir, stick, Trail.still(stick), Stir {})
 }
 
 // How far the arm gets in a direction, in each slice.

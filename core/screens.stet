@@ -5,11 +5,11 @@
 import masks
 import cpu/simd512
 import ./hinges
-import ./models { ArmModel, Hinge, Model }
-import ./reels { Reel, slices_per_reel }
+import ./models { ArmModel, Fixture, Hinge, Model }
+import ./reels { Body, Reel, slices_per_reel }
 import ./rows { Lane, greater, lane_count, lesser }
 import ./sticks { Boxes, Gauge, Stir, Trail, gauge }
-import ./wides { Points, Wide, width }
+import ./wides { Points, Wide, has_bit, width }
 
 // A bit for each lane of a reel that has a slice.
 pub const every_slice: u16 = (1 << slices_per_reel) - 1
@@ -58,7 +58,40 @@ pub type Screen {
   unsafe: u16 = 0,
 
   // A bound that's above this rules a pair out of a slice.
-  cutoffs: Wide = Wide {},
+  cutoffs: Wide = Wide.all(F32.infinity()),
+}
+  // A gap that isn't surely clear is only ruled out of a slice that's unsafe anyway.
+  claim every k in 0..width {
+    has_bit(@unsafe, k) or is_no_less(@cutoffs.lanes[k], @aims.clear_above + @aims.slack)
+  }
+
+spec fn is_no_less(a: F32, b: F32) -> Bool { a >= b or b.is_nan() }
+
+// In each slice of the current reel, this gap is surely clear, or the slice is unsafe anyway.
+spec fn Screen.rules_out(self, found: Gauge) -> Bool {
+  every k in 0..slices_per_reel {
+    has_bit(@unsafe, k) or not (found.floor.lanes[k] <= @aims.clear_above + @aims.slack)
+  }
+}
+
+// The pair is ruled out by its gauge, or is listed as a doubt with that gauge's floors.
+spec fn Screen.accounts_for(self, found: Gauge, tile: Int, lane: Int) -> Bool {
+  @rules_out(found) or any doubt in @findings.doubts {
+    doubt.first == @first
+      and doubt.tile == tile
+      and doubt.lane == lane
+      and identical(doubt.floors, found.floor - Wide.all(@aims.slack))
+  }
+}
+
+// It's on the same reel as `earlier`, and has forgotten nothing.
+spec fn Screen.follows(self, earlier: Screen) -> Bool {
+  identical(@model, earlier.model)
+    and identical(@aims, earlier.aims)
+    and @first == earlier.first
+    and (every k in 0..width { has_bit(@unsafe, k) or not has_bit(earlier.unsafe, k) })
+    and @findings.doubts.size >= earlier.findings.doubts.size
+    and every i, doubt in earlier.findings.doubts { identical(@findings.doubts[i], doubt) }
 }
 
 pub fn Screen.new(model: Model, aims: Aims, elsewhere: F32) -> Screen {
@@ -93,11 +126,13 @@ pub inline fn Screen.may_meet(self, reach: Wide, other_reach: Wide) -> u16 {
 
 // Moves on to the reel whose first slice is `first`. Another screen has seen a gap of `elsewhere`.
 pub inline fn Screen.begin(edit self, first: Int, elsewhere: F32) {
-  (@first, @unsafe, @elsewhere) = (first, 0, min(@elsewhere, elsewhere))
-  @set_cutoffs()
+  (@first, @elsewhere) = (first, min(@elsewhere, elsewhere))
+  (@cutoffs, @unsafe) = (Wide.all(@cutoff()), 0)
 }
 
 inline fn Screen.doubts(self, found: Gauge) -> Bool {
+  claim result or @rules_out(found)
+
   found.floor.at_most(@cutoffs) & every_slice != 0
 }
 
@@ -106,6 +141,8 @@ inline fn Screen.overlaps(self, a: Boxes, b: Boxes) -> Bool {
 }
 
 inline fn Screen.weigh(edit self, found: Gauge, tile: Size, lane: Lane, floor: F64) {
+  claim @follows(old self) and @accounts_for(found, tile, lane)
+
   if not @doubts(found) { return }
 
   slack = Wide.all(@aims.slack)
@@ -154,13 +191,29 @@ pub simd fn Screen.against_fixtures(edit self, arm: ArmModel, edit reel: Reel) {
         }
 
         reel.unfold(index)
-        for link in body.first_link..body.end_link {
-          tile = @model.directory.tile_of(arm.first_slot + link, fixture.slot) else continue
-          found = gauge(arm.figure.links[link], reel.links[link], reel.stir, stick, still, Stir {})
-          @weigh(found, tile, fixture.slot % lane_count, no_floor)
-        }
+        @weigh_fixture(arm, reel, body, fixture)
       }
     }
+  }
+}
+
+inline fn Screen.weigh_fixture(edit self, arm: ArmModel, reel: Reel, body: Body, fixture: Fixture) {
+  claim every link in body.first_link..body.end_link {
+    if @model.directory.tile_of(arm.first_slot + link, fixture.slot) is some(due) {
+      @accounts_for(reel.gauge_still(link, fixture.stick), due, fixture.slot % lane_count)
+    }
+  }
+
+  for link in body.first_link..body.end_link {
+    invariant @follows(old self)
+    invariant every done in body.first_link..link {
+      if @model.directory.tile_of(arm.first_slot + done, fixture.slot) is some(due) {
+        @accounts_for(reel.gauge_still(done, fixture.stick), due, fixture.slot % lane_count)
+      }
+    }
+
+    tile = @model.directory.tile_of(arm.first_slot + link, fixture.slot) else continue
+    @weigh(reel.gauge_still(link, fixture.stick), tile, fixture.slot % lane_count, no_floor)
   }
 }
 
@@ -170,8 +223,19 @@ pub inline fn Screen.across_hinge(edit self, edit reel: Reel, hinge: Hinge, floo
   @weigh(reel.gauge_link(hinge.inner, reel, hinge.outer), hinge.tile, hinge.lane, floor)
 }
 
+// Two bodies were ruled out by their boxes or hulls, or were weighed link by link.
+spec fn were_screened(one: Size, other: Size) -> Bool {
+  Screen.are_near(a: one, b: other) returned false or Screen.weigh_bodies(a: one, b: other) called
+}
+
 // Screens an arm against itself, apart from its hinges.
 pub simd fn Screen.against_itself(edit self, arm: ArmModel, edit reel: Reel) {
+  claim every outer, far in arm.figure.bodies {
+    every inner, near in arm.figure.bodies {
+      near.depth + hinges.max_joints >= far.depth or were_screened(inner, outer)
+    }
+  }
+
   simd512.enable()
   for outer, far in arm.figure.bodies {
     for inner, near in arm.figure.bodies {
@@ -187,11 +251,25 @@ pub simd fn Screen.against_itself(edit self, arm: ArmModel, edit reel: Reel) {
 
 // Screens the two arms against each other.
 pub simd fn Screen.between_arms(edit self, edit first: Reel, edit second: Reel) {
+  claim @is_done() or every a in 0..old first.hulls.size {
+    every b in 0..old second.hulls.size { were_screened(a, b) }
+  }
+
   simd512.enable()
 
   // The outer bodies are likelier to meet, and once they have, less is asked of the rest.
   for a in reverse 0..first.hulls.size {
+    invariant every i in a..first.hulls.size {
+      every j in 0..second.hulls.size { were_screened(i, j) }
+    }
+
     for b in reverse 0..second.hulls.size {
+      invariant every i in a + 1..first.hulls.size {
+        every j in 0..second.hulls.size { were_screened(i, j) }
+      }
+
+      invariant every j in b..second.hulls.size { were_screened(a, j) }
+
       if @are_near(first, a, second, b) {
         first.unfold(a)
         second.unfold(b)
@@ -217,19 +295,52 @@ inline fn Screen.weigh_bodies(
   other: Reel,
   b: Size,
 ) {
-  (body_a, body_b) = (one.figure.bodies[a], other.figure.bodies[b])
-  for link in body_a.first_link..body_a.end_link {
-    stick = one.figure.links[link]
-    if not @doubts(
-      gauge(stick, one.links[link], one.stir, body_b.hull, other.hulls[b], other.stir)
-    ) {
-      continue
+  // Each link of one body is ruled out by the other's hull, or is weighed against all of its links.
+  claim every link in one.figure.bodies[a].first_link..one.figure.bodies[a].end_link {
+    Screen.weigh_link(slot: arm_a.first_slot + link, link: link, b: b) called
+  }
+
+  body = one.figure.bodies[a]
+  for link in body.first_link..body.end_link {
+    @weigh_link(arm_a.first_slot + link, one, link, arm_b, other, b)
+  }
+}
+
+// Weighs the link in `slot` against each link of the other reel's body `b`.
+inline fn Screen.weigh_link(
+  edit self,
+  slot: Size,
+  one: Reel,
+  link: Size,
+  arm_b: ArmModel,
+  other: Reel,
+  b: Size,
+) {
+  // Unless the body's hull rules them all out, only an exempt pair is passed over.
+  claim @rules_out(one.gauge_hull(link, other, b))
+    or every far in other.figure.bodies[b].first_link..other.figure.bodies[b].end_link {
+      if @model.directory.tile_of(slot, arm_b.first_slot + far) is some(due) {
+        @accounts_for(one.gauge_link(link, other, far), due, (arm_b.first_slot + far) % lane_count)
+      }
     }
 
-    for other_link in body_b.first_link..body_b.end_link {
-      slot = arm_b.first_slot + other_link
-      tile = @model.directory.tile_of(arm_a.first_slot + link, slot) else continue
-      @weigh(one.gauge_link(link, other, other_link), tile, slot % lane_count, no_floor)
+  if not @doubts(one.gauge_hull(link, other, b)) { return }
+
+  body = other.figure.bodies[b]
+  for far in body.first_link..body.end_link {
+    invariant @follows(old self)
+    invariant every done in body.first_link..far {
+      if @model.directory.tile_of(slot, arm_b.first_slot + done) is some(due) {
+        @accounts_for(
+          one.gauge_link(link, other, done),
+          due,
+          (arm_b.first_slot + done) % lane_count,
+        )
+      }
     }
+
+    other_slot = arm_b.first_slot + far
+    tile = @model.directory.tile_of(slot, other_slot) else continue
+    @weigh(one.gauge_link(link, other, far), tile, other_slot % lane_count, no_floor)
   }
 }

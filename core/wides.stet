@@ -45,8 +45,14 @@ pub inline fn Wide.sqrt(self) -> Wide { Wide.by(k => @lanes[k].sqrt()) }
 // Each lane gets the next one's number, and the last keeps its own.
 pub inline fn Wide.next(self) -> Wide { Wide.by(k => @lanes[min(k + 1, width - 1)]) }
 
+pub spec fn has_bit(mask: u16, lane: Int) -> Bool { 0 <= lane < width and (mask >> lane) & 1 == 1 }
+
 // A bit for each lane that's no more than `b`'s.
-pub inline fn Wide.at_most(self, b: Wide) -> u16 { masks.bitmask_x16(k => @lanes[k] <= b.lanes[k]) }
+pub inline fn Wide.at_most(self, b: Wide) -> u16 {
+  claim every k in 0..width { has_bit(result, k) == (@lanes[k] <= b.lanes[k]) }
+
+  masks.bitmask_x16(k => @lanes[k] <= b.lanes[k])
+}
 
 // The lanes of `chosen` where `mask` has a bit, and otherwise this one's.
 pub inline fn Wide.unless(self, mask: u16, chosen: Wide) -> Wide {
