@@ -8,11 +8,45 @@ import ./wides { Wide, width }
 // Time, cut into `count` slices. Slice i runs from knot i to knot i + 1. The numbering carries on
 // in both directions, though nothing moves there unless it's delayed.
 pub data Grid { start: F64, step: F64, count: Size }
+  where start.is_finite() and step.is_finite() and step > 0.0
 
 pub fn Grid.knot(self, index: Int) -> F64 { @start + @step * F64(index) }
 
 pub fn Grid.slice_at(self, time: F64) -> Int {
+  claim @has_in_slice(time, result) and time.is_finite()
+
+  // However they're rounded, a later time is never in an earlier slice.
+  claim every other: F64 {
+    every slice: Int {
+      if @has_in_slice(other, slice) {
+        (slice >= result or other < time) and (slice <= result or other > time)
+      }
+    }
+  } by {
+    proof slices_rise(self, time, other)
+    proof slices_rise(self, other, time)
+  }
+
   ((time - @start) / @step).to_int() else panic("a time is near the grid")
+}
+
+pub spec fn Grid.has_in_slice(self, time: F64, slice: Int) -> Bool {
+  opaque
+
+  ((time - @start) / @step).to_int() is some(found) and found == slice
+}
+
+proof fn slices_rise(grid: Grid, early: F64, late: F64) {
+  claim if early <= late
+      and ((early - grid.start) / grid.step).to_int() is some(a)
+      and ((late - grid.start) / grid.step).to_int() is some(b) {
+    a <= b
+  }
+
+  if early <= late {
+    prove early - grid.start <= late - grid.start
+    prove (early - grid.start) / grid.step <= (late - grid.start) / grid.step
+  }
 }
 
 // A number for each knot or slice. Those off either end are the same as the nearest.
