@@ -1,6 +1,5 @@
 // Turns a screen's doubts into the spans of time that have to be swept, and the tiles for each.
 
-import masks
 import ./reels { slices_per_reel }
 import ./rows { endless }
 import ./screens { Doubt, Findings, every_slice }
@@ -12,46 +11,99 @@ import ./wides { Wide, has_bit }
 pub type Chart {
   pub readonly grid: Grid,
   pub readonly cutoff: F32,
-
-  // In order of their first slices.
-  doubts: List<read Doubt> = [],
+  pub readonly doubts: List<read Doubt>,
 
   // For each slice.
   is_doubtful: List<Bool>,
   is_unsafe: List<Bool>,
 }
+  claim every j, doubt in @doubts {
+    every i in 0..j { @doubts[i].first <= doubt.first }
+  }
 
-// It covers the time from the grid's start to `end`.
-pub fn Chart.new(grid: Grid, end: F64, cutoff: F32) -> Chart {
-  marks = List.filled(grid.slice_at(end) + 1, false)
-  Chart { grid, cutoff, is_doubtful: marks, is_unsafe: marks }
+// The doubt's pair may come down to `cutoff` in this slice.
+pub spec fn reaches(doubt: Doubt, slice: Int, cutoff: F32) -> Bool {
+  0 <= slice - doubt.first < slices_per_reel and doubt.floors.lanes[slice - doubt.first] <= cutoff
 }
 
-pub simd fn Chart.add(edit self, findings: Findings) {
-  from findings
-
-  for unsafe in findings.unsafe { mark(edit @is_unsafe, unsafe.first, unsafe.slices) }
-  for reel in findings.doubts.chunks_by(doubt => doubt.first) {
-    var any_slices: u16 = 0
-    for doubt in reel {
-      slices = doubt.floors.at_most(Wide.all(@cutoff)) & every_slice
-      if slices != 0 { @doubts.push(doubt) }
-      any_slices |= slices
+// The doubt is kept, and each slice in which it reaches the cutoff is marked.
+spec fn is_charted(doubt: Doubt, cutoff: F32, doubts: [read Doubt], marks: [Bool]) -> Bool {
+  every slice in 0..marks.size {
+    if reaches(doubt, slice, cutoff) {
+      marks[slice] and any kept in doubts { identical(kept, doubt) }
     }
-
-    mark(edit @is_doubtful, reel[0].first, any_slices)
   }
 }
 
-// Call this once everything has been added.
-pub fn Chart.finish(edit self) { @doubts.sort_by_int(doubt => doubt.first) }
+// No doubt of these findings has been lost.
+pub spec fn Chart.holds(self, findings: Findings) -> Bool {
+  every doubt in findings.doubts { is_charted(doubt, @cutoff, @doubts, @is_doubtful) }
+}
+
+pub spec fn Chart.ends_at(self, end: F64) -> Bool { @grid.has_in_slice(end, @is_doubtful.size - 1) }
+
+// It covers the time from the grid's start to `end`.
+pub fn Chart.new(grid: Grid, end: F64, cutoff: F32, take all: List<read Findings>) -> Chart {
+  claim identical(result.grid, grid) and identical(result.cutoff, cutoff) and result.ends_at(end)
+  claim every findings in all { result.holds(findings) }
+
+  var is_doubtful = List.filled(grid.slice_at(end) + 1, false)
+  var is_unsafe = copy is_doubtful, doubts = List<read Doubt>()
+  for findings in all {
+    for unsafe in findings.unsafe { mark(edit is_unsafe, unsafe.first, unsafe.slices) }
+    gather(findings.doubts, cutoff, edit doubts, edit is_doubtful)
+  }
+
+  doubts.sort_by_int(doubt => doubt.first)
+  Chart { grid, cutoff, doubts, is_doubtful, is_unsafe }
+}
+
+simd fn gather(found: [Doubt], cutoff: F32, edit doubts: List<read Doubt>, edit marks: [Bool]) {
+  from found
+  claim every doubt in found { is_charted(doubt, cutoff, doubts, marks) }
+  claim every slice, was_marked in old marks { marks[slice] or not was_marked }
+  claim doubts.size >= old doubts.size
+    and every i, doubt in old doubts { identical(doubts[i], doubt) }
+
+  // A reel's doubts come together, and mostly have the same slices, which are only marked once.
+  var first = 0, marked: u16 = 0
+  for done, doubt in found {
+    invariant every earlier in found[..done] { is_charted(earlier, cutoff, doubts, marks) }
+    invariant every slice in 0..marks.size { marks[slice] or not has_bit(marked, slice - first) }
+
+    slices = slices_of(doubt, cutoff)
+    if slices == 0 { continue }
+
+    doubts.push(doubt)
+    if doubt.first != first { (first, marked) = (doubt.first, 0) }
+    mark(edit marks, first, slices & ~marked)
+    marked |= slices
+  }
+}
+
+inline fn slices_of(doubt: Doubt, cutoff: F32) -> u16 {
+  claim every slice: Int {
+    has_bit(result, slice - doubt.first) == reaches(doubt, slice, cutoff)
+  }
+
+  doubt.floors.at_most(Wide.all(cutoff)) & every_slice
+}
 
 // A reel can run past the end, where nothing moves.
 inline fn mark(edit marks: [Bool], first: Int, slices: u16) {
-  var left = u64(slices)
+  claim every slice, was_marked in old marks {
+    marks[slice] == (was_marked or has_bit(slices, slice - first))
+  }
+
+  var left = slices
   while left != 0 {
-    if edit marks.get(first + masks.first_set_bit(left)) is some(is_marked) { is_marked = true }
-    left = masks.clear_first_set_bit(left)
+    invariant left & ~slices == 0
+    invariant every slice, was_marked in old marks {
+      marks[slice] == (was_marked or has_bit(slices & ~left, slice - first))
+    }
+
+    if edit marks.get(first + Int(left.trailing_zeros())) is some(is_marked) { is_marked = true }
+    left &= left - 1
   }
 }
 
@@ -169,19 +221,66 @@ fn those_from(slices: [Int], first: Int, last: Int) -> [Int] {
 
 // Lists the tiles in which a gap may be at or under `cutoff` from `start` to `end`, in order.
 pub simd fn Chart.watch(self, start: F64, end: F64, cutoff: F32, edit watches: List<Watch>) {
+  claim every doubt in @doubts {
+    if @may_reach(doubt, start, end, cutoff) { is_watched(watches, doubt) }
+  }
+
   (first, last) = (@grid.slice_at(start), @grid.slice_at(end))
   watches.clear()
-  for doubt in @doubts[@doubts.partition_point(doubt => doubt.first + slices_per_reel <= first)..] {
-    if doubt.first > last { break }
-
-    (from, to) = (max(first - doubt.first, 0), min(last - doubt.first + 1, slices_per_reel))
-    if doubt.floors.at_most(Wide.all(cutoff)) & u16((1 << to) - (1 << from)) == 0 { continue }
-
-    at = watches.partition_point(watch => watch.tile < doubt.tile)
-    if watches.get(at)?.tile != doubt.tile {
-      watches.insert(at, Watch { tile: doubt.tile, floors: endless })
+  skipped = @doubts.partition_point(doubt => doubt.first <= first - slices_per_reel)
+  for index in skipped..@doubts.size {
+    invariant every i in 0..index {
+      every slice in first..last + 1 {
+        if reaches(@doubts[i], slice, cutoff) { is_watched(watches, @doubts[i]) }
+      }
     }
 
-    watches[at].floors[doubt.lane] = doubt.floor
+    doubt = @doubts[index]
+    if doubt.first > last { break }
+    if reaches_any(doubt, first, last, cutoff) { add_watch(edit watches, doubt) }
   }
+}
+
+// The doubt's pair may come down to `cutoff` at some moment from `start` to `end`.
+pub spec fn Chart.may_reach(self, doubt: Doubt, start: F64, end: F64, cutoff: F32) -> Bool {
+  any time: F64 {
+    any slice: Int {
+      start <= time <= end and @grid.has_in_slice(time, slice) and reaches(doubt, slice, cutoff)
+    }
+  }
+}
+
+pub spec fn is_watched(watches: [Watch], doubt: Doubt) -> Bool {
+  any watch in watches { watch.tile == doubt.tile }
+}
+
+inline fn reaches_any(doubt: Doubt, first: Int, last: Int, cutoff: F32) -> Bool {
+  claim result or every slice in first..last + 1 { not reaches(doubt, slice, cutoff) }
+
+  (from, to) = (max(first - doubt.first, 0), min(last - doubt.first + 1, slices_per_reel))
+  has_any_bit(slices_of(doubt, cutoff), from, to)
+}
+
+inline fn has_any_bit(mask: u16, from: Size, to: Size) -> Bool {
+  require from <= to <= slices_per_reel
+  claim result or every bit in 0..slices_per_reel { not (from <= bit < to and has_bit(mask, bit)) }
+
+  mask & u16((1 << to) - (1 << from)) != 0
+}
+
+inline fn add_watch(edit watches: List<Watch>, doubt: Doubt) {
+  claim any watch in watches {
+    watch.tile == doubt.tile and identical(watch.floors[doubt.lane], doubt.floor)
+  }
+
+  claim every earlier in old watches {
+    any watch in watches { watch.tile == earlier.tile }
+  }
+
+  at = watches.partition_point(watch => watch.tile < doubt.tile)
+  if watches.get(at)?.tile != doubt.tile {
+    watches.insert(at, Watch { tile: doubt.tile, floors: endless })
+  }
+
+  watches[at].floors[doubt.lane] = doubt.floor
 }

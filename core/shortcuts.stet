@@ -7,7 +7,7 @@ import ./models { Model }
 import ./requests { Options }
 import ./rows { Row }
 import ./scouts { Leg, Route, Scout }
-import ./screens { Aims }
+import ./screens { Aims, Findings }
 import ./searches
 import ./shares { Shares }
 import ./sketches { Grid }
@@ -125,14 +125,19 @@ pub fn Shortcuts.clash(self) -> (Size, F64)? {
 
 // The doubts about the motion as it was planned.
 fn Shortcuts.chart(self, end: F64, cutoff: F32) -> Chart {
-  var chart = Chart(@scout.grid, end, cutoff)
-  for leg in @legs {
-    chart.add(leg.alone)
-    chart.add(leg.together)
+  claim every leg in @legs { result.holds(leg.alone) and result.holds(leg.together) }
+
+  var all = List<read Findings>()
+  for done, leg in @legs {
+    invariant all.size == 2 * done and every i, earlier in @legs[..done] {
+      identical(all[2 * i], earlier.alone) and identical(all[2 * i + 1], earlier.together)
+    }
+
+    all.push(leg.alone)
+    all.push(leg.together)
   }
 
-  chart.finish()
-  chart
+  Chart(@scout.grid, end, cutoff, all)
 }
 
 // Does what `searches.find_closest` does over all of the time.
@@ -259,9 +264,9 @@ pub fn Shortcuts.judge_alone(self, edit sweep: Sweep, margin: F64) -> Verdict {
   sweep.set_delay(0, 0.0)
   if @legs.any(leg => leg.alone.nearest.gap <= @scout.aims.margin) { return :unsafe }
 
-  var chart = Chart(@scout.grid, sweep.end(), @scout.aims.clear_above)
-  for leg in @legs { chart.add(leg.alone) }
-  chart.finish()
+  var alone = List<read Findings>()
+  for leg in @legs { alone.push(leg.alone) }
+  chart = Chart(@scout.grid, sweep.end(), @scout.aims.clear_above, alone)
   if is_clear(chart, edit sweep, margin + sweep.tolerance) { return :clear }
   if sweep.closest.gap <= margin { :unsafe } else { :unresolved }
 }
@@ -273,9 +278,7 @@ pub fn Shortcuts.judge_together(self, routes: [Route], edit sweep: Sweep, margin
   if found.nearest.gap <= @scout.aims.margin {
     _ = sweep.probe([found.nearest.tile], @scout.grid.knot(found.nearest.knot))
   } else {
-    var chart = Chart(@scout.grid, sweep.end(), @scout.aims.clear_above)
-    chart.add(found)
-    chart.finish()
+    chart = Chart(@scout.grid, sweep.end(), @scout.aims.clear_above, [found])
     if is_clear(chart, edit sweep, margin) { return :clear }
   }
 

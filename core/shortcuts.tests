@@ -3,7 +3,6 @@
 
 import random
 import ./reels { slices_per_reel }
-import ./screens { Findings }
 import ./tracks { Sample }
 import /tests/booms { boom, post, swing }
 import /tests/plain
