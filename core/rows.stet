@@ -46,6 +46,10 @@ pub inline fn has_at_most(row: Row, limit: F64) -> Bool {
 
 // The numbers that fall in one row when `numbers` is cut into rows, with zeros after the last.
 pub inline fn row_of(numbers: [F64], index: Size) -> Row {
+  claim every lane in 0..lane_count {
+    identical(result[lane], numbers.get(index * lane_count + lane) else 0.0)
+  }
+
   rest = numbers[index * lane_count..]
 
   // Built from two halves like this, a row stays in registers with AVX2 too. Most arms have six

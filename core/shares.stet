@@ -13,6 +13,8 @@ pub data Shares { count: Size, length: Size }
 // machines with more cores.
 pub fn Shares.new(items: Size, least: Size) -> Shares {
   require least > 0
+  claim result.length > 0
+    and (result.count - 1) * result.length < items <= result.count * result.length
 
   wanted = max((items / least).clamp(1, usual_count), items / (16 * least))
   length = max(items.ceil_div(wanted), 1)

@@ -11,7 +11,7 @@ import ./shares { Shares }
 pub data Sample { time: F64, angles: List<F64> }
 
 pub type Track {
-  samples: [Sample],
+  pub readonly samples: [Sample],
   pub readonly joint_count: Size,
 
   // Samples per second, on average.
@@ -20,6 +20,12 @@ pub type Track {
   // One for each row of joints.
   surveys: List<Survey>,
 }
+  claim @samples.first() is some(first)
+    and @samples.last() is some(last)
+    and is_in_range(first.time)
+    and is_in_range(last.time)
+  claim not @surveys.is_empty()
+    and every row, found in @surveys { found.covers(@samples, row, 0, @samples.size) }
 
 // What one pass over the samples finds out about a row of joints.
 data Survey {
@@ -34,6 +40,28 @@ data Survey {
   // how far it turned between them, however many samples lie there. It's read at every `stride`th
   // sample, and at the last.
   odometers: List<Row>,
+} where not shortest_step.is_nan()
+
+// From sample `from` up to `to`, no angle is outside its joint's range, the times rise, and no step
+// is shorter than the shortest.
+spec fn Survey.covers(self, samples: [Sample], row: Int, from: Int, to: Int) -> Bool {
+  every i, sample in samples {
+    if from <= i < to {
+      @has_in_range(sample, row)
+        and (i == max(from, 0) or @allows_step(samples[i - 1].time, sample.time))
+    }
+  }
+}
+
+spec fn Survey.has_in_range(self, sample: Sample, row: Int) -> Bool {
+  every lane in 0..lane_count {
+    angle = sample.angles.get(row * lane_count + lane) else 0.0
+    not (angle < @lowest[lane] or angle > @highest[lane])
+  }
+}
+
+spec fn Survey.allows_step(self, from: F64, to: F64) -> Bool {
+  from < to and @shortest_step <= to - from
 }
 
 const stride = 32
@@ -48,11 +76,16 @@ const least_share = 32
 const lookahead = 64
 
 pub fn Track.new(chain: Chain, samples: [Sample]) -> Track fails Problem {
+  claim if succeeds { identical(result.samples, samples) }
+
   if samples.is_empty() { fail :no_samples(chain.name) }
 
   joint_count = chain.mounts.size
   var surveys = List<Survey>()
   for row in 0..chain.row_count() {
+    invariant row == 0
+      or (is_in_range(samples[0].time) and is_in_range(samples[samples.size - 1].time))
+
     surveys.push(survey_in_shares(samples, joint_count, row) else fail first_fault(chain, samples))
   }
 
@@ -63,22 +96,36 @@ pub fn Track.new(chain: Chain, samples: [Sample]) -> Track fails Problem {
 
 // Returns none if any sample is at fault.
 simd fn survey_in_shares(samples: [Sample], joint_count: Size, row: Size) -> Survey? {
+  claim if result is some(found) {
+    found.covers(samples, row, 0, samples.size)
+      and is_in_range(samples[0].time)
+      and is_in_range(samples[samples.size - 1].time)
+  }
+
   // Neighbors have one sample in common, so that no step is left out.
   shares = Shares(max((samples.size - 1).ceil_div(stride), 1), least_share)
   var parts = shares.map(first => {
-    survey(samples[first * stride..].first_items(shares.length * stride + 1), joint_count, row)
+    survey(
+      samples.first_items((first + shares.length) * stride + 1),
+      first * stride,
+      joint_count,
+      row,
+    )
   })
 
-  var whole = try parts[0].take()
-  for part in parts[1..] { whole.extend(try part) }
-
-  // Until now, each reading has been that of its own stride.
-  for mark in 1..whole.odometers.size {
-    before = whole.odometers[mark - 1]
-    for lane, edit reading in whole.odometers[mark] {
-      reading = (before[lane] + reading) * round_up
-    }
+  spec steps = shares.length * stride
+  prove every i, part in parts {
+    if part is some(found) { found.covers(samples, row, i * steps, (i + 1) * steps + 1) }
   }
+
+  var whole = try parts[0].take()
+  for index in 1..parts.size {
+    invariant whole.covers(samples, row, 0, index * steps + 1)
+
+    whole.extend(try parts[index])
+  }
+
+  add_up(edit whole.odometers)
 
   // The extremes may pass over a NaN, but an odometer doesn't.
   is_valid = [samples[0].time, samples[samples.size - 1].time].all(is_in_range)
@@ -88,10 +135,32 @@ simd fn survey_in_shares(samples: [Sample], joint_count: Size, row: Size) -> Sur
   if is_valid { whole } else { none }
 }
 
+// Turns each stride's own turning into a reading of the odometers.
+inline fn add_up(edit odometers: [Row]) {
+  for mark in 1..odometers.size {
+    before = odometers[mark - 1]
+    for lane, edit reading in odometers[mark] { reading = next_reading(before[lane], reading) }
+  }
+}
+
+inline fn next_reading(before: F64, turned: F64) -> F64 {
+  // However large the reading is, rounding hides none of the turning that's added to it.
+  claim if 0.0 <= before <= 1e40 and 1e-20 <= turned <= 1e40 { result - before >= turned }
+
+  (before + turned) * round_up
+}
+
 fn Survey.extend(edit self, later: Survey) {
+  claim every part in [old self, later] {
+    not (part.shortest_step < @shortest_step) and every lane in 0..lane_count {
+      (@lowest[lane] <= part.lowest[lane] or @lowest[lane].is_nan())
+        and (@highest[lane] >= part.highest[lane] or @highest[lane].is_nan())
+    }
+  }
+
   for lane in 0..lane_count {
-    @lowest[lane] = lesser(@lowest[lane], later.lowest[lane])
-    @highest[lane] = greater(@highest[lane], later.highest[lane])
+    @lowest[lane] = min(@lowest[lane], later.lowest[lane])
+    @highest[lane] = max(@highest[lane], later.highest[lane])
     @top_rates[lane] = greater(@top_rates[lane], later.top_rates[lane])
   }
 
@@ -99,18 +168,33 @@ fn Survey.extend(edit self, later: Survey) {
   @odometers.extend(later.odometers[1..])
 }
 
-// Returns none if a sample is out of order, or has the wrong number of angles.
-simd fn survey(samples: [Sample], joint_count: Size, row: Size) -> Survey? {
+// Surveys the samples from `from` on. Returns none if one is out of order, or has the wrong number
+// of angles.
+simd fn survey(samples: [Sample], from: Size, joint_count: Size, row: Size) -> Survey? {
+  claim if result is some(found) { found.covers(samples, row, from, samples.size) }
+
   simd512.enable()
-  first = samples[0]
+  first = samples[from]
   if first.angles.size != joint_count { return none }
 
   var before = row_of(first.angles, row), time = first.time
   var lowest = before, highest = before, top_rates = zeros, shortest_step = F64.infinity()
-  var odometers = List.filled((samples.size - 1).ceil_div(stride) + 1, zeros)
+  var odometers = List.filled((samples.size - from - 1).ceil_div(stride) + 1, zeros)
   for mark in 1..odometers.size {
+    spec seen = min(from + (mark - 1) * stride + 1, samples.size)
+
+    invariant identical(time, samples[seen - 1].time) and not shortest_step.is_nan()
+    invariant Survey { lowest, highest, top_rates: zeros, shortest_step, odometers: [] }.covers(
+      samples, row, from, seen,
+    )
+
     var turns = zeros
-    for index in (mark - 1) * stride + 1..min(mark * stride + 1, samples.size) {
+    for index in from + (mark - 1) * stride + 1..min(from + mark * stride + 1, samples.size) {
+      invariant identical(time, samples[index - 1].time) and not shortest_step.is_nan()
+      invariant Survey { lowest, highest, top_rates: zeros, shortest_step, odometers: [] }.covers(
+        samples, row, from, index,
+      )
+
       prefetch(samples, index)
       sample = samples[index]
       if sample.angles.size != joint_count or not (sample.time > time) { return none }
@@ -119,8 +203,8 @@ simd fn survey(samples: [Sample], joint_count: Size, row: Size) -> Survey? {
         turn = (angles[lane] - before[lane]).abs()
         turns[lane] += turn
         top_rates[lane] = greater(turn * frequency, top_rates[lane])
-        lowest[lane] = lesser(lowest[lane], angles[lane])
-        highest[lane] = greater(highest[lane], angles[lane])
+        lowest[lane] = lesser(angles[lane], lowest[lane])
+        highest[lane] = greater(angles[lane], highest[lane])
       }
 
       shortest_step = lesser(shortest_step, sample.time - time)
@@ -156,13 +240,35 @@ pub fn Track.row_count(self) -> Size { @surveys.size }
 
 pub fn Track.start(self) -> F64 { @samples[0].time }
 
-pub fn Track.end(self) -> F64 { @samples[@samples.size - 1].time }
+pub fn Track.end(self) -> F64 {
+  claim every sample in @samples { @samples[0].time <= sample.time <= result }
+
+  proof times_rise(self)
+  @samples[@samples.size - 1].time
+}
+
+proof fn times_rise(track: Track) {
+  claim every j, sample in track.samples {
+    every i in 0..j { track.samples[i].time < sample.time }
+  }
+
+  prove track.surveys[0].covers(track.samples, 0, 0, track.samples.size)
+  prove every i in 1..track.samples.size { track.samples[i - 1].time < track.samples[i].time }
+}
 
 pub fn Track.lowest(self, joint: Size) -> F64 {
+  claim every sample in @samples {
+    if sample.angles.get(joint) is some(angle) { not (angle < result) }
+  }
+
   @surveys[joint / lane_count].lowest[joint % lane_count]
 }
 
 pub fn Track.highest(self, joint: Size) -> F64 {
+  claim every sample in @samples {
+    if sample.angles.get(joint) is some(angle) { not (angle > result) }
+  }
+
   @surveys[joint / lane_count].highest[joint % lane_count]
 }
 
