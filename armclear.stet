@@ -70,6 +70,9 @@ pub fn Cell.gaps(self, first: [F64], second: [F64]) -> List<Gap> fails Problem {
 // Checks the arms' motions, at every moment between their samples too.
 pub fn Cell.check(self, first: [Sample], second: [Sample], options: Options) -> Report
     fails Problem {
+  // No stretch of time is passed over, and the motion is only clear if every interval is.
+  claim if succeeds { result.accounts_for(first, second) }
+
   checks.check(@layout, @model, first, second, options)
 }
 

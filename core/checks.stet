@@ -10,7 +10,7 @@ import ./requests { Options }
 import ./searches
 import ./shortcuts { Shortcuts }
 import ./sweeps { Sighting, Sweep }
-import ./timelines { Interval, Timeline, Verdict }
+import ./timelines { Interval, Timeline, Verdict, run_between }
 import ./tracks { Sample, Track }
 
 // The smallest gap that was measured, which is negative if the parts overlap. No pair's gap is ever
@@ -35,6 +35,20 @@ pub data Report {
   timeline: List<Interval>,
 }
 
+// The timeline has all of the time from the earliest sample to the latest, and the verdict and the
+// other lists say just what it does.
+pub spec fn Report.accounts_for(self, first: [Sample], second: [Sample]) -> Bool {
+  if first.is_empty() or second.is_empty() { return false }
+
+  start = min(first[0].time, second[0].time)
+  end = max(first[first.size - 1].time, second[second.size - 1].time)
+  run_between(@timeline, start, end)
+    and (@verdict == :clear) == (every interval in @timeline { interval.verdict == :clear })
+    and (@verdict == :unsafe) == (any interval in @timeline { interval.verdict == :unsafe })
+    and identical(@first_unsafe, @timeline.first_where(interval => interval.verdict == :unsafe))
+    and identical(@unresolved, @timeline.filter(interval => interval.verdict == :unresolved))
+}
+
 pub fn check(
   layout: Layout,
   model: Model,
@@ -42,12 +56,16 @@ pub fn check(
   second: [Sample],
   options: Options,
 ) -> Report fails Problem {
+  claim if succeeds { result.accounts_for(first, second) }
+
   requests.validate(options)
   motions = [Track(layout.chains[0], first), Track(layout.chains[1], second)]
   check_quickly(layout, model, motions, options) else check_plainly(layout, motions, options)
 }
 
 fn check_plainly(layout: Layout, motions: [Track], options: Options) -> Report {
+  claim result.accounts_for(motions[0].samples, motions[1].samples)
+
   var sweep = Sweep(layout, motions, options.tolerance)
   report = search(layout, edit sweep, none, options)
   if report.verdict == :clear { return report }
@@ -57,6 +75,8 @@ fn check_plainly(layout: Layout, motions: [Track], options: Options) -> Report {
 // Returns none if shortcuts don't apply. It also does for a graze, since whether that's resolved
 // can depend on how finely time is divided for some other pair.
 fn check_quickly(layout: Layout, model: Model, motions: [Track], options: Options) -> Report? {
+  claim if result is some(found) { found.accounts_for(motions[0].samples, motions[1].samples) }
+
   var sweep = Sweep(layout, motions, options.tolerance)
   shortcuts = try Shortcuts(layout, model, edit sweep, options)
 
@@ -87,8 +107,17 @@ fn search(
   shortcuts: read Shortcuts?,
   options: Options,
 ) -> Report {
+  proved require identical(sweep.delays, [0.0, 0.0])
+  claim result.accounts_for(sweep.tracks[0].samples, sweep.tracks[1].samples)
+
   floor = find_closest(edit sweep, shortcuts, options)
-  var timeline = Timeline(sweep.start())
+  var timeline = Timeline(sweep.start(), sweep.end())
+  prove every track in sweep.tracks {
+    track.start() + 0.0 == track.start() and track.end() + 0.0 == track.end()
+  }
+
+  prove timeline.start == min(sweep.tracks[0].start(), sweep.tracks[1].start())
+  prove timeline.end == max(sweep.tracks[0].end(), sweep.tracks[1].end())
   if floor > options.margin {
     timeline.record(sweep.end(), :clear)
   } else {
@@ -138,6 +167,9 @@ fn classify(
   options: Options,
   edit timeline: Timeline,
 ) {
+  proved require identical(timeline.now(), sweep.start()) and identical(timeline.end, sweep.end())
+  claim timeline.is_complete()
+
   margin = options.margin
   sweep.allow_splits(options.max_splits)
 

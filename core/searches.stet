@@ -19,7 +19,15 @@ pub fn find_closest(edit sweep: Sweep) -> F64 {
 
 // Searches wherever a gap's room above the margin is less than its parts could travel.
 pub fn classify(edit sweep: Sweep, margin: F64, edit timeline: Timeline) {
+  proved require sweep.runs_between(timeline.now(), timeline.end)
+  claim timeline.is_complete()
+
   while not sweep.is_done() {
+    // Each verdict is on just the interval that was bounded.
+    invariant identical(timeline.now(), sweep.now())
+    invariant identical(sweep.goal(), timeline.end)
+    invariant not (sweep.is_done() and timeline.intervals.is_empty())
+
     bounds = sweep.settle_margin(margin)
     if judge(bounds, margin) is some(verdict) {
       timeline.record(sweep.until(), verdict)

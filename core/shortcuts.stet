@@ -199,6 +199,8 @@ pub fn Shortcuts.classify(
   options: Options,
   edit timeline: Timeline,
 ) {
+  claim timeline.is_complete()
+
   chart = @chart(sweep.end(), @scout.aims.clear_above)
   undecided = chart.undecided()
   var spans = List<Span>()
@@ -219,18 +221,25 @@ pub fn Shortcuts.classify(
     parts = [classify_spans(chart, sweep, spans, options)]
   }
 
-  var now = times[0]
-  for part in parts {
-    sweep.note(part.closest)
-    for interval in part.intervals {
-      if interval.start > now { timeline.record(interval.start, verdict_at(chart, now)) }
-      timeline.record(interval.end, interval.verdict)
-      now = interval.end
+  for part in parts { sweep.note(part.closest) }
+  join(chart, parts.flat_map(part => part.intervals), edit timeline)
+}
+
+// Records the intervals that were swept, and the screen's verdicts on the time around them.
+fn join(chart: Chart, swept: [Interval], edit timeline: Timeline) {
+  claim timeline.is_complete()
+
+  for interval in swept {
+    if interval.start > timeline.now() {
+      timeline.record(interval.start, verdict_at(chart, timeline.now()))
     }
+
+    timeline.record(interval.end, interval.verdict)
   }
 
-  end = times[times.size - 1]
-  if end > now or timeline.intervals.is_empty() { timeline.record(end, verdict_at(chart, now)) }
+  if not timeline.is_complete() {
+    timeline.record(timeline.end, verdict_at(chart, timeline.now()))
+  }
 }
 
 data Classified { intervals: List<Interval>, closest: Sighting, has_run_out: Bool }
@@ -239,7 +248,7 @@ fn classify_spans(chart: Chart, original: Sweep, spans: [Span], options: Options
   var sweep = original.fork(), watches = List<Watch>(), intervals = List<Interval>()
   sweep.allow_splits(options.max_splits)
   for span in spans {
-    var timeline = Timeline(span.start)
+    var timeline = Timeline(span.start, span.end)
     chart.watch(span.start, span.end, chart.cutoff, edit watches)
     sweep.rewind_over(span.start, span.end, watches)
     searches.classify(edit sweep, options.margin, edit timeline)

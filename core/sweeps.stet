@@ -93,6 +93,7 @@ pub type Sweep {
   stance: Stance,
   travel: List<Row>,
 }
+  claim @tracks.size == 2
 
 pub fn Sweep.new(layout: Layout, tracks: [Track], tolerance: F64) -> Sweep {
   require tracks.size == 2
@@ -151,6 +152,11 @@ pub type Scope = everything | between_arms
 
 // Starts again, with one interval for all of the time, and no shortcuts.
 pub fn Sweep.rewind(edit self, scope: Scope) {
+  claim @runs_between(@start(), @end())
+  claim if scope == :everything {
+    every tile in 0..@layout.tiles.size { @tiles.has(tile) }
+  }
+
   @clear()
   match scope {
     :everything => for tile in 0..@layout.tiles.size { @tiles.push(tile) }
@@ -166,6 +172,8 @@ pub data Watch { tile: Size, floors: Row }
 
 // Starts again, with one interval for just these tiles, and with shortcuts.
 pub fn Sweep.rewind_over(edit self, start: F64, end: F64, watches: [Watch]) {
+  claim @runs_between(start, end) and every watch in watches { @tiles.has(watch.tile) }
+
   @clear()
   @has_shortcuts = true
   for watch in watches {
@@ -182,6 +190,9 @@ pub fn Sweep.rewind_over(edit self, start: F64, end: F64, watches: [Watch]) {
 }
 
 fn Sweep.begin(edit self, start: F64, end: F64) {
+  require @stops.is_empty()
+  claim @runs_between(start, end)
+
   @gaps_now.grow_to(@tiles.size, zeros)
   @push_whole(start)
   @advance()
@@ -212,10 +223,20 @@ pub fn Sweep.now(self) -> F64 { @spots_now[0].time }
 
 pub fn Sweep.until(self) -> F64 { @stop().spots[0].time }
 
+// When the last of the intervals ends.
+pub spec fn Sweep.goal(self) -> F64 { (@stops.first()?.spots else @spots_now)[0].time }
+
+pub spec fn Sweep.runs_between(self, start: F64, end: F64) -> Bool {
+  not @is_done() and identical(@now(), start) and identical(@goal(), end)
+}
+
 fn Sweep.stop(self) -> Stop { @stops[@stops.size - 1] }
 
 // Moves on to the next interval.
 pub fn Sweep.advance(edit self) {
+  claim identical(@now(), (old self).until()) and identical(@goal(), (old self).goal())
+  claim @stops.size == old @stops.size - 1
+
   first = @stop().first_open
   for index in first..@open.size { @gaps_now[@open[index]] = @gaps[index] }
   for index in first..@bearings.size { @bearings_now[@open[index]] = @bearings[index] }
@@ -250,6 +271,9 @@ pub fn Sweep.split_at(edit self, time: F64) -> Bool {
 
 // Stacks an interval that ends at `time`, for the tiles that were just opened, and measures them.
 simd fn Sweep.push_stop(edit self, time: F64) {
+  claim @stops.size == old @stops.size + 1 and identical(@until(), time)
+  claim identical(@goal(), if (old self).is_done() { time } else { (old self).goal() })
+
   simd512.enable()
   first_open = @gaps.size
   spots = [
