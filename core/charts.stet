@@ -5,6 +5,7 @@ import ./rows { endless }
 import ./screens { Doubt, Findings, every_slice }
 import ./sketches { Grid }
 import ./sweeps { Watch }
+import ./timelines { Verdict }
 import ./wides { Wide, has_bit }
 
 // The doubts about whether a gap comes down to some cutoff.
@@ -107,7 +108,20 @@ inline fn mark(edit marks: [Bool], first: Int, slices: u16) {
   }
 }
 
-pub fn Chart.is_unsafe_at(self, time: F64) -> Bool { @is_unsafe[@grid.slice_at(time)] }
+pub spec fn Chart.has_doubt_at(self, time: F64) -> Bool {
+  any slice: Int { @grid.has_in_slice(time, slice) and @has_doubt_in(slice) }
+}
+
+// The screen's own verdict on a stretch of time.
+pub fn Chart.verdict_on(self, start: F64, end: F64) -> Verdict {
+  claim every time: F64 {
+    if result == :clear and start <= time <= end { not @has_doubt_at(time) }
+  }
+
+  (first, last) = (@grid.slice_at(start), @grid.slice_at(end))
+  if not @is_unsafe[first..=last].has(false) { return :unsafe }
+  if @is_doubtful[first..=last].has(true) { :unresolved } else { :clear }
+}
 
 // The slices that are in doubt, in order.
 pub fn Chart.doubtful(self) -> List<Int> {

@@ -167,7 +167,8 @@ fn classify(
   options: Options,
   edit timeline: Timeline,
 ) {
-  proved require identical(timeline.now(), sweep.start()) and identical(timeline.end, sweep.end())
+  proved require timeline.intervals.is_empty()
+  proved require identical(timeline.start, sweep.start()) and identical(timeline.end, sweep.end())
   claim timeline.is_complete()
 
   margin = options.margin

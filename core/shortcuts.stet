@@ -12,7 +12,7 @@ import ./searches
 import ./shares { Shares }
 import ./sketches { Grid }
 import ./sweeps { Sighting, Sweep, Watch }
-import ./timelines { Interval, Timeline, Verdict }
+import ./timelines { Interval, Timeline, Verdict, call_clear }
 import ./tracks { Track }
 
 // A caller who allows fewer splits than this may well run out, and what's found by then depends on
@@ -123,9 +123,14 @@ pub fn Shortcuts.clash(self) -> (Size, F64)? {
   }
 }
 
+spec fn Shortcuts.is_held_by(self, chart: Chart) -> Bool {
+  identical(chart.grid, @scout.grid)
+    and every leg in @legs { chart.holds(leg.alone) and chart.holds(leg.together) }
+}
+
 // The doubts about the motion as it was planned.
 fn Shortcuts.chart(self, end: F64, cutoff: F32) -> Chart {
-  claim every leg in @legs { result.holds(leg.alone) and result.holds(leg.together) }
+  claim @is_held_by(result) and identical(result.cutoff, cutoff) and result.ends_at(end)
 
   var all = List<read Findings>()
   for done, leg in @legs {
@@ -199,7 +204,15 @@ pub fn Shortcuts.classify(
   options: Options,
   edit timeline: Timeline,
 ) {
+  proved require timeline.intervals.is_empty()
   claim timeline.is_complete()
+
+  // The screen's verdicts come from a chart of all of the time, with all of the doubts.
+  claim before join(charted, _, _) {
+    identical(charted.cutoff, @scout.aims.clear_above)
+      and charted.ends_at((old sweep).end())
+      and @is_held_by(charted)
+  }
 
   chart = @chart(sweep.end(), @scout.aims.clear_above)
   undecided = chart.undecided()
@@ -225,21 +238,35 @@ pub fn Shortcuts.classify(
   join(chart, parts.flat_map(part => part.intervals), edit timeline)
 }
 
-// Records the intervals that were swept, and the screen's verdicts on the time around them.
+// Records the intervals that were swept, and the screen's verdicts on the time around them. Each of
+// those stretches has one verdict, since a clear slice can't share a knot with an unsafe one.
 fn join(chart: Chart, swept: [Interval], edit timeline: Timeline) {
+  proved require timeline.intervals.is_empty()
   claim timeline.is_complete()
+  claim is_backed(timeline, chart, swept)
 
   for interval in swept {
-    if interval.start > timeline.now() {
-      timeline.record(interval.start, verdict_at(chart, timeline.now()))
+    invariant is_backed(timeline, chart, swept)
+
+    if not (interval.start <= timeline.now()) {
+      record_screened(chart, interval.start, edit timeline)
     }
 
     timeline.record(interval.end, interval.verdict)
   }
 
-  if not timeline.is_complete() {
-    timeline.record(timeline.end, verdict_at(chart, timeline.now()))
+  if not timeline.is_complete() { record_screened(chart, timeline.end, edit timeline) }
+}
+
+// A moment that's in doubt is only clear if a sweep said so.
+spec fn is_backed(timeline: Timeline, chart: Chart, swept: [Interval]) -> Bool {
+  every time: F64 {
+    if call_clear(timeline.intervals, time) and chart.has_doubt_at(time) { call_clear(swept, time) }
   }
+}
+
+fn record_screened(chart: Chart, end: F64, edit timeline: Timeline) {
+  timeline.record(end, chart.verdict_on(timeline.now(), end))
 }
 
 data Classified { intervals: List<Interval>, closest: Sighting, has_run_out: Bool }
@@ -249,8 +276,7 @@ fn classify_spans(chart: Chart, original: Sweep, spans: [Span], options: Options
   sweep.allow_splits(options.max_splits)
   for span in spans {
     var timeline = Timeline(span.start, span.end)
-    chart.watch(span.start, span.end, chart.cutoff, edit watches)
-    sweep.rewind_over(span.start, span.end, watches)
+    rewind_to(chart, span, edit sweep, edit watches)
     searches.classify(edit sweep, options.margin, edit timeline)
     intervals.extend(timeline.intervals)
   }
@@ -258,10 +284,16 @@ fn classify_spans(chart: Chart, original: Sweep, spans: [Span], options: Options
   Classified { intervals, closest: sweep.closest, has_run_out: sweep.splits_left == 0 }
 }
 
-// The verdict from a slice that the screen decided up to the next that it didn't. A clear slice is
-// never next to an unsafe one, since they'd share a knot.
-fn verdict_at(chart: Chart, time: F64) -> Verdict {
-  if chart.is_unsafe_at(time) { :unsafe } else { :clear }
+// `watches` is scratch space.
+fn rewind_to(chart: Chart, span: Span, edit sweep: Sweep, edit watches: List<Watch>) {
+  // The sweep has all of the span, and each tile that's in doubt at any moment of it.
+  claim sweep.runs_between(span.start, span.end)
+  claim every doubt in chart.doubts {
+    if chart.may_reach(doubt, span.start, span.end, chart.cutoff) { sweep.tiles.has(doubt.tile) }
+  }
+
+  chart.watch(span.start, span.end, chart.cutoff, edit watches)
+  sweep.rewind_over(span.start, span.end, watches)
 }
 
 // Each arm's route, for `judge_together`.
@@ -295,13 +327,36 @@ pub fn Shortcuts.judge_together(self, routes: [Route], edit sweep: Sweep, margin
 }
 
 fn is_clear(chart: Chart, edit sweep: Sweep, margin: F64) -> Bool {
+  // Each moment that's in doubt is in a span that was swept, and found clear.
+  claim every time: F64 {
+    if result and sweep.start() <= time <= sweep.end() and chart.has_doubt_at(time) {
+      any is_span_clear(_, span, _, _, _) returned found {
+        found and span.start <= time <= span.end
+      }
+    }
+  }
+
   var watches = List<Watch>()
-  for span in chart.spans(sweep.start(), sweep.end(), chart.doubtful()) {
+  spans = chart.spans(sweep.start(), sweep.end(), chart.doubtful())
+  for done, span in spans {
+    invariant every earlier in spans[..done] {
+      earlier.is_wide or is_span_clear(span: earlier) returned true
+    }
+
     if span.is_wide { continue }
-    chart.watch(span.start, span.end, chart.cutoff, edit watches)
-    sweep.rewind_over(span.start, span.end, watches)
-    if not searches.is_clear(edit sweep, margin) { return false }
+    if not is_span_clear(chart, span, edit sweep, margin, edit watches) { return false }
   }
 
   true
+}
+
+fn is_span_clear(
+  chart: Chart,
+  span: Span,
+  edit sweep: Sweep,
+  margin: F64,
+  edit watches: List<Watch>,
+) -> Bool {
+  rewind_to(chart, span, edit sweep, edit watches)
+  searches.is_clear(edit sweep, margin)
 }

@@ -61,7 +61,7 @@ pub type Sweep {
   stops: List<Stop> = [],
 
   // The tiles that are being swept. The lists below know each one by its position here.
-  tiles: List<Size> = [],
+  pub readonly tiles: List<Size> = [],
 
   // The blocks of links that those are in.
   link_blocks: List<Size> = [],

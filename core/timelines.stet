@@ -16,6 +16,13 @@ pub spec fn run_between(intervals: [Interval], start: F64, end: F64) -> Bool {
     and every i in 1..intervals.size { identical(intervals[i].start, intervals[i - 1].end) }
 }
 
+// One of the intervals says that this moment is clear.
+pub spec fn call_clear(intervals: [Interval], time: F64) -> Bool {
+  any interval in intervals {
+    interval.verdict == :clear and interval.start <= time <= interval.end
+  }
+}
+
 // The verdicts so far on the time from `start` to `end`.
 pub type Timeline {
   pub readonly start: F64,
@@ -46,6 +53,13 @@ pub fn Timeline.record(edit self, end: F64, verdict: Verdict) {
   claim @intervals.size >= old @intervals.size
   claim every i, before in old @intervals {
     @intervals[i].verdict == before.verdict and identical(@intervals[i].start, before.start)
+  }
+
+  // No other time becomes clear.
+  claim every time: F64 {
+    if call_clear(@intervals, time) {
+      call_clear(old @intervals, time) or (verdict == :clear and (old self).now() <= time <= end)
+    }
   }
 
   if edit @intervals.last() is some(last) and last.verdict == verdict {
