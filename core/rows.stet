@@ -18,6 +18,8 @@ pub inline fn greater<T: Ordered + Plain>(a: T, b: T) -> T {
 }
 
 pub inline fn least(row: Row) -> F64 {
+  claim (any number in row { number.is_nan() }) or every number in row { result <= number }
+
   var half = [0.0; 4]
   for lane in 0..4 { half[lane] = lesser(row[lane], row[lane + 4]) }
   lesser(lesser(half[0], half[2]), lesser(half[1], half[3]))
@@ -36,6 +38,8 @@ pub inline fn dot(a: Row, b: Row) -> F64 {
 }
 
 pub inline fn has_at_most(row: Row, limit: F64) -> Bool {
+  claim result == any lane in 0..lane_count { row[lane] <= limit }
+
   var found: u64 = 0
   for lane in 0..lane_count {
     found |= if row[lane] <= limit { u64(1) << lane } else { 0 }

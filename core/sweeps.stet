@@ -16,6 +16,7 @@ import ./rows {
 import ./stances { Stance }
 import ./timelines { Verdict }
 import ./tracks { Spot, Track }
+import ./travel { least_gap }
 
 // The end of an interval that's still to come. Its open tiles run from `first_open` to the next's.
 data Stop { spots: [Spot; 2], first_open: Size }
@@ -370,37 +371,71 @@ inline fn Sweep.follow_arms(edit self) -> [Bend; 2] {
   bends
 }
 
+// In the current interval, each pair of a tile travels at most `travel`, and its gap stays between
+// `low` and `high`.
+data Limits { travel: Row, low: Row, high: Row, is_open: Bool }
+
 // A tile is settled if its travel keeps it above `threshold`, or a shortcut keeps it above
 // `beyond`.
+inline fn Sweep.limits(self, index: Size, bends: [Bend; 2], threshold: F64, beyond: F64) -> Limits {
+  claim every lane in 0..lane_count {
+    (at_start, at_end) = (@gaps_now[@open[index]][lane], @gaps[index][lane])
+    identical(result.low[lane], least_gap(at_start, at_end, result.travel[lane], @slack))
+  }
+
+  claim result.is_open or every lane in 0..lane_count {
+    not (result.low[lane] <= threshold)
+      or (@has_shortcuts
+        and not (result.low[lane] <= beyond
+          and @floors[@open[index]][lane] <= beyond
+          and @curve_bounds(index, result.travel, bends).0[lane] <= beyond))
+  }
+
+  tile = @open[index]
+  (before, after) = (@gaps_now[tile], @gaps[index])
+  travel = @layout.tiles[@tiles[tile]].travel(@travel)
+  var low = zeros, high = zeros
+  for lane in 0..lane_count {
+    low[lane] = least_gap(before[lane], after[lane], travel[lane], @slack)
+    high[lane] = (before[lane] + after[lane] + travel[lane]) * 0.5
+  }
+
+  var is_open = has_at_most(low, threshold)
+  if is_open and @has_shortcuts {
+    (tight_low, bulge) = @curve_bounds(index, travel, bends)
+    var best_low = zeros
+    for lane in 0..lane_count {
+      best_low[lane] = greater(greater(tight_low[lane], low[lane]), @floors[tile][lane])
+      high[lane] = lesser(high[lane], greater(before[lane], after[lane]) + bulge[lane])
+    }
+
+    is_open = has_at_most(best_low, beyond)
+  }
+
+  Limits { travel, low, high, is_open }
+}
+
 simd fn Sweep.settle(edit self, threshold: F64, beyond: F64) -> Bounds {
+  // Each tile that was open is bounded, and the floor is no higher than any that's left open.
+  claim every at in @stop().first_open..old @open.size { Sweep.limits(index: at) called }
+  claim every Sweep.limits returned found {
+    not found.is_open or every lane in 0..lane_count { not (found.low[lane] < result.floor) }
+  }
+
   simd512.enable()
   bends = @follow_arms()
   var at_start = endless, at_end = endless, floor = endless, ceiling = endless, furthest = zeros
   var kept = @stop().first_open
   for index in kept..@open.size {
+    invariant every lane in 0..lane_count { not floor[lane].is_nan() }
+    invariant every Sweep.limits returned found {
+      not found.is_open or every lane in 0..lane_count { not (found.low[lane] < floor[lane]) }
+    }
+
     tile = @open[index]
     before = @gaps_now[tile]
     after = @gaps[index]
-    travel = @layout.tiles[@tiles[tile]].travel(@travel)
-    var low = zeros, high = zeros
-    for lane in 0..lane_count {
-      sum = before[lane] + after[lane]
-      low[lane] = (sum - travel[lane]) * 0.5 - @slack
-      high[lane] = (sum + travel[lane]) * 0.5
-    }
-
-    var is_open = has_at_most(low, threshold)
-    if is_open and @has_shortcuts {
-      (tight_low, bulge) = @curve_bounds(index, travel, bends)
-      var best_low = zeros
-      for lane in 0..lane_count {
-        best_low[lane] = greater(greater(tight_low[lane], low[lane]), @floors[tile][lane])
-        high[lane] = lesser(high[lane], greater(before[lane], after[lane]) + bulge[lane])
-      }
-
-      is_open = has_at_most(best_low, beyond)
-    }
-
+    Limits { travel, low, high, is_open } = @limits(index, bends, threshold, beyond)
     if not is_open {
       @gaps_now[tile] = after
       if @has_shortcuts { @bearings_now[tile] = @bearings[index] }
@@ -408,7 +443,7 @@ simd fn Sweep.settle(edit self, threshold: F64, beyond: F64) -> Bounds {
     }
 
     for lane in 0..lane_count {
-      floor[lane] = lesser(floor[lane], low[lane])
+      floor[lane] = lesser(low[lane], floor[lane])
       ceiling[lane] = lesser(ceiling[lane], high[lane])
       at_start[lane] = lesser(at_start[lane], before[lane])
       at_end[lane] = lesser(at_end[lane], after[lane])

@@ -65,3 +65,31 @@ pub inline fn Levers.fill(self, blocks: [Size], turns: [Row], edit table: [Row])
     }
   }
 }
+
+// A gap that a pair could have on its way from `before` to `after`, if it changes by no more than
+// `travel` in all.
+pub spec fn is_on_the_way(gap: F64, before: F64, after: F64, travel: F64) -> Bool {
+  (gap - before).abs() + (after - gap).abs() <= travel
+}
+
+// The slack is at least sixteen roundings of each of these numbers.
+pub spec fn is_ample(slack: F64, before: F64, after: F64, travel: F64) -> Bool {
+  largest = slack / (16.0 * F64.epsilon())
+  1e-15 <= slack <= 1e30
+    and before.abs() <= largest
+    and after.abs() <= largest
+    and travel.abs() <= largest
+}
+
+// The least that such a gap can be.
+pub inline fn least_gap(before: F64, after: F64, travel: F64, slack: F64) -> F64 {
+  claim every gap: F64 {
+    if is_ample(slack, before, after, travel)
+        and gap.abs() <= 1e50
+        and is_on_the_way(gap, before, after, travel) {
+      result <= gap
+    }
+  }
+
+  (before + after - travel) * 0.5 - slack
+}
