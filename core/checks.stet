@@ -110,6 +110,12 @@ fn search(
   proved require identical(sweep.delays, [0.0, 0.0])
   claim result.accounts_for(sweep.tracks[0].samples, sweep.tracks[1].samples)
 
+  // All of the time is only called clear at once if each interval's floor is above the margin, and
+  // the least gap that was measured is more than the tolerance above it.
+  claim classify called
+    or (sweep.closest.gap - sweep.tolerance > options.margin
+      and every searches.pass_interval returned passed { passed > options.margin })
+
   floor = find_closest(edit sweep, shortcuts, options)
   var timeline = Timeline(sweep.start(), sweep.end())
   prove every track in sweep.tracks {
@@ -139,6 +145,9 @@ fn search(
 
 // Returns a bound that no gap is ever under.
 fn find_closest(edit sweep: Sweep, shortcuts: read Shortcuts?, options: Options) -> F64 {
+  claim searches.is_under_every_floor(result)
+  claim result.is_nan() or result <= sweep.closest.gap - sweep.tolerance
+
   sweep.allow_splits(options.max_splits)
   floor = if shortcuts is some(quick) {
     quick.find_closest(edit sweep)

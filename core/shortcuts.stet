@@ -147,49 +147,67 @@ fn Shortcuts.chart(self, end: F64, cutoff: F32) -> Chart {
 
 // Does what `searches.find_closest` does over all of the time.
 pub fn Shortcuts.find_closest(self, edit sweep: Sweep) -> F64 {
+  claim searches.is_under_every_floor(result)
+
+  // Each moment that's in doubt is in a span that's searched.
+  claim last Shortcuts.chart returned charted and every time: F64 {
+    if sweep.start() <= time <= sweep.end() and charted.has_doubt_at(time) {
+      any Shortcuts.search_span(_, _, _, span, _) returned _ { span.start <= time <= span.end }
+    }
+  }
+
   (start, end) = (sweep.start(), sweep.end())
-  reach = @nearest + (@scout.aims.leeway else 0.0)
-  chart = @chart(end, reach)
+  chart = @chart(end, @nearest + (@scout.aims.leeway else 0.0))
   var floor = F64.infinity(), watches = List<Watch>()
-  for time in [start, end] { @look(chart, edit sweep, time, reach, edit watches) }
-  for span in chart.spans(start, end, chart.doubtful()) {
-    if span.is_wide {
-      @look(chart, edit sweep, span.middle(), reach, edit watches)
-      continue
+  for time in [start, end] { @look(chart, edit sweep, time, edit watches) }
+  spans = chart.spans(start, end, chart.doubtful())
+  for done, span in spans {
+    invariant searches.is_under_every_floor(floor)
+    invariant every earlier in spans[..done] {
+      earlier.is_wide or Shortcuts.search_span(span: earlier) returned _
     }
 
-    @watch_closer(chart, sweep, span.start, span.end, reach, edit watches)
-    if watches.is_empty() { continue }
-    sweep.rewind_over(span.start, span.end, watches)
-    floor = min(floor, searches.find_closest(edit sweep))
+    if span.is_wide {
+      @look(chart, edit sweep, span.middle(), edit watches)
+    } else {
+      floor = min(floor, @search_span(chart, edit sweep, span, edit watches))
+    }
   }
 
   floor
 }
 
-fn Shortcuts.look(
+fn Shortcuts.search_span(
   self,
   chart: Chart,
   edit sweep: Sweep,
-  time: F64,
-  reach: F32,
+  span: Span,
   edit watches: List<Watch>,
-) {
-  @watch_closer(chart, sweep, time, time, reach, edit watches)
+) -> F64 {
+  claim searches.is_under_every_floor(result)
+
+  @watch_closer(chart, sweep, span.start, span.end, edit watches)
+  if watches.is_empty() { return F64.infinity() }
+  sweep.rewind_over(span.start, span.end, watches)
+  searches.find_closest(edit sweep)
+}
+
+fn Shortcuts.look(self, chart: Chart, edit sweep: Sweep, time: F64, edit watches: List<Watch>) {
+  @watch_closer(chart, sweep, time, time, edit watches)
   if not watches.is_empty() { _ = sweep.probe(watches.map(watch => watch.tile), time) }
 }
 
-// Lists the tiles that may come within `reach`, and closer than the closest so far.
+// Lists the tiles that may come within the chart's cutoff, and closer than the closest so far.
 fn Shortcuts.watch_closer(
   self,
   chart: Chart,
   sweep: Sweep,
   start: F64,
   end: F64,
-  reach: F32,
   edit watches: List<Watch>,
 ) {
-  chart.watch(start, end, min(reach, F32(sweep.closest.gap) + @scout.aims.slack), edit watches)
+  cutoff = min(chart.cutoff, F32(sweep.closest.gap) + @scout.aims.slack)
+  chart.watch(start, end, cutoff, edit watches)
   watches.retain(watch => watch.floors.any(floor => floor < sweep.no_closer()))
 }
 

@@ -322,10 +322,19 @@ inline fn Sweep.measure(edit self, first_open: Size, time: F64) {
 
     gaps = @layout.gaps(@layout.tiles[tile], distances)
     @gaps.push(gaps)
-    if not has_at_most(gaps, @closest.gap) { continue }
-    for lane in 0..lane_count {
-      if gaps[lane] < @closest.gap { @closest = Sighting { gap: gaps[lane], time, tile, lane } }
-    }
+    @closest.lower(gaps, time, tile)
+  }
+}
+
+// Takes in one tile's gaps.
+inline fn Sighting.lower(edit self, gaps: Row, time: F64, tile: Size) {
+  claim not (old @gap < @gap) and every gap in gaps { not (gap < @gap) }
+  claim identical(self, old self)
+    or identical(self, Sighting { gap: gaps[@lane], time, tile, lane: @lane })
+
+  if not has_at_most(gaps, @gap) { return }
+  for lane in 0..lane_count {
+    if gaps[lane] < @gap { self = Sighting { gap: gaps[lane], time, tile, lane } }
   }
 }
 
