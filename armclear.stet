@@ -72,6 +72,7 @@ pub fn Cell.check(self, first: [Sample], second: [Sample], options: Options) -> 
     fails Problem {
   // No stretch of time is passed over, and the motion is only clear if every interval is.
   claim if succeeds { result.accounts_for(first, second) }
+  claim if succeeds { result.has_usable_delay(first, second, options) }
 
   checks.check(@layout, @model, first, second, options)
 }

@@ -49,6 +49,16 @@ pub spec fn Report.accounts_for(self, first: [Sample], second: [Sample]) -> Bool
     and identical(@unresolved, @timeline.filter(interval => interval.verdict == :unresolved))
 }
 
+// It needs no delay exactly when it's clear, and any delay that it offers can be applied.
+pub spec fn Report.has_usable_delay(
+  self,
+  first: [Sample],
+  second: [Sample],
+  options: Options,
+) -> Bool {
+  (@delay is :not_needed) == (@verdict == :clear) and @delay.can_be_applied(first, second, options)
+}
+
 pub fn check(
   layout: Layout,
   model: Model,
@@ -57,6 +67,7 @@ pub fn check(
   options: Options,
 ) -> Report fails Problem {
   claim if succeeds { result.accounts_for(first, second) }
+  claim if succeeds { result.has_usable_delay(first, second, options) }
 
   requests.validate(options)
   motions = [Track(layout.chains[0], first), Track(layout.chains[1], second)]
@@ -64,7 +75,9 @@ pub fn check(
 }
 
 fn check_plainly(layout: Layout, motions: [Track], options: Options) -> Report {
+  proved require options.is_valid()
   claim result.accounts_for(motions[0].samples, motions[1].samples)
+  claim result.has_usable_delay(motions[0].samples, motions[1].samples, options)
 
   var sweep = Sweep(layout, motions, options.tolerance)
   report = search(layout, edit sweep, none, options)
@@ -75,7 +88,11 @@ fn check_plainly(layout: Layout, motions: [Track], options: Options) -> Report {
 // Returns none if shortcuts don't apply. It also does for a graze, since whether that's resolved
 // can depend on how finely time is divided for some other pair.
 fn check_quickly(layout: Layout, model: Model, motions: [Track], options: Options) -> Report? {
-  claim if result is some(found) { found.accounts_for(motions[0].samples, motions[1].samples) }
+  proved require options.is_valid()
+  claim if result is some(found) {
+    found.accounts_for(motions[0].samples, motions[1].samples)
+      and found.has_usable_delay(motions[0].samples, motions[1].samples, options)
+  }
 
   var sweep = Sweep(layout, motions, options.tolerance)
   shortcuts = try Shortcuts(layout, model, edit sweep, options)
@@ -109,6 +126,7 @@ fn search(
 ) -> Report {
   proved require identical(sweep.delays, [0.0, 0.0])
   claim result.accounts_for(sweep.tracks[0].samples, sweep.tracks[1].samples)
+  claim result.delay is :not_needed
 
   // All of the time is only called clear at once if each interval's floor is above the margin, and
   // the least gap that was measured is more than the tolerance above it.

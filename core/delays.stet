@@ -6,6 +6,7 @@ import ./scouts { Route }
 import ./searches
 import ./shortcuts { Shortcuts }
 import ./sweeps { Scope, Sighting, Sweep }
+import ./tracks { Sample, still_rise }
 
 pub type Side = first | second
 
@@ -13,6 +14,18 @@ pub type Side = first | second
 // - none_found: no delay that was tried is clear. One between two steps still might be.
 // - gave_up: `max_splits` ran out before all of the delays were tried.
 pub type Delay = not_needed | start_later(Side, F64) | none_found | gave_up
+
+// It's within `max_delay`, and the arm's sample times still rise once it's added to them.
+pub spec fn Delay.can_be_applied(
+  self,
+  first: [Sample],
+  second: [Sample],
+  options: Options,
+) -> Bool {
+  :start_later(side, seconds) = self else return true
+  0.0 <= seconds <= options.max_delay
+    and still_rise(if side == :first { first } else { second }, seconds)
+}
 
 // The search for one arm's delay. `clash` is the latest unsafe gap, seen at a delay of
 // `clash_delay`.
@@ -27,6 +40,23 @@ type Search {
 
 // Returns the shortest delay that's clear. `sweep` has the closest that's been seen with none.
 pub fn find(edit sweep: Sweep, shortcuts: read Shortcuts?, options: Options) -> Delay {
+  proved require options.is_valid()
+  claim result != :not_needed
+  claim result.can_be_applied(sweep.tracks[0].samples, sweep.tracks[1].samples, options)
+
+  // A delay is only offered if the last search was made with it, and found the motion clear.
+  claim if result is :start_later(side, seconds) {
+    last is_clear returned true
+      and last Sweep.set_delay(_, arm, tried) returned _
+      and arm == Int(side)
+      and identical(tried, seconds)
+  }
+
+  claim before is_clear(_, _, _, is_clear_alone, margin) {
+    identical(margin, options.margin)
+      and (not is_clear_alone or Shortcuts.judge_alone(margin: margin) returned :clear)
+  }
+
   var waits = [Side.second, :first].map(side => {
     // Once an arm waits for the other to finish, waiting longer changes nothing.
     longest = sweep.tracks[1 - Int(side)].end() - sweep.tracks[Int(side)].start()
@@ -40,8 +70,13 @@ pub fn find(edit sweep: Sweep, shortcuts: read Shortcuts?, options: Options) -> 
   routes = shortcuts?.routes() else []
   var steps = 0.0
   while waits.any(search => search.tried < search.limit) {
+    invariant steps >= 0.0
+      and every wait in waits { wait.tried >= 0.0 and wait.limit <= options.max_delay }
+
     steps += 1.0
     for edit search in waits {
+      invariant every wait in waits { wait.tried >= 0.0 and wait.limit <= options.max_delay }
+
       if search.tried >= search.limit { continue }
 
       // No timing keeps an arm clear of itself or of a fixture.
@@ -95,6 +130,15 @@ fn is_clear(
   is_clear_alone: Bool,
   margin: F64,
 ) -> Bool {
+  // Every pair was swept, unless the screen and its sweeps cleared the arms alone and together.
+  claim if result {
+    (is_clear_alone and Shortcuts.judge_together(margin: margin) returned :clear)
+      or (last Sweep.rewind(_, scope) returned _
+        and scope == :everything
+        and last searches.is_clear(_, asked) returned true
+        and identical(asked, margin))
+  }
+
   if shortcuts is some(quick) {
     match quick.judge_together(routes, edit sweep, margin) {
       :clear => if is_clear_alone { return true }

@@ -19,7 +19,16 @@ pub data Options {
   max_delay: F64 = F64.infinity(),
 }
 
+pub spec fn Options.is_valid(self) -> Bool {
+  0.0 <= @margin <= 1e15
+    and 0.0 < @tolerance <= 1e15
+    and 0.0 < @delay_step <= 1e15
+    and @max_delay >= 0.0
+}
+
 pub fn validate(options: Options) fails Problem {
+  claim succeeds == options.is_valid()
+
   Options { margin, tolerance, delay_step, max_delay, .. } = options
   if not (is_in_range(margin) and margin >= 0.0) { fail :bad_option("margin") }
   if not (is_in_range(tolerance) and tolerance > 0.0) { fail :bad_option("tolerance") }

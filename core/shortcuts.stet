@@ -123,6 +123,13 @@ pub fn Shortcuts.clash(self) -> (Size, F64)? {
   }
 }
 
+// The chart has all of the sweep's time, and asks about any gap that isn't surely clear.
+spec fn Shortcuts.is_whole(self, chart: Chart, sweep: Sweep) -> Bool {
+  identical(chart.grid, @scout.grid)
+    and chart.ends_at(sweep.end())
+    and identical(chart.cutoff, @scout.aims.clear_above)
+}
+
 spec fn Shortcuts.is_held_by(self, chart: Chart) -> Bool {
   identical(chart.grid, @scout.grid)
     and every leg in @legs { chart.holds(leg.alone) and chart.holds(leg.together) }
@@ -226,11 +233,7 @@ pub fn Shortcuts.classify(
   claim timeline.is_complete()
 
   // The screen's verdicts come from a chart of all of the time, with all of the doubts.
-  claim before join(charted, _, _) {
-    identical(charted.cutoff, @scout.aims.clear_above)
-      and charted.ends_at((old sweep).end())
-      and @is_held_by(charted)
-  }
+  claim before join(charted, _, _) { @is_whole(charted, old sweep) and @is_held_by(charted) }
 
   chart = @chart(sweep.end(), @scout.aims.clear_above)
   undecided = chart.undecided()
@@ -320,6 +323,13 @@ pub fn Shortcuts.routes(self) -> List<Route> { List.filled_by(2, arm => Route.jo
 // Whether each arm keeps clear of itself and of the fixtures. It's only called clear if there's so
 // much room that no delay could make that unresolved.
 pub fn Shortcuts.judge_alone(self, edit sweep: Sweep, margin: F64) -> Verdict {
+  claim (result == :clear) == (is_clear returned true)
+  claim before is_clear(charted, swept, asked) {
+    @is_whole(charted, swept)
+      and identical(asked, margin + swept.tolerance)
+      and every leg in @legs { charted.holds(leg.alone) }
+  }
+
   sweep.set_delay(0, 0.0)
   if @legs.any(leg => leg.alone.nearest.gap <= @scout.aims.margin) { return :unsafe }
 
@@ -333,6 +343,15 @@ pub fn Shortcuts.judge_alone(self, edit sweep: Sweep, margin: F64) -> Verdict {
 // Whether the arms keep clear of each other, with the delay that `sweep` has been given. If they're
 // unsafe, its closest sighting says where.
 pub fn Shortcuts.judge_together(self, routes: [Route], edit sweep: Sweep, margin: F64) -> Verdict {
+  claim (result == :clear) == (is_clear returned true)
+  claim before is_clear(charted, swept, asked) {
+    @is_whole(charted, swept)
+      and identical(asked, margin)
+      and last Scout.meet(_, _, delays) returned some(met)
+      and identical(delays, swept.delays)
+      and charted.holds(met)
+  }
+
   found = @scout.meet(routes, sweep.delays) else return :unresolved
   if found.nearest.gap <= @scout.aims.margin {
     _ = sweep.probe([found.nearest.tile], @scout.grid.knot(found.nearest.knot))

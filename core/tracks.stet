@@ -314,15 +314,36 @@ pub fn Track.top_speed(self, levers: [Row]) -> F64 {
 
 // Whether the samples are still a valid motion, once rounding has added `delay` to their times.
 pub fn Track.can_wait(self, delay: F64) -> Bool {
+  claim if result and delay >= 0.0 { still_rise(@samples, delay) }
+
   if not is_in_range(@end() + delay) { return false }
-  rounding = F64.epsilon() * (max(@start().abs(), @end().abs()) + delay)
-  if @shortest_step() > 2.0 * rounding { return true }
+  largest = max(max(@start().abs(), @end().abs()), 1.0)
+  if @shortest_step() > 4.0 * F64.epsilon() * (largest + delay) {
+    prove every i in 1..@samples.size {
+      if delay >= 0.0 { @samples[i - 1].time + delay < @samples[i].time + delay }
+    } by {
+      prove @surveys[0].allows_step(@samples[i - 1].time, @samples[i].time)
+      proof step_survives(@samples[i - 1].time, @samples[i].time, largest, delay)
+    }
+
+    return true
+  }
 
   for index in 1..@samples.size {
-    if @samples[index - 1].time + delay == @samples[index].time + delay { return false }
+    if not (@samples[index - 1].time + delay < @samples[index].time + delay) { return false }
   }
 
   true
+}
+
+pub spec fn still_rise(samples: [Sample], delay: F64) -> Bool {
+  every i in 1..samples.size { samples[i - 1].time + delay < samples[i].time + delay }
+}
+
+proof fn step_survives(from: F64, to: F64, largest: F64, delay: F64) {
+  require 1.0 <= largest <= 1e16, from.abs() <= largest, to.abs() <= largest, 0.0 <= delay <= 1e16
+  require to - from > 4.0 * F64.epsilon() * (largest + delay)
+  claim from + delay < to + delay
 }
 
 // A moment of a motion that starts `delay` late, and how many of its samples lie up to then.
