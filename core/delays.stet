@@ -41,6 +41,7 @@ type Search {
 // Returns the shortest delay that's clear. `sweep` has the closest that's been seen with none.
 pub fn find(edit sweep: Sweep, shortcuts: read Shortcuts?, options: Options) -> Delay {
   proved require options.is_valid()
+  claim terminates
   claim result != :not_needed
   claim result.can_be_applied(sweep.tracks[0].samples, sweep.tracks[1].samples, options)
 
@@ -72,9 +73,14 @@ pub fn find(edit sweep: Sweep, shortcuts: read Shortcuts?, options: Options) -> 
   while waits.any(search => search.tried < search.limit) {
     invariant steps >= 0.0
       and every wait in waits { wait.tried >= 0.0 and wait.limit <= options.max_delay }
+    decreases sweep.splits_left
 
     steps += 1.0
-    for edit search in waits {
+    spec splits = sweep.splits_left
+    for at, edit search in waits {
+      invariant sweep.splits_left < splits
+        or (sweep.splits_left == splits
+          and any i in at..waits.size { waits[i].tried < waits[i].limit })
       invariant every wait in waits { wait.tried >= 0.0 and wait.limit <= options.max_delay }
 
       if search.tried >= search.limit { continue }
@@ -130,6 +136,8 @@ fn is_clear(
   is_clear_alone: Bool,
   margin: F64,
 ) -> Bool {
+  claim sweep.splits_left <= old sweep.splits_left
+
   // Every pair was swept, unless the screen and its sweeps cleared the arms alone and together.
   claim if result {
     (is_clear_alone and Shortcuts.judge_together(margin: margin) returned :clear)

@@ -75,6 +75,8 @@ simd fn Scout.follow(
   first_reel: Size,
   reel_count: Size,
 ) -> Leg? {
+  claim terminates
+
   simd512.enable()
   offset = first_reel * slices_per_reel
   grid = Grid { ..@grid, start: @grid.knot(offset), count: reel_count * slices_per_reel }

@@ -6,10 +6,16 @@ import ./timelines { Timeline }
 // Searches wherever a gap could be smaller than the closest so far by more than the tolerance.
 // Returns a bound on the gaps in the intervals that it left unsettled.
 pub fn find_closest(edit sweep: Sweep) -> F64 {
+  claim terminates
   claim sweep.is_done() and is_under_every_floor(result)
 
   var floor = F64.infinity()
-  while not sweep.is_done() { floor = min(floor, pass_interval(edit sweep)) }
+  while not sweep.is_done() {
+    decreases sweep.steps_left()
+
+    floor = min(floor, pass_interval(edit sweep))
+  }
+
   floor
 }
 
@@ -21,8 +27,12 @@ pub spec fn is_under_every_floor(bound: F64) -> Bool {
 // Halves the current interval until it's fine enough, and moves past it. Returns its floor.
 fn pass_interval(edit sweep: Sweep) -> F64 {
   claim last Sweep.settle_closest returned bounds and identical(result, bounds.floor)
+  claim sweep.steps_left() < (old sweep).steps_left()
 
   loop {
+    invariant sweep.steps_left() <= (old sweep).steps_left()
+    decreases sweep.steps_left()
+
     bounds = sweep.settle_closest()
     if bounds.is_coarse and sweep.halve() { continue }
     sweep.advance()
@@ -40,6 +50,7 @@ spec fn was_bounded_above(margin: F64) -> Bool {
 // Searches wherever a gap's room above the margin is less than its parts could travel.
 pub fn classify(edit sweep: Sweep, margin: F64, edit timeline: Timeline) {
   proved require sweep.runs_between(timeline.now(), timeline.end)
+  claim terminates
   claim timeline.is_complete()
   claim before Timeline.record(_, _, given) { given != :clear or was_bounded_above(margin) }
 
@@ -48,6 +59,7 @@ pub fn classify(edit sweep: Sweep, margin: F64, edit timeline: Timeline) {
     invariant identical(timeline.now(), sweep.now())
     invariant identical(sweep.goal(), timeline.end)
     invariant not (sweep.is_done() and timeline.intervals.is_empty())
+    decreases sweep.steps_left()
 
     bounds = sweep.settle_margin(margin)
     if judge(bounds, margin) is some(verdict) {
@@ -68,10 +80,14 @@ pub fn classify(edit sweep: Sweep, margin: F64, edit timeline: Timeline) {
 // Stops at the first doubt. Over everything, it halves the same intervals as `classify` does, so a
 // check of a delayed motion agrees with it.
 pub fn is_clear(edit sweep: Sweep, margin: F64) -> Bool {
+  claim terminates
   claim if result { sweep.is_done() }
   claim before Sweep.advance(_) { was_bounded_above(margin) }
+  claim sweep.splits_left <= old sweep.splits_left
 
   while not sweep.is_done() {
+    decreases sweep.steps_left()
+
     if sweep.closest.gap <= margin { return false }
     match judge(sweep.settle_margin(margin), margin) {
       some(:clear) => sweep.advance()

@@ -154,6 +154,7 @@ fn Shortcuts.chart(self, end: F64, cutoff: F32) -> Chart {
 
 // Does what `searches.find_closest` does over all of the time.
 pub fn Shortcuts.find_closest(self, edit sweep: Sweep) -> F64 {
+  claim terminates
   claim searches.is_under_every_floor(result)
 
   // Each moment that's in doubt is in a span that's searched.
@@ -293,6 +294,8 @@ fn record_screened(chart: Chart, end: F64, edit timeline: Timeline) {
 data Classified { intervals: List<Interval>, closest: Sighting, has_run_out: Bool }
 
 fn classify_spans(chart: Chart, original: Sweep, spans: [Span], options: Options) -> Classified {
+  claim terminates
+
   var sweep = original.fork(), watches = List<Watch>(), intervals = List<Interval>()
   sweep.allow_splits(options.max_splits)
   for span in spans {

@@ -231,6 +231,9 @@ pub spec fn Sweep.runs_between(self, start: F64, end: F64) -> Bool {
   not @is_done() and identical(@now(), start) and identical(@goal(), end)
 }
 
+// Each step of a search lowers this, since a split makes just one more interval.
+pub spec fn Sweep.steps_left(self) -> Int { 2 * @splits_left + @stops.size }
+
 fn Sweep.stop(self) -> Stop { @stops[@stops.size - 1] }
 
 // Moves on to the next interval.
@@ -258,6 +261,9 @@ inline fn Sweep.keep_open(edit self, count: Size) {
 // Makes the first half of the current interval the current one. Returns false if the splits have
 // run out, or if there's no float between its ends.
 pub fn Sweep.halve(edit self) -> Bool {
+  claim @splits_left <= old @splits_left
+  claim @steps_left() <= (old self).steps_left() - if result { 1 } else { 0 }
+
   @spend_split() and @split_at(@now() + (@until() - @now()) / 2.0)
 }
 
