@@ -5,6 +5,8 @@
 // falls by four. They hold for joints that turn steadily from one end of the interval to the other,
 // and the caller allows for how far the real motion strays from that.
 
+part proofs/curves
+
 import ./rods { Block, Rod, separation }
 import ./rows { Lane, Row, greater, lane_count, lesser, zeros }
 import ./shapes { Point, point }
@@ -27,12 +29,33 @@ pub inline fn measure(rod: Rod, block: Block) -> (Row, Bearings) {
     bearings.x[lane] = direction.x
     bearings.y[lane] = direction.y
     bearings.z[lane] = direction.z
-    bearings.clearance[lane] = direction.dot(other.start - rod.start)
-      + lesser(direction.dot(other.span), 0.0)
-      - greater(direction.dot(rod.span), 0.0)
+    bearings.clearance[lane] = clearance(
+      direction.dot(other.start - rod.start),
+      direction.dot(rod.span),
+      direction.dot(other.span),
+    )
   }
 
   (distances, bearings)
+}
+
+// Along one direction, how far the far rod lies beyond the near one. `offset` is between their
+// starts.
+inline fn clearance(offset: F64, near_span: F64, far_span: F64) -> F64 {
+  // Within a kilometer, no two points of the rods are closer along it, give or take rounding.
+  claim every near: F64 {
+    every far: F64 {
+      if 0.0 <= near <= 1.0
+          and 0.0 <= far <= 1.0
+          and offset.abs() <= 1e3
+          and near_span.abs() <= 1e3
+          and far_span.abs() <= 1e3 {
+        result <= offset + far_span * far - near_span * near + 1e-11
+      }
+    }
+  }
+
+  offset + lesser(far_span, 0.0) - greater(near_span, 0.0)
 }
 
 // Keeps a direction finite and short where two rods touch.
@@ -48,8 +71,20 @@ pub const least_distance = 1e-100
 pub inline fn floor(before: Bearings, after: Bearings, lane: Lane, travel: F64, turn: F64) -> F64 {
   change = after.direction(lane) - before.direction(lane)
   sag = travel * (change.x.abs() + change.y.abs() + change.z.abs() + turn)
-  slope = (after.clearance[lane] - before.clearance[lane]).abs()
-  lesser(before.clearance[lane], after.clearance[lane]) - greater(sag - slope, 0.0) * 0.25
+  lowest_point(before.clearance[lane], after.clearance[lane], sag)
+}
+
+inline fn lowest_point(from: F64, to: F64, sag: F64) -> F64 {
+  // Within a kilometer, the sagging line is nowhere lower, give or take rounding.
+  claim every s: F64 {
+    if 0.0 <= s <= 1.0 and from.abs() <= 1e3 and to.abs() <= 1e3 and 0.0 <= sag <= 1e3 {
+      result <= from + (to - from) * s - s * (1.0 - s) * sag + 1e-11
+    }
+  } by {
+    sag_is_bounded(from, to, sag, s)
+  }
+
+  lesser(from, to) - greater(sag - (to - from).abs(), 0.0) * 0.25
 }
 
 // How far a pair's gap can rise above the larger of its gaps at the ends. If the rods didn't turn,

@@ -2,6 +2,8 @@
 // between them. Such links are always near each other, and their gap may never change at all, so
 // halving time would take very long to show the same.
 
+part proofs/hinges
+
 import math { pi }
 import ./arms { Chain, Link }
 import ./curves { least_distance }
@@ -48,9 +50,35 @@ inline fn Swing.reach(self, direction: Point) -> F64 {
 inline fn Arc.reach(self, p: Point, toward: Point) -> F64 {
   ahead = toward.x * p.x + toward.y * p.y
   aside = (toward.y * p.x - toward.x * p.y).abs()
+  @most(ahead, aside) + toward.z * p.z
+}
+
+// The arc has this turn from its middle. It leaves out arcs that are within 0.002 rad of no turn or
+// of a whole one, whose cosines say too little about them.
+spec fn Arc.has_turn(self, cos: F64, sin: F64) -> Bool {
+  @half_cos.abs() <= 1.0
+    and 1e-3 <= @half_sin <= 1.0
+    and (@half_cos * @half_cos + @half_sin * @half_sin - 1.0).abs() <= 1e-15
+    and @half_cos <= cos <= 1.0
+    and sin.abs() <= 1.0
+    and cos * cos + sin * sin <= 1.0
+}
+
+// The furthest that a point gets in a direction, given how far it's ahead in the middle of the arc.
+inline fn Arc.most(self, ahead: F64, aside: F64) -> F64 {
+  // Within 10 m of the axis, it gets no further anywhere on the arc, give or take a micron.
+  claim every cos: F64 {
+    every sin: F64 {
+      if @has_turn(cos, sin) and ahead.abs() <= 10.0 and 0.0 <= aside <= 10.0 {
+        ahead * cos + aside * sin <= result + 1e-6
+      }
+    }
+  } by {
+    most_is_a_bound(self, ahead, aside, cos, sin)
+  }
+
   peak = (ahead * ahead + aside * aside).sqrt()
-  around = if ahead >= peak * @half_cos { peak } else { ahead * @half_cos + aside * @half_sin }
-  around + toward.z * p.z
+  if ahead >= peak * @half_cos { peak } else { ahead * @half_cos + aside * @half_sin }
 }
 
 // The poses in which a direction is looked for.
