@@ -89,6 +89,19 @@ pub fn Chain.accepts(self, angles: [F64]) -> Bool {
 // For each joint, a bound on how far any point of the link's rod can be from that joint's axis, in
 // any pose. So it's also the furthest that the point travels for each radian that the joint turns.
 pub fn Chain.levers(self, link: Link) -> List<F64> {
+  require link.depth <= @mounts.size
+
+  // The prover can't follow `hypot`, so this is tried in a few poses of each cell in the tests.
+  tested claim if @is_realistic(link) {
+    every joint in 0..link.depth {
+      every angle in [0.0, 1.0, 2.5, -2.0] {
+        every end in [link.rod.start, link.rod.start + link.rod.span] {
+          @distance_from_axis(end, link.depth, joint, angle) <= result[joint] + 1e-9
+        }
+      }
+    }
+  }
+
   var levers = List.filled(@mounts.size, 0.0)
 
   // No point of a rod is further from an axis than both of its ends are.
@@ -103,4 +116,20 @@ pub fn Chain.levers(self, link: Link) -> List<F64> {
   }
 
   levers
+}
+
+// The frames don't stretch anything, and it's all within a kilometer.
+spec fn Chain.is_realistic(self, link: Link) -> Bool {
+  link.rod.start.length() + link.rod.span.length() <= 1e3 and every mount in @mounts {
+    Frame { x, y, z, origin } = mount
+    origin.length() <= 1e3
+      and (x.cross(y) - z).length() + (y.cross(z) - x).length() + (z.cross(x) - y).length() <= 1e-13
+  }
+}
+
+// How far a point at `depth` is from a joint's axis, if each joint between is turned by `angle`.
+spec fn Chain.distance_from_axis(self, p: Point, depth: Int, joint: Int, angle: F64) -> F64 {
+  if not (0 <= joint < depth - 1 < @mounts.size) { return p.x.hypot(p.y) }
+  outer = @mounts[depth - 1].turned(angle.cos(), angle.sin()).place(p)
+  @distance_from_axis(outer, depth - 1, joint, angle)
 }

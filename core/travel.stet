@@ -1,7 +1,7 @@
 // Bounds how far each link travels, given how far each joint turns.
 
 import ./arms { Chain }
-import ./rows { Row, lane_count, zeros }
+import ./rows { Lane, Row, lane_count, zeros }
 
 // The rows of one block of links: one for each joint of their arm, and then a row of zeros.
 // `first_joint` is where that arm's joints start in the rows of both arms' joints.
@@ -22,19 +22,11 @@ pub const still_row = 0
 pub fn Levers.new(chains: [Chain]) -> Levers {
   var levers = Levers {}, first_joint: Size = 0
   for chain in chains {
-    joint_count = chain.mounts.size
     var longest = List.filled(chain.row_count(), zeros)
     for links in chain.links.chunks(lane_count) {
-      first_row = levers.rows.size
-      levers.ladders.push(Ladder { first_row, first_joint, joint_count })
-      levers.rows.grow_by(joint_count + 1, zeros)
-      for lane, link in links {
-        for joint, lever in chain.levers(link) {
-          levers.rows[first_row + joint][lane] = lever
-          edit so_far = longest[joint / lane_count][joint % lane_count]
-          so_far = max(so_far, lever)
-        }
-      }
+      ladder = Ladder { first_row: levers.rows.size, first_joint, joint_count: chain.mounts.size }
+      levers.ladders.push(ladder)
+      levers.rows.append(rows_of(ladder, links.map(link => chain.levers(link)), edit longest))
     }
 
     levers.longest.push(longest)
@@ -43,6 +35,43 @@ pub fn Levers.new(chains: [Chain]) -> Levers {
 
   levers
 }
+
+// A ladder's rows, from each of its links' levers.
+fn rows_of(ladder: Ladder, links: [List<F64>], edit longest: [Row]) -> List<Row> {
+  claim every lane, levers in links {
+    every joint, lever in levers { has_lever(result, longest, joint, lane, lever) }
+  }
+
+  claim has_grown(old longest, longest)
+
+  var rows = List.filled(ladder.joint_count + 1, zeros)
+  for lane, levers in links {
+    for joint, lever in levers {
+      rows[joint][lane] = lever
+      edit so_far = longest[joint / lane_count][joint % lane_count]
+      so_far = max(so_far, lever)
+    }
+  }
+
+  rows
+}
+
+// The lever is in its place, and the longest about its joint is no shorter.
+spec fn has_lever(rows: [Row], longest: [Row], joint: Int, lane: Int, lever: F64) -> Bool {
+  rows.get(joint) is some(row)
+    and 0 <= lane < lane_count
+    and identical(row[lane], lever)
+    and longest.get(joint / lane_count) is some(most)
+    and is_no_shorter(most[joint % lane_count], lever)
+}
+
+spec fn has_grown(before: [Row], after: [Row]) -> Bool {
+  before.size == after.size and every i, row in before {
+    every lane in 0..lane_count { is_no_shorter(after[i][lane], row[lane]) }
+  }
+}
+
+spec fn is_no_shorter(a: F64, b: F64) -> Bool { a >= b or a.is_nan() }
 
 // The row with a block's travel as it's seen from the link at `depth` on the same arm. The joints
 // up to there carry both alike, so they don't count. A depth of 0 gives the travel in the cell.
@@ -53,17 +82,42 @@ pub fn Levers.row(self, block: Size, depth: Size) -> Size {
 
 // Writes these blocks' rows of the table, which starts as zeros. Call it from a `simd fn`.
 pub inline fn Levers.fill(self, blocks: [Size], turns: [Row], edit table: [Row]) {
-  for block in blocks {
-    ladder = @ladders[block]
-    var sum = zeros
-    for joint in reverse 0..ladder.joint_count {
-      at = ladder.first_joint + joint
-      turn = turns[at / lane_count][at % lane_count]
-      levers = @rows[ladder.first_row + joint]
-      for lane in 0..lane_count { sum[lane] += levers[lane] * turn }
-      table[ladder.first_row + joint] = sum
+  for block in blocks { @ladders[block].fill(@rows, turns, edit table) }
+}
+
+inline fn Ladder.fill(self, rows: [Row], turns: [Row], edit table: [Row]) {
+  claim every depth in 0..@joint_count { @is_filled(depth, rows, turns, table) }
+
+  var sum = zeros
+  for joint in reverse 0..@joint_count {
+    invariant every lane in 0..lane_count {
+      identical(sum[lane], @travel(joint, lane, rows, turns))
     }
+
+    invariant every depth in joint..@joint_count { @is_filled(depth, rows, turns, table) }
+
+    at = @first_joint + joint
+    turn = turns[at / lane_count][at % lane_count]
+    levers = rows[@first_row + joint]
+    for lane in 0..lane_count { sum[lane] += levers[lane] * turn }
+    table[@first_row + joint] = sum
   }
+}
+
+spec fn Ladder.is_filled(self, depth: Int, rows: [Row], turns: [Row], table: [Row]) -> Bool {
+  table.get(@first_row + depth) is some(row)
+    and every lane in 0..lane_count { identical(row[lane], @travel(depth, lane, rows, turns)) }
+}
+
+// Each joint from this one out adds its lever times its turn.
+spec fn Ladder.travel(self, joint: Int, lane: Lane, rows: [Row], turns: [Row]) -> F64 {
+  decreases @joint_count - joint
+
+  if not (0 <= joint < @joint_count) { return 0.0 }
+  at = @first_joint + joint
+  lever = (rows.get(@first_row + joint) else zeros)[lane]
+  turn = (turns.get(at / lane_count) else zeros)[at % lane_count]
+  @travel(joint + 1, lane, rows, turns) + lever * turn
 }
 
 // A gap that a pair could have on its way from `before` to `after`, if it changes by no more than
