@@ -1,23 +1,19 @@
 import random
+import ./arms { Arm, Joint }
+import ./frames { Placement }
 import ./layouts { Layout }
 import ./shapes { Capsule }
 import ./sketches { Grid }
-import ./tracks { Track }
+import ./tracks { Sample, Track }
+import /tests/booms { boom }
 import /tests/plain
-import /tests/samples { any_arm, any_logged_motion, any_parts }
+import /tests/samples { any_arm, any_logged_motion, any_lone_pair, any_parts, any_point }
 
 const rounding = 1e-5
 
 simd fn gauge_still(edit reel: Reel, body: Size, link: Size, fixture: Stick) -> Gauge {
   reel.unfold(body)
-  gauge(
-    reel.figure.links[link],
-    reel.links[link],
-    reel.stir,
-    fixture,
-    Trail.still(fixture),
-    Stir {},
-  )
+  reel.gauge_still(link, fixture)
 }
 
 fn holds(boxes: Boxes, lane: Size, capsule: Capsule) -> Bool {
@@ -68,4 +64,72 @@ test "links stay in their boxes, and their gaps between the bounds, with any del
       }
     }
   }
+}
+
+simd fn gauge_tips(edit one: Reel, edit other: Reel) -> Gauge {
+  one.unfold(0)
+  other.unfold(0)
+  one.gauge_link(0, other, 0)
+}
+
+test "so does a gap between two arms that both move, and neither gets beyond its reach" (
+  seed: u64,
+) {
+  var rng = random.new(seed)
+  (scene, motions) = any_lone_pair(edit rng)
+  layout = Layout(scene.first, scene.second, [], [])
+  grid = Grid { start: -1.0, step: 0.2, count: 40 }
+  figures = List.filled_by(2, arm => Figure(layout.chains[arm], layout.levers.longest[arm]))
+  var reels = [Reel(figures[0]), Reel(figures[1])], fractions = [F32(0), F32(0)]
+  fractions[rng.below(2)] = F32(rng.float())
+  first = rng.below(10)
+  for arm, motion in motions {
+    sketch = Sketch(Track(layout.chains[arm], motion), layout.levers.longest[arm], grid)
+    reels[arm].pose(sketch, first, fractions[arm])
+  }
+
+  found = gauge_tips(edit reels[0], edit reels[1])
+  direction = try any_point(edit rng, 1.0).normalize()
+  reach = reels[0].reach(direction.to_f32())
+  for lane in 0..slices_per_reel {
+    for done in [0.0, 0.3, 0.5, 0.7, 1.0] {
+      tips = List.filled_by(2, arm => {
+        time = grid.knot(first + lane) + grid.step * (F64(fractions[arm]) + done)
+        plain.links(
+          if arm == 0 { scene.first } else { scene.second },
+          plain.angles(motions[arm], time),
+        )[0].capsule
+      })
+
+      gap = plain.gap(tips[0], tips[1])
+      expect F64(found.floor.lanes[lane]) - rounding
+        <= gap
+        <= F64(found.ceiling.lanes[lane]) + rounding
+      if done == 0.0 { expect gap <= F64(found.sighted.lanes[lane]) + rounding }
+      ahead = max(direction.dot(tips[0].start), direction.dot(tips[0].end)) + tips[0].radius
+      expect ahead <= F64(reach.lanes[lane]) + rounding
+    }
+  }
+}
+
+test "an arm that's stretched out strays from a straight line by all that its stir allows" {
+  hand = Joint {
+    ..boom("hand", 0.0).joints[0],
+    origin: Placement { position: point(1.0, 0.0, 0.0) },
+  }
+
+  arm = Arm { ..boom("a", 0.0), joints: boom("a", 0.0).joints + [hand] }
+  layout = Layout(arm, boom("b", 9.0), [], [])
+  samples = [
+    Sample { time: 0.0, angles: [-0.05, -0.05] },
+    Sample { time: 1.0, angles: [0.05, 0.05] },
+  ]
+  figure = Figure(layout.chains[0], layout.levers.longest[0])
+  grid = Grid { start: 0.0, step: 1.0, count: 1 }
+  var reel = Reel(figure)
+  reel.pose(Sketch(Track(layout.chains[0], samples), layout.levers.longest[0], grid), 0, 0.0)
+
+  tips = [-0.05, 0.0, 0.05].map(angle => plain.links(arm, [angle, angle])[1].capsule.end)
+  off = (tips[1] - (tips[0] + tips[2]) * 0.5).length()
+  expect off <= F64(reel.stir.stray.lanes[0]) <= 1.01 * off
 }

@@ -144,3 +144,29 @@ pub fn any_factory_case(
   clock = [0.0, 50_000.0, wall_clock, -wall_clock, 2e10][rng.below(5)]
   (moved(scene, place), [delayed(first, clock), delayed(second, clock)])
 }
+
+// Two arms with one link each, at their tips, and motions in which few of their joints turn. That's
+// where bounds are tightest, so a term that's missing from one isn't made up for by the others.
+pub fn any_lone_pair(edit rng: Rng) -> (Scene, [List<Sample>; 2]) {
+  arms = ["a", "b"].map(name => {
+    var arm = any_arm(edit rng, name, [1, 2, 3, 9][rng.below(4)], 0)
+    arm.joints[arm.joints.size - 1].links = any_parts(edit rng, name, 1, 0.2)
+    arm
+  })
+
+  motions = [any_sparse_motion(edit rng, arms[0]), any_sparse_motion(edit rng, arms[1])]
+  (Scene { first: arms[0], second: arms[1], fixtures: [], exempt: [] }, motions)
+}
+
+// No more than two joints turn, and often none does.
+fn any_sparse_motion(edit rng: Rng, arm: Arm) -> List<Sample> {
+  turning = List.filled_by(rng.below(3), _ => rng.below(arm.joints.size))
+  var motion = any_logged_motion(edit rng, arm)
+  for edit sample in motion {
+    for joint, edit angle in sample.angles {
+      if not turning.has(joint) { angle = 1.0 }
+    }
+  }
+
+  motion
+}
