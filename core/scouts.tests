@@ -1,4 +1,6 @@
+import math { pi }
 import random
+import /tests/booms { boom, swing }
 import /tests/plain
 import /tests/samples { any_logged_motion, any_scene }
 
@@ -73,4 +75,31 @@ test "every gap under the margin is in a doubt or an unsafe slice, with any dela
       }
     }
   }
+}
+
+test "a brief meeting is doubted in its own slice, whichever arm is late and however late" {
+  // One boom pokes at the other in the last slice of the grid.
+  layout = Layout(boom("a", 0.0), boom("b", 2.3), [], [])
+  (late, facing) = (each(0, 1), [0.0, pi])
+  var motions = [swing([(0.0, facing[0])]), swing([(0.0, facing[1])])]
+  motions[late] =
+    swing([(9.9, facing[late] + 1.0), (9.99, facing[late]), (10.0, facing[late] + 1.0)])
+  tracks = [Track(layout.chains[0], motions[0]), Track(layout.chains[1], motions[1])]
+
+  (model, grid) = (Model(layout), Grid { start: 0.0, step: 0.1, count: 100 })
+  aims = Aims { margin: 0.0, clear_above: 0.21, leeway: 0.0, slack: 1e-4 }
+  scout = Scout { layout, model, grid, aims }
+  legs = try scout.survey(tracks, F32.infinity(), 0.21)
+  var delays = [0.0, 0.0]
+  delays[late] = each(0.0, 0.005, 0.05, 3.005, 3.05, 9.0)
+  routes = [Route.joined(legs, 0), Route.joined(legs, 1)]
+  slice = grid.slice_at(9.99 + delays[late])
+  reaches =
+    List.filled_by(2, arm => Lag(delays[arm] / grid.step).reach(routes[arm], slice).lanes[0])
+  expect reaches[0] + reaches[1] >= -0.2
+
+  found = try scout.meet(routes, delays)
+  expect found.doubts.any(doubt => {
+    0 <= slice - doubt.first < slices_per_reel and doubt.floors.lanes[slice - doubt.first] <= 0.2
+  })
 }

@@ -123,6 +123,13 @@ test "a base that's near a fixture counts, though it never moves" {
   expect report.verdict == verdict and report.closest?.pair == ("column", "post")
 }
 
+test "a thick fixture counts, though its center line is further off than many thin ones" {
+  thin = List.filled_by(each(1, 16, 20, 32), i => post("post {i}", -1.2, F64(i) * 0.01))
+  cell = Cell(boom("a", 0.0), boom("b", 0.0, height: 9.0), thin + [post("tank", 5.0, 0.0, 4.0)])
+  report = cell.check(swing([(0.0, -1.0), (3.0, 2.0)]), parked, Options { margin: 0.0 })
+  expect report.verdict == :unsafe and report.closest?.pair == ("a", "tank")
+}
+
 test "a screen that can rule nothing out gives way to the plain sweep" {
   // A stub spins under a bundle of rods, so that all of those gaps are the least, all of the time.
   var arm = boom("a", 0.0)
