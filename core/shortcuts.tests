@@ -6,7 +6,7 @@ import ./reels { slices_per_reel }
 import ./tracks { Sample }
 import /tests/booms { boom, post, swing }
 import /tests/plain
-import /tests/samples { Scene, any_factory_case, wall_clock }
+import /tests/samples { Scene, any_factory_case, any_lone_pair, wall_clock, wound }
 
 // The first and last floats that a chart counts as in a slice, where its bounds are tightest.
 fn edges_of(grid: Grid, slice: Int) -> List<F64> {
@@ -95,4 +95,36 @@ test "and how far a fast arm goes while a wall clock's times are rounded" {
   motions = [swing(pokes), swing([(wall_clock, 1.0)])]
   var rng = random.new(0)
   expect expect_true_findings(scene, motions, Options { margin: 0.2, tolerance }, edit rng, 100)
+}
+
+test "and the rounding of a joint that's wound round by hundreds of radians" (seed: u64) {
+  var rng = random.new(seed)
+  (scene, [first, second]) = any_lone_pair(edit rng)
+  angle = 4_000.0 / F64(scene.first.joints.size + scene.second.joints.size)
+  motions = [wound(first, angle), wound(second, angle)]
+  expect expect_true_findings(scene, motions, Options { margin: 0.1 }, edit rng, 4)
+}
+
+// What a screen aims for as a boom swings, with a post at `post_x`. None if there's no screen.
+fn aims_for(steps: [(F64, F64)], tolerance: F64 = 0.0001, post_x: F64 = 2.0) -> Aims? {
+  layout = Layout(boom("a", 0.0), boom("b", 0.0, height: 1.0), [post("post", post_x, 0.0)], [])
+  motions = [swing(steps), swing(steps[..1])]
+  tracks = [Track(layout.chains[0], motions[0]), Track(layout.chains[1], motions[1])]
+  plan(layout, Sweep(layout, tracks, tolerance), Options { margin: 0.1, tolerance })?.1
+}
+
+test "a screen leaves a gap that's within the tolerance of the margin to the sweep" {
+  expect (try aims_for([(0.0, 0.0), (1.0, 1.0)])).clear_above >= 0.1001
+}
+
+test "there's no screen if the clock or the tolerance is too coarse, or the cell is too wide" {
+  expect aims_for([(wall_clock, 0.0), (wall_clock + 1.0, 200.0)]) is not none
+  expect aims_for([(wall_clock, 0.0), (wall_clock + 1.0, 300.0)]) is none
+
+  expect aims_for([(wall_clock, 0.0), (wall_clock + 1e-5, 0.0)]) is not none
+  expect aims_for([(wall_clock, 0.0), (wall_clock + 1e-6, 0.0)]) is none
+
+  steps = [(0.0, 0.0), (1.0, 1.0)]
+  expect aims_for(steps, tolerance: 0.005) is not none and aims_for(steps, tolerance: 0.006) is none
+  expect aims_for(steps, post_x: 9e5) is not none and aims_for(steps, post_x: 2e6) is none
 }

@@ -2,7 +2,7 @@ import math { pi }
 import random
 import /tests/booms { boom, swing }
 import /tests/plain
-import /tests/samples { any_lone_pair }
+import /tests/samples { any_lone_pair, any_point, moved, wound }
 
 // The tightest bounds that a sweep with shortcuts has on its first pair, in the current interval.
 simd fn Sweep.tightest(edit self) -> (F64, F64) {
@@ -43,4 +43,22 @@ test "a gap peaks under its ceiling as either arm's rod turns broadside" {
   var sweep = Sweep(layout, tracks, 0.0001)
   sweep.rewind_over(0.0, 1.0, [Watch { tile: 0, floors: zeros }])
   expect sweep.tightest().1 >= 998.9
+}
+
+test "the slack covers a gap's rounding, far from the origin or with joints wound far round" (
+  seed: u64,
+) {
+  var rng = random.new(seed)
+  (near, [first, second]) = any_lone_pair(edit rng)
+  (distance, angle) = [(0.0, 0.0), (300.0, 0.0), (1e6, 0.0), (0.0, 1e7)][rng.below(4)]
+  (scene, motions) =
+    (moved(near, any_point(edit rng, distance)), [wound(first, angle), wound(second, angle)])
+  layout = Layout(scene.first, scene.second, [], [])
+  tracks = [Track(layout.chains[0], motions[0]), Track(layout.chains[1], motions[1])]
+  var sweep = Sweep(layout, tracks, 0.0001)
+  for _ in 0..5 {
+    time = rng.float() * 3.0
+    expect (sweep.probe([0], time) - plain.least_gap(scene, motions[0], motions[1], time)).abs()
+      <= sweep.slack
+  }
 }

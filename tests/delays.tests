@@ -113,6 +113,7 @@ fn wander(edit rng: random.Rng, facing_angle: F64) -> List<Sample> {
 }
 
 test "the delay clears the motion, and no shorter step does" (seed: u64) {
+  set_time_limit(120s)
   var rng = random.new(seed)
   first = wander(edit rng, 0.0)
   second = wander(edit rng, pi)

@@ -94,6 +94,14 @@ test "it's still true, though less sharp, if an arm goes further than the tolera
   expect closest.gap - closest.at_least > options.tolerance
 }
 
+// The cell's extent is measured from the origin, so these get shortcuts only when it's far away.
+test "a report is true with a coarse tolerance too" (seed: u64) {
+  var rng = random.new(seed)
+  (scene, motions) = any_factory_case(edit rng, 3, 2)
+  tolerance = [0.01, 0.03, 0.2][rng.below(3)]
+  _ = expect_true_report(scene, motions, Options { margin: 0.1, tolerance })
+}
+
 test "shortcuts change no verdict or delay in a factory" (seed: u64) {
   var rng = random.new(seed)
   (scene, motions) = any_factory_case(edit rng, 6, 20)

@@ -170,3 +170,8 @@ fn any_sparse_motion(edit rng: Rng, arm: Arm) -> List<Sample> {
 
   motion
 }
+
+// The same motion, with each joint wound round by this many more radians.
+pub fn wound(motion: [Sample], by: F64) -> List<Sample> {
+  motion.map(sample => Sample { time: sample.time, angles: sample.angles.map(angle => angle + by) })
+}
