@@ -68,8 +68,7 @@ simd fn gather(found: [Doubt], cutoff: F32, edit doubts: List<read Doubt>, edit 
 
   // A reel's doubts come together, and mostly have the same slices, which are only marked once.
   var first = 0, marked: u16 = 0
-  for done, doubt in found {
-    invariant every earlier in found[..done] { is_charted(earlier, cutoff, doubts, marks) }
+  for doubt in found {
     invariant every slice in 0..marks.size { marks[slice] or not has_bit(marked, slice - first) }
 
     slices = slices_of(doubt, cutoff)
@@ -99,9 +98,6 @@ inline fn mark(edit marks: [Bool], first: Int, slices: u16) {
   var left = slices
   while left != 0 {
     invariant left & ~slices == 0
-    invariant every slice, was_marked in old marks {
-      marks[slice] == (was_marked or has_bit(slices & ~left, slice - first))
-    }
 
     if edit marks.get(first + Int(left.trailing_zeros())) is some(is_marked) { is_marked = true }
     left &= left - 1
@@ -243,12 +239,6 @@ pub simd fn Chart.watch(self, start: F64, end: F64, cutoff: F32, edit watches: L
   watches.clear()
   skipped = @doubts.partition_point(doubt => doubt.first <= first - slices_per_reel)
   for index in skipped..@doubts.size {
-    invariant every i in 0..index {
-      every slice in first..last + 1 {
-        if reaches(@doubts[i], slice, cutoff) { is_watched(watches, @doubts[i]) }
-      }
-    }
-
     doubt = @doubts[index]
     if doubt.first > last { break }
     if reaches_any(doubt, first, last, cutoff) { add_watch(edit watches, doubt) }

@@ -163,10 +163,7 @@ type Slots {
 fn Slots.push_links(edit self, arm: Size, chain: Chain) {
   claim (old @names).is_prefix_of(@names) and are_named(@names, old @names.size, chain.link_names())
 
-  for done, link in chain.links {
-    invariant @names.size == old @names.size + done and (old @names).is_prefix_of(@names)
-    invariant every i in 0..done { @names[old @names.size + i] == chain.links[i].name }
-
+  for link in chain.links {
     @push(link.name, Carrier { arm, depth: link.depth }, link.rod, link.radius)
   }
 
@@ -181,7 +178,6 @@ fn Slots.push_fixtures(edit self, fixtures: [Part]) fails Problem {
 
   for done, part in fixtures {
     invariant @names.size == old @names.size + done and (old @names).is_prefix_of(@names)
-    invariant every i in 0..done { @names[old @names.size + i] == fixtures[i].name }
 
     shapes.validate(part)
     Capsule { start, end, radius } = part.capsule
@@ -214,7 +210,6 @@ fn Slots.tiles(self, link_slots: Size, exempt: [Pair], levers: Levers) -> List<T
 
   pairings = pairs.pair_up(@names, link_slots, exempt)
   tiles = pairings.map(pairing => @tile(pairing, levers))
-  prove every i, pairing in pairings { is_packed(tiles[i], pairing) }
   prove every slot in 0..link_slots {
     every other in 0..@names.size {
       if is_due(@names, exempt, slot, other) {
@@ -223,13 +218,7 @@ fn Slots.tiles(self, link_slots: Size, exempt: [Pair], levers: Levers) -> List<T
     }
   } by {
     block = other / lane_count
-    lane = other % lane_count
-    prove is_due(@names, exempt, slot, block * lane_count + lane)
     prove pairs.covers(@names, exempt, pairings, slot, block)
-    if pairings.find_where(pairing => pairing.slot == slot and pairing.block == block) is some(i) {
-      prove pairings[i].lanes[lane]
-      prove tiles[i].has_pair(slot, other)
-    }
   }
 
   tiles

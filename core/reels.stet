@@ -50,10 +50,8 @@ fn bodies_of(chain: Chain) -> List<Body> {
 
   var bodies = List<Body>(), first_link: Size = 0
   for index, link in chain.links {
-    invariant first_link <= index and (first_link == index or index < chain.links.size)
     invariant every i in 0..first_link { is_held(bodies, i, chain.links[i].depth) }
     invariant every i in first_link..index { chain.links[i].depth == chain.links[index].depth }
-    invariant are_in_order(bodies)
     invariant every body in bodies {
       every later in chain.links[index..] { body.depth <= later.depth }
     }

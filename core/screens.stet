@@ -205,7 +205,6 @@ inline fn Screen.weigh_fixture(edit self, arm: ArmModel, reel: Reel, body: Body,
   }
 
   for link in body.first_link..body.end_link {
-    invariant @follows(old self)
     invariant every done in body.first_link..link {
       if @model.directory.tile_of(arm.first_slot + done, fixture.slot) is some(due) {
         @accounts_for(reel.gauge_still(done, fixture.stick), due, fixture.slot % lane_count)
@@ -264,10 +263,6 @@ pub simd fn Screen.between_arms(edit self, edit first: Reel, edit second: Reel) 
     }
 
     for b in reverse 0..second.hulls.size {
-      invariant every i in a + 1..first.hulls.size {
-        every j in 0..second.hulls.size { were_screened(i, j) }
-      }
-
       invariant every j in b..second.hulls.size { were_screened(a, j) }
 
       if @are_near(first, a, second, b) {
@@ -328,7 +323,6 @@ inline fn Screen.weigh_link(
 
   body = other.figure.bodies[b]
   for far in body.first_link..body.end_link {
-    invariant @follows(old self)
     invariant every done in body.first_link..far {
       if @model.directory.tile_of(slot, arm_b.first_slot + done) is some(due) {
         @accounts_for(

@@ -268,8 +268,6 @@ fn join(chart: Chart, swept: [Interval], edit timeline: Timeline) {
   claim is_backed(timeline, chart, swept)
 
   for interval in swept {
-    invariant is_backed(timeline, chart, swept)
-
     if not (interval.start <= timeline.now()) {
       record_screened(chart, interval.start, edit timeline)
     }

@@ -114,9 +114,6 @@ simd fn survey_in_shares(samples: [Sample], joint_count: Size, row: Size) -> Sur
   })
 
   spec steps = shares.length * stride
-  prove every i, part in parts {
-    if part is some(found) { found.covers(samples, row, i * steps, (i + 1) * steps + 1) }
-  }
 
   var whole = try parts[0].take()
   for index in 1..parts.size {
@@ -181,13 +178,6 @@ simd fn survey(samples: [Sample], from: Size, joint_count: Size, row: Size) -> S
   var lowest = before, highest = before, top_rates = zeros, shortest_step = F64.infinity()
   var odometers = List.filled((samples.size - from - 1).ceil_div(stride) + 1, zeros)
   for mark in 1..odometers.size {
-    spec seen = min(from + (mark - 1) * stride + 1, samples.size)
-
-    invariant identical(time, samples[seen - 1].time) and not shortest_step.is_nan()
-    invariant Survey { lowest, highest, top_rates: zeros, shortest_step, odometers: [] }.covers(
-      samples, row, from, seen,
-    )
-
     var turns = zeros
     for index in from + (mark - 1) * stride + 1..min(from + mark * stride + 1, samples.size) {
       invariant identical(time, samples[index - 1].time) and not shortest_step.is_nan()
@@ -243,17 +233,7 @@ pub fn Track.start(self) -> F64 { @samples[0].time }
 pub fn Track.end(self) -> F64 {
   claim every sample in @samples { @samples[0].time <= sample.time <= result }
 
-  proof times_rise(self)
   @samples[@samples.size - 1].time
-}
-
-proof fn times_rise(track: Track) {
-  claim every j, sample in track.samples {
-    every i in 0..j { track.samples[i].time < sample.time }
-  }
-
-  prove track.surveys[0].covers(track.samples, 0, 0, track.samples.size)
-  prove every i in 1..track.samples.size { track.samples[i - 1].time < track.samples[i].time }
 }
 
 pub fn Track.lowest(self, joint: Size) -> F64 {

@@ -94,8 +94,6 @@ inline fn Ladder.fill(self, rows: [Row], turns: [Row], edit table: [Row]) {
       identical(sum[lane], @travel(joint, lane, rows, turns))
     }
 
-    invariant every depth in joint..@joint_count { @is_filled(depth, rows, turns, table) }
-
     at = @first_joint + joint
     turn = turns[at / lane_count][at % lane_count]
     levers = rows[@first_row + joint]

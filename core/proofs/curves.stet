@@ -7,9 +7,5 @@ proof fn sag_is_bounded(from: F64, to: F64, sag: F64, s: F64) {
 
   (weight, slope) = (s * (1.0 - s), (to - from).abs())
   prove 0.0 <= weight <= 0.25 + 1e-15
-  prove weight <= s + 1e-15 and weight <= 1.0 - s + 1e-15
-  prove lesser(from, to) + weight * slope <= from + (to - from) * s + 5e-12 by { cases from < to }
-  prove weight * sag - weight * slope <= greater(sag - slope, 0.0) * 0.25 + 3e-12 by {
-    cases sag > slope
-  }
+  prove lesser(from, to) + weight * slope <= from + (to - from) * s + 5e-12
 }

@@ -35,15 +35,7 @@ proof fn is_past_the_end(u: F64, v: F64, x: F64, y: F64) {
   require u <= x + 5e-16
   claim u * y - v * x <= 2e-11
 
-  if u >= 0.0 {
-    prove u * u <= x * x + 2e-15
-    prove (y - v) * (y + v) <= 1e-14
-    prove y - v <= 1.1e-11
-  } else if x <= 0.0 {
-    prove x * x <= u * u + 2e-15
-    prove (v - y) * (y + v) <= 1e-14
-    prove v - y <= 1.1e-11
-  }
+  if u >= 0.0 { prove y - v <= 1.1e-11 } else if x <= 0.0 { prove v - y <= 1.1e-11 }
 }
 
 // The arc lies behind its tangent at (x, y), so that end gets furthest toward any (u, v) beyond it.
@@ -53,9 +45,8 @@ proof fn end_is_nearest(u: F64, v: F64, cos: F64, sin: F64, x: F64, y: F64) {
   require x <= cos <= 1.0, sin.abs() <= 1.0, cos * cos + sin * sin <= 1.0
   claim u * (cos - x) + v * (sin - y) <= 5.5e-8
 
+  // Expanding these two squares gives the next line.
   prove (cos - x) * (cos - x) >= 0.0 and (sin - y) * (sin - y) >= 0.0
   prove x * (cos - x) + y * (sin - y) <= 1e-14
-  prove v * (x * (cos - x) + y * (sin - y)) <= 2e-14
-  prove (u * y - v * x) * (cos - x) <= 4.1e-11
   prove y * (u * (cos - x) + v * (sin - y)) <= 5e-11
 }
