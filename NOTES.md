@@ -47,5 +47,6 @@
     rounded by more or less.
   - They use fewer splits, so a search may finish where the plain sweep's would run out.
 - A check takes no shortcuts if `max_splits` is under 100,000, the tolerance is over a thousandth of
-  the cell's extent, a base is within the margin of a fixture, or the numbers are extreme, such as
-  angles of thousands of radians. One that ends unresolved is done again without them.
+  the cell's extent from the origin, a base is within the margin of a fixture, or the numbers are
+  extreme, such as angles of thousands of radians. One that ends unresolved is done again without
+  them.
