@@ -86,6 +86,12 @@ test "max_delay is kept to, and is itself tried" {
   expect cell().check(sweep_a, sweep_b, long_step).delay == :start_later(:second, 2.5)
 }
 
+test "waiting for the other arm to finish wins if it's shorter, though it's between two steps" {
+  lingering = sweep_a + swing([(8.0, 1.5)])
+  expect cell().check(lingering, sweep_b, Options { ..options, delay_step: 9.0 }).delay
+    == :start_later(:first, 3.0)
+}
+
 test "a search that runs out of splits says so" {
   tiny_step = Options { ..options, delay_step: 1e-300, max_splits: 2_000 }
   expect cell().check(sweep_a, sweep_b, tiny_step).delay == :gave_up
