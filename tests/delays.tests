@@ -1,4 +1,4 @@
-import armclear { Cell, Options, Sample, Side, Verdict, delayed }
+import armclear { Cell, Delay, Options, Sample, Side, Verdict, delayed }
 import math { pi }
 import random
 import ./booms { boom, post, swing }
@@ -138,4 +138,43 @@ test "the delay clears the motion, and no shorter step does" (seed: u64) {
     expect Side.all.all(other => verdict_of(with_delay(first, second, other, shorter)) != :clear)
     shorter += 0.25
   }
+}
+
+// Every delay that NOTES.md says is tried, from the best to the worst.
+fn candidates(motions: [List<Sample>; 2], asked: Options) -> List<(Side, F64)> {
+  var found = List<(Side, F64)>()
+  for side in [Side.second, :first] {
+    (own, other) = (motions[Int(side)], motions[1 - Int(side)])
+    last = min(other[other.size - 1].time - own[0].time, asked.max_delay)
+    var steps = 1.0
+    while steps * asked.delay_step < last {
+      found.push((side, steps * asked.delay_step))
+      steps += 1.0
+    }
+
+    if last > 0.0 { found.push((side, last)) }
+  }
+
+  found.sorted_by(((_, seconds)) => seconds)
+}
+
+// Checks each candidate in full, as a caller who had no search would.
+fn best_delay(motions: [List<Sample>; 2], asked: Options) -> Delay {
+  if verdict_of(motions) == :clear { return :not_needed }
+  for (side, seconds) in candidates(motions, asked) {
+    if verdict_of(with_delay(motions[0], motions[1], side, seconds)) == :clear {
+      return :start_later(side, seconds)
+    }
+  }
+
+  :none_found
+}
+
+test "the delay is the best of all that are to be tried, for any step and limit" (seed: u64) {
+  set_time_limit(120s)
+  var rng = random.new(seed)
+  motions = [wander(edit rng, 0.0), wander(edit rng, pi)]
+  max_delay = if rng.chance(0.3) { rng.float() * 4.0 } else { F64.infinity() }
+  asked = Options { ..options, delay_step: 0.2 + rng.float() * [0.5, 5.0][rng.below(2)], max_delay }
+  expect cell().check(motions[0], motions[1], asked).delay == best_delay(motions, asked)
 }
