@@ -32,10 +32,16 @@ pub spec fn Delay.can_be_applied(
 type Search {
   side: Side,
   limit: F64,
+  steps: F64 = 0.0,
   tried: F64 = 0.0,
   clash: Sighting,
   clash_delay: F64 = 0.0,
   moves_with_delay: Bool = false,
+}
+
+// The next delay to try, which is endless once there are no more.
+fn Search.next(self, step: F64) -> F64 {
+  if @tried < @limit { min((@steps + 1.0) * step, @limit) } else { F64.infinity() }
 }
 
 // Returns the shortest delay that's clear. `sweep` has the closest that's been seen with none.
@@ -69,48 +75,40 @@ pub fn find(edit sweep: Sweep, shortcuts: read Shortcuts?, options: Options) -> 
   if alone == :unsafe { return :none_found }
 
   routes = shortcuts?.routes() else []
-  var steps = 0.0
-  while waits.any(search => search.tried < search.limit) {
-    invariant steps >= 0.0
-      and every wait in waits { wait.tried >= 0.0 and wait.limit <= options.max_delay }
+  step = options.delay_step
+  loop {
+    invariant every wait in waits { wait.steps >= 0.0 and wait.tried >= 0.0 }
+    invariant every wait in waits { wait.limit <= options.max_delay }
     decreases sweep.splits_left
 
-    steps += 1.0
-    spec splits = sweep.splits_left
-    for at, edit search in waits {
-      invariant sweep.splits_left < splits
-        or (sweep.splits_left == splits
-          and any i in at..waits.size { waits[i].tried < waits[i].limit })
-      invariant every wait in waits { wait.tried >= 0.0 and wait.limit <= options.max_delay }
+    // The shorter goes first, and on a tie that's the second arm's.
+    edit search = waits[if waits[0].next(step) <= waits[1].next(step) { 0 } else { 1 }]
+    if search.tried >= search.limit { return :none_found }
 
-      if search.tried >= search.limit { continue }
+    // No timing keeps an arm clear of itself or of a fixture.
+    clash = search.clash
+    if clash.gap <= options.margin and not sweep.is_between_arms(clash) { return :none_found }
 
-      // No timing keeps an arm clear of itself or of a fixture.
-      clash = search.clash
-      if clash.gap <= options.margin and not sweep.is_between_arms(clash) { return :none_found }
+    // Each try costs a split, so that a tiny step can't make the search endless.
+    if not sweep.spend_split() { return :gave_up }
+    search.tried = search.next(step)
+    search.steps += 1.0
+    sweep.set_delay(Int(search.side), search.tried)
+    if search.clashes_again(edit sweep, options.margin) { continue }
 
-      // Each try costs a split, so that a tiny step can't make the search endless.
-      if not sweep.spend_split() { return :gave_up }
-      search.tried = min(steps * options.delay_step, search.limit)
-      sweep.set_delay(Int(search.side), search.tried)
-      if search.clashes_again(edit sweep, options.margin) { continue }
-
-      if is_clear(edit sweep, shortcuts, routes, alone == :clear, options.margin) {
-        if sweep.tracks[Int(search.side)].can_wait(search.tried) {
-          return :start_later(search.side, search.tried)
-        }
-
-        search.limit = search.tried
-      } else if sweep.closest.gap <= options.margin {
-        search.clash = sweep.closest
-        search.clash_delay = search.tried
-      } else if sweep.splits_left == 0 {
-        return :gave_up
+    if is_clear(edit sweep, shortcuts, routes, alone == :clear, options.margin) {
+      if sweep.tracks[Int(search.side)].can_wait(search.tried) {
+        return :start_later(search.side, search.tried)
       }
+
+      search.limit = search.tried
+    } else if sweep.closest.gap <= options.margin {
+      search.clash = sweep.closest
+      search.clash_delay = search.tried
+    } else if sweep.splits_left == 0 {
+      return :gave_up
     }
   }
-
-  :none_found
 }
 
 // Most delays fail where the one before did, by one arm's clock or the other's, and looking there
