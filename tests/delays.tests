@@ -102,6 +102,16 @@ test "a delay that would round two samples to the same time isn't offered" {
   expect cell().check(sweep_a, crowded, options).delay is :start_later(:first, _)
 }
 
+test "but a longer one that keeps them apart is" {
+  // Two segments were joined at 0.6 s, and the second's start was rounded to the next float.
+  (end, start) = (0.6, 6.0 * 0.1)
+  first = swing([(0.0, -1.5), (end, -0.9), (start, -0.9), (3.0, 1.5)])
+  second = swing([(0.0, pi + 1.5), (end, pi + 0.9), (start, pi + 0.9), (3.0, pi - 1.5)])
+  :start_later(side, seconds) =
+    cell().check(first, second, options).delay else panic("some delays keep the samples apart")
+  expect verdict_of(with_delay(first, second, side, seconds)) == :clear
+}
+
 test "the delay's options are checked" {
   no_step = Options { ..options, delay_step: each(0.0, F64.nan()) }
   expect cell().check(sweep_a, sweep_b, no_step) fails :bad_option("delay_step")
