@@ -172,18 +172,28 @@ fn candidates(motions: [List<Sample>; 2], asked: Options) -> List<(Side, F64)> {
 fn best_delay(motions: [List<Sample>; 2], asked: Options) -> Delay {
   if verdict_of(motions) == :clear { return :not_needed }
   for (side, seconds) in candidates(motions, asked) {
-    if verdict_of(with_delay(motions[0], motions[1], side, seconds)) == :clear {
-      return :start_later(side, seconds)
-    }
+    later = with_delay(motions[0], motions[1], side, seconds)
+    verdict = verdict_of(later) catch :out_of_order(_, _) { continue }
+    if verdict == :clear { return :start_later(side, seconds) }
   }
 
   :none_found
 }
 
+// Repeats one of the samples a float later.
+fn crowd(edit rng: random.Rng, edit motion: List<Sample>) {
+  at = rng.below(motion.size)
+  motion.insert(at + 1, Sample { ..motion[at], time: motion[at].time.nextafter(F64.infinity()) })
+}
+
 test "the delay is the best of all that are to be tried, for any step and limit" (seed: u64) {
   set_time_limit(120s)
   var rng = random.new(seed)
-  motions = [wander(edit rng, 0.0), wander(edit rng, pi)]
+  var motions = [wander(edit rng, 0.0), wander(edit rng, pi)]
+  for edit motion in motions {
+    if rng.chance(0.3) { crowd(edit rng, edit motion) }
+  }
+
   max_delay = if rng.chance(0.3) { rng.float() * 4.0 } else { F64.infinity() }
   asked = Options { ..options, delay_step: 0.2 + rng.float() * [0.5, 5.0][rng.below(2)], max_delay }
   expect cell().check(motions[0], motions[1], asked).delay == best_delay(motions, asked)
