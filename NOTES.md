@@ -39,6 +39,7 @@
 - The last delay that's tried is `max_delay`, or the wait for the other arm to finish if that's
   shorter, even if it isn't a multiple of `delay_step`.
 - A delay isn't offered if adding it would round two of the arm's sample times to the same number.
+  Longer ones are still tried.
 - Shortcuts nearly always give the plain sweep's report to the last digit. They can differ in these
   ways:
   - If the least gap is a tie to within rounding, as one that never changes is, any of its moments

@@ -96,12 +96,11 @@ pub fn find(edit sweep: Sweep, shortcuts: read Shortcuts?, options: Options) -> 
     sweep.set_delay(Int(search.side), search.tried)
     if search.clashes_again(edit sweep, options.margin) { continue }
 
-    if is_clear(edit sweep, shortcuts, routes, alone == :clear, options.margin) {
-      if sweep.tracks[Int(search.side)].can_wait(search.tried) {
-        return :start_later(search.side, search.tried)
-      }
+    // Times that one delay rounds together may be kept apart by the next.
+    if not sweep.tracks[Int(search.side)].can_wait(search.tried) { continue }
 
-      search.limit = search.tried
+    if is_clear(edit sweep, shortcuts, routes, alone == :clear, options.margin) {
+      return :start_later(search.side, search.tried)
     } else if sweep.closest.gap <= options.margin {
       search.clash = sweep.closest
       search.clash_delay = search.tried
