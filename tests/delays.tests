@@ -3,7 +3,7 @@ import math { pi }
 import random
 import ./booms { boom, post, swing }
 import ./plain
-import ./samples { Scene, any_number }
+import ./samples { Scene, any_number, wall_clock }
 
 // Two booms face each other, and their reaches overlap by half a meter.
 const facing = Scene { first: boom("a", 0.0), second: boom("b", 1.5), fixtures: [], exempt: [] }
@@ -70,6 +70,18 @@ test "nor while one grazes a fixture, just over the margin or just under it" {
     fenced.check(sweep_a, sweep_b, Options { ..options, max_splits: each(50_000, 5_000_000) })
   expect report.verdict == :unsafe and report.unresolved.any(graze => graze.start < 2.5 < graze.end)
   expect report.delay == :none_found
+}
+
+test "a graze with a fixture ends the search at once, however small the step" {
+  tiny_step = Options { ..options, delay_step: 1e-12, max_splits: each(50_000, 200_000) }
+  report = grazed_cell(1e-6).check(sweep_a, delayed(sweep_b, 3.0), tiny_step)
+  expect report.verdict == :unresolved and report.delay == :none_found
+}
+
+test "so does an arm that stands in the way, whatever time its one sample has" {
+  few_splits = Options { ..options, max_splits: each(50_000, 200_000) }
+  report = cell().check(delayed(sweep_a, wall_clock), swing([(0.0, pi)]), few_splits)
+  expect report.verdict == :unsafe and report.delay == :none_found
 }
 
 test "a delay is offered if a fixture is cleared by less than the tolerance" {
