@@ -3,7 +3,7 @@ import math { pi }
 import random
 import ./booms { boom, post, swing }
 import ./plain
-import ./samples { Scene, any_number, wall_clock }
+import ./samples { Scene, any_case, any_number, wall_clock }
 
 // Two booms face each other, and their reaches overlap by half a meter.
 const facing = Scene { first: boom("a", 0.0), second: boom("b", 1.5), fixtures: [], exempt: [] }
@@ -209,4 +209,29 @@ test "the delay is the best of all that are to be tried, for any step and limit"
   max_delay = if rng.chance(0.3) { rng.float() * 4.0 } else { F64.infinity() }
   asked = Options { ..options, delay_step: 0.2 + rng.float() * [0.5, 5.0][rng.below(2)], max_delay }
   expect cell().check(motions[0], motions[1], asked).delay == best_delay(motions, asked)
+}
+
+// The step is so small that a search which tried the delays would run out of splits.
+test "where timing changes no gap, no delay is tried" (seed: u64) {
+  set_time_limit(120s)
+  var rng = random.new(seed)
+  var (scene, motions) = any_case(edit rng, 3, 2)
+  if rng.chance(0.5) {
+    side = rng.below(2)
+    motions[side] =
+      List.filled_by(rng.between(1, 3), i => Sample { ..motions[side][0], time: F64(i) })
+  } else {
+    for gap in plain.gaps_at(scene, motions[0], motions[1], 0.0) {
+      if gap.pair.0.starts_with("a") and gap.pair.1.starts_with("b") { scene.exempt.push(gap.pair) }
+    }
+  }
+
+  // The margin is a little over the least gap, or grazes it.
+  drawn = Cell(scene.first, scene.second, scene.fixtures, scene.exempt)
+  first_look = Options { margin: 0.0, tolerance: 0.001, max_delay: 0.0 }
+  closest = drawn.check(motions[0], motions[1], first_look).closest else return
+  margin = max(closest.gap + any_number(edit rng, 0.001), 0.0)
+  max_splits = if rng.chance(0.5) { 50_000 } else { 200_000 }
+  asked = Options { margin, tolerance: 0.001, delay_step: 1e-12, max_splits }
+  expect drawn.check(motions[0], motions[1], asked).delay is :not_needed | :none_found
 }
