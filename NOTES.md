@@ -36,6 +36,8 @@
 - If `max_splits` runs out, an unsafe interval may be a single moment, beside unresolved ones.
 - A delay has to clear the whole motion, and not just the first unsafe interval. One is looked for
   when the verdict is unresolved too.
+- No delay is tried where waiting can't widen the gap: if either arm never moves, or one hits or
+  grazes itself or a fixture.
 - The last delay that's tried is `max_delay`, or the wait for the other arm to finish if that's
   shorter, even if it isn't a multiple of `delay_step`.
 - A delay isn't offered if adding it would round two of the arm's sample times to the same number.

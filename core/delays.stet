@@ -11,7 +11,8 @@ import ./tracks { Sample, still_rise }
 pub type Side = first | second
 
 // - start_later: the motion is clear once these seconds are added to each of that arm's times.
-// - none_found: no delay that was tried is clear. One between two steps still might be.
+// - none_found: waiting can't help, or no delay that was tried is clear. One between two steps
+//   still might be.
 // - gave_up: `max_splits` ran out before all of the delays were tried.
 pub type Delay = not_needed | start_later(Side, F64) | none_found | gave_up
 
@@ -64,6 +65,11 @@ pub fn find(edit sweep: Sweep, shortcuts: read Shortcuts?, options: Options) -> 
       and (not is_clear_alone or Shortcuts.judge_alone(margin: margin) returned :clear)
   }
 
+  if options.max_delay == 0.0 { return :none_found }
+
+  // If one arm never moves, the other passes it in just the same way at any time.
+  if sweep.tracks.any(track => track.is_still()) { return :none_found }
+
   var waits = [Side.second, :first].map(side => {
     // Once an arm waits for the other to finish, waiting longer changes nothing.
     longest = sweep.tracks[1 - Int(side)].end() - sweep.tracks[Int(side)].start()
@@ -72,8 +78,11 @@ pub fn find(edit sweep: Sweep, shortcuts: read Shortcuts?, options: Options) -> 
 
   sweep.allow_splits(options.max_splits)
   alone = shortcuts?.judge_alone(edit sweep, options.margin)
-  if alone == :unsafe { return :none_found }
+  if alone == :unsafe or (alone != :clear and fails_alone(edit sweep, options)) {
+    return :none_found
+  }
 
+  sweep.allow_splits(options.max_splits)
   routes = shortcuts?.routes() else []
   step = options.delay_step
   loop {
@@ -108,6 +117,15 @@ pub fn find(edit sweep: Sweep, shortcuts: read Shortcuts?, options: Options) -> 
       return :gave_up
     }
   }
+}
+
+// Whether an arm hits or grazes itself or a fixture, which waiting can't mend. It's false if the
+// splits run out before that's known.
+fn fails_alone(edit sweep: Sweep, options: Options) -> Bool {
+  sweep.allow_splits(options.max_splits)
+  sweep.set_delay(0, 0.0)
+  sweep.rewind(:alone)
+  not searches.is_clear(edit sweep, options.margin) and sweep.splits_left > 0
 }
 
 // Most delays fail where the one before did, by one arm's clock or the other's, and looking there

@@ -9,8 +9,8 @@ pub data Options {
   // Time is divided until the parts in question travel no further than this.
   tolerance: F64 = 0.0001,
 
-  // How many times an interval may be halved in each of the three searches, which are for the
-  // closest approach, the verdicts and the delay.
+  // How many times an interval may be halved in each search. Those are for the closest approach,
+  // for the verdicts, for whether each arm is clear alone, and for the delay.
   max_splits: Size = 5_000_000,
 
   // The delays that are tried are multiples of `delay_step`, and then the longest that's of use or

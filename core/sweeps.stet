@@ -148,8 +148,8 @@ pub fn Sweep.end(self) -> F64 {
   max(@tracks[0].end() + @delays[0], @tracks[1].end() + @delays[1])
 }
 
-// Which pairs a sweep measures.
-pub type Scope = everything | between_arms
+// Which pairs a sweep measures. An arm is `alone` against itself and the fixtures.
+pub type Scope = everything | between_arms | alone
 
 // Starts again, with one interval for all of the time, and no shortcuts.
 pub fn Sweep.rewind(edit self, scope: Scope) {
@@ -162,6 +162,9 @@ pub fn Sweep.rewind(edit self, scope: Scope) {
   match scope {
     :everything => for tile in 0..@layout.tiles.size { @tiles.push(tile) }
     :between_arms => @tiles.extend(@layout.between_arms)
+    :alone => for index, tile in @layout.tiles {
+      if not tile.is_between_arms() { @tiles.push(index) }
+    }
   }
 
   for block in 0..@layout.carriages.size { @link_blocks.push(block) }

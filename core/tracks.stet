@@ -252,6 +252,8 @@ pub fn Track.highest(self, joint: Size) -> F64 {
   @surveys[joint / lane_count].highest[joint % lane_count]
 }
 
+pub fn Track.is_still(self) -> Bool { @surveys.all(found => found.lowest == found.highest) }
+
 // How far a joint turns in all.
 pub fn Track.turned(self, joint: Size) -> F64 {
   odometers = @surveys[joint / lane_count].odometers

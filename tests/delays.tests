@@ -109,6 +109,11 @@ test "a search that runs out of splits says so" {
   expect cell().check(sweep_a, sweep_b, tiny_step).delay == :gave_up
 }
 
+test "and so does one that runs out before it knows whether a fixture is cleared" {
+  fenced = grazed_cell(0.8 * options.tolerance)
+  expect fenced.check(sweep_a, sweep_b, Options { ..options, max_splits: 5 }).delay == :gave_up
+}
+
 test "a delay that would round two samples to the same time isn't offered" {
   crowded = swing([(0.0, pi + 1.5), (1e-20, pi + 1.5), (3.0, pi - 1.5)])
   expect cell().check(sweep_a, crowded, options).delay is :start_later(:first, _)
