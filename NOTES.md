@@ -9,6 +9,12 @@
 - **Does a faster check have to give the very same digits?** The ticket to tune it says to keep every
   answer. Verdicts and delays are kept, and the rest is too but for the ties under "Other rules".
   Breaking those ties as before would mean halving time down to the tolerance all through a motion.
+- **Should a report say outright that the search for the closest approach ran out?** Today only
+  `at_least` shows it. After a tool spins 3,000 turns at a steady gap, a pass at 60 mm is reported as
+  63 mm, with an `at_least` of the margin. The verdict is still right. The alternative is a new field
+  in the report, or a failure.
+- **Should there be a longest delay by default?** There's none, so a report may say to wait for
+  hours, and take most of a minute to find that. A limit would lose those delays.
 - **Is a gap of exactly the margin safe?** No: the spec says "above".
 
 ## Rules that must always hold
