@@ -52,6 +52,8 @@ fn bodies_of(chain: Chain) -> List<Body> {
   for index, link in chain.links {
     invariant every i in 0..first_link { is_held(bodies, i, chain.links[i].depth) }
     invariant every i in first_link..index { chain.links[i].depth == chain.links[index].depth }
+
+    // The bodies stay in order, since no link that's still to come is less deep than any of them.
     invariant every body in bodies {
       every later in chain.links[index..] { body.depth <= later.depth }
     }
