@@ -1,21 +1,10 @@
 # Notes
 
 ## Open questions
-- **How does an arm move between two samples?** The spec doesn't say. Each joint is taken to turn
-  at a steady rate. A controller that blends corners or follows splines has to be sampled closely,
-  with the margin raised by what it may still stray.
-- **Which arm should wait?** Both are tried, and the shortest delay wins. On a tie the second waits.
-- **Are there sliding joints?** The spec speaks only of angles, so every joint turns.
-- **Does a faster check have to give the very same digits?** The ticket to tune it says to keep every
-  answer. Verdicts and delays are kept, and the rest is too but for the ties under "Other rules".
-  Breaking those ties as before would mean halving time down to the tolerance all through a motion.
-- **Should a report say outright that the search for the closest approach ran out?** Today only
-  `at_least` shows it. After a tool spins 3,000 turns at a steady gap, a pass at 60 mm is reported as
-  63 mm, with an `at_least` of the margin. The verdict is still right. The alternative is a new field
-  in the report, or a failure.
-- **Should there be a longest delay by default?** There's none, so a report may say to wait for
-  hours, and take most of a minute to find that. A limit would lose those delays.
-- **Is a gap of exactly the margin safe?** No: the spec says "above".
+- **What should a search for pauses say if rounding spoils its best plan?** That takes times so large
+  that an arm goes more than a tenth of the tolerance from one float to the next, and a gap about
+  that near the margin. It gives up, though `max_splits` didn't run out, since it can't tell which
+  plan is then the best. The alternative is a sixth answer.
 
 ## Rules that must always hold
 1. A motion is never called clear if two parts come within the margin at any moment, even between
@@ -27,8 +16,15 @@
 5. Nothing comes closer than the closest approach's lower bound, and the gap that's reported
    really occurs, between those parts at that time.
 6. If I apply the start delay that I was given, the motion is clear.
+7. If I apply the pauses that I was given, the motion is clear, between samples too.
+8. Pauses change only timing: each arm takes the same path at the same speeds, and stops only where
+   and for as long as I allowed.
+9. No allowed plan that's clear beyond the tolerance finishes earlier than the one that I was given.
 
 ## Other rules
+- Every joint turns, and none slides. A controller that blends corners or follows splines has to be
+  sampled closely, with the margin raised by what it may still stray.
+- A gap of exactly the margin is unsafe.
 - Every number has to be within ±1e15, since a much larger angle has no sine. NaN is refused.
 - A radius or a margin may be 0, but not negative. A gap is negative where parts overlap.
 - Sample times have to rise strictly. One sample is enough, for an arm that stands still.
@@ -40,6 +36,7 @@
   goes further than the tolerance in that step, the closest approach's bound is looser by as much,
   and a gap that near the margin is unresolved.
 - If `max_splits` runs out, an unsafe interval may be a single moment, beside unresolved ones.
+- Both arms' delays are tried, and the shortest wins. On a tie the second waits.
 - A delay has to clear the whole motion, and not just the first unsafe interval. One is looked for
   when the verdict is unresolved too.
 - No delay is tried where waiting can't widen the gap: if either arm never moves, or one hits or
@@ -59,3 +56,17 @@
   the cell's extent from the origin, a base is within the margin of a fixture, or the numbers are
   extreme, such as angles of thousands of radians. One that ends unresolved is done again without
   them.
+- Of the plans that finish earliest, the one with the least pausing wins, and then the one with the
+  least by the first arm. Two finishes tie if they differ by a few floats, or by a trillionth of the
+  motions' length. A limit that's within a trillionth of itself of whole steps allows that many.
+- A plan needs 0.6 of the tolerance to spare above the margin, so that a check is sure to call it
+  clear, and 0.75 of it is enough. An arm with less than that from itself or a fixture grazes it, and
+  is blocked, unless a check calls the whole motion clear as it is.
+- If times are too large to divide finely enough to clear an arm of itself and the fixtures, and no
+  hit or graze is seen, no plan is found.
+- A hold at an arm's last sample, or with a limit under one step, is accepted and never used. No plan
+  takes a time past 1e15.
+- Applying pauses never rounds two sample times together: the later one goes to the next float. So
+  no plan is passed over for that.
+- Pauses may be applied in any order. Two at one sample add up, and one of 0 s changes nothing. One
+  whose sample doesn't exist, or whose seconds aren't from 0 to 1e15, is refused.
