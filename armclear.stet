@@ -11,6 +11,7 @@ import ./core/frames
 import ./core/layouts { Layout }
 import ./core/models { Model }
 import ./core/pairs
+import ./core/pauses
 import ./core/problems
 import ./core/requests
 import ./core/shapes
@@ -34,6 +35,7 @@ pub type Verdict = timelines.Verdict
 pub type Interval = timelines.Interval
 pub type Side = delays.Side
 pub type Delay = delays.Delay
+pub type Pause = pauses.Pause
 pub type Problem = problems.Problem
 
 pub fn point(x: F64, y: F64, z: F64) -> Point { shapes.point(x, y, z) }
@@ -80,4 +82,9 @@ pub fn Cell.check(self, first: [Sample], second: [Sample], options: Options) -> 
 // The same motion, started later.
 pub fn delayed(motion: [Sample], seconds: F64) -> List<Sample> {
   motion.map(sample => Sample { ..sample, time: sample.time + seconds })
+}
+
+// The same motion, with these pauses. A held sample appears twice, on arrival and on leaving.
+pub fn paused(motion: [Sample], stops: [Pause]) -> List<Sample> fails Problem {
+  pauses.apply(motion, stops)
 }

@@ -19,6 +19,7 @@ pub type Problem =
   | bad_sample(Text, Size)
   | out_of_order(Text, Size)
   | bad_option(Text)
+  | bad_pause(Int)
 
 pub Problem is Shown {
   fn text(self) -> Text {
@@ -34,6 +35,7 @@ pub Problem is Shown {
         "sample {sample} of {arm} needs a time and one angle for each joint, within ±1e15"
       :out_of_order(arm, sample) => "sample {sample} of {arm} isn't later than the one before it"
       :bad_option(name) => "the option {name} is out of range"
+      :bad_pause(sample) => "the pause at sample {sample} needs that sample, and 0 to 1e15 seconds"
     }
   }
 }
