@@ -19,6 +19,8 @@ pub type Problem =
   | bad_sample(Text, Size)
   | out_of_order(Text, Size)
   | bad_option(Text)
+  | bad_hold(Text, Int)
+  | duplicate_hold(Text, Int)
   | bad_pause(Int)
 
 pub Problem is Shown {
@@ -35,6 +37,9 @@ pub Problem is Shown {
         "sample {sample} of {arm} needs a time and one angle for each joint, within ±1e15"
       :out_of_order(arm, sample) => "sample {sample} of {arm} isn't later than the one before it"
       :bad_option(name) => "the option {name} is out of range"
+      :bad_hold(arm, sample) =>
+        "the hold at sample {sample} of {arm} needs that sample, and a limit of 0 or more"
+      :duplicate_hold(arm, sample) => "sample {sample} of {arm} has two holds"
       :bad_pause(sample) => "the pause at sample {sample} needs that sample, and 0 to 1e15 seconds"
     }
   }

@@ -1,0 +1,69 @@
+// Where an arm may pause, and for how many steps.
+
+import ./problems { Problem, max_magnitude }
+import ./requests { Options }
+import ./tracks { Track }
+
+// The arm may stop at this sample, counted from 0, for up to `limit` seconds.
+pub data Hold { sample: Int, limit: F64 = F64.infinity() }
+
+pub fn validate(arm: Str, sample_count: Size, holds: [Hold]) fails Problem {
+  var listed = Set<Int>()
+  for hold in holds {
+    Hold { sample, limit } = hold
+    if not (0 <= sample < sample_count and limit >= 0.0) { fail :bad_hold(arm, sample) }
+    if listed.has(sample) { fail :duplicate_hold(arm, sample) }
+    listed.add(sample)
+  }
+}
+
+// A hold that's of use, and its time in the motion as supplied.
+pub data Halt { hold: Hold, time: F64, max_steps: F64 }
+
+// What one arm is allowed. Its counts of steps are floats, since they may be endless.
+pub data Itinerary {
+  // In sample order.
+  halts: List<Halt>,
+  end: F64,
+
+  // For all of its pauses together.
+  max_steps: F64,
+
+  // How long it can pause, and still end no later than the other arm does with no pauses.
+  spare_steps: F64,
+}
+
+// How much of a duration may be rounding. It allows for one that's a long sum.
+const rounding = 1e-12
+
+pub fn Itinerary.new(own: Track, other: Track, holds: [Hold], options: Options) -> Itinerary {
+  step = options.delay_step
+  var halts = List<Halt>()
+  for hold in holds.sorted_by(listed => listed.sample) {
+    max_steps = steps_within(hold.limit, step)
+
+    // An arm stays at its last sample anyway.
+    if max_steps >= 1.0 and hold.sample < own.samples.size - 1 {
+      halts.push(Halt { hold, time: own.samples[hold.sample].time, max_steps })
+    }
+  }
+
+  // A check would refuse a motion that ran on for longer.
+  steps_in_range = ((max_magnitude - max(own.end(), 0.0)) / step).floor()
+  (start, end) = (min(own.start(), other.start()), max(own.end(), other.end()))
+  error = rounding * (end - start) + 4.0 * F64.epsilon() * end.abs()
+  Itinerary {
+    halts,
+    end: own.end(),
+    max_steps: min(steps_within(options.max_delay, step), steps_in_range),
+    spare_steps: in_steps(end - own.end(), step, error),
+  }
+}
+
+fn steps_within(limit: F64, step: F64) -> F64 { in_steps(limit, step, rounding * limit).floor() }
+
+// It's a whole number if `seconds` is within `error` of one.
+fn in_steps(seconds: F64, step: F64, error: F64) -> F64 {
+  whole = (seconds / step).round()
+  if (whole * step - seconds).abs() <= error { whole } else { seconds / step }
+}
