@@ -1,0 +1,104 @@
+// Says whether the arms keep clear of each other while each makes one move of a plan.
+
+import ./layouts { Layout }
+import ./rows { lane_count }
+import ./searches
+import ./sweeps { Sweep, Watch }
+import ./tracks { Track }
+
+// From `start` to `end` by its own clock, which is `delay` late, an arm either follows its motion
+// or stands at the sample `held`.
+pub data Move { start: F64, end: F64, delay: F64 = 0.0, held: Int? = none }
+
+pub type Encounters {
+  layout: read Layout,
+  margin: F64,
+
+  // Its splits pay for all of the work.
+  pub readonly sweep: Sweep,
+
+  // The tiles between the arms.
+  watches: List<Watch>,
+
+  // For each arm, both tracks, with its own cut down to the sample where it last stood.
+  parked: [[Track; 2]; 2],
+
+  // By an arm, the sample where it stands and the ends of the other's move, whether all of that
+  // move passes it.
+  passes: Map<(Size, Int, u64, u64), Bool> = Map(),
+}
+
+pub fn Encounters.new(layout: Layout, take sweep: Sweep, margin: F64) -> Encounters {
+  watches = layout.between_arms.map(tile => Watch { tile, floors: [-F64.infinity(); lane_count] })
+  tracks = [sweep.tracks[0], sweep.tracks[1]]
+  Encounters { layout, margin, sweep, watches, parked: [tracks, tracks] }
+}
+
+pub fn Encounters.spend_split(edit self) -> Bool { @sweep.spend_split() }
+
+// Whether the arms stay clear while both moves last. It's false if the splits run out. At most one
+// of the moves may have a delay.
+pub fn Encounters.is_clear(edit self, moves: [Move; 2]) -> Bool {
+  match (moves[0].held, moves[1].held) {
+    (none, none) => @are_clear_moving(moves)
+    (some(sample), none) => @is_clear_standing(0, sample, moves)
+    (none, some(sample)) => @is_clear_standing(1, sample, moves)
+    (some(sample), some(other)) => {
+      time = @sweep.tracks[1].samples[other].time
+      @is_passed(0, sample, time, time)
+    }
+  }
+}
+
+fn Encounters.are_clear_moving(edit self, moves: [Move; 2]) -> Bool {
+  late = if moves[0].delay > 0.0 { 0 } else { 1 }
+  @sweep.set_delay(late, moves[late].delay)
+  (start, end) = overlap(moves)
+  is_clear_between(edit @sweep, start, end, @watches, @margin)
+}
+
+fn Encounters.is_clear_standing(edit self, arm: Size, sample: Int, moves: [Move; 2]) -> Bool {
+  // Most holds are out of the other arm's way, and then one sweep does for every step of a pause.
+  other = moves[1 - arm]
+  key = (arm, sample, other.start.bits(), other.end.bits())
+  if not @passes.has(key) {
+    @passes[key] = @is_passed(arm, sample, other.start, other.end)
+  }
+
+  (start, end) = overlap(moves)
+  @passes.get(key) == true or @is_passed(arm, sample, start - other.delay, end - other.delay)
+}
+
+// Whether an arm can stand at a sample while the other goes from `start` to `end` of its motion.
+fn Encounters.is_passed(edit self, arm: Size, sample: Int, start: F64, end: F64) -> Bool {
+  pose = @sweep.tracks[arm].samples[sample..=sample]
+  @parked[arm][arm] = Track(@layout.chains[arm], pose) catch _ {
+    panic("a track's samples are valid")
+  }
+
+  var sweep = Sweep(@layout, @parked[arm], @sweep.tolerance)
+  sweep.allow_splits(@sweep.splits_left)
+  is_clear = is_clear_between(edit sweep, start, end, @watches, @margin)
+  @sweep.allow_splits(sweep.splits_left)
+  is_clear
+}
+
+// The time that two moves share. Where they only touch, rounding may have parted them.
+fn overlap(moves: [Move; 2]) -> (F64, F64) {
+  [first, second] = moves
+  end = min(first.end + first.delay, second.end + second.delay)
+  (min(max(first.start + first.delay, second.start + second.delay), end), end)
+}
+
+fn is_clear_between(
+  edit sweep: Sweep,
+  start: F64,
+  end: F64,
+  watches: [Watch],
+  margin: F64,
+) -> Bool {
+  // Nothing moves outside the sweep's own times.
+  (first, last) = (sweep.start(), sweep.end())
+  sweep.rewind_over(start.clamp(first, last), end.clamp(first, last), watches)
+  searches.is_clear(edit sweep, margin)
+}
