@@ -1,0 +1,151 @@
+// Searches for the best timing of two arms' pauses.
+//
+// A timing is built in order of time. At a halt an arm either goes on to its next, or stands for
+// one step and chooses again. No choice makes a timing better, so if the best so far is always the
+// one that's extended, the first to get to the end is the best of all.
+//
+// What lies ahead depends on how far one arm lags the other, and not on how they came to that. So
+// the work grows with the halts times the lags, and not with the number of plans.
+
+import ./encounters { Encounters, Move }
+import ./holds { Itinerary }
+
+// If one is found, it's how many steps each arm stands at each of its halts.
+pub type Timing = found([List<Size>; 2]) | none_found | gave_up
+
+// An arm is on its way to a halt, or to its end if it has no more, or else has `waited` at it for
+// some steps. `steps` counts those and all before them.
+data Progress { halt: Size = 0, waited: Size = 0, steps: Size = 0 }
+
+// An arm stood at a halt. `earlier` is where the search keeps the wait before it.
+data Wait { arm: Size, halt: Size, steps: Size, earlier: Size? }
+
+// A timing that's clear up to the moves that the arms are making now. It can't finish sooner than
+// `overrun` steps after the motions as supplied.
+data Draft { arms: [Progress; 2], overrun: F64 = 0.0, last_wait: Size? = none }
+
+// Drafts that come to the same one have the same choices ahead, but for their limits.
+data Situation { halts: [Size; 2], lag: Int, is_other_held: Bool, are_both_held: Bool }
+
+type Search {
+  itineraries: [Itinerary],
+  step: F64,
+  drafts: Heap<Draft>,
+  waits: List<Wait> = [],
+
+  // The most steps that a better draft could still stand for, when it came to each situation.
+  allowances: Map<Situation, F64> = Map(),
+}
+
+pub fn find(itineraries: [Itinerary], step: F64, edit encounters: Encounters) -> Timing {
+  var search = Search { itineraries, step, drafts: Heap() }
+  search.drafts.push(Draft { arms: [Progress {}; 2] }, is_better)
+  while search.drafts.pop(is_better) is some(draft) {
+    moves = [search.move_of(draft, 0), search.move_of(draft, 1)]
+
+    // The arm whose move ends first has the next choice.
+    arm = if moves[0].end + moves[0].delay <= moves[1].end + moves[1].delay { 0 } else { 1 }
+    (situation, allowance) = search.situation(draft, arm)
+    if search.allowances.get(situation) is some(earlier) and earlier >= allowance { continue }
+
+    // Each draft costs a split, so that a tiny step can't make the search endless.
+    if not encounters.spend_split() { return :gave_up }
+    if not encounters.is_clear(moves) {
+      if encounters.sweep.splits_left == 0 { return :gave_up }
+      continue
+    }
+
+    if draft.arms[arm].halt == itineraries[arm].halts.size { return :found(search.steps_of(draft)) }
+    search.allowances[situation] = allowance
+    search.go_on(draft, arm)
+    if search.should_try_standing(draft, arm, moves) { search.stand(draft, arm) }
+  }
+
+  :none_found
+}
+
+// By the finish, the pausing in all, and then the first arm's. Beyond that, a draft that has waited
+// less at its halts comes to a situation first, which spares the others.
+fn is_better(a: Draft, b: Draft) -> Bool {
+  if a.overrun != b.overrun { a.overrun < b.overrun } else { a.rank() < b.rank() }
+}
+
+fn Draft.rank(self) -> (Int, Int, Int, Int) {
+  [first, second] = @arms
+  (first.steps + second.steps, first.steps, first.halt + second.halt, first.waited + second.waited)
+}
+
+fn Search.move_of(self, draft: Draft, arm: Size) -> Move {
+  Progress { halt, waited, steps } = draft.arms[arm]
+  halts = @itineraries[arm].halts
+  delay = F64(max(steps - draft.arms[1 - arm].steps, 0)) * @step
+  end = halts.get(halt)?.time else F64.infinity()
+  if waited > 0 {
+    return Move { start: end - @step, end, delay, held: halts[halt].hold.sample }
+  }
+
+  Move { start: halts.get(halt - 1)?.time else -F64.infinity(), end, delay }
+}
+
+// Where a draft is as `arm` chooses, and how much longer the pause that could go on may last.
+fn Search.situation(self, draft: Draft, arm: Size) -> (Situation, F64) {
+  [first, second] = draft.arms
+  situation = Situation {
+    halts: [first.halt, second.halt],
+    lag: first.steps - second.steps,
+    is_other_held: draft.arms[1 - arm].waited > 0,
+    are_both_held: draft.are_both_held(),
+  }
+
+  (situation, @allowance(draft, if situation.is_other_held { 1 - arm } else { arm }))
+}
+
+fn Draft.are_both_held(self) -> Bool { @arms.all(progress => progress.waited > 0) }
+
+// How many more steps an arm's halt allows.
+fn Search.allowance(self, draft: Draft, arm: Size) -> F64 {
+  halt = @itineraries[arm].halts.get(draft.arms[arm].halt) else return 0.0
+  halt.max_steps - F64(draft.arms[arm].waited)
+}
+
+// Whether one more step is allowed, and could help. It can't if the other arm would be still for a
+// whole step of the pause, since the arms then pass in just the same way without that step.
+fn Search.should_try_standing(self, draft: Draft, arm: Size, moves: [Move; 2]) -> Bool {
+  @allowance(draft, arm) >= 1.0
+    and F64(draft.arms[arm].steps) < @itineraries[arm].max_steps
+    and not draft.are_both_held()
+    and moves[arm].end + moves[arm].delay < @itineraries[1 - arm].end + moves[1 - arm].delay
+}
+
+fn Search.stand(edit self, take draft: Draft, arm: Size) {
+  draft.arms[arm].waited += 1
+  draft.arms[arm].steps += 1
+  draft.overrun = max(draft.overrun, F64(draft.arms[arm].steps) - @itineraries[arm].spare_steps)
+  @drafts.push(draft, is_better)
+}
+
+fn Search.go_on(edit self, take draft: Draft, arm: Size) {
+  Progress { halt, waited, steps } = draft.arms[arm]
+  if waited > 0 {
+    @waits.push(Wait { arm, halt, steps: waited, earlier: draft.last_wait })
+    draft.last_wait = @waits.size - 1
+  }
+
+  draft.arms[arm] = Progress { halt: halt + 1, steps }
+  @drafts.push(draft, is_better)
+}
+
+fn Search.steps_of(self, draft: Draft) -> [List<Size>; 2] {
+  var steps: [List<Size>; 2] = [
+    List.filled(@itineraries[0].halts.size, 0),
+    List.filled(@itineraries[1].halts.size, 0),
+  ]
+  var next = draft.last_wait
+  while next is some(index) {
+    wait = @waits[index]
+    steps[wait.arm][wait.halt] = wait.steps
+    next = wait.earlier
+  }
+
+  steps
+}

@@ -1,0 +1,54 @@
+import math { pi }
+import /tests/booms { boom, swing }
+import ./holds { Hold }
+import ./layouts { Layout }
+import ./requests { Options }
+import ./sweeps { Sweep }
+import ./tracks { Track }
+
+// Two booms face each other. Each has a sample every second, which is "x" if it's in the other's
+// way, "." if it's out of it, or the limit of a hold there. Pauses are whole seconds.
+fn timing(first: Str, second: Str, max_splits: Size = 100_000) -> Timing {
+  layout = Layout(boom("a", 0.0), boom("b", 2.0), [], [])
+  scripts = [first, second]
+  motions = List.filled_by(2, arm => swing(List.filled_by(scripts[arm].size, at => {
+    (F64(at), F64(arm) * pi + if scripts[arm][at] == 'x' { 0.0 } else { 1.5 })
+  })))
+
+  tracks = [Track(layout.chains[0], motions[0]), Track(layout.chains[1], motions[1])]
+  itineraries = List.filled_by(2, arm => {
+    var listed = List<Hold>()
+    for sample, mark in scripts[arm].bytes {
+      if mark.to_digit(10) is some(limit) { listed.push(Hold { sample, limit: F64(limit) }) }
+    }
+
+    Itinerary(tracks[arm], tracks[1 - arm], listed, Options { margin: 0.02, delay_step: 1.0 })
+  })
+
+  var sweep = Sweep(layout, tracks, 0.001)
+  sweep.allow_splits(max_splits)
+  var encounters = Encounters(layout, sweep, 0.02)
+  find(itineraries, 1.0, edit encounters)
+}
+
+test "arms that don't meet don't wait" { expect timing("9x9..", "9..x.") == :found([[0, 0], [0]]) }
+
+test "the earliest finish wins, then the least pausing, and then the least by the first arm" {
+  expect timing("9xx...", "9.x.....") == :found([[2], [0]])
+  expect timing("9.x......", "9xx........") == :found([[1], [0]])
+  expect timing("9x.", "9x.") == :found([[0], [1]])
+}
+
+test "one arm's wait may make the other wait later on" {
+  expect timing(".x..9.x.", "1x...x..") == :found([[1], [1]])
+}
+
+test "a wait is spread over holds that are too short for it" {
+  expect timing("...xxx.", "12.xxx.") == :found([[], [1, 2]])
+  expect timing("...xxx.", "11.xxx.") == :none_found
+}
+
+test "a search ends if no wait helps, or if the splits run out" {
+  expect timing("99x", "99x") == :none_found
+  expect timing("9x.", "9x.", max_splits: each(0..6)) == :gave_up
+}
