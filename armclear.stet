@@ -8,10 +8,12 @@ import ./core/arms
 import ./core/checks
 import ./core/delays
 import ./core/frames
+import ./core/holds
 import ./core/layouts { Layout }
 import ./core/models { Model }
 import ./core/pairs
 import ./core/pauses
+import ./core/plans
 import ./core/problems
 import ./core/requests
 import ./core/shapes
@@ -35,7 +37,11 @@ pub type Verdict = timelines.Verdict
 pub type Interval = timelines.Interval
 pub type Side = delays.Side
 pub type Delay = delays.Delay
+pub type Hold = holds.Hold
 pub type Pause = pauses.Pause
+pub type Plan = plans.Plan
+pub type Obstruction = plans.Obstruction
+pub type Pausing = plans.Pausing
 pub type Problem = problems.Problem
 
 pub fn point(x: F64, y: F64, z: F64) -> Point { shapes.point(x, y, z) }
@@ -77,6 +83,19 @@ pub fn Cell.check(self, first: [Sample], second: [Sample], options: Options) -> 
   claim if succeeds { result.has_usable_delay(first, second, options) }
 
   checks.check(@layout, @model, first, second, options)
+}
+
+// Plans the pauses that clear the arms' motions and finish earliest. An arm only stops at its
+// holds.
+pub fn Cell.plan_pauses(
+  self,
+  first: [Sample],
+  second: [Sample],
+  options: Options,
+  first_holds: [Hold] = [],
+  second_holds: [Hold] = [],
+) -> Pausing fails Problem {
+  plans.find(@layout, @model, first, second, options, first_holds, second_holds)
 }
 
 // The same motion, started later.

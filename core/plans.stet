@@ -1,0 +1,115 @@
+// Plans the pauses that clear a pair of motions, and says what was found.
+
+import ./checks
+import ./encounters { Encounters }
+import ./holds { Halt, Hold, Itinerary }
+import ./layouts { Layout }
+import ./models { Model }
+import ./pairs { Pair }
+import ./pauses { Pause }
+import ./problems { Problem }
+import ./requests { Options }
+import ./searches
+import ./sweeps { Sighting, Sweep }
+import ./timings
+import ./tracks { Sample, Track }
+
+// Each arm's pauses, in sample order, and the latest sample time once they're applied.
+pub data Plan { first: List<Pause>, second: List<Pause>, finish: F64 }
+
+// An arm hits or grazes itself or a fixture, at this time of the motion as supplied.
+pub data Obstruction { pair: Pair, time: F64, gap: F64 }
+
+// - not_needed: a check calls the motion clear already.
+// - plan: of the allowed plans that are clear, the one that finishes earliest.
+// - blocked: no pause can mend this, whatever the holds are.
+// - none_found: no allowed plan is clear.
+// - gave_up: `max_splits` ran out before any of those was known.
+pub type Pausing = not_needed | plan(Plan) | blocked(Obstruction) | none_found | gave_up
+
+pub fn find(
+  layout: Layout,
+  model: Model,
+  first: [Sample],
+  second: [Sample],
+  options: Options,
+  first_holds: [Hold],
+  second_holds: [Hold],
+) -> Pausing fails Problem {
+  requests.validate(options)
+  motions = [Track(layout.chains[0], first), Track(layout.chains[1], second)]
+  holds.validate(layout.chains[0].name, first.size, first_holds)
+  holds.validate(layout.chains[1].name, second.size, second_holds)
+  if is_clear(layout, model, first, second, options) { return :not_needed }
+
+  itineraries = [
+    Itinerary(motions[0], motions[1], first_holds, options),
+    Itinerary(motions[1], motions[0], second_holds, options),
+  ]
+
+  var sweep = Sweep(layout, motions, fineness * options.tolerance)
+  margin = sweep.clear_above(options.margin + sweep.tolerance)
+  sweep.allow_splits(options.max_splits)
+  if failure_alone(layout, edit sweep, margin) is some(failure) { return failure }
+
+  sweep.allow_splits(options.max_splits)
+  var encounters = Encounters(layout, sweep, margin)
+  steps = match timings.find(itineraries, options.delay_step, edit encounters) {
+    :found(found) => found
+    :none_found => return :none_found
+    :gave_up => return :gave_up
+  }
+
+  first_pauses = pauses_at(itineraries[0].halts, steps[0], options.delay_step)
+  second_pauses = pauses_at(itineraries[1].halts, steps[1], options.delay_step)
+  (one, other) = (pauses.apply(first, first_pauses), pauses.apply(second, second_pauses))
+
+  // The search rounds times in its own way, so a check of what will really be run has the last
+  // word.
+  if not is_clear(layout, model, one, other, options) { return :gave_up }
+  finish = max(one[one.size - 1].time, other[other.size - 1].time)
+  :plan(Plan { first: first_pauses, second: second_pauses, finish })
+}
+
+// However a check halves time, it clears any gap that's half of the tolerance above the margin. The
+// search has this much of the tolerance as its own, and asks for twice that above the margin. So a
+// check agrees with what it accepts, and it accepts all that's clear beyond the tolerance.
+const fineness = 0.3
+
+fn is_clear(
+  layout: Layout,
+  model: Model,
+  first: [Sample],
+  second: [Sample],
+  options: Options,
+) -> Bool fails Problem {
+  checks.check(layout, model, first, second, Options { ..options, max_delay: 0.0 }).verdict
+    == :clear
+}
+
+// The answer, unless each arm keeps clear of itself and of the fixtures.
+fn failure_alone(layout: Layout, edit sweep: Sweep, margin: F64) -> Pausing? {
+  sweep.rewind(:alone)
+  if searches.is_clear(edit sweep, margin) { return none }
+
+  Sighting { gap, time, tile, lane } = sweep.closest
+  if gap <= sweep.clear_above(margin) {
+    return :blocked(Obstruction { pair: layout.pair(layout.tiles[tile], lane), time, gap })
+  }
+
+  // With splits to spare, it's the times that can't be divided, so a check can't clear any plan.
+  if sweep.splits_left == 0 { :gave_up } else { :none_found }
+}
+
+fn pauses_at(halts: [Halt], steps: [Size], step: F64) -> List<Pause> {
+  var found = List<Pause>()
+  for index, halt in halts {
+    if steps[index] == 0 { continue }
+
+    // Three steps of 0.05 s come to a float more than 0.15 s.
+    seconds = min(F64(steps[index]) * step, halt.hold.limit)
+    found.push(Pause { sample: halt.hold.sample, seconds })
+  }
+
+  found
+}

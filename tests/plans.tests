@@ -1,0 +1,179 @@
+import armclear { Cell, Hold, Options, Part, Pause, Pausing, Plan, Sample, delayed, paused }
+import ./booms { boom, post, swing }
+import ./plain
+import ./samples { Scene, wall_clock }
+
+// The two booms of README.md.
+pub fn facing(fixtures: [Part] = []) -> Scene {
+  var first = boom("left boom", 0.0), second = boom("right boom", 1.5)
+  (first.name, second.name) = ("left", "right")
+  second.base.yaw = 3.14159
+  Scene { first, second, fixtures, exempt: [] }
+}
+
+fn cell(fixtures: [Part] = []) -> Cell { Cell(facing().first, facing().second, fixtures) }
+
+const options = Options { margin: 0.02 }
+const across = swing([(0.0, -1.5), (3.0, 1.5)])
+const at_start: List<Hold> = [Hold { sample: 0 }]
+
+// With shortcuts, and without.
+fn either_way() -> Options { Options { ..options, max_splits: each(5_000_000, 50_000) } }
+
+fn in_words(answer: Pausing) -> Text {
+  :plan(Plan { first, second, finish }) = answer else return "{answer}"
+  "{listed(first)}; {listed(second)}; finish {rounded(finish)}"
+}
+
+fn listed(pauses: [Pause]) -> Text {
+  if pauses.is_empty() { return "none" }
+  pauses.map(pause => "{rounded(pause.seconds)} at {pause.sample}").join(", ")
+}
+
+fn rounded(seconds: F64) -> F64 { (seconds * 1e12).round() / 1e12 }
+
+test "on a tie the second arm pauses, and an arm only pauses if it has a hold" {
+  asked = either_way()
+  expect in_words(cell().plan_pauses(across, across, asked, at_start, at_start))
+    == "none; 1.65 at 0; finish 4.65"
+  expect in_words(cell().plan_pauses(across, across, asked, first_holds: at_start))
+    == "1.65 at 0; none; finish 4.65"
+  expect cell().plan_pauses(across, across, asked) == :none_found
+}
+
+test "both arms may pause" {
+  first = across + swing([(6.0, 1.5), (9.0, -1.5)])
+  second = across + swing([(5.0, 1.5), (8.0, -1.5)])
+  answer = cell().plan_pauses(
+    first,
+    second,
+    either_way(),
+    [Hold { sample: 2 }],
+    [Hold { sample: 0, limit: 2.0 }],
+  )
+  expect in_words(answer) == "2.3 at 2; 1.65 at 0; finish 11.3"
+}
+
+test "a longer pause wins if it finishes earlier, unless it's over max_delay" {
+  (second, asked) = (swing([(1.0, -1.5), (4.0, 1.5), (10.0, 2.5)]), either_way())
+  expect in_words(cell().plan_pauses(across, second, asked, at_start, at_start))
+    == "2.65 at 0; none; finish 10"
+  limited = Options { ..asked, max_delay: 2.0 }
+  expect in_words(cell().plan_pauses(across, second, limited, at_start, at_start))
+    == "none; 0.65 at 0; finish 10.65"
+  expect cell().check(across, second, asked).delay == :start_later(:second, 0.65)
+}
+
+test "a wait is spread over two holds, up to their limits" {
+  (motion, asked) = (swing([(0.0, -2.5), (1.0, -1.5), (4.0, 1.5)]), either_way())
+  var holds = [Hold { sample: 1, limit: 0.15 }, Hold { sample: 0, limit: 1.5 }]
+  answer = cell().plan_pauses(motion, motion, asked, second_holds: holds)
+  expect in_words(answer) == "none; 1.5 at 0, 0.15 at 1; finish 5.65"
+
+  :plan(plan) = answer else panic("it's a plan")
+  applied = paused(motion, plan.second)
+  expect applied.map(sample => (rounded(sample.time), sample.angles[0]))
+    == [(0.0, -2.5), (1.5, -2.5), (2.5, -1.5), (2.65, -1.5), (5.65, 1.5)]
+  expect cell().check(motion, applied, asked).verdict == :clear
+
+  holds[0].limit = 0.1
+  expect cell().plan_pauses(motion, motion, asked, second_holds: holds) == :none_found
+  (limited, endless) =
+    (Options { ..asked, max_delay: 1.6 }, [Hold { sample: 1 }, Hold { sample: 0 }])
+  expect cell().plan_pauses(motion, motion, limited, second_holds: endless) == :none_found
+}
+
+test "an arm can be hit while it stands" {
+  second = swing([(0.0, -1.5), (1.5, 0.0), (3.0, 1.5)])
+  expect cell().plan_pauses(delayed(across, 1.0), second, either_way(), [], [Hold { sample: 1 }])
+    == :none_found
+}
+
+test "a clear motion needs no pauses" {
+  expect cell().plan_pauses(across, delayed(across, 2.0), either_way(), at_start, at_start)
+    == :not_needed
+}
+
+test "an arm that hits a fixture is blocked, whatever the holds are" {
+  fixtures = [post("post", 0.4, 0.4)]
+  holds = at_start.first_items(each(0, 1))
+  :blocked(found) = cell(fixtures).plan_pauses(across, across, either_way(), holds, holds)
+    else panic("the post is in the way")
+  expect found.pair == ("left boom", "post") and 2.07 <= found.time <= 2.5
+  expect plain.gaps_at(facing(fixtures), across, across, found.time)
+    .any(gap => gap.pair == found.pair and (gap.meters - found.gap).abs() <= 1e-13)
+}
+
+// The first boom's tip passes a post with this many tolerances above the margin.
+fn plan_past_post(room: F64) -> Pausing {
+  (out, angle) = (1.1 + options.margin + room * options.tolerance, 1.0)
+  fenced = cell([post("post", out * angle.cos(), out * angle.sin())])
+  fenced.plan_pauses(across, across, either_way(), at_start, at_start)
+}
+
+test "so is one that grazes a fixture, but not one that clears it beyond the tolerance" {
+  :blocked(found) = plan_past_post(each(-1e-8, 1e-8, 0.5)) else panic("the post is grazed")
+  expect (found.gap - options.margin).abs() <= options.tolerance
+  expect plan_past_post(0.8) is :plan(_)
+}
+
+test "a bad hold is refused, though the motion is clear" {
+  later = delayed(across, 2.0)
+  expect cell()
+    .plan_pauses(across, later, options, at_start, at_start + [Hold { sample: 2 }]) fails :bad_hold(
+      "right",
+      2,
+    )
+  expect cell()
+    .plan_pauses(across, later, options, at_start, at_start + at_start) fails :duplicate_hold(
+      "right",
+      0,
+    )
+  negative = [Hold { sample: 0, limit: -1.0 }]
+  expect cell().plan_pauses(across, later, options, at_start, negative) fails :bad_hold("right", 0)
+  message = "{cell().plan_pauses(across, later, options, negative)}" catch problem { "{problem}" }
+  expect message == "the hold at sample 0 of left needs that sample, and a limit of 0 or more"
+}
+
+test "so is whatever a check refuses" {
+  expect cell().plan_pauses(across, [], options, at_start, at_start) fails :no_samples("right")
+  expect cell().plan_pauses(across + across, across, options) fails :out_of_order("left", 2)
+  expect cell().plan_pauses(across, delayed(across, 2.0), Options {
+    ..options,
+    max_delay: -1.0,
+  }) fails :bad_option("max_delay")
+}
+
+test "with a tiny step the search gives up, and with a huge one it doesn't" {
+  tiny = Options { ..options, delay_step: each(1e-9, 1e-300), max_splits: each(2_000, 100_000) }
+  expect cell().plan_pauses(across, across, tiny, at_start, at_start) == :gave_up
+  huge = Options { ..tiny, delay_step: 1e9 }
+  expect in_words(cell().plan_pauses(across, across, huge, at_start, at_start))
+    == "none; 1000000000 at 0; finish 1000000003"
+}
+
+test "too few splits never give another answer" {
+  var answers = List<Text>()
+  for max_splits in 0..1_500 by 7 {
+    asked = Options { ..options, max_splits }
+    _ = answers.push_unique(in_words(cell().plan_pauses(across, across, asked, at_start, at_start)))
+  }
+
+  expect answers == ["gave_up", "none; 1.65 at 0; finish 4.65"]
+}
+
+test "samples that are a float apart cost no plan" {
+  crowded = swing([(0.0, -1.5), (1e-20, -1.5), (0.6, -0.9), (6.0 * 0.1, -0.9), (3.0, 1.5)])
+  expect in_words(cell().plan_pauses(crowded, crowded, options, at_start, at_start))
+    == "none; 1.65 at 0; finish 4.65"
+}
+
+test "finishes that differ only by rounding tie, on any clock" {
+  // The first needs 53 steps or the second 13, and they'd then end together.
+  clock = each(0.0, wall_clock) + 0.1 * F64(each(0..10))
+  second = delayed(swing([(1.0, -1.5), (4.0, 1.5), (5.1, 1.5)]), clock)
+  first = delayed(across + swing([(3.1, 1.5)]), clock)
+  :plan(plan) =
+    cell().plan_pauses(first, second, options, at_start, at_start) else panic("either can wait")
+  expect plan.first.is_empty() and listed(plan.second) == "0.65 at 0"
+}
