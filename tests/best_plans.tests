@@ -1,0 +1,190 @@
+// Holds each answer to a full check of every allowed plan, as a caller who had no search would.
+
+import armclear { Cell, Hold, Options, Pause, Pausing, Plan, Sample, delayed, paused }
+import random { Rng }
+import ./booms { swing }
+import ./plain
+import ./plans { facing }
+import ./samples { Scene, any_factory_case, any_number, wall_clock }
+
+data Job { scene: Scene, motions: [List<Sample>; 2], holds: [List<Hold>; 2], options: Options }
+
+// More than rounding changes a time by, on any clock here.
+const rounding = 5e-5
+
+fn total(pauses: [Pause]) -> F64 { pauses.sum(pause => pause.seconds) }
+
+// Every way that an arm may pause for no more than `longest` in all.
+fn Job.choices(self, arm: Size, longest: F64) -> List<List<Pause>> {
+  var found: List<List<Pause>> = [[]]
+  for hold in @holds[arm].sorted_by(listed => listed.sample) {
+    for earlier in copy found {
+      room = min(hold.limit, min(longest, @options.max_delay) - total(earlier)) + 1e-9
+      var seconds = @options.delay_step
+      while seconds <= room {
+        found.push(earlier + [Pause { sample: hold.sample, seconds }])
+        seconds += @options.delay_step
+      }
+    }
+  }
+
+  found
+}
+
+fn Job.end(self, arm: Size) -> F64 { @motions[arm][@motions[arm].size - 1].time }
+
+// Where there's no limit, it leaves out the plans that pause for more than `steps`.
+fn Job.allowed_plans(self, steps: F64) -> List<Plan> {
+  var found = List<Plan>()
+  others = @choices(1, steps * @options.delay_step)
+  for first in @choices(0, steps * @options.delay_step) {
+    for second in others {
+      finish = max(@end(0) + total(first), @end(1) + total(second))
+      found.push(Plan { first, second, finish })
+    }
+  }
+
+  found
+}
+
+fn is_better(a: Plan, b: Plan) -> Bool {
+  differences = [
+    a.finish - b.finish,
+    total(a.first + a.second) - total(b.first + b.second),
+    total(a.first) - total(b.first),
+  ]
+
+  (differences.first_where(difference => difference.abs() > rounding) else 0.0) < 0.0
+}
+
+fn Job.cell(self) -> Cell {
+  Cell(@scene.first, @scene.second, @scene.fixtures, @scene.exempt)
+}
+
+// Both the plain version and a check find it clear, with `room` to spare.
+fn Job.is_clear(self, cell: Cell, plan: Plan, room: F64) -> Bool {
+  (first, second) = (paused(@motions[0], plan.first), paused(@motions[1], plan.second))
+  (start, margin) = (min(first[0].time, second[0].time), @options.margin + room)
+  for step in 0..100 {
+    // In this order a clash is soon found.
+    time = start + (plan.finish - start) * F64(step * 37 % 100) / 99.0
+    if plain.least_gap(@scene, first, second, time) <= margin { return false }
+  }
+
+  cell.check(first, second, Options { margin, max_delay: 0.0 }).verdict == :clear
+}
+
+fn Job.expect_allowed(self, arm: Size, pauses: [Pause]) {
+  expect total(pauses) <= @options.max_delay + 1e-9
+  for index, pause in pauses {
+    expect index == 0 or pauses[index - 1].sample < pause.sample
+    expect @holds[arm].any(hold => hold.sample == pause.sample and pause.seconds <= hold.limit)
+    steps = pause.seconds / @options.delay_step
+    expect steps > 0.5 and (steps - steps.round()).abs() <= 1e-9
+  }
+}
+
+fn Job.expect_right_answer(self, steps: F64) -> Pausing {
+  (cell, [first, second]) = (@cell(), @motions)
+  answer = cell.plan_pauses(first, second, @options, @holds[0], @holds[1])
+  expect (answer == :not_needed) == (cell.check(first, second, @options).verdict == :clear)
+  match answer {
+    :not_needed => {}
+    :plan(plan) => {
+      @expect_allowed(0, plan.first)
+      @expect_allowed(1, plan.second)
+      expect @is_clear(cell, plan, 0.0)
+      samples = paused(first, plan.first) + paused(second, plan.second)
+      expect plan.finish == samples.map(sample => sample.time).max()
+      for other in @allowed_plans(steps) {
+        expect not (is_better(other, plan) and @is_clear(cell, other, @options.tolerance))
+      }
+    }
+    :blocked(found) => {
+      expect found.gap <= @options.margin + @options.tolerance
+      expect not (found.pair.0.starts_with("a") and found.pair.1.starts_with("b"))
+      expect plain.gaps_at(@scene, first, second, found.time)
+        .any(gap => gap.pair == found.pair and (gap.meters - found.gap).abs() <= 1e-11)
+    }
+    :none_found =>
+      expect not @allowed_plans(steps).any(plan => @is_clear(cell, plan, @options.tolerance))
+    :gave_up => panic("a small job has splits to spare")
+  }
+
+  answer
+}
+
+fn any_holds(edit rng: Rng, sample_count: Size, step: F64) -> List<Hold> {
+  var samples = List.filled_by(sample_count, sample => sample)
+  rng.shuffle(edit samples[rng.below(2)..])
+  samples.first_items([0, 2, 3, 3, 3][rng.below(5)]).reversed().map(sample => {
+    steps = [F64.infinity(), F64(rng.between(1, 3)), rng.float() * 4.0][rng.below(3)]
+    Hold { sample, limit: steps * step }
+  })
+}
+
+fn any_job(
+  edit rng: Rng,
+  take scene: Scene,
+  take motions: [List<Sample>; 2],
+  margin: F64,
+  step: F64,
+) -> Job {
+  holds = [any_holds(edit rng, motions[0].size, step), any_holds(edit rng, motions[1].size, step)]
+  options = Options {
+    margin,
+    delay_step: step,
+    max_delay: if rng.chance(0.3) { F64(rng.below(5)) * step } else { F64.infinity() },
+    max_splits: if rng.chance(0.3) { 99_999 } else { 5_000_000 },
+  }
+
+  Job { scene, motions, holds, options }
+}
+
+// Goes to and fro through the shared space, and sometimes stops in it. On the beat, its times
+// are whole steps, so that the arms come to their holds together, and finishes tie.
+fn any_passes(edit rng: Rng, step: F64, is_on_beat: Bool) -> List<Sample> {
+  count = rng.between(3, 7)
+  var time = 0.0, side = if rng.chance(0.5) { 1.0 } else { -1.0 }
+  swing(List.filled_by(count, index => {
+    time += step * if is_on_beat { F64(rng.between(1, 3)) } else { 0.1 + 3.0 * rng.float() }
+    if rng.chance(0.7) { side = -side }
+    is_inside = 0 < index < count - 1 and rng.chance(0.3)
+    (time, if is_inside { any_number(edit rng, 0.7) } else { side * (0.8 + rng.float()) })
+  }))
+}
+
+fn any_job_for_booms(edit rng: Rng) -> Job {
+  (step, is_on_beat) = (0.1 * F64(rng.between(1, 7)), rng.chance(0.4))
+  clock = [0.0, -2.0, wall_clock][rng.below(3)]
+  first = delayed(any_passes(edit rng, step, is_on_beat), clock)
+  second = delayed(any_passes(edit rng, step, is_on_beat), clock)
+  any_job(edit rng, facing(), [first, second], 0.02, step)
+}
+
+// The margin is a little over the least gap, so that the motions need pauses, and small ones may
+// do. Timing seldom matters in a random cell, so half of the jobs are drawn until a delay helps.
+fn any_job_in_factory(edit rng: Rng) -> Job {
+  will_take_any = rng.chance(0.5)
+  loop {
+    (scene, motions) = any_factory_case(edit rng, 3, 2)
+    var job = any_job(edit rng, scene, motions, 0.0, 0.1 + 0.5 * rng.float())
+    first_look = Options { margin: 0.0, tolerance: 0.001, max_delay: 0.0 }
+    closest = job.cell().check(motions[0], motions[1], first_look).closest else continue
+    job.options.margin = max(closest.gap + 0.01 * rng.float() - 0.001, 0.0)
+    delay = job.cell().check(motions[0], motions[1], job.options).delay
+    if will_take_any or delay is :start_later(_, _) { return job }
+  }
+}
+
+test "two booms get the best of all of the allowed plans" (seed: u64) {
+  set_time_limit(120s)
+  var rng = random.new(seed)
+  _ = any_job_for_booms(edit rng).expect_right_answer(4.0)
+}
+
+test "any cell gets the right answer, wherever it is and whatever the clock says" (seed: u64) {
+  set_time_limit(120s)
+  var rng = random.new(seed)
+  _ = any_job_in_factory(edit rng).expect_right_answer(3.0)
+}
