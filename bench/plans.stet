@@ -1,11 +1,12 @@
 // Candidate plans for the workshop, in which each arm carries parts from its tray to the jig.
 
-import armclear { Sample }
+import armclear { Hold, Sample }
 import math { pi }
 import random { Rng }
 import ./workshop
 
-pub data Plan { first: List<Sample>, second: List<Sample> }
+// An arm may hold at its tray, where it's at rest before each visit.
+pub data Plan { first: List<Sample>, second: List<Sample>, holds: [List<Hold>; 2] }
 
 const sample_rate = 250.0
 
@@ -31,8 +32,18 @@ pub fn numbered(number: Int, visit_count: Size = 12) -> Plan {
   lag = if timing == :in_turn { cycle / 2.0 } else { uniform(edit rng, 0.0, 1.0) }
   first = waypoints(edit rng, timing, 0.0, visit_count)
   second = waypoints(edit rng, timing, lag, visit_count)
-  if rng.chance(0.4) { return Plan { first, second } }
-  Plan { first: smoothed(first), second: smoothed(second) }
+  (one, other) = if rng.chance(0.4) { (first, second) } else { (smoothed(first), smoothed(second)) }
+  holds = [tray_holds(first, one), tray_holds(second, other)]
+  Plan { first: one, second: other, holds }
+}
+
+const waypoints_per_visit = 6
+
+fn tray_holds(waypoints: [Sample], motion: [Sample]) -> List<Hold> {
+  List.filled_by(waypoints.size / waypoints_per_visit, visit => {
+    time = waypoints[visit * waypoints_per_visit].time
+    Hold { sample: motion.partition_point(sample => sample.time < time) }
+  })
 }
 
 fn uniform(edit rng: Rng, low: F64, high: F64) -> F64 { low + (high - low) * rng.float() }

@@ -1,0 +1,35 @@
+// Plans pauses for long jobs in the workshop, in which neither arm takes any notice of the other.
+// It prints each answer, and logs the time that it took.
+
+import armclear { Cell, Options, Pause, paused }
+import ./plans { Plan }
+import ./workshop
+
+const options = Options { margin: 0.05 }
+
+fn listed(pauses: [Pause]) -> Text {
+  pauses.map(pause => "{pause.seconds.to_fixed(2)} s at {pause.sample}").join(", ")
+}
+
+fn time_planning(title: Str, cell: Cell, job: Plan) {
+  report = cell.check(job.first, job.second, Options { ..options, max_delay: 0.0 })
+  clashes = report.timeline.count(interval => interval.verdict == :unsafe)
+  end = report.timeline[report.timeline.size - 1].end
+  Console.print("{title}: {clashes} clashes in {end.to_fixed(2)} s")
+
+  start = Clock.monotonic()
+  answer = cell.plan_pauses(job.first, job.second, options, job.holds[0], job.holds[1])
+  Log.line("{Clock.monotonic() - start} for {title}")
+
+  :plan(plan) = answer else return Console.print("  {answer}")
+  later = cell.check(paused(job.first, plan.first), paused(job.second, plan.second), options)
+  Console.print("  {later.verdict.name} in {plan.finish.to_fixed(2)} s")
+  Console.print("  first: {listed(plan.first)}")
+  Console.print("  second: {listed(plan.second)}")
+}
+
+fn main() {
+  cell = workshop.cell()
+  time_planning("60 visits", cell, plans.numbered(150, visit_count: 60))
+  time_planning("an hour", cell, plans.numbered(7, visit_count: 595))
+}
