@@ -3,6 +3,7 @@
 import ./layouts { Layout }
 import ./rows { lane_count }
 import ./searches
+import ./shortcuts { Lookout }
 import ./sweeps { Sweep, Watch }
 import ./tracks { Track }
 
@@ -17,6 +18,9 @@ pub type Encounters {
   // Its splits pay for all of the work.
   pub readonly sweep: Sweep,
 
+  // None if the motions have to be swept plainly.
+  lookout: Lookout?,
+
   // The tiles between the arms.
   watches: List<Watch>,
 
@@ -28,10 +32,15 @@ pub type Encounters {
   passes: Map<(Size, Int, u64, u64), Bool> = Map(),
 }
 
-pub fn Encounters.new(layout: Layout, take sweep: Sweep, margin: F64) -> Encounters {
+pub fn Encounters.new(
+  layout: Layout,
+  take sweep: Sweep,
+  take lookout: Lookout?,
+  margin: F64,
+) -> Encounters {
   watches = layout.between_arms.map(tile => Watch { tile, floors: [-F64.infinity(); lane_count] })
   tracks = [sweep.tracks[0], sweep.tracks[1]]
-  Encounters { layout, margin, sweep, watches, parked: [tracks, tracks] }
+  Encounters { layout, margin, sweep, lookout, watches, parked: [tracks, tracks] }
 }
 
 pub fn Encounters.spend_split(edit self) -> Bool { @sweep.spend_split() }
@@ -53,8 +62,14 @@ pub fn Encounters.is_clear(edit self, moves: [Move; 2]) -> Bool {
 fn Encounters.are_clear_moving(edit self, moves: [Move; 2]) -> Bool {
   late = if moves[0].delay > 0.0 { 0 } else { 1 }
   @sweep.set_delay(late, moves[late].delay)
-  (start, end) = overlap(moves)
-  is_clear_between(edit @sweep, start, end, @watches, @margin)
+  (start, end) = while_moving(@sweep, overlap(moves))
+  if edit @lookout is some(lookout) {
+    verdict = lookout.judge_between(edit @sweep, start, end, @margin)
+    if verdict != :unresolved { return verdict == :clear }
+  }
+
+  @sweep.rewind_over(start, end, @watches)
+  searches.is_clear(edit @sweep, @margin)
 }
 
 fn Encounters.is_clear_standing(edit self, arm: Size, sample: Int, moves: [Move; 2]) -> Bool {
@@ -78,7 +93,9 @@ fn Encounters.is_passed(edit self, arm: Size, sample: Int, start: F64, end: F64)
 
   var sweep = Sweep(@layout, @parked[arm], @sweep.tolerance)
   sweep.allow_splits(@sweep.splits_left)
-  is_clear = is_clear_between(edit sweep, start, end, @watches, @margin)
+  (from, to) = while_moving(sweep, (start, end))
+  sweep.rewind_over(from, to, @watches)
+  is_clear = searches.is_clear(edit sweep, @margin)
   @sweep.allow_splits(sweep.splits_left)
   is_clear
 }
@@ -90,15 +107,7 @@ fn overlap(moves: [Move; 2]) -> (F64, F64) {
   (min(max(first.start + first.delay, second.start + second.delay), end), end)
 }
 
-fn is_clear_between(
-  edit sweep: Sweep,
-  start: F64,
-  end: F64,
-  watches: [Watch],
-  margin: F64,
-) -> Bool {
-  // Nothing moves outside the sweep's own times.
-  (first, last) = (sweep.start(), sweep.end())
-  sweep.rewind_over(start.clamp(first, last), end.clamp(first, last), watches)
-  searches.is_clear(edit sweep, margin)
+// Nothing moves outside a sweep's own times, so its first and last moments stand for the rest.
+fn while_moving(sweep: Sweep, times: (F64, F64)) -> (F64, F64) {
+  (times.0.clamp(sweep.start(), sweep.end()), times.1.clamp(sweep.start(), sweep.end()))
 }

@@ -1,6 +1,9 @@
 import random { Rng }
 import /tests/plain
 import /tests/samples { Scene, any_case, any_number }
+import ./models { Model }
+import ./requests { Options }
+import ./shortcuts { Shortcuts }
 import ./tracks { Sample }
 
 const margin = 0.1
@@ -44,7 +47,10 @@ test "two moves are clear just when the plain version finds them so" (seed: u64)
   tracks = [Track(layout.chains[0], motions[0]), Track(layout.chains[1], motions[1])]
   var sweep = Sweep(layout, tracks, tolerance)
   sweep.allow_splits(1_000_000)
-  var encounters = Encounters(layout, sweep, margin)
+  model = Model(layout)
+  quick = Shortcuts(layout, model, edit sweep, Options { margin, tolerance })
+  var encounters =
+    Encounters(layout, sweep, if rng.chance(0.5) { quick?.lookout() } else { none }, margin)
   for _ in 0..6 {
     (time, lag) = (rng.float() * 4.0, any_number(edit rng, 2.0))
     moves = [

@@ -10,6 +10,7 @@ import ./pauses { Pause }
 import ./problems { Problem }
 import ./requests { Options }
 import ./searches
+import ./shortcuts { Shortcuts }
 import ./sweeps { Sighting, Sweep }
 import ./timings
 import ./tracks { Sample, Track }
@@ -49,11 +50,13 @@ pub fn find(
 
   var sweep = Sweep(layout, motions, fineness * options.tolerance)
   margin = sweep.clear_above(options.margin + sweep.tolerance)
+  shortcuts =
+    Shortcuts(layout, model, edit sweep, Options { ..options, margin, tolerance: sweep.tolerance })
   sweep.allow_splits(options.max_splits)
   if failure_alone(layout, edit sweep, margin) is some(failure) { return failure }
 
   sweep.allow_splits(options.max_splits)
-  var encounters = Encounters(layout, sweep, margin)
+  var encounters = Encounters(layout, sweep, shortcuts?.lookout(), margin)
   steps = match timings.find(itineraries, options.delay_step, edit encounters) {
     :found(found) => found
     :none_found => return :none_found

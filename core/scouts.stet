@@ -153,6 +153,34 @@ pub simd fn Scout.meet(self, routes: [Route], delays: [F64; 2]) -> Findings? {
   screen.into_findings()
 }
 
+// Does the same for just the time from `start` to `end`, or a whole reel if that's longer. `reels`
+// is scratch space.
+pub simd fn Scout.meet_between(
+  self,
+  routes: [Route],
+  delays: [F64; 2],
+  start: F64,
+  end: F64,
+  edit reels: [Reel; 2],
+) -> Findings {
+  simd512.enable()
+  lags = [Lag(delays[0] / @grid.step), Lag(delays[1] / @grid.step)]
+  var screen = Screen(@model, Aims { ..@aims, leeway: none }, F32.infinity())
+  var first = @grid.slice_at(start)
+  last = @grid.slice_at(end)
+  last_reel = max(last + 1 - slices_per_reel, first)
+  while first <= last and not screen.is_done() {
+    near = screen.may_meet(lags[0].reach(routes[0], first), lags[1].reach(routes[1], first))
+    first += Int(near.trailing_zeros())
+    if near == 0 or first > last { continue }
+
+    meet_at(min(first, last_reel), routes, lags, edit reels, edit screen)
+    first += slices_per_reel
+  }
+
+  screen.into_findings()
+}
+
 inline fn meet_at(
   first: Int,
   routes: [Route],
@@ -160,6 +188,8 @@ inline fn meet_at(
   edit reels: [Reel; 2],
   edit screen: Screen,
 ) {
+  from constants
+
   for arm, lag in lags {
     reels[arm].pose(routes[arm].sketch, first - lag.slices, lag.fraction)
   }

@@ -250,6 +250,7 @@ pub simd fn Screen.against_itself(edit self, arm: ArmModel, edit reel: Reel) {
 
 // Screens the two arms against each other.
 pub simd fn Screen.between_arms(edit self, edit first: Reel, edit second: Reel) {
+  from constants
   claim @is_done() or every a in 0..old first.hulls.size {
     every b in 0..old second.hulls.size { were_screened(a, b) }
   }

@@ -4,6 +4,7 @@
 import ./charts { Chart, Span }
 import ./layouts { Layout }
 import ./models { Model }
+import ./reels { Reel }
 import ./requests { Options }
 import ./rows { Row }
 import ./scouts { Leg, Route, Scout }
@@ -362,6 +363,34 @@ pub fn Shortcuts.judge_together(self, routes: [Route], edit sweep: Sweep, margin
   }
 
   if sweep.closest.gap <= margin { :unsafe } else { :unresolved }
+}
+
+// What's kept from one call of `judge_between` to the next.
+pub type Lookout { scout: Scout, routes: List<Route>, reels: [Reel; 2] }
+
+pub fn Shortcuts.lookout(self) -> Lookout {
+  [first, second] = @scout.model.arms
+  Lookout { scout: @scout, routes: @routes(), reels: [Reel(first.figure), Reel(second.figure)] }
+}
+
+// The screen's own verdict on the gaps between the arms from `start` to `end`, with the delay that
+// `sweep` has been given. What it leaves unresolved has to be swept.
+pub fn Lookout.judge_between(
+  edit self,
+  edit sweep: Sweep,
+  start: F64,
+  end: F64,
+  margin: F64,
+) -> Verdict {
+  // The screen only allows for the rounding of a delay that's no longer than the motions.
+  grid = @scout.grid
+  if sweep.delays.any(delay => delay > grid.step * F64(grid.count)) { return :unresolved }
+
+  found = @scout.meet_between(@routes, sweep.delays, start, end, edit @reels)
+  if found.doubts.is_empty() { return :clear }
+
+  time = grid.knot(found.nearest.knot).clamp(start, end)
+  if sweep.probe([found.nearest.tile], time) <= margin { :unsafe } else { :unresolved }
 }
 
 fn is_clear(chart: Chart, edit sweep: Sweep, margin: F64) -> Bool {

@@ -27,7 +27,7 @@ fn timing(first: Str, second: Str, max_splits: Size = 100_000) -> Timing {
 
   var sweep = Sweep(layout, tracks, 0.001)
   sweep.allow_splits(max_splits)
-  var encounters = Encounters(layout, sweep, 0.02)
+  var encounters = Encounters(layout, sweep, none, 0.02)
   find(itineraries, 1.0, edit encounters)
 }
 
