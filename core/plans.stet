@@ -50,10 +50,9 @@ pub fn find(
 
   var sweep = Sweep(layout, motions, fineness * options.tolerance)
   margin = sweep.clear_above(options.margin + sweep.tolerance)
-  shortcuts =
-    Shortcuts(layout, model, edit sweep, Options { ..options, margin, tolerance: sweep.tolerance })
-  sweep.allow_splits(options.max_splits)
-  if failure_alone(layout, edit sweep, margin) is some(failure) { return failure }
+  strict = Options { ..options, margin, tolerance: sweep.tolerance }
+  shortcuts = Shortcuts(layout, model, edit sweep, strict)
+  if failure_alone(layout, edit sweep, shortcuts, strict) is some(failure) { return failure }
 
   sweep.allow_splits(options.max_splits)
   var encounters = Encounters(layout, sweep, shortcuts?.lookout(), margin)
@@ -91,7 +90,18 @@ fn is_clear(
 }
 
 // The answer, unless each arm keeps clear of itself and of the fixtures.
-fn failure_alone(layout: Layout, edit sweep: Sweep, margin: F64) -> Pausing? {
+fn failure_alone(
+  layout: Layout,
+  edit sweep: Sweep,
+  shortcuts: read Shortcuts?,
+  options: Options,
+) -> Pausing? {
+  margin = options.margin
+  sweep.allow_splits(options.max_splits)
+  if shortcuts?.judge_alone(edit sweep, margin) == :clear { return none }
+
+  // If the shortcuts saw a hit, this ends at once.
+  sweep.allow_splits(options.max_splits)
   sweep.rewind(:alone)
   if searches.is_clear(edit sweep, margin) { return none }
 

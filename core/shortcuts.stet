@@ -323,7 +323,8 @@ fn rewind_to(chart: Chart, span: Span, edit sweep: Sweep, edit watches: List<Wat
 pub fn Shortcuts.routes(self) -> List<Route> { List.filled_by(2, arm => Route.joined(@legs, arm)) }
 
 // Whether each arm keeps clear of itself and of the fixtures. It's only called clear if there's so
-// much room that no delay could make that unresolved.
+// much room that no delay could make that unresolved. If it's unsafe, the sweep's closest sighting
+// says where.
 pub fn Shortcuts.judge_alone(self, edit sweep: Sweep, margin: F64) -> Verdict {
   claim (result == :clear) == (is_clear returned true)
   claim before is_clear(charted, swept, asked) {
@@ -333,7 +334,11 @@ pub fn Shortcuts.judge_alone(self, edit sweep: Sweep, margin: F64) -> Verdict {
   }
 
   sweep.set_delay(0, 0.0)
-  if @legs.any(leg => leg.alone.nearest.gap <= @scout.aims.margin) { return :unsafe }
+  if @legs.first_where(leg => leg.alone.nearest.gap <= @scout.aims.margin) is some(hit) {
+    glimpse = hit.alone.nearest
+    _ = sweep.probe([glimpse.tile], min(@scout.grid.knot(glimpse.knot), sweep.end()))
+    return :unsafe
+  }
 
   var alone = List<read Findings>()
   for leg in @legs { alone.push(leg.alone) }
