@@ -45,6 +45,18 @@ pub fn Encounters.new(
 
 pub fn Encounters.spend_split(edit self) -> Bool { @sweep.spend_split() }
 
+// Whether the arms are clear in what no timing changes: where both end, and how one passes another
+// that never moves. It's false if the splits run out.
+pub fn Encounters.may_be_timed(edit self) -> Bool {
+  for arm in 0..2 {
+    (own, other) = (@sweep.tracks[arm], @sweep.tracks[1 - arm])
+    from = if own.is_still() { other.start() } else { other.end() }
+    if not @is_passed(arm, own.samples.size - 1, from, other.end()) { return false }
+  }
+
+  true
+}
+
 // Whether the arms stay clear while both moves last. It's false if the splits run out. At most one
 // of the moves may have a delay.
 pub fn Encounters.is_clear(edit self, moves: [Move; 2]) -> Bool {

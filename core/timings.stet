@@ -38,6 +38,10 @@ type Search {
 }
 
 pub fn find(itineraries: [Itinerary], step: F64, edit encounters: Encounters) -> Timing {
+  if not encounters.may_be_timed() {
+    return if encounters.sweep.splits_left == 0 { :gave_up } else { :none_found }
+  }
+
   var search = Search { itineraries, step, drafts: Heap() }
   search.drafts.push(Draft { arms: [Progress {}; 2] }, is_better)
   while search.drafts.pop(is_better) is some(draft) {

@@ -50,5 +50,6 @@ test "a wait is spread over holds that are too short for it" {
 
 test "a search ends if no wait helps, or if the splits run out" {
   expect timing("99x", "99x") == :none_found
+  expect timing("x99x", "99x.") != :none_found and timing("x9x", "9xxxxxxxxxxxx.") == :none_found
   expect timing("9x.", "9x.", max_splits: each(0..6)) == :gave_up
 }

@@ -162,6 +162,14 @@ test "with a tiny step the search gives up, and with a huge one it doesn't" {
     == "none; 1000000000 at 0; finish 1000000003"
 }
 
+test "where no timing can help, none is tried, however small the step" {
+  tiny = Options { ..either_way(), delay_step: 1e-12 }
+  (parked, inward) = (swing([(wall_clock, 0.0)]), swing([(0.0, -1.5), (1.5, 0.0)]))
+  expect cell().plan_pauses(across, parked, tiny, at_start, at_start) == :none_found
+  expect cell().plan_pauses(parked, across, tiny, at_start, at_start) == :none_found
+  expect cell().plan_pauses(inward, inward, tiny, at_start, at_start) == :none_found
+}
+
 test "too few splits never give another answer" {
   var answers = List<Text>()
   for max_splits in 0..1_500 by 7 {
