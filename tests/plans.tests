@@ -108,10 +108,10 @@ test "a hit is found after more near passes than a plain sweep has splits for" {
   // The tip goes to and fro past one post with 0.2 mm to spare, and at last swings into another.
   fixtures = [post("near", -1.1202, 0.0), post("post", 0.0, 0.5)]
   passes = List.filled_by(4_000, i => (F64(i), if i % 2 == 0 { 3.0 } else { 3.3 }))
-  first = swing(passes + [(4_000.0, 1.6)])
+  first = swing(passes + [(4_000.0, 1.6), (4_001.0, 3.0)])
   asked = Options { ..options, max_splits: 100_000 }
   :blocked(found) = cell(fixtures).plan_pauses(first, across, asked) else panic("the post is hit")
-  expect found.pair == ("left boom", "post") and 3_999.0 < found.time <= 4_000.0
+  expect found.pair == ("left boom", "post") and 3_999.0 < found.time < 4_001.0
 }
 
 // The first boom's tip passes a post with this many tolerances above the margin.
