@@ -105,5 +105,7 @@ pub fn delayed(motion: [Sample], seconds: F64) -> List<Sample> {
 
 // The same motion, with these pauses. A held sample appears twice, on arrival and on leaving.
 pub fn paused(motion: [Sample], stops: [Pause]) -> List<Sample> fails Problem {
+  claim if succeeds { pauses.is_paused(result, motion, stops) }
+
   pauses.apply(motion, stops)
 }
