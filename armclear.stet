@@ -95,6 +95,8 @@ pub fn Cell.plan_pauses(
   first_holds: [Hold] = [],
   second_holds: [Hold] = [],
 ) -> Pausing fails Problem {
+  claim if succeeds { result.keeps_to(first_holds, second_holds) }
+
   plans.find(@layout, @model, first, second, options, first_holds, second_holds)
 }
 

@@ -60,6 +60,8 @@ pub fn Encounters.may_be_timed(edit self) -> Bool {
 // Whether the arms stay clear while both moves last. It's false if the splits run out. At most one
 // of the moves may have a delay.
 pub fn Encounters.is_clear(edit self, moves: [Move; 2]) -> Bool {
+  claim @sweep.splits_left <= old @sweep.splits_left
+
   match (moves[0].held, moves[1].held) {
     (none, none) => @are_clear_moving(moves)
     (some(sample), none) => @is_clear_standing(0, sample, moves)
@@ -98,11 +100,7 @@ fn Encounters.is_clear_standing(edit self, arm: Size, sample: Int, moves: [Move;
 
 // Whether an arm can stand at a sample while the other goes from `start` to `end` of its motion.
 fn Encounters.is_passed(edit self, arm: Size, sample: Int, start: F64, end: F64) -> Bool {
-  pose = @sweep.tracks[arm].samples[sample..=sample]
-  @parked[arm][arm] = Track(@layout.chains[arm], pose) catch _ {
-    panic("a track's samples are valid")
-  }
-
+  @parked[arm][arm] = @sweep.tracks[arm].parked_at(sample)
   var sweep = Sweep(@layout, @parked[arm], @sweep.tolerance)
   sweep.allow_splits(@sweep.splits_left)
   (from, to) = while_moving(sweep, (start, end))

@@ -7,9 +7,23 @@ import ./tracks { Track }
 // The arm may stop at this sample, counted from 0, for up to `limit` seconds.
 pub data Hold { sample: Int, limit: F64 = F64.infinity() }
 
+pub spec fn are_valid(holds: [Hold], sample_count: Int) -> Bool {
+  every j, hold in holds {
+    0 <= hold.sample < sample_count
+      and hold.limit >= 0.0
+      and every i in 0..j { holds[i].sample != hold.sample }
+  }
+}
+
 pub fn validate(arm: Str, sample_count: Size, holds: [Hold]) fails Problem {
+  claim succeeds == are_valid(holds, sample_count)
+
   var listed = Set<Int>()
-  for hold in holds {
+  for done, hold in holds {
+    invariant every at: Int {
+      listed.has(at) == any i in 0..done { holds[i].sample == at }
+    }
+
     Hold { sample, limit } = hold
     if not (0 <= sample < sample_count and limit >= 0.0) { fail :bad_hold(arm, sample) }
     if listed.has(sample) { fail :duplicate_hold(arm, sample) }
@@ -37,6 +51,10 @@ pub data Itinerary {
 const rounding = 1e-12
 
 pub fn Itinerary.new(own: Track, other: Track, holds: [Hold], options: Options) -> Itinerary {
+  claim every halt in result.halts {
+    any hold in holds { identical(hold, halt.hold) }
+  }
+
   step = options.delay_step
   var halts = List<Halt>()
   for hold in holds.sorted_by(listed => listed.sample) {

@@ -28,6 +28,20 @@ pub data Obstruction { pair: Pair, time: F64, gap: F64 }
 // - gave_up: `max_splits` ran out before any of those was known.
 pub type Pausing = not_needed | plan(Plan) | blocked(Obstruction) | none_found | gave_up
 
+// An arm only stops at its own holds, and for no longer than each one's limit.
+pub spec fn Pausing.keeps_to(self, first_holds: [Hold], second_holds: [Hold]) -> Bool {
+  :plan(plan) = self else return true
+  are_allowed(plan.first, first_holds) and are_allowed(plan.second, second_holds)
+}
+
+spec fn are_allowed(made: [Pause], allowed: [Hold]) -> Bool {
+  every pause in made {
+    any hold in allowed {
+      hold.sample == pause.sample and not (pause.seconds > hold.limit)
+    }
+  }
+}
+
 pub fn find(
   layout: Layout,
   model: Model,
@@ -37,6 +51,24 @@ pub fn find(
   first_holds: [Hold],
   second_holds: [Hold],
 ) -> Pausing fails Problem {
+  claim if succeeds {
+    holds.are_valid(first_holds, first.size) and holds.are_valid(second_holds, second.size)
+  }
+
+  claim if succeeds { result.keeps_to(first_holds, second_holds) }
+
+  // A plan is only offered if the last check was of the motions with its pauses, and cleared them.
+  claim if succeeds and result is :plan(plan) {
+    last is_clear(_, _, checked_first, checked_second, asked) returned true
+      and identical(asked, options)
+      and pauses.is_paused(checked_first, first, plan.first)
+      and pauses.is_paused(checked_second, second, plan.second)
+  }
+
+  claim if succeeds and result is :not_needed {
+    is_clear(first: first, second: second, options: options) returned true
+  }
+
   requests.validate(options)
   motions = [Track(layout.chains[0], first), Track(layout.chains[1], second)]
   holds.validate(layout.chains[0].name, first.size, first_holds)
@@ -115,6 +147,12 @@ fn failure_alone(
 }
 
 fn pauses_at(halts: [Halt], steps: [Size], step: F64) -> List<Pause> {
+  claim every pause in result {
+    any halt in halts {
+      halt.hold.sample == pause.sample and not (pause.seconds > halt.hold.limit)
+    }
+  }
+
   var found = List<Pause>()
   for index, halt in halts {
     if steps[index] == 0 { continue }

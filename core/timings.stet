@@ -38,6 +38,8 @@ type Search {
 }
 
 pub fn find(itineraries: [Itinerary], step: F64, edit encounters: Encounters) -> Timing {
+  claim terminates
+
   if not encounters.may_be_timed() {
     return if encounters.sweep.splits_left == 0 { :gave_up } else { :none_found }
   }
@@ -45,6 +47,8 @@ pub fn find(itineraries: [Itinerary], step: F64, edit encounters: Encounters) ->
   var search = Search { itineraries, step, drafts: Heap() }
   search.drafts.push(Draft { arms: [Progress {}; 2] }, is_better)
   while search.drafts.pop(is_better) is some(draft) {
+    decreases 2 * encounters.sweep.splits_left + search.drafts.size
+
     moves = [search.move_of(draft, 0), search.move_of(draft, 1)]
 
     // The arm whose move ends first has the next choice.
@@ -145,8 +149,8 @@ fn Search.steps_of(self, draft: Draft) -> [List<Size>; 2] {
     List.filled(@itineraries[1].halts.size, 0),
   ]
   var next = draft.last_wait
-  while next is some(index) {
-    wait = @waits[index]
+  for index, wait in reverse @waits {
+    if next != index { continue }
     steps[wait.arm][wait.halt] = wait.steps
     next = wait.earlier
   }

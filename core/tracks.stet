@@ -226,6 +226,18 @@ fn first_fault(chain: Chain, samples: [Sample]) -> Problem {
   panic("a survey only fails if a sample is at fault")
 }
 
+// The motion of an arm that stands at one of these samples for good.
+pub fn Track.parked_at(self, sample: Size) -> Track {
+  samples = @samples[sample..sample + 1]
+  var surveys = List<Survey>()
+  for row in 0..@row_count() {
+    surveys.push(survey(samples, 0, @joint_count, row) else panic("a track's samples are valid"))
+  }
+
+  prove @samples[0].time <= samples[0].time <= @end()
+  Track { samples, joint_count: @joint_count, rate: 0.0, surveys }
+}
+
 pub fn Track.row_count(self) -> Size { @surveys.size }
 
 pub fn Track.start(self) -> F64 { @samples[0].time }
