@@ -117,8 +117,19 @@ fn is_clear(
   second: [Sample],
   options: Options,
 ) -> Bool fails Problem {
-  checks.check(layout, model, first, second, Options { ..options, max_delay: 0.0 }).verdict
-    == :clear
+  claim if succeeds and result {
+    last checks.check(_, _, checked_first, checked_second, asked) returned report
+      and report.verdict == :clear
+      and identical((checked_first, checked_second, asked.margin), (first, second, options.margin))
+  }
+
+  // The caller's motions are valid, but rounding can take a paused time past the largest.
+  no_delay = Options { ..options, max_delay: 0.0 }
+  found = checks.check(layout, model, first, second, no_delay) catch :bad_sample(_, _) {
+    return false
+  }
+
+  found.verdict == :clear
 }
 
 // The answer, unless each arm keeps clear of itself and of the fixtures.

@@ -188,3 +188,24 @@ test "any cell gets the right answer, wherever it is and whatever the clock says
   var rng = random.new(seed)
   _ = any_job_in_factory(edit rng).expect_right_answer(3.0)
 }
+
+test "with extreme numbers there's still an answer, and a plan is still clear" (seed: u64) {
+  set_time_limit(120s)
+  var rng = random.new(seed)
+  (pace, clock) =
+    [(1e-300, 0.0), (1.0, 0.0), (1.0, 1e13), (2.0, 1e15 - 60.0), (1e13, -1e15)][rng.below(5)]
+  motions = [
+    delayed(any_passes(edit rng, pace, false), clock),
+    delayed(any_passes(edit rng, pace, false), clock),
+  ]
+  step = [pace, pace, 1e-310, 1e15][rng.below(4)]
+  var job = any_job(edit rng, facing(), motions, [0.0, 0.02, 0.02, 1e15][rng.below(4)], step)
+  job.options.tolerance = [1e-320, 1e-12, 1e-4, 1e-4, 0.3, 1e15][rng.below(6)]
+  job.options.max_splits = if rng.chance(0.1) { 100_000 } else { 3_000 }
+
+  answer = job.cell().plan_pauses(motions[0], motions[1], job.options, job.holds[0], job.holds[1])
+  :plan(plan) = answer else return
+  job.expect_allowed(0, plan.first)
+  job.expect_allowed(1, plan.second)
+  expect job.is_clear(job.cell(), plan, 0.0)
+}

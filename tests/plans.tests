@@ -186,6 +186,12 @@ test "samples that are a float apart cost no plan" {
     == "none; 1.65 at 0; finish 4.65"
 }
 
+test "a valid motion isn't refused because rounding takes its paused times out of range" {
+  flick = swing([(0.0, -1.5), (3e-20, 1.5)])
+  longest = Options { ..options, delay_step: 1e15 }
+  expect cell().plan_pauses(flick, flick, longest, at_start, at_start) == :gave_up
+}
+
 test "finishes that differ only by rounding tie, on any clock" {
   // The first needs 53 steps or the second 13, and they'd then end together.
   clock = each(0.0, wall_clock) + 0.1 * F64(each(0..10))
