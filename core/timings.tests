@@ -48,6 +48,10 @@ test "a wait is spread over holds that are too short for it" {
   expect timing("...xxx.", "11.xxx.") == :none_found
 }
 
+test "a slower way to the same lag is kept, if it leaves more of a hold's limit" {
+  expect timing("2x....x...1x..", "..x..1..x.xxx.") == :found([[2, 1], [1]])
+}
+
 test "a search ends if no wait helps, or if the splits run out" {
   expect timing("99x", "99x") == :none_found
   expect timing("x99x", "99x.") != :none_found and timing("x9x", "9xxxxxxxxxxxx.") == :none_found

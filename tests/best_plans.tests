@@ -183,6 +183,22 @@ test "two booms get the best of all of the allowed plans" (seed: u64) {
   _ = any_job_for_booms(edit rng).expect_right_answer(4.0)
 }
 
+test "the best plan may have both arms stand at once" {
+  var rng = random.new(each(485, 774, 800, 938, 974))
+  job = any_job_for_booms(edit rng)
+  :plan(plan) = job.expect_right_answer(4.0) else panic("it has a plan")
+  (ones, others) = (stands(job.motions[0], plan.first), stands(job.motions[1], plan.second))
+  expect ones.any(one => others.any(other => max(one.0, other.0) + rounding < min(one.1, other.1)))
+}
+
+// When each pause starts and ends.
+fn stands(motion: [Sample], pauses: [Pause]) -> List<(F64, F64)> {
+  List.filled_by(pauses.size, index => {
+    start = motion[pauses[index].sample].time + total(pauses[..index])
+    (start, start + pauses[index].seconds)
+  })
+}
+
 test "any cell gets the right answer, wherever it is and whatever the clock says" (seed: u64) {
   set_time_limit(120s)
   var rng = random.new(seed)
