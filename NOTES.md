@@ -3,8 +3,11 @@
 ## Open questions
 - **What should a search for pauses say if rounding spoils its best plan?** That takes times so large
   that an arm goes more than a tenth of the tolerance from one float to the next, and a gap about
-  that near the margin. It gives up, though `max_splits` didn't run out, since it can't tell which
-  plan is then the best. The alternative is a sixth answer.
+  that near the margin, or a finish that's rounded past 1e15. It gives up, though `max_splits` didn't
+  run out, since it can't tell which plan is then the best. The alternative is a sixth answer.
+- **How near is a graze that blocks a plan?** The ticket doesn't say. It's taken as the room that a plan
+  needs, under "Other rules". So an arm that passes a fixture half of the tolerance above the margin
+  is blocked, though a check may clear that pass, and offer a delay. A finer tolerance gets a plan.
 
 ## Rules that must always hold
 1. A motion is never called clear if two parts come within the margin at any moment, even between
@@ -60,7 +63,7 @@
   least by the first arm. Two finishes tie if they differ by a few floats, or by a trillionth of the
   motions' length. A limit that's within a trillionth of itself of whole steps allows that many.
 - A plan needs 0.6 of the tolerance to spare above the margin, so that a check is sure to call it
-  clear, and 0.75 of it is enough. An arm with less than that from itself or a fixture grazes it, and
+  clear, and 0.75 of it is enough. An arm without that room from itself or a fixture grazes it, and
   is blocked, unless a check calls the whole motion clear as it is.
 - If times are too large to divide finely enough to clear an arm of itself and the fixtures, and no
   hit or graze is seen, no plan is found.

@@ -10,11 +10,12 @@ pub data Options {
   tolerance: F64 = 0.0001,
 
   // How many times an interval may be halved in each search. Those are for the closest approach,
-  // for the verdicts, for whether each arm is clear alone, and for the delay.
+  // for the verdicts, for whether each arm is clear alone, and for the delay or the pauses.
   max_splits: Size = 5_000_000,
 
   // The delays that are tried are multiples of `delay_step`, and then the longest that's of use or
-  // that `max_delay` allows. With a `max_delay` of 0, none are.
+  // that `max_delay` allows. With a `max_delay` of 0, none are. Each pause is a multiple too, and
+  // an arm's pauses total at most `max_delay`.
   delay_step: F64 = 0.05,
   max_delay: F64 = F64.infinity(),
 }
