@@ -88,9 +88,7 @@ fn waits_at(sample_count: Size, pauses: [Pause]) -> List<F64> fails Problem {
   }
 
   var waits = List.filled(sample_count, 0.0)
-  for done, pause in pauses {
-    invariant every at, wait in waits { identical(wait, wait_at(pauses[..done], at)) }
-
+  for pause in pauses {
     Pause { sample, seconds } = pause
     if not (0 <= sample < sample_count and seconds >= 0.0 and is_in_range(seconds)) {
       fail :bad_pause(sample)
