@@ -1,13 +1,11 @@
 # Notes
 
 ## Open questions
-- **What should a search for pauses say if rounding spoils its best plan?** That takes times so large
-  that an arm goes more than a tenth of the tolerance from one float to the next, and a gap about
-  that near the margin, or a finish that's rounded past 1e15. It gives up, though `max_splits` didn't
-  run out, since it can't tell which plan is then the best. The alternative is a sixth answer.
-- **How near is a graze that blocks a plan?** The ticket doesn't say. It's taken as the room that a plan
-  needs, under "Other rules". So an arm that passes a fixture half of the tolerance above the margin
-  is blocked, though a check may clear that pass, and offer a delay. A finer tolerance gets a plan.
+- **What if just staying for `min_pause` would spoil a plan?** The ticket says that an arm that needs a
+  shorter pause stays for `min_pause` instead. But the longer stay can cause a clash further on, pass
+  a hold's limit or `max_delay`, or finish later than another plan would, against rules 7, 8 and 9.
+  So the answer is the best clear plan with no pause under `min_pause`. Its pauses may be at other
+  holds or on the other arm, and there may be none, though there's a plan without the option.
 
 ## Rules that must always hold
 1. A motion is never called clear if two parts come within the margin at any moment, even between
@@ -23,6 +21,7 @@
 8. Pauses change only timing: each arm takes the same path at the same speeds, and stops only where
    and for as long as I allowed.
 9. No allowed plan that's clear beyond the tolerance finishes earlier than the one that I was given.
+10. No pause that I'm given is shorter than `min_pause`, but for rounding.
 
 ## Other rules
 - Every joint turns, and none slides. A controller that blends corners or follows splines has to be
@@ -64,11 +63,17 @@
   motions' length. A limit that's within a trillionth of itself of whole steps allows that many.
 - A plan needs 0.6 of the tolerance to spare above the margin, so that a check is sure to call it
   clear, and 0.75 of it is enough. An arm without that room from itself or a fixture grazes it, and
-  is blocked, unless a check calls the whole motion clear as it is.
+  is blocked, unless a check calls the whole motion clear as it is. That holds even where a check
+  would clear that pass and offer a delay. A finer tolerance gets a plan.
+- A search gives up, though `max_splits` didn't run out, if rounding spoils its best plan. That takes
+  times so large that an arm goes more than a tenth of the tolerance from one float to the next, and
+  a gap about that near the margin, or a finish that's rounded past 1e15.
+- `min_pause` is rounded up to whole steps, unless it's within a trillionth of itself of whole steps.
+  It's refused if it isn't from 0 to 1e15, by a check too. Start delays and `paused` ignore it.
 - If times are too large to divide finely enough to clear an arm of itself and the fixtures, and no
   hit or graze is seen, no plan is found.
-- A hold at an arm's last sample, or with a limit under one step, is accepted and never used. No plan
-  takes a time past 1e15.
+- A hold at an arm's last sample, or with a limit under one step or under `min_pause`'s whole steps,
+  is accepted and never used. No plan takes a time past 1e15.
 - Applying pauses never rounds two sample times together: the later one goes to the next float. So
   no plan is passed over for that.
 - Pauses may be applied in any order. Two at one sample add up, and one of 0 s changes nothing. One
