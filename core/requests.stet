@@ -18,6 +18,9 @@ pub data Options {
   // an arm's pauses total at most `max_delay`.
   delay_step: F64 = 0.05,
   max_delay: F64 = F64.infinity(),
+
+  // No pause that's planned is shorter than this. A start delay may be.
+  min_pause: F64 = 0.0,
 }
 
 pub spec fn Options.is_valid(self) -> Bool {
@@ -25,14 +28,16 @@ pub spec fn Options.is_valid(self) -> Bool {
     and 0.0 < @tolerance <= 1e15
     and 0.0 < @delay_step <= 1e15
     and @max_delay >= 0.0
+    and 0.0 <= @min_pause <= 1e15
 }
 
 pub fn validate(options: Options) fails Problem {
   claim succeeds == options.is_valid()
 
-  Options { margin, tolerance, delay_step, max_delay, .. } = options
+  Options { margin, tolerance, delay_step, max_delay, min_pause, .. } = options
   if not (is_in_range(margin) and margin >= 0.0) { fail :bad_option("margin") }
   if not (is_in_range(tolerance) and tolerance > 0.0) { fail :bad_option("tolerance") }
   if not (is_in_range(delay_step) and delay_step > 0.0) { fail :bad_option("delay_step") }
   if max_delay.is_nan() or max_delay < 0.0 { fail :bad_option("max_delay") }
+  if not (is_in_range(min_pause) and min_pause >= 0.0) { fail :bad_option("min_pause") }
 }

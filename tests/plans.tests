@@ -154,6 +154,20 @@ test "so is whatever a check refuses" {
   }) fails :bad_option("max_delay")
 }
 
+test "a bad min_pause is refused, by a check too, though the motion is clear" {
+  later = delayed(across, 2.0)
+  asked = Options { ..options, min_pause: each(-0.1, F64.nan(), F64.infinity(), 1.1e15) }
+  expect cell().plan_pauses(across, later, asked, at_start, at_start) fails :bad_option("min_pause")
+  expect cell().check(across, later, asked) fails :bad_option("min_pause")
+}
+
+test "otherwise a check ignores min_pause" {
+  (later, asked) = (delayed(across, 1.5), either_way())
+  report = cell().check(across, later, Options { ..asked, min_pause: each(0.5, 1e15) })
+  expect report == cell().check(across, later, asked)
+  expect report.delay is :start_later(:second, seconds) and rounded(seconds) == 0.15
+}
+
 test "with a tiny step the search gives up, and with a huge one it doesn't" {
   tiny = Options { ..options, delay_step: each(1e-9, 1e-300), max_splits: each(2_000, 100_000) }
   expect cell().plan_pauses(across, across, tiny, at_start, at_start) == :gave_up
