@@ -40,6 +40,9 @@ pub data Itinerary {
   halts: List<Halt>,
   end: F64,
 
+  // For each of its pauses. It's at least 1.
+  min_steps: F64,
+
   // For all of its pauses together.
   max_steps: F64,
 
@@ -56,12 +59,13 @@ pub fn Itinerary.new(own: Track, other: Track, holds: [Hold], options: Options) 
   }
 
   step = options.delay_step
+  min_steps = max(steps_to_last(options.min_pause, step), 1.0)
   var halts = List<Halt>()
   for hold in holds.sorted_by(listed => listed.sample) {
     max_steps = steps_within(hold.limit, step)
 
     // An arm stays at its last sample anyway.
-    if max_steps >= 1.0 and hold.sample < own.samples.size - 1 {
+    if max_steps >= min_steps and hold.sample < own.samples.size - 1 {
       halts.push(Halt { hold, time: own.samples[hold.sample].time, max_steps })
     }
   }
@@ -73,12 +77,15 @@ pub fn Itinerary.new(own: Track, other: Track, holds: [Hold], options: Options) 
   Itinerary {
     halts,
     end: own.end(),
+    min_steps,
     max_steps: min(steps_within(options.max_delay, step), steps_in_range),
     spare_steps: in_steps(end - own.end(), step, error),
   }
 }
 
 fn steps_within(limit: F64, step: F64) -> F64 { in_steps(limit, step, rounding * limit).floor() }
+
+fn steps_to_last(least: F64, step: F64) -> F64 { in_steps(least, step, rounding * least).ceil() }
 
 // It's a whole number if `seconds` is within `error` of one.
 fn in_steps(seconds: F64, step: F64, error: F64) -> F64 {

@@ -34,6 +34,25 @@ test "a limit that's whole steps but for rounding allows that many, and a shorte
   expect itinerary([], 3.0, 3.0, Options { ..options, max_delay: 0.15 }).max_steps == 3.0
 }
 
+test "a min_pause that's whole steps but for rounding is that many, and a longer one is one more" {
+  for steps in 1..2_000 {
+    for hundredths in [5, 30] {
+      (least, step) = (F64(hundredths * steps) / 100.0, F64(hundredths) / 100.0)
+      expect steps_to_last(least, step) == F64(steps)
+      expect steps_to_last(least + 1e-9, step) == F64(steps + 1)
+    }
+  }
+
+  asked = Options { ..options, min_pause: each(0.0, -0.0, 1e-320, 0.05) }
+  expect itinerary([], 3.0, 3.0, asked).min_steps == 1.0
+}
+
+test "a hold is of no use if its limit is under min_pause's whole steps" {
+  holds = [(0, 0.45), (1, 0.47), (2, 0.5)].map(((sample, limit)) => Hold { sample, limit })
+  asked = Options { ..options, min_pause: 0.46 }
+  expect itinerary(holds, 3.0, 3.0, asked).halts.map(halt => halt.hold.sample) == [2]
+}
+
 test "the halts are the holds that are of use, in order" {
   holds =
     [(2, 0.15), (3, 1.0), (1, 0.04), (0, 0.07)].map(((sample, limit)) => Hold { sample, limit })

@@ -1,8 +1,9 @@
 // Searches for the best timing of two arms' pauses.
 //
-// A timing is built in order of time. At a halt an arm either goes on to its next, or stands for
-// one step and chooses again. No choice makes a timing better, so if the best so far is always the
-// one that's extended, the first to get to the end is the best of all.
+// A timing is built in order of time. At a halt an arm either goes on to its next, or stands and
+// chooses again: for the shortest pause at first, and then for a step at a time. No choice makes a
+// timing better, so if the best so far is always the one that's extended, the first to get to the
+// end is the best of all.
 //
 // What lies ahead depends on how far one arm lags the other, and not on how they came to that. So
 // the work grows with the halts times the lags, and not with the number of plans.
@@ -25,7 +26,15 @@ data Wait { arm: Size, halt: Size, steps: Size, earlier: Size? }
 data Draft { arms: [Progress; 2], overrun: F64 = 0.0, last_wait: Size? = none }
 
 // Drafts that come to the same one have the same choices ahead, but for their limits.
-data Situation { halts: [Size; 2], lag: Int, is_other_held: Bool, are_both_held: Bool }
+data Situation {
+  halts: [Size; 2],
+  lag: Int,
+  is_other_held: Bool,
+  could_other_be_shorter: Bool,
+
+  // The arm that chooses is held, and that gives it other choices than one that has just come.
+  is_under_way: Bool,
+}
 
 type Search {
   itineraries: [Itinerary],
@@ -66,7 +75,11 @@ pub fn find(itineraries: [Itinerary], step: F64, edit encounters: Encounters) ->
     if draft.arms[arm].halt == itineraries[arm].halts.size { return :found(search.steps_of(draft)) }
     search.allowances[situation] = allowance
     search.go_on(draft, arm)
-    if search.should_try_standing(draft, arm, moves) { search.stand(draft, arm) }
+    if search.should_try_standing(draft, arm, moves) {
+      // With a step so small that a pause can't be counted, there's no telling which is the best.
+      more = search.next_stay(draft, arm).to_int(1, Size.largest() - draft.arms[arm].steps)
+      search.stand(draft, arm, more else return :gave_up)
+    }
   }
 
   :none_found
@@ -89,7 +102,8 @@ fn Search.move_of(self, draft: Draft, arm: Size) -> Move {
   delay = F64(max(steps - draft.arms[1 - arm].steps, 0)) * @step
   end = halts.get(halt)?.time else F64.infinity()
   if waited > 0 {
-    return Move { start: end - @step, end, delay, held: halts[halt].hold.sample }
+    stay = if @could_be_shorter(draft, arm) { 1.0 } else { F64(waited) }
+    return Move { start: end - stay * @step, end, delay, held: halts[halt].hold.sample }
   }
 
   Move { start: halts.get(halt - 1)?.time else -F64.infinity(), end, delay }
@@ -98,17 +112,29 @@ fn Search.move_of(self, draft: Draft, arm: Size) -> Move {
 // Where a draft is as `arm` chooses, and how much longer the pause that could go on may last.
 fn Search.situation(self, draft: Draft, arm: Size) -> (Situation, F64) {
   [first, second] = draft.arms
+  is_other_held = draft.arms[1 - arm].waited > 0
   situation = Situation {
     halts: [first.halt, second.halt],
     lag: first.steps - second.steps,
-    is_other_held: draft.arms[1 - arm].waited > 0,
-    are_both_held: draft.are_both_held(),
+    is_other_held,
+    could_other_be_shorter: @could_be_shorter(draft, 1 - arm),
+    is_under_way: draft.arms[arm].waited > 0
+      and (is_other_held or @itineraries[arm].min_steps > 1.0),
   }
 
-  (situation, @allowance(draft, if situation.is_other_held { 1 - arm } else { arm }))
+  (situation, @allowance(draft, if situation.could_other_be_shorter { 1 - arm } else { arm }))
 }
 
-fn Draft.are_both_held(self) -> Bool { @arms.all(progress => progress.waited > 0) }
+// Whether an arm is held, and would be allowed to have stood for one step less.
+fn Search.could_be_shorter(self, draft: Draft, arm: Size) -> Bool {
+  waited = draft.arms[arm].waited
+  waited == 1 or F64(waited) > @itineraries[arm].min_steps
+}
+
+// How many steps an arm would stand for before it chose again.
+fn Search.next_stay(self, draft: Draft, arm: Size) -> F64 {
+  if draft.arms[arm].waited == 0 { @itineraries[arm].min_steps } else { 1.0 }
+}
 
 // How many more steps an arm's halt allows.
 fn Search.allowance(self, draft: Draft, arm: Size) -> F64 {
@@ -116,18 +142,20 @@ fn Search.allowance(self, draft: Draft, arm: Size) -> F64 {
   halt.max_steps - F64(draft.arms[arm].waited)
 }
 
-// Whether one more step is allowed, and could help. It can't if the other arm would be still for a
-// whole step of the pause, since the arms then pass in just the same way without that step.
+// Whether the next stay is allowed, and could help. It can't if the other arm has finished, or if
+// both would stand for a whole step that both could do without, since the arms then pass in just
+// the same way without it.
 fn Search.should_try_standing(self, draft: Draft, arm: Size, moves: [Move; 2]) -> Bool {
-  @allowance(draft, arm) >= 1.0
-    and F64(draft.arms[arm].steps) < @itineraries[arm].max_steps
-    and not draft.are_both_held()
+  stay = @next_stay(draft, arm)
+  @allowance(draft, arm) >= stay
+    and F64(draft.arms[arm].steps) + stay <= @itineraries[arm].max_steps
+    and not (draft.arms[arm].waited > 0 and @could_be_shorter(draft, 1 - arm))
     and moves[arm].end + moves[arm].delay < @itineraries[1 - arm].end + moves[1 - arm].delay
 }
 
-fn Search.stand(edit self, take draft: Draft, arm: Size) {
-  draft.arms[arm].waited += 1
-  draft.arms[arm].steps += 1
+fn Search.stand(edit self, take draft: Draft, arm: Size, more: Size) {
+  draft.arms[arm].waited += more
+  draft.arms[arm].steps += more
   draft.overrun = max(draft.overrun, F64(draft.arms[arm].steps) - @itineraries[arm].spare_steps)
   @drafts.push(draft, is_better)
 }

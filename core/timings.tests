@@ -8,7 +8,7 @@ import ./tracks { Track }
 
 // Two booms face each other. Each has a sample every second, which is "x" if it's in the other's
 // way, "." if it's out of it, or the limit of a hold there. Pauses are whole seconds.
-fn timing(first: Str, second: Str, max_splits: Size = 100_000) -> Timing {
+fn timing(first: Str, second: Str, max_splits: Size = 100_000, min_pause: F64 = 0.0) -> Timing {
   layout = Layout(boom("a", 0.0), boom("b", 2.0), [], [])
   scripts = [first, second]
   motions = List.filled_by(2, arm => swing(List.filled_by(scripts[arm].size, at => {
@@ -22,7 +22,8 @@ fn timing(first: Str, second: Str, max_splits: Size = 100_000) -> Timing {
       if mark.to_digit(10) is some(limit) { listed.push(Hold { sample, limit: F64(limit) }) }
     }
 
-    Itinerary(tracks[arm], tracks[1 - arm], listed, Options { margin: 0.02, delay_step: 1.0 })
+    options = Options { margin: 0.02, delay_step: 1.0, min_pause }
+    Itinerary(tracks[arm], tracks[1 - arm], listed, options)
   })
 
   var sweep = Sweep(layout, tracks, 0.001)
@@ -50,6 +51,15 @@ test "a wait is spread over holds that are too short for it" {
 
 test "a slower way to the same lag is kept, if it leaves more of a hold's limit" {
   expect timing("2x....x...1x..", "..x..1..x.xxx.") == :found([[2, 1], [1]])
+}
+
+test "a wait that's spread over holds is long enough at each" {
+  expect timing("...xxx.", "22.xxx.", min_pause: 2.0) == :found([[], [2, 2]])
+  expect timing("...xxx.", "12.xxx.", min_pause: 2.0) == :none_found
+}
+
+test "the shortest pause may outlast the other arm's motion" {
+  expect timing(".x.", "9x.", min_pause: 7.0) == :found([[], [7]])
 }
 
 test "a search ends if no wait helps, or if the splits run out" {

@@ -22,7 +22,10 @@ fn Job.choices(self, arm: Size, longest: F64) -> List<List<Pause>> {
       room = min(hold.limit, min(longest, @options.max_delay) - total(earlier)) + 1e-9
       var seconds = @options.delay_step
       while seconds <= room {
-        found.push(earlier + [Pause { sample: hold.sample, seconds }])
+        if seconds >= @options.min_pause - 1e-9 {
+          found.push(earlier + [Pause { sample: hold.sample, seconds }])
+        }
+
         seconds += @options.delay_step
       }
     }
@@ -79,6 +82,7 @@ fn Job.expect_allowed(self, arm: Size, pauses: [Pause]) {
   for index, pause in pauses {
     expect index == 0 or pauses[index - 1].sample < pause.sample
     expect @holds[arm].any(hold => hold.sample == pause.sample and pause.seconds <= hold.limit)
+    expect pause.seconds >= @options.min_pause * (1.0 - 1e-11)
     steps = pause.seconds / @options.delay_step
     expect steps > 0.5 and (steps - steps.round()).abs() <= 1e-9
   }
@@ -183,6 +187,25 @@ test "two booms get the best of all of the allowed plans" (seed: u64) {
   _ = any_job_for_booms(edit rng).expect_right_answer(4.0)
 }
 
+// The shortest pause is two or three steps, and limits and `max_delay` are a step or two longer, so
+// that they still allow some pauses.
+fn Job.with_min_pause(take self, edit rng: Rng) -> Job {
+  step = @options.delay_step
+  @options.min_pause = step * [2.0, 3.0, 1.1 + 1.8 * rng.float()][rng.below(3)]
+  @options.max_delay += 2.0 * step
+  for edit listed in @holds {
+    for edit hold in listed { hold.limit += step }
+  }
+
+  self
+}
+
+test "with a min_pause, they get the best of the plans that keep to it" (seed: u64) {
+  set_time_limit(120s)
+  var rng = random.new(seed)
+  _ = any_job_for_booms(edit rng).with_min_pause(edit rng).expect_right_answer(6.0)
+}
+
 test "the best plan may have both arms stand at once" {
   var rng = random.new(each(485, 774, 800, 938, 974))
   job = any_job_for_booms(edit rng)
@@ -205,6 +228,12 @@ test "any cell gets the right answer, wherever it is and whatever the clock says
   _ = any_job_in_factory(edit rng).expect_right_answer(3.0)
 }
 
+test "so does any cell with a min_pause" (seed: u64) {
+  set_time_limit(120s)
+  var rng = random.new(seed)
+  _ = any_job_in_factory(edit rng).with_min_pause(edit rng).expect_right_answer(4.0)
+}
+
 test "with extreme numbers there's still an answer, and a plan is still clear" (seed: u64) {
   set_time_limit(120s)
   var rng = random.new(seed)
@@ -218,6 +247,7 @@ test "with extreme numbers there's still an answer, and a plan is still clear" (
   var job = any_job(edit rng, facing(), motions, [0.0, 0.02, 0.02, 1e15][rng.below(4)], step)
   job.options.tolerance = [1e-320, 1e-12, 1e-4, 1e-4, 0.3, 1e15][rng.below(6)]
   job.options.max_splits = if rng.chance(0.1) { 100_000 } else { 3_000 }
+  job.options.min_pause = each(0.0, [1e-320, 2.5 * pace, 1e9, 1e15][rng.below(4)])
 
   answer = job.cell().plan_pauses(motions[0], motions[1], job.options, job.holds[0], job.holds[1])
   :plan(plan) = answer else return

@@ -11,16 +11,16 @@ pub fn facing(fixtures: [Part] = []) -> Scene {
   Scene { first, second, fixtures, exempt: [] }
 }
 
-fn cell(fixtures: [Part] = []) -> Cell { Cell(facing().first, facing().second, fixtures) }
+pub fn cell(fixtures: [Part] = []) -> Cell { Cell(facing().first, facing().second, fixtures) }
 
 const options = Options { margin: 0.02 }
-const across = swing([(0.0, -1.5), (3.0, 1.5)])
-const at_start: List<Hold> = [Hold { sample: 0 }]
+pub const across = swing([(0.0, -1.5), (3.0, 1.5)])
+pub const at_start: List<Hold> = [Hold { sample: 0 }]
 
 // With shortcuts, and without.
-fn either_way() -> Options { Options { ..options, max_splits: each(5_000_000, 50_000) } }
+pub fn either_way() -> Options { Options { ..options, max_splits: each(5_000_000, 50_000) } }
 
-fn in_words(answer: Pausing) -> Text {
+pub fn in_words(answer: Pausing) -> Text {
   :plan(Plan { first, second, finish }) = answer else return "{answer}"
   "{listed(first)}; {listed(second)}; finish {rounded(finish)}"
 }
