@@ -28,7 +28,7 @@ pub type Encounters {
   parked: [[Track; 2]; 2],
 
   // By an arm, the sample where it stands and the ends of the other's move, whether all of that
-  // move passes it.
+  // move passes it. If the other stands too, both ends are its sample's time.
   passes: Map<(Size, Int, u64, u64), Bool> = Map(),
 }
 
@@ -68,7 +68,7 @@ pub fn Encounters.is_clear(edit self, moves: [Move; 2]) -> Bool {
     (none, some(sample)) => @is_clear_standing(1, sample, moves)
     (some(sample), some(other)) => {
       time = @sweep.tracks[1].samples[other].time
-      @is_passed(0, sample, time, time)
+      @is_passed_once(0, sample, time, time)
     }
   }
 }
@@ -89,13 +89,17 @@ fn Encounters.are_clear_moving(edit self, moves: [Move; 2]) -> Bool {
 fn Encounters.is_clear_standing(edit self, arm: Size, sample: Int, moves: [Move; 2]) -> Bool {
   // Most holds are out of the other arm's way, and then one sweep does for every step of a pause.
   other = moves[1 - arm]
-  key = (arm, sample, other.start.bits(), other.end.bits())
-  if not @passes.has(key) {
-    @passes[key] = @is_passed(arm, sample, other.start, other.end)
-  }
-
   (start, end) = overlap(moves)
-  @passes.get(key) == true or @is_passed(arm, sample, start - other.delay, end - other.delay)
+  @is_passed_once(arm, sample, other.start, other.end)
+    or @is_passed(arm, sample, start - other.delay, end - other.delay)
+}
+
+// The same as `is_passed`, but it only sweeps the first time that it's asked.
+fn Encounters.is_passed_once(edit self, arm: Size, sample: Int, start: F64, end: F64) -> Bool {
+  key = (arm, sample, start.bits(), end.bits())
+  if not @passes.has(key) { @passes[key] = @is_passed(arm, sample, start, end) }
+
+  @passes.get(key) == true
 }
 
 // Whether an arm can stand at a sample while the other goes from `start` to `end` of its motion.
