@@ -25,15 +25,32 @@ data Wait { arm: Size, halt: Size, steps: Size, earlier: Size? }
 // `overrun` steps after the motions as supplied.
 data Draft { arms: [Progress; 2], overrun: F64 = 0.0, last_wait: Size? = none }
 
-// Drafts that come to the same one have the same choices ahead, but for their limits.
+// Drafts that come to the same one have the same choices ahead, but for how long a pause may be.
 data Situation {
   halts: [Size; 2],
   lag: Int,
   is_other_held: Bool,
   could_other_be_shorter: Bool,
+  must_go_on: Bool,
+}
 
-  // The arm that chooses is held, and that gives it other choices than one that has just come.
-  is_under_way: Bool,
+// The most steps that the drafts which came to a situation could still stand for, or -1 if none
+// came. Some could stand for a single step, and others only for a shortest pause that's longer.
+data Allowances { by_steps: F64 = -1.0, by_shortest: F64 = -1.0 }
+
+// Whether the earlier drafts had all of this one's choices. Single steps can add up to any pause.
+fn Allowances.cover(self, allowance: F64, can_step: Bool) -> Bool {
+  @by_steps >= allowance or (not can_step and @by_shortest >= allowance)
+}
+
+// Whether a draft of the other kind came, and so has gone on from here already.
+fn Allowances.has_other_kind(self, can_step: Bool) -> Bool {
+  (if can_step { @by_shortest } else { @by_steps }) >= 0.0
+}
+
+fn Allowances.raised(self, allowance: F64, can_step: Bool) -> Allowances {
+  if can_step { return Allowances { ..self, by_steps: allowance } }
+  Allowances { ..self, by_shortest: allowance }
 }
 
 type Search {
@@ -42,8 +59,8 @@ type Search {
   drafts: Heap<Draft>,
   waits: List<Wait> = [],
 
-  // The most steps that a better draft could still stand for, when it came to each situation.
-  allowances: Map<Situation, F64> = Map(),
+  // Those of the drafts so far, which are all at least as good as any that's still to come.
+  allowances: Map<Situation, Allowances> = Map(),
 }
 
 pub fn find(itineraries: [Itinerary], step: F64, edit encounters: Encounters) -> Timing {
@@ -54,8 +71,8 @@ pub fn find(itineraries: [Itinerary], step: F64, edit encounters: Encounters) ->
   }
 
   var search = Search { itineraries, step, drafts: Heap() }
-  search.drafts.push(Draft { arms: [Progress {}; 2] }, is_better)
-  while search.drafts.pop(is_better) is some(draft) {
+  search.push(Draft { arms: [Progress {}; 2] })
+  while search.pop() is some(draft) {
     decreases 2 * encounters.sweep.splits_left + search.drafts.size
 
     moves = [search.move_of(draft, 0), search.move_of(draft, 1)]
@@ -63,7 +80,9 @@ pub fn find(itineraries: [Itinerary], step: F64, edit encounters: Encounters) ->
     // The arm whose move ends first has the next choice.
     arm = if moves[0].end + moves[0].delay <= moves[1].end + moves[1].delay { 0 } else { 1 }
     (situation, allowance) = search.situation(draft, arm)
-    if search.allowances.get(situation) is some(earlier) and earlier >= allowance { continue }
+    can_step = draft.arms[arm].can_step(itineraries[arm].min_steps)
+    earlier = search.allowances.get(situation) else Allowances {}
+    if earlier.cover(allowance, can_step) { continue }
 
     // Each draft costs a split, so that a tiny step can't make the search endless.
     if not encounters.spend_split() { return :gave_up }
@@ -73,8 +92,8 @@ pub fn find(itineraries: [Itinerary], step: F64, edit encounters: Encounters) ->
     }
 
     if draft.arms[arm].halt == itineraries[arm].halts.size { return :found(search.steps_of(draft)) }
-    search.allowances[situation] = allowance
-    search.go_on(draft, arm)
+    search.allowances[situation] = earlier.raised(allowance, can_step)
+    if not earlier.has_other_kind(can_step) { search.go_on(draft, arm) }
     if search.should_try_standing(draft, arm, moves) {
       // With a step so small that a pause can't be counted, there's no telling which is the best.
       more = search.next_stay(draft, arm).to_int(1, Size.largest() - draft.arms[arm].steps)
@@ -85,16 +104,36 @@ pub fn find(itineraries: [Itinerary], step: F64, edit encounters: Encounters) ->
   :none_found
 }
 
-// By the finish, the pausing in all, and then the first arm's. Beyond that, a draft that has waited
-// less at its halts comes to a situation first, which spares the others.
-fn is_better(a: Draft, b: Draft) -> Bool {
-  if a.overrun != b.overrun { a.overrun < b.overrun } else { a.rank() < b.rank() }
+fn Search.push(edit self, take draft: Draft) {
+  min_steps = @itineraries[0].min_steps
+  @drafts.push(draft, (a, b) => is_better(a, b, min_steps))
 }
 
-fn Draft.rank(self) -> (Int, Int, Int, Int) {
-  [first, second] = @arms
-  (first.steps + second.steps, first.steps, first.halt + second.halt, first.waited + second.waited)
+fn Search.pop(edit self) -> Draft? {
+  min_steps = @itineraries[0].min_steps
+  @drafts.pop((a, b) => is_better(a, b, min_steps))
 }
+
+// By the finish, the pausing in all, and then the first arm's. Beyond that, a draft with more
+// choices comes to a situation first, which spares the others. That's one whose arms can stand for
+// a single step, and then one that has waited less at its halts.
+fn is_better(a: Draft, b: Draft, min_steps: F64) -> Bool {
+  if a.overrun != b.overrun { return a.overrun < b.overrun }
+  a.rank(min_steps) < b.rank(min_steps)
+}
+
+fn Draft.rank(self, min_steps: F64) -> (Int, Int, Int, Int, Int) {
+  [first, second] = @arms
+  (
+    first.steps + second.steps,
+    first.steps,
+    first.halt + second.halt,
+    @arms.count(progress => not progress.can_step(min_steps)),
+    first.waited + second.waited,
+  )
+}
+
+fn Progress.can_step(self, min_steps: F64) -> Bool { @waited > 0 or min_steps == 1.0 }
 
 fn Search.move_of(self, draft: Draft, arm: Size) -> Move {
   Progress { halt, waited, steps } = draft.arms[arm]
@@ -112,14 +151,12 @@ fn Search.move_of(self, draft: Draft, arm: Size) -> Move {
 // Where a draft is as `arm` chooses, and how much longer the pause that could go on may last.
 fn Search.situation(self, draft: Draft, arm: Size) -> (Situation, F64) {
   [first, second] = draft.arms
-  is_other_held = draft.arms[1 - arm].waited > 0
   situation = Situation {
     halts: [first.halt, second.halt],
     lag: first.steps - second.steps,
-    is_other_held,
+    is_other_held: draft.arms[1 - arm].waited > 0,
     could_other_be_shorter: @could_be_shorter(draft, 1 - arm),
-    is_under_way: draft.arms[arm].waited > 0
-      and (is_other_held or @itineraries[arm].min_steps > 1.0),
+    must_go_on: @must_go_on(draft, arm),
   }
 
   (situation, @allowance(draft, if situation.could_other_be_shorter { 1 - arm } else { arm }))
@@ -129,6 +166,12 @@ fn Search.situation(self, draft: Draft, arm: Size) -> (Situation, F64) {
 fn Search.could_be_shorter(self, draft: Draft, arm: Size) -> Bool {
   waited = draft.arms[arm].waited
   waited == 1 or F64(waited) > @itineraries[arm].min_steps
+}
+
+// With another step, both arms would stand for a whole one that both could do without. They'd pass
+// in just the same way without it.
+fn Search.must_go_on(self, draft: Draft, arm: Size) -> Bool {
+  draft.arms[arm].waited > 0 and @could_be_shorter(draft, 1 - arm)
 }
 
 // How many steps an arm would stand for before it chose again.
@@ -142,14 +185,12 @@ fn Search.allowance(self, draft: Draft, arm: Size) -> F64 {
   halt.max_steps - F64(draft.arms[arm].waited)
 }
 
-// Whether the next stay is allowed, and could help. It can't if the other arm has finished, or if
-// both would stand for a whole step that both could do without, since the arms then pass in just
-// the same way without it.
+// Whether the next stay is allowed, and could help. It can't once the other arm has finished.
 fn Search.should_try_standing(self, draft: Draft, arm: Size, moves: [Move; 2]) -> Bool {
   stay = @next_stay(draft, arm)
   @allowance(draft, arm) >= stay
     and F64(draft.arms[arm].steps) + stay <= @itineraries[arm].max_steps
-    and not (draft.arms[arm].waited > 0 and @could_be_shorter(draft, 1 - arm))
+    and not @must_go_on(draft, arm)
     and moves[arm].end + moves[arm].delay < @itineraries[1 - arm].end + moves[1 - arm].delay
 }
 
@@ -157,7 +198,7 @@ fn Search.stand(edit self, take draft: Draft, arm: Size, more: Size) {
   draft.arms[arm].waited += more
   draft.arms[arm].steps += more
   draft.overrun = max(draft.overrun, F64(draft.arms[arm].steps) - @itineraries[arm].spare_steps)
-  @drafts.push(draft, is_better)
+  @push(draft)
 }
 
 fn Search.go_on(edit self, take draft: Draft, arm: Size) {
@@ -168,7 +209,7 @@ fn Search.go_on(edit self, take draft: Draft, arm: Size) {
   }
 
   draft.arms[arm] = Progress { halt: halt + 1, steps }
-  @drafts.push(draft, is_better)
+  @push(draft)
 }
 
 fn Search.steps_of(self, draft: Draft) -> [List<Size>; 2] {
