@@ -1,17 +1,15 @@
 // Plans pauses for long jobs in the workshop, in which neither arm takes any notice of the other.
-// It prints each answer, and logs the time that it took.
+// It prints each answer, and logs the time that it took. Its argument, if any, is the `min_pause`.
 
 import armclear { Cell, Options, Pause, paused }
 import ./plans { Plan }
 import ./workshop
 
-const options = Options { margin: 0.05 }
-
 fn listed(pauses: [Pause]) -> Text {
   pauses.map(pause => "{pause.seconds.to_fixed(2)} s at {pause.sample}").join(", ")
 }
 
-fn time_planning(title: Str, cell: Cell, job: Plan) {
+fn time_planning(title: Str, cell: Cell, job: Plan, options: Options) {
   report = cell.check(job.first, job.second, Options { ..options, max_delay: 0.0 })
   clashes = report.timeline.count(interval => interval.verdict == :unsafe)
   end = report.timeline[report.timeline.size - 1].end
@@ -29,7 +27,12 @@ fn time_planning(title: Str, cell: Cell, job: Plan) {
 }
 
 fn main() {
-  cell = workshop.cell()
-  time_planning("60 visits", cell, plans.numbered(150, visit_count: 60))
-  time_planning("an hour", cell, plans.numbered(7, visit_count: 595))
+  min_pause = match Env.args().first() {
+    some(seconds) => seconds.to_float() else panic("the argument is a number of seconds")
+    none => 0.0
+  }
+
+  (cell, options) = (workshop.cell(), Options { margin: 0.05, min_pause })
+  time_planning("60 visits", cell, plans.numbered(150, visit_count: 60), options)
+  time_planning("an hour", cell, plans.numbered(7, visit_count: 595), options)
 }

@@ -70,10 +70,10 @@ pub fn find(itineraries: [Itinerary], step: F64, edit encounters: Encounters) ->
     return if encounters.sweep.splits_left == 0 { :gave_up } else { :none_found }
   }
 
-  var search = Search { itineraries, step, drafts: Heap() }
+  var search = Search { itineraries, step, drafts: Heap() }, prepaid: Size = 0
   search.push(Draft { arms: [Progress {}; 2] })
   while search.pop() is some(draft) {
-    decreases 2 * encounters.sweep.splits_left + search.drafts.size
+    decreases 4 * encounters.sweep.splits_left + 2 * prepaid + search.drafts.size
 
     moves = [search.move_of(draft, 0), search.move_of(draft, 1)]
 
@@ -84,8 +84,14 @@ pub fn find(itineraries: [Itinerary], step: F64, edit encounters: Encounters) ->
     earlier = search.allowances.get(situation) else Allowances {}
     if earlier.cover(allowance, can_step) { continue }
 
-    // Each draft costs a split, so that a tiny step can't make the search endless.
-    if not encounters.spend_split() { return :gave_up }
+    // Each draft costs a split, so that a tiny step can't make the search endless. If a pause
+    // has to be over a step, drafts of two kinds come to each situation, so two share a split.
+    if prepaid == 0 {
+      if not encounters.spend_split() { return :gave_up }
+      prepaid = if itineraries[arm].min_steps > 1.0 { 2 } else { 1 }
+    }
+
+    prepaid -= 1
     if not encounters.is_clear(moves) {
       if encounters.sweep.splits_left == 0 { return :gave_up }
       continue
