@@ -62,6 +62,22 @@ test "the shortest pause may outlast the other arm's motion" {
   expect timing(".x.", "9x.", min_pause: 7.0) == :found([[], [7]])
 }
 
+test "an arm may stand on while the other makes a shortest pause" {
+  expect timing(".x3xx4", "3x4.x9", min_pause: 2.0) == :found([[2], [3, 0]])
+}
+
+test "an arm that's standing can wait a step more, where one that has just come can't" {
+  expect timing("3x...x6", "5xxx.", min_pause: 2.0) == :found([[2], [3]])
+}
+
+test "one that has just come is still tried, if it has more of the limit left" {
+  expect timing("..xxxx2", "33x.4", min_pause: 3.0) == :found([[], [3, 3]])
+}
+
+test "so is a slower way to the same lag, while the other arm makes a shortest pause" {
+  expect timing("4x5.xxx2x.", "...3xx.x.x5", min_pause: 3.0) == :found([[4, 5], [3]])
+}
+
 test "a search ends if no wait helps, or if the splits run out" {
   expect timing("99x", "99x") == :none_found
   expect timing("x99x", "99x.") != :none_found and timing("x9x", "9xxxxxxxxxxxx.") == :none_found

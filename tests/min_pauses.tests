@@ -64,6 +64,11 @@ test "or to pass a hold's limit, or max_delay" {
   expect beside_swing(later, Options { ..asked, max_delay: 0.5 }) == "none; 0.5 at 0; finish 5"
 }
 
+test "an arm can be hit at any time in its shortest pause" {
+  (first, second) = (delayed(across, 1.0), swing([(0.0, -1.5), (1.5, 0.0), (3.0, 1.5)]))
+  expect cell().plan_pauses(first, second, at_least(5.0), [], [Hold { sample: 1 }]) == :none_found
+}
+
 test "the other arm pauses instead, if that now finishes earlier" {
   expect beside_swing(delayed(across, 1.5), at_least(2.0)) == "3.15 at 0; none; finish 6.15"
 }
