@@ -96,6 +96,7 @@ pub fn Cell.plan_pauses(
   second_holds: [Hold] = [],
 ) -> Pausing fails Problem {
   claim if succeeds { result.keeps_to(first_holds, second_holds) }
+  claim if succeeds { result.has_no_short_pause(options) }
 
   plans.find(@layout, @model, first, second, options, first_holds, second_holds)
 }

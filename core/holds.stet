@@ -53,15 +53,39 @@ pub data Itinerary {
 // How much of a duration may be rounding. It allows for one that's a long sum.
 const rounding = 1e-12
 
+// The seconds aren't under `min_pause`, but for rounding. It says nothing of a step that's so small
+// that the steps could be too many for a proof about floats.
+pub spec fn lasts_min_pause(seconds: F64, options: Options) -> Bool {
+  options.delay_step < 1e-15 or seconds >= options.min_pause * (1.0 - 1e-11) - 1e-15
+}
+
+// Neither the fewest steps nor a halt's limit would cut a pause short.
+pub spec fn Itinerary.keeps_min_pause(self, options: Options) -> Bool {
+  (every halt in @halts { lasts_min_pause(halt.hold.limit, options) })
+    and if @min_steps.to_int() is some(least) {
+      least >= 1 and lasts_min_pause(F64(least) * options.delay_step, options)
+    }
+}
+
+spec fn can_plan(holds: [Hold], options: Options) -> Bool {
+  options.is_valid() and every hold in holds { hold.limit >= 0.0 }
+}
+
 pub fn Itinerary.new(own: Track, other: Track, holds: [Hold], options: Options) -> Itinerary {
   claim every halt in result.halts {
     any hold in holds { identical(hold, halt.hold) }
   }
 
+  claim if can_plan(holds, options) { result.keeps_min_pause(options) }
+
   step = options.delay_step
   min_steps = max(steps_to_last(options.min_pause, step), 1.0)
   var halts = List<Halt>()
   for hold in holds.sorted_by(listed => listed.sample) {
+    invariant if can_plan(holds, options) {
+      every halt in halts { lasts_min_pause(halt.hold.limit, options) }
+    }
+
     max_steps = steps_within(hold.limit, step)
 
     // An arm stays at its last sample anyway.
@@ -83,9 +107,21 @@ pub fn Itinerary.new(own: Track, other: Track, holds: [Hold], options: Options) 
   }
 }
 
-fn steps_within(limit: F64, step: F64) -> F64 { in_steps(limit, step, rounding * limit).floor() }
+fn steps_within(limit: F64, step: F64) -> F64 {
+  claim if 0.0 <= limit <= 1e15 and 1e-15 <= step <= 1e15 {
+    result <= 1e31 and result * step <= limit * (1.0 + 2e-12) + 1e-18
+  }
 
-fn steps_to_last(least: F64, step: F64) -> F64 { in_steps(least, step, rounding * least).ceil() }
+  in_steps(limit, step, rounding * limit).floor()
+}
+
+fn steps_to_last(least: F64, step: F64) -> F64 {
+  claim if 0.0 <= least <= 1e15 and 1e-15 <= step <= 1e15 {
+    0.0 <= result <= 1e31 and result * step >= least * (1.0 - 2e-12) - 1e-18
+  }
+
+  in_steps(least, step, rounding * least).ceil()
+}
 
 // It's a whole number if `seconds` is within `error` of one.
 fn in_steps(seconds: F64, step: F64, error: F64) -> F64 {

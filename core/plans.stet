@@ -2,7 +2,7 @@
 
 import ./checks
 import ./encounters { Encounters }
-import ./holds { Halt, Hold, Itinerary }
+import ./holds { Hold, Itinerary }
 import ./layouts { Layout }
 import ./models { Model }
 import ./pairs { Pair }
@@ -42,6 +42,16 @@ spec fn are_allowed(made: [Pause], allowed: [Hold]) -> Bool {
   }
 }
 
+// No pause is shorter than `min_pause`, but for rounding.
+pub spec fn Pausing.has_no_short_pause(self, options: Options) -> Bool {
+  :plan(plan) = self else return true
+  are_long_enough(plan.first, options) and are_long_enough(plan.second, options)
+}
+
+spec fn are_long_enough(made: [Pause], options: Options) -> Bool {
+  every pause in made { holds.lasts_min_pause(pause.seconds, options) }
+}
+
 pub fn find(
   layout: Layout,
   model: Model,
@@ -56,6 +66,7 @@ pub fn find(
   }
 
   claim if succeeds { result.keeps_to(first_holds, second_holds) }
+  claim if succeeds { result.has_no_short_pause(options) }
 
   // A plan is only offered if the last check was of the motions with its pauses, and cleared them.
   claim if succeeds and result is :plan(plan) {
@@ -94,8 +105,8 @@ pub fn find(
     :gave_up => return :gave_up
   }
 
-  first_pauses = pauses_at(itineraries[0].halts, steps[0], options.delay_step)
-  second_pauses = pauses_at(itineraries[1].halts, steps[1], options.delay_step)
+  first_pauses = pauses_at(itineraries[0], steps[0], options)
+  second_pauses = pauses_at(itineraries[1], steps[1], options)
   (one, other) = (pauses.apply(first, first_pauses), pauses.apply(second, second_pauses))
 
   // The search rounds times in its own way, so a check of what will really be run has the last
@@ -157,21 +168,37 @@ fn failure_alone(
   if sweep.splits_left == 0 { :gave_up } else { :none_found }
 }
 
-fn pauses_at(halts: [Halt], steps: [Size], step: F64) -> List<Pause> {
+fn pauses_at(itinerary: Itinerary, steps: [Size], options: Options) -> List<Pause> {
   claim every pause in result {
-    any halt in halts {
+    any halt in itinerary.halts {
       halt.hold.sample == pause.sample and not (pause.seconds > halt.hold.limit)
     }
   }
 
+  spec are_counted_right = options.is_valid()
+    and itinerary.keeps_min_pause(options)
+    and every waited in steps { timings.is_long_enough(waited, itinerary) }
+  claim if are_counted_right { are_long_enough(result, options) }
+
   var found = List<Pause>()
-  for index, halt in halts {
+  for index, halt in itinerary.halts {
+    invariant if are_counted_right { are_long_enough(found, options) }
+
     if steps[index] == 0 { continue }
+    proof more_steps_last_longer(
+      itinerary.min_steps.to_int() else 0,
+      steps[index],
+      options.delay_step,
+    )
 
     // Three steps of 0.05 s come to a float more than 0.15 s.
-    seconds = min(F64(steps[index]) * step, halt.hold.limit)
+    seconds = min(F64(steps[index]) * options.delay_step, halt.hold.limit)
     found.push(Pause { sample: halt.hold.sample, seconds })
   }
 
   found
+}
+
+proof fn more_steps_last_longer(fewer: Int, more: Size, step: F64) {
+  claim if 1 <= fewer <= more and 1e-15 <= step <= 1e15 { F64(fewer) * step <= F64(more) * step }
 }

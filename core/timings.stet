@@ -63,8 +63,28 @@ type Search {
   allowances: Map<Situation, Allowances> = Map(),
 }
 
+// An arm goes by a halt, or stands there for the shortest pause at least.
+pub spec fn is_long_enough(waited: Size, itinerary: Itinerary) -> Bool {
+  waited == 0 or (itinerary.min_steps.to_int() is some(least) and waited >= least)
+}
+
+spec fn Search.has_no_short_wait(self) -> Bool {
+  (every wait in @waits {
+    wait.arm < 2 and is_long_enough(wait.steps, @itineraries[wait.arm])
+  })
+    and every draft in @drafts.items() {
+      every arm in 0..2 { is_long_enough(draft.arms[arm].waited, @itineraries[arm]) }
+    }
+}
+
 pub fn find(itineraries: [Itinerary], step: F64, edit encounters: Encounters) -> Timing {
+  require itineraries.size == 2
   claim terminates
+  claim if result is :found(steps) {
+    every arm in 0..2 {
+      every waited in steps[arm] { is_long_enough(waited, itineraries[arm]) }
+    }
+  }
 
   if not encounters.may_be_timed() {
     return if encounters.sweep.splits_left == 0 { :gave_up } else { :none_found }
@@ -73,6 +93,7 @@ pub fn find(itineraries: [Itinerary], step: F64, edit encounters: Encounters) ->
   var search = Search { itineraries, step, drafts: Heap() }, prepaid: Size = 0
   search.push(Draft { arms: [Progress {}; 2] })
   while search.pop() is some(draft) {
+    invariant identical(search.itineraries, itineraries) and search.has_no_short_wait()
     decreases 4 * encounters.sweep.splits_left + 2 * prepaid + search.drafts.size
 
     moves = [search.move_of(draft, 0), search.move_of(draft, 1)]
