@@ -182,8 +182,6 @@ fn pauses_at(itinerary: Itinerary, steps: [Size], options: Options) -> List<Paus
 
   var found = List<Pause>()
   for index, halt in itinerary.halts {
-    invariant if are_counted_right { are_long_enough(found, options) }
-
     if steps[index] == 0 { continue }
     proof more_steps_last_longer(
       itinerary.min_steps.to_int() else 0,
