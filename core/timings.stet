@@ -123,7 +123,7 @@ pub fn find(itineraries: [Itinerary], step: F64, edit encounters: Encounters) ->
     if not earlier.has_other_kind(can_step) { search.go_on(draft, arm) }
     if search.should_try_standing(draft, arm, moves) {
       // With a step so small that a pause can't be counted, there's no telling which is the best.
-      more = search.next_stay(draft, arm).to_int(1, Size.largest() - draft.arms[arm].steps)
+      more = search.next_stay(draft, arm).to_int(0, Size.largest() - draft.arms[arm].steps)
       search.stand(draft, arm, more else return :gave_up)
     }
   }

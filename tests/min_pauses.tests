@@ -85,3 +85,9 @@ test "no plan goes past the largest time, and one with too many steps to count i
   tiny = Options { ..at_least(each(2.0, 1e9)), delay_step: each(1e-17, 1e-300) }
   expect beside_swing(across, tiny) == "gave_up"
 }
+
+test "so is one that comes to just the most steps that can be counted" {
+  asked = Options { ..at_least(F64(1 << 36)), delay_step: 1.0 / F64(1 << 20) }
+  lingering = across + swing([(1e12, 1.5)])
+  expect cell().plan_pauses(lingering, across, asked, [], at_start) == :gave_up
+}
