@@ -6,6 +6,7 @@ import ./reels { slices_per_reel }
 import ./tracks { Sample }
 import /tests/booms { boom, post, swing }
 import /tests/plain
+import /tests/repeats { repeat }
 import /tests/samples { Scene, any_factory_case, any_lone_pair, wall_clock, wound }
 
 // The first and last floats that a chart counts as in a slice, where its bounds are tightest.
@@ -103,6 +104,15 @@ test "and the rounding of a joint that's wound round by hundreds of radians" (se
   angle = 4_000.0 / F64(scene.first.joints.size + scene.second.joints.size)
   motions = [wound(first, angle), wound(second, angle)]
   expect expect_true_findings(scene, motions, Options { margin: 0.1 }, edit rng, 4)
+}
+
+test "a repeated sample costs no motion its screen, whose findings are still true" (seed: u64) {
+  var rng = random.new(seed)
+  var (scene, motions) = any_factory_case(edit rng, 3, 2)
+  options = Options { margin: 0.1 }
+  was_screened = expect_true_findings(scene, motions, options, edit rng, 0)
+  for edit motion in motions { repeat(edit motion, rng.below(motion.size)) }
+  expect expect_true_findings(scene, motions, options, edit rng, 4) == was_screened
 }
 
 // What a screen aims for as a boom swings, with a post at `post_x`. None if there's no screen.

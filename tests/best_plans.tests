@@ -7,12 +7,12 @@ import ./plain
 import ./plans { facing }
 import ./samples { Scene, any_factory_case, any_number, wall_clock }
 
-data Job { scene: Scene, motions: [List<Sample>; 2], holds: [List<Hold>; 2], options: Options }
+pub data Job { scene: Scene, motions: [List<Sample>; 2], holds: [List<Hold>; 2], options: Options }
 
 // More than rounding changes a time by, on any clock here.
-const rounding = 5e-5
+pub const rounding = 5e-5
 
-fn total(pauses: [Pause]) -> F64 { pauses.sum(pause => pause.seconds) }
+pub fn total(pauses: [Pause]) -> F64 { pauses.sum(pause => pause.seconds) }
 
 // Every way that an arm may pause for no more than `longest` in all.
 fn Job.choices(self, arm: Size, longest: F64) -> List<List<Pause>> {
@@ -60,7 +60,7 @@ fn is_better(a: Plan, b: Plan) -> Bool {
   (differences.first_where(difference => difference.abs() > rounding) else 0.0) < 0.0
 }
 
-fn Job.cell(self) -> Cell {
+pub fn Job.cell(self) -> Cell {
   Cell(@scene.first, @scene.second, @scene.fixtures, @scene.exempt)
 }
 
@@ -158,7 +158,7 @@ fn any_passes(edit rng: Rng, step: F64, is_on_beat: Bool) -> List<Sample> {
   }))
 }
 
-fn any_job_for_booms(edit rng: Rng) -> Job {
+pub fn any_job_for_booms(edit rng: Rng) -> Job {
   (step, is_on_beat) = (0.1 * F64(rng.between(1, 7)), rng.chance(0.4))
   clock = [0.0, -2.0, wall_clock][rng.below(3)]
   first = delayed(any_passes(edit rng, step, is_on_beat), clock)
@@ -168,7 +168,7 @@ fn any_job_for_booms(edit rng: Rng) -> Job {
 
 // The margin is a little over the least gap, so that the motions need pauses, and small ones may
 // do. Timing seldom matters in a random cell, so half of the jobs are drawn until a delay helps.
-fn any_job_in_factory(edit rng: Rng) -> Job {
+pub fn any_job_in_factory(edit rng: Rng) -> Job {
   will_take_any = rng.chance(0.5)
   loop {
     (scene, motions) = any_factory_case(edit rng, 3, 2)

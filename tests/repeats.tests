@@ -1,6 +1,8 @@
 // Where two segments of a motion are joined, a sample can come twice, a float apart.
 
-import armclear { Capsule, Cell, Options, Part, Sample, point }
+import armclear { Capsule, Cell, Options, Part, Pausing, Report, Sample, delayed, point }
+import random { Rng }
+import ./best_plans { Job, any_job_for_booms, any_job_in_factory, rounding, total }
 import ./booms { boom, swing }
 import ./plans { cell, either_way }
 
@@ -9,8 +11,11 @@ const parked = swing([(0.0, 0.0)])
 
 fn next_float(time: F64) -> F64 { time.nextafter(F64.infinity()) }
 
-fn repeat(edit motion: List<Sample>, at: Size) {
-  motion.insert(at + 1, Sample { ..motion[at], time: next_float(motion[at].time) })
+// The copy goes after any that the sample has already.
+pub fn repeat(edit motion: List<Sample>, at: Size) {
+  time = next_float(motion[at].time)
+  if motion.get(at + 1)?.time == time { return repeat(edit motion, at + 1) }
+  motion.insert(at + 1, Sample { ..motion[at], time })
 }
 
 fn upright(name: Str, x: F64, y: F64, bottom: F64, top: F64) -> Part {
@@ -38,4 +43,77 @@ test "a long motion is still clear with its last sample repeated" {
 test "a jump through the other arm from one float to the next isn't clear" {
   jump = swing([(0.0, -1.5), (1.0, -1.5), (next_float(1.0), 1.5), (2.0, 1.5)])
   expect cell().check(jump, parked, either_way()).verdict == :unresolved
+}
+
+// Any samples may be repeated, and one may be several times over.
+fn with_repeats(take job: Job, edit rng: Rng) -> Job {
+  for _ in 0..rng.between(1, 6) {
+    arm = rng.below(2)
+    at = rng.below(job.motions[arm].size)
+    repeat(edit job.motions[arm], at)
+    for edit hold in job.holds[arm] {
+      if hold.sample > at { hold.sample += 1 }
+    }
+  }
+
+  job
+}
+
+fn check(job: Job) -> Report {
+  job.cell().check(job.motions[0], job.motions[1], job.options)
+}
+
+fn plan(job: Job) -> Pausing {
+  job.cell().plan_pauses(job.motions[0], job.motions[1], job.options, job.holds[0], job.holds[1])
+}
+
+fn expect_same_report(job: Job, take repeated: Job) {
+  (expected, report) = (check(job), check(repeated))
+  expect report.verdict == expected.verdict
+  expect ((report.closest?.gap else 0.0) - (expected.closest?.gap else 0.0)).abs()
+    <= job.options.tolerance
+  if (expected.delay, report.delay) is (:start_later(_, shortest), :start_later(side, seconds)) {
+    expect (seconds - shortest).abs() <= rounding
+    repeated.motions[Int(side)] = delayed(repeated.motions[Int(side)], seconds)
+    expect check(repeated).verdict == :clear
+  } else {
+    expect report.delay == expected.delay
+  }
+}
+
+fn expect_same_plan(job: Job, repeated: Job) {
+  (expected, answer) = (plan(job), plan(repeated))
+  if (expected, answer) is (:plan(best), :plan(found)) {
+    expect (found.finish - best.finish).abs() <= rounding
+    expect (total(found.first) - total(best.first)).abs() <= 1e-9
+    expect (total(found.second) - total(best.second)).abs() <= 1e-9
+  } else {
+    expect answer == expected or (expected, answer) is (:blocked(_), :blocked(_))
+  }
+}
+
+test "repeating any samples costs no verdict, delay or plan" (seed: u64) {
+  set_time_limit(120s)
+  var rng = random.new(seed)
+  job = if rng.chance(0.7) { any_job_for_booms(edit rng) } else { any_job_in_factory(edit rng) }
+  repeated = with_repeats(job, edit rng)
+  expect_same_report(job, repeated)
+  expect_same_plan(job, repeated)
+}
+
+// A delay takes these times past 2^47 s, where floats go from 1/64 s apart to 1/32 s.
+test "a delay is clear as it's applied, even if an arm goes far in one float" (seed: u64) {
+  var rng = random.new(seed)
+  start = F64(1 << 47) - 4.0
+  var motions = List.filled_by(2, _ => {
+    swing([(start, -1.5), (start + 2.9 + 0.5 * rng.float(), -0.7), (start + 3.9, 1.5)])
+  })
+
+  for edit motion in motions {
+    for _ in 0..rng.between(1, 8) { repeat(edit motion, 1) }
+  }
+
+  :start_later(side, seconds) = cell().check(motions[0], motions[1], options).delay else return
+  motions[Int(side)] = delayed(motions[Int(side)], seconds)
+  expect cell().check(motions[0], motions[1], options).verdict == :clear
 }
