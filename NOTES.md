@@ -1,15 +1,11 @@
 # Notes
 
 ## Open questions
-- **What if just staying for `min_pause` would spoil a plan?** The ticket says that an arm that needs a
-  shorter pause stays for `min_pause` instead. But the longer stay can cause a clash further on, pass
-  a hold's limit or `max_delay`, or finish later than another plan would, against rules 7, 8 and 9.
-  So the answer is the best clear plan with no pause under `min_pause`. Its pauses may be at other
-  holds or on the other arm, and there may be none, though there's a plan without the option.
+None.
 
 ## Rules that must always hold
-1. A motion is never called clear if two parts come within the margin at any moment, even between
-   samples.
+1. No motion is called clear, and no delay or plan is offered, if two parts come within the margin at
+   any moment, even between samples that are a float apart.
 2. No stretch of time is passed over. Whatever isn't shown to be clear is reported as unsafe or is
    listed as unresolved.
 3. The pairs that I declared are exempt, and no others, not even two links that share a joint.
@@ -22,6 +18,8 @@
    and for as long as I allowed.
 9. No allowed plan that's clear beyond the tolerance finishes earlier than the one that I was given.
 10. No pause that I'm given is shorter than `min_pause`, but for rounding.
+11. Repeating a sample a float later costs me no verdict, delay or plan, unless a gap is within the
+    tolerance of the margin.
 
 ## Other rules
 - Every joint turns, and none slides. A controller that blends corners or follows splines has to be
@@ -45,8 +43,10 @@
   grazes itself or a fixture.
 - The last delay that's tried is `max_delay`, or the wait for the other arm to finish if that's
   shorter, even if it isn't a multiple of `delay_step`.
-- A delay isn't offered if adding it would round two of the arm's sample times to the same number.
-  Longer ones are still tried.
+- A delay isn't offered if adding it would round two samples with different angles to the same time.
+  Longer ones are still tried. If their angles are the same, it's offered, and `delayed` puts the later
+  one at the next float. The search gives up if a check doesn't clear the result, which takes a gap
+  that's within the tolerance of the margin, or within what an arm goes in those floats.
 - Shortcuts nearly always give the plain sweep's report to the last digit. They can differ in these
   ways:
   - If the least gap is a tie to within rounding, as one that never changes is, any of its moments

@@ -101,10 +101,8 @@ pub fn Cell.plan_pauses(
   plans.find(@layout, @model, first, second, options, first_holds, second_holds)
 }
 
-// The same motion, started later.
-pub fn delayed(motion: [Sample], seconds: F64) -> List<Sample> {
-  motion.map(sample => Sample { ..sample, time: sample.time + seconds })
-}
+// The same motion, started later. A sample and its repeat are never rounded to the same time.
+pub fn delayed(motion: [Sample], seconds: F64) -> List<Sample> { delays.apply(motion, seconds) }
 
 // The same motion, with these pauses. A held sample appears twice, on arrival and on leaving.
 pub fn paused(motion: [Sample], stops: [Pause]) -> List<Sample> fails Problem {

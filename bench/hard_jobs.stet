@@ -1,7 +1,9 @@
 // Checks and plans long jobs that could make a search slow. It prints each answer, and logs the
 // time that it took. Its argument is the kind of job.
 
-import armclear { Cell, Options, Pause, Sample, delayed }
+import armclear {
+  Arm, Capsule, Cell, Joint, Options, Part, Pause, Placement, Point, Sample, delayed, point,
+}
 import ./plans { Plan }
 import ./workshop
 
@@ -46,6 +48,38 @@ fn on_wall_clock(job: Plan) -> Plan {
   Plan { ..job, first: delayed(job.first, 1.8e9), second: delayed(job.second, 1.8e9) }
 }
 
+fn rod(name: Str, start: Point, end: Point, radius: F64 = 0.05) -> Part {
+  Part { name, capsule: Capsule { start, end, radius } }
+}
+
+fn boom(name: Str, x: F64) -> Arm {
+  link = rod(name, point(0.0, 0.0, 0.0), point(1.0, 0.0, 0.0))
+  joint = Joint { axis: point(0.0, 0.0, 1.0), links: [link] }
+  Arm { name, base: Placement { position: point(x, 0.0, 0.0) }, joints: [joint] }
+}
+
+// A boom swings just over one fixture for eight hours, and once passes closer under another.
+fn check_swings() {
+  (x, y) = (F64(2.3).cos(), F64(2.3).sin())
+  cell = Cell(boom("left", 0.0), boom("right", 5.0), [
+    rod("below", point(0.0, 0.0, -1.0), point(0.0, 0.0, -0.1225)),
+    rod("above", point(x, y, 0.121), point(x, y, 1.0)),
+  ])
+
+  var first =
+    List.filled_by(9_702, i => Sample { time: F64(3 * i), angles: [F64(i % 2) * 3.0 - 1.5] })
+  (first[9_600].angles[0], first[9_601].angles[0]) = (2.9, 0.0)
+  job = with_repeat(
+    Plan { first, second: [Sample { time: 0.0, angles: [0.0] }], holds: [[], []] },
+    0,
+    9_701,
+  )
+  report = cell.check(job.first, job.second, Options { margin: 0.02 })
+  closest = report.closest else panic("the cell has pairs")
+  is_near = (closest.gap - 0.021).abs() <= options.tolerance and closest.at_least >= 0.02
+  Console.print("swings: {report.verdict.name}, {closest.pair.1} is 21 mm away: {is_near}")
+}
+
 fn time_repeats() {
   cell = workshop.cell()
   jobs = [
@@ -59,6 +93,7 @@ fn time_repeats() {
   }
 
   time_check("in the arm that waits", cell, with_repeat(hour(), 1, 1_000))
+  check_swings()
 }
 
 fn main() {

@@ -1,7 +1,7 @@
 // Checks a pair of motions, and says what was found.
 
 import parallel
-import ./delays { Delay }
+import ./delays { Delay, Side }
 import ./layouts { Layout }
 import ./models { Model }
 import ./pairs { Pair }
@@ -11,7 +11,7 @@ import ./searches
 import ./shortcuts { Shortcuts }
 import ./sweeps { Sighting, Sweep }
 import ./timelines { Interval, Timeline, Verdict, run_between }
-import ./tracks { Sample, Track }
+import ./tracks { Sample, Track, still_rise }
 
 // The smallest gap that was measured, which is negative if the parts overlap. No pair's gap is ever
 // under `at_least`, which is within the tolerance of `gap` unless `max_splits` ran out, or the
@@ -69,8 +69,50 @@ pub fn check(
   claim if succeeds { result.accounts_for(first, second) }
   claim if succeeds { result.has_usable_delay(first, second, options) }
 
+  // If applying the delay does more than add it to each time, then the result was checked too.
+  claim if succeeds and result.delay is :start_later(side, seconds) {
+    still_rise(if side == :first { first } else { second }, seconds)
+      or is_clear_as_applied(side: side, seconds: seconds, options: options) returned true
+  }
+
   requests.validate(options)
   motions = [Track(layout.chains[0], first), Track(layout.chains[1], second)]
+  report = check_tracks(layout, model, motions, options)
+  if report.delay is :start_later(side, seconds)
+      and not motions[Int(side)].stays_valid(seconds)
+      and not is_clear_as_applied(layout, model, motions, side, seconds, options) {
+    return Report { ..report, delay: :gave_up }
+  }
+
+  report
+}
+
+// The search for a delay doesn't part the samples that it rounds together, so a check of what will
+// really be run has the last word.
+fn is_clear_as_applied(
+  layout: Layout,
+  model: Model,
+  motions: [Track],
+  side: Side,
+  seconds: F64,
+  options: Options,
+) -> Bool {
+  proved require options.is_valid()
+
+  arm = Int(side)
+  samples = delays.apply(motions[arm].samples, seconds)
+
+  // Parting two samples can take a time past the largest.
+  later = Track(layout.chains[arm], samples) catch _ { return false }
+  both = if side == :first { [later, motions[1]] } else { [motions[0], later] }
+  check_tracks(layout, model, both, Options { ..options, max_delay: 0.0 }).verdict == :clear
+}
+
+fn check_tracks(layout: Layout, model: Model, motions: [Track], options: Options) -> Report {
+  proved require options.is_valid()
+  claim result.accounts_for(motions[0].samples, motions[1].samples)
+  claim result.has_usable_delay(motions[0].samples, motions[1].samples, options)
+
   check_quickly(layout, model, motions, options) else check_plainly(layout, motions, options)
 }
 

@@ -1,12 +1,13 @@
 // Searches for a start delay that clears a motion. A longer delay can be worse than a shorter one,
 // so each is tried in turn.
 
+import ./pauses { kept_after }
 import ./requests { Options }
 import ./scouts { Route }
 import ./searches
 import ./shortcuts { Shortcuts }
 import ./sweeps { Scope, Sighting, Sweep }
-import ./tracks { Sample, still_rise }
+import ./tracks { BriefMoves, Sample, keep_their_moves }
 
 pub type Side = first | second
 
@@ -16,7 +17,8 @@ pub type Side = first | second
 // - gave_up: `max_splits` ran out before all of the delays were tried.
 pub type Delay = not_needed | start_later(Side, F64) | none_found | gave_up
 
-// It's within `max_delay`, and the arm's sample times still rise once it's added to them.
+// It's within `max_delay`, and once it's added to the arm's sample times, they still rise wherever
+// the angles change.
 pub spec fn Delay.can_be_applied(
   self,
   first: [Sample],
@@ -25,7 +27,22 @@ pub spec fn Delay.can_be_applied(
 ) -> Bool {
   :start_later(side, seconds) = self else return true
   0.0 <= seconds <= options.max_delay
-    and still_rise(if side == :first { first } else { second }, seconds)
+    and keep_their_moves(if side == :first { first } else { second }, seconds)
+}
+
+// If the delay rounds a repeated sample onto its original, the repeat goes to the next float.
+pub fn apply(motion: [Sample], seconds: F64) -> List<Sample> {
+  var samples = motion.map(sample => Sample { ..sample, time: sample.time + seconds })
+  for index in 1..motion.size {
+    // A sample that's out of order, or whose move is lost, is left that way for a check to refuse.
+    (from, to) = (motion[index - 1], motion[index])
+    is_lost = from.time + seconds == to.time + seconds and from.angles != to.angles
+    if from.time < to.time and not is_lost {
+      samples[index].time = kept_after(samples[index - 1].time, samples[index].time)
+    }
+  }
+
+  samples
 }
 
 // The search for one arm's delay. `clash` is the latest unsafe gap, seen at a delay of
@@ -76,6 +93,8 @@ pub fn find(edit sweep: Sweep, shortcuts: read Shortcuts?, options: Options) -> 
     Search { side, limit: min(longest, options.max_delay), clash: sweep.closest }
   })
 
+  prove every wait in waits { wait.limit <= options.max_delay }
+
   sweep.allow_splits(options.max_splits)
   alone = shortcuts?.judge_alone(edit sweep, options.margin)
   if alone == :unsafe or (alone != :clear and fails_alone(edit sweep, options)) {
@@ -84,6 +103,8 @@ pub fn find(edit sweep: Sweep, shortcuts: read Shortcuts?, options: Options) -> 
 
   sweep.allow_splits(options.max_splits)
   routes = shortcuts?.routes() else []
+  latest = max(waits[0].limit, waits[1].limit)
+  brief_moves = [BriefMoves(sweep.tracks[0], latest), BriefMoves(sweep.tracks[1], latest)]
   step = options.delay_step
   loop {
     invariant every wait in waits { wait.steps >= 0.0 and wait.tried >= 0.0 }
@@ -106,7 +127,7 @@ pub fn find(edit sweep: Sweep, shortcuts: read Shortcuts?, options: Options) -> 
     if search.clashes_again(edit sweep, options.margin) { continue }
 
     // Times that one delay rounds together may be kept apart by the next.
-    if not sweep.tracks[Int(search.side)].can_wait(search.tried) { continue }
+    if not brief_moves[Int(search.side)].allow(search.tried) { continue }
 
     if is_clear(edit sweep, shortcuts, routes, alone == :clear, options.margin) {
       return :start_later(search.side, search.tried)

@@ -101,7 +101,7 @@ fn waits_at(sample_count: Size, pauses: [Pause]) -> List<F64> fails Problem {
 }
 
 // Adding a delay can round two times together, as where segments were joined a float apart.
-fn kept_after(earlier: F64, time: F64) -> F64 {
+pub fn kept_after(earlier: F64, time: F64) -> F64 {
   claim time <= earlier or identical(result, time)
 
   if time <= earlier { earlier.nextafter(F64.infinity()) } else { time }

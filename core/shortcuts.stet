@@ -79,7 +79,6 @@ fn plan(layout: Layout, sweep: Sweep, options: Options) -> (Grid, Aims)? {
   // been done, even after the longest delay.
   tick = F64.epsilon() * (max(start.abs(), end.abs()) + (end - start)) + F64.smallest_normal()
   if not (speed * tick <= options.tolerance) { return none }
-  if sweep.tracks.any(track => track.shortest_step() < 4.0 * tick) { return none }
 
   // With a coarse tolerance, a screen would see things that halving stops short of.
   if options.tolerance > 0.001 * layout.extent { return none }

@@ -132,7 +132,8 @@ test "there's no screen if the clock or the tolerance is too coarse, or the cell
   expect aims_for([(wall_clock, 0.0), (wall_clock + 1.0, 300.0)]) is none
 
   expect aims_for([(wall_clock, 0.0), (wall_clock + 1e-5, 0.0)]) is not none
-  expect aims_for([(wall_clock, 0.0), (wall_clock + 1e-6, 0.0)]) is none
+  expect aims_for([(wall_clock, 0.0), (wall_clock + 1e-6, 0.0)]) is not none
+  expect aims_for([(wall_clock, 0.0), (wall_clock + 1e-6, 0.001)]) is none
 
   steps = [(0.0, 0.0), (1.0, 1.0)]
   expect aims_for(steps, tolerance: 0.005) is not none and aims_for(steps, tolerance: 0.006) is none

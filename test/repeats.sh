@@ -1,12 +1,13 @@
 #!/bin/sh
-# With one sample repeated, the hour's job has the delay and the plan that it has without.
+# With one sample repeated, long jobs have the answers that they have without.
 set -eu
 
 expected='a float later: unsafe, the second waits 3433.15 s
 a float later: pauses of 82.40 s and 8.05 s, to 3615.2248 s
 on a wall clock: unsafe, the second waits 3433.15 s
 on a wall clock: pauses of 82.40 s and 8.05 s, to 1800003615.2248 s
-in the arm that waits: unsafe, the second waits 3433.15 s'
+in the arm that waits: unsafe, the second waits 3433.15 s
+swings: clear, above is 21 mm away: true'
 stet build bench/hard_jobs.stet -o tmp/test_repeats > /dev/null
 answers=$(tmp/test_repeats repeats)
 if [ "$answers" != "$expected" ]; then

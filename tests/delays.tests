@@ -114,16 +114,25 @@ test "and so does one that runs out before it knows whether a fixture is cleared
   expect fenced.check(sweep_a, sweep_b, Options { ..options, max_splits: 5 }).delay == :gave_up
 }
 
-test "a delay that would round two samples to the same time isn't offered" {
+test "a delay that would round a repeated sample onto its original is offered, and parts them" {
   crowded = swing([(0.0, pi + 1.5), (1e-20, pi + 1.5), (3.0, pi - 1.5)])
+  expect cell().check(sweep_a, crowded, options).delay
+    == cell().check(sweep_a, sweep_b, options).delay
+  expect delayed(crowded, 1.0).map(sample => sample.time) == [1.0, 1.0 + F64.epsilon(), 4.0]
+}
+
+test "one that would round two different samples to the same time isn't offered" {
+  crowded = swing([(0.0, pi + 1.6), (1e-20, pi + 1.5), (3.0, pi - 1.5)])
   expect cell().check(sweep_a, crowded, options).delay is :start_later(:first, _)
+  expect cell().check(sweep_a, delayed(crowded, 1.0), options) fails :out_of_order("b", 1)
 }
 
 test "but a longer one that keeps them apart is" {
   // Two segments were joined at 0.6 s, and the second's start was rounded to the next float.
   (end, start) = (0.6, 6.0 * 0.1)
-  first = swing([(0.0, -1.5), (end, -0.9), (start, -0.9), (3.0, 1.5)])
-  second = swing([(0.0, pi + 1.5), (end, pi + 0.9), (start, pi + 0.9), (3.0, pi - 1.5)])
+  turn = each(0.0, 1e-15)
+  first = swing([(0.0, -1.5), (end, -0.9), (start, turn - 0.9), (3.0, 1.5)])
+  second = swing([(0.0, pi + 1.5), (end, pi + 0.9), (start, pi + 0.9 - turn), (3.0, pi - 1.5)])
   :start_later(side, seconds) =
     cell().check(first, second, options).delay else panic("some delays keep the samples apart")
   expect verdict_of(with_delay(first, second, side, seconds)) == :clear

@@ -34,7 +34,10 @@ test "a long motion is still clear with its last sample repeated" {
   var motion = swing(List.filled_by(9_702, i => (F64(3 * i), if i % 2 == 0 { -1.5 } else { 1.5 })))
   (motion[9_600].angles[0], motion[9_601].angles[0]) = (2.9, 0.0)
   repeat(edit motion, 9_701)
-  report = Cell(boom("a", 0.0), boom("b", 5.0), fixtures).check(motion, parked, options)
+
+  // The gap below never changes, so it takes all of the splits. test/repeats.sh has the default.
+  asked = Options { ..options, max_splits: 100_000 }
+  report = Cell(boom("a", 0.0), boom("b", 5.0), fixtures).check(motion, parked, asked)
   closest = try report.closest
   expect report.verdict == :clear and closest.pair == ("a", "above")
   expect (closest.gap - 0.021).abs() <= options.tolerance and closest.at_least >= options.margin
