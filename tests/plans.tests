@@ -215,3 +215,27 @@ test "finishes that differ only by rounding tie, on any clock" {
     cell().plan_pauses(first, second, options, at_start, at_start) else panic("either can wait")
   expect plan.first.is_empty() and listed(plan.second) == "0.65 at 0"
 }
+
+// Swings across in its first 3 s, and then stands.
+fn across_at(times: [F64]) -> List<Sample> {
+  swing(times.map(time => (time, min(time - times[0], 3.0) - 1.5)))
+}
+
+test "so do those whose times were added up a sample at a time" {
+  var summed: List<F64> = [1.0]
+  for index in 0..149_750 { summed.push(summed[index] + 0.004) }
+  (first, second) = (across_at(List.filled_by(149_501, i => F64(i) * 0.004)), across_at(summed))
+  :plan(plan) =
+    cell().plan_pauses(first, second, options, at_start, at_start) else panic("either can wait")
+  expect plan.first.is_empty() and listed(plan.second) == "0.65 at 0"
+  expect plan.finish == summed[149_750] + 0.65
+}
+
+test "finishes tie within a thousandth of a step, and a plan's finish is its own" {
+  (end, expected) = each(
+    (10.00004, "none; 0.65 at 0; finish 10.65004"),
+    (10.00006, "2.65 at 0; none; finish 10.65"),
+  )
+  (first, second) = (across + swing([(8.0, 1.5)]), swing([(1.0, -1.5), (4.0, 1.5), (end, 1.5)]))
+  expect in_words(cell().plan_pauses(first, second, either_way(), at_start, at_start)) == expected
+}
