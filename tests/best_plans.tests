@@ -4,7 +4,7 @@ import armclear { Cell, Hold, Options, Pause, Pausing, Plan, Sample, delayed, pa
 import random { Rng }
 import ./booms { swing }
 import ./plain
-import ./plans { facing }
+import ./plans { across, at_start, facing }
 import ./samples { Scene, any_factory_case, any_number, wall_clock }
 
 pub data Job { scene: Scene, motions: [List<Sample>; 2], holds: [List<Hold>; 2], options: Options }
@@ -50,9 +50,10 @@ fn Job.allowed_plans(self, steps: F64) -> List<Plan> {
   found
 }
 
-fn is_better(a: Plan, b: Plan) -> Bool {
+fn Job.is_better(self, a: Plan, b: Plan) -> Bool {
+  if (a.finish - b.finish).abs() >= @options.delay_step / 1000.0 { return a.finish < b.finish }
+
   differences = [
-    a.finish - b.finish,
     total(a.first + a.second) - total(b.first + b.second),
     total(a.first) - total(b.first),
   ]
@@ -101,7 +102,7 @@ fn Job.expect_right_answer(self, steps: F64) -> Pausing {
       samples = paused(first, plan.first) + paused(second, plan.second)
       expect plan.finish == samples.map(sample => sample.time).max()
       for other in @allowed_plans(steps) {
-        expect not (is_better(other, plan) and @is_clear(cell, other, @options.tolerance))
+        expect not (@is_better(other, plan) and @is_clear(cell, other, @options.tolerance))
       }
     }
     :blocked(found) => {
@@ -185,6 +186,27 @@ test "two booms get the best of all of the allowed plans" (seed: u64) {
   set_time_limit(120s)
   var rng = random.new(seed)
   _ = any_job_for_booms(edit rng).expect_right_answer(4.0)
+}
+
+test "and so they do where finishes are just inside a tie, or just outside" (seed: u64) {
+  set_time_limit(120s)
+  var rng = random.new(seed)
+  (clock, step) = ([0.0, -2.0, wall_clock][rng.below(3)], 0.8 + rng.float())
+  motions = [delayed(across, clock), delayed(across, clock + any_number(edit rng, 1.5))]
+  options = Options { margin: 0.02, delay_step: step }
+  var job = Job { scene: facing(), motions, holds: [at_start, at_start], options }
+
+  // Each arm stands on at its end, so that the finish is almost the same whichever of them pauses.
+  offsets = [0.0, step * [1e-6, 0.0009, 0.0011][rng.below(3)] * [1.0, -1.0][rng.below(2)]]
+  for arm in 0..2 {
+    (first_holds, second_holds) = (at_start.first_items(1 - arm), at_start.first_items(arm))
+    answer = job.cell().plan_pauses(motions[0], motions[1], options, first_holds, second_holds)
+    :plan(plan) = answer else panic("either can wait")
+    end = clock + 10.0 + offsets[arm] - total(plan.first + plan.second)
+    job.motions[arm] += swing([(end, 1.5)])
+  }
+
+  _ = job.expect_right_answer(4.0)
 }
 
 // The shortest pause is two or three steps, and limits and `max_delay` are a step or two longer, so
