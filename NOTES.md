@@ -16,7 +16,8 @@ None.
 7. If I apply the pauses that I was given, the motion is clear, between samples too.
 8. Pauses change only timing: each arm takes the same path at the same speeds, and stops only where
    and for as long as I allowed.
-9. No allowed plan that's clear beyond the tolerance finishes earlier than the one that I was given.
+9. No allowed plan that's clear beyond the tolerance finishes earlier than the one that I was given,
+   unless the two finishes tie.
 10. No pause that I'm given is shorter than `min_pause`, but for rounding.
 11. Repeating a sample a float later costs me no verdict, delay or plan, unless a gap is within the
     tolerance of the margin.
@@ -59,8 +60,9 @@ None.
   extreme, such as angles of thousands of radians. One that ends unresolved is done again without
   them.
 - Of the plans that finish earliest, the one with the least pausing wins, and then the one with the
-  least by the first arm. Two finishes tie if they differ by a few floats, or by a trillionth of the
-  motions' length. A limit that's within a trillionth of itself of whole steps allows that many.
+  least by the first arm. Two finishes tie if they differ by less than a thousandth of `delay_step`, by
+  a few floats, or by a trillionth of the motions' length.
+- A limit that's within a trillionth of itself of whole steps allows that many.
 - A plan needs 0.6 of the tolerance to spare above the margin, so that a check is sure to call it
   clear, and 0.75 of it is enough. An arm without that room from itself or a fixture grazes it, and
   is blocked, unless a check calls the whole motion clear as it is. That holds even where a check

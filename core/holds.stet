@@ -46,12 +46,17 @@ pub data Itinerary {
   // For all of its pauses together.
   max_steps: F64,
 
-  // How long it can pause, and still end no later than the other arm does with no pauses.
+  // How long it can pause, and still end no later than the other arm does with no pauses. It's a
+  // whole number if the arms' finishes can tie.
   spare_steps: F64,
 }
 
 // How much of a duration may be rounding. It allows for one that's a long sum.
 const rounding = 1e-12
+
+// Times can't show all of their rounding, so finishes also tie if they differ by less than a step
+// divided by this.
+const ties_per_step = 1000.0
 
 // The seconds aren't under `min_pause`, but for rounding. It says nothing of a step that's so small
 // that the steps could be too many for a proof about floats.
@@ -98,12 +103,13 @@ pub fn Itinerary.new(own: Track, other: Track, holds: [Hold], options: Options) 
   steps_in_range = ((max_magnitude - max(own.end(), 0.0)) / step).floor()
   (start, end) = (min(own.start(), other.start()), max(own.end(), other.end()))
   error = rounding * (end - start) + 4.0 * F64.epsilon() * end.abs()
+  tie = max(error, (step / ties_per_step).nextafter(0.0))
   Itinerary {
     halts,
     end: own.end(),
     min_steps,
     max_steps: min(steps_within(options.max_delay, step), steps_in_range),
-    spare_steps: in_steps(end - own.end(), step, error),
+    spare_steps: in_steps(end - own.end(), step, tie),
   }
 }
 

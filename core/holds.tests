@@ -67,6 +67,17 @@ test "ends that are whole steps apart but for rounding can tie, on any clock" {
   expect itinerary([], clock + 3.45, clock + 3.1).spare_steps == 0.0
 }
 
+test "so can those within a thousandth of a step of that, but not those just a thousandth off" {
+  (asked, side) = (Options { ..options, delay_step: 125.0 }, each(1.0, -1.0))
+  expect itinerary([], 3.0, 253.0 + side * 0.124, asked).spare_steps == 2.0
+  expect itinerary([], 3.0, 253.0 + side * 0.125, asked).spare_steps != 2.0
+}
+
+test "with a tiny step, a few floats still tie" {
+  asked = Options { ..options, delay_step: 1e-5 }
+  expect itinerary([], wall_clock, wall_clock + 0.0000705, asked).spare_steps == 7.0
+}
+
 test "no pause takes a time out of range" {
   expect itinerary([], 1e15 - 1.0, 0.0).max_steps == 20.0
 }
