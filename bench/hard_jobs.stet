@@ -96,9 +96,32 @@ fn time_repeats() {
   check_swings()
 }
 
+// The workshop, with the top of its jig as `rows` by twice as many balls.
+fn scanned(rows: Size) -> Cell {
+  balls = List.filled_by(2 * rows * rows, index => {
+    (x, y) = (F64(index / (2 * rows)), F64(index % (2 * rows)))
+    center = point(-0.2 + 0.4 * x / F64(rows), -0.4 + 0.4 * y / F64(rows), 0.355)
+    rod("ball {index}", center, center, 0.005)
+  })
+
+  (left, right) = (workshop.left(), workshop.right())
+  Cell(left, right, workshop.fixtures() + balls, workshop.exempt(left) + workshop.exempt(right))
+}
+
+fn time_scans() {
+  (long, short) = (hour(), plans.numbered(150, visit_count: 60))
+  for rows in [140, 200, 283] {
+    cell = scanned(rows)
+    time_check("{rows} rows, an hour", cell, long)
+    time_check("{rows} rows, 60 visits", cell, short)
+    time_plan("{rows} rows, 60 visits", cell, short)
+  }
+}
+
 fn main() {
   match Env.args() {
     ["repeats"] => time_repeats()
+    ["scans"] => time_scans()
     else => panic("the argument is a kind of job")
   }
 }
