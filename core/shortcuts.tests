@@ -3,6 +3,7 @@
 
 import random
 import ./reels { slices_per_reel }
+import ./shapes { Capsule, Part, point }
 import ./tracks { Sample }
 import /tests/booms { boom, post, swing }
 import /tests/plain
@@ -113,6 +114,21 @@ test "a repeated sample costs no motion its screen, whose findings are still tru
   was_screened = expect_true_findings(scene, motions, options, edit rng, 0)
   for edit motion in motions { repeat(edit motion, rng.below(motion.size)) }
   expect expect_true_findings(scene, motions, options, edit rng, 4) == was_screened
+}
+
+test "nor does a finer scan of something that an arm passes now and then" {
+  set_time_limit(120s)
+  var rng = random.new(each(0..12))
+  (width, depth) = (0.05 + 0.25 * rng.float(), 0.06 + 0.1 * rng.float())
+  balls = List.filled_by(rng.between(100, 1_500), index => {
+    center = point(0.6 + width * rng.float(), width * rng.float(), -depth)
+    Part { name: "ball {index}", capsule: Capsule { start: center, end: center, radius: 0.005 } }
+  })
+
+  scene = Scene { first: boom("a", 0.0), second: boom("b", 5.0), fixtures: balls, exempt: [] }
+  passes = List.filled_by(rng.between(2, 60), i => (F64(i), if i % 2 == 0 { -3.0 } else { 3.0 }))
+  motions = [swing(passes), swing([(0.0, 0.0)])]
+  expect expect_true_findings(scene, motions, Options { margin: 0.02 }, edit rng, 0)
 }
 
 // What a screen aims for as a boom swings, with a post at `post_x`. None if there's no screen.
