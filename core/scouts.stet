@@ -21,8 +21,19 @@ pub data Route {
 
 pub data Scout { layout: read Layout, model: read Model, grid: Grid, aims: Aims }
 
-// A screen gives up if it has more doubts than this, since it isn't ruling much out.
-fn max_doubts(grid: Grid) -> Size { 10_000 + grid.count }
+// A screen gives up if it has more doubts than this in so many slices, since it isn't ruling much
+// out. A scanned surface has many fixtures that are equally near, so a quarter of them may be in
+// doubt in the average reel.
+fn Scout.max_doubts(self, slices: Size) -> Size {
+  per_reel = min(@model.fixtures.size / 4, max_fixture_doubts / @reel_count())
+  10_000 + slices + slices / slices_per_reel * per_reel
+}
+
+// These take a few GB. A motion that needs more is swept plainly, which takes less memory.
+const max_fixture_doubts = 1 << 25
+
+// The last runs past the end, so that it has a slice in which nothing moves.
+fn Scout.reel_count(self) -> Size { @grid.count / slices_per_reel + 1 }
 
 // What was found in one stretch of the time, with no delay.
 pub data Leg {
@@ -41,9 +52,7 @@ const least_hinges = 32
 // is known to come down to `nearest`, and a hinge whose floor is at least `enough` doesn't matter.
 pub fn Scout.survey(self, tracks: [Track], nearest: F32, enough: F64) -> List<Leg>? {
   open = @open_hinges(tracks, enough)
-
-  // The last leg runs past the end, so that it has a slice in which nothing moves.
-  shares = Shares(@grid.count / slices_per_reel + 1, least_reels)
+  shares = Shares(@reel_count(), least_reels)
   found = shares.map(first => @follow(tracks, open, nearest, first, shares.length))
   var legs = List<Leg>()
   for leg in take found { legs.push(try leg) }
@@ -87,6 +96,7 @@ simd fn Scout.follow(
 
   var reels = [Reel(@model.arms[0].figure), Reel(@model.arms[1].figure)]
   var alone = Screen(@model, @aims, nearest), together = Screen(@model, @aims, nearest)
+  max_doubts = @max_doubts(grid.count)
   for first in 0..grid.count by slices_per_reel {
     alone.begin(offset + first, together.findings.nearest.gap)
     for arm, model in @model.arms {
@@ -103,7 +113,7 @@ simd fn Scout.follow(
       together.between_arms(edit reels[0], edit reels[1])
     }
 
-    if alone.findings.doubts.size + together.findings.doubts.size > max_doubts(grid) { return none }
+    if alone.findings.doubts.size + together.findings.doubts.size > max_doubts { return none }
   }
 
   Leg { routes, alone: alone.into_findings(), together: together.into_findings() }
@@ -129,6 +139,7 @@ pub simd fn Scout.meet(self, routes: [Route], delays: [F64; 2]) -> Findings? {
   var screen = Screen(@model, Aims { ..@aims, leeway: none }, F32.infinity()), first = 0
   var reels = [Reel(@model.arms[0].figure), Reel(@model.arms[1].figure)]
   last = @grid.count + max(lags[0].slices, lags[1].slices)
+  max_doubts = @max_doubts(@grid.count)
 
   // Most delays fail, and most of those where the arms reach furthest past each other.
   var deepest = 0, depth = -F32.infinity()
@@ -146,7 +157,7 @@ pub simd fn Scout.meet(self, routes: [Route], delays: [F64; 2]) -> Findings? {
     if near == 0 { continue }
 
     meet_at(first, routes, lags, edit reels, edit screen)
-    if screen.findings.doubts.size > max_doubts(@grid) { return none }
+    if screen.findings.doubts.size > max_doubts { return none }
     first += slices_per_reel
   }
 
