@@ -2,7 +2,7 @@
 // time that it took. Its argument is the kind of job.
 
 import armclear {
-  Arm, Capsule, Cell, Joint, Options, Part, Pause, Placement, Point, Sample, delayed, point,
+  Arm, Capsule, Cell, Hold, Joint, Options, Part, Pause, Placement, Point, Sample, delayed, point,
 }
 import ./plans { Plan }
 import ./workshop
@@ -118,10 +118,30 @@ fn time_scans() {
   }
 }
 
+// An arm turns between `near` and 0.6 rad over its own end of the jig, and at last to `exit`.
+fn weave(turns: Size, near: F64, exit: F64) -> List<Sample> {
+  List.filled_by(turns + 1, i => {
+    angle = if i == turns { exit } else if i % 2 == 0 { near } else { 0.6 }
+    Sample { time: F64(i), angles: [angle, 0.6, -0.5, 0.0, 1.4, 0.0] }
+  })
+}
+
+// The arms weave side by side, until the second leaves through the first's end, half way through.
+fn weaves(seconds: Size, near: F64 = 0.15) -> Plan {
+  holds: [List<Hold>; 2] = [[Hold { sample: 0 }], [Hold { sample: 0 }]]
+  Plan { first: weave(seconds, near, 1.5), second: weave(seconds / 2, near, -1.5), holds }
+}
+
+fn time_weave_delays() {
+  cell = workshop.cell()
+  for seconds in [3_600, 7_200, 28_800] { time_check("{seconds} s", cell, weaves(seconds)) }
+}
+
 fn main() {
   match Env.args() {
     ["repeats"] => time_repeats()
     ["scans"] => time_scans()
+    ["weave-delays"] => time_weave_delays()
     else => panic("the argument is a kind of job")
   }
 }
