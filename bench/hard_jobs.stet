@@ -4,6 +4,7 @@
 import armclear {
   Arm, Capsule, Cell, Hold, Joint, Options, Part, Pause, Placement, Point, Sample, delayed, point,
 }
+import random
 import ./plans { Plan }
 import ./workshop
 
@@ -132,9 +133,27 @@ fn weaves(seconds: Size, near: F64 = 0.15) -> Plan {
   Plan { first: weave(seconds, near, 1.5), second: weave(seconds / 2, near, -1.5), holds }
 }
 
+// The weaves have any width and pace, and either arm may be the one that leaves. It goes slowly or
+// quickly, and may dip into the other's end once before that.
+fn any_weaves(number: Int, turns: Size) -> Plan {
+  var rng = random.new(number)
+  var job = weaves(turns, 0.15 + 0.15 * rng.float())
+  pace = 0.7 + rng.float()
+  for edit sample in job.first { sample.time *= pace }
+  job.second[turns / 2].time += 5.0 * rng.float()
+  job.second[rng.between(turns / 4, turns / 2 - 2)].angles[0] = -0.2 * rng.float()
+  if rng.chance(0.5) { swap(edit job.first, edit job.second) }
+  job
+}
+
 fn time_weave_delays() {
   cell = workshop.cell()
   for seconds in [3_600, 7_200, 28_800] { time_check("{seconds} s", cell, weaves(seconds)) }
+  for number in 0..8 {
+    job = any_weaves(number, 14_400)
+    delay = cell.check(job.first, job.second, options).delay
+    if delay is not :start_later(_, _) { Console.print("weaves {number}: {delay}") }
+  }
 }
 
 fn main() {
