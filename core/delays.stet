@@ -1,9 +1,9 @@
 // Searches for a start delay that clears a motion. A longer delay can be worse than a shorter one,
 // so each is tried in turn.
 
+import ./lookouts { Lookout }
 import ./pauses { kept_after }
 import ./requests { Options }
-import ./scouts { Route }
 import ./searches
 import ./shortcuts { Shortcuts }
 import ./sweeps { Scope, Sighting, Sweep }
@@ -64,6 +64,8 @@ fn Search.next(self, step: F64) -> F64 {
 
 // Returns the shortest delay that's clear. `sweep` has the closest that's been seen with none.
 pub fn find(edit sweep: Sweep, shortcuts: read Shortcuts?, options: Options) -> Delay {
+  from shortcuts
+
   proved require options.is_valid()
   claim terminates
   claim result != :not_needed
@@ -102,7 +104,7 @@ pub fn find(edit sweep: Sweep, shortcuts: read Shortcuts?, options: Options) -> 
   }
 
   sweep.allow_splits(options.max_splits)
-  routes = shortcuts?.routes() else []
+  var lookout = shortcuts?.lookout()
   latest = max(waits[0].limit, waits[1].limit)
   brief_moves = [BriefMoves(sweep.tracks[0], latest), BriefMoves(sweep.tracks[1], latest)]
   step = options.delay_step
@@ -129,7 +131,7 @@ pub fn find(edit sweep: Sweep, shortcuts: read Shortcuts?, options: Options) -> 
     // Times that one delay rounds together may be kept apart by the next.
     if not brief_moves[Int(search.side)].allow(search.tried) { continue }
 
-    if is_clear(edit sweep, shortcuts, routes, alone == :clear, options.margin) {
+    if is_clear(edit sweep, shortcuts, edit lookout, alone == :clear, options.margin) {
       return :start_later(search.side, search.tried)
     } else if sweep.closest.gap <= options.margin {
       search.clash = sweep.closest
@@ -168,7 +170,7 @@ fn Search.clashes_again(edit self, edit sweep: Sweep, margin: F64) -> Bool {
 fn is_clear(
   edit sweep: Sweep,
   shortcuts: read Shortcuts?,
-  routes: [Route],
+  edit lookout: Lookout?,
   is_clear_alone: Bool,
   margin: F64,
 ) -> Bool {
@@ -183,10 +185,15 @@ fn is_clear(
         and identical(asked, margin))
   }
 
-  if shortcuts is some(quick) {
-    match quick.judge_together(routes, edit sweep, margin) {
+  if shortcuts is some(quick) and edit lookout is some(watch) {
+    if watch.finds_old_clash(edit sweep, sweep.start(), sweep.end(), margin) { return false }
+
+    match quick.judge_together(watch.routes, edit sweep, margin) {
       :clear => if is_clear_alone { return true }
-      :unsafe => return false
+      :unsafe => {
+        watch.remember(sweep)
+        return false
+      }
 
       // A graze is left to the plain sweeps, as it is in a check.
       :unresolved => {}

@@ -1,9 +1,9 @@
 // Says whether the arms keep clear of each other while each makes one move of a plan.
 
 import ./layouts { Layout }
+import ./lookouts { Lookout }
 import ./rows { lane_count }
 import ./searches
-import ./shortcuts { Lookout }
 import ./sweeps { Sweep, Watch }
 import ./tracks { Track }
 

@@ -3,8 +3,8 @@
 
 import ./charts { Chart, Span }
 import ./layouts { Layout }
+import ./lookouts { Lookout }
 import ./models { Model }
-import ./reels { Reel }
 import ./requests { Options }
 import ./rows { Row }
 import ./scouts { Leg, Route, Scout }
@@ -318,8 +318,9 @@ fn rewind_to(chart: Chart, span: Span, edit sweep: Sweep, edit watches: List<Wat
   sweep.rewind_over(span.start, span.end, watches)
 }
 
-// Each arm's route, for `judge_together`.
-pub fn Shortcuts.routes(self) -> List<Route> { List.filled_by(2, arm => Route.joined(@legs, arm)) }
+pub fn Shortcuts.lookout(self) -> Lookout {
+  Lookout(@scout, List.filled_by(2, arm => Route.joined(@legs, arm)))
+}
 
 // Whether each arm keeps clear of itself and of the fixtures. It's only called clear if there's so
 // much room that no delay could make that unresolved. If it's unsafe, the sweep's closest sighting
@@ -367,34 +368,6 @@ pub fn Shortcuts.judge_together(self, routes: [Route], edit sweep: Sweep, margin
   }
 
   if sweep.closest.gap <= margin { :unsafe } else { :unresolved }
-}
-
-// What's kept from one call of `judge_between` to the next.
-pub type Lookout { scout: Scout, routes: List<Route>, reels: [Reel; 2] }
-
-pub fn Shortcuts.lookout(self) -> Lookout {
-  [first, second] = @scout.model.arms
-  Lookout { scout: @scout, routes: @routes(), reels: [Reel(first.figure), Reel(second.figure)] }
-}
-
-// The screen's own verdict on the gaps between the arms from `start` to `end`, with the delay that
-// `sweep` has been given. What it leaves unresolved has to be swept.
-pub fn Lookout.judge_between(
-  edit self,
-  edit sweep: Sweep,
-  start: F64,
-  end: F64,
-  margin: F64,
-) -> Verdict {
-  // The screen only allows for the rounding of a delay that's no longer than the motions.
-  grid = @scout.grid
-  if sweep.delays.any(delay => delay > grid.step * F64(grid.count)) { return :unresolved }
-
-  found = @scout.meet_between(@routes, sweep.delays, start, end, edit @reels)
-  if found.doubts.is_empty() { return :clear }
-
-  time = grid.knot(found.nearest.knot).clamp(start, end)
-  if sweep.probe([found.nearest.tile], time) <= margin { :unsafe } else { :unresolved }
 }
 
 fn is_clear(chart: Chart, edit sweep: Sweep, margin: F64) -> Bool {
