@@ -156,11 +156,18 @@ fn time_weave_delays() {
   }
 }
 
+fn time_weave_plans() {
+  cell = workshop.cell()
+  for seconds in [3_600, 7_200] { time_plan("{seconds} s", cell, weaves(seconds)) }
+  time_plan("narrower", cell, weaves(3_600, 0.3))
+}
+
 fn main() {
   match Env.args() {
     ["repeats"] => time_repeats()
     ["scans"] => time_scans()
     ["weave-delays"] => time_weave_delays()
+    ["weave-plans"] => time_weave_plans()
     else => panic("the argument is a kind of job")
   }
 }
