@@ -160,6 +160,14 @@ fn time_weave_plans() {
   cell = workshop.cell()
   for seconds in [3_600, 7_200] { time_plan("{seconds} s", cell, weaves(seconds)) }
   time_plan("narrower", cell, weaves(3_600, 0.3))
+
+  // A hold further on cuts the motions into stretches, most of which are clear at every lag.
+  for number in 0..8 {
+    var job = any_weaves(number, 7_200), rng = random.new(number)
+    for edit holds in job.holds { holds.push(Hold { sample: rng.between(1, 3_500) }) }
+    answer = cell.plan_pauses(job.first, job.second, options, job.holds[0], job.holds[1])
+    if answer is not :plan(_) { Console.print("weaves {number}: {answer}") }
+  }
 }
 
 fn main() {

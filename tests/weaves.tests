@@ -1,9 +1,10 @@
 // Motions that are long enough for a search to look first where earlier timings clashed.
 
-import armclear { Options, Sample }
+import armclear { Hold, Options, Pausing, Sample }
 import random { Rng }
 import /core/shortcuts { ample_splits }
-import ./booms { swing }
+import ./best_plans { total }
+import ./booms { post, swing }
 import ./plans { cell }
 import ./samples { any_number }
 
@@ -26,4 +27,30 @@ test "weaving arms get the plain search's delay" (seed: u64) {
   var rng = random.new(seed)
   (first, second) = (any_weave(edit rng), any_weave(edit rng))
   expect cell().check(first, second, options).delay == cell().check(first, second, plainly).delay
+}
+
+fn any_holds(edit rng: Rng, motion: [Sample]) -> List<Hold> {
+  [Hold { sample: 0 }, Hold { sample: 2 * rng.between(1, motion.size / 2) }].first_items(
+    rng.between(1, 2)
+  )
+}
+
+// Each arm's pausing, in steps. Plans that agree on that are equally good.
+fn pausing(answer: Pausing) -> Text {
+  :plan(plan) = answer else return "{answer}"
+  "{[plan.first, plan.second].map(pauses => total(pauses) / options.delay_step)}"
+}
+
+test "and as good a plan as the plain search's" {
+  set_time_limit(120s)
+  var rng = random.new(each(0..40))
+  (first, second) = (any_weave(edit rng), any_weave(edit rng))
+  holds = [any_holds(edit rng, first), any_holds(edit rng, second)]
+
+  // A fixture that's this far off rules out shortcuts, however many splits there are.
+  answers = [cell(), cell([post("far", 1e7, 0.0)])].map(drawn => {
+    pausing(drawn.plan_pauses(first, second, options, holds[0], holds[1]))
+  })
+
+  expect answers[0] == answers[1]
 }
