@@ -1,8 +1,8 @@
 // Says whether the arms keep clear of each other while each makes one move of a plan.
 
+import ./efforts { Effort }
 import ./layouts { Layout }
 import ./lookouts { Lookout }
-import ./rows { lane_count }
 import ./searches
 import ./sweeps { Sweep, Watch }
 import ./tracks { Track }
@@ -15,8 +15,16 @@ pub type Encounters {
   layout: read Layout,
   margin: F64,
 
-  // Its splits pay for all of the work.
+  // Its splits pay for all of the work, apart from screening long moves.
   pub readonly sweep: Sweep,
+  effort: Effort,
+
+  // Whether this search has taken any moves as clear, without screening all of them.
+  has_hoped: Bool = false,
+
+  // The first arm's lags, as bits, in the plans that weren't clear after all. They're always
+  // screened in full.
+  doubted_lags: Set<u64> = Set(),
 
   // None if the motions have to be swept plainly.
   lookout: Lookout?,
@@ -38,9 +46,20 @@ pub fn Encounters.new(
   take lookout: Lookout?,
   margin: F64,
 ) -> Encounters {
-  watches = layout.between_arms.map(tile => Watch { tile, floors: [-F64.infinity(); lane_count] })
+  watches = layout.between_arms.map(Watch.whole)
   tracks = [sweep.tracks[0], sweep.tracks[1]]
-  Encounters { layout, margin, sweep, lookout, watches, parked: [tracks, tracks] }
+  effort = Effort(sweep.splits_left)
+  Encounters { layout, margin, sweep, effort, lookout, watches, parked: [tracks, tracks] }
+}
+
+// Prepares for another search, since a plan with these lags wasn't clear after all. Returns false
+// if that would be of no use.
+pub fn Encounters.start_again(edit self, lags: [F64], max_splits: Size) -> Bool {
+  has_hoped = replace(edit @has_hoped, false)
+  @doubted_lags.extend(lags.map(lag => lag.bits()))
+  @effort.start_again(max_splits - @sweep.splits_left)
+  @sweep.allow_splits(max_splits)
+  has_hoped and not @effort.has_run_out()
 }
 
 pub fn Encounters.spend_split(edit self) -> Bool { @sweep.spend_split() }
@@ -58,7 +77,7 @@ pub fn Encounters.may_be_timed(edit self) -> Bool {
 }
 
 // Whether the arms stay clear while both moves last. It's false if the splits run out. At most one
-// of the moves may have a delay.
+// of the moves may have a delay. A hopeful search may be told that they do when they don't.
 pub fn Encounters.is_clear(edit self, moves: [Move; 2]) -> Bool {
   claim @sweep.splits_left <= old @sweep.splits_left
 
@@ -77,6 +96,34 @@ fn Encounters.are_clear_moving(edit self, moves: [Move; 2]) -> Bool {
   late = if moves[0].delay > 0.0 { 0 } else { 1 }
   @sweep.set_delay(late, moves[late].delay)
   (start, end) = while_moving(@sweep, overlap(moves))
+  if @lookout?.is_long(start, end) != true { return @are_clear_between(start, end) }
+
+  before = @lookout?.work else 0
+  is_clear = @are_clear_for_long(start, end)
+  @effort.spend((@lookout?.work else 0) - before)
+  if @effort.has_run_out() { @sweep.allow_splits(0) }
+  is_clear
+}
+
+fn Encounters.are_clear_for_long(edit self, start: F64, end: F64) -> Bool {
+  if edit @lookout is some(lookout) and lookout.finds_old_clash(edit @sweep, start, end, @margin) {
+    return false
+  }
+
+  lag = @sweep.delays[0] - @sweep.delays[1]
+  if @effort.is_hopeful() and not @doubted_lags.has(lag.bits()) {
+    @has_hoped = true
+    return true
+  }
+
+  if @are_clear_between(start, end) { return true }
+
+  @effort.note_new_clash()
+  if @sweep.closest.gap <= @margin and edit @lookout is some(lookout) { lookout.remember(@sweep) }
+  false
+}
+
+fn Encounters.are_clear_between(edit self, start: F64, end: F64) -> Bool {
   if edit @lookout is some(lookout) {
     verdict = lookout.judge_between(edit @sweep, start, end, @margin)
     if verdict != :unresolved { return verdict == :clear }

@@ -4,7 +4,6 @@
 // growing with the length of the motions.
 
 import ./reels { Reel, slices_per_reel }
-import ./rows { lane_count }
 import ./scouts { Route, Scout }
 import ./screens { Findings }
 import ./searches
@@ -13,6 +12,10 @@ import ./timelines { Verdict }
 
 // The arms clashed at this time by one arm's own clock.
 data TroubleSpot { arm: Size, time: F64 }
+
+fn TroubleSpot.new(arm: Size, sweep: Sweep) -> TroubleSpot {
+  TroubleSpot { arm, time: sweep.closest.time - sweep.delays[arm] }
+}
 
 const max_spots = 128
 
@@ -26,8 +29,14 @@ pub type Lookout {
   scout: Scout,
   pub readonly routes: List<Route>,
 
-  // The one that last had a clash comes first.
+  // Where clashes were first seen. The spot that last had one comes first.
   spots: List<TroubleSpot> = [],
+
+  // Where a look last saw one, so that a clash that wanders is followed.
+  latest: TroubleSpot? = none,
+
+  // How many reels it has screened. A look's split counts as one too.
+  pub readonly work: Int = 0,
 
   // Scratch space.
   reels: [Reel; 2],
@@ -57,7 +66,9 @@ fn Lookout.screen(edit self, sweep: Sweep, start: F64, end: F64) -> Findings? {
   grid = @scout.grid
   if sweep.delays.any(delay => delay > grid.step * F64(grid.count)) { return none }
 
-  @scout.meet_between(@routes, sweep.delays, start, end, edit @reels)
+  (found, work) = @scout.meet_between(@routes, sweep.delays, start, end, edit @reels)
+  @work += work
+  found
 }
 
 fn Lookout.probe_nearest(self, found: Findings, edit sweep: Sweep, start: F64, end: F64) -> F64 {
@@ -66,18 +77,17 @@ fn Lookout.probe_nearest(self, found: Findings, edit sweep: Sweep, start: F64, e
 
 // Takes the sweep's closest sighting as a clash. It may keep its place by either arm's clock.
 pub fn Lookout.remember(edit self, sweep: Sweep) {
-  for arm in 0..2 { @put_first(arm, sweep) }
+  for arm in 0..2 { @spots.insert(0, TroubleSpot(arm, sweep)) }
   @spots.truncate(max_spots)
-}
-
-fn Lookout.put_first(edit self, arm: Size, sweep: Sweep) {
-  @spots.insert(0, TroubleSpot { arm, time: sweep.closest.time - sweep.delays[arm] })
 }
 
 // How many spots are worth looking at, before all of the time from `start` to `end` is.
 fn Lookout.look_count(self, start: F64, end: F64) -> F64 {
   ((end - start) / (@scout.grid.step * F64(slices_per_reel * reels_per_look))).floor()
 }
+
+// Whether that time is long enough to be worth a look.
+pub fn Lookout.is_long(self, start: F64, end: F64) -> Bool { @look_count(start, end) >= 1.0 }
 
 // Whether the arms clash near a trouble spot, from `start` to `end`. If so, that was measured, and
 // it's the sweep's closest sighting.
@@ -91,25 +101,46 @@ pub fn Lookout.finds_old_clash(
   claim sweep.splits_left == old sweep.splits_left
   claim if result { sweep.closest.gap <= margin }
 
-  around = @scout.grid.step * F64(slices_per_reel - 1) / 2.0
+  if @latest is some(spot) and @clashes_near(spot, edit sweep, start, end, margin) == true {
+    return true
+  }
+
   var looks_left = @look_count(start, end)
   for index in 0..@spots.size {
     if looks_left < 1.0 { break }
 
-    arm = @spots[index].arm
-    time = @spots[index].time + sweep.delays[arm]
-    if not (start <= time <= end) { continue }
-
-    looks_left -= 1.0
-    @look(edit sweep, max(time - around, start), min(time + around, end), margin)
-    if sweep.closest.gap <= margin {
+    spot = @spots[index]
+    has_clash = @clashes_near(spot, edit sweep, start, end, margin) else continue
+    if has_clash {
       _ = @spots.remove(index)
-      @put_first(arm, sweep)
+      @spots.insert(0, spot)
       return true
     }
+
+    looks_left -= 1.0
   }
 
   false
+}
+
+// Returns none if the spot isn't near the time from `start` to `end`.
+inline fn Lookout.clashes_near(
+  edit self,
+  spot: TroubleSpot,
+  edit sweep: Sweep,
+  start: F64,
+  end: F64,
+  margin: F64,
+) -> Bool? {
+  time = spot.time + sweep.delays[spot.arm]
+  half_reel = @scout.grid.step * F64(slices_per_reel - 1) / 2.0
+  (from, to) = (max(time - half_reel, start), min(time + half_reel, end))
+  if from > to { return none }
+
+  @look(edit sweep, from, to, margin)
+  has_clash = sweep.closest.gap <= margin
+  if has_clash { @latest = TroubleSpot(spot.arm, sweep) }
+  has_clash
 }
 
 // Measures the gaps that are likeliest to be unsafe in a short time.
@@ -124,11 +155,8 @@ fn Lookout.look(edit self, edit sweep: Sweep, start: F64, end: F64, margin: F64)
   tiles.dedup()
   splits = sweep.splits_left
   sweep.allow_splits(splits_per_look)
-  sweep.rewind_over(start, end, tiles.map(tile => Watch {
-    tile,
-    floors: [-F64.infinity(); lane_count],
-  }))
-
+  sweep.rewind_over(start, end, tiles.map(Watch.whole))
   _ = searches.is_clear(edit sweep, margin)
+  @work += splits_per_look - sweep.splits_left
   sweep.allow_splits(splits)
 }

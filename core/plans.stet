@@ -99,21 +99,42 @@ pub fn find(
 
   sweep.allow_splits(options.max_splits)
   var encounters = Encounters(layout, sweep, shortcuts?.lookout(), margin)
-  steps = match timings.find(itineraries, options.delay_step, edit encounters) {
-    :found(found) => found
-    :none_found => return :none_found
-    :gave_up => return :gave_up
+  loop {
+    steps = match timings.find(itineraries, options.delay_step, edit encounters) {
+      :found(found) => found
+      :none_found => return :none_found
+      :gave_up => return :gave_up
+    }
+
+    first_pauses = pauses_at(itineraries[0], steps[0], options)
+    second_pauses = pauses_at(itineraries[1], steps[1], options)
+    (one, other) = (pauses.apply(first, first_pauses), pauses.apply(second, second_pauses))
+
+    // The search rounds times in its own way, and may be hopeful, so a check of what will really be
+    // run has the last word. It misses no plan, so if its best is clear, that's the best of all.
+    if is_clear(layout, model, one, other, options) {
+      finish = max(one[one.size - 1].time, other[other.size - 1].time)
+      return :plan(Plan { first: first_pauses, second: second_pauses, finish })
+    }
+
+    lags = lags_in(steps, options.delay_step)
+    if not encounters.start_again(lags, options.max_splits) { return :gave_up }
+  }
+}
+
+// Every number of seconds by which the first arm could lag the second, with these steps of pausing.
+fn lags_in(steps: [List<Size>; 2], step: F64) -> List<F64> {
+  others = running_totals(steps[1])
+  running_totals(steps[0]).flat_map(own => others.map(other => F64(own - other) * step))
+}
+
+fn running_totals(steps: [Size]) -> List<Int> {
+  var totals: List<Int> = [0]
+  for count in steps {
+    if count > 0 { totals.push(totals[totals.size - 1] + count) }
   }
 
-  first_pauses = pauses_at(itineraries[0], steps[0], options)
-  second_pauses = pauses_at(itineraries[1], steps[1], options)
-  (one, other) = (pauses.apply(first, first_pauses), pauses.apply(second, second_pauses))
-
-  // The search rounds times in its own way, so a check of what will really be run has the last
-  // word.
-  if not is_clear(layout, model, one, other, options) { return :gave_up }
-  finish = max(one[one.size - 1].time, other[other.size - 1].time)
-  :plan(Plan { first: first_pauses, second: second_pauses, finish })
+  totals
 }
 
 // However a check halves time, it clears any gap that's half of the tolerance above the margin. The

@@ -164,8 +164,8 @@ pub simd fn Scout.meet(self, routes: [Route], delays: [F64; 2]) -> Findings? {
   screen.into_findings()
 }
 
-// Does the same for just the time from `start` to `end`, or a whole reel if that's longer. `reels`
-// is scratch space.
+// Does the same for just the time from `start` to `end`, or a whole reel if that's longer. It
+// also returns its work, in reels. `reels` is scratch space.
 pub simd fn Scout.meet_between(
   self,
   routes: [Route],
@@ -173,24 +173,29 @@ pub simd fn Scout.meet_between(
   start: F64,
   end: F64,
   edit reels: [Reel; 2],
-) -> Findings {
+) -> (Findings, Int) {
   simd512.enable()
   lags = [Lag(delays[0] / @grid.step), Lag(delays[1] / @grid.step)]
   var screen = Screen(@model, Aims { ..@aims, leeway: none }, F32.infinity())
-  var first = @grid.slice_at(start)
+  var first = @grid.slice_at(start), posed = 0, glances = 0
   last = @grid.slice_at(end)
   last_reel = max(last + 1 - slices_per_reel, first)
   while first <= last and not screen.is_done() {
     near = screen.may_meet(lags[0].reach(routes[0], first), lags[1].reach(routes[1], first))
     first += Int(near.trailing_zeros())
+    glances += 1
     if near == 0 or first > last { continue }
 
     meet_at(min(first, last_reel), routes, lags, edit reels, edit screen)
     first += slices_per_reel
+    posed += 1
   }
 
-  screen.into_findings()
+  (screen.into_findings(), posed + glances / glances_per_reel)
 }
+
+// Seeing that the arms are far apart for a reel takes about this many times less than posing it.
+const glances_per_reel = 256
 
 inline fn meet_at(
   first: Int,

@@ -174,6 +174,9 @@ pub fn Sweep.rewind(edit self, scope: Scope) {
 // A tile to sweep, and gaps that its pairs stay above. A pair that's of no interest has no limit.
 pub data Watch { tile: Size, floors: Row }
 
+// Nothing is known of any of the tile's pairs.
+pub fn Watch.whole(tile: Size) -> Watch { Watch { tile, floors: [-F64.infinity(); lane_count] } }
+
 // Starts again, with one interval for just these tiles, and with shortcuts.
 pub fn Sweep.rewind_over(edit self, start: F64, end: F64, watches: [Watch]) {
   claim @runs_between(start, end) and every watch in watches { @tiles.has(watch.tile) }

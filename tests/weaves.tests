@@ -1,11 +1,11 @@
 // Motions that are long enough for a search to look first where earlier timings clashed.
 
-import armclear { Hold, Options, Pausing, Sample }
+import armclear { Hold, Options, Pause, Pausing, Sample }
 import random { Rng }
 import /core/shortcuts { ample_splits }
 import ./best_plans { total }
 import ./booms { post, swing }
-import ./plans { cell }
+import ./plans { at_start, cell }
 import ./samples { any_number }
 
 const options = Options { margin: 0.02, delay_step: 0.25 }
@@ -53,4 +53,25 @@ test "and as good a plan as the plain search's" {
   })
 
   expect answers[0] == answers[1]
+}
+
+// A weave with a sample each second, which dips into the shared space at these.
+fn dipping(seconds: Size, dips: fn(Size) -> Bool) -> List<Sample> {
+  swing(
+    List.filled_by(seconds + 1, i => (F64(i), if dips(i) { 0.0 } else { 1.5 - 0.8 * F64(i % 2) }))
+  )
+}
+
+test "a clash that only a long pause leads to is found, after a search has stopped expecting one" {
+  set_time_limit(120s)
+
+  // Up to the first's hold, every lag is clear. The second's first dip then meets its long stay,
+  // and only once that's passed do the later dips meet its brief ones.
+  briefs = [489, 490, 499, 500]
+  first = dipping(540, i => 300 <= i <= 480 or briefs.has(i))
+  second = dipping(330, i => i is 300 | 309 | 317)
+  asked = Options { margin: 0.02 }
+  expected = cell().plan_pauses(first, second, asked, [], at_start)
+  expect expected is :plan(_)
+  expect cell().plan_pauses(first, second, asked, [Hold { sample: 298 }], at_start) == expected
 }
