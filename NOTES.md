@@ -57,9 +57,9 @@ None.
   - They use fewer splits, so a search may finish where the plain sweep's would run out.
 - A check takes no shortcuts if `max_splits` is under 100,000, the tolerance is over a thousandth of
   the cell's extent from the origin, a base is within the margin of a fixture, or the numbers are
-  extreme, such as angles of thousands of radians. One that ends unresolved is done again without
-  them. So is one whose screen rules little out, as when a quarter of the fixtures are near an arm all
-  of the time, or whose doubts would take several GB.
+  extreme, such as angles of thousands of radians or several days of motion. One that ends unresolved
+  is done again without them. So is one whose screen rules little out, as when a quarter of the
+  fixtures are near an arm all of the time, or whose doubts would take several GB.
 - Of the plans that finish earliest, the one with the least pausing wins, and then the one with the
   least by the first arm. Two finishes tie if they differ by less than a thousandth of `delay_step`, by
   a few floats, or by a trillionth of the motions' length.

@@ -158,7 +158,7 @@ fn time_weave_delays() {
 
 fn time_weave_plans() {
   cell = workshop.cell()
-  for seconds in [3_600, 7_200] { time_plan("{seconds} s", cell, weaves(seconds)) }
+  for seconds in [3_600, 7_200, 86_400] { time_plan("{seconds} s", cell, weaves(seconds)) }
   time_plan("narrower", cell, weaves(3_600, 0.3))
 
   // A hold further on cuts the motions into stretches, most of which are clear at every lag.

@@ -25,7 +25,7 @@ const slice_turn = 0.035
 const max_slice_turn = 0.6
 
 // A motion that needs more slices than this is swept plainly, which takes less memory.
-const max_slices = 1 << 20
+const max_slices = 1 << 22
 
 // Gaps this many tolerances above the least are searched too, since the intervals that a search
 // halves depend on the closest that it has seen so far.

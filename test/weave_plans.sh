@@ -5,6 +5,7 @@ set -eu
 
 expected='3600 s: pauses of 0.00 s and 1799.60 s, to 3600.0000 s
 7200 s: pauses of 0.00 s and 3599.60 s, to 7200.0000 s
+86400 s: pauses of 0.00 s and 43199.60 s, to 86400.0000 s
 narrower: pauses of 0.00 s and 1799.60 s, to 3600.0000 s'
 stet build bench/hard_jobs.stet -o tmp/test_weave_plans > /dev/null
 answers=$(timeout 200 tmp/test_weave_plans weave-plans)
