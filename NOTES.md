@@ -72,8 +72,8 @@ None.
   times so large that an arm goes more than a tenth of the tolerance from one float to the next, and
   a gap about that near the margin, or a finish that's rounded past 1e15. It gives up too if
   `min_pause` would take an arm's pauses past 2^56 steps, where a step is lost in rounding.
-- `max_splits` also limits how much a search for pauses screens the long stretches between holds. It
-  gives up after about a second of that for each 250,000 splits, plus a few seconds.
+- `max_splits` also limits how much a search for pauses screens the long stretches between holds. For
+  six-axis arms that's about a second for each 250,000 splits, plus a few, and then it gives up.
 - `min_pause` is rounded up to whole steps, unless it's within a trillionth of itself of whole steps.
   It's refused if it isn't from 0 to 1e15, by a check too. Start delays and `paused` ignore it.
 - If times are too large to divide finely enough to clear an arm of itself and the fixtures, and no
