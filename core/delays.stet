@@ -50,7 +50,7 @@ pub fn apply(motion: [Sample], seconds: F64) -> List<Sample> {
 type Search {
   side: Side,
   limit: F64,
-  steps: F64 = 0.0,
+  steps: Size = 0,
   tried: F64 = 0.0,
   clash: Sighting,
   clash_delay: F64 = 0.0,
@@ -59,7 +59,7 @@ type Search {
 
 // The next delay to try, which is endless once there are no more.
 fn Search.next(self, step: F64) -> F64 {
-  if @tried < @limit { min((@steps + 1.0) * step, @limit) } else { F64.infinity() }
+  if @tried < @limit { min(F64(@steps + 1) * step, @limit) } else { F64.infinity() }
 }
 
 // Returns the shortest delay that's clear. `sweep` has the closest that's been seen with none.
@@ -109,7 +109,7 @@ pub fn find(edit sweep: Sweep, shortcuts: read Shortcuts?, options: Options) -> 
   brief_moves = [BriefMoves(sweep.tracks[0], latest), BriefMoves(sweep.tracks[1], latest)]
   step = options.delay_step
   loop {
-    invariant every wait in waits { wait.steps >= 0.0 and wait.tried >= 0.0 }
+    invariant every wait in waits { wait.tried >= 0.0 }
     invariant every wait in waits { wait.limit <= options.max_delay }
     decreases sweep.splits_left
 
@@ -124,7 +124,7 @@ pub fn find(edit sweep: Sweep, shortcuts: read Shortcuts?, options: Options) -> 
     // Each try costs a split, so that a tiny step can't make the search endless.
     if not sweep.spend_split() { return :gave_up }
     search.tried = search.next(step)
-    search.steps += 1.0
+    search.steps += 1
     sweep.set_delay(Int(search.side), search.tried)
     if search.clashes_again(edit sweep, options.margin) { continue }
 
