@@ -166,6 +166,10 @@ fn Search.clashes_again(edit self, edit sweep: Sweep, margin: F64) -> Bool {
   false
 }
 
+// A clash that took less screening than this isn't remembered. A whole screen finds deeper clashes
+// than a look does, and those rule out more of the delays that follow.
+const costly_reels = 64
+
 // `is_clear_alone` says that only the gaps between the arms are in question.
 fn is_clear(
   edit sweep: Sweep,
@@ -188,10 +192,11 @@ fn is_clear(
   if shortcuts is some(quick) and edit lookout is some(watch) {
     if watch.finds_old_clash(edit sweep, sweep.start(), sweep.end(), margin) { return false }
 
-    match quick.judge_together(watch.routes, edit sweep, margin) {
+    var work = 0
+    match quick.judge_together(watch.routes, edit sweep, margin, edit work) {
       :clear => if is_clear_alone { return true }
       :unsafe => {
-        watch.remember(sweep)
+        if work >= costly_reels { watch.remember(sweep) }
         return false
       }
 

@@ -66,9 +66,7 @@ fn Lookout.screen(edit self, sweep: Sweep, start: F64, end: F64) -> Findings? {
   grid = @scout.grid
   if sweep.delays.any(delay => delay > grid.step * F64(grid.count)) { return none }
 
-  (found, work) = @scout.meet_between(@routes, sweep.delays, start, end, edit @reels)
-  @work += work
-  found
+  @scout.meet_between(@routes, sweep.delays, start, end, edit @reels, edit @work)
 }
 
 fn Lookout.probe_nearest(self, found: Findings, edit sweep: Sweep, start: F64, end: F64) -> F64 {

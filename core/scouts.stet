@@ -132,8 +132,8 @@ pub fn Route.joined(legs: [Leg], arm: Size) -> Route {
 }
 
 // Screens the arms against each other, with each starting after its delay. It stops at the first
-// gap that's unsafe, and doesn't look for the least.
-pub simd fn Scout.meet(self, routes: [Route], delays: [F64; 2]) -> Findings? {
+// gap that's unsafe, and doesn't look for the least. It adds its cost in reels to `work`.
+pub simd fn Scout.meet(self, routes: [Route], delays: [F64; 2], edit work: Int) -> Findings? {
   simd512.enable()
   lags = [Lag(delays[0] / @grid.step), Lag(delays[1] / @grid.step)]
   var screen = Screen(@model, Aims { ..@aims, leeway: none }, F32.infinity()), first = 0
@@ -151,12 +151,14 @@ pub simd fn Scout.meet(self, routes: [Route], delays: [F64; 2]) -> Findings? {
   }
 
   meet_at(max(deepest - slices_per_reel / 2, 0), routes, lags, edit reels, edit screen)
+  work += 1 + last / width / glances_per_reel
   while first <= last and not screen.is_done() {
     near = screen.may_meet(lags[0].reach(routes[0], first), lags[1].reach(routes[1], first))
     first += Int(near.trailing_zeros())
     if near == 0 { continue }
 
     meet_at(first, routes, lags, edit reels, edit screen)
+    work += 1
     if screen.findings.doubts.size > max_doubts { return none }
     first += slices_per_reel
   }
@@ -164,8 +166,8 @@ pub simd fn Scout.meet(self, routes: [Route], delays: [F64; 2]) -> Findings? {
   screen.into_findings()
 }
 
-// Does the same for just the time from `start` to `end`, or a whole reel if that's longer. It
-// also returns its work, in reels. `reels` is scratch space.
+// Does the same for just the time from `start` to `end`, or a whole reel if that's longer. `reels`
+// is scratch space.
 pub simd fn Scout.meet_between(
   self,
   routes: [Route],
@@ -173,11 +175,12 @@ pub simd fn Scout.meet_between(
   start: F64,
   end: F64,
   edit reels: [Reel; 2],
-) -> (Findings, Int) {
+  edit work: Int,
+) -> Findings {
   simd512.enable()
   lags = [Lag(delays[0] / @grid.step), Lag(delays[1] / @grid.step)]
   var screen = Screen(@model, Aims { ..@aims, leeway: none }, F32.infinity())
-  var first = @grid.slice_at(start), posed = 0, glances = 0
+  var first = @grid.slice_at(start), glances = 0
   last = @grid.slice_at(end)
   last_reel = max(last + 1 - slices_per_reel, first)
   while first <= last and not screen.is_done() {
@@ -188,10 +191,11 @@ pub simd fn Scout.meet_between(
 
     meet_at(min(first, last_reel), routes, lags, edit reels, edit screen)
     first += slices_per_reel
-    posed += 1
+    work += 1
   }
 
-  (screen.into_findings(), posed + glances / glances_per_reel)
+  work += glances / glances_per_reel
+  screen.into_findings()
 }
 
 // Seeing that the arms are far apart for a reel takes about this many times less than posing it.

@@ -35,7 +35,8 @@ test "every gap under the margin is in a doubt or an unsafe slice, with any dela
   } else {
     // This screen would stop at an unsafe gap.
     thorough = Scout { ..scout, aims: Aims { ..aims, margin: -9.0 } }
-    try thorough.meet([Route.joined(legs, 0), Route.joined(legs, 1)], [0.0, delay])
+    var work = 0
+    try thorough.meet([Route.joined(legs, 0), Route.joined(legs, 1)], [0.0, delay], edit work)
   }
 
   fixture_names = scene.fixtures.map(fixture => fixture.name)
@@ -98,7 +99,8 @@ test "a brief meeting is doubted in its own slice, whichever arm is late and how
     List.filled_by(2, arm => Lag(delays[arm] / grid.step).reach(routes[arm], slice).lanes[0])
   expect reaches[0] + reaches[1] >= -0.2
 
-  found = try scout.meet(routes, delays)
+  var work = 0
+  found = try scout.meet(routes, delays, edit work)
   expect found.doubts.any(doubt => {
     0 <= slice - doubt.first < slices_per_reel and doubt.floors.lanes[slice - doubt.first] <= 0.2
   })

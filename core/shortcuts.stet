@@ -348,18 +348,24 @@ pub fn Shortcuts.judge_alone(self, edit sweep: Sweep, margin: F64) -> Verdict {
 }
 
 // Whether the arms keep clear of each other, with the delay that `sweep` has been given. If they're
-// unsafe, its closest sighting says where.
-pub fn Shortcuts.judge_together(self, routes: [Route], edit sweep: Sweep, margin: F64) -> Verdict {
+// unsafe, its closest sighting says where. The reels that it screens are added to `work`.
+pub fn Shortcuts.judge_together(
+  self,
+  routes: [Route],
+  edit sweep: Sweep,
+  margin: F64,
+  edit work: Int,
+) -> Verdict {
   claim (result == :clear) == (is_clear returned true)
   claim before is_clear(charted, swept, asked) {
     @is_whole(charted, swept)
       and identical(asked, margin)
-      and last Scout.meet(_, _, delays) returned some(met)
+      and last Scout.meet(_, _, delays, _) returned some(met)
       and identical(delays, swept.delays)
       and charted.holds(met)
   }
 
-  found = @scout.meet(routes, sweep.delays) else return :unresolved
+  found = @scout.meet(routes, sweep.delays, edit work) else return :unresolved
   if found.nearest.gap <= @scout.aims.margin {
     _ = sweep.probe([found.nearest.tile], @scout.grid.knot(found.nearest.knot))
   } else {
