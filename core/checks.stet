@@ -76,7 +76,7 @@ pub fn check(
   }
 
   requests.validate(options)
-  motions = [Track(layout.chains[0], first), Track(layout.chains[1], second)]
+  motions = Track.pair(layout.chains, first, second)
   report = check_tracks(layout, model, motions, options)
   if report.delay is :start_later(side, seconds)
       and not motions[Int(side)].stays_valid(seconds)

@@ -2,7 +2,8 @@ import math { pi }
 import random { Rng }
 import /tests/booms { boom, swing }
 import /tests/plain
-import /tests/samples { Scene, any_case, any_number }
+import /tests/samples { any_case, any_number }
+import /tests/scenes { Scene }
 import ./models { Model }
 import ./requests { Options }
 import ./shortcuts { Shortcuts }
@@ -45,8 +46,8 @@ test "two moves are clear just when the plain version finds them so" (seed: u64)
   set_time_limit(120s)
   var rng = random.new(seed)
   (scene, motions) = any_case(edit rng, 2, 1)
-  layout = Layout(scene.first, scene.second, scene.fixtures, scene.exempt)
-  tracks = [Track(layout.chains[0], motions[0]), Track(layout.chains[1], motions[1])]
+  layout = scene.layout()
+  tracks = Track.pair(layout.chains, motions[0], motions[1])
   var sweep = Sweep(layout, tracks, tolerance)
   sweep.allow_splits(1_000_000)
   model = Model(layout)
@@ -74,7 +75,7 @@ test "screening long moves makes the splits run out, though it halves nothing" {
   layout = Layout(boom("a", 0.0), boom("b", 1.5), [], [])
   first = swing(List.filled_by(101, i => (F64(i), if i == 99 { 0.0 } else { 1.5 + F64(i % 2) })))
   second = swing([(0.0, pi)])
-  tracks = [Track(layout.chains[0], first), Track(layout.chains[1], second)]
+  tracks = Track.pair(layout.chains, first, second)
   var sweep = Sweep(layout, tracks, tolerance)
   model = Model(layout)
   quick = try Shortcuts(layout, model, edit sweep, Options { margin, tolerance })

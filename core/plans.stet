@@ -81,7 +81,7 @@ pub fn find(
   }
 
   requests.validate(options)
-  motions = [Track(layout.chains[0], first), Track(layout.chains[1], second)]
+  motions = Track.pair(layout.chains, first, second)
   holds.validate(layout.chains[0].name, first.size, first_holds)
   holds.validate(layout.chains[1].name, second.size, second_holds)
   if is_clear(layout, model, first, second, options) { return :not_needed }

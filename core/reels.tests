@@ -77,7 +77,7 @@ test "so does a gap between two arms that both move, and neither gets beyond its
 ) {
   var rng = random.new(seed)
   (scene, motions) = any_lone_pair(edit rng)
-  layout = Layout(scene.first, scene.second, [], [])
+  layout = scene.layout()
   grid = Grid { start: -1.0, step: 0.2, count: 40 }
   figures = List.filled_by(2, arm => Figure(layout.chains[arm], layout.levers.longest[arm]))
   var reels = [Reel(figures[0]), Reel(figures[1])], fractions = [F32(0), F32(0)]

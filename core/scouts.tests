@@ -14,11 +14,11 @@ fn merged(all: [Findings]) -> Findings {
 test "every gap under the margin is in a doubt or an unsafe slice, with any delay" (seed: u64) {
   var rng = random.new(seed)
   var scene = any_scene(edit rng, 5, 1, 4)
-  layout = Layout(scene.first, scene.second, scene.fixtures, scene.exempt)
+  layout = scene.layout()
   model = Model(layout)
   first = any_logged_motion(edit rng, scene.first)
   second = any_logged_motion(edit rng, scene.second)
-  tracks = [Track(layout.chains[0], first), Track(layout.chains[1], second)]
+  tracks = Track.pair(layout.chains, first, second)
   start = min(tracks[0].start(), tracks[1].start())
   count = rng.between(5, 400)
   grid = Grid { start, step: (max(tracks[0].end(), tracks[1].end()) - start) / F64(count), count }
@@ -85,7 +85,7 @@ test "a brief meeting is doubted in its own slice, whichever arm is late and how
   var motions = [swing([(0.0, facing[0])]), swing([(0.0, facing[1])])]
   motions[late] =
     swing([(9.9, facing[late] + 1.0), (9.99, facing[late]), (10.0, facing[late] + 1.0)])
-  tracks = [Track(layout.chains[0], motions[0]), Track(layout.chains[1], motions[1])]
+  tracks = Track.pair(layout.chains, motions[0], motions[1])
 
   (model, grid) = (Model(layout), Grid { start: 0.0, step: 0.1, count: 100 })
   aims = Aims { margin: 0.0, clear_above: 0.21, leeway: 0.0, slack: 1e-4 }

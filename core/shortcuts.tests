@@ -8,7 +8,8 @@ import ./tracks { Sample }
 import /tests/booms { boom, post, swing }
 import /tests/plain
 import /tests/repeats { repeat }
-import /tests/samples { Scene, any_factory_case, any_lone_pair, wall_clock, wound }
+import /tests/samples { any_factory_case, any_lone_pair, wall_clock, wound }
+import /tests/scenes { Scene }
 
 // The first and last floats that a chart counts as in a slice, where its bounds are tightest.
 fn edges_of(grid: Grid, slice: Int) -> List<F64> {
@@ -57,9 +58,9 @@ fn expect_true_findings(
   edit rng: random.Rng,
   tries: Size,
 ) -> Bool {
-  layout = Layout(scene.first, scene.second, scene.fixtures, scene.exempt)
+  layout = scene.layout()
   model = Model(layout)
-  tracks = [Track(layout.chains[0], motions[0]), Track(layout.chains[1], motions[1])]
+  tracks = Track.pair(layout.chains, motions[0], motions[1])
   var sweep = Sweep(layout, tracks, options.tolerance)
   shortcuts = Shortcuts(layout, model, edit sweep, options) else return false
   trial = Trial { scene, motions, layout, grid: shortcuts.scout.grid, margin: options.margin }
@@ -87,7 +88,6 @@ test "and how far a fast arm goes while a wall clock's times are rounded" {
     first: boom("a", 0.0),
     second: boom("b", 0.0, height: 1.0),
     fixtures: [post("post", 0.9, 0.0)],
-    exempt: [],
   }
 
   pokes = List.filled_by(
@@ -125,7 +125,7 @@ test "nor does a finer scan of something that an arm passes now and then" {
     Part { name: "ball {index}", capsule: Capsule { start: center, end: center, radius: 0.005 } }
   })
 
-  scene = Scene { first: boom("a", 0.0), second: boom("b", 5.0), fixtures: balls, exempt: [] }
+  scene = Scene { first: boom("a", 0.0), second: boom("b", 5.0), fixtures: balls }
   passes = List.filled_by(rng.between(2, 60), i => (F64(i), if i % 2 == 0 { -3.0 } else { 3.0 }))
   motions = [swing(passes), swing([(0.0, 0.0)])]
   expect expect_true_findings(scene, motions, Options { margin: 0.02 }, edit rng, 0)
@@ -135,7 +135,7 @@ test "nor does a finer scan of something that an arm passes now and then" {
 fn aims_for(steps: [(F64, F64)], tolerance: F64 = 0.0001, post_x: F64 = 2.0) -> Aims? {
   layout = Layout(boom("a", 0.0), boom("b", 0.0, height: 1.0), [post("post", post_x, 0.0)], [])
   motions = [swing(steps), swing(steps[..1])]
-  tracks = [Track(layout.chains[0], motions[0]), Track(layout.chains[1], motions[1])]
+  tracks = Track.pair(layout.chains, motions[0], motions[1])
   plan(layout, Sweep(layout, tracks, tolerance), Options { margin: 0.1, tolerance })?.1
 }
 

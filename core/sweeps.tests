@@ -2,7 +2,8 @@ import math { pi }
 import random
 import /tests/booms { boom, swing }
 import /tests/plain
-import /tests/samples { any_lone_pair, any_point, moved, wound }
+import /tests/samples { any_lone_pair, any_point, wound }
+import /tests/scenes { moved }
 
 // The tightest bounds that a sweep with shortcuts has on its first pair, in the current interval.
 simd fn Sweep.tightest(edit self) -> (F64, F64) {
@@ -16,8 +17,8 @@ test "a gap keeps between a sweep's bounds, whichever arm moves and however it's
 ) {
   var rng = random.new(seed)
   (scene, motions) = any_lone_pair(edit rng)
-  layout = Layout(scene.first, scene.second, [], [])
-  tracks = [Track(layout.chains[0], motions[0]), Track(layout.chains[1], motions[1])]
+  layout = scene.layout()
+  tracks = Track.pair(layout.chains, motions[0], motions[1])
   var sweep = Sweep(layout, tracks, 0.0001)
   for _ in 0..30 {
     start = sweep.start() + (sweep.end() - sweep.start()) * rng.float()
@@ -39,7 +40,7 @@ test "a gap peaks under its ceiling as either arm's rod turns broadside" {
   (arms, at) = ([rotor, boom("still", 0.0)], each(0, 1))
   motions = [swing([(0.0, pi / 2.0 - 0.01), (1.0, pi / 2.0 + 0.01)]), swing([(0.0, 0.0)])]
   layout = Layout(arms[at], arms[1 - at], [], [])
-  tracks = [Track(layout.chains[0], motions[at]), Track(layout.chains[1], motions[1 - at])]
+  tracks = Track.pair(layout.chains, motions[at], motions[1 - at])
   var sweep = Sweep(layout, tracks, 0.0001)
   sweep.rewind_over(0.0, 1.0, [Watch { tile: 0, floors: zeros }])
   expect sweep.tightest().1 >= 998.9
@@ -53,8 +54,8 @@ test "the slack covers a gap's rounding, far from the origin or with joints woun
   (distance, angle) = [(0.0, 0.0), (300.0, 0.0), (1e6, 0.0), (0.0, 1e7)][rng.below(4)]
   (scene, motions) =
     (moved(near, any_point(edit rng, distance)), [wound(first, angle), wound(second, angle)])
-  layout = Layout(scene.first, scene.second, [], [])
-  tracks = [Track(layout.chains[0], motions[0]), Track(layout.chains[1], motions[1])]
+  layout = scene.layout()
+  tracks = Track.pair(layout.chains, motions[0], motions[1])
   var sweep = Sweep(layout, tracks, 0.0001)
   for _ in 0..5 {
     time = rng.float() * 3.0

@@ -15,7 +15,7 @@ fn timing(first: Str, second: Str, max_splits: Size = 100_000, min_pause: F64 = 
     (F64(at), F64(arm) * pi + if scripts[arm][at] == 'x' { 0.0 } else { 1.5 })
   })))
 
-  tracks = [Track(layout.chains[0], motions[0]), Track(layout.chains[1], motions[1])]
+  tracks = Track.pair(layout.chains, motions[0], motions[1])
   itineraries = List.filled_by(2, arm => {
     var listed = List<Hold>()
     for sample, mark in scripts[arm].bytes {

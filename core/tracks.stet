@@ -94,6 +94,15 @@ pub fn Track.new(chain: Chain, samples: [Sample]) -> Track fails Problem {
   Track { samples, joint_count, rate, surveys }
 }
 
+// The tracks of a cell's two arms.
+pub fn Track.pair(chains: [Chain], first: [Sample], second: [Sample]) -> [Track; 2] fails Problem {
+  claim if succeeds {
+    identical(result[0].samples, first) and identical(result[1].samples, second)
+  }
+
+  [Track(chains[0], first), Track(chains[1], second)]
+}
+
 // Returns none if any sample is at fault.
 simd fn survey_in_shares(samples: [Sample], joint_count: Size, row: Size) -> Survey? {
   claim if result is some(found) {

@@ -5,7 +5,8 @@ import random { Rng }
 import ./booms { swing }
 import ./plain
 import ./plans { across, at_start, facing }
-import ./samples { Scene, any_factory_case, any_number, wall_clock }
+import ./samples { any_factory_case, any_number, wall_clock }
+import ./scenes { Scene }
 
 pub data Job { scene: Scene, motions: [List<Sample>; 2], holds: [List<Hold>; 2], options: Options }
 
@@ -61,10 +62,6 @@ fn Job.is_better(self, a: Plan, b: Plan) -> Bool {
   (differences.first_where(difference => difference.abs() > rounding) else 0.0) < 0.0
 }
 
-pub fn Job.cell(self) -> Cell {
-  Cell(@scene.first, @scene.second, @scene.fixtures, @scene.exempt)
-}
-
 // Both the plain version and a check find it clear, with `room` to spare.
 fn Job.is_clear(self, cell: Cell, plan: Plan, room: F64) -> Bool {
   (first, second) = (paused(@motions[0], plan.first), paused(@motions[1], plan.second))
@@ -90,7 +87,7 @@ fn Job.expect_allowed(self, arm: Size, pauses: [Pause]) {
 }
 
 fn Job.expect_right_answer(self, steps: F64) -> Pausing {
-  (cell, [first, second]) = (@cell(), @motions)
+  (cell, [first, second]) = (@scene.cell(), @motions)
   answer = cell.plan_pauses(first, second, @options, @holds[0], @holds[1])
   expect (answer == :not_needed) == (cell.check(first, second, @options).verdict == :clear)
   match answer {
@@ -175,9 +172,9 @@ pub fn any_job_in_factory(edit rng: Rng) -> Job {
     (scene, motions) = any_factory_case(edit rng, 3, 2)
     var job = any_job(edit rng, scene, motions, 0.0, 0.1 + 0.5 * rng.float())
     first_look = Options { margin: 0.0, tolerance: 0.001, max_delay: 0.0 }
-    closest = job.cell().check(motions[0], motions[1], first_look).closest else continue
+    closest = job.scene.cell().check(motions[0], motions[1], first_look).closest else continue
     job.options.margin = max(closest.gap + 0.01 * rng.float() - 0.001, 0.0)
-    delay = job.cell().check(motions[0], motions[1], job.options).delay
+    delay = job.scene.cell().check(motions[0], motions[1], job.options).delay
     if will_take_any or delay is :start_later(_, _) { return job }
   }
 }
@@ -200,7 +197,8 @@ test "and so they do where finishes are just inside a tie, or just outside" (see
   offsets = [0.0, step * [1e-6, 0.0009, 0.0011][rng.below(3)] * [1.0, -1.0][rng.below(2)]]
   for arm in 0..2 {
     (first_holds, second_holds) = (at_start.first_items(1 - arm), at_start.first_items(arm))
-    answer = job.cell().plan_pauses(motions[0], motions[1], options, first_holds, second_holds)
+    answer =
+      job.scene.cell().plan_pauses(motions[0], motions[1], options, first_holds, second_holds)
     :plan(plan) = answer else panic("either can wait")
     end = clock + 10.0 + offsets[arm] - total(plan.first + plan.second)
     job.motions[arm] += swing([(end, 1.5)])
@@ -271,9 +269,10 @@ test "with extreme numbers there's still an answer, and a plan is still clear" (
   job.options.max_splits = if rng.chance(0.1) { 100_000 } else { 3_000 }
   job.options.min_pause = each(0.0, [1e-320, 2.5 * pace, 1e9, 1e15][rng.below(4)])
 
-  answer = job.cell().plan_pauses(motions[0], motions[1], job.options, job.holds[0], job.holds[1])
+  answer =
+    job.scene.cell().plan_pauses(motions[0], motions[1], job.options, job.holds[0], job.holds[1])
   :plan(plan) = answer else return
   job.expect_allowed(0, plan.first)
   job.expect_allowed(1, plan.second)
-  expect job.is_clear(job.cell(), plan, 0.0)
+  expect job.is_clear(job.scene.cell(), plan, 0.0)
 }

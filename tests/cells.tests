@@ -27,7 +27,7 @@ test "the pairs and their gaps match the plain version" (seed: u64) {
   scene = any_scene(edit rng, 6, 3, 18)
   first = any_angles(edit rng, scene.first.joints.size)
   second = any_angles(edit rng, scene.second.joints.size)
-  gaps = Cell(scene.first, scene.second, scene.fixtures, scene.exempt).gaps(first, second)
+  gaps = scene.cell().gaps(first, second)
   expected = plain.gaps(scene, first, second)
   expect gaps.map(gap => gap.pair) == expected.map(gap => gap.pair)
   for index, gap in gaps { expect (gap.meters - expected[index].meters).abs() <= 1e-13 }

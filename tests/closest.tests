@@ -31,7 +31,7 @@ test "the closest approach really occurs, and nothing comes closer" (seed: u64) 
   scene = any_scene(edit rng, 3, 1, 2)
   first = any_motion(edit rng, scene.first, 4, 1.5)
   second = any_motion(edit rng, scene.second, 4, 1.5)
-  cell = Cell(scene.first, scene.second, scene.fixtures, scene.exempt)
+  cell = scene.cell()
   closest = cell.check(first, second, Options { ..touching, tolerance: 0.001 }).closest else return
   expect closest.gap - closest.at_least <= 0.001 + 1e-12
 

@@ -3,10 +3,11 @@ import math { pi }
 import random
 import ./booms { boom, post, swing }
 import ./plain
-import ./samples { Scene, any_case, any_number, wall_clock }
+import ./samples { any_case, any_number, wall_clock }
+import ./scenes { Scene }
 
 // Two booms face each other, and their reaches overlap by half a meter.
-const facing = Scene { first: boom("a", 0.0), second: boom("b", 1.5), fixtures: [], exempt: [] }
+const facing = Scene { first: boom("a", 0.0), second: boom("b", 1.5) }
 const options = Options { margin: 0.02 }
 
 // Each passes through the shared space after 1.5 s.
@@ -241,7 +242,7 @@ test "where timing changes no gap, no delay is tried" (seed: u64) {
   }
 
   // The margin is a little over the least gap, or grazes it.
-  drawn = Cell(scene.first, scene.second, scene.fixtures, scene.exempt)
+  drawn = scene.cell()
   first_look = Options { margin: 0.0, tolerance: 0.001, max_delay: 0.0 }
   closest = drawn.check(motions[0], motions[1], first_look).closest else return
   margin = max(closest.gap + any_number(edit rng, 0.001), 0.0)

@@ -8,19 +8,19 @@ import /core/shortcuts { ample_splits }
 import /core/tracks { Track }
 import /demo/station
 import ./plain
-import ./samples { Scene, any_factory_case, moved, wall_clock }
+import ./samples { any_factory_case, wall_clock }
+import ./scenes { Scene, moved, station_scene }
 
 // More than rounding changes a gap by, a kilometer from the origin.
 const rounding = 1e-11
 
 fn check(scene: Scene, motions: [List<Sample>; 2], options: Options) -> Report {
-  Cell(scene.first, scene.second, scene.fixtures, scene.exempt)
-    .check(motions[0], motions[1], options)
+  scene.cell().check(motions[0], motions[1], options)
 }
 
 // The tolerance, or how far the arms can go from `time` to the next float if that's further.
 fn resolution(scene: Scene, motions: [List<Sample>; 2], options: Options, time: F64) -> F64 {
-  layout = Layout(scene.first, scene.second, [], [])
+  layout = scene.layout()
   var speed = 0.0
   for arm, motion in motions {
     speed += Track(layout.chains[arm], motion).top_speed(layout.levers.longest[arm])
@@ -114,12 +114,7 @@ test "shortcuts change no verdict or delay in a factory" (seed: u64) {
 }
 
 test "six-axis arms get the same delay anywhere, at any time" {
-  scene = Scene {
-    first: station.left(),
-    second: station.right(),
-    fixtures: station.fixtures(),
-    exempt: station.exempt(),
-  }
+  scene = station_scene()
 
   place = each(point(0.0, 0.0, 0.0), point(42.0, -17.5, 4.0), point(-650.0, 380.0, 12.0))
   clock = each(0.0, wall_clock)

@@ -5,7 +5,7 @@ import /core/arms { Arm }
 import /core/frames { Placement }
 import /core/shapes { Capsule, Part, Point, point }
 import /core/tracks { Sample }
-import ./samples { Scene }
+import ./scenes { Scene }
 
 fn distance_to_line(from: Point, start: Point, end: Point) -> F64 {
   span = end - start

@@ -1,14 +1,15 @@
 import armclear { Cell, Hold, Options, Part, Pause, Pausing, Plan, Sample, delayed, paused }
 import ./booms { boom, post, swing }
 import ./plain
-import ./samples { Scene, wall_clock }
+import ./samples { wall_clock }
+import ./scenes { Scene }
 
 // The two booms of README.md.
 pub fn facing(fixtures: [Part] = []) -> Scene {
   var first = boom("left boom", 0.0), second = boom("right boom", 1.5)
   (first.name, second.name) = ("left", "right")
   second.base.yaw = 3.14159
-  Scene { first, second, fixtures, exempt: [] }
+  Scene { first, second, fixtures }
 }
 
 pub fn cell(fixtures: [Part] = []) -> Cell { Cell(facing().first, facing().second, fixtures) }

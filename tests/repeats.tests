@@ -63,11 +63,12 @@ fn with_repeats(take job: Job, edit rng: Rng) -> Job {
 }
 
 fn check(job: Job) -> Report {
-  job.cell().check(job.motions[0], job.motions[1], job.options)
+  job.scene.cell().check(job.motions[0], job.motions[1], job.options)
 }
 
 fn plan(job: Job) -> Pausing {
-  job.cell().plan_pauses(job.motions[0], job.motions[1], job.options, job.holds[0], job.holds[1])
+  job.scene.cell()
+    .plan_pauses(job.motions[0], job.motions[1], job.options, job.holds[0], job.holds[1])
 }
 
 fn expect_same_report(job: Job, take repeated: Job) {

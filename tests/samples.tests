@@ -6,6 +6,7 @@ import /core/arms { Arm, Joint }
 import /core/frames { Placement }
 import /core/shapes { Capsule, Part, Point, point }
 import /core/tracks { Sample }
+import ./scenes { Scene, moved }
 
 // A number from -limit to limit.
 pub fn any_number(edit rng: Rng, limit: F64) -> F64 { (rng.float() * 2.0 - 1.0) * limit }
@@ -44,8 +45,6 @@ pub fn any_arm(edit rng: Rng, name: Str, joint_count: Size, max_links: Size) -> 
   base_links = any_parts(edit rng, "{name}.base", rng.below(max_links + 1), 0.2)
   Arm { name, base, base_links, joints }
 }
-
-pub data Scene { first: Arm, second: Arm, fixtures: List<Part>, exempt: List<(Text, Text)> }
 
 fn names_in(arm: Arm) -> List<Text> {
   (arm.base_links + arm.joints.flat_map(joint => joint.links)).map(link => link.name)
@@ -117,18 +116,6 @@ pub fn any_case(edit rng: Rng, max_joints: Size, max_fixtures: Size) -> (Scene, 
   (scene, motions)
 }
 
-// The same scene, somewhere else in the factory.
-pub fn moved(take scene: Scene, by: Point) -> Scene {
-  scene.first.base.position += by
-  scene.second.base.position += by
-  for edit fixture in scene.fixtures {
-    fixture.capsule.start += by
-    fixture.capsule.end += by
-  }
-
-  scene
-}
-
 // A time in 2027, in seconds since 1970. Floats are a quarter of a microsecond apart there.
 pub const wall_clock = 1.8e9
 
@@ -155,7 +142,7 @@ pub fn any_lone_pair(edit rng: Rng) -> (Scene, [List<Sample>; 2]) {
   })
 
   motions = [any_sparse_motion(edit rng, arms[0]), any_sparse_motion(edit rng, arms[1])]
-  (Scene { first: arms[0], second: arms[1], fixtures: [], exempt: [] }, motions)
+  (Scene { first: arms[0], second: arms[1] }, motions)
 }
 
 // No more than two joints turn, and often none does.

@@ -9,7 +9,8 @@ import /core/shortcuts { ample_splits }
 import /demo/station
 import ./booms { boom, post, swing }
 import ./plain
-import ./samples { Scene, any_case, any_number }
+import ./samples { any_case, any_number }
+import ./scenes { Scene, station_scene }
 
 fn plain_check(cell: Cell, first: [Sample], second: [Sample], options: Options) -> Report {
   cell.check(first, second, Options { ..options, max_splits: ample_splits - 1 })
@@ -17,7 +18,7 @@ fn plain_check(cell: Cell, first: [Sample], second: [Sample], options: Options) 
 
 // The reports with shortcuts and without.
 fn reports(scene: Scene, motions: [List<Sample>; 2], options: Options) -> (Report, Report) {
-  cell = Cell(scene.first, scene.second, scene.fixtures, scene.exempt)
+  cell = scene.cell()
   (cell.check(motions[0], motions[1], options), plain_check(cell, motions[0], motions[1], options))
 }
 
@@ -63,7 +64,7 @@ test "and so they are in the workshop, with waypoints and with smooth paths" {
 test "with shortcuts, nothing is nearer than the report says" (seed: u64) {
   var rng = random.new(seed)
   (scene, motions) = any_case(edit rng, 3, 2)
-  cell = Cell(scene.first, scene.second, scene.fixtures, scene.exempt)
+  cell = scene.cell()
   report = cell.check(motions[0], motions[1], Options { margin: 0.1, max_delay: 0.0 })
   for interval in report.timeline {
     for _ in 0..4 {
@@ -77,16 +78,11 @@ test "with shortcuts, nothing is nearer than the report says" (seed: u64) {
 
 test "six-axis arms get the plain search's delay, and it clears them" (seed: u64) {
   var rng = random.new(seed)
-  scene = Scene {
-    first: station.left(),
-    second: station.right(),
-    fixtures: station.fixtures(),
-    exempt: station.exempt(),
-  }
+  scene = station_scene()
 
   var motions = [station.visit(-1.0), delayed(station.visit(1.0), any_number(edit rng, 0.3))]
   for edit sample in motions[0] { sample.angles[0] += any_number(edit rng, 0.05) }
-  cell = Cell(scene.first, scene.second, scene.fixtures, scene.exempt)
+  cell = scene.cell()
   options = Options { margin: 0.05 + rng.float() * 0.05, delay_step: 0.1 }
   delay = cell.check(motions[0], motions[1], options).delay
   expect delay == plain_check(cell, motions[0], motions[1], options).delay

@@ -3,7 +3,8 @@ import math { pi, tau }
 import random
 import ./booms { boom, post, swing }
 import ./plain
-import ./samples { Scene, any_motion, any_scene }
+import ./samples { any_motion, any_scene }
+import ./scenes { Scene }
 
 const parked = swing([(0.0, 0.0)])
 
@@ -133,7 +134,7 @@ fn expect_plain_agrees(edit rng: random.Rng, scene: Scene, is_starved: Bool) {
   near = plain.least_gap(scene, first, second, rng.float() * 2.0)
   margin = (near * (0.7 + rng.float() * 0.4)).clamp(0.0, 9.0)
   max_splits = if is_starved { rng.below(20) } else { 1_000_000 }
-  cell = Cell(scene.first, scene.second, scene.fixtures, scene.exempt)
+  cell = scene.cell()
   report = cell.check(first, second, Options { margin, tolerance: 0.001, max_splits })
   expect (report.verdict == :unsafe) == (report.closest is some(closest) and closest.gap <= margin)
 
