@@ -2,18 +2,18 @@
 
 import armclear { Cell, Hold, Options, Pause, Pausing, Plan, Sample, delayed, paused }
 import random { Rng }
+import ./answers { total }
 import ./booms { swing }
+import ./facing { across, at_start }
 import ./plain
-import ./plans { across, at_start, facing }
 import ./samples { any_factory_case, any_number, wall_clock }
 import ./scenes { Scene }
+import ./splits { too_few_for_shortcuts }
 
 pub data Job { scene: Scene, motions: [List<Sample>; 2], holds: [List<Hold>; 2], options: Options }
 
 // More than rounding changes a time by, on any clock here.
 pub const rounding = 5e-5
-
-pub fn total(pauses: [Pause]) -> F64 { pauses.sum(pause => pause.seconds) }
 
 // Every way that an arm may pause for no more than `longest` in all.
 fn Job.choices(self, arm: Size, longest: F64) -> List<List<Pause>> {
@@ -137,7 +137,7 @@ fn any_job(
     margin,
     delay_step: step,
     max_delay: if rng.chance(0.3) { F64(rng.below(5)) * step } else { F64.infinity() },
-    max_splits: if rng.chance(0.3) { 99_999 } else { 5_000_000 },
+    max_splits: if rng.chance(0.3) { too_few_for_shortcuts } else { 5_000_000 },
   }
 
   Job { scene, motions, holds, options }
@@ -161,7 +161,7 @@ pub fn any_job_for_booms(edit rng: Rng) -> Job {
   clock = [0.0, -2.0, wall_clock][rng.below(3)]
   first = delayed(any_passes(edit rng, step, is_on_beat), clock)
   second = delayed(any_passes(edit rng, step, is_on_beat), clock)
-  any_job(edit rng, facing(), [first, second], 0.02, step)
+  any_job(edit rng, facing.scene(), [first, second], 0.02, step)
 }
 
 // The margin is a little over the least gap, so that the motions need pauses, and small ones may
@@ -191,7 +191,7 @@ test "and so they do where finishes are just inside a tie, or just outside" (see
   (clock, step) = ([0.0, -2.0, wall_clock][rng.below(3)], 0.8 + rng.float())
   motions = [delayed(across, clock), delayed(across, clock + any_number(edit rng, 1.5))]
   options = Options { margin: 0.02, delay_step: step }
-  var job = Job { scene: facing(), motions, holds: [at_start, at_start], options }
+  var job = Job { scene: facing.scene(), motions, holds: [at_start, at_start], options }
 
   // Each arm stands on at its end, so that the finish is almost the same whichever of them pauses.
   offsets = [0.0, step * [1e-6, 0.0009, 0.0011][rng.below(3)] * [1.0, -1.0][rng.below(2)]]
@@ -264,7 +264,7 @@ test "with extreme numbers there's still an answer, and a plan is still clear" (
     delayed(any_passes(edit rng, pace, false), clock),
   ]
   step = [pace, pace, 1e-310, 1e15][rng.below(4)]
-  var job = any_job(edit rng, facing(), motions, [0.0, 0.02, 0.02, 1e15][rng.below(4)], step)
+  var job = any_job(edit rng, facing.scene(), motions, [0.0, 0.02, 0.02, 1e15][rng.below(4)], step)
   job.options.tolerance = [1e-320, 1e-12, 1e-4, 1e-4, 0.3, 1e15][rng.below(6)]
   job.options.max_splits = if rng.chance(0.1) { 100_000 } else { 3_000 }
   job.options.min_pause = each(0.0, [1e-320, 2.5 * pace, 1e9, 1e15][rng.below(4)])

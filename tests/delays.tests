@@ -1,20 +1,14 @@
-import armclear { Cell, Delay, Options, Sample, Side, Verdict, delayed }
+import armclear { Delay, Options, Sample, Side, Verdict, delayed }
 import math { pi }
 import random
-import ./booms { boom, post, swing }
+import ./booms { post, swing }
+import ./facing { across, cell, either_way, options, passed_post }
 import ./plain
 import ./samples { any_case, any_number, wall_clock }
-import ./scenes { Scene }
+import ./splits { too_few_for_shortcuts }
 
-// Two booms face each other, and their reaches overlap by half a meter.
-const facing = Scene { first: boom("a", 0.0), second: boom("b", 1.5) }
-const options = Options { margin: 0.02 }
-
-// Each passes through the shared space after 1.5 s.
-const sweep_a = swing([(0.0, -1.5), (3.0, 1.5)])
-const sweep_b = swing([(0.0, pi + 1.5), (3.0, pi - 1.5)])
-
-fn cell() -> Cell { Cell(facing.first, facing.second) }
+// The second boom's swing, as the mirror image of the first's.
+const mirrored = swing([(0.0, 1.5), (3.0, -1.5)])
 
 fn with_delay(first: [Sample], second: [Sample], side: Side, seconds: F64) -> [List<Sample>; 2] {
   [
@@ -28,104 +22,101 @@ fn verdict_of(motions: [List<Sample>; 2]) -> Verdict {
 }
 
 test "a clear motion needs no delay" {
-  expect cell().check(sweep_a, delayed(sweep_b, 3.0), options).delay == :not_needed
+  expect cell().check(across, delayed(mirrored, 3.0), options).delay == :not_needed
 }
 
 test "on a tie the second arm waits" {
-  expect cell().check(sweep_a, sweep_b, options).delay is :start_later(:second, _)
+  expect cell().check(across, mirrored, options).delay is :start_later(:second, _)
 }
 
 test "the first arm waits, if the second has to get out of its way" {
-  leaving = swing([(0.0, pi), (2.0, pi), (4.0, pi / 2.0)])
-  expect cell().check(sweep_a, leaving, options).delay is :start_later(:first, _)
+  leaving = swing([(0.0, 0.0), (2.0, 0.0), (4.0, -pi / 2.0)])
+  expect cell().check(across, leaving, options).delay is :start_later(:first, _)
 }
 
 test "no delay helps if both arms end in the same place" {
   first = swing([(0.0, 1.0), (1.0, 0.0)])
-  second = swing([(0.0, 2.0), (1.0, pi)])
+  second = swing([(0.0, 2.0 - pi), (1.0, 0.0)])
   expect cell().check(first, second, options).delay == :none_found
 }
 
 test "no delay helps an arm that hits a fixture, however small the step" {
-  fenced = Cell(facing.first, facing.second, [post("post", 0.3, 0.3)])
-  report = fenced.check(sweep_a, delayed(sweep_b, 3.0), Options { ..options, delay_step: 1e-12 })
+  fenced = cell([post("post", 0.3, 0.3)])
+  report = fenced.check(across, delayed(mirrored, 3.0), Options { ..options, delay_step: 1e-12 })
   expect report.delay == :none_found
 }
 
 test "a delay that parts the arms isn't offered while one still passes too near a fixture" {
-  fenced = Cell(facing.first, facing.second, [post("post", 0.6, 0.935)])
-  report = fenced.check(sweep_a, sweep_b, options)
-  expect report.closest?.pair == ("a", "b") and report.delay == :none_found
-}
-
-// The first boom's tip passes a post with `room` above the margin. That's after 2.5 s, which is a
-// time that halving never comes to.
-fn grazed_cell(room: F64) -> Cell {
-  (out, angle) = (1.1 + options.margin + room, 1.0)
-  Cell(facing.first, facing.second, [post("post", out * angle.cos(), out * angle.sin())])
+  fenced = cell([post("post", 0.6, 0.935)])
+  report = fenced.check(across, mirrored, options)
+  expect report.closest?.pair == ("left boom", "right boom") and report.delay == :none_found
 }
 
 test "nor while one grazes a fixture, just over the margin or just under it" {
-  fenced = grazed_cell(each(1e-12, -1e-12))
-  report =
-    fenced.check(sweep_a, sweep_b, Options { ..options, max_splits: each(50_000, 5_000_000) })
+  fenced = cell([passed_post(each(1e-12, -1e-12))])
+  report = fenced.check(across, mirrored, either_way())
   expect report.verdict == :unsafe and report.unresolved.any(graze => graze.start < 2.5 < graze.end)
   expect report.delay == :none_found
 }
 
 test "a graze with a fixture ends the search at once, however small the step" {
-  tiny_step = Options { ..options, delay_step: 1e-12, max_splits: each(50_000, 200_000) }
-  report = grazed_cell(1e-6).check(sweep_a, delayed(sweep_b, 3.0), tiny_step)
+  tiny_step = Options {
+    ..options,
+    delay_step: 1e-12,
+    max_splits: each(too_few_for_shortcuts, 200_000),
+  }
+
+  report = cell([passed_post(1e-6)]).check(across, delayed(mirrored, 3.0), tiny_step)
   expect report.verdict == :unresolved and report.delay == :none_found
 }
 
 test "so does an arm that stands in the way, whatever time its one sample has" {
-  few_splits = Options { ..options, max_splits: each(50_000, 200_000) }
-  report = cell().check(delayed(sweep_a, wall_clock), swing([(0.0, pi)]), few_splits)
+  few_splits = Options { ..options, max_splits: each(too_few_for_shortcuts, 200_000) }
+  report = cell().check(delayed(across, wall_clock), swing([(0.0, 0.0)]), few_splits)
   expect report.verdict == :unsafe and report.delay == :none_found
 }
 
 test "a delay is offered if a fixture is cleared by less than the tolerance" {
-  fenced = grazed_cell(0.8 * options.tolerance)
+  fenced = cell([passed_post(0.8 * options.tolerance)])
   :start_later(:second, seconds) =
-    fenced.check(sweep_a, sweep_b, options).delay else panic("b can wait")
-  expect fenced.check(sweep_a, delayed(sweep_b, seconds), options).verdict == :clear
+    fenced.check(across, mirrored, options).delay else panic("the second can wait")
+  expect fenced.check(across, delayed(mirrored, seconds), options).verdict == :clear
 }
 
 test "max_delay is kept to, and is itself tried" {
-  expect cell().check(sweep_a, sweep_b, Options { ..options, max_delay: each(0.0, 0.3) }).delay
+  expect cell().check(across, mirrored, Options { ..options, max_delay: each(0.0, 0.3) }).delay
     == :none_found
   long_step = Options { ..options, delay_step: 9.0, max_delay: 2.5 }
-  expect cell().check(sweep_a, sweep_b, long_step).delay == :start_later(:second, 2.5)
+  expect cell().check(across, mirrored, long_step).delay == :start_later(:second, 2.5)
 }
 
 test "waiting for the other arm to finish wins if it's shorter, though it's between two steps" {
-  lingering = sweep_a + swing([(8.0, 1.5)])
-  expect cell().check(lingering, sweep_b, Options { ..options, delay_step: 9.0 }).delay
+  lingering = across + swing([(8.0, 1.5)])
+  expect cell().check(lingering, mirrored, Options { ..options, delay_step: 9.0 }).delay
     == :start_later(:first, 3.0)
 }
 
 test "a search that runs out of splits says so" {
   tiny_step = Options { ..options, delay_step: 1e-300, max_splits: 2_000 }
-  expect cell().check(sweep_a, sweep_b, tiny_step).delay == :gave_up
+  expect cell().check(across, mirrored, tiny_step).delay == :gave_up
 }
 
 test "and so does one that runs out before it knows whether a fixture is cleared" {
-  fenced = grazed_cell(0.8 * options.tolerance)
-  expect fenced.check(sweep_a, sweep_b, Options { ..options, max_splits: 5 }).delay == :gave_up
+  fenced = cell([passed_post(0.8 * options.tolerance)])
+  expect fenced.check(across, mirrored, Options { ..options, max_splits: 5 }).delay == :gave_up
 }
 
 test "a delay that would round a repeated sample onto its original is offered, and parts them" {
-  crowded = swing([(0.0, pi + 1.5), (1e-20, pi + 1.5), (3.0, pi - 1.5)])
-  expect cell().check(sweep_a, crowded, options).delay
-    == cell().check(sweep_a, sweep_b, options).delay
+  crowded = swing([(0.0, 1.5), (1e-20, 1.5), (3.0, -1.5)])
+  expect cell().check(across, crowded, options).delay
+    == cell().check(across, mirrored, options).delay
   expect delayed(crowded, 1.0).map(sample => sample.time) == [1.0, 1.0 + F64.epsilon(), 4.0]
 }
 
 test "one that would round two different samples to the same time isn't offered" {
-  crowded = swing([(0.0, pi + 1.6), (1e-20, pi + 1.5), (3.0, pi - 1.5)])
-  expect cell().check(sweep_a, crowded, options).delay is :start_later(:first, _)
-  expect cell().check(sweep_a, delayed(crowded, 1.0), options) fails :out_of_order("b", 1)
+  crowded = swing([(0.0, 1.6), (1e-20, 1.5), (3.0, -1.5)])
+  expect cell().check(across, crowded, options).delay is :start_later(:first, _)
+  expect cell().check(across, delayed(crowded, 1.0), options) fails :out_of_order("right", 1)
 }
 
 test "but a longer one that keeps them apart is" {
@@ -133,7 +124,7 @@ test "but a longer one that keeps them apart is" {
   (end, start) = (0.6, 6.0 * 0.1)
   turn = each(0.0, 1e-15)
   first = swing([(0.0, -1.5), (end, -0.9), (start, turn - 0.9), (3.0, 1.5)])
-  second = swing([(0.0, pi + 1.5), (end, pi + 0.9), (start, pi + 0.9 - turn), (3.0, pi - 1.5)])
+  second = swing([(0.0, 1.5), (end, 0.9), (start, 0.9 - turn), (3.0, -1.5)])
   :start_later(side, seconds) =
     cell().check(first, second, options).delay else panic("some delays keep the samples apart")
   expect verdict_of(with_delay(first, second, side, seconds)) == :clear
@@ -141,33 +132,34 @@ test "but a longer one that keeps them apart is" {
 
 test "the delay's options are checked" {
   no_step = Options { ..options, delay_step: each(0.0, F64.nan()) }
-  expect cell().check(sweep_a, sweep_b, no_step) fails :bad_option("delay_step")
+  expect cell().check(across, mirrored, no_step) fails :bad_option("delay_step")
   no_limit = Options { ..options, max_delay: each(-1.0, F64.nan()) }
-  expect cell().check(sweep_a, sweep_b, no_limit) fails :bad_option("max_delay")
+  expect cell().check(across, mirrored, no_limit) fails :bad_option("max_delay")
 }
 
 // Starts and ends out of the other boom's way, and wanders through the shared space in between.
-fn wander(edit rng: random.Rng, facing_angle: F64) -> List<Sample> {
+fn wander(edit rng: random.Rng) -> List<Sample> {
   var time = any_number(edit rng, 0.5)
   swing(List.filled_by(5, index => {
     time += 0.2 + rng.float()
-    (time, facing_angle + if index is 0 | 4 { 1.5 } else { any_number(edit rng, 1.5) })
+    (time, if index is 0 | 4 { 1.5 } else { any_number(edit rng, 1.5) })
   }))
 }
 
 test "the delay clears the motion, and no shorter step does" (seed: u64) {
   set_time_limit(120s)
   var rng = random.new(seed)
-  first = wander(edit rng, 0.0)
-  second = wander(edit rng, pi)
+  first = wander(edit rng)
+  second = wander(edit rng)
   report = cell().check(first, second, Options { ..options, delay_step: 0.25 })
   if report.verdict == :clear { return }
 
   :start_later(side, seconds) = report.delay else panic("one arm can wait for the other to finish")
   motions = with_delay(first, second, side, seconds)
   expect verdict_of(motions) == :clear
+  scene = facing.scene()
   for step in 0..300 {
-    expect plain.least_gap(facing, motions[0], motions[1], F64(step) / 25.0) > options.margin
+    expect plain.least_gap(scene, motions[0], motions[1], F64(step) / 25.0) > options.margin
   }
 
   var shorter = 0.25
@@ -216,7 +208,7 @@ fn crowd(edit rng: random.Rng, edit motion: List<Sample>) {
 test "the delay is the best of all that are to be tried, for any step and limit" (seed: u64) {
   set_time_limit(120s)
   var rng = random.new(seed)
-  var motions = [wander(edit rng, 0.0), wander(edit rng, pi)]
+  var motions = [wander(edit rng), wander(edit rng)]
   for edit motion in motions {
     if rng.chance(0.3) { crowd(edit rng, edit motion) }
   }
@@ -246,7 +238,7 @@ test "where timing changes no gap, no delay is tried" (seed: u64) {
   first_look = Options { margin: 0.0, tolerance: 0.001, max_delay: 0.0 }
   closest = drawn.check(motions[0], motions[1], first_look).closest else return
   margin = max(closest.gap + any_number(edit rng, 0.001), 0.0)
-  max_splits = if rng.chance(0.5) { 50_000 } else { 200_000 }
+  max_splits = if rng.chance(0.5) { too_few_for_shortcuts } else { 200_000 }
   asked = Options { margin, tolerance: 0.001, delay_step: 1e-12, max_splits }
   expect drawn.check(motions[0], motions[1], asked).delay is :not_needed | :none_found
 }

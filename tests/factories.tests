@@ -4,12 +4,12 @@
 import armclear { Cell, Options, Report, Sample, delayed, point }
 import random
 import /core/layouts { Layout }
-import /core/shortcuts { ample_splits }
 import /core/tracks { Track }
 import /demo/station
 import ./plain
 import ./samples { any_factory_case, wall_clock }
 import ./scenes { Scene, moved, station_scene }
+import ./splits { without_shortcuts }
 
 // More than rounding changes a gap by, a kilometer from the origin.
 const rounding = 1e-11
@@ -107,7 +107,7 @@ test "shortcuts change no verdict or delay in a factory" (seed: u64) {
   (scene, motions) = any_factory_case(edit rng, 6, 20)
   options = Options { margin: rng.float() * 0.1, delay_step: 0.25 }
   report = check(scene, motions, options)
-  expected = check(scene, motions, Options { ..options, max_splits: ample_splits - 1 })
+  expected = check(scene, motions, without_shortcuts(options))
   expect report.verdict == expected.verdict and report.delay == expected.delay
   expect ((report.closest?.gap else 0.0) - (expected.closest?.gap else 0.0)).abs()
     <= options.tolerance

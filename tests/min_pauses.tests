@@ -1,6 +1,7 @@
 import armclear { Hold, Options, Sample, delayed }
+import ./answers { in_words }
 import ./booms { swing }
-import ./plans { across, at_start, cell, either_way, in_words }
+import ./facing { across, at_start, cell, either_way }
 
 fn at_least(min_pause: F64) -> Options { Options { ..either_way(), min_pause } }
 

@@ -1,37 +1,9 @@
-import armclear { Cell, Hold, Options, Part, Pause, Pausing, Plan, Sample, delayed, paused }
-import ./booms { boom, post, swing }
+import armclear { Hold, Options, Pausing, Sample, delayed, paused }
+import ./answers { in_words, listed, rounded }
+import ./booms { post, swing }
+import ./facing { across, at_start, cell, either_way, options, passed_post, scene }
 import ./plain
 import ./samples { wall_clock }
-import ./scenes { Scene }
-
-// The two booms of README.md.
-pub fn facing(fixtures: [Part] = []) -> Scene {
-  var first = boom("left boom", 0.0), second = boom("right boom", 1.5)
-  (first.name, second.name) = ("left", "right")
-  second.base.yaw = 3.14159
-  Scene { first, second, fixtures }
-}
-
-pub fn cell(fixtures: [Part] = []) -> Cell { Cell(facing().first, facing().second, fixtures) }
-
-const options = Options { margin: 0.02 }
-pub const across = swing([(0.0, -1.5), (3.0, 1.5)])
-pub const at_start: List<Hold> = [Hold { sample: 0 }]
-
-// With shortcuts, and without.
-pub fn either_way() -> Options { Options { ..options, max_splits: each(5_000_000, 50_000) } }
-
-pub fn in_words(answer: Pausing) -> Text {
-  :plan(Plan { first, second, finish }) = answer else return "{answer}"
-  "{listed(first)}; {listed(second)}; finish {rounded(finish)}"
-}
-
-fn listed(pauses: [Pause]) -> Text {
-  if pauses.is_empty() { return "none" }
-  pauses.map(pause => "{rounded(pause.seconds)} at {pause.sample}").join(", ")
-}
-
-fn rounded(seconds: F64) -> F64 { (seconds * 1e12).round() / 1e12 }
 
 test "on a tie the second arm pauses, and an arm only pauses if it has a hold" {
   asked = either_way()
@@ -101,7 +73,7 @@ test "an arm that hits a fixture is blocked, whatever the holds are" {
   :blocked(found) = cell(fixtures).plan_pauses(across, across, either_way(), holds, holds)
     else panic("the post is in the way")
   expect found.pair == ("left boom", "post") and 2.07 <= found.time <= 2.5
-  expect plain.gaps_at(facing(fixtures), across, across, found.time)
+  expect plain.gaps_at(scene(fixtures), across, across, found.time)
     .any(gap => gap.pair == found.pair and (gap.meters - found.gap).abs() <= 1e-13)
 }
 
@@ -117,8 +89,7 @@ test "a hit is found after more near passes than a plain sweep has splits for" {
 
 // The first boom's tip passes a post with this many tolerances above the margin.
 fn plan_past_post(room: F64) -> Pausing {
-  (out, angle) = (1.1 + options.margin + room * options.tolerance, 1.0)
-  fenced = cell([post("post", out * angle.cos(), out * angle.sin())])
+  fenced = cell([passed_post(room * options.tolerance)])
   fenced.plan_pauses(across, across, either_way(), at_start, at_start)
 }
 

@@ -2,11 +2,11 @@
 
 import armclear { Capsule, Cell, Options, Part, Pausing, Report, Sample, delayed, point }
 import random { Rng }
-import ./best_plans { Job, any_job_for_booms, any_job_in_factory, rounding, total }
+import ./answers { total }
+import ./best_plans { Job, any_job_for_booms, any_job_in_factory, rounding }
 import ./booms { boom, swing }
-import ./plans { cell, either_way }
+import ./facing { cell, either_way, options }
 
-const options = Options { margin: 0.02 }
 const parked = swing([(0.0, 0.0)])
 
 fn next_float(time: F64) -> F64 { time.nextafter(F64.infinity()) }

@@ -11,9 +11,10 @@ import ./booms { boom, post, swing }
 import ./plain
 import ./samples { any_case, any_number }
 import ./scenes { Scene, station_scene }
+import ./splits { without_shortcuts }
 
 fn plain_check(cell: Cell, first: [Sample], second: [Sample], options: Options) -> Report {
-  cell.check(first, second, Options { ..options, max_splits: ample_splits - 1 })
+  cell.check(first, second, without_shortcuts(options))
 }
 
 // The reports with shortcuts and without.

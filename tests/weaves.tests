@@ -2,14 +2,13 @@
 
 import armclear { Hold, Options, Pause, Pausing, Sample }
 import random { Rng }
-import /core/shortcuts { ample_splits }
-import ./best_plans { total }
+import ./answers { total }
 import ./booms { post, swing }
-import ./plans { at_start, cell }
+import ./facing { at_start, cell }
 import ./samples { any_number }
+import ./splits { without_shortcuts }
 
 const options = Options { margin: 0.02, delay_step: 0.25 }
-const plainly = Options { ..options, max_splits: ample_splits - 1 }
 
 // Weaves beside the shared space, and now and then dips into it, or crosses it.
 fn any_weave(edit rng: Rng) -> List<Sample> {
@@ -26,7 +25,8 @@ test "weaving arms get the plain search's delay" (seed: u64) {
   set_time_limit(120s)
   var rng = random.new(seed)
   (first, second) = (any_weave(edit rng), any_weave(edit rng))
-  expect cell().check(first, second, options).delay == cell().check(first, second, plainly).delay
+  expect cell().check(first, second, options).delay
+    == cell().check(first, second, without_shortcuts(options)).delay
 }
 
 fn any_holds(edit rng: Rng, motion: [Sample]) -> List<Hold> {
