@@ -5,6 +5,7 @@ import armclear {
   Arm, Capsule, Cell, Hold, Joint, Options, Part, Pause, Placement, Point, Sample, delayed, point,
 }
 import random
+import ./joins
 import ./plans { Plan }
 import ./workshop
 
@@ -36,12 +37,8 @@ fn hour() -> Plan { plans.numbered(7, visit_count: 595) }
 // One arm's sample comes again, `seconds` later or at the next float.
 fn with_repeat(take job: Plan, arm: Size, at: Size, seconds: F64 = 0.0) -> Plan {
   edit motion = if arm == 0 { job.first } else { job.second }
-  time = max(motion[at].time + seconds, motion[at].time.nextafter(F64.infinity()))
-  motion.insert(at + 1, Sample { ..motion[at], time })
-  for edit hold in job.holds[arm] {
-    if hold.sample > at { hold.sample += 1 }
-  }
-
+  joins.repeat(edit motion, at, seconds)
+  joins.renumber(edit job.holds[arm], at)
   job
 }
 

@@ -5,9 +5,9 @@ import random
 import ./reels { slices_per_reel }
 import ./shapes { Capsule, Part, point }
 import ./tracks { Sample }
+import /bench/joins { repeat }
 import /tests/booms { boom, post, swing }
 import /tests/plain
-import /tests/repeats { repeat }
 import /tests/samples { any_factory_case, any_lone_pair, wall_clock, wound }
 import /tests/scenes { Scene }
 

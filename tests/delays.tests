@@ -1,6 +1,7 @@
 import armclear { Delay, Options, Sample, Side, Verdict, delayed }
 import math { pi }
 import random
+import /bench/joins { repeat }
 import ./booms { post, swing }
 import ./facing { across, cell, either_way, options, passed_post }
 import ./plain
@@ -199,18 +200,12 @@ fn best_delay(motions: [List<Sample>; 2], asked: Options) -> Delay {
   :none_found
 }
 
-// Repeats one of the samples a float later.
-fn crowd(edit rng: random.Rng, edit motion: List<Sample>) {
-  at = rng.below(motion.size)
-  motion.insert(at + 1, Sample { ..motion[at], time: motion[at].time.nextafter(F64.infinity()) })
-}
-
 test "the delay is the best of all that are to be tried, for any step and limit" (seed: u64) {
   set_time_limit(120s)
   var rng = random.new(seed)
   var motions = [wander(edit rng), wander(edit rng)]
   for edit motion in motions {
-    if rng.chance(0.3) { crowd(edit rng, edit motion) }
+    if rng.chance(0.3) { repeat(edit motion, rng.below(motion.size)) }
   }
 
   max_delay = if rng.chance(0.3) { rng.float() * 4.0 } else { F64.infinity() }

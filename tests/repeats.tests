@@ -2,21 +2,13 @@
 
 import armclear { Capsule, Cell, Options, Part, Pausing, Report, Sample, delayed, point }
 import random { Rng }
+import /bench/joins { next_float, renumber, repeat }
 import ./answers { total }
-import ./best_plans { Job, any_job_for_booms, any_job_in_factory, rounding }
 import ./booms { boom, swing }
 import ./facing { cell, either_way, options }
+import ./small_jobs { Job, any_job_for_booms, any_job_in_factory, rounding }
 
 const parked = swing([(0.0, 0.0)])
-
-fn next_float(time: F64) -> F64 { time.nextafter(F64.infinity()) }
-
-// The copy goes after any that the sample has already.
-pub fn repeat(edit motion: List<Sample>, at: Size) {
-  time = next_float(motion[at].time)
-  if motion.get(at + 1)?.time == time { return repeat(edit motion, at + 1) }
-  motion.insert(at + 1, Sample { ..motion[at], time })
-}
 
 fn upright(name: Str, x: F64, y: F64, bottom: F64, top: F64) -> Part {
   Part {
@@ -54,39 +46,28 @@ fn with_repeats(take job: Job, edit rng: Rng) -> Job {
     arm = rng.below(2)
     at = rng.below(job.motions[arm].size)
     repeat(edit job.motions[arm], at)
-    for edit hold in job.holds[arm] {
-      if hold.sample > at { hold.sample += 1 }
-    }
+    renumber(edit job.holds[arm], at)
   }
 
   job
 }
 
-fn check(job: Job) -> Report {
-  job.scene.cell().check(job.motions[0], job.motions[1], job.options)
-}
-
-fn plan(job: Job) -> Pausing {
-  job.scene.cell()
-    .plan_pauses(job.motions[0], job.motions[1], job.options, job.holds[0], job.holds[1])
-}
-
 fn expect_same_report(job: Job, take repeated: Job) {
-  (expected, report) = (check(job), check(repeated))
+  (expected, report) = (job.check(), repeated.check())
   expect report.verdict == expected.verdict
   expect ((report.closest?.gap else 0.0) - (expected.closest?.gap else 0.0)).abs()
     <= job.options.tolerance
   if (expected.delay, report.delay) is (:start_later(_, shortest), :start_later(side, seconds)) {
     expect (seconds - shortest).abs() <= rounding
     repeated.motions[Int(side)] = delayed(repeated.motions[Int(side)], seconds)
-    expect check(repeated).verdict == :clear
+    expect repeated.check().verdict == :clear
   } else {
     expect report.delay == expected.delay
   }
 }
 
 fn expect_same_plan(job: Job, repeated: Job) {
-  (expected, answer) = (plan(job), plan(repeated))
+  (expected, answer) = (job.plan(), repeated.plan())
   if (expected, answer) is (:plan(best), :plan(found)) {
     expect (found.finish - best.finish).abs() <= rounding
     expect (total(found.first) - total(best.first)).abs() <= 1e-9
