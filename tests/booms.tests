@@ -10,9 +10,28 @@ pub fn boom(name: Str, x: F64, height: F64 = 0.0, radius: F64 = 0.05) -> Arm {
   Arm { name, base: Placement { position: point(x, 0.0, height) }, joints: [joint] }
 }
 
-// An upright fixture.
-pub fn post(name: Str, x: F64, y: F64, radius: F64 = 0.05) -> Part {
-  Part { name, capsule: Capsule { start: point(x, y, -1.0), end: point(x, y, 1.0), radius } }
+// Gives a boom a hand, which folds back onto it at an angle of pi.
+pub fn with_hand(take arm: Arm) -> Arm {
+  capsule = Capsule { start: point(0.3, 0.0, 0.0), end: point(0.6, 0.0, 0.0), radius: 0.05 }
+  arm.joints.push(Joint {
+    origin: Placement { position: point(1.0, 0.0, 0.0) },
+    axis: point(0.0, 1.0, 0.0),
+    links: [Part { name: "hand", capsule }],
+  })
+
+  arm
+}
+
+// An upright part.
+pub fn post(
+  name: Str,
+  x: F64,
+  y: F64,
+  radius: F64 = 0.05,
+  bottom: F64 = -1.0,
+  top: F64 = 1.0,
+) -> Part {
+  Part { name, capsule: Capsule { start: point(x, y, bottom), end: point(x, y, top), radius } }
 }
 
 // A boom's motion, from pairs of a time and an angle.

@@ -27,6 +27,12 @@ test "min_pause counts as the next step up, unless it's whole steps but for roun
     == "none; 2.1 at 0; finish 5.1"
 }
 
+test "a limit that equals min_pause allows no pause, unless both are whole steps" {
+  (limit, expected) = each((1.81, "none_found"), (1.85, "none; 1.85 at 0; finish 4.85"))
+  holds = [Hold { sample: 0, limit }]
+  expect in_words(cell().plan_pauses(across, across, at_least(1.81), holds, holds)) == expected
+}
+
 test "a clear motion still needs no pauses" {
   expect beside_swing(delayed(across, 2.0), at_least(2.0)) == "not_needed"
 }

@@ -1,6 +1,6 @@
 import armclear { Hold, Options, Pausing, Sample, delayed, paused }
 import ./answers { in_words, listed, rounded }
-import ./booms { post, swing }
+import ./booms { post, swing, with_hand }
 import ./facing { across, at_start, cell, either_way, options, passed_post, scene }
 import ./plain
 import ./samples { wall_clock }
@@ -12,6 +12,12 @@ test "on a tie the second arm pauses, and an arm only pauses if it has a hold" {
   expect in_words(cell().plan_pauses(across, across, asked, first_holds: at_start))
     == "1.65 at 0; none; finish 4.65"
   expect cell().plan_pauses(across, across, asked) == :none_found
+}
+
+test "times may be negative" {
+  early = swing([(-10.0, -1.5), (-7.0, 1.5)])
+  expect in_words(cell().plan_pauses(early, early, either_way(), at_start, at_start))
+    == "none; 1.65 at 0; finish -5.35"
 }
 
 test "both arms may pause" {
@@ -99,6 +105,40 @@ test "so is one that grazes a fixture, but not one that clears it beyond the tol
   expect plan_past_post(0.8) is :plan(_)
 }
 
+test "an arm that folds onto itself is blocked, unless that pair is exempt" {
+  var folding = scene()
+  folding.first = with_hand(folding.first)
+  fold = [(0.0, 0.0), (3.0, 3.0), (6.0, 0.0)].map(((time, hand)) => {
+    Sample { time, angles: [-1.5, hand] }
+  })
+
+  asked = either_way()
+  report = folding.cell().check(fold, across, asked)
+  expect report.verdict == :unsafe and report.delay == :none_found
+  :blocked(found) = folding.cell().plan_pauses(fold, across, asked, at_start, at_start)
+    else panic("the hand hits the boom")
+  expect found.pair == ("left boom", "hand") and 2.72 <= found.time <= 3.28
+
+  folding.exempt.push(found.pair)
+  expect folding.cell().check(fold, across, asked).verdict == :clear
+  expect folding.cell().plan_pauses(fold, across, asked, at_start, at_start) == :not_needed
+}
+
+test "a graze between the arms leaves a delay but no plan, until the tolerance is finer" {
+  // The two base links are 20.05 mm apart.
+  var grazing = scene()
+  grazing.first.base_links = [post("left base", 0.7, 0.0, 0.04, top: -0.5)]
+  grazing.second.base_links = [post("right base", 0.69995, 0.0, 0.04, top: -0.5)]
+  asked = either_way()
+  expect grazing.cell().check(across, across, asked).delay is :start_later(:second, seconds)
+    and rounded(seconds) == 1.65
+  expect grazing.cell().plan_pauses(across, across, asked, at_start, at_start) == :none_found
+
+  finer = Options { ..asked, tolerance: 0.00001 }
+  expect in_words(grazing.cell().plan_pauses(across, across, finer, at_start, at_start))
+    == "none; 1.65 at 0; finish 4.65"
+}
+
 test "a bad hold is refused, though the motion is clear" {
   later = delayed(across, 2.0)
   expect cell()
@@ -124,6 +164,18 @@ test "so is whatever a check refuses" {
     ..options,
     max_delay: -1.0,
   }) fails :bad_option("max_delay")
+}
+
+fn refusal(first: [Sample], asked: Options, second_holds: [Hold]) -> Text {
+  "{cell().plan_pauses(first, across, asked, at_start, second_holds)}" catch problem { "{problem}" }
+}
+
+test "a refusal says which hold, sample or option is at fault" {
+  expect refusal(across, options, at_start + at_start) == "sample 0 of right has two holds"
+  expect refusal(swing([(0.0, -1.5)]) + across, options, at_start)
+    == "sample 1 of left isn't later than the one before it"
+  expect refusal(across, Options { ..options, delay_step: 0.0 }, at_start)
+    == "the option delay_step is out of range"
 }
 
 test "a bad min_pause is refused, by a check too, though the motion is clear" {

@@ -1,26 +1,21 @@
 // Where two segments of a motion are joined, a sample can come twice, a float apart.
 
-import armclear { Capsule, Cell, Options, Part, Pausing, Report, Sample, delayed, point }
+import armclear {
+  Capsule, Cell, Hold, Options, Part, Pausing, Report, Sample, delayed, paused, point,
+}
 import random { Rng }
 import /bench/joins { next_float, renumber, repeat }
-import ./answers { total }
-import ./booms { boom, swing }
+import ./answers { in_words, total }
+import ./booms { boom, post, swing }
 import ./facing { cell, either_way, options }
 import ./small_jobs { Job, any_job_for_booms, any_job_in_factory, rounding }
 
 const parked = swing([(0.0, 0.0)])
 
-fn upright(name: Str, x: F64, y: F64, bottom: F64, top: F64) -> Part {
-  Part {
-    name,
-    capsule: Capsule { start: point(x, y, bottom), end: point(x, y, top), radius: 0.05 },
-  }
-}
-
 test "a long motion is still clear with its last sample repeated" {
   fixtures = [
-    upright("below", 0.0, 0.0, -1.0, -0.1225),
-    upright("above", F64(2.3).cos(), F64(2.3).sin(), 0.121, 1.0),
+    post("below", 0.0, 0.0, top: -0.1225),
+    post("above", F64(2.3).cos(), F64(2.3).sin(), bottom: 0.121),
   ]
 
   var motion = swing(List.filled_by(9_702, i => (F64(3 * i), if i % 2 == 0 { -1.5 } else { 1.5 })))
@@ -38,6 +33,20 @@ test "a long motion is still clear with its last sample repeated" {
 test "a jump through the other arm from one float to the next isn't clear" {
   jump = swing([(0.0, -1.5), (1.0, -1.5), (next_float(1.0), 1.5), (2.0, 1.5)])
   expect cell().check(jump, parked, either_way()).verdict == :unresolved
+}
+
+test "a sample and its repeat may each have a hold, and each pause keeps to min_pause by itself" {
+  (first, asked) = (swing([(0.0, -2.5), (1.0, -1.5), (4.0, 1.5)]), either_way())
+  var second = copy first
+  repeat(edit second, 1)
+  holds = [Hold { sample: 1, limit: 1.0 }, Hold { sample: 2, limit: 0.65 }]
+  answer = cell().plan_pauses(first, second, asked, [], holds)
+  expect in_words(answer) == "none; 1 at 1, 0.65 at 2; finish 5.65"
+
+  :plan(plan) = answer else panic("it's a plan")
+  expect cell().check(first, paused(second, plan.second), asked).verdict == :clear
+  expect cell().plan_pauses(first, second, Options { ..asked, min_pause: 0.7 }, [], holds)
+    == :none_found
 }
 
 // Any samples may be repeated, and one may be several times over.

@@ -1,7 +1,7 @@
 import armclear { Arm, Capsule, Cell, Joint, Options, Part, Placement, Report, Sample, point }
 import math { pi, tau }
 import random
-import ./booms { boom, post, swing }
+import ./booms { boom, post, swing, with_hand }
 import ./plain
 import ./samples { any_motion, any_scene }
 import ./scenes { Scene }
@@ -91,20 +91,8 @@ test "an arm is in the way before it starts and after it ends" {
   expect unsafe.start < 1.0 < unsafe.end
 }
 
-// A boom with a hand, which folds back onto it at an angle of pi.
-fn folding_arm() -> Arm {
-  capsule = Capsule { start: point(0.3, 0.0, 0.0), end: point(0.6, 0.0, 0.0), radius: 0.05 }
-  elbow = Joint {
-    origin: Placement { position: point(1.0, 0.0, 0.0) },
-    axis: point(0.0, 1.0, 0.0),
-    links: [Part { name: "hand", capsule }],
-  }
-
-  Arm { ..boom("a", 0.0), joints: boom("a", 0.0).joints + [elbow] }
-}
-
 test "an arm that folds onto itself is unsafe, unless that pair is declared" {
-  arm = folding_arm()
+  arm = with_hand(boom("a", 0.0))
   fold = [Sample { time: 0.0, angles: [0.0, 0.0] }, Sample { time: 1.0, angles: [1.0, 5.0] }]
   options = Options { margin: 0.0 }
   expect Cell(arm, boom("b", 9.0)).check(fold, parked, options).verdict == :unsafe
@@ -116,7 +104,8 @@ test "one fold is found, wherever it is in a long motion" {
   var motion = List.filled_by(4_200, i => Sample { time: F64(i) / 250.0, angles: [0.0, 0.0] })
   at = each(500, 2_500, 4_000)
   motion[at].angles[1] = each(-pi, pi)
-  report = Cell(folding_arm(), boom("b", 9.0)).check(motion, parked, Options { margin: 0.0 })
+  report =
+    Cell(with_hand(boom("a", 0.0)), boom("b", 9.0)).check(motion, parked, Options { margin: 0.0 })
   unsafe = try report.first_unsafe
   expect motion[at - 1].time < unsafe.start < motion[at].time < unsafe.end < motion[at + 1].time
 }
