@@ -1,8 +1,8 @@
-// Checks a batch of candidate plans in the workshop, as a planner would. It prints each report, so
+// Checks a batch of candidate jobs in the workshop, as a planner would. It prints each report, so
 // that two builds can be compared, and logs the time that the package took.
 
 import armclear { Cell, Options, Report }
-import ./plans
+import ./jobs
 import ./workshop
 
 fn summary(report: Report) -> Text {
@@ -14,19 +14,19 @@ fn main() {
   count = Env.args().first()?.to_int() else 100
   (left, right, fixtures) = (workshop.left(), workshop.right(), workshop.fixtures())
   exempt = workshop.exempt(left) + workshop.exempt(right)
-  batch = List.filled_by(count, number => plans.numbered(number))
+  batch = List.filled_by(count, number => jobs.numbered(number))
 
   start = Clock.monotonic()
   cell = Cell(left, right, fixtures, exempt)
   ready = Clock.monotonic()
-  reports = batch.map(plan => cell.check(plan.first, plan.second, Options { margin: 0.05 }))
+  reports = batch.map(job => cell.check(job.first, job.second, Options { margin: 0.05 }))
   done = Clock.monotonic()
 
   for report in reports { Console.print(summary(report)) }
 
-  // The plans are still in use here, so freeing them isn't timed.
+  // The jobs are still in use here, so freeing them isn't timed.
   unsafe = reports.count(report => report.verdict != :clear)
   Log.line(
-    "{ready - start} for the cell, and {done - ready} for {batch.size} plans ({unsafe} not clear)"
+    "{ready - start} for the cell, and {done - ready} for {batch.size} jobs ({unsafe} not clear)"
   )
 }

@@ -6,12 +6,12 @@ import armclear {
 }
 import random
 import ./joins
-import ./plans { Plan }
+import ./jobs as plans { Job }
 import ./workshop
 
 const options = Options { margin: 0.05 }
 
-fn time_check(title: Str, cell: Cell, job: Plan) {
+fn time_check(title: Str, cell: Cell, job: Job) {
   start = Clock.monotonic()
   report = cell.check(job.first, job.second, options)
   Log.line("{Clock.monotonic() - start} to check {title}")
@@ -20,7 +20,7 @@ fn time_check(title: Str, cell: Cell, job: Plan) {
   Console.print("{title}: {report.verdict.name}, the {side.name} waits {seconds.to_fixed(2)} s")
 }
 
-fn time_plan(title: Str, cell: Cell, job: Plan) {
+fn time_plan(title: Str, cell: Cell, job: Job) {
   start = Clock.monotonic()
   answer = cell.plan_pauses(job.first, job.second, options, job.holds[0], job.holds[1])
   Log.line("{Clock.monotonic() - start} to plan {title}")
@@ -32,18 +32,18 @@ fn time_plan(title: Str, cell: Cell, job: Plan) {
 
 fn total(pauses: [Pause]) -> Text { "{pauses.sum(pause => pause.seconds).to_fixed(2)} s" }
 
-fn hour() -> Plan { plans.numbered(7, visit_count: 595) }
+fn hour() -> Job { plans.numbered(7, visit_count: 595) }
 
 // One arm's sample comes again, `seconds` later or at the next float.
-fn with_repeat(take job: Plan, arm: Size, at: Size, seconds: F64 = 0.0) -> Plan {
+fn with_repeat(take job: Job, arm: Size, at: Size, seconds: F64 = 0.0) -> Job {
   edit motion = if arm == 0 { job.first } else { job.second }
   joins.repeat(edit motion, at, seconds)
   joins.renumber(edit job.holds[arm], at)
   job
 }
 
-fn on_wall_clock(job: Plan) -> Plan {
-  Plan { ..job, first: delayed(job.first, 1.8e9), second: delayed(job.second, 1.8e9) }
+fn on_wall_clock(job: Job) -> Job {
+  Job { ..job, first: delayed(job.first, 1.8e9), second: delayed(job.second, 1.8e9) }
 }
 
 fn rod(name: Str, start: Point, end: Point, radius: F64 = 0.05) -> Part {
@@ -68,7 +68,7 @@ fn check_swings() {
     List.filled_by(9_702, i => Sample { time: F64(3 * i), angles: [F64(i % 2) * 3.0 - 1.5] })
   (first[9_600].angles[0], first[9_601].angles[0]) = (2.9, 0.0)
   job = with_repeat(
-    Plan { first, second: [Sample { time: 0.0, angles: [0.0] }], holds: [[], []] },
+    Job { first, second: [Sample { time: 0.0, angles: [0.0] }], holds: [[], []] },
     0,
     9_701,
   )
@@ -80,12 +80,12 @@ fn check_swings() {
 
 fn time_repeats() {
   cell = workshop.cell()
-  jobs = [
+  repeated = [
     ("a float later", with_repeat(hour(), 0, 441_053)),
     ("on a wall clock", with_repeat(on_wall_clock(hour()), 0, 441_053, 1e-6)),
   ]
 
-  for (title, job) in jobs {
+  for (title, job) in repeated {
     time_check(title, cell, job)
     time_plan(title, cell, job)
   }
@@ -125,14 +125,14 @@ fn weave(turns: Size, near: F64, exit: F64) -> List<Sample> {
 }
 
 // The arms weave side by side, until the second leaves through the first's end, half way through.
-fn weaves(seconds: Size, near: F64 = 0.15) -> Plan {
+fn weaves(seconds: Size, near: F64 = 0.15) -> Job {
   holds: [List<Hold>; 2] = [[Hold { sample: 0 }], [Hold { sample: 0 }]]
-  Plan { first: weave(seconds, near, 1.5), second: weave(seconds / 2, near, -1.5), holds }
+  Job { first: weave(seconds, near, 1.5), second: weave(seconds / 2, near, -1.5), holds }
 }
 
 // The weaves have any width and pace, and either arm may be the one that leaves. It goes slowly or
 // quickly, and may dip into the other's end once before that.
-fn any_weaves(number: Int, turns: Size) -> Plan {
+fn any_weaves(number: Int, turns: Size) -> Job {
   var rng = random.new(number)
   var job = weaves(turns, 0.15 + 0.15 * rng.float())
   pace = 0.7 + rng.float()

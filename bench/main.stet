@@ -1,19 +1,19 @@
-// Times whole checks, from a short plan to an hour's log and a finely modeled cell.
+// Times whole checks, from a short motion to an hour's log and a finely modeled cell.
 
 import armclear { Arm, Capsule, Cell, Options, Pair, Part, Sample, delayed, point }
 import /demo/station
 
 const options = Options { margin: 0.025 }
 
-// Repeats a plan every 8 s, and samples it as a controller's log would.
-fn logged(plan: [Sample], seconds: Size, rate: Size) -> List<Sample> {
+// Repeats a cycle every 8 s, and samples it as a controller's log would.
+fn logged(cycle: [Sample], seconds: Size, rate: Size) -> List<Sample> {
   List.filled_by(seconds * rate + 1, index => {
     time = F64(index) / F64(rate)
     phase = time.floor_mod(8.0)
-    next = plan.find_where(sample => sample.time > phase)
-      else return Sample { time, angles: plan[0].angles }
+    next = cycle.find_where(sample => sample.time > phase)
+      else return Sample { time, angles: cycle[0].angles }
 
-    (from, to) = (plan[next - 1], plan[next])
+    (from, to) = (cycle[next - 1], cycle[next])
     done = (phase - from.time) / (to.time - from.time)
     Sample {
       time,

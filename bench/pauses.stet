@@ -2,14 +2,14 @@
 // It prints each answer, and logs the time that it took. Its argument, if any, is the `min_pause`.
 
 import armclear { Cell, Options, Pause, paused }
-import ./plans { Plan }
+import ./jobs { Job }
 import ./workshop
 
 fn listed(pauses: [Pause]) -> Text {
   pauses.map(pause => "{pause.seconds.to_fixed(2)} s at {pause.sample}").join(", ")
 }
 
-fn time_planning(title: Str, cell: Cell, job: Plan, options: Options) {
+fn time_planning(title: Str, cell: Cell, job: Job, options: Options) {
   report = cell.check(job.first, job.second, Options { ..options, max_delay: 0.0 })
   clashes = report.timeline.count(interval => interval.verdict == :unsafe)
   end = report.timeline[report.timeline.size - 1].end
@@ -33,6 +33,6 @@ fn main() {
   }
 
   (cell, options) = (workshop.cell(), Options { margin: 0.05, min_pause })
-  time_planning("60 visits", cell, plans.numbered(150, visit_count: 60), options)
-  time_planning("an hour", cell, plans.numbered(7, visit_count: 595), options)
+  time_planning("60 visits", cell, jobs.numbered(150, visit_count: 60), options)
+  time_planning("an hour", cell, jobs.numbered(7, visit_count: 595), options)
 }

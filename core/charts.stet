@@ -37,7 +37,7 @@ spec fn is_charted(doubt: Doubt, cutoff: F32, doubts: [read Doubt], marks: [Bool
 }
 
 // No doubt of these findings has been lost.
-pub spec fn Chart.holds(self, findings: Findings) -> Bool {
+pub spec fn Chart.has_doubts_of(self, findings: Findings) -> Bool {
   every doubt in findings.doubts { is_charted(doubt, @cutoff, @doubts, @is_doubtful) }
 }
 
@@ -46,7 +46,7 @@ pub spec fn Chart.ends_at(self, end: F64) -> Bool { @grid.has_in_slice(end, @is_
 // It covers the time from the grid's start to `end`.
 pub fn Chart.new(grid: Grid, end: F64, cutoff: F32, take all: List<read Findings>) -> Chart {
   claim identical(result.grid, grid) and identical(result.cutoff, cutoff) and result.ends_at(end)
-  claim every findings in all { result.holds(findings) }
+  claim every findings in all { result.has_doubts_of(findings) }
 
   var is_doubtful = List.filled(grid.slice_at(end) + 1, false)
   var is_unsafe = copy is_doubtful, doubts = List<read Doubt>()
@@ -150,7 +150,7 @@ spec fn are_rising(slices: [Int]) -> Bool {
   }
 }
 
-// An interval that a plain sweep would come to. One that's too wide to sweep is halved at once.
+// An interval that halving would come to. One that's too wide to sweep is halved at once.
 pub data Span { start: F64, end: F64, is_wide: Bool }
 
 pub fn Span.middle(self) -> F64 { @start + (@end - @start) / 2.0 }

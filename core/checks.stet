@@ -113,10 +113,10 @@ fn check_tracks(layout: Layout, model: Model, motions: [Track], options: Options
   claim result.accounts_for(motions[0].samples, motions[1].samples)
   claim result.has_usable_delay(motions[0].samples, motions[1].samples, options)
 
-  check_quickly(layout, model, motions, options) else check_plainly(layout, motions, options)
+  check_quickly(layout, model, motions, options) else check_exhaustively(layout, motions, options)
 }
 
-fn check_plainly(layout: Layout, motions: [Track], options: Options) -> Report {
+fn check_exhaustively(layout: Layout, motions: [Track], options: Options) -> Report {
   proved require options.is_valid()
   claim result.accounts_for(motions[0].samples, motions[1].samples)
   claim result.has_usable_delay(motions[0].samples, motions[1].samples, options)

@@ -200,7 +200,7 @@ fn is_clear(
         return false
       }
 
-      // A graze is left to the plain sweeps, as it is in a check.
+      // A graze is left to the exhaustive sweeps, as it is in a check.
       :unresolved => {}
     }
   }

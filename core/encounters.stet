@@ -26,7 +26,7 @@ pub type Encounters {
   // screened in full.
   doubted_lags: Set<u64> = Set(),
 
-  // None if the motions have to be swept plainly.
+  // None if the motions have to be swept exhaustively.
   lookout: Lookout?,
 
   // The tiles between the arms.

@@ -16,7 +16,7 @@ simd fn gauge_still(edit reel: Reel, body: Size, link: Size, fixture: Stick) -> 
   reel.gauge_still(link, fixture)
 }
 
-fn holds(boxes: Boxes, lane: Size, capsule: Capsule) -> Bool {
+fn encloses(boxes: Boxes, lane: Size, capsule: Capsule) -> Bool {
   low = point(
     F64(boxes.low.x.lanes[lane]),
     F64(boxes.low.y.lanes[lane]),
@@ -56,7 +56,7 @@ test "links stay in their boxes, and their gaps between the bounds, with any del
           time = grid.knot(first + lane) + grid.step * (F64(fraction) + done)
           capsule = plain.links(arm, plain.angles(samples, time))[link].capsule
           gap = plain.gap(capsule, fixture)
-          expect holds(reel.boxes[index], lane, capsule)
+          expect encloses(reel.boxes[index], lane, capsule)
           expect F64(found.floor.lanes[lane]) - rounding <= gap
           expect gap <= F64(found.ceiling.lanes[lane]) + rounding
           if done == 0.0 { expect gap <= F64(found.sighted.lanes[lane]) + rounding }

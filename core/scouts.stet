@@ -29,7 +29,7 @@ fn Scout.max_doubts(self, slices: Size) -> Size {
   10_000 + slices + slices / slices_per_reel * per_reel
 }
 
-// These take a few GB. A motion that needs more is swept plainly, which takes less memory.
+// These take a few GB. A motion that needs more is swept exhaustively, which takes less memory.
 const max_fixture_doubts = 1 << 25
 
 // The last runs past the end, so that it has a slice in which nothing moves.

@@ -1,5 +1,5 @@
 // Makes a check's searches only where a screen leaves a doubt. They halve the same intervals there
-// as the plain searches do, and so find the same answers, apart from the ties in NOTES.md.
+// as the exhaustive searches do, and so find the same answers, apart from the ties in NOTES.md.
 
 import ./charts { Chart, Span }
 import ./layouts { Layout }
@@ -24,7 +24,7 @@ pub const ample_splits = 100_000
 const slice_turn = 0.035
 const max_slice_turn = 0.6
 
-// A motion that needs more slices than this is swept plainly, which takes less memory.
+// A motion that needs more slices than this is swept exhaustively, which takes less memory.
 const max_slices = 1 << 22
 
 // Gaps this many tolerances above the least are searched too, since the intervals that a search
@@ -39,7 +39,7 @@ pub type Shortcuts {
   nearest: F32,
 }
 
-// Screens the motions, or returns none if they have to be swept plainly. `sweep` has to be new.
+// Screens the motions, or returns none if they need an exhaustive sweep. `sweep` has to be new.
 pub fn Shortcuts.new(
   layout: Layout,
   model: Model,
@@ -51,7 +51,7 @@ pub fn Shortcuts.new(
     return none
   }
 
-  (grid, aims) = try plan(layout, sweep, options)
+  (grid, aims) = try choose_grid(layout, sweep, options)
   scout = Scout { layout, model, grid, aims }
   _ = sweep.probe(model.close_tiles, sweep.start())
   nearest = F32(sweep.closest.gap) + scout.aims.slack
@@ -65,7 +65,8 @@ pub fn Shortcuts.new(
   Shortcuts { scout, legs, nearest: least }
 }
 
-fn plan(layout: Layout, sweep: Sweep, options: Options) -> (Grid, Aims)? {
+// Also says what the screen aims for. Returns none if no screen would be safe, or of use.
+fn choose_grid(layout: Layout, sweep: Sweep, options: Options) -> (Grid, Aims)? {
   (start, end) = (sweep.start(), sweep.end())
   var speed = 0.0, roundings = 1.0, slices = 0.0
   for arm, track in sweep.tracks {
@@ -130,14 +131,15 @@ spec fn Shortcuts.is_whole(self, chart: Chart, sweep: Sweep) -> Bool {
     and identical(chart.cutoff, @scout.aims.clear_above)
 }
 
-spec fn Shortcuts.is_held_by(self, chart: Chart) -> Bool {
-  identical(chart.grid, @scout.grid)
-    and every leg in @legs { chart.holds(leg.alone) and chart.holds(leg.together) }
+spec fn Shortcuts.are_charted_in(self, chart: Chart) -> Bool {
+  identical(chart.grid, @scout.grid) and every leg in @legs {
+    chart.has_doubts_of(leg.alone) and chart.has_doubts_of(leg.together)
+  }
 }
 
 // The doubts about the motion as it was planned.
 fn Shortcuts.chart(self, end: F64, cutoff: F32) -> Chart {
-  claim @is_held_by(result) and identical(result.cutoff, cutoff) and result.ends_at(end)
+  claim @are_charted_in(result) and identical(result.cutoff, cutoff) and result.ends_at(end)
 
   var all = List<read Findings>()
   for done, leg in @legs {
@@ -234,7 +236,7 @@ pub fn Shortcuts.classify(
   claim timeline.is_complete()
 
   // The screen's verdicts come from a chart of all of the time, with all of the doubts.
-  claim before join(charted, _, _) { @is_whole(charted, old sweep) and @is_held_by(charted) }
+  claim before join(charted, _, _) { @is_whole(charted, old sweep) and @are_charted_in(charted) }
 
   chart = @chart(sweep.end(), @scout.aims.clear_above)
   undecided = chart.undecided()
@@ -330,7 +332,7 @@ pub fn Shortcuts.judge_alone(self, edit sweep: Sweep, margin: F64) -> Verdict {
   claim before is_clear(charted, swept, asked) {
     @is_whole(charted, swept)
       and identical(asked, margin + swept.tolerance)
-      and every leg in @legs { charted.holds(leg.alone) }
+      and every leg in @legs { charted.has_doubts_of(leg.alone) }
   }
 
   sweep.set_delay(0, 0.0)
@@ -362,7 +364,7 @@ pub fn Shortcuts.judge_together(
       and identical(asked, margin)
       and last Scout.meet(_, _, delays, _) returned some(met)
       and identical(delays, swept.delays)
-      and charted.holds(met)
+      and charted.has_doubts_of(met)
   }
 
   found = @scout.meet(routes, sweep.delays, edit work) else return :unresolved

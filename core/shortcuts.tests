@@ -136,7 +136,7 @@ fn aims_for(steps: [(F64, F64)], tolerance: F64 = 0.0001, post_x: F64 = 2.0) -> 
   layout = Layout(boom("a", 0.0), boom("b", 0.0, height: 1.0), [post("post", post_x, 0.0)], [])
   motions = [swing(steps), swing(steps[..1])]
   tracks = Track.pair(layout.chains, motions[0], motions[1])
-  plan(layout, Sweep(layout, tracks, tolerance), Options { margin: 0.1, tolerance })?.1
+  choose_grid(layout, Sweep(layout, tracks, tolerance), Options { margin: 0.1, tolerance })?.1
 }
 
 test "a screen leaves a gap that's within the tolerance of the margin to the sweep" {

@@ -5,7 +5,8 @@
 // the smaller intervals, so the deep levels measure very few.
 //
 // A sweep with shortcuts also leaves out a tile once a tighter bound shows that halving further
-// couldn't change what its caller finds. So it gives the plain sweep's answers, in fewer splits.
+// couldn't change what its caller finds. So it gives the same answers as an exhaustive sweep, which
+// has none, in fewer splits.
 
 import cpu/simd512
 import ./curves { Bearings }

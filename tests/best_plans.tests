@@ -58,7 +58,7 @@ fn Job.is_better(self, a: Plan, b: Plan) -> Bool {
 }
 
 // Both the plain version and a check find it clear, with `room` to spare.
-fn Job.is_clear(self, cell: Cell, plan: Plan, room: F64) -> Bool {
+fn Job.has_room(self, cell: Cell, plan: Plan, room: F64) -> Bool {
   (first, second) = (paused(@motions[0], plan.first), paused(@motions[1], plan.second))
   (start, margin) = (min(first[0].time, second[0].time), @options.margin + room)
   for step in 0..100 {
@@ -90,11 +90,11 @@ fn Job.expect_right_answer(self, steps: F64) -> Pausing {
     :plan(plan) => {
       @expect_allowed(0, plan.first)
       @expect_allowed(1, plan.second)
-      expect @is_clear(cell, plan, 0.0)
+      expect @has_room(cell, plan, 0.0)
       samples = paused(first, plan.first) + paused(second, plan.second)
       expect plan.finish == samples.map(sample => sample.time).max()
       for other in @allowed_plans(steps) {
-        expect not (@is_better(other, plan) and @is_clear(cell, other, @options.tolerance))
+        expect not (@is_better(other, plan) and @has_room(cell, other, @options.tolerance))
       }
     }
     :blocked(found) => {
@@ -104,7 +104,7 @@ fn Job.expect_right_answer(self, steps: F64) -> Pausing {
         .any(gap => gap.pair == found.pair and (gap.meters - found.gap).abs() <= 1e-11)
     }
     :none_found =>
-      expect not @allowed_plans(steps).any(plan => @is_clear(cell, plan, @options.tolerance))
+      expect not @allowed_plans(steps).any(plan => @has_room(cell, plan, @options.tolerance))
     :gave_up => panic("a small job has splits to spare")
   }
 
@@ -191,5 +191,5 @@ test "with extreme numbers there's still an answer, and a plan is still clear" (
   :plan(plan) = job.plan() else return
   job.expect_allowed(0, plan.first)
   job.expect_allowed(1, plan.second)
-  expect job.is_clear(job.scene.cell(), plan, 0.0)
+  expect job.has_room(job.scene.cell(), plan, 0.0)
 }

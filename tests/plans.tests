@@ -83,7 +83,7 @@ test "an arm that hits a fixture is blocked, whatever the holds are" {
     .any(gap => gap.pair == found.pair and (gap.meters - found.gap).abs() <= 1e-13)
 }
 
-test "a hit is found after more near passes than a plain sweep has splits for" {
+test "a hit is found after more near passes than an exhaustive sweep has splits for" {
   // The tip goes to and fro past one post with 0.2 mm to spare, and at last swings into another.
   fixtures = [post("near", -1.1202, 0.0), post("post", 0.0, 0.5)]
   passes = List.filled_by(4_000, i => (F64(i), if i % 2 == 0 { 3.0 } else { 3.3 }))

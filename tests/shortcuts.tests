@@ -3,7 +3,7 @@
 import armclear { Capsule, Cell, Joint, Options, Part, Report, Sample, delayed, point }
 import math { pi }
 import random
-import /bench/plans
+import /bench/jobs
 import /bench/workshop
 import /core/shortcuts { ample_splits }
 import /demo/station
@@ -13,14 +13,17 @@ import ./samples { any_case, any_number }
 import ./scenes { Scene, station_scene }
 import ./splits { without_shortcuts }
 
-fn plain_check(cell: Cell, first: [Sample], second: [Sample], options: Options) -> Report {
+fn exhaustive_check(cell: Cell, first: [Sample], second: [Sample], options: Options) -> Report {
   cell.check(first, second, without_shortcuts(options))
 }
 
 // The reports with shortcuts and without.
 fn reports(scene: Scene, motions: [List<Sample>; 2], options: Options) -> (Report, Report) {
   cell = scene.cell()
-  (cell.check(motions[0], motions[1], options), plain_check(cell, motions[0], motions[1], options))
+  (
+    cell.check(motions[0], motions[1], options),
+    exhaustive_check(cell, motions[0], motions[1], options),
+  )
 }
 
 test "shortcuts change no verdict or delay, and nothing else by more than the tolerance" (
@@ -55,10 +58,10 @@ test "on these motions the reports are the very same" {
 }
 
 test "and so they are in the workshop, with waypoints and with smooth paths" {
-  plan = plans.numbered(each(0..8), visit_count: 1)
+  job = jobs.numbered(each(0..8), visit_count: 1)
   (cell, options) = (workshop.cell(), Options { margin: 0.05 })
-  expect cell.check(plan.first, plan.second, options)
-    == plain_check(cell, plan.first, plan.second, options)
+  expect cell.check(job.first, job.second, options)
+    == exhaustive_check(cell, job.first, job.second, options)
 }
 
 // The tests above would pass if both ways were wrong alike.
@@ -77,7 +80,7 @@ test "with shortcuts, nothing is nearer than the report says" (seed: u64) {
   }
 }
 
-test "six-axis arms get the plain search's delay, and it clears them" (seed: u64) {
+test "six-axis arms get the exhaustive search's delay, and it clears them" (seed: u64) {
   var rng = random.new(seed)
   scene = station_scene()
 
@@ -86,7 +89,7 @@ test "six-axis arms get the plain search's delay, and it clears them" (seed: u64
   cell = scene.cell()
   options = Options { margin: 0.05 + rng.float() * 0.05, delay_step: 0.1 }
   delay = cell.check(motions[0], motions[1], options).delay
-  expect delay == plain_check(cell, motions[0], motions[1], options).delay
+  expect delay == exhaustive_check(cell, motions[0], motions[1], options).delay
 
   :start_later(side, seconds) = delay else return
   motions[Int(side)] = delayed(motions[Int(side)], seconds)
@@ -127,7 +130,7 @@ test "a thick fixture counts, though its center line is further off than many th
   expect report.verdict == :unsafe and report.closest?.pair == ("a", "tank")
 }
 
-test "a screen that can rule nothing out gives way to the plain sweep" {
+test "a screen that can rule nothing out gives way to the exhaustive sweep" {
   // A stub spins under a bundle of rods, so that all of those gaps are the least, all of the time.
   var arm = boom("a", 0.0)
   arm.joints[0].links[0].capsule.end = point(0.001, 0.0, 0.0)
@@ -140,7 +143,7 @@ test "a screen that can rule nothing out gives way to the plain sweep" {
   cell = Cell(arm, boom("b", 9.0), rods)
   motion = [Sample { time: 0.0, angles: [0.0, 0.0] }, Sample { time: 1.0, angles: [6.0, 0.0] }]
   options = Options { margin: 0.05, tolerance: 0.002 }
-  expect cell.check(motion, parked, options) == plain_check(cell, motion, parked, options)
+  expect cell.check(motion, parked, options) == exhaustive_check(cell, motion, parked, options)
 }
 
 test "a delay that leaves only a graze isn't offered, with shortcuts or without" {
@@ -157,7 +160,7 @@ test "a delay that leaves only a graze isn't offered, with shortcuts or without"
   options = Options { margin: room.gap - 1e-8 }
   report = cell.check(first, second, options)
   expect report.delay is :start_later(_, longer) and longer > seconds
-  expect report.delay == plain_check(cell, first, second, options).delay
+  expect report.delay == exhaustive_check(cell, first, second, options).delay
 }
 
 test "one stretch may use most of the splits, though the stretches are shared among cores" {
@@ -171,7 +174,7 @@ test "one stretch may use most of the splits, though the stretches are shared am
   expect report.timeline[0].verdict == :clear and report.timeline[0].end > 2.0
 }
 
-test "a vast cell, a ball and a joint that's wound far round give the plain reports" {
+test "a vast cell, a ball and a joint that's wound far round give the exhaustive sweep's reports" {
   var arm = boom("a", 0.0)
   ball = Capsule { start: point(1.0, 0.0, 0.0), end: point(1.0, 0.0, 0.0), radius: 0.1 }
   arm.joints[0].links = [Part { name: "ball", capsule: ball }]
@@ -180,5 +183,5 @@ test "a vast cell, a ball and a joint that's wound far round give the plain repo
   motion = swing([(0.0, wound - 1.0), (3.0, wound + 2.0)])
   options = Options { margin: 0.05, tolerance: 0.001 }
   report = cell.check(motion, parked, options)
-  expect report.verdict == :unsafe and report == plain_check(cell, motion, parked, options)
+  expect report.verdict == :unsafe and report == exhaustive_check(cell, motion, parked, options)
 }

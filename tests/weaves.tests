@@ -21,7 +21,7 @@ fn any_weave(edit rng: Rng) -> List<Sample> {
   }))
 }
 
-test "weaving arms get the plain search's delay" (seed: u64) {
+test "weaving arms get the exhaustive search's delay" (seed: u64) {
   set_time_limit(120s)
   var rng = random.new(seed)
   (first, second) = (any_weave(edit rng), any_weave(edit rng))
@@ -41,7 +41,7 @@ fn pausing(answer: Pausing) -> Text {
   "{[plan.first, plan.second].map(pauses => total(pauses) / options.delay_step)}"
 }
 
-test "and as good a plan as the plain search's" {
+test "and as good a plan as the exhaustive search's" {
   set_time_limit(120s)
   var rng = random.new(each(0..40))
   (first, second) = (any_weave(edit rng), any_weave(edit rng))

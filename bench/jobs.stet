@@ -1,4 +1,4 @@
-// Candidate plans for the workshop, in which each arm carries parts from its tray to the jig.
+// Jobs for the workshop, in which each arm carries parts from its tray to the jig.
 
 import armclear { Hold, Sample }
 import math { pi }
@@ -6,7 +6,7 @@ import random { Rng }
 import ./workshop
 
 // An arm may hold at its tray, where it's at rest before each visit.
-pub data Plan { first: List<Sample>, second: List<Sample>, holds: [List<Hold>; 2] }
+pub data Job { first: List<Sample>, second: List<Sample>, holds: [List<Hold>; 2] }
 
 const sample_rate = 250.0
 
@@ -19,8 +19,8 @@ const cycle = 5.8
 // - free: neither arm takes any notice of the other.
 type Timing = in_turn | out_of_step | apart | free
 
-// The same plan for the same number. With 12 visits, it takes about 70 s.
-pub fn numbered(number: Int, visit_count: Size = 12) -> Plan {
+// The same job for the same number. With 12 visits, it takes about 70 s.
+pub fn numbered(number: Int, visit_count: Size = 12) -> Job {
   var rng = random.new(number)
   timing: Timing = match rng.below(100) {
     0..=33 => :in_turn
@@ -34,7 +34,7 @@ pub fn numbered(number: Int, visit_count: Size = 12) -> Plan {
   second = waypoints(edit rng, timing, lag, visit_count)
   (one, other) = if rng.chance(0.4) { (first, second) } else { (smoothed(first), smoothed(second)) }
   holds = [tray_holds(first, one), tray_holds(second, other)]
-  Plan { first: one, second: other, holds }
+  Job { first: one, second: other, holds }
 }
 
 const waypoints_per_visit = 6
@@ -98,7 +98,7 @@ fn waypoints(edit rng: Rng, timing: Timing, start: F64, visit_count: Size) -> Li
 fn smoothed(waypoints: [Sample]) -> List<Sample> {
   start = waypoints[0].time
   duration = waypoints[waypoints.size - 1].time - start
-  count = (duration * sample_rate).to_int() else panic("a plan is short")
+  count = (duration * sample_rate).to_int() else panic("a job is short")
   var next = 1
   List.filled_by(count + 1, index => {
     time = start + F64(index) / sample_rate

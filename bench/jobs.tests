@@ -14,8 +14,8 @@ test "the load is the size that the ticket asks for" {
 test "arms that take turns are clear, and others need a delay" {
   options = Options { margin: 0.05 }
   reports = [2, 0].map(number => {
-    plan = numbered(number, visit_count: 2)
-    workshop.cell().check(plan.first, plan.second, options)
+    job = numbered(number, visit_count: 2)
+    workshop.cell().check(job.first, job.second, options)
   })
 
   expect reports[0].verdict == :clear and reports[1].delay is :start_later(_, _)
