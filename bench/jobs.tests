@@ -1,6 +1,6 @@
 import armclear { Options }
 
-test "the load is the size that the ticket asks for" {
+test "the workshop has 16,005 pairs, and a job has 73 waypoints or about 70 s at 250 Hz" {
   expect workshop.fixtures().size == 300
 
   // The 50 links among themselves and against the fixtures, less 110 exempt pairs in each arm.

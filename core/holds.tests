@@ -67,7 +67,7 @@ test "ends that are whole steps apart but for rounding can tie, on any clock" {
   expect itinerary([], clock + 3.45, clock + 3.1).spare_steps == 0.0
 }
 
-test "so can those within a thousandth of a step of that, but not those just a thousandth off" {
+test "ends can tie if they're less than a thousandth of a step off whole steps apart" {
   (asked, side) = (Options { ..options, delay_step: 125.0 }, each(1.0, -1.0))
   expect itinerary([], 3.0, 253.0 + side * 0.124, asked).spare_steps == 2.0
   expect itinerary([], 3.0, 253.0 + side * 0.125, asked).spare_steps != 2.0

@@ -72,9 +72,7 @@ simd fn gauge_tips(edit one: Reel, edit other: Reel) -> Gauge {
   one.gauge_link(0, other, 0)
 }
 
-test "so does a gap between two arms that both move, and neither gets beyond its reach" (
-  seed: u64,
-) {
+test "two moving arms keep their gap between the bounds, and stay within their reach" (seed: u64) {
   var rng = random.new(seed)
   (scene, motions) = any_lone_pair(edit rng)
   layout = scene.layout()

@@ -26,7 +26,7 @@ fn from_unit_rod(start: Point, end: Point) -> F64 {
   measure_in_lane((point(0.0, 0.0, 0.0), point(1.0, 0.0, 0.0)), (start, end), 0)
 }
 
-test "distances that are known exactly" {
+test "rods have the distances that are known exactly" {
   expect from_unit_rod(point(0.5, -1.0, 2.0), point(0.5, 1.0, 2.0)) == 2.0  // Skew
   expect from_unit_rod(point(0.5, -1.0, 0.0), point(0.5, 1.0, 0.0)) == 0.0  // Crossing
 

@@ -81,7 +81,7 @@ test "the slack covers the rounding of a cell that's far from the origin" (seed:
   expect was_screened or motions[0][0].time.abs() > 1e9
 }
 
-test "and how far a fast arm goes while a wall clock's times are rounded" {
+test "the slack covers how far a fast arm goes while a wall clock's times are rounded" {
   // At each speed, the boom's tip goes almost the tolerance in one tick.
   (speed, tolerance) = each((200.0, 0.0001), (4_000.0, 0.002))
   scene = Scene {
@@ -99,7 +99,7 @@ test "and how far a fast arm goes while a wall clock's times are rounded" {
   expect expect_true_findings(scene, motions, Options { margin: 0.2, tolerance }, edit rng, 100)
 }
 
-test "and the rounding of a joint that's wound round by hundreds of radians" (seed: u64) {
+test "the slack covers the rounding of a joint that's wound far round" (seed: u64) {
   var rng = random.new(seed)
   (scene, [first, second]) = any_lone_pair(edit rng)
   angle = 4_000.0 / F64(scene.first.joints.size + scene.second.joints.size)
@@ -116,7 +116,7 @@ test "a repeated sample costs no motion its screen, whose findings are still tru
   expect expect_true_findings(scene, motions, options, edit rng, 4) == was_screened
 }
 
-test "nor does a finer scan of something that an arm passes now and then" {
+test "a fine scan of something that an arm passes now and then costs no motion its screen" {
   set_time_limit(120s)
   var rng = random.new(each(0..12))
   (width, depth) = (0.05 + 0.25 * rng.float(), 0.06 + 0.1 * rng.float())

@@ -70,11 +70,11 @@ test "an arm that's standing can wait a step more, where one that has just come 
   expect timing("3x...x6", "5xxx.", min_pause: 2.0) == :found([[2], [3]])
 }
 
-test "one that has just come is still tried, if it has more of the limit left" {
+test "an arm that has just come to a hold is still tried, if it has more of the limit left" {
   expect timing("..xxxx2", "33x.4", min_pause: 3.0) == :found([[], [3, 3]])
 }
 
-test "so is a slower way to the same lag, while the other arm makes a shortest pause" {
+test "a slower way to the same lag is tried, while the other arm makes a shortest pause" {
   expect timing("4x5.xxx2x.", "...3xx.x.x5", min_pause: 3.0) == :found([[4, 5], [3]])
 }
 

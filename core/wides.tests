@@ -20,7 +20,7 @@ test "sines and cosines are off by only a few roundings" (seed: u64) {
   }
 }
 
-test "the extremes, and the next lanes" (seed: u64) {
+test "a vector gives its least and greatest numbers, and its next lanes" (seed: u64) {
   var rng = random.new(seed)
   wide = any_wide(edit rng, 1.0)
   expect wide.least() == wide.lanes.min() and wide.most() == wide.lanes.max()

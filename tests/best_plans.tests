@@ -117,7 +117,7 @@ test "two booms get the best of all of the allowed plans" (seed: u64) {
   _ = any_job_for_booms(edit rng).expect_right_answer(4.0)
 }
 
-test "and so they do where finishes are just inside a tie, or just outside" (seed: u64) {
+test "two booms get the best plan where finishes are just inside or outside a tie" (seed: u64) {
   set_time_limit(120s)
   var rng = random.new(seed)
   (clock, step) = ([0.0, -2.0, wall_clock][rng.below(3)], 0.8 + rng.float())
@@ -139,7 +139,7 @@ test "and so they do where finishes are just inside a tie, or just outside" (see
   _ = job.expect_right_answer(4.0)
 }
 
-test "with a min_pause, they get the best of the plans that keep to it" (seed: u64) {
+test "two booms get the best of the plans that keep to a min_pause" (seed: u64) {
   set_time_limit(120s)
   var rng = random.new(seed)
   _ = any_job_for_booms(edit rng).with_min_pause(edit rng).expect_right_answer(6.0)
@@ -167,7 +167,7 @@ test "any cell gets the right answer, wherever it is and whatever the clock says
   _ = any_job_in_factory(edit rng).expect_right_answer(3.0)
 }
 
-test "so does any cell with a min_pause" (seed: u64) {
+test "any cell gets the right answer with a min_pause" (seed: u64) {
   set_time_limit(120s)
   var rng = random.new(seed)
   _ = any_job_in_factory(edit rng).with_min_pause(edit rng).expect_right_answer(4.0)

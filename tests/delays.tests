@@ -53,7 +53,7 @@ test "a delay that parts the arms isn't offered while one still passes too near 
   expect report.closest?.pair == ("left boom", "right boom") and report.delay == :none_found
 }
 
-test "nor while one grazes a fixture, just over the margin or just under it" {
+test "no delay is offered while an arm grazes a fixture, just over the margin or just under it" {
   fenced = cell([passed_post(each(1e-12, -1e-12))])
   report = fenced.check(across, mirrored, either_way())
   expect report.verdict == :unsafe and report.unresolved.any(graze => graze.start < 2.5 < graze.end)
@@ -71,7 +71,7 @@ test "a graze with a fixture ends the search at once, however small the step" {
   expect report.verdict == :unresolved and report.delay == :none_found
 }
 
-test "so does an arm that stands in the way, whatever time its one sample has" {
+test "an arm that stands in the way ends the search at once, whatever time its one sample has" {
   few_splits = Options { ..options, max_splits: each(too_few_for_shortcuts, 200_000) }
   report = cell().check(delayed(across, wall_clock), swing([(0.0, 0.0)]), few_splits)
   expect report.verdict == :unsafe and report.delay == :none_found
@@ -102,7 +102,7 @@ test "a search that runs out of splits says so" {
   expect cell().check(across, mirrored, tiny_step).delay == :gave_up
 }
 
-test "and so does one that runs out before it knows whether a fixture is cleared" {
+test "a search gives up if it runs out of splits before it knows whether a fixture is cleared" {
   fenced = cell([passed_post(0.8 * options.tolerance)])
   expect fenced.check(across, mirrored, Options { ..options, max_splits: 5 }).delay == :gave_up
 }
@@ -114,13 +114,13 @@ test "a delay that would round a repeated sample onto its original is offered, a
   expect delayed(crowded, 1.0).map(sample => sample.time) == [1.0, 1.0 + F64.epsilon(), 4.0]
 }
 
-test "one that would round two different samples to the same time isn't offered" {
+test "a delay that would round two different samples to the same time isn't offered" {
   crowded = swing([(0.0, 1.6), (1e-20, 1.5), (3.0, -1.5)])
   expect cell().check(across, crowded, options).delay is :start_later(:first, _)
   expect cell().check(across, delayed(crowded, 1.0), options) fails :out_of_order("right", 1)
 }
 
-test "but a longer one that keeps them apart is" {
+test "a longer delay is offered if a shorter one would round two different samples together" {
   // Two segments were joined at 0.6 s, and the second's start was rounded to the next float.
   (end, start) = (0.6, 6.0 * 0.1)
   turn = each(0.0, 1e-15)

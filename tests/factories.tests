@@ -86,7 +86,7 @@ test "a report is true wherever the cell is, and whatever the clock says" (seed:
   _ = expect_true_report(scene, motions, Options { margin: 0.1, tolerance })
 }
 
-test "it's still true, though less sharp, if an arm goes further than the tolerance in one tick" {
+test "a report is true, though less sharp, if an arm goes further than the tolerance in one tick" {
   var rng = random.new(1_347_343_399_636)
   (scene, motions) = any_factory_case(edit rng, 3, 2)
   options = Options { margin: 0.1, tolerance: 0.00003 }

@@ -33,7 +33,7 @@ test "a limit that equals min_pause allows no pause, unless both are whole steps
   expect in_words(cell().plan_pauses(across, across, at_least(1.81), holds, holds)) == expected
 }
 
-test "a clear motion still needs no pauses" {
+test "a clear motion needs no pauses, whatever min_pause is" {
   expect beside_swing(delayed(across, 2.0), at_least(2.0)) == "not_needed"
 }
 
@@ -44,7 +44,7 @@ fn follower(back: F64) -> List<Sample> {
   swing([(1.5, -1.5), (4.5, 1.5), (back, 1.5), (back + 3.0, -1.5)])
 }
 
-test "it applies to each pause by itself" {
+test "min_pause applies to each pause by itself" {
   holds = [Hold { sample: 0, limit: 0.5 }, Hold { sample: 2 }]
   expect in_words(cell().plan_pauses(out_and_back, follower(8.1), at_least(0.5), [], holds))
     == "none; 0.5 at 0, 0.5 at 2; finish 12.1"
@@ -61,7 +61,7 @@ test "a longer stay isn't left to cause a clash further on" {
     == "none; 3.65 at 0; finish 11.65"
 }
 
-test "or to pass a hold's limit, or max_delay" {
+test "min_pause takes no pause past its hold's limit, or past max_delay" {
   (later, asked) = (delayed(across, 1.5), at_least(0.5))
   brief = [Hold { sample: 0, limit: 0.45 }]
   expect in_words(cell().plan_pauses(across, later, asked, at_start, brief))
@@ -76,7 +76,7 @@ test "an arm can be hit at any time in its shortest pause" {
   expect cell().plan_pauses(first, second, at_least(5.0), [], [Hold { sample: 1 }]) == :none_found
 }
 
-test "the other arm pauses instead, if that now finishes earlier" {
+test "the other arm pauses instead, if min_pause makes that finish earlier" {
   expect beside_swing(delayed(across, 1.5), at_least(2.0)) == "3.15 at 0; none; finish 6.15"
 }
 
@@ -93,7 +93,7 @@ test "no plan goes past the largest time, and one with too many steps to count i
   expect beside_swing(across, tiny) == "gave_up"
 }
 
-test "so is one that comes to just the most steps that can be counted" {
+test "a plan that comes to just the most steps that can be counted is given up" {
   asked = Options { ..at_least(F64(1 << 36)), delay_step: 1.0 / F64(1 << 20) }
   lingering = across + swing([(1e12, 1.5)])
   expect cell().plan_pauses(lingering, across, asked, [], at_start) == :gave_up

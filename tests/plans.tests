@@ -99,7 +99,7 @@ fn plan_past_post(room: F64) -> Pausing {
   fenced.plan_pauses(across, across, either_way(), at_start, at_start)
 }
 
-test "so is one that grazes a fixture, but not one that clears it beyond the tolerance" {
+test "an arm that grazes a fixture is blocked, but not one that clears it beyond the tolerance" {
   :blocked(found) = plan_past_post(each(-1e-8, 1e-8, 0.5)) else panic("the post is grazed")
   expect (found.gap - options.margin).abs() <= options.tolerance
   expect plan_past_post(0.8) is :plan(_)
@@ -157,7 +157,7 @@ test "a bad hold is refused, though the motion is clear" {
   expect message == "the hold at sample 0 of left needs that sample, and a limit of 0 or more"
 }
 
-test "so is whatever a check refuses" {
+test "planning refuses whatever a check refuses" {
   expect cell().plan_pauses(across, [], options, at_start, at_start) fails :no_samples("right")
   expect cell().plan_pauses(across + across, across, options) fails :out_of_order("left", 2)
   expect cell().plan_pauses(across, delayed(across, 2.0), Options {
@@ -185,7 +185,7 @@ test "a bad min_pause is refused, by a check too, though the motion is clear" {
   expect cell().check(across, later, asked) fails :bad_option("min_pause")
 }
 
-test "otherwise a check ignores min_pause" {
+test "a valid min_pause changes no check's report" {
   (later, asked) = (delayed(across, 1.5), either_way())
   report = cell().check(across, later, Options { ..asked, min_pause: each(0.5, 1e15) })
   expect report == cell().check(across, later, asked)
@@ -245,7 +245,7 @@ fn across_at(times: [F64]) -> List<Sample> {
   swing(times.map(time => (time, min(time - times[0], 3.0) - 1.5)))
 }
 
-test "so do those whose times were added up a sample at a time" {
+test "finishes tie though one arm's times were added up a sample at a time" {
   var summed: List<F64> = [1.0]
   for index in 0..149_750 { summed.push(summed[index] + 0.004) }
   (first, second) = (across_at(List.filled_by(149_501, i => F64(i) * 0.004)), across_at(summed))

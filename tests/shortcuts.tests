@@ -49,7 +49,7 @@ test "shortcuts change no verdict or delay, and nothing else by more than the to
 }
 
 // They can differ where two gaps are within the tolerance of each other, which is rare.
-test "on these motions the reports are the very same" {
+test "shortcuts change no digit of the reports on forty random cases" {
   var rng = random.new(each(0..40))
   (scene, motions) = any_case(edit rng, if rng.chance(0.2) { 10 } else { 4 }, 20)
   (report, expected) =
@@ -57,7 +57,7 @@ test "on these motions the reports are the very same" {
   expect report == expected
 }
 
-test "and so they are in the workshop, with waypoints and with smooth paths" {
+test "shortcuts change no digit of a report in the workshop, with waypoints or smooth paths" {
   job = jobs.numbered(each(0..8), visit_count: 1)
   (cell, options) = (workshop.cell(), Options { margin: 0.05 })
   expect cell.check(job.first, job.second, options)

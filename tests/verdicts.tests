@@ -151,7 +151,9 @@ test "every interval's verdict agrees with the plain version" (seed: u64, is_sta
 }
 
 // With many pairs, the closest one hides mistakes in the others.
-test "so does each pair's by itself, in arms that fill several blocks" (seed: u64) {
+test "one pair's verdicts agree with the plain version, in arms that fill several blocks" (
+  seed: u64,
+) {
   var rng = random.new(seed)
   var scene = any_scene(edit rng, 7, 3, 3)
   scene.exempt = []

@@ -41,7 +41,7 @@ fn pausing(answer: Pausing) -> Text {
   "{[plan.first, plan.second].map(pauses => total(pauses) / options.delay_step)}"
 }
 
-test "and as good a plan as the exhaustive search's" {
+test "weaving arms get as good a plan as the exhaustive search's" {
   set_time_limit(120s)
   var rng = random.new(each(0..40))
   (first, second) = (any_weave(edit rng), any_weave(edit rng))
