@@ -19,7 +19,7 @@ fn main() {
   start = Clock.monotonic()
   cell = Cell(left, right, fixtures, exempt)
   ready = Clock.monotonic()
-  reports = batch.map(job => cell.check(job.first, job.second, Options { margin: 0.05 }))
+  reports = batch.map(job => cell.check(job.first, job.second, workshop.options))
   done = Clock.monotonic()
 
   for report in reports { Console.print(summary(report)) }

@@ -37,6 +37,11 @@ pub fn numbered(number: Int, visit_count: Size = 12) -> Job {
   Job { first: one, second: other, holds }
 }
 
+// Two long jobs at 250 Hz, in which neither arm takes any notice of the other.
+pub fn sixty_visits() -> Job { numbered(150, visit_count: 60) }
+
+pub fn hour() -> Job { numbered(7, visit_count: 595) }
+
 const waypoints_per_visit = 6
 
 fn tray_holds(waypoints: [Sample], motion: [Sample]) -> List<Hold> {

@@ -1,5 +1,3 @@
-import armclear { Options }
-
 test "the workshop has 16,005 pairs, and a job has 73 waypoints or about 70 s at 250 Hz" {
   expect workshop.fixtures().size == 300
 
@@ -12,10 +10,9 @@ test "the workshop has 16,005 pairs, and a job has 73 waypoints or about 70 s at
 }
 
 test "arms that take turns are clear, and others need a delay" {
-  options = Options { margin: 0.05 }
   reports = [2, 0].map(number => {
     job = numbered(number, visit_count: 2)
-    workshop.cell().check(job.first, job.second, options)
+    workshop.cell().check(job.first, job.second, workshop.options)
   })
 
   expect reports[0].verdict == :clear and reports[1].delay is :start_later(_, _)

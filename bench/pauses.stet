@@ -3,22 +3,20 @@
 
 import armclear { Cell, Options, Pause, paused }
 import ./jobs { Job }
+import ./stopwatch { time_plan }
 import ./workshop
 
 fn listed(pauses: [Pause]) -> Text {
   pauses.map(pause => "{pause.seconds.to_fixed(2)} s at {pause.sample}").join(", ")
 }
 
-fn time_planning(title: Str, cell: Cell, job: Job, options: Options) {
+fn print_pauses(title: Str, cell: Cell, job: Job, options: Options) {
   report = cell.check(job.first, job.second, Options { ..options, max_delay: 0.0 })
   clashes = report.timeline.count(interval => interval.verdict == :unsafe)
   end = report.timeline[report.timeline.size - 1].end
   Console.print("{title}: {clashes} clashes in {end.to_fixed(2)} s")
 
-  start = Clock.monotonic()
-  answer = cell.plan_pauses(job.first, job.second, options, job.holds[0], job.holds[1])
-  Log.line("{Clock.monotonic() - start} for {title}")
-
+  answer = time_plan(title, cell, job, options)
   :plan(plan) = answer else return Console.print("  {answer}")
   later = cell.check(paused(job.first, plan.first), paused(job.second, plan.second), options)
   Console.print("  {later.verdict.name} in {plan.finish.to_fixed(2)} s")
@@ -32,7 +30,7 @@ fn main() {
     none => 0.0
   }
 
-  (cell, options) = (workshop.cell(), Options { margin: 0.05, min_pause })
-  time_planning("60 visits", cell, jobs.numbered(150, visit_count: 60), options)
-  time_planning("an hour", cell, jobs.numbered(7, visit_count: 595), options)
+  (cell, options) = (workshop.cell(), Options { ..workshop.options, min_pause })
+  print_pauses("60 visits", cell, jobs.sixty_visits(), options)
+  print_pauses("an hour", cell, jobs.hour(), options)
 }

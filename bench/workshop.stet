@@ -1,7 +1,7 @@
 // A cell as an engineer would model it: two six-axis arms of 25 capsules each, which face each
 // other across a jig, inside a fence.
 
-import armclear { Arm, Capsule, Cell, Joint, Pair, Part, Placement, Point, point }
+import armclear { Arm, Capsule, Cell, Joint, Options, Pair, Part, Placement, Point, point }
 import math { pi }
 
 // The arms' dimensions, which the planner needs too.
@@ -12,6 +12,8 @@ pub const upper_arm_length = 0.55
 pub const forearm_length = 0.6
 pub const tool_length = 0.36
 pub const jig_height = 0.36
+
+pub const options = Options { margin: 0.05 }
 
 // A capsule's start, end and radius.
 type Shape = ([F64; 3], [F64; 3], F64)
@@ -162,6 +164,6 @@ pub fn exempt(arm: Arm) -> List<Pair> {
   pairs
 }
 
-pub fn cell() -> Cell {
-  Cell(left(), right(), fixtures(), exempt(left()) + exempt(right()))
+pub fn cell(more_fixtures: [Part] = []) -> Cell {
+  Cell(left(), right(), fixtures() + more_fixtures, exempt(left()) + exempt(right()))
 }

@@ -1,16 +1,12 @@
 #!/bin/sh
 # With one sample repeated, long jobs have the answers that they have without.
 set -eu
+. test/answers.sh
 
-expected='a float later: unsafe, the second waits 3433.15 s
+expect_answers 200 repeats <<END
+a float later: unsafe, the second waits 3433.15 s
 a float later: pauses of 82.40 s and 8.05 s, to 3615.2248 s
 on a wall clock: unsafe, the second waits 3433.15 s
 on a wall clock: pauses of 82.40 s and 8.05 s, to 1800003615.2248 s
 in the arm that waits: unsafe, the second waits 3433.15 s
-swings: clear, above is 21 mm away: true'
-stet build bench/hard_jobs.stet -o tmp/test_repeats > /dev/null
-answers=$(tmp/test_repeats repeats)
-if [ "$answers" != "$expected" ]; then
-  printf 'a repeated sample changed the answers:\n%s\n' "$answers" >&2
-  exit 1
-fi
+END

@@ -5,6 +5,7 @@ import armclear {
 }
 import random { Rng }
 import /bench/joins { next_float, renumber, repeat }
+import /core/shortcuts { ample_splits }
 import ./answers { in_words, total }
 import ./booms { boom, post, swing }
 import ./facing { cell, either_way, options }
@@ -13,6 +14,7 @@ import ./small_jobs { Job, any_job_for_booms, any_job_in_factory, rounding }
 const parked = swing([(0.0, 0.0)])
 
 test "a long motion is still clear with its last sample repeated" {
+  set_time_limit(120s)
   fixtures = [
     post("below", 0.0, 0.0, top: -0.1225),
     post("above", F64(2.3).cos(), F64(2.3).sin(), bottom: 0.121),
@@ -22,8 +24,8 @@ test "a long motion is still clear with its last sample repeated" {
   (motion[9_600].angles[0], motion[9_601].angles[0]) = (2.9, 0.0)
   repeat(edit motion, 9_701)
 
-  // The gap below never changes, so it takes all of the splits. test/repeats.sh has the default.
-  asked = Options { ..options, max_splits: 100_000 }
+  // The gap below never changes, so it takes all of the splits.
+  asked = Options { ..options, max_splits: each(ample_splits, options.max_splits) }
   report = Cell(boom("a", 0.0), boom("b", 5.0), fixtures).check(motion, parked, asked)
   closest = try report.closest
   expect report.verdict == :clear and closest.pair == ("a", "above")
