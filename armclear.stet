@@ -17,6 +17,7 @@ import ./core/plans
 import ./core/problems
 import ./core/requests
 import ./core/shapes
+import ./core/shifts
 import ./core/stances
 import ./core/timelines
 import ./core/tracks
@@ -102,7 +103,7 @@ pub fn Cell.plan_pauses(
 }
 
 // The same motion, started later. A sample and its repeat are never rounded to the same time.
-pub fn delayed(motion: [Sample], seconds: F64) -> List<Sample> { delays.apply(motion, seconds) }
+pub fn delayed(motion: [Sample], seconds: F64) -> List<Sample> { shifts.delayed(motion, seconds) }
 
 // The same motion, with these pauses. A held sample appears twice, on arrival and on leaving.
 pub fn paused(motion: [Sample], stops: [Pause]) -> List<Sample> fails Problem {

@@ -8,10 +8,11 @@ import ./pairs { Pair }
 import ./problems { Problem }
 import ./requests { Options }
 import ./searches
+import ./shifts { still_rise }
 import ./shortcuts { Shortcuts }
 import ./sweeps { Sighting, Sweep }
 import ./timelines { Interval, Timeline, Verdict, run_between }
-import ./tracks { Sample, Track, still_rise }
+import ./tracks { Sample, Track }
 
 // The smallest gap that was measured, which is negative if the parts overlap. No pair's gap is ever
 // under `at_least`, which is within the tolerance of `gap` unless `max_splits` ran out, or the
@@ -79,7 +80,7 @@ pub fn check(
   motions = Track.pair(layout.chains, first, second)
   report = check_tracks(layout, model, motions, options)
   if report.delay is :start_later(side, seconds)
-      and not motions[Int(side)].stays_valid(seconds)
+      and not shifts.keeps_every_time_apart(motions[Int(side)], seconds)
       and not is_clear_as_applied(layout, model, motions, side, seconds, options) {
     return Report { ..report, delay: :gave_up }
   }
@@ -100,7 +101,7 @@ fn is_clear_as_applied(
   proved require options.is_valid()
 
   arm = Int(side)
-  samples = delays.apply(motions[arm].samples, seconds)
+  samples = shifts.delayed(motions[arm].samples, seconds)
 
   // Parting two samples can take a time past the largest.
   later = Track(layout.chains[arm], samples) catch _ { return false }

@@ -2,19 +2,21 @@
 // so each is tried in turn.
 
 import ./lookouts { Lookout }
-import ./pauses { kept_after }
 import ./requests { Options }
 import ./searches
+import ./shifts { MovesAtRisk, keep_their_moves }
 import ./shortcuts { Shortcuts }
 import ./sweeps { Scope, Sighting, Sweep }
-import ./tracks { BriefMoves, Sample, keep_their_moves }
+import ./tracks { Sample }
 
 pub type Side = first | second
 
-// - start_later: the motion is clear once these seconds are added to each of that arm's times.
+// - start_later: the motion is clear once `delayed` has started that arm these seconds later. Just
+//   adding them to its times can round a repeated sample onto its original.
 // - none_found: waiting can't help, or no delay that was tried is clear. One between two steps
 //   still might be.
-// - gave_up: `max_splits` ran out before all of the delays were tried.
+// - gave_up: `max_splits` ran out before all of the delays were tried. Or, rarely, the shortest
+//   rounded a repeat onto its original, and a check didn't clear the motion once they were parted.
 pub type Delay = not_needed | start_later(Side, F64) | none_found | gave_up
 
 // It's within `max_delay`, and once it's added to the arm's sample times, they still rise wherever
@@ -28,21 +30,6 @@ pub spec fn Delay.can_be_applied(
   :start_later(side, seconds) = self else return true
   0.0 <= seconds <= options.max_delay
     and keep_their_moves(if side == :first { first } else { second }, seconds)
-}
-
-// If the delay rounds a repeated sample onto its original, the repeat goes to the next float.
-pub fn apply(motion: [Sample], seconds: F64) -> List<Sample> {
-  var samples = motion.map(sample => Sample { ..sample, time: sample.time + seconds })
-  for index in 1..motion.size {
-    // A sample that's out of order, or whose move is lost, is left that way for a check to refuse.
-    (from, to) = (motion[index - 1], motion[index])
-    is_lost = from.time + seconds == to.time + seconds and from.angles != to.angles
-    if from.time < to.time and not is_lost {
-      samples[index].time = kept_after(samples[index - 1].time, samples[index].time)
-    }
-  }
-
-  samples
 }
 
 // The search for one arm's delay. `clash` is the latest unsafe gap, seen at a delay of
@@ -106,7 +93,7 @@ pub fn find(edit sweep: Sweep, shortcuts: read Shortcuts?, options: Options) -> 
   sweep.allow_splits(options.max_splits)
   var lookout = shortcuts?.lookout()
   latest = max(waits[0].limit, waits[1].limit)
-  brief_moves = [BriefMoves(sweep.tracks[0], latest), BriefMoves(sweep.tracks[1], latest)]
+  at_risk = [MovesAtRisk(sweep.tracks[0], latest), MovesAtRisk(sweep.tracks[1], latest)]
   step = options.delay_step
   loop {
     invariant every wait in waits { wait.tried >= 0.0 }
@@ -129,7 +116,7 @@ pub fn find(edit sweep: Sweep, shortcuts: read Shortcuts?, options: Options) -> 
     if search.clashes_again(edit sweep, options.margin) { continue }
 
     // Times that one delay rounds together may be kept apart by the next.
-    if not brief_moves[Int(search.side)].allow(search.tried) { continue }
+    if not at_risk[Int(search.side)].all_survive(search.tried) { continue }
 
     if is_clear(edit sweep, shortcuts, edit lookout, alone == :clear, options.margin) {
       return :start_later(search.side, search.tried)

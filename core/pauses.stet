@@ -1,6 +1,7 @@
 // Puts pauses into a motion.
 
 import ./problems { Problem, is_in_range }
+import ./shifts { is_in_order, kept_after, push_later }
 import ./tracks { Sample }
 
 // The arm reaches this sample, stands at its angles for `seconds`, and runs all later samples that
@@ -59,21 +60,16 @@ pub fn apply(motion: [Sample], pauses: [Pause]) -> List<Sample> fails Problem {
   claim if succeeds { is_paused(result, motion, pauses) }
 
   waits = waits_at(motion.size, pauses)
-  var samples = List<Sample>(), delay = 0.0, time = 0.0
+  var samples = List<Sample>(), delay = 0.0
   for index, sample in motion {
     invariant samples.size == index + stops_before(pauses, index)
     invariant every done in 0..index { has_paused(samples, pauses, done, motion[done]) }
     invariant identical(delay, delay_before(pauses, index))
-    invariant index == 0 or identical(time, samples[samples.size - 1].time)
 
-    // A sample that's out of order is left that way, for a check to refuse.
-    is_later = index > 0 and sample.time > motion[index - 1].time
-    time = if is_later { kept_after(time, sample.time + delay) } else { sample.time + delay }
-    samples.push(Sample { ..sample, time })
+    push_later(edit samples, sample, delay, is_parted: is_in_order(motion, index))
     if waits[index] > 0.0 {
       delay += waits[index]
-      time = kept_after(time, sample.time + delay)
-      samples.push(Sample { ..sample, time })
+      push_later(edit samples, sample, delay, is_parted: true)
     }
   }
 
@@ -98,11 +94,4 @@ fn waits_at(sample_count: Size, pauses: [Pause]) -> List<F64> fails Problem {
   }
 
   waits
-}
-
-// Adding a delay can round two times together, as where segments were joined a float apart.
-pub fn kept_after(earlier: F64, time: F64) -> F64 {
-  claim time <= earlier or identical(result, time)
-
-  if time <= earlier { earlier.nextafter(F64.infinity()) } else { time }
 }

@@ -25,7 +25,9 @@ pub data Obstruction { pair: Pair, time: F64, gap: F64 }
 // - plan: of the allowed plans that are clear, the one that finishes earliest.
 // - blocked: no pause can mend this, whatever the holds are.
 // - none_found: no allowed plan is clear.
-// - gave_up: `max_splits` ran out before any of those was known.
+// - gave_up: the search stopped before any of those was known. Either the splits or the screening
+//   that `max_splits` allows ran out, or rarely, rounding spoiled the best plan, or its steps were
+//   too many to count.
 pub type Pausing = not_needed | plan(Plan) | blocked(Obstruction) | none_found | gave_up
 
 // An arm only stops at its own holds, and for no longer than each one's limit.

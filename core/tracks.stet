@@ -306,104 +306,19 @@ pub fn Track.magnitude(self) -> F64 {
 }
 
 // The least time from one sample to the next.
-pub fn Track.shortest_step(self) -> F64 { @surveys[0].shortest_step }
+pub fn Track.shortest_step(self) -> F64 {
+  claim every i in 1..@samples.size {
+    @samples[i - 1].time < @samples[i].time and result <= @samples[i].time - @samples[i - 1].time
+  }
+
+  @surveys[0].shortest_step
+}
 
 // A bound on the speed of a point with these levers.
 pub fn Track.top_speed(self, levers: [Row]) -> F64 {
   var speed = 0.0
   for row, found in @surveys { speed += dot(found.top_rates, levers[row]) }
   speed
-}
-
-// Whether the samples are still a valid motion, once rounding has added `delay` to their times.
-pub fn Track.stays_valid(self, delay: F64) -> Bool {
-  claim if result and delay >= 0.0 { still_rise(@samples, delay) }
-
-  if not is_in_range(@end() + delay) { return false }
-  largest = @largest_time()
-  if outlasts_rounding(@shortest_step(), largest + delay) {
-    prove every i in 1..@samples.size {
-      if delay >= 0.0 { @samples[i - 1].time + delay < @samples[i].time + delay }
-    } by {
-      prove @surveys[0].allows_step(@samples[i - 1].time, @samples[i].time)
-      proof step_survives(@samples[i - 1].time, @samples[i].time, largest, delay, delay)
-    }
-
-    return true
-  }
-
-  for index in 1..@samples.size {
-    if not (@samples[index - 1].time + delay < @samples[index].time + delay) { return false }
-  }
-
-  true
-}
-
-pub spec fn still_rise(samples: [Sample], delay: F64) -> Bool {
-  every i in 1..samples.size { samples[i - 1].time + delay < samples[i].time + delay }
-}
-
-fn Track.largest_time(self) -> F64 { max(max(@start().abs(), @end().abs()), 1.0) }
-
-fn outlasts_rounding(step: F64, time: F64) -> Bool { step > 4.0 * F64.epsilon() * time }
-
-proof fn step_survives(from: F64, to: F64, largest: F64, delay: F64, longest: F64) {
-  require 1.0 <= largest <= 1e16, from.abs() <= largest, to.abs() <= largest
-  require 0.0 <= delay <= longest <= 1e16, outlasts_rounding(to - from, largest + longest)
-  claim from + delay < to + delay
-}
-
-// The moves that are so brief that a delay of up to `longest` might round them away. With these,
-// trying a delay takes no pass over the samples.
-pub type BriefMoves { pub readonly track: read Track, longest: F64, ends: List<Size> }
-  claim every i in 1..@track.samples.size { @ends.has(i) or not @track.is_brief_move(i, @longest) }
-
-fn Track.is_brief_move(self, end: Size, longest: F64) -> Bool {
-  (from, to) = (@samples[end - 1], @samples[end])
-  not outlasts_rounding(to.time - from.time, @largest_time() + longest) and from.angles != to.angles
-}
-
-pub fn BriefMoves.new(track: Track, longest: F64) -> BriefMoves {
-  claim identical(result.track, track)
-
-  var ends = List<Size>()
-  if not outlasts_rounding(track.shortest_step(), track.largest_time() + longest) {
-    for end in 1..track.samples.size {
-      invariant every i in 1..end { ends.has(i) or not track.is_brief_move(i, longest) }
-
-      if track.is_brief_move(end, longest) { ends.push(end) }
-    }
-  }
-
-  BriefMoves { track, longest, ends }
-}
-
-// Whether each move still takes some time with this delay, and the motion ends in range.
-pub fn BriefMoves.allow(self, delay: F64) -> Bool {
-  require delay <= @longest <= 1e16
-  claim if result and delay >= 0.0 { keep_their_moves(@track.samples, delay) }
-
-  samples = @track.samples
-  if not is_in_range(@track.end() + delay) { return false }
-  spec largest = @track.largest_time()
-
-  prove every i in 1..samples.size {
-    if delay >= 0.0
-        and outlasts_rounding(samples[i].time - samples[i - 1].time, largest + @longest) {
-      samples[i - 1].time + delay < samples[i].time + delay
-    }
-  } by {
-    proof step_survives(samples[i - 1].time, samples[i].time, largest, delay, @longest)
-  }
-
-  @ends.all(end => samples[end - 1].time + delay < samples[end].time + delay)
-}
-
-pub spec fn keep_their_moves(samples: [Sample], delay: F64) -> Bool {
-  every i in 1..samples.size {
-    samples[i - 1].time + delay < samples[i].time + delay
-      or samples[i - 1].angles == samples[i].angles
-  }
 }
 
 // A moment of a motion that starts `delay` late, and how many of its samples lie up to then.
