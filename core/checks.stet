@@ -73,40 +73,46 @@ pub fn check(
   // If applying the delay does more than add it to each time, then the result was checked too.
   claim if succeeds and result.delay is :start_later(side, seconds) {
     still_rise(if side == :first { first } else { second }, seconds)
-      or is_clear_as_applied(side: side, seconds: seconds, options: options) returned true
+      or (last shifts.delayed(motion, added) returned later
+        and identical((motion, added), (if side == :first { first } else { second }, seconds))
+        and last passes(_, _, checked_first, checked_second, asked) returned true
+        and identical(asked, options)
+        and identical(checked_first, if side == :first { later[..] } else { first })
+        and identical(checked_second, if side == :first { second } else { later[..] }))
   }
 
   requests.validate(options)
   motions = Track.pair(layout.chains, first, second)
   report = check_tracks(layout, model, motions, options)
-  if report.delay is :start_later(side, seconds)
-      and not shifts.keeps_every_time_apart(motions[Int(side)], seconds)
-      and not is_clear_as_applied(layout, model, motions, side, seconds, options) {
-    return Report { ..report, delay: :gave_up }
-  }
+  :start_later(side, seconds) = report.delay else return report
+  if shifts.keeps_every_time_apart(motions[Int(side)], seconds) { return report }
 
-  report
+  later = shifts.delayed(if side == :first { first } else { second }, seconds)
+  (one, other) = if side == :first { (later[..], second) } else { (first, later[..]) }
+  if passes(layout, model, one, other, options) { return report }
+  Report { ..report, delay: :gave_up }
 }
 
-// The search for a delay doesn't part the samples that it rounds together, so a check of what will
-// really be run has the last word.
-fn is_clear_as_applied(
+// Whether a check calls these motions clear. The searches for a delay and for pauses don't part the
+// times that they round together, so this has the last word on the motions that will really be run.
+pub fn passes(
   layout: Layout,
   model: Model,
-  motions: [Track],
-  side: Side,
-  seconds: F64,
+  first: [Sample],
+  second: [Sample],
   options: Options,
-) -> Bool {
+) -> Bool fails Problem {
   proved require options.is_valid()
+  claim if succeeds and result {
+    last check_tracks(_, _, checked, asked) returned report
+      and report.verdict == :clear
+      and identical((checked[0].samples, checked[1].samples), (first, second))
+      and identical(asked.margin, options.margin)
+  }
 
-  arm = Int(side)
-  samples = shifts.delayed(motions[arm].samples, seconds)
-
-  // Parting two samples can take a time past the largest.
-  later = Track(layout.chains[arm], samples) catch _ { return false }
-  both = if side == :first { [later, motions[1]] } else { [motions[0], later] }
-  check_tracks(layout, model, both, Options { ..options, max_delay: 0.0 }).verdict == :clear
+  // The caller's motions are valid, but rounding can take a shifted time past the largest.
+  motions = Track.pair(layout.chains, first, second) catch :bad_sample(_, _) { return false }
+  check_tracks(layout, model, motions, Options { ..options, max_delay: 0.0 }).verdict == :clear
 }
 
 fn check_tracks(layout: Layout, model: Model, motions: [Track], options: Options) -> Report {

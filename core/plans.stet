@@ -72,21 +72,21 @@ pub fn find(
 
   // A plan is only offered if the last check was of the motions with its pauses, and cleared them.
   claim if succeeds and result is :plan(plan) {
-    last is_clear(_, _, checked_first, checked_second, asked) returned true
+    last checks.passes(_, _, checked_first, checked_second, asked) returned true
       and identical(asked, options)
       and pauses.is_paused(checked_first, first, plan.first)
       and pauses.is_paused(checked_second, second, plan.second)
   }
 
   claim if succeeds and result is :not_needed {
-    is_clear(first: first, second: second, options: options) returned true
+    checks.passes(first: first, second: second, options: options) returned true
   }
 
   requests.validate(options)
   motions = Track.pair(layout.chains, first, second)
   holds.validate(layout.chains[0].name, first.size, first_holds)
   holds.validate(layout.chains[1].name, second.size, second_holds)
-  if is_clear(layout, model, first, second, options) { return :not_needed }
+  if checks.passes(layout, model, first, second, options) { return :not_needed }
 
   itineraries = [
     Itinerary(motions[0], motions[1], first_holds, options),
@@ -114,7 +114,7 @@ pub fn find(
 
     // The search rounds times in its own way, and may be hopeful, so a check of what will really be
     // run has the last word. It misses no plan, so if its best is clear, that's the best of all.
-    if is_clear(layout, model, one, other, options) {
+    if checks.passes(layout, model, one, other, options) {
       finish = max(one[one.size - 1].time, other[other.size - 1].time)
       return :plan(Plan { first: first_pauses, second: second_pauses, finish })
     }
@@ -143,28 +143,6 @@ fn running_totals(steps: [Size]) -> List<Int> {
 // search has this much of the tolerance as its own, and asks for twice that above the margin. So a
 // check agrees with what it accepts, and it accepts all that's clear beyond the tolerance.
 const fineness = 0.3
-
-fn is_clear(
-  layout: Layout,
-  model: Model,
-  first: [Sample],
-  second: [Sample],
-  options: Options,
-) -> Bool fails Problem {
-  claim if succeeds and result {
-    last checks.check(_, _, checked_first, checked_second, asked) returned report
-      and report.verdict == :clear
-      and identical((checked_first, checked_second, asked.margin), (first, second, options.margin))
-  }
-
-  // The caller's motions are valid, but rounding can take a paused time past the largest.
-  no_delay = Options { ..options, max_delay: 0.0 }
-  found = checks.check(layout, model, first, second, no_delay) catch :bad_sample(_, _) {
-    return false
-  }
-
-  found.verdict == :clear
-}
 
 // The answer, unless each arm keeps clear of itself and of the fixtures.
 fn failure_alone(

@@ -2,7 +2,7 @@
 //
 // If the two are a sample and its repeat, nothing is lost, and the later one goes to the next
 // float. If their angles differ, the move between them would be lost, so a search passes over such
-// a delay. Either way, a motion whose times were parted has to be checked as it will be run.
+// a delay. Either way, a motion whose times were parted has to go through `checks.passes`.
 
 import ./problems { is_in_range }
 import ./tracks { Sample, Track }

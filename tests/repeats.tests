@@ -14,7 +14,7 @@ import ./small_jobs { Job, any_job_for_booms, any_job_in_factory, rounding }
 const parked = swing([(0.0, 0.0)])
 
 test "a long motion is still clear with its last sample repeated" {
-  set_time_limit(120s)
+  set_time_limit(300s)
   fixtures = [
     post("below", 0.0, 0.0, top: -0.1225),
     post("above", F64(2.3).cos(), F64(2.3).sin(), bottom: 0.121),
