@@ -66,7 +66,9 @@ fn Lookout.screen(edit self, sweep: Sweep, start: F64, end: F64) -> Findings? {
   grid = @scout.grid
   if sweep.delays.any(delay => delay > grid.step * F64(grid.count)) { return none }
 
-  @scout.meet_between(@routes, sweep.delays, start, end, edit @reels, edit @work)
+  meeting = @scout.meet(@routes, sweep.delays, :part(start, end), edit @reels)
+  @work += meeting.cost
+  take meeting.findings
 }
 
 fn Lookout.probe_nearest(self, found: Findings, edit sweep: Sweep, start: F64, end: F64) -> F64 {

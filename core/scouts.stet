@@ -131,17 +131,72 @@ pub fn Route.joined(legs: [Leg], arm: Size) -> Route {
   }
 }
 
+// The time in which delayed arms are screened: all of it, or from a start to an end.
+pub type Period = whole | part(F64, F64)
+
+// What a screen of delayed arms found, or none if it had too many doubts, and its cost in reels.
+pub data Meeting { findings: Findings?, cost: Int }
+
 // Screens the arms against each other, with each starting after its delay. It stops at the first
-// gap that's unsafe, and doesn't look for the least. It adds its cost in reels to `work`.
-pub simd fn Scout.meet(self, routes: [Route], delays: [F64; 2], edit work: Int) -> Findings? {
+// gap that's unsafe, and doesn't look for the least. `reels` is scratch space.
+pub simd fn Scout.meet(
+  self,
+  routes: [Route],
+  delays: [F64; 2],
+  period: Period,
+  edit reels: [Reel; 2],
+) -> Meeting {
   simd512.enable()
   lags = [Lag(delays[0] / @grid.step), Lag(delays[1] / @grid.step)]
-  var screen = Screen(@model, Aims { ..@aims, leeway: none }, F32.infinity()), first = 0
-  var reels = [Reel(@model.arms[0].figure), Reel(@model.arms[1].figure)]
-  last = @grid.count + max(lags[0].slices, lags[1].slices)
-  max_doubts = @max_doubts(@grid.count)
+  Run { first, last, last_reel, max_doubts } = @run_for(period, lags)
+  var screen = Screen(@model, Aims { ..@aims, leeway: none }, F32.infinity())
+  var at = first, posed = 0, glances = 0, has_too_many = false
 
   // Most delays fail, and most of those where the arms reach furthest past each other.
+  if period is :whole {
+    deepest = deepest_overlap(routes, lags, last)
+    meet_at(max(deepest - slices_per_reel / 2, 0), routes, lags, edit reels, edit screen)
+    posed += 1
+  }
+
+  while at <= last and not (screen.is_done() or has_too_many) {
+    near = screen.may_meet(lags[0].reach(routes[0], at), lags[1].reach(routes[1], at))
+    at += Int(near.trailing_zeros())
+    glances += 1
+    if near == 0 or at > last { continue }
+
+    meet_at(min(at, last_reel), routes, lags, edit reels, edit screen)
+    at += slices_per_reel
+    posed += 1
+    has_too_many = screen.findings.doubts.size > max_doubts
+  }
+
+  // Finding the deepest overlap glanced at all of the time, however soon the screen stopped.
+  cost = posed + (if period is :whole { last / width } else { glances }) / glances_per_reel
+  Meeting { findings: if has_too_many { none } else { screen.into_findings() }, cost }
+}
+
+// The slices that a meeting goes through. No reel starts after `last_reel`.
+data Run { first: Int, last: Int, last_reel: Int, max_doubts: Size }
+
+inline fn Scout.run_for(self, period: Period, lags: [Lag; 2]) -> Run {
+  match period {
+    :whole => {
+      last = @grid.count + max(lags[0].slices, lags[1].slices)
+      Run { first: 0, last, last_reel: last, max_doubts: @max_doubts(@grid.count) }
+    }
+
+    // What happens after a part is of no concern, so its last reel is moved back inside if it fits.
+    :part(start, end) => {
+      (first, last) = (@grid.slice_at(start), @grid.slice_at(end))
+      last_reel = max(last + 1 - slices_per_reel, first)
+      Run { first, last, last_reel, max_doubts: Size.largest() }
+    }
+  }
+}
+
+// The slice in which the arms reach furthest past each other.
+inline fn deepest_overlap(routes: [Route], lags: [Lag; 2], last: Int) -> Int {
   var deepest = 0, depth = -F32.infinity()
   for at in 0..=last by width {
     overlap = lags[0].reach(routes[0], at) + lags[1].reach(routes[1], at)
@@ -150,52 +205,7 @@ pub simd fn Scout.meet(self, routes: [Route], delays: [F64; 2], edit work: Int) 
     deepest = at + Int(Wide.all(depth).at_most(overlap).trailing_zeros())
   }
 
-  meet_at(max(deepest - slices_per_reel / 2, 0), routes, lags, edit reels, edit screen)
-  work += 1 + last / width / glances_per_reel
-  while first <= last and not screen.is_done() {
-    near = screen.may_meet(lags[0].reach(routes[0], first), lags[1].reach(routes[1], first))
-    first += Int(near.trailing_zeros())
-    if near == 0 { continue }
-
-    meet_at(first, routes, lags, edit reels, edit screen)
-    work += 1
-    if screen.findings.doubts.size > max_doubts { return none }
-    first += slices_per_reel
-  }
-
-  screen.into_findings()
-}
-
-// Does the same for just the time from `start` to `end`, or a whole reel if that's longer. `reels`
-// is scratch space.
-pub simd fn Scout.meet_between(
-  self,
-  routes: [Route],
-  delays: [F64; 2],
-  start: F64,
-  end: F64,
-  edit reels: [Reel; 2],
-  edit work: Int,
-) -> Findings {
-  simd512.enable()
-  lags = [Lag(delays[0] / @grid.step), Lag(delays[1] / @grid.step)]
-  var screen = Screen(@model, Aims { ..@aims, leeway: none }, F32.infinity())
-  var first = @grid.slice_at(start), glances = 0
-  last = @grid.slice_at(end)
-  last_reel = max(last + 1 - slices_per_reel, first)
-  while first <= last and not screen.is_done() {
-    near = screen.may_meet(lags[0].reach(routes[0], first), lags[1].reach(routes[1], first))
-    first += Int(near.trailing_zeros())
-    glances += 1
-    if near == 0 or first > last { continue }
-
-    meet_at(min(first, last_reel), routes, lags, edit reels, edit screen)
-    first += slices_per_reel
-    work += 1
-  }
-
-  work += glances / glances_per_reel
-  screen.into_findings()
+  deepest
 }
 
 // Seeing that the arms are far apart for a reel takes about this many times less than posing it.

@@ -11,6 +11,11 @@ fn merged(all: [Findings]) -> Findings {
   }
 }
 
+fn Scout.meet_whole(self, routes: [Route], delays: [F64; 2]) -> Findings? {
+  var reels = [Reel(@model.arms[0].figure), Reel(@model.arms[1].figure)]
+  @meet(routes, delays, :whole, edit reels).findings
+}
+
 test "every gap under the margin is in a doubt or an unsafe slice, with any delay" (seed: u64) {
   var rng = random.new(seed)
   var scene = any_scene(edit rng, 5, 1, 4)
@@ -35,8 +40,7 @@ test "every gap under the margin is in a doubt or an unsafe slice, with any dela
   } else {
     // This screen would stop at an unsafe gap.
     thorough = Scout { ..scout, aims: Aims { ..aims, margin: -9.0 } }
-    var work = 0
-    try thorough.meet([Route.joined(legs, 0), Route.joined(legs, 1)], [0.0, delay], edit work)
+    try thorough.meet_whole([Route.joined(legs, 0), Route.joined(legs, 1)], [0.0, delay])
   }
 
   fixture_names = scene.fixtures.map(fixture => fixture.name)
@@ -99,8 +103,7 @@ test "a brief meeting is doubted in its own slice, whichever arm is late and how
     List.filled_by(2, arm => Lag(delays[arm] / grid.step).reach(routes[arm], slice).lanes[0])
   expect reaches[0] + reaches[1] >= -0.2
 
-  var work = 0
-  found = try scout.meet(routes, delays, edit work)
+  found = try scout.meet_whole(routes, delays)
   expect found.doubts.any(doubt => {
     0 <= slice - doubt.first < slices_per_reel and doubt.floors.lanes[slice - doubt.first] <= 0.2
   })

@@ -5,6 +5,7 @@ import ./charts { Chart, Span }
 import ./layouts { Layout }
 import ./lookouts { Lookout }
 import ./models { Model }
+import ./reels { Reel }
 import ./requests { Options }
 import ./rows { Row }
 import ./scouts { Leg, Route, Scout }
@@ -362,12 +363,17 @@ pub fn Shortcuts.judge_together(
   claim before is_clear(charted, swept, asked) {
     @is_whole(charted, swept)
       and identical(asked, margin)
-      and last Scout.meet(_, _, delays, _) returned some(met)
+      and last Scout.meet(_, _, delays, period, _) returned meeting
+      and meeting.findings is some(met)
+      and period == :whole
       and identical(delays, swept.delays)
       and charted.has_doubts_of(met)
   }
 
-  found = @scout.meet(routes, sweep.delays, edit work) else return :unresolved
+  var reels = [Reel(@scout.model.arms[0].figure), Reel(@scout.model.arms[1].figure)]
+  meeting = @scout.meet(routes, sweep.delays, :whole, edit reels)
+  work += meeting.cost
+  found = meeting.findings else return :unresolved
   if found.nearest.gap <= @scout.aims.margin {
     _ = sweep.probe([found.nearest.tile], @scout.grid.knot(found.nearest.knot))
   } else {
