@@ -60,13 +60,13 @@ pub fn find(edit sweep: Sweep, shortcuts: read Shortcuts?, options: Options) -> 
 
   // A delay is only offered if the last search was made with it, and found the motion clear.
   claim if result is :start_later(side, seconds) {
-    last is_clear returned true
+    last does_delay_clear returned true
       and last Sweep.set_delay(_, arm, tried) returned _
       and arm == Int(side)
       and identical(tried, seconds)
   }
 
-  claim before is_clear(_, _, _, is_clear_alone, margin) {
+  claim before does_delay_clear(_, _, is_clear_alone, margin) {
     identical(margin, options.margin)
       and (not is_clear_alone or Shortcuts.judge_alone(margin: margin) returned :clear)
   }
@@ -118,7 +118,7 @@ pub fn find(edit sweep: Sweep, shortcuts: read Shortcuts?, options: Options) -> 
     // Times that one delay rounds together may be kept apart by the next.
     if not at_risk[Int(search.side)].all_survive(search.tried) { continue }
 
-    if is_clear(edit sweep, shortcuts, edit lookout, alone == :clear, options.margin) {
+    if does_delay_clear(edit sweep, edit lookout, alone == :clear, options.margin) {
       return :start_later(search.side, search.tried)
     } else if sweep.closest.gap <= options.margin {
       search.clash = sweep.closest
@@ -153,14 +153,10 @@ fn Search.clashes_again(edit self, edit sweep: Sweep, margin: F64) -> Bool {
   false
 }
 
-// A clash that took less screening than this isn't remembered. A whole screen finds deeper clashes
-// than a look does, and those rule out more of the delays that follow.
-const costly_reels = 64
-
-// `is_clear_alone` says that only the gaps between the arms are in question.
-fn is_clear(
+// The delay is the one that `sweep` has been given. `is_clear_alone` says that only the gaps
+// between the arms are in question.
+fn does_delay_clear(
   edit sweep: Sweep,
-  shortcuts: read Shortcuts?,
   edit lookout: Lookout?,
   is_clear_alone: Bool,
   margin: F64,
@@ -169,26 +165,19 @@ fn is_clear(
 
   // Every pair was swept, unless the screen and its sweeps cleared the arms alone and together.
   claim if result {
-    (is_clear_alone and Shortcuts.judge_together(margin: margin) returned :clear)
+    (is_clear_alone and Lookout.judge(period: :whole, margin: margin) returned :clear)
       or (last Sweep.rewind(_, scope) returned _
         and scope == :everything
         and last searches.is_clear(_, asked) returned true
         and identical(asked, margin))
   }
 
-  if shortcuts is some(quick) and edit lookout is some(watch) {
-    if watch.finds_old_clash(edit sweep, sweep.start(), sweep.end(), margin) { return false }
-
-    var work = 0
-    match quick.judge_together(watch.routes, edit sweep, margin, edit work) {
-      :clear => if is_clear_alone { return true }
-      :unsafe => {
-        if work >= costly_reels { watch.remember(sweep) }
-        return false
-      }
-
-      // A graze is left to the exhaustive sweeps, as it is in a check.
-      :unresolved => {}
+  // A graze is left to the exhaustive sweeps, as it is in a check.
+  if edit lookout is some(watch) {
+    if watch.judge(edit sweep, :whole, margin) == :clear {
+      if is_clear_alone { return true }
+    } else if sweep.closest.gap <= margin {
+      return false
     }
   }
 

@@ -2,7 +2,7 @@
 
 import ./efforts { Effort }
 import ./layouts { Layout }
-import ./lookouts { Lookout }
+import ./lookouts { Lookout, Scrutiny }
 import ./searches
 import ./sweeps { Sweep, Watch }
 import ./tracks { Track }
@@ -96,41 +96,21 @@ fn Encounters.are_clear_moving(edit self, moves: [Move; 2]) -> Bool {
   late = if moves[0].delay > 0.0 { 0 } else { 1 }
   @sweep.set_delay(late, moves[late].delay)
   (start, end) = while_moving(@sweep, overlap(moves))
-  if @lookout?.is_long(start, end) != true { return @are_clear_between(start, end) }
-
-  before = @lookout?.work else 0
-  is_clear = @are_clear_for_long(start, end)
-  @effort.spend((@lookout?.work else 0) - before)
-  if @effort.has_run_out() { @sweep.allow_splits(0) }
-  is_clear
-}
-
-fn Encounters.are_clear_for_long(edit self, start: F64, end: F64) -> Bool {
-  if edit @lookout is some(lookout) and lookout.finds_old_clash(edit @sweep, start, end, @margin) {
-    return false
+  edit lookout = @lookout else {
+    @sweep.rewind_over(start, end, @watches)
+    return searches.is_clear(edit @sweep, @margin)
   }
 
   lag = @sweep.delays[0] - @sweep.delays[1]
-  if @effort.is_hopeful() and not @doubted_lags.has(lag.bits()) {
-    @has_hoped = true
-    return true
-  }
-
-  if @are_clear_between(start, end) { return true }
-
-  @effort.note_new_clash()
-  if @sweep.closest.gap <= @margin and edit @lookout is some(lookout) { lookout.remember(@sweep) }
-  false
-}
-
-fn Encounters.are_clear_between(edit self, start: F64, end: F64) -> Bool {
-  if edit @lookout is some(lookout) {
-    verdict = lookout.judge_between(edit @sweep, start, end, @margin)
-    if verdict != :unresolved { return verdict == :clear }
-  }
-
-  @sweep.rewind_over(start, end, @watches)
-  searches.is_clear(edit @sweep, @margin)
+  is_hopeful = @effort.is_hopeful() and not @doubted_lags.has(lag.bits())
+  before = lookout.reel_count
+  scrutiny: Scrutiny = if is_hopeful { :trouble_spots } else { :thorough }
+  outcome = lookout.judge(edit @sweep, :part(start, end), @margin, scrutiny)
+  if outcome == :not_screened { @has_hoped = true }
+  if outcome == :new_trouble { @effort.note_new_clash() }
+  @effort.spend(lookout.reel_count - before)
+  if @effort.has_run_out() { @sweep.allow_splits(0) }
+  outcome is :clear | :not_screened
 }
 
 fn Encounters.is_clear_standing(edit self, arm: Size, sample: Int, moves: [Move; 2]) -> Bool {

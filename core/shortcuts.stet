@@ -2,6 +2,7 @@
 // as the exhaustive searches do, and so find the same answers, apart from the ties in NOTES.md.
 
 import ./charts { Chart, Span }
+import ./doubts
 import ./layouts { Layout }
 import ./lookouts { Lookout }
 import ./models { Model }
@@ -125,13 +126,6 @@ pub fn Shortcuts.clash(self) -> (Size, F64)? {
   }
 }
 
-// The chart has all of the sweep's time, and asks about any gap that isn't surely clear.
-spec fn Shortcuts.is_whole(self, chart: Chart, sweep: Sweep) -> Bool {
-  identical(chart.grid, @scout.grid)
-    and chart.ends_at(sweep.end())
-    and identical(chart.cutoff, @scout.aims.clear_above)
-}
-
 spec fn Shortcuts.are_charted_in(self, chart: Chart) -> Bool {
   identical(chart.grid, @scout.grid) and every leg in @legs {
     chart.has_doubts_of(leg.alone) and chart.has_doubts_of(leg.together)
@@ -237,7 +231,9 @@ pub fn Shortcuts.classify(
   claim timeline.is_complete()
 
   // The screen's verdicts come from a chart of all of the time, with all of the doubts.
-  claim before join(charted, _, _) { @is_whole(charted, old sweep) and @are_charted_in(charted) }
+  claim before join(charted, _, _) {
+    doubts.is_whole(charted, @scout, old sweep) and @are_charted_in(charted)
+  }
 
   chart = @chart(sweep.end(), @scout.aims.clear_above)
   undecided = chart.undecided()
@@ -301,24 +297,12 @@ fn classify_spans(chart: Chart, original: Sweep, spans: [Span], options: Options
   sweep.allow_splits(options.max_splits)
   for span in spans {
     var timeline = Timeline(span.start, span.end)
-    rewind_to(chart, span, edit sweep, edit watches)
+    doubts.rewind_to(chart, span, edit sweep, edit watches)
     searches.classify(edit sweep, options.margin, edit timeline)
     intervals.extend(timeline.intervals)
   }
 
   Classified { intervals, closest: sweep.closest, has_run_out: sweep.splits_left == 0 }
-}
-
-// `watches` is scratch space.
-fn rewind_to(chart: Chart, span: Span, edit sweep: Sweep, edit watches: List<Watch>) {
-  // The sweep has all of the span, and each tile that's in doubt at any moment of it.
-  claim sweep.runs_between(span.start, span.end)
-  claim every doubt in chart.doubts {
-    if chart.may_reach(doubt, span.start, span.end, chart.cutoff) { sweep.tiles.has(doubt.tile) }
-  }
-
-  chart.watch(span.start, span.end, chart.cutoff, edit watches)
-  sweep.rewind_over(span.start, span.end, watches)
 }
 
 pub fn Shortcuts.lookout(self) -> Lookout {
@@ -329,9 +313,9 @@ pub fn Shortcuts.lookout(self) -> Lookout {
 // much room that no delay could make that unresolved. If it's unsafe, the sweep's closest sighting
 // says where.
 pub fn Shortcuts.judge_alone(self, edit sweep: Sweep, margin: F64) -> Verdict {
-  claim (result == :clear) == (is_clear returned true)
-  claim before is_clear(charted, swept, asked) {
-    @is_whole(charted, swept)
+  claim (result == :clear) == (doubts.are_cleared returned true)
+  claim before doubts.are_cleared(charted, swept, asked) {
+    doubts.is_whole(charted, @scout, swept)
       and identical(asked, margin + swept.tolerance)
       and every leg in @legs { charted.has_doubts_of(leg.alone) }
   }
@@ -346,75 +330,6 @@ pub fn Shortcuts.judge_alone(self, edit sweep: Sweep, margin: F64) -> Verdict {
   var alone = List<read Findings>()
   for leg in @legs { alone.push(leg.alone) }
   chart = Chart(@scout.grid, sweep.end(), @scout.aims.clear_above, alone)
-  if is_clear(chart, edit sweep, margin + sweep.tolerance) { return :clear }
+  if doubts.are_cleared(chart, edit sweep, margin + sweep.tolerance) { return :clear }
   if sweep.closest.gap <= margin { :unsafe } else { :unresolved }
-}
-
-// Whether the arms keep clear of each other, with the delay that `sweep` has been given. If they're
-// unsafe, its closest sighting says where. The reels that it screens are added to `work`.
-pub fn Shortcuts.judge_together(
-  self,
-  routes: [Route],
-  edit sweep: Sweep,
-  margin: F64,
-  edit work: Int,
-) -> Verdict {
-  claim (result == :clear) == (is_clear returned true)
-  claim before is_clear(charted, swept, asked) {
-    @is_whole(charted, swept)
-      and identical(asked, margin)
-      and last Scout.meet(_, _, delays, period, _) returned meeting
-      and meeting.findings is some(met)
-      and period == :whole
-      and identical(delays, swept.delays)
-      and charted.has_doubts_of(met)
-  }
-
-  var reels = [Reel(@scout.model.arms[0].figure), Reel(@scout.model.arms[1].figure)]
-  meeting = @scout.meet(routes, sweep.delays, :whole, edit reels)
-  work += meeting.cost
-  found = meeting.findings else return :unresolved
-  if found.nearest.gap <= @scout.aims.margin {
-    _ = sweep.probe([found.nearest.tile], @scout.grid.knot(found.nearest.knot))
-  } else {
-    chart = Chart(@scout.grid, sweep.end(), @scout.aims.clear_above, [found])
-    if is_clear(chart, edit sweep, margin) { return :clear }
-  }
-
-  if sweep.closest.gap <= margin { :unsafe } else { :unresolved }
-}
-
-fn is_clear(chart: Chart, edit sweep: Sweep, margin: F64) -> Bool {
-  // Each moment that's in doubt is in a span that was swept, and found clear.
-  claim every time: F64 {
-    if result and sweep.start() <= time <= sweep.end() and chart.has_doubt_at(time) {
-      any is_span_clear(_, span, _, _, _) returned found {
-        found and span.start <= time <= span.end
-      }
-    }
-  }
-
-  var watches = List<Watch>()
-  spans = chart.spans(sweep.start(), sweep.end(), chart.doubtful())
-  for done, span in spans {
-    invariant every earlier in spans[..done] {
-      earlier.is_wide or is_span_clear(span: earlier) returned true
-    }
-
-    if span.is_wide { continue }
-    if not is_span_clear(chart, span, edit sweep, margin, edit watches) { return false }
-  }
-
-  true
-}
-
-fn is_span_clear(
-  chart: Chart,
-  span: Span,
-  edit sweep: Sweep,
-  margin: F64,
-  edit watches: List<Watch>,
-) -> Bool {
-  rewind_to(chart, span, edit sweep, edit watches)
-  searches.is_clear(edit sweep, margin)
 }
