@@ -1,8 +1,7 @@
 // Says whether the arms keep clear of each other while each makes one move of a plan.
 
-import ./efforts { Effort }
 import ./layouts { Layout }
-import ./lookouts { Lookout, Scrutiny }
+import ./lookouts { Lookout, Outcome, Scrutiny }
 import ./searches
 import ./sweeps { Sweep, Watch }
 import ./tracks { Track }
@@ -17,14 +16,6 @@ pub type Encounters {
 
   // Its splits pay for all of the work, apart from screening long moves.
   pub readonly sweep: Sweep,
-  effort: Effort,
-
-  // Whether this search has taken any moves as clear, without screening all of them.
-  has_hoped: Bool = false,
-
-  // The first arm's lags, as bits, in the plans that weren't clear after all. They're always
-  // screened in full.
-  doubted_lags: Set<u64> = Set(),
 
   // None if the motions have to be swept exhaustively.
   lookout: Lookout?,
@@ -48,21 +39,15 @@ pub fn Encounters.new(
 ) -> Encounters {
   watches = layout.between_arms.map(Watch.whole)
   tracks = [sweep.tracks[0], sweep.tracks[1]]
-  effort = Effort(sweep.splits_left)
-  Encounters { layout, margin, sweep, effort, lookout, watches, parked: [tracks, tracks] }
+  Encounters { layout, margin, sweep, lookout, watches, parked: [tracks, tracks] }
 }
 
-// Prepares for another search, since a plan with these lags wasn't clear after all. Returns false
-// if that would be of no use.
-pub fn Encounters.start_again(edit self, lags: [F64], max_splits: Size) -> Bool {
-  has_hoped = replace(edit @has_hoped, false)
-  @doubted_lags.extend(lags.map(lag => lag.bits()))
-  @effort.start_again(max_splits - @sweep.splits_left)
-  @sweep.allow_splits(max_splits)
-  has_hoped and not @effort.has_run_out()
-}
+pub fn Encounters.allow_splits(edit self, count: Size) { @sweep.allow_splits(count) }
 
 pub fn Encounters.spend_split(edit self) -> Bool { @sweep.spend_split() }
+
+// How many reels of long moves have been screened.
+pub fn Encounters.reel_count(self) -> Int { @lookout?.reel_count else 0 }
 
 // Whether the arms are clear in what no timing changes: where both end, and how one passes another
 // that never moves. It's false if the splits run out.
@@ -76,41 +61,35 @@ pub fn Encounters.may_be_timed(edit self) -> Bool {
   true
 }
 
-// Whether the arms stay clear while both moves last. It's false if the splits run out. At most one
-// of the moves may have a delay. A hopeful search may be told that they do when they don't.
-pub fn Encounters.is_clear(edit self, moves: [Move; 2]) -> Bool {
+// Judges the gaps between the arms while both moves last. At most one of them may have a delay.
+pub fn Encounters.judge(edit self, moves: [Move; 2], scrutiny: Scrutiny = :thorough) -> Outcome {
   claim @sweep.splits_left <= old @sweep.splits_left
 
   match (moves[0].held, moves[1].held) {
-    (none, none) => @are_clear_moving(moves)
-    (some(sample), none) => @is_clear_standing(0, sample, moves)
-    (none, some(sample)) => @is_clear_standing(1, sample, moves)
+    (none, none) => @judge_moving(moves, scrutiny)
+    (some(sample), none) => outcome_of(@is_clear_standing(0, sample, moves))
+    (none, some(sample)) => outcome_of(@is_clear_standing(1, sample, moves))
     (some(sample), some(other)) => {
       time = @sweep.tracks[1].samples[other].time
-      @is_passed_once(0, sample, time, time)
+      outcome_of(@is_passed_once(0, sample, time, time))
     }
   }
 }
 
-fn Encounters.are_clear_moving(edit self, moves: [Move; 2]) -> Bool {
+fn outcome_of(is_clear: Bool) -> Outcome {
+  if is_clear { :clear } else { :trouble }
+}
+
+fn Encounters.judge_moving(edit self, moves: [Move; 2], scrutiny: Scrutiny) -> Outcome {
   late = if moves[0].delay > 0.0 { 0 } else { 1 }
   @sweep.set_delay(late, moves[late].delay)
   (start, end) = while_moving(@sweep, overlap(moves))
-  edit lookout = @lookout else {
-    @sweep.rewind_over(start, end, @watches)
-    return searches.is_clear(edit @sweep, @margin)
+  if edit @lookout is some(lookout) {
+    return lookout.judge(edit @sweep, :part(start, end), @margin, scrutiny)
   }
 
-  lag = @sweep.delays[0] - @sweep.delays[1]
-  is_hopeful = @effort.is_hopeful() and not @doubted_lags.has(lag.bits())
-  before = lookout.reel_count
-  scrutiny: Scrutiny = if is_hopeful { :trouble_spots } else { :thorough }
-  outcome = lookout.judge(edit @sweep, :part(start, end), @margin, scrutiny)
-  if outcome == :not_screened { @has_hoped = true }
-  if outcome == :new_trouble { @effort.note_new_clash() }
-  @effort.spend(lookout.reel_count - before)
-  if @effort.has_run_out() { @sweep.allow_splits(0) }
-  outcome is :clear | :not_screened
+  @sweep.rewind_over(start, end, @watches)
+  outcome_of(searches.is_clear(edit @sweep, @margin))
 }
 
 fn Encounters.is_clear_standing(edit self, arm: Size, sample: Int, moves: [Move; 2]) -> Bool {

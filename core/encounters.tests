@@ -1,6 +1,4 @@
-import math { pi }
 import random { Rng }
-import /tests/booms { boom, swing }
 import /tests/plain
 import /tests/samples { any_case, any_number }
 import /tests/scenes { Scene }
@@ -61,7 +59,7 @@ test "two moves are clear just when the plain version finds them so" (seed: u64)
       any_move(edit rng, motions[1], time, max(-lag, 0.0)),
     ]
 
-    if encounters.is_clear(moves) {
+    if encounters.judge(moves) == :clear {
       expect plain_gap(scene, motions, moves, 40) > margin
     } else {
       expect [40, 20_000].any(
@@ -69,23 +67,4 @@ test "two moves are clear just when the plain version finds them so" (seed: u64)
       )
     }
   }
-}
-
-test "screening long moves makes the splits run out, though it halves nothing" {
-  layout = Layout(boom("a", 0.0), boom("b", 1.5), [], [])
-  first = swing(List.filled_by(101, i => (F64(i), if i == 99 { 0.0 } else { 1.5 + F64(i % 2) })))
-  second = swing([(0.0, pi)])
-  tracks = Track.pair(layout.chains, first, second)
-  var sweep = Sweep(layout, tracks, tolerance)
-  model = Model(layout)
-  quick = try Shortcuts(layout, model, edit sweep, Options { margin, tolerance })
-  sweep.allow_splits(50)
-  var encounters = Encounters(layout, sweep, quick.lookout(), margin)
-  encounters.effort.left = 100
-  for tries in 1..=200 {
-    expect not encounters.is_clear([Move { start: 0.0, end: 100.0 }; 2])
-    expect tries > 20 or encounters.sweep.splits_left == 50
-  }
-
-  expect encounters.sweep.splits_left == 0
 }

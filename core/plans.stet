@@ -8,6 +8,7 @@ import ./models { Model }
 import ./pairs { Pair }
 import ./pauses { Pause }
 import ./problems { Problem }
+import ./referees { Referee }
 import ./requests { Options }
 import ./searches
 import ./shortcuts { Shortcuts }
@@ -99,10 +100,9 @@ pub fn find(
   shortcuts = Shortcuts(layout, model, edit sweep, strict)
   if failure_alone(layout, edit sweep, shortcuts, strict) is some(failure) { return failure }
 
-  sweep.allow_splits(options.max_splits)
-  var encounters = Encounters(layout, sweep, shortcuts?.lookout(), margin)
+  var referee = Referee(Encounters(layout, sweep, shortcuts?.lookout(), margin), options.max_splits)
   loop {
-    steps = match timings.find(itineraries, options.delay_step, edit encounters) {
+    steps = match timings.find(itineraries, options.delay_step, edit referee) {
       :found(found) => found
       :none_found => return :none_found
       :gave_up => return :gave_up
@@ -120,7 +120,7 @@ pub fn find(
     }
 
     lags = lags_in(steps, options.delay_step)
-    if not encounters.start_again(lags, options.max_splits) { return :gave_up }
+    if not referee.start_again(lags) { return :gave_up }
   }
 }
 

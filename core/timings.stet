@@ -8,8 +8,9 @@
 // What lies ahead depends on how far one arm lags the other, and not on how they came to that. So
 // the work grows with the halts times the lags, and not with the number of plans.
 
-import ./encounters { Encounters, Move }
+import ./encounters { Move }
 import ./holds { Itinerary }
+import ./referees { Referee }
 
 // If one is found, it's how many steps each arm stands at each of its halts.
 pub type Timing = found([List<Size>; 2]) | none_found | gave_up
@@ -77,7 +78,7 @@ spec fn Search.has_no_short_wait(self) -> Bool {
     }
 }
 
-pub fn find(itineraries: [Itinerary], step: F64, edit encounters: Encounters) -> Timing {
+pub fn find(itineraries: [Itinerary], step: F64, edit referee: Referee) -> Timing {
   require itineraries.size == 2
   claim terminates
   claim if result is :found(steps) {
@@ -86,15 +87,15 @@ pub fn find(itineraries: [Itinerary], step: F64, edit encounters: Encounters) ->
     }
   }
 
-  if not encounters.may_be_timed() {
-    return if encounters.sweep.splits_left == 0 { :gave_up } else { :none_found }
+  if not referee.allows_any_timing() {
+    return if referee.has_run_out() { :gave_up } else { :none_found }
   }
 
   var search = Search { itineraries, step, drafts: Heap() }, prepaid: Size = 0
   search.push(Draft { arms: [Progress {}; 2] })
   while search.pop() is some(draft) {
     invariant identical(search.itineraries, itineraries) and search.has_no_short_wait()
-    decreases 4 * encounters.sweep.splits_left + 2 * prepaid + search.drafts.size
+    decreases 4 * referee.splits_left() + 2 * prepaid + search.drafts.size
 
     moves = [search.move_of(draft, 0), search.move_of(draft, 1)]
 
@@ -108,13 +109,13 @@ pub fn find(itineraries: [Itinerary], step: F64, edit encounters: Encounters) ->
     // Each draft costs a split, so that a tiny step can't make the search endless. If a pause
     // has to be over a step, drafts of two kinds come to each situation, so two share a split.
     if prepaid == 0 {
-      if not encounters.spend_split() { return :gave_up }
+      if not referee.spend_split() { return :gave_up }
       prepaid = if itineraries[arm].min_steps > 1.0 { 2 } else { 1 }
     }
 
     prepaid -= 1
-    if not encounters.is_clear(moves) {
-      if encounters.sweep.splits_left == 0 { return :gave_up }
+    if not referee.lets_through(moves) {
+      if referee.has_run_out() { return :gave_up }
       continue
     }
 

@@ -1,5 +1,6 @@
 import math { pi }
 import /tests/booms { boom, swing }
+import ./encounters { Encounters }
 import ./holds { Hold }
 import ./layouts { Layout }
 import ./requests { Options }
@@ -26,10 +27,8 @@ fn timing(first: Str, second: Str, max_splits: Size = 100_000, min_pause: F64 = 
     Itinerary(tracks[arm], tracks[1 - arm], listed, options)
   })
 
-  var sweep = Sweep(layout, tracks, 0.001)
-  sweep.allow_splits(max_splits)
-  var encounters = Encounters(layout, sweep, none, 0.02)
-  find(itineraries, 1.0, edit encounters)
+  var referee = Referee(Encounters(layout, Sweep(layout, tracks, 0.001), none, 0.02), max_splits)
+  find(itineraries, 1.0, edit referee)
 }
 
 test "arms that don't meet don't wait" { expect timing("9x9..", "9..x.") == :found([[0, 0], [0]]) }
