@@ -40,9 +40,6 @@ pub data Itinerary {
   halts: List<Halt>,
   end: F64,
 
-  // For each of its pauses. It's at least 1.
-  min_steps: F64,
-
   // For all of its pauses together.
   max_steps: F64,
 
@@ -64,12 +61,23 @@ pub spec fn lasts_min_pause(seconds: F64, options: Options) -> Bool {
   options.delay_step < 1e-15 or seconds >= options.min_pause * (1.0 - 1e-11) - 1e-15
 }
 
-// Neither the fewest steps nor a halt's limit would cut a pause short.
+// This many steps wouldn't cut a pause short.
+pub spec fn are_enough(steps: F64, options: Options) -> Bool {
+  if steps.to_int() is some(least) {
+    least >= 1 and lasts_min_pause(F64(least) * options.delay_step, options)
+  }
+}
+
+// The fewest steps in any pause, by either arm. It's at least 1.
+pub fn min_steps(options: Options) -> F64 {
+  claim if options.is_valid() { are_enough(result, options) }
+
+  max(steps_to_last(options.min_pause, options.delay_step), 1.0)
+}
+
+// No halt's limit would cut a pause short.
 pub spec fn Itinerary.keeps_min_pause(self, options: Options) -> Bool {
-  (every halt in @halts { lasts_min_pause(halt.hold.limit, options) })
-    and if @min_steps.to_int() is some(least) {
-      least >= 1 and lasts_min_pause(F64(least) * options.delay_step, options)
-    }
+  every halt in @halts { lasts_min_pause(halt.hold.limit, options) }
 }
 
 spec fn can_plan(holds: [Hold], options: Options) -> Bool {
@@ -83,8 +91,7 @@ pub fn Itinerary.new(own: Track, other: Track, holds: [Hold], options: Options) 
 
   claim if can_plan(holds, options) { result.keeps_min_pause(options) }
 
-  step = options.delay_step
-  min_steps = max(steps_to_last(options.min_pause, step), 1.0)
+  (step, fewest) = (options.delay_step, min_steps(options))
   var halts = List<Halt>()
   for hold in holds.sorted_by(listed => listed.sample) {
     invariant if can_plan(holds, options) {
@@ -94,7 +101,7 @@ pub fn Itinerary.new(own: Track, other: Track, holds: [Hold], options: Options) 
     max_steps = steps_within(hold.limit, step)
 
     // An arm stays at its last sample anyway.
-    if max_steps >= min_steps and hold.sample < own.samples.size - 1 {
+    if max_steps >= fewest and hold.sample < own.samples.size - 1 {
       halts.push(Halt { hold, time: own.samples[hold.sample].time, max_steps })
     }
   }
@@ -107,7 +114,6 @@ pub fn Itinerary.new(own: Track, other: Track, holds: [Hold], options: Options) 
   Itinerary {
     halts,
     end: own.end(),
-    min_steps,
     max_steps: min(steps_within(options.max_delay, step), steps_in_range),
     spare_steps: in_steps(end - own.end(), step, tie),
   }

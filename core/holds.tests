@@ -44,7 +44,7 @@ test "a min_pause that's whole steps but for rounding is that many, and a longer
   }
 
   asked = Options { ..options, min_pause: each(0.0, -0.0, 1e-320, 0.05) }
-  expect itinerary([], 3.0, 3.0, asked).min_steps == 1.0
+  expect min_steps(asked) == 1.0
 }
 
 test "a hold is of no use if its limit is under min_pause's whole steps" {

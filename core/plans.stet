@@ -101,15 +101,16 @@ pub fn find(
   if failure_alone(layout, edit sweep, shortcuts, strict) is some(failure) { return failure }
 
   var referee = Referee(Encounters(layout, sweep, shortcuts?.lookout(), margin), options.max_splits)
+  min_steps = holds.min_steps(options)
   loop {
-    steps = match timings.find(itineraries, options.delay_step, edit referee) {
+    steps = match timings.find(itineraries, options.delay_step, min_steps, edit referee) {
       :found(found) => found
       :none_found => return :none_found
       :gave_up => return :gave_up
     }
 
-    first_pauses = pauses_at(itineraries[0], steps[0], options)
-    second_pauses = pauses_at(itineraries[1], steps[1], options)
+    first_pauses = pauses_at(itineraries[0], steps[0], min_steps, options)
+    second_pauses = pauses_at(itineraries[1], steps[1], min_steps, options)
     (one, other) = (pauses.apply(first, first_pauses), pauses.apply(second, second_pauses))
 
     // The search rounds times in its own way, and may be hopeful, so a check of what will really be
@@ -169,7 +170,7 @@ fn failure_alone(
   if sweep.splits_left == 0 { :gave_up } else { :none_found }
 }
 
-fn pauses_at(itinerary: Itinerary, steps: [Size], options: Options) -> List<Pause> {
+fn pauses_at(itinerary: Itinerary, steps: [Size], min_steps: F64, options: Options) -> List<Pause> {
   claim every pause in result {
     any halt in itinerary.halts {
       halt.hold.sample == pause.sample and not (pause.seconds > halt.hold.limit)
@@ -178,17 +179,14 @@ fn pauses_at(itinerary: Itinerary, steps: [Size], options: Options) -> List<Paus
 
   spec are_counted_right = options.is_valid()
     and itinerary.keeps_min_pause(options)
-    and every waited in steps { timings.is_long_enough(waited, itinerary) }
+    and holds.are_enough(min_steps, options)
+    and every waited in steps { timings.is_long_enough(waited, min_steps) }
   claim if are_counted_right { are_long_enough(result, options) }
 
   var found = List<Pause>()
   for index, halt in itinerary.halts {
     if steps[index] == 0 { continue }
-    proof more_steps_last_longer(
-      itinerary.min_steps.to_int() else 0,
-      steps[index],
-      options.delay_step,
-    )
+    proof more_steps_last_longer(min_steps.to_int() else 0, steps[index], options.delay_step)
 
     // Three steps of 0.05 s come to a float more than 0.15 s.
     seconds = min(F64(steps[index]) * options.delay_step, halt.hold.limit)

@@ -35,55 +35,84 @@ data Situation {
   must_go_on: Bool,
 }
 
-// The most steps that the drafts which came to a situation could still stand for, or -1 if none
-// came. Some could stand for a single step, and others only for a shortest pause that's longer.
-data Allowances { by_steps: F64 = -1.0, by_shortest: F64 = -1.0 }
+// How long an arm would stand before it chose again. One that has just come to a halt has to make
+// the shortest pause, unless that's a single step anyway.
+type Stay = single_step | shortest_pause
 
-// Whether the earlier drafts had all of this one's choices. Single steps can add up to any pause.
-fn Allowances.cover(self, allowance: F64, can_step: Bool) -> Bool {
-  @by_steps >= allowance or (not can_step and @by_shortest >= allowance)
+fn Progress.next_stay(self, min_steps: F64) -> Stay {
+  if @waited > 0 or min_steps == 1.0 { :single_step } else { :shortest_pause }
 }
 
-// Whether a draft of the other kind came, and so has gone on from here already.
-fn Allowances.has_other_kind(self, can_step: Bool) -> Bool {
-  (if can_step { @by_shortest } else { @by_steps }) >= 0.0
+// The most steps that the drafts which came to a situation could still stand for, by the stay that
+// they'd make next, or -1 if none came.
+data Allowances { single_step: F64 = -1.0, shortest_pause: F64 = -1.0 }
+
+// Where a draft has got to: `arm` is about to finish its move, and then goes on or stands.
+data Choice {
+  moves: [Move; 2],
+  arm: Size,
+  stay: Stay,
+  situation: Situation,
+
+  // How much longer the pause that could go on may last, in this draft and in the earlier ones.
+  allowance: F64,
+  earlier: Allowances,
 }
 
-fn Allowances.raised(self, allowance: F64, can_step: Bool) -> Allowances {
-  if can_step { return Allowances { ..self, by_steps: allowance } }
-  Allowances { ..self, by_shortest: allowance }
+// Whether an earlier draft could do all that this one can. Single steps can add up to any pause.
+fn Choice.is_redundant(self) -> Bool {
+  @earlier.single_step >= @allowance
+    or (@stay == :shortest_pause and @earlier.shortest_pause >= @allowance)
+}
+
+// Whether a draft with the other kind of stay came, and so has gone on from here already.
+fn Choice.has_gone_on_before(self) -> Bool {
+  match @stay {
+    :single_step => @earlier.shortest_pause >= 0.0
+    :shortest_pause => @earlier.single_step >= 0.0
+  }
+}
+
+fn Choice.raised_allowances(self) -> Allowances {
+  match @stay {
+    :single_step => Allowances { ..@earlier, single_step: @allowance }
+    :shortest_pause => Allowances { ..@earlier, shortest_pause: @allowance }
+  }
 }
 
 type Search {
   itineraries: [Itinerary],
   step: F64,
+  min_steps: F64,
   drafts: Heap<Draft>,
   waits: List<Wait> = [],
 
   // Those of the drafts so far, which are all at least as good as any that's still to come.
   allowances: Map<Situation, Allowances> = Map(),
+
+  // Whether the last draft left half of its split for the next.
+  has_half_split: Bool = false,
 }
 
 // An arm goes by a halt, or stands there for the shortest pause at least.
-pub spec fn is_long_enough(waited: Size, itinerary: Itinerary) -> Bool {
-  waited == 0 or (itinerary.min_steps.to_int() is some(least) and waited >= least)
+pub spec fn is_long_enough(waited: Size, min_steps: F64) -> Bool {
+  waited == 0 or (min_steps.to_int() is some(least) and waited >= least)
 }
 
 spec fn Search.has_no_short_wait(self) -> Bool {
-  (every wait in @waits {
-    wait.arm < 2 and is_long_enough(wait.steps, @itineraries[wait.arm])
-  })
+  (every wait in @waits { wait.arm < 2 and is_long_enough(wait.steps, @min_steps) })
     and every draft in @drafts.items() {
-      every arm in 0..2 { is_long_enough(draft.arms[arm].waited, @itineraries[arm]) }
+      every arm in 0..2 { is_long_enough(draft.arms[arm].waited, @min_steps) }
     }
 }
 
-pub fn find(itineraries: [Itinerary], step: F64, edit referee: Referee) -> Timing {
+// Each pause is at least `min_steps` steps of `step` seconds.
+pub fn find(itineraries: [Itinerary], step: F64, min_steps: F64, edit referee: Referee) -> Timing {
   require itineraries.size == 2
   claim terminates
   claim if result is :found(steps) {
     every arm in 0..2 {
-      every waited in steps[arm] { is_long_enough(waited, itineraries[arm]) }
+      every waited in steps[arm] { is_long_enough(waited, min_steps) }
     }
   }
 
@@ -91,56 +120,79 @@ pub fn find(itineraries: [Itinerary], step: F64, edit referee: Referee) -> Timin
     return if referee.has_run_out() { :gave_up } else { :none_found }
   }
 
-  var search = Search { itineraries, step, drafts: Heap() }, prepaid: Size = 0
+  var search = Search { itineraries, step, min_steps, drafts: Heap() }
   search.push(Draft { arms: [Progress {}; 2] })
   while search.pop() is some(draft) {
-    invariant identical(search.itineraries, itineraries) and search.has_no_short_wait()
-    decreases 4 * referee.splits_left() + 2 * prepaid + search.drafts.size
+    invariant identical(search.min_steps, min_steps) and search.has_no_short_wait()
+    decreases 4 * referee.splits_left() + 2 * Int(search.has_half_split) + search.drafts.size
 
-    moves = [search.move_of(draft, 0), search.move_of(draft, 1)]
-
-    // The arm whose move ends first has the next choice.
-    arm = if moves[0].end + moves[0].delay <= moves[1].end + moves[1].delay { 0 } else { 1 }
-    (situation, allowance) = search.situation(draft, arm)
-    can_step = draft.arms[arm].can_step(itineraries[arm].min_steps)
-    earlier = search.allowances.get(situation) else Allowances {}
-    if earlier.cover(allowance, can_step) { continue }
-
-    // Each draft costs a split, so that a tiny step can't make the search endless. If a pause
-    // has to be over a step, drafts of two kinds come to each situation, so two share a split.
-    if prepaid == 0 {
-      if not referee.spend_split() { return :gave_up }
-      prepaid = if itineraries[arm].min_steps > 1.0 { 2 } else { 1 }
-    }
-
-    prepaid -= 1
-    if not referee.lets_through(moves) {
+    choice = search.choice_for(draft)
+    if choice.is_redundant() { continue }
+    if not search.pay_for_draft(edit referee) { return :gave_up }
+    if not referee.lets_through(choice.moves) {
       if referee.has_run_out() { return :gave_up }
       continue
     }
 
-    if draft.arms[arm].halt == itineraries[arm].halts.size { return :found(search.steps_of(draft)) }
-    search.allowances[situation] = earlier.raised(allowance, can_step)
-    if not earlier.has_other_kind(can_step) { search.go_on(draft, arm) }
-    if search.should_try_standing(draft, arm, moves) {
-      // With a step so small that a pause can't be counted, there's no telling which is the best.
-      more = search.next_stay(draft, arm).to_int(0, Size.largest() - draft.arms[arm].steps)
-      search.stand(draft, arm, more else return :gave_up)
-    }
+    if search.is_finished(draft, choice.arm) { return :found(search.steps_of(draft)) }
+    if not search.extend(draft, choice) { return :gave_up }
   }
 
   :none_found
 }
 
-fn Search.push(edit self, take draft: Draft) {
-  min_steps = @itineraries[0].min_steps
-  @drafts.push(draft, (a, b) => is_better(a, b, min_steps))
+fn Search.choice_for(self, draft: Draft) -> Choice {
+  moves = [@move_of(draft, 0), @move_of(draft, 1)]
+
+  // The arm whose move ends first has the next choice.
+  arm = if moves[0].end + moves[0].delay <= moves[1].end + moves[1].delay { 0 } else { 1 }
+  situation = @situation(draft, arm)
+  Choice {
+    moves,
+    arm,
+    stay: draft.arms[arm].next_stay(@min_steps),
+    situation,
+    allowance: @allowance(draft, if situation.could_other_be_shorter { 1 - arm } else { arm }),
+    earlier: @allowances.get(situation) else Allowances {},
+  }
 }
 
-fn Search.pop(edit self) -> Draft? {
-  min_steps = @itineraries[0].min_steps
-  @drafts.pop((a, b) => is_better(a, b, min_steps))
+// Each draft costs a split, so that a tiny step can't make the search endless. If a pause has to be
+// over a step, drafts with both kinds of stay come to each situation, so each costs half.
+fn Search.pay_for_draft(edit self, edit referee: Referee) -> Bool {
+  from constants
+
+  if replace(edit @has_half_split, false) { return true }
+
+  @has_half_split = @min_steps > 1.0
+  referee.spend_split()
 }
+
+// The arm that chooses is the one whose move ends first, so if it has no more halts, nor has the
+// other.
+fn Search.is_finished(self, draft: Draft, arm: Size) -> Bool {
+  draft.arms[arm].halt == @itineraries[arm].halts.size
+}
+
+// Adds the drafts in which the arm goes on, and in which it stands. Returns false if the step is so
+// small that the pause can't be counted, since there's then no telling which timing is the best.
+fn Search.extend(edit self, draft: Draft, choice: Choice) -> Bool {
+  arm = choice.arm
+  @allowances[choice.situation] = choice.raised_allowances()
+  if not choice.has_gone_on_before() { @go_on(draft, arm) }
+  if not @should_try_standing(draft, choice) { return true }
+
+  room = Size.largest() - draft.arms[arm].steps
+  more = @steps_in(choice.stay).to_int(0, room) else return false
+  @stand(draft, arm, more)
+  true
+}
+
+fn Search.push(edit self, take draft: Draft) {
+  @drafts.push(draft, (a, b) => is_better(a, b, @min_steps))
+}
+
+fn Search.pop(edit self) -> Draft? { @drafts.pop((a, b) => is_better(a, b, @min_steps)) }
 
 // By the finish, the pausing in all, and then the first arm's. Beyond that, a draft with more
 // choices comes to a situation first, which spares the others. That's one whose arms can stand for
@@ -156,12 +208,10 @@ fn Draft.rank(self, min_steps: F64) -> (Int, Int, Int, Int, Int) {
     first.steps + second.steps,
     first.steps,
     first.halt + second.halt,
-    @arms.count(progress => not progress.can_step(min_steps)),
+    @arms.count(progress => progress.next_stay(min_steps) == :shortest_pause),
     first.waited + second.waited,
   )
 }
-
-fn Progress.can_step(self, min_steps: F64) -> Bool { @waited > 0 or min_steps == 1.0 }
 
 fn Search.move_of(self, draft: Draft, arm: Size) -> Move {
   Progress { halt, waited, steps } = draft.arms[arm]
@@ -176,24 +226,22 @@ fn Search.move_of(self, draft: Draft, arm: Size) -> Move {
   Move { start: halts.get(halt - 1)?.time else -F64.infinity(), end, delay }
 }
 
-// Where a draft is as `arm` chooses, and how much longer the pause that could go on may last.
-fn Search.situation(self, draft: Draft, arm: Size) -> (Situation, F64) {
+// Where a draft is as `arm` chooses.
+fn Search.situation(self, draft: Draft, arm: Size) -> Situation {
   [first, second] = draft.arms
-  situation = Situation {
+  Situation {
     halts: [first.halt, second.halt],
     lag: first.steps - second.steps,
     is_other_held: draft.arms[1 - arm].waited > 0,
     could_other_be_shorter: @could_be_shorter(draft, 1 - arm),
     must_go_on: @must_go_on(draft, arm),
   }
-
-  (situation, @allowance(draft, if situation.could_other_be_shorter { 1 - arm } else { arm }))
 }
 
 // Whether an arm is held, and would be allowed to have stood for one step less.
 fn Search.could_be_shorter(self, draft: Draft, arm: Size) -> Bool {
   waited = draft.arms[arm].waited
-  waited == 1 or F64(waited) > @itineraries[arm].min_steps
+  waited == 1 or F64(waited) > @min_steps
 }
 
 // With another step, both arms would stand for a whole one that both could do without. They'd pass
@@ -202,9 +250,8 @@ fn Search.must_go_on(self, draft: Draft, arm: Size) -> Bool {
   draft.arms[arm].waited > 0 and @could_be_shorter(draft, 1 - arm)
 }
 
-// How many steps an arm would stand for before it chose again.
-fn Search.next_stay(self, draft: Draft, arm: Size) -> F64 {
-  if draft.arms[arm].waited == 0 { @itineraries[arm].min_steps } else { 1.0 }
+fn Search.steps_in(self, stay: Stay) -> F64 {
+  if stay == :single_step { 1.0 } else { @min_steps }
 }
 
 // How many more steps an arm's halt allows.
@@ -214,11 +261,11 @@ fn Search.allowance(self, draft: Draft, arm: Size) -> F64 {
 }
 
 // Whether the next stay is allowed, and could help. It can't once the other arm has finished.
-fn Search.should_try_standing(self, draft: Draft, arm: Size, moves: [Move; 2]) -> Bool {
-  stay = @next_stay(draft, arm)
-  @allowance(draft, arm) >= stay
-    and F64(draft.arms[arm].steps) + stay <= @itineraries[arm].max_steps
-    and not @must_go_on(draft, arm)
+fn Search.should_try_standing(self, draft: Draft, choice: Choice) -> Bool {
+  (arm, moves, more) = (choice.arm, choice.moves, @steps_in(choice.stay))
+  @allowance(draft, arm) >= more
+    and F64(draft.arms[arm].steps) + more <= @itineraries[arm].max_steps
+    and not choice.situation.must_go_on
     and moves[arm].end + moves[arm].delay < @itineraries[1 - arm].end + moves[1 - arm].delay
 }
 

@@ -17,18 +17,18 @@ fn timing(first: Str, second: Str, max_splits: Size = 100_000, min_pause: F64 = 
   })))
 
   tracks = Track.pair(layout.chains, motions[0], motions[1])
+  options = Options { margin: 0.02, delay_step: 1.0, min_pause }
   itineraries = List.filled_by(2, arm => {
     var listed = List<Hold>()
     for sample, mark in scripts[arm].bytes {
       if mark.to_digit(10) is some(limit) { listed.push(Hold { sample, limit: F64(limit) }) }
     }
 
-    options = Options { margin: 0.02, delay_step: 1.0, min_pause }
     Itinerary(tracks[arm], tracks[1 - arm], listed, options)
   })
 
   var referee = Referee(Encounters(layout, Sweep(layout, tracks, 0.001), none, 0.02), max_splits)
-  find(itineraries, 1.0, edit referee)
+  find(itineraries, 1.0, holds.min_steps(options), edit referee)
 }
 
 test "arms that don't meet don't wait" { expect timing("9x9..", "9..x.") == :found([[0, 0], [0]]) }
