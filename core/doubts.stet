@@ -13,6 +13,8 @@ pub spec fn is_whole(chart: Chart, scout: Scout, sweep: Sweep) -> Bool {
 }
 
 pub fn are_cleared(chart: Chart, edit sweep: Sweep, margin: F64) -> Bool {
+  claim sweep.splits_left <= old sweep.splits_left
+
   // Each moment that's in doubt is in a span that was swept, and found clear.
   claim every time: F64 {
     if result and sweep.start() <= time <= sweep.end() and chart.has_doubt_at(time) {

@@ -102,6 +102,7 @@ pub fn Itinerary.new(own: Track, other: Track, holds: [Hold], options: Options) 
 
     // An arm stays at its last sample anyway.
     if max_steps >= fewest and hold.sample < own.samples.size - 1 {
+      proof usable_limit_lasts(hold.limit, options)
       halts.push(Halt { hold, time: own.samples[hold.sample].time, max_steps })
     }
   }
@@ -116,6 +117,16 @@ pub fn Itinerary.new(own: Track, other: Track, holds: [Hold], options: Options) 
     end: own.end(),
     max_steps: min(steps_within(options.max_delay, step), steps_in_range),
     spare_steps: in_steps(end - own.end(), step, tie),
+  }
+}
+
+proof fn usable_limit_lasts(limit: F64, options: Options) {
+  spec step = options.delay_step
+
+  claim if options.is_valid()
+      and limit >= 0.0
+      and steps_within(limit, step) >= steps_to_last(options.min_pause, step) {
+    lasts_min_pause(limit, options)
   }
 }
 
