@@ -33,13 +33,12 @@ None.
   goes further than the tolerance in that step, the closest approach's bound is looser by as much,
   and a gap that near the margin is unresolved.
 - If `max_splits` runs out, an unsafe interval may be a single moment, beside unresolved ones.
-- Shortcuts nearly always give the exhaustive sweep's report to the last digit. They can differ in
-  these ways:
+- Shortcuts nearly always leave a report the same to the last digit. They can change it in these ways:
   - If the least gap is a tie to within rounding, as one that never changes is, any of its moments
     and pairs may be reported.
   - Rarely, the closest approach is another one within the tolerance, or an interval's end is
     rounded by more or less.
-  - They use fewer splits, so a search may finish where the exhaustive sweep's would run out.
+  - They use fewer splits, so a search may finish that would run out without them.
 - A check takes no shortcuts if the tolerance is over a thousandth of the cell's extent from the
   origin, a base is within the margin of a fixture, or the numbers are extreme, such as angles of
   thousands of radians or several days of motion. One that ends unresolved is done again without
@@ -70,8 +69,8 @@ None.
   times so large that an arm goes more than a tenth of the tolerance from one float to the next, and
   a gap about that near the margin, or a finish that's rounded past 1e15. It gives up too if
   `min_pause` would take an arm's pauses past 2^56 steps, where a step is lost in rounding.
-- `max_splits` also limits how much a search for pauses screens the long stretches between holds. For
-  six-axis arms that's about a second for each 250,000 splits, plus a few, and then it gives up.
+- `max_splits` also limits how much a search for pauses examines the long stretches between holds.
+  For six-axis arms that's about a second for each 250,000 splits, plus a few, and then it gives up.
 - If times are too large to divide finely enough to clear an arm of itself and the fixtures, and no
   hit or graze is seen, no plan is found.
 - A hold at an arm's last sample, or with a limit under one step, is accepted and never used. No plan
